@@ -1,0 +1,34 @@
+# Notes
+
+## Open questions
+- **May a student tick an unlocked piece?** The brief says that the teacher ticks, and also that students can't change what a locked piece qualifies for. We took the stricter reading: students never tick.
+- **Who gives a student their teacher?** The brief doesn't say. The student chooses when they start a program, and after that only the chair can change it.
+- **Does playing time decide whether a program is complete?** The brief only asks for a total. The chair may set a shortest and a longest time, and a program outside them isn't called ready. Time never affects the matching, and every piece adds to the total, whether it counts for a requirement or not.
+
+## Rules that must always hold
+Who may see and do what:
+
+| | Student | Teacher | Chair |
+|-|-|-|-|
+| Exams and their requirements | reads | reads | writes |
+| Sees a program | their own | their students' | all |
+| Starts or withdraws a program | their own | no | no |
+| Adds, edits, orders and removes pieces | their own, within the rules below | their students' | only as its teacher |
+| Ticks and locks | no | their students' | only as its teacher |
+| Changes a program's teacher | no | no | yes |
+| Invites and disables people | no | students | anyone, and gives roles |
+
+1. One piece satisfies at most one requirement, and only one that it's ticked for.
+2. If the pieces can meet every requirement, the app finds a way. If they can't, it meets as many as any arrangement could.
+3. When a program falls short, the requirements that are shown as competing really have too few pieces among them.
+4. A student can't remove or change a locked piece, not even by withdrawing the program. They can still move it in the order.
+5. Only a program's teacher ticks, unticks, locks or unlocks. A student can't rename a piece that the teacher has reviewed, since its ticks would then be for other music.
+6. A student never sees another student's program, and can't tell whether one exists.
+7. Only its student and its teacher change a program's pieces, and nobody is their own teacher.
+8. Only the chair changes an exam or its requirements.
+9. While an exam is closed, its programs stay as they are.
+
+## Other rules that a user would notice
+- Anyone may join, and starts as a student.
+- A student has at most one program for each exam.
+- Each requirement takes one piece. For two studies, the chair lists two requirements.
