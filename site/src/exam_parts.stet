@@ -1,0 +1,30 @@
+// The ways that several screens show and edit an exam's details.
+import editing { Draft }
+import icons { Icon }
+import locale
+import ../../share/syllabus { ExamDetails }
+import ./layout { Field }
+
+pub view ExamFacts(details: ExamDetails) {
+  <ul class="facts">
+    <li>
+      <Icon name={icons.calendar}/>
+      if details.date is some(date) { {locale.date(date, style: :long)} } else { "No date yet" }
+    </li>
+    if details.time_limits() is some(limits) {
+      <li><Icon name={icons.timer}/>{limits}</li>
+    }
+  </ul>
+}
+
+pub view ExamFields(edit details: Draft<ExamDetails>) {
+  <Field label="Title" value={edit @details.title} placeholder="Piano, second year" required/>
+  <Field label="Exam day" type="date" value={edit @details.date}/>
+  <div class="field-pair">
+    <Field label="Shortest, in minutes" inputmode="numeric" value={edit @details.min_minutes}/>
+    <Field label="Longest, in minutes" inputmode="numeric" value={edit @details.max_minutes}/>
+  </div>
+  <label>
+    "Instructions for students" <textarea value={edit @details.instructions}></textarea>
+  </label>
+}

@@ -1,0 +1,59 @@
+// The list of exams.
+import editing { Draft }
+import icons { Icon }
+import widgets/dialog
+import ../../share/syllabus { ExamDetails }
+import ../../src/exams { Exam }
+import ./exam_parts { ExamFacts, ExamFields }
+import ./layout { Shell }
+
+view HomeScreen() at "/" in Shell { <a href="/exams">"See the exams"</a> }
+
+view ExamsScreen() at "/exams" in Shell {
+  live list = await Server.exams.list()
+  var is_creating = false
+
+  <title>"Exams"</title>
+  <header>
+    <hgroup><h1>"Exams"</h1><p>"What the jury asks of each program."</p></hgroup>
+    if @list.may_create {
+      <button class="primary" on.click={@is_creating = true}>
+        <Icon name={icons.plus}/>"New exam"
+      </button>
+    }
+  </header>
+  if @list.exams.is_empty() { <p class="empty">"There are no exams yet."</p> }
+  <ul class="cards">
+    for exam in @list.exams { <ExamCard exam={exam}/> }
+  </ul>
+  if @is_creating { <NewExamDialog on.close={@is_creating = false}/> }
+}
+
+view ExamCard(exam: Exam) {
+  <li class="card exam-card">
+    <h2>{exam.details.title}</h2>
+    <ExamFacts details={exam.details}/>
+  </li>
+}
+
+view NewExamDialog(on.close) {
+  var draft = Draft<ExamDetails>.blank()
+
+  <dialog.Dialog aria-label="Create an exam" on.close={on.close()}>
+    <h2>"Create an exam"</h2>
+    <form
+      edits={edit @draft}
+      key="new"
+      on.submit={
+        _ = await Server.exams.create(form)
+        await on.close()
+      }
+    >
+      <ExamFields details={edit @draft}/>
+      <footer>
+        <button type="button" on.click={on.close()}>"Cancel"</button>
+        <button class="primary">"Create exam"</button>
+      </footer>
+    </form>
+  </dialog.Dialog>
+}

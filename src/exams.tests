@@ -1,0 +1,54 @@
+import test_tabs { css }
+import time
+import server/scenarios { anonymous }
+import ./account { joined, signed_in }
+import ./main { play }
+import ./people { invited }
+
+test "only the chair creates an exam, and only members see it" with scenarios, test_tabs {
+  play(() => {
+    creating = Server.exams.create(ExamDetails { title: "Piano" })
+    for person in [joined("ann"), invited("tess", :teacher).0] {
+      expect person.send(creating) fails e
+        and e.message == "Only the chair of the jury can do that."
+      expect not person.open_tab("/exams").is_visible("New exam")
+    }
+
+    expect anonymous().send(Server.exams.list()) fails e and e.kind is :signed_out
+  })
+}
+
+test "exams are listed by date, with their time limits" with scenarios, test_tabs {
+  play(() => {
+    chair = signed_in("chair")
+    for details in [
+      ExamDetails { title: "Harp" },
+      ExamDetails { title: "Cello", date: time.Date.parse("2027-06-14"), max_minutes: 30 },
+      ExamDetails { title: "Voice", date: time.Date.parse("2027-05-20"), min_minutes: 15 },
+    ] {
+      _ = chair.send(Server.exams.create(details))
+    }
+
+    tab = joined("ann").open_tab("/exams")
+    expect tab.texts(css(".exam-card h2")) == ["Voice", "Cello", "Harp"]
+    expect tab.texts(css(".exam-card .facts li"))
+      == ["May 20, 2027", "at least 15 min", "June 14, 2027", "up to 30 min", "No date yet"]
+  })
+}
+
+test "the chair creates an exam, but not with its limits the wrong way round"
+    with scenarios, test_tabs {
+  play(() => {
+    tab = signed_in("chair").open_tab("/exams")
+    expect tab.is_visible("There are no exams yet.")
+    tab.click("New exam")
+    tab.type("Title", "Piano")
+    tab.type("Shortest, in minutes", "40")
+    tab.type("Longest, in minutes", "30")
+    tab.click("Create exam")
+    expect tab.is_visible("The shortest time can't be over the longest.")
+    tab.type("Longest, in minutes", "45")
+    tab.click("Create exam")
+    expect tab.is_visible("Piano") and tab.is_visible("40 to 45 min")
+  })
+}
