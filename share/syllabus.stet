@@ -32,3 +32,15 @@ pub fn ExamDetails.time_limits(self) -> Text? {
     (none, none) => none
   }
 }
+
+// This is several times what any jury asks for. It bounds the work of matching.
+pub const max_requirements = 24
+
+pub type RequirementName = Text
+  where not it.is_blank() and it.char_count() <= 60, "Enter a name of up to 60 characters."
+
+pub type Guidance = Text where it.char_count() <= 300, "Keep the guidance to 300 characters."
+
+pub data Wording { name: RequirementName, guidance: Guidance = "" }
+
+pub data Requirement { key id: Int, wording: Wording }

@@ -30,3 +30,7 @@ fieldset[name=code] { display: contents }
 .facts { display: flex; flex-wrap: wrap; gap: .25rem 1rem; margin: 0; padding: 0; list-style: none; color: var(--muted-foreground) }
 .facts li { display: flex; gap: .35rem; align-items: center; margin: 0 }
 .field-pair { display: grid; grid-template-columns: 1fr 1fr; gap: 1rem }
+.card-link { color: inherit; text-decoration: none }
+.card-link::after { content: ""; position: absolute; inset: 0 }
+.card:has(.card-link:hover) { border-color: var(--ring) }
+.instructions { max-width: 44rem; white-space: pre-line; overflow-wrap: anywhere }

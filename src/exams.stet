@@ -1,14 +1,17 @@
 // Exams, which everyone reads and the chair sets.
+import calls { Edit, Seen }
 import server/backend { Tx, User }
-import ../share/syllabus { ExamDetails }
+import ../share/syllabus { ExamDetails, Requirement }
 import ./access
 import ./state { State }
 
-pub data Exam { key id: Text, details: ExamDetails }
+pub data Exam { key id: Text, details: ExamDetails, requirements: List<Requirement> }
 
 pub data ExamList { exams: List<Exam>, may_create: Bool }
 
-pub fn shown(id: Str, saved: state.Exam) -> Exam { Exam { id, details: saved.details } }
+pub fn shown(id: Str, saved: state.Exam) -> Exam {
+  Exam { id, details: saved.details, requirements: saved.requirements }
+}
 
 // The soonest exam comes first, and those with no date come last.
 export query list(user: User, db: State) -> ExamList {
@@ -17,9 +20,33 @@ export query list(user: User, db: State) -> ExamList {
   ExamList { exams, may_create: access.may_set_exams(user) }
 }
 
+pub data ExamPage { exam: Exam, may_change: Bool }
+
+export query one(user: User, db: State, id: Text) -> ExamPage {
+  ExamPage { exam: shown(id, access.exam(db, id)), may_change: access.may_set_exams(user) }
+}
+
 export mutation create(user: User, edit db: State, edit tx: Tx, details: ExamDetails) -> Text {
   access.check_sets_exams(user)
   id = tx.new_id()
   db.exams.insert(id, state.Exam { details })
   id
+}
+
+export mutation update(
+  user: User,
+  edit db: State,
+  id: Text,
+  change: Edit<ExamDetails>,
+) -> ExamDetails {
+  var exam = access.exam_to_change(db, user, id)
+  exam.details = change.over(exam.details)
+  db.exams.put(id, exam)
+  exam.details
+}
+
+export mutation delete(user: User, edit db: State, seen: Seen<Exam>) {
+  id = seen.value.id
+  seen.check_unchanged(shown(id, access.exam_to_change(db, user, id)))
+  db.exams.remove(id)
 }

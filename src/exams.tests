@@ -1,6 +1,6 @@
 import test_tabs { css }
 import time
-import server/scenarios { anonymous }
+import server/scenarios { anonymous, becomes_true }
 import ./account { joined, signed_in }
 import ./main { play }
 import ./people { invited }
@@ -50,5 +50,35 @@ test "the chair creates an exam, but not with its limits the wrong way round"
     tab.type("Longest, in minutes", "45")
     tab.click("Create exam")
     expect tab.is_visible("Piano") and tab.is_visible("40 to 45 min")
+  })
+}
+
+test "the chair edits an exam, and then deletes it" with scenarios, test_tabs {
+  play(() => {
+    chair = signed_in("chair")
+    id = chair.send(Server.exams.create(ExamDetails { title: "Piano" }))
+    (tab, student_tab) = (chair.open_tab("/exams/{id}"), joined("ann").open_tab("/exams/{id}"))
+    expect not student_tab.is_visible("Edit exam")
+    tab.click("Edit exam")
+    tab.type("Instructions for students", "Play from memory.")
+    tab.click("Save")
+    expect becomes_true(1s, () => student_tab.is_visible("Play from memory."))
+    tab.click("Delete exam")
+    tab.click("Delete")
+    expect tab.is_visible("There are no exams yet.")
+    expect becomes_true(1s, () => student_tab.is_visible("That exam has been deleted."))
+  })
+}
+
+test "a save from an old screen doesn't undo a newer one" with scenarios {
+  play(() => {
+    (chair, first) = (signed_in("chair"), ExamDetails { title: "Piano" })
+    id = chair.send(Server.exams.create(first))
+    _ = chair.send(Server.exams.update(id, Edit.of(first, ExamDetails { title: "Harp" })))
+    expect chair.send(Server.exams.update(id, Edit.of(first, ExamDetails {
+      title: "Oboe",
+    }))) fails e and e.message.contains("changed")
+
+    expect chair.send(Server.exams.one(id)).exam.details.title == "Harp"
   })
 }

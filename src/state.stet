@@ -3,14 +3,20 @@
 import server/members
 import server/saved_state
 import server/store
-import ../share/syllabus { ExamDetails }
+import ../share/syllabus { ExamDetails, Requirement }
 import ./roles
 import ./roles { Role }
 
 pub type UserName = Text
   where not it.is_blank() and it.char_count() <= 100, "Enter a name of up to 100 characters."
 
-pub data Exam { details: ExamDetails }
+pub data Exam {
+  details: ExamDetails,
+  requirements: List<Requirement> = [],
+
+  // An id is never used again, so a tick for a removed requirement can't count for a new one.
+  next_requirement_id: Int = 1,
+}
 
 pub type State {
   // By user id. Show these to others, and not email addresses.

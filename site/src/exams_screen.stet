@@ -1,6 +1,7 @@
 // The list of exams.
 import editing { Draft }
 import icons { Icon }
+import router
 import widgets/dialog
 import ../../share/syllabus { ExamDetails }
 import ../../src/exams { Exam }
@@ -31,7 +32,7 @@ view ExamsScreen() at "/exams" in Shell {
 
 view ExamCard(exam: Exam) {
   <li class="card exam-card">
-    <h2>{exam.details.title}</h2>
+    <h2><a class="card-link" href="/exams/{exam.id}">{exam.details.title}</a></h2>
     <ExamFacts details={exam.details}/>
   </li>
 }
@@ -45,8 +46,8 @@ view NewExamDialog(on.close) {
       edits={edit @draft}
       key="new"
       on.submit={
-        _ = await Server.exams.create(form)
-        await on.close()
+        id = await Server.exams.create(form)
+        router.push("/exams/{id}")
       }
     >
       <ExamFields details={edit @draft}/>
