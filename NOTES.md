@@ -32,3 +32,5 @@ Who may see and do what:
 - Anyone may join, and starts as a student.
 - A student has at most one program for each exam.
 - Each requirement takes one piece. For two studies, the chair lists two requirements.
+- An exam has up to 24 requirements, and no two with the same name.
+- Rewording a requirement keeps its ticks. Removing it loses them, even if it's added again.

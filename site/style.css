@@ -34,3 +34,12 @@ fieldset[name=code] { display: contents }
 .card-link::after { content: ""; position: absolute; inset: 0 }
 .card:has(.card-link:hover) { border-color: var(--ring) }
 .instructions { max-width: 44rem; white-space: pre-line; overflow-wrap: anywhere }
+.chips { display: flex; flex-wrap: wrap; gap: .35rem; margin: 0; padding: 0; list-style: none }
+.chips > li { margin: 0 }
+.field-row { display: grid; gap: .75rem; align-items: start }
+@media (min-width: 44rem) { .field-row > button { margin-top: 1.6rem } }
+
+/* An exam's requirements */
+.requirement-row { display: flex; flex: 1; gap: .25rem; align-items: center; min-width: 0 }
+.requirement-text { display: grid; flex: 1; overflow-wrap: anywhere }
+@media (min-width: 44rem) { .requirement-fields { grid-template-columns: 1fr 2fr auto } }

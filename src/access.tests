@@ -34,7 +34,8 @@ test "only staff can tell what a member's email address is" with scenarios {
 
 // List what a lower role may use after `except`, so that a route that's added later is refused too.
 const only_for_chairs = """
-  /_calls/people/* /_calls/exams/* except /_calls/exams/list /_calls/exams/one
+  /_calls/people/* /_calls/exams/* /_calls/requirements/*
+  except /_calls/exams/list /_calls/exams/one
   /_calls/people/list /_calls/people/invite /_calls/people/withdraw
   /_calls/people/set_disabled
   """
@@ -51,6 +52,7 @@ fn set_up_users(name: Str) -> Customer {
     staff: [copy chair, copy teacher],  // They may see every user's data.
     staff_only: [
       "/_calls/people/*", "/_calls/exams/create", "/_calls/exams/update", "/_calls/exams/delete",
+      "/_calls/requirements/*",
     ],
     refused: [(signed_out, "/_calls/account/me"), (teacher, only_for_chairs)],
     leavers: [(leaver, chair.new_call(Server.people.set_disabled(leaver_id, true)))],

@@ -7,6 +7,7 @@ import widgets/dialog
 import ../../src/exams { Exam }
 import ./exam_parts { ExamFacts, ExamFields }
 import ./layout { Shell }
+import ./requirement_list { EditableRequirements, RequirementList }
 
 view ExamScreen(id: Text) at "/exams/{id}" in Shell {
   live page = await Server.exams.one(id)
@@ -20,6 +21,20 @@ view ExamScreen(id: Text) at "/exams/{id}" in Shell {
   if not @exam.details.instructions.is_blank() {
     <p class="instructions">{@exam.details.instructions}</p>
   }
+  <section class="stack">
+    <hgroup>
+      <h2>"A program must include"</h2>
+      <p>"Each of these takes a piece of its own."</p>
+    </hgroup>
+    if @exam.requirements.is_empty() {
+      <p class="empty">"The chair hasn't listed any requirements yet."</p>
+    }
+    if @page.may_change {
+      <EditableRequirements exam={@exam}/>
+    } else {
+      <RequirementList exam={@exam}/>
+    }
+  </section>
 }
 
 view ChairButtons(exam: Exam) {

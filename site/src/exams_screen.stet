@@ -34,6 +34,9 @@ view ExamCard(exam: Exam) {
   <li class="card exam-card">
     <h2><a class="card-link" href="/exams/{exam.id}">{exam.details.title}</a></h2>
     <ExamFacts details={exam.details}/>
+    <ul class="chips">
+      for requirement in exam.requirements { <li class="badge">{requirement.wording.name}</li> }
+    </ul>
   </li>
 }
 
