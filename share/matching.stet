@@ -1,23 +1,85 @@
 // Gives each requirement a piece of its own, by Kuhn's algorithm. Requirements go by their
 // positions and pieces by their ids: `options[r]` lists the pieces that could satisfy requirement
-// r.
+// r. An arrangement lists the piece that each requirement has, or none.
+part proofs/matching
 
 pub data Matching {
-  // For each requirement, the piece that satisfies it.
-  pieces: List<Int?>,
+  pieces: List<Int?>,  // The arrangement.
 
   // For each requirement, whether it's unmet, or holds a piece that an unmet one is waiting for,
   // directly or through others. These are the ones that have too few pieces among them.
   is_competing: List<Bool>,
 }
 
+// A requirement only has a piece that could satisfy it, and no piece counts twice.
+pub spec fn is_arrangement(options: [List<Int>], pieces: [Int?]) -> Bool {
+  pieces.size == options.size
+    and every r in 0..pieces.size {
+      if pieces[r] is some(piece) { options[r].has(piece) }
+    }
+    and every a in 0..pieces.size {
+      every b in 0..pieces.size { a == b or pieces[a] is none or pieces[a] != pieces[b] }
+    }
+}
+
+pub spec fn is_complete(pieces: [Int?]) -> Bool {
+  every piece in pieces { piece is not none }
+}
+
+pub spec fn count_met(pieces: [Int?]) -> Int { pieces.count(piece => piece is not none) }
+
+// Every piece that this requirement could use is held by one of the group.
+pub spec fn is_blocked(
+  options: [List<Int>],
+  pieces: [Int?],
+  group: [Bool],
+  requirement: Int,
+) -> Bool {
+  require 0 <= requirement < options.size, group.size == pieces.size
+
+  every piece in options[requirement] {
+    any holder in 0..pieces.size { group[holder] and pieces[holder] == some(piece) }
+  }
+}
+
 pub fn best(options: [List<Int>]) -> Matching {
+  claim is_arrangement(options, result.pieces)
+  claim result.is_competing.size == options.size
+  claim every r in 0..options.size { result.pieces[r] is not none or result.is_competing[r] }
+  claim every r in 0..options.size {
+    if result.is_competing[r] { is_blocked(options, result.pieces, result.is_competing, r) }
+  }
+
+  claim every other: List<Int?> {
+    if is_arrangement(options, other) { count_met(other) <= count_met(result.pieces) }
+  }
+
+  claim every other: List<Int?> {
+    if is_arrangement(options, other) and is_complete(other) { is_complete(result.pieces) }
+  }
+
+  claim terminates
+  claim never panics except ["deep recursion"]  // It goes no deeper than there are requirements.
+
   var pieces = List<Int?>.filled(options.size, none)
   var is_competing = List.filled(options.size, false)
   for requirement in 0..options.size {
+    invariant is_arrangement(options, pieces) and is_competing.size == options.size
+    invariant every r in 0..requirement { pieces[r] is not none or is_competing[r] }
+    invariant every r in requirement..options.size { pieces[r] is none and not is_competing[r] }
+    invariant every r in 0..options.size {
+      if is_competing[r] { is_blocked(options, pieces, is_competing, r) }
+    }
+
     // Requirements that couldn't make room once never can, so they aren't asked again.
     var is_asked = copy is_competing
     if not find_piece(options, requirement, edit pieces, edit is_asked) { is_competing = is_asked }
+  }
+
+  prove every other: List<Int?> {
+    if is_arrangement(options, other) { count_met(other) <= count_met(pieces) }
+  } by {
+    cannot_be_beaten(options, pieces, is_competing, other)
   }
 
   Matching { pieces, is_competing }
@@ -31,8 +93,59 @@ fn find_piece(
   edit pieces: List<Int?>,
   edit is_asked: List<Bool>,
 ) -> Bool {
+  proved require is_arrangement(options, pieces) and is_asked.size == options.size
+  proved require 0 <= requirement < options.size and not is_asked[requirement]
+  decreases is_asked.count(asked => not asked)
+  claim terminates
+
+  claim is_arrangement(options, pieces) and is_asked.size == options.size
+  claim is_asked[requirement]
+  claim is_asked.count(asked => not asked) <= (old is_asked).count(asked => not asked)
+
+  // Those that had been asked keep their pieces, and no other requirement gains or loses one.
+  claim every r in 0..options.size {
+    if (old is_asked)[r] { is_asked[r] and pieces[r] == (old pieces)[r] }
+  }
+
+  claim every r in 0..options.size {
+    r == requirement or (pieces[r] is none) == ((old pieces)[r] is none)
+  }
+
+  // If it succeeds, its old piece is left free. If not, all that it asked are blocked.
+  claim if result { pieces[requirement] is not none }
+  claim if result and (old pieces)[requirement] is not none {
+    every r in 0..options.size { pieces[r] != (old pieces)[requirement] }
+  }
+
+  claim if not result { pieces == old pieces }
+  claim if not result {
+    every r in 0..options.size {
+      if is_asked[r] and not (old is_asked)[r] {
+        is_blocked(options, pieces, is_asked, r) and (r == requirement or pieces[r] is not none)
+      }
+    }
+  }
+
   is_asked[requirement] = true
-  for piece in options[requirement] {
+  for at, piece in options[requirement] {
+    invariant pieces == old pieces and is_asked.size == options.size and is_asked[requirement]
+    invariant is_asked.count(asked => not asked) < (old is_asked).count(asked => not asked)
+    invariant every r in 0..options.size {
+      if (old is_asked)[r] { is_asked[r] }
+    }
+
+    invariant every r in 0..options.size {
+      if is_asked[r] and not (old is_asked)[r] and r != requirement {
+        is_blocked(options, pieces, is_asked, r) and pieces[r] is not none
+      }
+    }
+
+    invariant every i in 0..at {
+      any holder in 0..pieces.size {
+        is_asked[holder] and pieces[holder] == some(options[requirement][i])
+      }
+    }
+
     is_free = match pieces.find(some(piece)) {
       some(holder) =>
         not is_asked[holder] and find_piece(options, holder, edit pieces, edit is_asked)
