@@ -34,3 +34,6 @@ Who may see and do what:
 - Each requirement takes one piece. For two studies, the chair lists two requirements.
 - An exam has up to 24 requirements, and no two with the same name.
 - Rewording a requirement keeps its ticks. Removing it loses them, even if it's added again.
+- A student can only choose a teacher, or a chair, who has accepted their invitation and isn't disabled.
+- A teacher who is made a student no longer sees the programs that they taught.
+- An exam that has programs can't be deleted.

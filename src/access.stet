@@ -2,8 +2,12 @@
 // user themselves.
 import calls
 import server/backend { User }
+import server/private_rows { Private }
 import ./roles
-import ./state { Exam, State }
+import ./roles { Role }
+import ./state { Exam, Program, State }
+
+// ## Exams
 
 pub fn may_set_exams(user: User) -> Bool { roles.is_chair(user.role) }
 
@@ -17,4 +21,85 @@ pub fn exam(db: State, id: Str) -> Exam {
 pub fn exam_to_change(db: State, user: User, id: Str) -> Exam {
   check_sets_exams(user)
   exam(db, id)
+}
+
+// ## Programs
+
+pub data ProgramId { exam_id: Text, student_id: Text }
+
+pub fn ProgramId.key(self) -> (Text, Text) { (@exam_id, @student_id) }
+
+// What someone is to one program. A chair who teaches its student is its teacher.
+pub type Part = student | teacher | chair
+
+// A program that the user may see.
+pub data Opened { id: ProgramId, exam: Exam, program: Program, part: Part }
+
+pub fn may_start_programs(user: User) -> Bool { not roles.can_teach(user.role) }
+
+pub fn check_starts_programs(user: User) {
+  if not may_start_programs(user) { fail calls.forbidden("Only a student can start a program.") }
+}
+
+// Returns none if the user may not see this program.
+pub fn read(user: User, stored: Private<Program>) -> (Program, Part)? {
+  // A student sees their own programs and no others, even if they used to teach.
+  claim if user.role < Role.teacher.rank() { (result is not none) == (stored.owner == user.id) }
+
+  // A teacher only sees those of their own students.
+  claim if result is some((found, _)) and user.role < Role.chair.rank() {
+    stored.owner == user.id or found.teacher_id == user.id
+  }
+
+  program = try stored.read(private_rows.read_as(stored.owner))
+  if stored.owner == user.id { return (program, :student) }
+  if roles.can_teach(user.role) and program.teacher_id == user.id { return (program, :teacher) }
+  if roles.is_chair(user.role) { return (program, :chair) }
+  none
+}
+
+// A program that's hidden gets the same refusal as one that doesn't exist.
+pub fn program(db: State, user: User, id: ProgramId) -> Opened {
+  find_program(db, user, id)
+    else fail calls.not_found("There's no such program, or it isn't yours to see.")
+}
+
+fn find_program(db: State, user: User, id: ProgramId) -> Opened? {
+  stored = try db.programs.get(id.key())
+  if stored.owner != id.student_id { panic("a program belongs to its student") }
+  (found, part) = try read(user, stored)
+  Opened { id, exam: try db.exams.get(id.exam_id), program: found, part }
+}
+
+// Every program that the user may see.
+pub fn programs(db: State, user: User) -> List<Opened> {
+  keys = if roles.is_chair(user.role) {
+    db.programs.all().keys()
+  } else {
+    db.programs.all_with_key(it => it.student, user.id).keys()
+      + db.programs.all_with_key(it => it.teacher, user.id).keys()
+  }
+
+  keys.filter_map(((exam_id, student_id)) => find_program(db, user, ProgramId {
+    exam_id,
+    student_id,
+  }))
+}
+
+pub type Action = withdraw
+
+// Returns why someone may not do this to a program, or none if they may. The first row that
+// matches wins.
+table part_refusal(part: Part, action: Action) -> Str? {
+  :student | :withdraw => none
+  _        | :withdraw => "Only its student can withdraw a program."
+}
+
+// The page is sent these answers too, so it offers only what the server would allow.
+pub fn Opened.refusal(self, action: Action) -> Str? { part_refusal(@part, action) }
+
+pub fn program_to(db: State, user: User, id: ProgramId, action: Action) -> Opened {
+  opened = program(db, user, id)
+  if opened.refusal(action) is some(reason) { fail calls.forbidden(reason) }
+  opened
 }

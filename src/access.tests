@@ -4,6 +4,8 @@ import server/two_worlds
 import ./account { joined, signed_in }
 import ./main { play }
 import ./people { invited }
+import ./requirements { piano_exam }
+import ./programs
 
 // This fails if a user can see or change what's another's, or use what's only for staff. It finds
 // each export by itself, and what's meant to be shared is listed here.
@@ -14,6 +16,7 @@ test "each route keeps users apart" with scenarios {
     :shared("/_calls/reset/*"),
     :shared("/_calls/exams/list"),
     :shared("/_calls/exams/one"),
+    :shared("/_calls/teachers/list"),
   ])
 }
 
@@ -47,6 +50,7 @@ fn set_up_users(name: Str) -> Customer {
   expect signed_out.post("/_calls/sign_out", "").status() == 204
   ((teacher, _), (leaver, leaver_id)) =
     (invited("teacher-{name}", :teacher), invited("left-{name}", :teacher))
+  _ = user.send(Server.programs.start(piano_exam(chair), leaver_id))
   Customer {
     people: [user],
     staff: [copy chair, copy teacher],  // They may see every user's data.

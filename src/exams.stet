@@ -14,10 +14,13 @@ pub fn shown(id: Str, saved: state.Exam) -> Exam {
 }
 
 // The soonest exam comes first, and those with no date come last.
+pub fn by_date(db: State) -> List<Exam> {
+  exams = db.exams.all().map(row => shown(row.key(), row.value()))
+  exams.sorted_by(exam => (exam.details.date is none, exam.details.date?.day_number() else 0))
+}
+
 export query list(user: User, db: State) -> ExamList {
-  var exams = db.exams.all().map(row => shown(row.key(), row.value()))
-  exams.sort_by(exam => (exam.details.date is none, exam.details.date?.day_number() else 0))
-  ExamList { exams, may_create: access.may_set_exams(user) }
+  ExamList { exams: by_date(db), may_create: access.may_set_exams(user) }
 }
 
 pub data ExamPage { exam: Exam, may_change: Bool }
@@ -48,5 +51,9 @@ export mutation update(
 export mutation delete(user: User, edit db: State, seen: Seen<Exam>) {
   id = seen.value.id
   seen.check_unchanged(shown(id, access.exam_to_change(db, user, id)))
+  if db.programs.count_under(id) > 0 {
+    fail calls.invalid("Students have programs for this exam, so it can't be deleted.")
+  }
+
   db.exams.remove(id)
 }

@@ -1,9 +1,11 @@
 // What the server saves, and the rules that it follows. Rows are held in memory, and each change is
 // synced to a log on disk before the reply is sent.
 import server/members
+import server/private_rows { Private }
 import server/saved_state
 import server/store
 import ../share/syllabus { ExamDetails, Requirement }
+import ./program_rules { ProgramChange }
 import ./roles
 import ./roles { Role }
 
@@ -18,10 +20,25 @@ pub data Exam {
   next_requirement_id: Int = 1,
 }
 
+pub data Program { teacher_id: Text }
+
+pub data ProgramIndexes { student: store.Index<Text>, teacher: store.Index<Text> }
+
+pub ProgramIndexes is store.Indexes<(Text, Text), Private<Program>> {
+  fn add_keys(edit self, _key: (Text, Text), stored: Private<Program>) {
+    @student.add(stored.owner)
+    @teacher.add(stored.read_for_index(@teacher).teacher_id)
+  }
+}
+
 pub type State {
   // By user id. Show these to others, and not email addresses.
   pub names: store.Table<Text, UserName> = store.Table(),
   pub exams: store.Table<Text, Exam> = store.Table(),  // by id
+
+  // By exam and student. The student owns the row, and only `access.read` can look inside it.
+  pub programs: store.Table<(Text, Text), Private<Program>, store.InMemory, ProgramIndexes> =
+    store.Table(),
 }
 
 pub State is store.Tables
@@ -45,7 +62,7 @@ pub State is saved_state.Stored {
   // This runs after every change, whichever mutation, job or sign-up made it. If a rule is broken,
   // nothing is saved. state.tests breaks each on purpose.
   fn rules(before: State, after: State, edit tx: saved_state.Tx) {
-    State { names, exams } = after
+    State { names, exams, programs: _ } = after
 
     only_own_name = names.all_changes(before.names, (member_id, _, _) => member_id == tx.user_id)
     tx.guard_rule(
@@ -56,5 +73,55 @@ pub State is saved_state.Stored {
     only_chair = exams.all_changes(before.exams, (_, _, _) => roles.is_chair(tx.role))
     kept_exams = tx.keeps_rule("only the chair changes an exam", only_chair)
     proved require kept_exams
+
+    by_student = all_program_changes(before, after, tx, it => it.only_student_starts_or_withdraws())
+    kept_by_student = tx.keeps_rule("only its student starts or withdraws a program", by_student)
+    proved require kept_by_student
   }
+
+  // These are true of all the rows, and a release tests them on the rows that it starts with.
+  fn invariants(before: State, after: State, edit checks: saved_state.Checks) {
+    State { exams, programs, .. } = after
+
+    has_owner = programs.all_changes(before.programs, (key, _, stored) => {
+      stored is none or stored?.owner == key.1
+    })
+
+    kept_owners = checks.keeps_rule("a program belongs to its student", has_owner)
+    proved require kept_owners
+
+    has_exam = programs.all_changes(before.programs, (key, old_row, stored) => {
+      stored is none or old_row is not none or exams.has(key.0)
+    })
+
+    none_left = exams.all_changes(before.exams, (id, _, exam) => {
+      exam is not none or programs.count_under(id) == 0
+    })
+
+    kept_exams = checks.keeps_rule("a program's exam exists", has_exam and none_left)
+    proved require kept_exams
+  }
+}
+
+// Tests each program that was added, edited or removed.
+fn all_program_changes(
+  before: State,
+  after: State,
+  tx: saved_state.Tx,
+  is_allowed: fn(ProgramChange) -> Bool,
+) -> Bool {
+  after.programs.all_changes(before.programs, (key, old_row, new_row) => {
+    is_allowed(ProgramChange {
+      user_id: tx.user_id,
+      role: tx.role,
+      student_id: key.1,
+      before: opened(old_row),
+      after: opened(new_row),
+    })
+  })
+}
+
+fn opened(row: Private<Program>?) -> Program? {
+  stored = try row
+  stored.read(private_rows.read_as(stored.owner))
 }

@@ -1,9 +1,11 @@
 // These tests break each rule in `State.rules` on purpose. The mutations never do, so nothing else
 // would notice if a rule were weakened or removed.
 
+// Ann has a program for the piano exam, and Tess is her teacher.
 fn sample_state() -> State {
   var sample = State {}
   sample.exams.insert("piano", Exam { details: ExamDetails { title: "Piano" } })
+  sample.programs.insert(("piano", "ann"), Private("ann", Program { teacher_id: "tess" }))
   sample
 }
 
@@ -28,4 +30,21 @@ test "only the chair changes an exam" {
   expect broken_rule("chair", :chair, db => db.exams.put(id, exam)) is none
   expect broken_rule("tess", each(:student, :teacher), db => db.exams.put(id, exam))
     == "only the chair changes an exam"
+}
+
+test "only its student starts or withdraws a program" {
+  rule = "only its student starts or withdraws a program"
+  bos = Private("bo", Program { teacher_id: "tess" })
+  expect broken_rule("bo", :student, db => db.programs.put(("piano", "bo"), bos)) is none
+  expect broken_rule("tess", :teacher, db => db.programs.put(("piano", "bo"), bos)) == rule
+  expect broken_rule("bo", :student, db => db.programs.remove(("piano", "ann"))) == rule
+}
+
+test "a program belongs to its student, and its exam exists" {
+  bos = Private("bo", Program { teacher_id: "tess" })
+  expect broken_rule("cy", :student, db => db.programs.put(("piano", "cy"), bos))
+    == "a program belongs to its student"
+  expect broken_rule("bo", :student, db => db.programs.put(("harp", "bo"), bos))
+    == "a program's exam exists"
+  expect broken_rule("chair", :chair, db => db.exams.remove("piano")) == "a program's exam exists"
 }

@@ -1,0 +1,79 @@
+// A student's program for one exam: starting it, reading it and withdrawing it.
+import calls { Seen }
+import server/backend { Tx, User }
+import server/private_rows { Private }
+import ./access
+import ./access { Action, Opened, Part }
+import ./account
+import ./exams { Exam }
+import ./state { State }
+import ./teachers
+import ./teachers { Teacher }
+
+pub type ProgramId = access.ProgramId
+
+pub data Program {
+  id: ProgramId,
+  student: Text,
+  teacher: Teacher,
+  exam: Exam,
+  part: Part,
+  allowed: List<Action>,
+}
+
+fn shown(db: State, opened: Opened) -> Program {
+  Opened { id, exam, program, part } = opened
+  Program {
+    id,
+    student: account.name_of(db, id.student_id),
+    teacher: Teacher { id: program.teacher_id, name: account.name_of(db, program.teacher_id) },
+    exam: exams.shown(id.exam_id, exam),
+    part,
+    allowed: Action.all.filter(action => opened.refusal(action) is none),
+  }
+}
+
+export query one(user: User, db: State, id: ProgramId) -> Program {
+  shown(db, access.program(db, user, id))
+}
+
+// A student's first screen: their own programs, and the exams that they could start one for.
+pub data Mine { programs: List<Program>, other_exams: List<Exam> }
+
+export query mine(user: User, db: State) -> Mine {
+  own = access.programs(db, user).filter(opened => opened.part is :student)
+  other_exams = exams.by_date(db).filter(exam => {
+    access.may_start_programs(user) and not own.any(opened => opened.id.exam_id == exam.id)
+  })
+
+  Mine { programs: own.map(opened => shown(db, opened)), other_exams }
+}
+
+export mutation start(
+  user: User,
+  edit db: State,
+  edit tx: Tx,
+  exam_id: Text,
+  teacher_id: Text,
+) -> ProgramId {
+  access.check_starts_programs(user)
+  _ = access.exam(db, exam_id)
+  teachers.check_may_teach(tx, teacher_id, user.id)
+  id = ProgramId { exam_id, student_id: user.id }
+  if db.programs.has(id.key()) {
+    fail calls.invalid("You already have a program for this exam.")
+  }
+
+  save(edit db, id, state.Program { teacher_id })
+  id
+}
+
+export mutation withdraw(user: User, edit db: State, seen: Seen<Program>) {
+  opened = access.program_to(db, user, seen.value.id, :withdraw)
+  seen.check_unchanged(shown(db, opened))
+  db.programs.remove(opened.id.key())
+}
+
+pub fn save(edit db: State, id: ProgramId, take program: state.Program) {
+  db.programs.put(id.key(), Private(id.student_id, program))
+}

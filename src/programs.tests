@@ -1,0 +1,80 @@
+import server/scenarios { TestClient, anonymous }
+import ./account { joined, signed_in }
+import ./main { play }
+import ./people { invited }
+import ./requirements { piano_exam }
+
+// Ann has an empty program for `piano_exam`, and Tess is her teacher.
+pub data Studio {
+  chair: TestClient,
+  tess: TestClient,
+  tess_id: Text,
+  ann: TestClient,
+  id: ProgramId,
+}
+
+pub fn studio() -> Studio {
+  (chair, (tess, tess_id), ann) = (signed_in("chair"), invited("tess", :teacher), joined("ann"))
+  id = ann.send(Server.programs.start(piano_exam(chair), tess_id))
+  Studio { chair, tess, tess_id, ann, id }
+}
+
+pub fn Studio.program(self) -> Program { @ann.send(Server.programs.one(@id)) }
+
+const hidden = "There's no such program, or it isn't yours to see."
+
+test "a program is seen by its student, its teacher and the chair, and nobody else" with scenarios {
+  play(() => {
+    Studio { chair, tess, ann, id, .. } = studio()
+    reading = Server.programs.one(id)
+    expect [ann, tess, chair].map(it => it.send(reading).part) == [:student, :teacher, :chair]
+    for outsider in [joined("bo"), invited("tom", :teacher).0] {
+      expect outsider.send(reading) fails e and e.message == hidden
+      expect outsider.send(Server.programs.mine()).programs.is_empty()
+    }
+
+    expect anonymous().send(reading) fails e and e.kind is :signed_out
+  })
+}
+
+test "a teacher who is made a student no longer sees the program" with scenarios {
+  play(() => {
+    Studio { chair, tess, tess_id, id, .. } = studio()
+    chair.send(Server.people.set_role(tess_id, :student))
+    expect tess.send(Server.programs.one(id)) fails e and e.message == hidden
+  })
+}
+
+test "a student starts one program for an exam, with someone who teaches" with scenarios {
+  play(() => {
+    Studio { chair, tess, tess_id, ann, id } = studio()
+    expect ann.send(Server.programs.start(id.exam_id, tess_id)) fails e
+      and e.message == "You already have a program for this exam."
+    expect tess.send(Server.programs.start(id.exam_id, tess_id)) fails e and e.kind is :forbidden
+
+    bo = joined("bo")
+    expect bo.send(Server.programs.start("no-such-exam", tess_id)) fails e and e.kind is :not_found
+    chair.send(Server.people.set_disabled(tess_id, true))
+    chair.send(Server.people.invite("Tom", "tom@example.com", :teacher))
+    expect bo.send(Server.teachers.list()).map(it => copy it.name) == ["Jury chair"]
+    for teacher_id in [tess_id, id.student_id, "nobody"] {
+      expect bo.send(Server.programs.start(id.exam_id, teacher_id)) fails e
+        and e.message == "Choose someone who is teaching here now."
+    }
+  })
+}
+
+test "only its student withdraws a program, and until then its exam stays" with scenarios {
+  play(() => {
+    Studio { chair, tess, ann, id, .. } = studio()
+    seen = ann.send(Server.programs.one(id))
+    for other in [tess, copy chair] {
+      expect other.send(Server.programs.withdraw(Seen.of(seen))) fails e and e.kind is :forbidden
+    }
+
+    expect chair.send(Server.exams.delete(Seen.of(seen.exam))) fails e
+      and e.message == "Students have programs for this exam, so it can't be deleted."
+    ann.send(Server.programs.withdraw(Seen.of(seen)))
+    chair.send(Server.exams.delete(Seen.of(seen.exam)))
+  })
+}
