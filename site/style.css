@@ -26,7 +26,7 @@ fieldset[name=code] { display: contents }
 /* Parts that several screens use */
 .cards { display: grid; grid-template-columns: repeat(auto-fill, minmax(min(20rem, 100%), 1fr)); gap: 1rem; padding: 0; list-style: none }
 .cards > li { position: relative; display: flex; flex-direction: column; gap: .6rem; margin: 0; overflow-wrap: anywhere }
-.cards h2 { margin: 0; font-size: 1.25rem }
+.cards :is(h2, h3) { margin: 0; font-size: 1.25rem }
 .facts { display: flex; flex-wrap: wrap; gap: .25rem 1rem; margin: 0; padding: 0; list-style: none; color: var(--muted-foreground) }
 .facts li { display: flex; gap: .35rem; align-items: center; margin: 0 }
 .field-pair { display: grid; grid-template-columns: 1fr 1fr; gap: 1rem }
@@ -43,3 +43,7 @@ fieldset[name=code] { display: contents }
 .requirement-row { display: flex; flex: 1; gap: .25rem; align-items: center; min-width: 0 }
 .requirement-text { display: grid; flex: 1; overflow-wrap: anywhere }
 @media (min-width: 44rem) { .requirement-fields { grid-template-columns: 1fr 2fr auto } }
+
+/* A program */
+.eyebrow { font-weight: 500; text-decoration: none }
+.exam-offer > button { align-self: start; margin-top: auto }

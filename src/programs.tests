@@ -1,3 +1,4 @@
+import test_tabs { BrowserTab, css }
 import server/scenarios { TestClient, anonymous }
 import ./account { joined, signed_in }
 import ./main { play }
@@ -20,6 +21,10 @@ pub fn studio() -> Studio {
 }
 
 pub fn Studio.program(self) -> Program { @ann.send(Server.programs.one(@id)) }
+
+pub fn Studio.open(self, person: TestClient) -> BrowserTab {
+  person.open_tab("/programs/{@id.exam_id}/{@id.student_id}")
+}
 
 const hidden = "There's no such program, or it isn't yours to see."
 
@@ -76,5 +81,36 @@ test "only its student withdraws a program, and until then its exam stays" with 
       and e.message == "Students have programs for this exam, so it can't be deleted."
     ann.send(Server.programs.withdraw(Seen.of(seen)))
     chair.send(Server.exams.delete(Seen.of(seen.exam)))
+  })
+}
+
+// ## Through the page
+
+test "a student chooses an exam and a teacher, and later withdraws" with scenarios, test_tabs {
+  play(() => {
+    tab = joined("bo").open_tab("/")
+    expect tab.has_text(css(".empty"), "There's no exam to prepare for yet.")
+    _ = studio()
+    tab.reload()
+    expect tab.texts(css(".exam-offer .badge")) == ["Study", "Slow movement", "Modern work"]
+    tab.click("Start a program for Piano")
+    expect tab.texts(css("option")) == ["Choose…", "Jury chair", "tess"]
+    tab.type("Teacher", "tess")
+    tab.click("Start my program")
+    expect tab.is_visible("Your program") and tab.is_visible("Taught by tess")
+
+    tab.click("Programs")
+    expect tab.texts(css(".program-card h2")) == ["Piano"] and tab.count(css(".exam-offer")) == 0
+    tab.click("Piano")
+    tab.click("Withdraw")
+    tab.click("Withdraw it")
+    expect tab.is_visible("Choose your exam below to start a program.")
+  })
+}
+
+test "another student who has the address is shown nothing" with scenarios, test_tabs {
+  play(() => {
+    tab = studio().open(joined("bo"))
+    expect tab.is_visible(hidden) and not tab.received_text().contains("tess")
   })
 }

@@ -6,7 +6,9 @@ import ./layout { Lobby }
 import ./account_screen
 import ./exam_screen
 import ./exams_screen
+import ./home_screen
 import ./people_screen
+import ./program_screen
 import ./reset_screens
 import ./sign_in { SignInForm }
 

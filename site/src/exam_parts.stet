@@ -2,10 +2,10 @@
 import editing { Draft }
 import icons { Icon }
 import locale
-import ../../share/syllabus { ExamDetails }
+import ../../share/syllabus { ExamDetails, Requirement }
 import ./layout { Field }
 
-pub view ExamFacts(details: ExamDetails) {
+pub view ExamFacts(details: ExamDetails, teacher: Text? = none) {
   <ul class="facts">
     <li>
       <Icon name={icons.calendar}/>
@@ -14,6 +14,13 @@ pub view ExamFacts(details: ExamDetails) {
     if details.time_limits() is some(limits) {
       <li><Icon name={icons.timer}/>{limits}</li>
     }
+    if teacher is some(name) { <li><Icon name={icons.user_round}/>"Taught by {name}"</li> }
+  </ul>
+}
+
+pub view RequirementNames(requirements: [Requirement]) {
+  <ul class="chips">
+    for requirement in requirements { <li class="badge">{requirement.wording.name}</li> }
   </ul>
 }
 

@@ -5,10 +5,8 @@ import router
 import widgets/dialog
 import ../../share/syllabus { ExamDetails }
 import ../../src/exams { Exam }
-import ./exam_parts { ExamFacts, ExamFields }
+import ./exam_parts { ExamFacts, ExamFields, RequirementNames }
 import ./layout { Shell }
-
-view HomeScreen() at "/" in Shell { <a href="/exams">"See the exams"</a> }
 
 view ExamsScreen() at "/exams" in Shell {
   live list = await Server.exams.list()
@@ -34,9 +32,7 @@ view ExamCard(exam: Exam) {
   <li class="card exam-card">
     <h2><a class="card-link" href="/exams/{exam.id}">{exam.details.title}</a></h2>
     <ExamFacts details={exam.details}/>
-    <ul class="chips">
-      for requirement in exam.requirements { <li class="badge">{requirement.wording.name}</li> }
-    </ul>
+    <RequirementNames requirements={exam.requirements}/>
   </li>
 }
 

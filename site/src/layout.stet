@@ -40,6 +40,9 @@ pub view Shell(children: view()) in Layout {
     <header>
       <a class="brand" href="/"><Icon name={icons.music}/>{app_name}</a>
       <nav>
+        <a href="/" aria-current={if @section == "programs" { "page" }}>
+          <Icon name={icons.list_music}/>"Programs"
+        </a>
         <a href="/exams" aria-current={if @section == "exams" { "page" }}>
           <Icon name={icons.graduation_cap}/>"Exams"
         </a>

@@ -1,0 +1,83 @@
+// The first screen: a student's own programs, and the exams that they could start one for.
+import router
+import widgets/dialog
+import ../../src/exams { Exam }
+import ../../src/programs { Program }
+import ./addresses
+import ./exam_parts { ExamFacts, RequirementNames }
+import ./layout { Shell }
+import ./teacher_field { TeacherField }
+
+view HomeScreen() at "/" in Shell {
+  live mine = await Server.programs.mine()
+
+  <title>"Programs"</title>
+  <h1>"Your programs"</h1>
+  if @mine.programs.is_empty() {
+    <p class="empty">
+      if @mine.other_exams.is_empty() {
+        "There's no exam to prepare for yet. It will be listed here once the chair has set it."
+      } else {
+        "Choose your exam below to start a program."
+      }
+    </p>
+  }
+  <ul class="cards">
+    for program in @mine.programs key program.id.exam_id { <ProgramCard program={program}/> }
+  </ul>
+  if not @mine.other_exams.is_empty() {
+    <section class="stack">
+      <h2>"Start a program"</h2>
+      <ul class="cards">
+        for exam in @mine.other_exams { <ExamOffer exam={exam}/> }
+      </ul>
+    </section>
+  }
+}
+
+view ProgramCard(program: Program) {
+  <li class="card program-card">
+    <h2>
+      <a class="card-link" href={addresses.program(program.id)}>{program.exam.details.title}</a>
+    </h2>
+    <ExamFacts details={program.exam.details} teacher={program.teacher.name}/>
+  </li>
+}
+
+view ExamOffer(exam: Exam) {
+  live title = exam.details.title
+  var is_starting = false
+
+  <li class="card exam-offer">
+    <h3>{@title}</h3>
+    <ExamFacts details={exam.details}/>
+    <RequirementNames requirements={exam.requirements}/>
+    <button aria-label="Start a program for {@title}" on.click={@is_starting = true}>
+      "Start"
+    </button>
+    if @is_starting {
+      <StartDialog exam={exam} on.close={@is_starting = false}/>
+    }
+  </li>
+}
+
+view StartDialog(exam: Exam, on.close) {
+  <dialog.Dialog aria-label="Who is your teacher?" on.close={on.close()}>
+    <h2>"Who is your teacher?"</h2>
+    <form
+      on.submit={
+        id = await Server.programs.start(exam.id, form)
+        router.push(addresses.program(id))
+      }
+    >
+      <p class="muted">
+        "They'll tick what each of your pieces could count for. Only you, your teacher and the chair will see your program."
+      </p>
+      <TeacherField/>
+      <footer>
+        <button type="button" on.click={on.close()}>"Cancel"</button>
+        <button class="primary">"Start my program"</button>
+      </footer>
+    </form>
+  </dialog.Dialog>
+}

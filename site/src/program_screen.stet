@@ -1,0 +1,45 @@
+// One program, where its student and its teacher work.
+import calls
+import router
+import widgets/dialog
+import ../../src/programs { Program, ProgramId }
+import ./exam_parts { ExamFacts }
+import ./layout { Shell }
+
+view ProgramScreen(exam_id: Text, student_id: Text) at "/programs/{exam_id}/{student_id}" in Shell {
+  live program = await Server.programs.one(ProgramId { exam_id, student_id })
+  live details = @program.exam.details
+
+  <title>"{@program.student}: {@details.title}"</title>
+  <header>
+    <hgroup>
+      <a class="eyebrow" href="/exams/{exam_id}">{@details.title}</a>
+      <h1>
+        if @program.part is :student { "Your program" } else { {@program.student} }
+      </h1>
+      <ExamFacts details={@details} teacher={@program.teacher.name}/>
+    </hgroup>
+    <div class="row">
+      if @program.allowed.has(:withdraw) { <WithdrawButton program={@program}/> }
+    </div>
+  </header>
+}
+
+view WithdrawButton(program: Program) {
+  live decision = calls.deciding_on(program)
+
+  fn withdraw() {
+    detail = "Its pieces and your teacher's ticks will be deleted."
+    if await dialog.confirm(
+      "Withdraw this program?",
+      detail: detail,
+      accept: "Withdraw it",
+      is_destructive: true,
+    ) {
+      await Server.programs.withdraw(@decision.seen)
+      router.push("/")
+    }
+  }
+
+  <button class="ghost" on.click={await withdraw()}>"Withdraw"</button>
+}
