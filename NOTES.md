@@ -37,3 +37,5 @@ Who may see and do what:
 - A student can only choose a teacher, or a chair, who has accepted their invitation and isn't disabled.
 - A teacher who is made a student no longer sees the programs that they taught.
 - An exam that has programs can't be deleted.
+- A program has up to 40 pieces. It can't list the same composer and title twice, ignoring case, since that piece could then count twice.
+- A length is typed as 4:30, 4'30" or just 4.

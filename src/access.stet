@@ -86,13 +86,16 @@ pub fn programs(db: State, user: User) -> List<Opened> {
   }))
 }
 
-pub type Action = withdraw
+// To arrange is to add, edit, move or remove pieces.
+pub type Action = arrange | withdraw
 
 // Returns why someone may not do this to a program, or none if they may. The first row that
 // matches wins.
 table part_refusal(part: Part, action: Action) -> Str? {
-  :student | :withdraw => none
-  _        | :withdraw => "Only its student can withdraw a program."
+  :student or :teacher | :arrange  => none
+  _                    | :arrange  => "Only its student and its teacher can change a program."
+  :student             | :withdraw => none
+  _                    | :withdraw => "Only its student can withdraw a program."
 }
 
 // The page is sent these answers too, so it offers only what the server would allow.

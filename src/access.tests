@@ -5,6 +5,7 @@ import ./account { joined, signed_in }
 import ./main { play }
 import ./people { invited }
 import ./requirements { piano_exam }
+import ./pieces { details_of }
 import ./programs
 
 // This fails if a user can see or change what's another's, or use what's only for staff. It finds
@@ -17,6 +18,10 @@ test "each route keeps users apart" with scenarios {
     :shared("/_calls/exams/list"),
     :shared("/_calls/exams/one"),
     :shared("/_calls/teachers/list"),
+
+    // Any student may take any exam. It's `student_id` that says whose a program is.
+    :shared_input("/_calls/programs/*", "exam_id"),
+    :shared_input("/_calls/pieces/*", "exam_id"),
   ])
 }
 
@@ -50,7 +55,8 @@ fn set_up_users(name: Str) -> Customer {
   expect signed_out.post("/_calls/sign_out", "").status() == 204
   ((teacher, _), (leaver, leaver_id)) =
     (invited("teacher-{name}", :teacher), invited("left-{name}", :teacher))
-  _ = user.send(Server.programs.start(piano_exam(chair), leaver_id))
+  id = user.send(Server.programs.start(piano_exam(chair), leaver_id))
+  user.send(Server.pieces.add(id, details_of("Chopin", "Étude for {name}", "4:20")))
   Customer {
     people: [user],
     staff: [copy chair, copy teacher],  // They may see every user's data.

@@ -2,6 +2,7 @@
 import calls { Seen }
 import server/backend { Tx, User }
 import server/private_rows { Private }
+import ../share/repertoire { Piece }
 import ./access
 import ./access { Action, Opened, Part }
 import ./account
@@ -17,6 +18,7 @@ pub data Program {
   student: Text,
   teacher: Teacher,
   exam: Exam,
+  pieces: List<Piece>,
   part: Part,
   allowed: List<Action>,
 }
@@ -28,6 +30,7 @@ fn shown(db: State, opened: Opened) -> Program {
     student: account.name_of(db, id.student_id),
     teacher: Teacher { id: program.teacher_id, name: account.name_of(db, program.teacher_id) },
     exam: exams.shown(id.exam_id, exam),
+    pieces: program.pieces,
     part,
     allowed: Action.all.filter(action => opened.refusal(action) is none),
   }

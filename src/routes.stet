@@ -5,6 +5,7 @@ import ./account
 import ./account_mail
 import ./exams
 import ./people
+import ./pieces
 import ./programs
 import ./requirements
 import ./reset
@@ -23,6 +24,7 @@ pub fn add(edit router: backend.Router) {
   account.add_routes(edit router)
   exams.add_routes(edit router)
   people.add_routes(edit router)
+  pieces.add_routes(edit router)
   programs.add_routes(edit router)
   requirements.add_routes(edit router)
   reset.add_routes(edit router)

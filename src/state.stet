@@ -4,6 +4,7 @@ import server/members
 import server/private_rows { Private }
 import server/saved_state
 import server/store
+import ../share/repertoire { Piece }
 import ../share/syllabus { ExamDetails, Requirement }
 import ./program_rules { ProgramChange }
 import ./roles
@@ -20,7 +21,11 @@ pub data Exam {
   next_requirement_id: Int = 1,
 }
 
-pub data Program { teacher_id: Text }
+pub data Program {
+  teacher_id: Text,
+  pieces: List<Piece> = [],  // In the order that they're played.
+  next_piece_id: Int = 1,
+}
 
 pub data ProgramIndexes { student: store.Index<Text>, teacher: store.Index<Text> }
 
@@ -77,6 +82,11 @@ pub State is saved_state.Stored {
     by_student = all_program_changes(before, after, tx, it => it.only_student_starts_or_withdraws())
     kept_by_student = tx.keeps_rule("only its student starts or withdraws a program", by_student)
     proved require kept_by_student
+
+    by_either = all_program_changes(before, after, tx, it => it.only_student_or_teacher_arranges())
+    kept_by_either =
+      tx.keeps_rule("only its student or its teacher changes a program's pieces", by_either)
+    proved require kept_by_either
   }
 
   // These are true of all the rows, and a release tests them on the rows that it starts with.

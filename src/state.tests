@@ -1,5 +1,6 @@
 // These tests break each rule in `State.rules` on purpose. The mutations never do, so nothing else
 // would notice if a rule were weakened or removed.
+import ./pieces { details_of }
 
 // Ann has a program for the piano exam, and Tess is her teacher.
 fn sample_state() -> State {
@@ -47,4 +48,26 @@ test "a program belongs to its student, and its exam exists" {
   expect broken_rule("bo", :student, db => db.programs.put(("harp", "bo"), bos))
     == "a program's exam exists"
   expect broken_rule("chair", :chair, db => db.exams.remove("piano")) == "a program's exam exists"
+}
+
+// Returns the rule that someone would break by making this edit to Ann's program.
+fn broken_by(user_id: Str, role: Role, make_edit: fn(edit Program)) -> Text? {
+  broken_rule(user_id, role, db => {
+    var program = opened(db.programs.get(("piano", "ann"))) else panic("the sample has it")
+    make_edit(edit program)
+    db.programs.put(("piano", "ann"), Private("ann", program))
+  })
+}
+
+fn piece(id: Int) -> Piece {
+  Piece { id, details: details_of("Satie", "Gnossienne {id}", "3") }
+}
+
+test "only its student or its teacher changes a program's pieces" {
+  expect broken_by("ann", :student, it => it.pieces.push(piece(9))) is none
+  expect broken_by("tess", :teacher, it => it.pieces.push(piece(9))) is none
+  (user_id, role) =
+    each(("bo", Role.student), ("tom", Role.teacher), ("chair", Role.chair), ("tess", Role.student))
+  expect broken_by(user_id, role, it => it.pieces.push(piece(9)))
+    == "only its student or its teacher changes a program's pieces"
 }

@@ -1,0 +1,70 @@
+// Adding, editing, ordering and removing a program's pieces, which its student and its teacher both
+// do.
+import calls { Edit, Seen }
+import unicode
+import server/backend { User }
+import ../share/ordering
+import ../share/repertoire { max_pieces, Piece, PieceDetails }
+import ./access
+import ./access { ProgramId }
+import ./programs
+import ./state { Program, State }
+
+export mutation add(user: User, edit db: State, id: ProgramId, details: PieceDetails) {
+  var program = access.program_to(db, user, id, :arrange).program
+  if program.pieces.size >= max_pieces {
+    fail calls.invalid("A program can have up to {max_pieces} pieces.")
+  }
+
+  check_is_listed_once(program, program.next_piece_id, details)
+  program.pieces.push(Piece { id: program.next_piece_id, details })
+  program.next_piece_id += 1
+  programs.save(edit db, id, program)
+}
+
+export mutation update(
+  user: User,
+  edit db: State,
+  id: ProgramId,
+  piece_id: Int,
+  change: Edit<PieceDetails>,
+) -> PieceDetails {
+  var program = access.program_to(db, user, id, :arrange).program
+  at = position_of(program, piece_id)
+  details = change.over(program.pieces[at].details)
+  check_is_listed_once(program, piece_id, details)
+  program.pieces[at].details = details
+  programs.save(edit db, id, program)
+  details
+}
+
+export mutation move(user: User, edit db: State, id: ProgramId, piece_id: Int, before: Int?) {
+  var program = access.program_to(db, user, id, :arrange).program
+  ordering.move(edit program.pieces, piece_id, before, piece => piece.id)
+  programs.save(edit db, id, program)
+}
+
+export mutation remove(user: User, edit db: State, id: ProgramId, seen: Seen<Piece>) {
+  var program = access.program_to(db, user, id, :arrange).program
+  at = position_of(program, seen.value.id)
+  seen.check_unchanged(program.pieces[at])
+  _ = program.pieces.remove(at)
+  programs.save(edit db, id, program)
+}
+
+pub fn position_of(program: Program, piece_id: Int) -> Size {
+  program.pieces.find_where(piece => piece.id == piece_id)
+    else fail calls.invalid("That piece has been removed from the program.")
+}
+
+// A piece that was listed twice could count twice.
+fn check_is_listed_once(program: Program, piece_id: Int, details: PieceDetails) {
+  if program.pieces.any(other => other.id != piece_id and looks_the_same(other.details, details)) {
+    fail calls.invalid("That piece is already in the program.", field: "title")
+  }
+}
+
+fn looks_the_same(a: PieceDetails, b: PieceDetails) -> Bool {
+  unicode.name_key(a.composer) == unicode.name_key(b.composer)
+    and unicode.name_key(a.title) == unicode.name_key(b.title)
+}

@@ -1,0 +1,107 @@
+import server/scenarios { TestClient, kill, start }
+import ../share/playing_time { length }
+import ../share/repertoire { Composer, PieceTitle }
+import ./account { joined }
+import ./main { play }
+import ./people { invited }
+import ./programs { Studio, studio }
+
+pub fn details_of(composer: Composer, title: PieceTitle, time: Str) -> PieceDetails {
+  PieceDetails { composer, title, length: length(time) }
+}
+
+// The ids of the pieces that `studio_with_pieces` has.
+pub const etude = 1
+pub const adagio = 2
+pub const fanfares = 3
+
+// Ann's program has three pieces, which last 15:15 in all.
+pub fn studio_with_pieces() -> Studio {
+  made = studio()
+  made.ann.send(Server.pieces.add(made.id, details_of("Chopin", "Étude", "4:20")))
+  made.ann.send(Server.pieces.add(made.id, details_of("Mozart", "Adagio", "7:10")))
+  made.ann.send(Server.pieces.add(made.id, details_of("Ligeti", "Fanfares", "3:45")))
+  made
+}
+
+pub fn piece_in(made: Studio, piece_id: Int) -> Piece {
+  made.program().pieces.first_where(piece => piece.id == piece_id) else panic("it isn't there")
+}
+
+pub fn titles_in(made: Studio) -> List<Text> {
+  made.program().pieces.map(piece => Text(piece.details.title))
+}
+
+test "a student and their teacher both add, edit, move and remove pieces" with scenarios {
+  play(() => {
+    made = studio_with_pieces()
+    person = if each(true, false) { made.ann } else { made.tess }
+    person.send(Server.pieces.add(made.id, details_of("Bach", "Fugue", "3")))
+    change = Edit.of(piece_in(made, adagio).details, details_of("Mozart", "Andante", "6"))
+    _ = person.send(Server.pieces.update(made.id, adagio, change))
+    person.send(Server.pieces.move(made.id, etude, none))
+    person.send(Server.pieces.remove(made.id, Seen.of(piece_in(made, fanfares))))
+    expect titles_in(made) == ["Andante", "Fugue", "Étude"]
+  })
+}
+
+// Returns how each way of changing a program's pieces is refused.
+pub fn refusals(made: Studio, person: TestClient) -> List<Text> {
+  (piece, other) = (piece_in(made, etude), details_of("Bach", "Fugue", "3"))
+  [
+    refusal(() => person.send(Server.pieces.add(made.id, other))),
+    refusal(() => {
+      _ = person.send(Server.pieces.update(made.id, etude, Edit.of(piece.details, other)))
+    }),
+    refusal(() => person.send(Server.pieces.move(made.id, etude, none))),
+    refusal(() => person.send(Server.pieces.remove(made.id, Seen.of(piece)))),
+  ]
+}
+
+pub fn refusal(call: fn() fails calls.CallError) -> Text {
+  call() catch error { return error.message }
+  "It was allowed."
+}
+
+test "nobody else changes the pieces, not even the chair" with scenarios {
+  play(() => {
+    made = studio_with_pieces()
+    expect refusals(made, made.chair)
+      .all(it => it == "Only its student and its teacher can change a program.")
+    for outsider in [joined("bo"), invited("tom", :teacher).0] {
+      expect refusals(made, outsider).all(it => it.starts_with("There's no such program"))
+    }
+  })
+}
+
+test "a piece can't be listed twice, and a program has up to 40" with scenarios {
+  play(() => {
+    made = studio_with_pieces()
+    again = details_of(" chopin", "ÉTUDE", "2")
+    expect refusal(() => made.ann.send(Server.pieces.add(made.id, again)))
+      == "That piece is already in the program."
+    change = Edit.of(piece_in(made, adagio).details, again)
+    expect made.ann.send(Server.pieces.update(made.id, adagio, change)) fails e
+      and e.kind is :invalid
+
+    for number in 4..=40 {
+      made.ann.send(Server.pieces.add(made.id, details_of("Satie", "{number}", "1")))
+    }
+
+    expect refusal(() => made.ann.send(Server.pieces.add(made.id, details_of("Satie", "41", "1"))))
+      == "A program can have up to 40 pieces."
+  })
+}
+
+test "a piece is added once, even if it's sent again after the server is killed" with scenarios {
+  play(() => {
+    made = studio()
+    same_call = made.ann.with_header("idempotency-key", "k1")
+    adding = Server.pieces.add(made.id, details_of("Bach", "Fugue", "3"))
+    same_call.send(adding)
+    kill()
+    start([])
+    same_call.send(adding)
+    expect titles_in(made) == ["Fugue"]
+  })
+}
