@@ -39,3 +39,5 @@ Who may see and do what:
 - An exam that has programs can't be deleted.
 - A program has up to 40 pieces. It can't list the same composer and title twice, ignoring case, since that piece could then count twice.
 - A length is typed as 4:30, 4'30" or just 4.
+- A piece is reviewed once its teacher has ticked it, locked it or said that it fits nothing. The student can still change its length or remove it, unless it's locked.
+- Even the teacher has to unlock a piece before removing it.

@@ -13,6 +13,40 @@ pub type PieceTitle = Text
 
 pub data PieceDetails { composer: Composer, title: PieceTitle, length: Length }
 
-pub data Piece { key id: Int, details: PieceDetails }
+// A piece is proposed until the teacher ticks it, locks it or says that it fits nothing.
+pub type Standing = proposed | reviewed | locked
+
+pub data Piece {
+  key id: Int,
+  details: PieceDetails,
+  standing: Standing = :proposed,
+  ticks: List<Int> = [],  // The ids of the requirements that it could satisfy.
+} where standing is not :proposed or ticks.is_empty()
 
 pub fn Piece.name(self) -> Text { "{@details.composer}, {@details.title}" }
+
+pub fn Piece.mark_reviewed(edit self) {
+  if @standing is :proposed { @standing = :reviewed }
+}
+
+pub fn Piece.set_tick(edit self, requirement_id: Int, is_ticked: Bool) {
+  @mark_reviewed()
+  if not is_ticked {
+    @ticks.retain(id => id != requirement_id)
+  } else if not @ticks.has(requirement_id) {
+    @ticks.push(requirement_id)
+  }
+}
+
+// To rename a piece is to change its composer or its title.
+pub type PieceChange = retime | rename | remove
+
+// Returns why a piece's standing rules out this change, or none if it doesn't. The server goes by
+// this, and so do the page's buttons. The first row that matches wins.
+pub table Standing.refusal(self, change: PieceChange, is_teacher: Bool) -> Str? {
+  :locked   | :remove | true  => "Unlock this piece first."
+  _         | _       | true  => none
+  :locked   | _       | false => "Your teacher has locked this piece, so it has to stay as it is."
+  :reviewed | :rename | false => "Your teacher has reviewed this piece, so only they can rename it. To play something else, add that as a new piece."
+  _         | _       | false => none
+}

@@ -3,6 +3,7 @@
 import calls
 import server/backend { User }
 import server/private_rows { Private }
+import ../share/repertoire { Piece, PieceChange }
 import ./roles
 import ./roles { Role }
 import ./state { Exam, Program, State }
@@ -86,20 +87,35 @@ pub fn programs(db: State, user: User) -> List<Opened> {
   }))
 }
 
-// To arrange is to add, edit, move or remove pieces.
-pub type Action = arrange | withdraw
+// To arrange is to add, edit, move or remove pieces, and to review is to tick and lock them.
+pub type Action = arrange | review | withdraw
 
 // Returns why someone may not do this to a program, or none if they may. The first row that
 // matches wins.
 table part_refusal(part: Part, action: Action) -> Str? {
   :student or :teacher | :arrange  => none
   _                    | :arrange  => "Only its student and its teacher can change a program."
+  :teacher             | :review   => none
+  _                    | :review   => "Only the student's teacher can tick or lock a piece."
   :student             | :withdraw => none
   _                    | :withdraw => "Only its student can withdraw a program."
 }
 
 // The page is sent these answers too, so it offers only what the server would allow.
-pub fn Opened.refusal(self, action: Action) -> Str? { part_refusal(@part, action) }
+pub fn Opened.refusal(self, action: Action) -> Str? {
+  if part_refusal(@part, action) is some(reason) { return reason }
+  if action is :withdraw and @program.pieces.any(piece => piece.standing is :locked) {
+    return "Your teacher has locked a piece in this program, so it can't be withdrawn."
+  }
+
+  none
+}
+
+pub fn Opened.check_may(self, change: PieceChange, piece: Piece) {
+  if piece.standing.refusal(change, @part is :teacher) is some(reason) {
+    fail calls.forbidden(reason)
+  }
+}
 
 pub fn program_to(db: State, user: User, id: ProgramId, action: Action) -> Opened {
   opened = program(db, user, id)

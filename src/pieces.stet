@@ -29,9 +29,13 @@ export mutation update(
   piece_id: Int,
   change: Edit<PieceDetails>,
 ) -> PieceDetails {
-  var program = access.program_to(db, user, id, :arrange).program
+  opened = access.program_to(db, user, id, :arrange)
+  var program = opened.program
   at = position_of(program, piece_id)
-  details = change.over(program.pieces[at].details)
+  piece = program.pieces[at]
+  details = change.over(piece.details)
+  is_renamed = details.composer != piece.details.composer or details.title != piece.details.title
+  opened.check_may(if is_renamed { :rename } else { :retime }, piece)
   check_is_listed_once(program, piece_id, details)
   program.pieces[at].details = details
   programs.save(edit db, id, program)
@@ -45,8 +49,10 @@ export mutation move(user: User, edit db: State, id: ProgramId, piece_id: Int, b
 }
 
 export mutation remove(user: User, edit db: State, id: ProgramId, seen: Seen<Piece>) {
-  var program = access.program_to(db, user, id, :arrange).program
+  opened = access.program_to(db, user, id, :arrange)
+  var program = opened.program
   at = position_of(program, seen.value.id)
+  opened.check_may(:remove, program.pieces[at])
   seen.check_unchanged(program.pieces[at])
   _ = program.pieces.remove(at)
   programs.save(edit db, id, program)

@@ -28,3 +28,24 @@ pub fn ProgramChange.only_student_starts_or_withdraws(self) -> Bool {
 pub fn ProgramChange.only_student_or_teacher_arranges(self) -> Bool {
   @old_pieces() == @new_pieces() or @user_id == @student_id or @is_by_teacher()
 }
+
+pub fn ProgramChange.locked_pieces_stay(self) -> Bool {
+  @is_by_teacher()
+    or @old_pieces().all(piece => piece.standing is not :locked or @new_pieces().has(piece))
+}
+
+// After anyone else's change, each piece is unreviewed, or has just the review that it had before.
+pub fn ProgramChange.only_teacher_reviews(self) -> Bool {
+  @is_by_teacher() or @new_pieces().all(piece => {
+    piece.standing is :proposed
+      or @old_pieces().any(earlier => differs_only_in_length(earlier, piece))
+  })
+}
+
+fn differs_only_in_length(a: Piece, b: Piece) -> Bool {
+  a.id == b.id
+    and a.standing == b.standing
+    and a.ticks == b.ticks
+    and a.details.composer == b.details.composer
+    and a.details.title == b.details.title
+}

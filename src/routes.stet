@@ -9,6 +9,7 @@ import ./pieces
 import ./programs
 import ./requirements
 import ./reset
+import ./reviews
 import ./state { database }
 import ./teachers
 
@@ -28,6 +29,7 @@ pub fn add(edit router: backend.Router) {
   programs.add_routes(edit router)
   requirements.add_routes(edit router)
   reset.add_routes(edit router)
+  reviews.add_routes(edit router)
   teachers.add_routes(edit router)
   backend.add_sign_out(edit router, database)
   router.background(() => account_mail.send_codes(database))

@@ -87,6 +87,14 @@ pub State is saved_state.Stored {
     kept_by_either =
       tx.keeps_rule("only its student or its teacher changes a program's pieces", by_either)
     proved require kept_by_either
+
+    locks_hold = all_program_changes(before, after, tx, it => it.locked_pieces_stay())
+    kept_locks = tx.keeps_rule("only its teacher removes or changes a locked piece", locks_hold)
+    proved require kept_locks
+
+    reviews_hold = all_program_changes(before, after, tx, it => it.only_teacher_reviews())
+    kept_reviews = tx.keeps_rule("only its teacher says what a piece qualifies for", reviews_hold)
+    proved require kept_reviews
   }
 
   // These are true of all the rows, and a release tests them on the rows that it starts with.

@@ -2,11 +2,17 @@
 // would notice if a rule were weakened or removed.
 import ./pieces { details_of }
 
-// Ann has a program for the piano exam, and Tess is her teacher.
+// Ann has a program for the piano exam, and Tess is her teacher. Its first piece is locked, its
+// second is ticked, and its third is neither.
 fn sample_state() -> State {
   var sample = State {}
   sample.exams.insert("piano", Exam { details: ExamDetails { title: "Piano" } })
-  sample.programs.insert(("piano", "ann"), Private("ann", Program { teacher_id: "tess" }))
+  pieces: List<Piece> = [
+    Piece { ..piece(1), standing: :locked, ticks: [1] },
+    Piece { ..piece(2), standing: :reviewed, ticks: [1] },
+    piece(3),
+  ]
+  sample.programs.insert(("piano", "ann"), Private("ann", Program { teacher_id: "tess", pieces }))
   sample
 }
 
@@ -70,4 +76,30 @@ test "only its student or its teacher changes a program's pieces" {
     each(("bo", Role.student), ("tom", Role.teacher), ("chair", Role.chair), ("tess", Role.student))
   expect broken_by(user_id, role, it => it.pieces.push(piece(9)))
     == "only its student or its teacher changes a program's pieces"
+}
+
+test "only its teacher removes or changes a locked piece" {
+  rule = "only its teacher removes or changes a locked piece"
+  expect broken_by("tess", :teacher, it => it.pieces.clear()) is none
+  expect broken_by("ann", :student, it => it.pieces.reverse()) is none
+  expect broken_by("ann", :student, it => it.pieces.truncate(1)) is none
+  expect broken_by("ann", :student, it => it.pieces.clear()) == rule
+  expect broken_by("ann", :student, it => it.pieces[0].ticks.clear()) == rule
+  expect broken_by("ann", :student, it => it.pieces[0].ticks.push(2)) == rule
+  expect broken_by("ann", :student, it => { it.pieces[0].standing = :reviewed }) == rule
+  expect broken_by("ann", :student, it => { it.pieces[0].details.length.seconds = 1 }) == rule
+  expect broken_rule("ann", :student, db => db.programs.remove(("piano", "ann"))) == rule
+}
+
+test "only its teacher says what a piece qualifies for" {
+  rule = "only its teacher says what a piece qualifies for"
+  expect broken_by("tess", :teacher, it => it.pieces[2].set_tick(2, true)) is none
+  expect broken_by("ann", :student, it => { it.pieces[1].details.length.seconds = 1 }) is none
+  expect broken_by("ann", :student, it => { it.pieces[2].details.title = "Other" }) is none
+  expect broken_by("ann", :student, it => it.pieces[each(1, 2)].set_tick(2, true)) == rule
+  expect broken_by("ann", :student, it => it.pieces[1].set_tick(1, false)) == rule
+  expect broken_by("ann", :student, it => { it.pieces[1].standing = :locked }) == rule
+  expect broken_by("ann", :student, it => { it.pieces[1].details.title = "Other" }) == rule
+  expect broken_by("ann", :student, it => { it.pieces[1].details.composer = "Other" }) == rule
+  expect broken_by("ann", :student, it => it.pieces.push(Piece { ..it.pieces[1], id: 9 })) == rule
 }

@@ -1,0 +1,62 @@
+// What only a program's teacher does: ticking what a piece could satisfy, and locking it.
+import calls { Seen }
+import server/backend { User }
+import ../share/repertoire { PieceDetails }
+import ./access
+import ./access { ProgramId }
+import ./pieces
+import ./programs
+import ./requirements
+import ./state { Program, State }
+
+// A piece as the teacher saw it. Until it's reviewed, the student can turn it into other music, and
+// a tick mustn't land on that.
+pub data ReviewedPiece { id: Int, details: PieceDetails }
+
+export mutation set_tick(
+  user: User,
+  edit db: State,
+  id: ProgramId,
+  seen: Seen<ReviewedPiece>,
+  requirement_id: Int,
+  is_ticked: Bool,
+) {
+  opened = access.program_to(db, user, id, :review)
+  _ = requirements.position_of(opened.exam, requirement_id)
+  var program = opened.program
+  at = position_if_unchanged(program, seen)
+  program.pieces[at].set_tick(requirement_id, is_ticked)
+  programs.save(edit db, id, program)
+}
+
+export mutation set_locked(
+  user: User,
+  edit db: State,
+  id: ProgramId,
+  seen: Seen<ReviewedPiece>,
+  is_locked: Bool,
+) {
+  var program = access.program_to(db, user, id, :review).program
+  at = position_if_unchanged(program, seen)
+  program.pieces[at].standing = if is_locked { :locked } else { :reviewed }
+  programs.save(edit db, id, program)
+}
+
+// For a piece that fits no requirement, such as an encore.
+export mutation mark_reviewed(
+  user: User,
+  edit db: State,
+  id: ProgramId,
+  seen: Seen<ReviewedPiece>,
+) {
+  var program = access.program_to(db, user, id, :review).program
+  at = position_if_unchanged(program, seen)
+  program.pieces[at].mark_reviewed()
+  programs.save(edit db, id, program)
+}
+
+fn position_if_unchanged(program: Program, seen: Seen<ReviewedPiece>) -> Size {
+  at = pieces.position_of(program, seen.value.id)
+  seen.check_unchanged(ReviewedPiece { id: seen.value.id, details: program.pieces[at].details })
+  at
+}

@@ -1,0 +1,107 @@
+import server/scenarios
+import ./account { joined }
+import ./main { play }
+import ./people { invited }
+import ./pieces {
+  adagio, details_of, etude, piece_in, refusal, refusals, studio_with_pieces, titles_in,
+}
+import ./programs { Studio }
+import ./requirements { modern, slow, study }
+
+pub fn seen(made: Studio, piece_id: Int) -> Seen<ReviewedPiece> {
+  Seen.of(ReviewedPiece { id: piece_id, details: piece_in(made, piece_id).details })
+}
+
+pub fn tick(made: Studio, piece_id: Int, requirement_ids: [Int]) {
+  for requirement_id in requirement_ids {
+    made.tess.send(Server.reviews.set_tick(made.id, seen(made, piece_id), requirement_id, true))
+  }
+}
+
+pub fn set_lock(made: Studio, piece_id: Int, is_locked: Bool) {
+  made.tess.send(Server.reviews.set_locked(made.id, seen(made, piece_id), is_locked))
+}
+
+const locked = "Your teacher has locked this piece, so it has to stay as it is."
+
+test "the teacher ticks and unticks, and that leaves a lock in place" with scenarios {
+  play(() => {
+    made = studio_with_pieces()
+    set_lock(made, etude, true)
+    tick(made, etude, [study, modern, study])
+    expect piece_in(made, etude).ticks == [study, modern]
+    made.tess.send(Server.reviews.set_tick(made.id, seen(made, etude), study, false))
+    made.tess.send(Server.reviews.mark_reviewed(made.id, seen(made, etude)))
+    expect piece_in(made, etude).ticks == [modern] and piece_in(made, etude).standing is :locked
+    expect refusal(() => tick(made, etude, [99])) == "The chair has removed that requirement."
+  })
+}
+
+test "nobody but its teacher ticks, locks or unlocks a piece" with scenarios {
+  play(() => {
+    made = studio_with_pieces()
+    set_lock(made, etude, true)
+    before = made.program()
+    for person in [made.ann, made.chair, joined("bo"), invited("tom", :teacher).0] {
+      for piece_id in [etude, adagio] {
+        piece = seen(made, piece_id)
+        for call in [
+          Server.reviews.set_tick(made.id, piece, slow, true),
+          Server.reviews.set_locked(made.id, piece, piece_id == adagio),
+          Server.reviews.mark_reviewed(made.id, piece),
+        ] {
+          expect person.send(call) fails e and e.kind is :forbidden | :not_found
+        }
+      }
+    }
+
+    expect made.program() == before
+  })
+}
+
+test "a student can only move a locked piece, until it's unlocked" with scenarios {
+  play(() => {
+    made = studio_with_pieces()
+    set_lock(made, etude, true)
+    expect refusals(made, made.ann) == ["It was allowed.", locked, "It was allowed.", locked]
+    expect retitle(made, etude, "Étude", "9:00") == locked
+    expect refusal(() => made.ann.send(Server.programs.withdraw(Seen.of(made.program()))))
+      == "Your teacher has locked a piece in this program, so it can't be withdrawn."
+
+    removing = Server.pieces.remove(made.id, Seen.of(piece_in(made, etude)))
+    expect refusal(() => made.tess.send(removing)) == "Unlock this piece first."
+    set_lock(made, etude, false)
+    made.ann.send(Server.pieces.remove(made.id, Seen.of(piece_in(made, etude))))
+    expect titles_in(made) == ["Adagio", "Fanfares", "Fugue"]
+  })
+}
+
+// Has Ann edit a piece, and returns how that's refused.
+fn retitle(made: Studio, piece_id: Int, title: Str, time: Str) -> Text {
+  was = piece_in(made, piece_id).details
+  change = calls.Edit.of(was, details_of(was.composer, title, time))
+  refusal(() => {
+    _ = made.ann.send(Server.pieces.update(made.id, piece_id, change))
+  })
+}
+
+test "a student can retime a ticked piece, but can't turn it into other music" with scenarios {
+  play(() => {
+    made = studio_with_pieces()
+    tick(made, etude, [study])
+    expect retitle(made, etude, "Nocturne", "4:20")
+      .starts_with("Your teacher has reviewed this piece")
+    expect retitle(made, etude, "Étude", "4:50") == "It was allowed."
+    expect piece_in(made, etude).ticks == [study]
+  })
+}
+
+test "a tick doesn't land on a piece that was renamed since the teacher saw it" with scenarios {
+  play(() => {
+    made = studio_with_pieces()
+    ticking = Server.reviews.set_tick(made.id, seen(made, etude), study, true)
+    expect retitle(made, etude, "Nocturne", "4:20") == "It was allowed."
+    expect refusal(() => made.tess.send(ticking)).contains("changed since you saw it")
+    expect piece_in(made, etude).ticks.is_empty()
+  })
+}
