@@ -1,0 +1,111 @@
+// How a program measures up to its exam. Nothing here is saved. The server works it out for lists,
+// and the page for the program that's open, so that a tick shows its effect at once.
+import graph
+import ./matching
+import ./repertoire { Piece }
+import ./syllabus { ExamDetails, Requirement }
+
+// A requirement, and the piece that satisfies it.
+pub data Match { requirement: Requirement, piece: Piece?, is_competing: Bool }
+
+// Some requirements, and every piece that's ticked for any of them. There are too few of those, and
+// a new piece for any one of the requirements would meet one more.
+pub data Shortage { requirements: List<Requirement>, pieces: List<Piece> }
+
+pub fn Shortage.missing_count(self) -> Int { @requirements.size - @pieces.size }
+
+// How many seconds a program is outside the jury's limits.
+pub type Timing = fits | under(Int) | over(Int)
+
+pub table Verdict | label: Str {
+  no_requirements | "No requirements yet"
+  falls_short     | "Falls short"
+  too_short       | "Too short"
+  too_long        | "Too long"
+  ready           | "Ready"
+}
+
+pub data Assessment {
+  matches: List<Match>,  // In the chair's order.
+  shortages: List<Shortage>,
+  seconds: Int,
+  timing: Timing,
+}
+
+pub fn assess(exam: ExamDetails, requirements: [Requirement], pieces: [Piece]) -> Assessment {
+  best = matching.best(options_for(requirements, pieces))
+  matches = List.filled_by(requirements.size, r => Match {
+    requirement: requirements[r],
+    piece: pieces.first_where(piece => piece.id == best.pieces[r]),
+    is_competing: best.is_competing[r],
+  })
+
+  competing = matches.filter(it => it.is_competing).map(it => copy it.requirement)
+  seconds = pieces.sum(piece => Int(piece.details.length.seconds))
+  Assessment {
+    matches,
+    shortages: shortages(competing, pieces),
+    seconds,
+    timing: timing(exam, seconds),
+  }
+}
+
+// The ids are sorted so that changing the playing order doesn't change what each piece counts for.
+fn options_for(requirements: [Requirement], pieces: [Piece]) -> List<List<Int>> {
+  requirements.map(requirement => {
+    pieces.filter(piece => piece.ticks.has(requirement.id)).map(piece => piece.id).sorted()
+  })
+}
+
+// Splits the competing requirements into groups that have no piece in common, since each of those
+// is a separate problem.
+fn shortages(competing: [Requirement], pieces: [Piece]) -> List<Shortage> {
+  rivalries = graph.Graph.of(competing, (edges, requirement) => {
+    for at, other in competing {
+      if pieces.any(it => it.ticks.has(requirement.id) and it.ticks.has(other.id)) { edges.add(at) }
+    }
+  })
+
+  rivalries.connected_components().to_lists().map(positions => {
+    rivals = positions.sorted().map(at => copy competing[at])
+    wanted = pieces.filter(piece => rivals.any(rival => piece.ticks.has(rival.id)))
+    Shortage { requirements: rivals, pieces: wanted }
+  })
+}
+
+fn timing(exam: ExamDetails, seconds: Int) -> Timing {
+  if exam.min_minutes is some(least) and seconds < least * 60 {
+    return :under(least * 60 - seconds)
+  }
+
+  if exam.max_minutes is some(most) and seconds > most * 60 { return :over(seconds - most * 60) }
+  :fits
+}
+
+pub fn Assessment.met_count(self) -> Int { @matches.count(it => it.piece is not none) }
+
+pub fn Assessment.counted_as(self, piece_id: Int) -> Requirement? {
+  @matches.first_where(it => it.piece?.id == piece_id)?.requirement
+}
+
+pub fn Assessment.verdict(self) -> Verdict {
+  if @matches.is_empty() { return :no_requirements }
+  if @met_count() < @matches.size { return :falls_short }
+  match @timing {
+    :under(_) => :too_short
+    :over(_) => :too_long
+    :fits => :ready
+  }
+}
+
+// The pieces of which any one could go, and as many requirements still be met.
+pub fn spare_pieces(requirements: [Requirement], pieces: [Piece]) -> List<Piece> {
+  met = most_met(requirements, pieces)
+  pieces.filter(
+    piece => most_met(requirements, pieces.filter(other => other.id != piece.id)) == met
+  )
+}
+
+fn most_met(requirements: [Requirement], pieces: [Piece]) -> Int {
+  matching.best(options_for(requirements, pieces)).met_count()
+}

@@ -1,0 +1,87 @@
+import ./matching { as_options, FewRequirements, most_met_by_trial }
+import ./playing_time { Length }
+import ./repertoire { PieceDetails }
+import ./syllabus { Wording }
+
+const any_time = ExamDetails { title: "Piano" }
+
+// Requirements are numbered from 10, so that an id can't be mistaken for a position.
+fn requirements_for(options: [List<Int>]) -> List<Requirement> {
+  List.filled_by(options.size, r => Requirement { id: 10 + r, wording: Wording { name: "Any" } })
+}
+
+// Makes pieces 1 to 6, of five minutes each, ticked so that requirement r could use `options[r]`.
+fn pieces_for(options: [List<Int>]) -> List<Piece> {
+  details = PieceDetails { composer: "Satie", title: "Any", length: Length { seconds: 300 } }
+  var pieces = List.filled_by(6, at => Piece { id: at + 1, details })
+  for r, ids in options {
+    for id in ids { pieces[id - 1].set_tick(10 + r, true) }
+  }
+
+  pieces
+}
+
+fn assessed(options: [List<Int>], exam: ExamDetails = any_time) -> Assessment {
+  assess(exam, requirements_for(options), pieces_for(options))
+}
+
+fn ids_in(shortage: Shortage) -> (List<Int>, List<Int>) {
+  (shortage.requirements.map(it => it.id), shortage.pieces.map(it => it.id))
+}
+
+test "separate shortages are told apart, and a requirement with a way out isn't in one" {
+  found = assessed([[1], [], [1, 2], [2, 3], [2], [4], [4], [4]])
+  expect found.shortages.map(ids_in) == [([10, 12, 14], [1, 2]), ([11], []), ([15, 16, 17], [4])]
+  expect found.shortages.map(it => it.missing_count()) == [1, 1, 2]
+  expect found.met_count() == 4 and found.verdict() is :falls_short
+}
+
+test "a tick for a requirement that was removed counts for nothing" {
+  found = assess(any_time, requirements_for([[]]), pieces_for([[], [1]]))
+  expect found.met_count() == 0 and found.counted_as(1) is none
+}
+
+test "every piece adds to the time, and a program may be exactly at a limit" {
+  expect assessed([[1]]).seconds == 1_800
+  exactly = ExamDetails { ..any_time, min_minutes: 30, max_minutes: 30 }
+  expect assessed([[1]], exam: exactly).verdict() is :ready
+  expect timing(exactly, 1_799) == :under(1) and timing(exactly, 1_801) == :over(1)
+  expect assessed([[1]], exam: ExamDetails { ..any_time, min_minutes: 31 }).verdict() is :too_short
+  expect assessed([[1]], exam: ExamDetails { ..any_time, max_minutes: 29 }).verdict() is :too_long
+  expect assessed([]).verdict() is :no_requirements
+}
+
+test "shortages account for all that's unmet, and name every piece" (drawn: FewRequirements) {
+  options = as_options(drawn)
+  found = assessed(options)
+  expect found.shortages.sum(it => it.missing_count()) == options.size - most_met_by_trial(options)
+  for shortage in found.shortages {
+    expect shortage.missing_count() > 0
+    wanted = Set.of(shortage.requirements.flat_map(it => copy options[it.id - 10]))
+    expect Set.of(shortage.pieces.map(it => it.id)) == wanted
+  }
+}
+
+test "a new piece helps just if it's for a requirement in a shortage" (drawn: FewRequirements) {
+  options = as_options(drawn)
+  named = assessed(options).shortages.flat_map(it => ids_in(it).0)
+  for r in 0..options.size {
+    var with_new = copy options
+    with_new[r].push(6)
+    expect named.has(10 + r) == (most_met_by_trial(with_new) > most_met_by_trial(options))
+  }
+}
+
+test "a piece is spare just if as many are met without it" (drawn: FewRequirements) {
+  options = as_options(drawn)
+  spare = spare_pieces(requirements_for(options), pieces_for(options)).map(it => it.id)
+  for id in 1..=6 {
+    expect spare.has(id) == (most_met_by_trial(options, taken: [id]) == most_met_by_trial(options))
+  }
+}
+
+test "the playing order doesn't change what a piece counts for" (drawn: FewRequirements) {
+  options = as_options(drawn)
+  backward = assess(any_time, requirements_for(options), pieces_for(options).reversed())
+  expect backward.matches == assessed(options).matches
+}
