@@ -29,6 +29,10 @@ pub fn Piece.mark_reviewed(edit self) {
   if @standing is :proposed { @standing = :reviewed }
 }
 
+pub fn Piece.set_locked(edit self, is_locked: Bool) {
+  @standing = if is_locked { :locked } else { :reviewed }
+}
+
 pub fn Piece.set_tick(edit self, requirement_id: Int, is_ticked: Bool) {
   @mark_reviewed()
   if not is_ticked {

@@ -47,3 +47,25 @@ fieldset[name=code] { display: contents }
 /* A program */
 .eyebrow { font-weight: 500; text-decoration: none }
 .exam-offer > button { align-self: start; margin-top: auto }
+.workbench { display: grid; gap: 2rem; align-items: start }
+.workbench > section { min-width: 0; margin: 0; padding: 0; border: 0 }
+@media (min-width: 64rem) { .workbench { grid-template-columns: minmax(0, 7fr) minmax(0, 5fr) } }
+
+/* Its pieces */
+.pieces { margin: 0; padding: 0; list-style: none }
+.piece { display: grid; flex: 1; grid-template-columns: minmax(0, 1fr) auto auto; gap: .5rem .75rem; align-items: center; min-width: 0; padding-block: .4rem }
+.piece-name { overflow-wrap: anywhere }
+.piece-name h3 { margin: 0; font-size: 1.1rem }
+.piece-name p { margin: 0 }
+.piece-buttons { display: flex; align-items: center; justify-content: end; min-width: 4.75rem }
+.piece-ticks, .piece-ticks > [role=group] { display: flex; flex-wrap: wrap; gap: .35rem; align-items: center }
+.piece-ticks { grid-column: 1 / -1; font-size: .85rem }
+.tick { display: inline-flex; gap: .35rem; align-items: center; margin: 0; padding: .15rem .6rem; border: 1px dashed var(--input); border-radius: 1rem; color: var(--muted-foreground); font-size: inherit; font-weight: 400 }
+label.tick { cursor: pointer }
+label.tick:not(:has(:checked)) { border: 1px solid var(--border) }
+.tick:has(:checked) { color: var(--foreground) }
+.tick.counted { border: 1px solid var(--success-mark); background: var(--success-soft); color: var(--success); font-weight: 500 }
+.to-review { display: flex; flex-basis: 100%; gap: .75rem; align-items: center; margin: 0 }
+.to-review button { font-size: inherit }
+.lock[aria-pressed=true] { background: var(--primary); color: var(--primary-foreground) }
+@media (min-width: 44rem) { .piece-fields { grid-template-columns: 2fr 3fr 5rem auto } }

@@ -1,4 +1,5 @@
-import server/scenarios { TestClient, kill, start }
+import test_tabs { css }
+import server/scenarios { TestClient, kill, start, wait }
 import ../share/playing_time { length }
 import ../share/repertoire { Composer, PieceTitle }
 import ./account { joined }
@@ -103,5 +104,58 @@ test "a piece is added once, even if it's sent again after the server is killed"
     start([])
     same_call.send(adding)
     expect titles_in(made) == ["Fugue"]
+  })
+}
+
+// ## Through the page
+
+test "a student adds a piece, corrects it and removes another" with scenarios, test_tabs {
+  play(() => {
+    made = studio_with_pieces()
+    tab = made.open(made.ann)
+    tab.type("Composer", "Bach")
+    tab.type("Title", "Fugue")
+    tab.type("Length", "3.5")
+    tab.click("Add piece")
+    expect tab.has_text(css(".field-error"), "minutes and seconds, such as 4:30")
+    tab.type("Length", "3'30")
+    tab.click("Add piece")
+    tab.click("Edit Bach, Fugue")
+    tab.type(css("dialog form > :nth-of-type(2) input"), "Prelude")
+    tab.click("Save")
+    tab.click("Remove Mozart, Adagio")
+    tab.click("Remove")
+    expect tab.texts(css(".piece h3")) == ["Étude", "Fanfares", "Prelude"]
+    expect tab.texts(css(".piece-length")) == ["4:20", "3:45", "3:30"]
+  })
+}
+
+test "a moved piece stays put while it's saved, and the teacher then sees it there"
+    with scenarios, test_tabs {
+  play(() => {
+    made = studio_with_pieces()
+    (tab, teacher_tab) = (made.open(made.ann), made.open(made.tess))
+    tab.set_network(:late_request(5s))
+    tab.press_in("Move Chopin, Étude", "space")
+    for key in ["down", "space"] { tab.press(key) }
+    expect tab.texts(css(".piece h3")) == ["Adagio", "Étude", "Fanfares"]
+    expect titles_in(made) == ["Étude", "Adagio", "Fanfares"]
+    wait(15s)
+    expect teacher_tab.texts(css(".piece h3")) == ["Adagio", "Étude", "Fanfares"]
+  })
+}
+
+test "a piece whose reply is lost is added once" with scenarios, test_tabs {
+  play(() => {
+    made = studio()
+    tab = made.open(made.ann)
+    for (field, text) in [("Composer", "Bach"), ("Title", "Fugue"), ("Length", "3")] {
+      tab.type(field, text)
+    }
+
+    tab.set_network(:lost_reply(1))
+    tab.click("Add piece")
+    wait(20s)
+    expect tab.texts(css(".piece h3")) == ["Fugue"] and tab.count(css(".field-error")) == 0
   })
 }

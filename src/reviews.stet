@@ -38,7 +38,7 @@ export mutation set_locked(
 ) {
   var program = access.program_to(db, user, id, :review).program
   at = position_if_unchanged(program, seen)
-  program.pieces[at].standing = if is_locked { :locked } else { :reviewed }
+  program.pieces[at].set_locked(is_locked)
   programs.save(edit db, id, program)
 }
 

@@ -1,4 +1,5 @@
-import server/scenarios
+import test_tabs { css }
+import server/scenarios { becomes_true, wait }
 import ./account { joined }
 import ./main { play }
 import ./people { invited }
@@ -103,5 +104,74 @@ test "a tick doesn't land on a piece that was renamed since the teacher saw it" 
     expect retitle(made, etude, "Nocturne", "4:20") == "It was allowed."
     expect refusal(() => made.tess.send(ticking)).contains("changed since you saw it")
     expect piece_in(made, etude).ticks.is_empty()
+  })
+}
+
+// ## Through the page
+
+test "the student sees the teacher's ticks and locks as they're made" with scenarios, test_tabs {
+  play(() => {
+    made = studio_with_pieces()
+    (tab, student_tab) = (made.open(made.tess), made.open(made.ann))
+    tab.click("Study for Chopin, Étude")
+    tab.click("Slow movement for Chopin, Étude")
+    tab.click("Slow movement for Mozart, Adagio")
+    tab.click("Lock Chopin, Étude")
+    expect becomes_true(2s, () => student_tab.is_visible("Locked"))
+    expect student_tab.texts(css(".piece-ticks > *")) == [
+      "Counts as Study",
+      "Could be Slow movement",
+      "Counts as Slow movement",
+      "Waiting for the teacher's ticks",
+    ]
+    expect student_tab.count(css("input[type=checkbox]")) == 0
+    for hidden in ["Edit Chopin, Étude", "Remove Chopin, Étude", "Lock Chopin, Étude", "Withdraw"] {
+      expect not student_tab.is_visible(hidden)
+    }
+
+    student_tab.click("Remove Mozart, Adagio")
+    expect student_tab.is_visible("Without it, one fewer requirement will be met.")
+    tab.click("Ligeti, Fanfares fits none")
+    expect becomes_true(2s, () => student_tab.has_text(css(".pieces"), "Fits no requirement"))
+  })
+}
+
+test "a removal is refused if the piece is locked while it's on its way" with scenarios, test_tabs {
+  play(() => {
+    made = studio_with_pieces()
+    tab = made.open(made.ann)
+    tab.click("Remove Chopin, Étude")
+    tab.set_network(:late_request(5s))
+    tab.click("Remove")
+    set_lock(made, etude, true)
+    wait(15s)
+    expect tab.has_text(css("body"), locked)
+    expect titles_in(made) == ["Étude", "Adagio", "Fanfares"]
+  })
+}
+
+test "a tick shows at once, and goes back if the piece has been renamed" with scenarios, test_tabs {
+  play(() => {
+    made = studio_with_pieces()
+    tab = made.open(made.tess)
+    tab.set_network(:late_request(5s))
+    tab.click("Study for Chopin, Étude")
+    expect tab.texts(css(".counted")) == ["Study"]
+    expect retitle(made, etude, "Nocturne", "4:20") == "It was allowed."
+    wait(15s)
+    expect not tab.is_checked("Study for Chopin, Nocturne")
+      and tab.has_text(css("body"), "changed since")
+  })
+}
+
+test "a half-typed name is put back when the teacher ticks the piece" with scenarios, test_tabs {
+  play(() => {
+    made = studio_with_pieces()
+    (tab, title) = (made.open(made.ann), css("dialog form > div:nth-of-type(2) input"))
+    tab.click("Edit Chopin, Étude")
+    tab.type(title, "Nocturne")
+    tick(made, etude, [study])
+    expect becomes_true(2s, () => tab.is_disabled(title))
+    expect tab.value(title) == "Étude"
   })
 }

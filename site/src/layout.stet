@@ -3,6 +3,7 @@ import avatar { Avatar }
 import icons { Icon }
 import router
 import widgets/dialog
+import widgets/tooltips
 import ../../src/account
 import ./sign_in { SignInAgain }
 
@@ -63,6 +64,7 @@ pub view Shell(children: view()) in Layout {
     <main class="flow">children()</main>
   </div>
   <dialog.ConfirmDialog/>
+  <tooltips.Tooltips/>
 }
 
 // An input and its label. If what's typed is refused, Stet puts the reason after the label, inside

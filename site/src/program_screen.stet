@@ -2,13 +2,19 @@
 import calls
 import router
 import widgets/dialog
+import ../../share/assessment { assess }
 import ../../src/programs { Program, ProgramId }
 import ./exam_parts { ExamFacts }
 import ./layout { Shell }
+import ./piece_list { PieceList }
+import ./unsaved
 
 view ProgramScreen(exam_id: Text, student_id: Text) at "/programs/{exam_id}/{student_id}" in Shell {
-  live program = await Server.programs.one(ProgramId { exam_id, student_id })
+  live saved = await Server.programs.one(ProgramId { exam_id, student_id })
+  live changes = unsaved.with_changes(@saved)
+  live program = @changes.program
   live details = @program.exam.details
+  live assessment = assess(@details, @program.exam.requirements, @program.pieces)
 
   <title>"{@program.student}: {@details.title}"</title>
   <header>
@@ -20,9 +26,15 @@ view ProgramScreen(exam_id: Text, student_id: Text) at "/programs/{exam_id}/{stu
       <ExamFacts details={@details} teacher={@program.teacher.name}/>
     </hgroup>
     <div class="row">
-      if @program.allowed.has(:withdraw) { <WithdrawButton program={@program}/> }
+      if @program.allowed.has(:withdraw) { <WithdrawButton program={@saved}/> }
     </div>
   </header>
+  <div class="workbench">
+    <section class="stack">
+      <h2>"Pieces, in playing order"</h2>
+      <PieceList program={@program} assessment={@assessment}/>
+    </section>
+  </div>
 }
 
 view WithdrawButton(program: Program) {
