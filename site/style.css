@@ -69,3 +69,10 @@ label.tick:not(:has(:checked)) { border: 1px solid var(--border) }
 .to-review button { font-size: inherit }
 .lock[aria-pressed=true] { background: var(--primary); color: var(--primary-foreground) }
 @media (min-width: 44rem) { .piece-fields { grid-template-columns: 2fr 3fr 5rem auto } }
+
+/* Why it falls short */
+.shortage { display: grid; grid-template-columns: auto minmax(0, 1fr); gap: .35rem .6rem; padding: .85rem 1rem; border-radius: var(--radius); background: var(--warning-soft); overflow-wrap: anywhere }
+.shortage > svg { margin-top: .2rem; color: var(--warning) }
+.shortage > :not(svg) { grid-column: 2; margin: 0 }
+.shortage h3 { font-family: var(--font-sans); font-size: 1rem }
+.shortage ul { padding-inline-start: 1.1rem; font-family: var(--font-heading); font-style: italic }

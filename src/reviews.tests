@@ -1,10 +1,10 @@
-import test_tabs { css }
+import test_tabs { BrowserTab, css }
 import server/scenarios { becomes_true, wait }
 import ./account { joined }
 import ./main { play }
 import ./people { invited }
 import ./pieces {
-  adagio, details_of, etude, piece_in, refusal, refusals, studio_with_pieces, titles_in,
+  adagio, details_of, etude, fanfares, piece_in, refusal, refusals, studio_with_pieces, titles_in,
 }
 import ./programs { Studio }
 import ./requirements { modern, slow, study }
@@ -156,7 +156,7 @@ test "a tick shows at once, and goes back if the piece has been renamed" with sc
     tab = made.open(made.tess)
     tab.set_network(:late_request(5s))
     tab.click("Study for Chopin, Étude")
-    expect tab.texts(css(".counted")) == ["Study"]
+    expect tab.texts(css(".tick.counted")) == ["Study"]
     expect retitle(made, etude, "Nocturne", "4:20") == "It was allowed."
     wait(15s)
     expect not tab.is_checked("Study for Chopin, Nocturne")
@@ -173,5 +173,71 @@ test "a half-typed name is put back when the teacher ticks the piece" with scena
     tick(made, etude, [study])
     expect becomes_true(2s, () => tab.is_disabled(title))
     expect tab.value(title) == "Étude"
+  })
+}
+
+// ## What the ticks add up to
+
+// Returns the chart's rows, each as its requirement and then its piece.
+fn chart_rows(tab: BrowserTab) -> List<Text> {
+  tab.texts(css(".chart-requirement, .chart-piece > span, .missing"))
+    .chunks(2)
+    .map(row => row.join(": "))
+}
+
+test "two requirements compete for one piece, until another is ticked" with scenarios, test_tabs {
+  play(() => {
+    made = studio_with_pieces()
+    tick(made, fanfares, [study, modern])
+    tab = made.open(made.tess)
+    expect tab.texts(css(".shortage :is(h3, li, p)")) == [
+      "Study and Modern work are competing for 1 piece",
+      "Ligeti, Fanfares",
+      "A piece counts only once. One more, for either requirement, settles it.",
+      "No piece is ticked for Slow movement",
+    ]
+    expect chart_rows(tab) == [
+      "Study: Fanfares",
+      "Slow movement: Needs a piece",
+      "Modern work: Needs a piece",
+      "Extra: Étude",
+      "Extra: Adagio",
+    ]
+
+    // Both lines end at Fanfares, in the top row. The one from Modern work is dashed.
+    expect tab.count(css(".chart path[class]")) == 2
+    expect tab.attribute(css("path.competing.counted"), "d") == "M0 5 C50 5 50 5 100 5"
+    expect tab.attribute(css("path.competing:not(.counted)"), "d") == "M0 25 C50 25 50 5 100 5"
+
+    tab.click("Study for Chopin, Étude")
+    tab.click("Slow movement for Mozart, Adagio")
+    expect chart_rows(tab) == ["Study: Étude", "Slow movement: Adagio", "Modern work: Fanfares"]
+    expect tab.count(css(".shortage, .competing")) == 0 and tab.count(css("path.counted")) == 3
+  })
+}
+
+test "a shortage says how many more pieces it needs" with scenarios, test_tabs {
+  play(() => {
+    made = studio_with_pieces()
+    tab = made.open(made.tess)
+    expect tab.texts(css(".shortage h3"))
+      == ["No piece is ticked for Study, Slow movement or Modern work"]
+    for name in ["Study", "Slow movement", "Modern work"] {
+      tab.click("{name} for Ligeti, Fanfares")
+    }
+
+    expect tab.texts(css(".shortage p"))
+      == ["A piece counts only once, so these 3 requirements need 2 more among them."]
+
+    tab.click("Study for Chopin, Étude")
+    expect tab.texts(css(".shortage h3"))
+      == ["Slow movement and Modern work are competing for 1 piece"]
+    tab.click("Slow movement for Chopin, Étude")
+    expect tab.texts(css(".shortage :is(h3, li, p)")) == [
+      "Study, Slow movement and Modern work are competing for 2 pieces",
+      "Chopin, Étude",
+      "Ligeti, Fanfares",
+      "A piece counts only once. One more, for any of these 3 requirements, settles it.",
+    ]
   })
 }

@@ -6,7 +6,9 @@ import ../../share/assessment { assess }
 import ../../src/programs { Program, ProgramId }
 import ./exam_parts { ExamFacts }
 import ./layout { Shell }
+import ./matching_chart { MatchingChart }
 import ./piece_list { PieceList }
+import ./shortage_notes { ShortageNotes }
 import ./unsaved
 
 view ProgramScreen(exam_id: Text, student_id: Text) at "/programs/{exam_id}/{student_id}" in Shell {
@@ -33,6 +35,15 @@ view ProgramScreen(exam_id: Text, student_id: Text) at "/programs/{exam_id}/{stu
     <section class="stack">
       <h2>"Pieces, in playing order"</h2>
       <PieceList program={@program} assessment={@assessment}/>
+    </section>
+    <section class="stack">
+      <h2>"The jury's requirements"</h2>
+      if @assessment.matches.is_empty() {
+        <p class="empty">"The chair hasn't listed any requirements yet."</p>
+      } else {
+        <ShortageNotes shortages={@assessment.shortages}/>
+        <MatchingChart assessment={@assessment} pieces={@program.pieces}/>
+      }
     </section>
   </div>
 }

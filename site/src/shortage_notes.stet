@@ -1,0 +1,50 @@
+// Says why a program falls short, and what would help.
+import icons { Icon }
+import ../../share/assessment { Shortage }
+
+pub view ShortageNotes(shortages: [Shortage]) {
+  // A requirement that has no piece at all competes with nothing, so those share one note.
+  live unticked = shortages.filter(it => it.pieces.is_empty()).flat_map(requirement_names)
+
+  for shortage in shortages if not shortage.pieces.is_empty() key shortage.requirements[0].id {
+    <Competition shortage={shortage}/>
+  }
+  if not @unticked.is_empty() {
+    <div class="shortage unticked">
+      <Icon name={icons.circle_dashed}/>
+      <h3>"No piece is ticked for {listed(@unticked, "or")}"</h3>
+    </div>
+  }
+}
+
+view Competition(shortage: Shortage) {
+  live names = listed(requirement_names(shortage), "and")
+
+  <div class="shortage competition">
+    <Icon name={icons.git_merge}/>
+    <h3>"{@names} are competing for {shortage.pieces.size.with_noun("piece", "pieces")}"</h3>
+    <ul>
+      for piece in shortage.pieces { <li>{piece.name()}</li> }
+    </ul>
+    <p>{remedy(shortage)}</p>
+  </div>
+}
+
+fn requirement_names(shortage: Shortage) -> List<Text> {
+  shortage.requirements.map(requirement => Text(requirement.wording.name))
+}
+
+fn remedy(shortage: Shortage) -> Text {
+  count = shortage.requirements.size
+  match shortage.missing_count() {
+    1 if count == 2 => "A piece counts only once. One more, for either requirement, settles it."
+    1 => "A piece counts only once. One more, for any of these {count} requirements, settles it."
+    else => "A piece counts only once, so these {count} requirements need {shortage.missing_count()} more among them."
+  }
+}
+
+// Writes "A", "A and B" or "A, B and C".
+fn listed(names: [Text], conjunction: Str) -> Text {
+  if names.size < 2 { return names.join("") }
+  "{names[..names.size - 1].join(", ")} {conjunction} {names[names.size - 1]}"
+}
