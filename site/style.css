@@ -76,3 +76,17 @@ label.tick:not(:has(:checked)) { border: 1px solid var(--border) }
 .shortage > :not(svg) { grid-column: 2; margin: 0 }
 .shortage h3 { font-family: var(--font-sans); font-size: 1rem }
 .shortage ul { padding-inline-start: 1.1rem; font-family: var(--font-heading); font-style: italic }
+
+/* How it stands */
+.summary { display: grid; gap: 1rem 2.5rem }
+.summary > div { display: grid; gap: .75rem; align-content: start; min-width: 0; margin: 0 }
+@media (min-width: 44rem) { .summary { grid-template-columns: 2fr 3fr } }
+.figure { margin: 0; color: var(--muted-foreground) }
+.figure strong { color: var(--foreground); font-family: var(--font-heading); font-size: 1.9rem; font-variant-numeric: lining-nums; line-height: 1 }
+.figure .badge { margin-inline-start: .35rem }
+.could-go { margin: 0; font-size: .875rem; overflow-wrap: anywhere }
+.pips { display: flex; gap: .25rem }
+.pips > span { flex: 1; height: 1.1rem; border: 1px dashed var(--warning-mark); border-radius: .25rem }
+.pips > .met { border: 0; background: var(--success-mark) }
+.program-card .pips > span { height: .6rem }
+.program-card .row { justify-content: space-between; margin: 0 }

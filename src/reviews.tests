@@ -241,3 +241,46 @@ test "a shortage says how many more pieces it needs" with scenarios, test_tabs {
     ]
   })
 }
+
+test "the summary follows the ticks and the playing time" with scenarios, test_tabs {
+  play(() => {
+    made = studio_with_pieces()
+    tick(made, etude, [study])
+    tick(made, adagio, [slow])
+    tab = made.open(made.ann)
+    expect tab.texts(css(".figure")) == ["2 of 3 requirements met Falls short", "15:15 of music"]
+    expect tab.count(css(".pips .met")) == 2 and tab.count(css(".segment.extra")) == 1
+
+    // The bar is 25 minutes long. The Étude's 4:20 is 17.33% of that, and 15 to 20 are allowed.
+    expect tab.attribute(css(".allowed"), "style") == "left: 60%; width: 20%;"
+    expect tab.attribute(css(".allowed + .segment"), "style") == "width: 17.33%;"
+
+    tick(made, fanfares, [modern])
+    wait(1s)
+    expect tab.texts(css(".figure")) == ["3 of 3 requirements met Ready", "15:15 of music"]
+    _ = retitle(made, etude, "Étude", "4:00")
+    wait(1s)
+    expect tab.texts(css(".figure"))
+      == ["3 of 3 requirements met Too short", "14:55 of music, 0:05 too short"]
+    tab.click("Programs")
+    expect tab.texts(css(".program-card .row > *")) == ["3 of 3 met, in 14:55", "Too short"]
+  })
+}
+
+test "a program that's too long says which pieces could go" with scenarios, test_tabs {
+  play(() => {
+    made = studio_with_pieces()
+    made.ann.send(Server.pieces.add(made.id, details_of("Liszt", "Mazeppa", "7:30")))
+    for (piece_id, fits) in [(etude, study), (adagio, slow), (fanfares, modern), (4, study)] {
+      tick(made, piece_id, [fits])
+    }
+
+    tab = made.open(made.tess)
+    expect tab.texts(css(".figure"))
+      == ["3 of 3 requirements met Too long", "22:45 of music, 2:45 too long"]
+    expect tab.is_visible("No requirement is lost by cutting one of: Étude (4:20); Mazeppa (7:30)")
+    tab.click("Lock Chopin, Étude")
+    tab.click("Lock Liszt, Mazeppa")
+    expect tab.is_visible("Every piece is needed or locked, so look for a shorter one to swap in.")
+  })
+}

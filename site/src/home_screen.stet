@@ -1,12 +1,15 @@
 // The first screen: a student's own programs, and the exams that they could start one for.
 import router
 import widgets/dialog
+import ../../share/assessment { assess }
+import ../../share/playing_time { clock }
 import ../../src/exams { Exam }
 import ../../src/programs { Program }
 import ./addresses
 import ./exam_parts { ExamFacts, RequirementNames }
 import ./layout { Shell }
 import ./teacher_field { TeacherField }
+import ./verdict { Pips, VerdictBadge }
 
 view HomeScreen() at "/" in Shell {
   live mine = await Server.programs.mine()
@@ -36,11 +39,18 @@ view HomeScreen() at "/" in Shell {
 }
 
 view ProgramCard(program: Program) {
+  live assessment = assess(program.exam.details, program.exam.requirements, program.pieces)
+
   <li class="card program-card">
     <h2>
       <a class="card-link" href={addresses.program(program.id)}>{program.exam.details.title}</a>
     </h2>
     <ExamFacts details={program.exam.details} teacher={program.teacher.name}/>
+    <Pips assessment={@assessment}/>
+    <p class="row">
+      <span>"{@assessment.met_count()} of {@assessment.matches.size} met, in {clock(@assessment.seconds)}"</span>
+      <VerdictBadge verdict={@assessment.verdict()}/>
+    </p>
   </li>
 }
 

@@ -10,6 +10,7 @@ import ./matching_chart { MatchingChart }
 import ./piece_list { PieceList }
 import ./shortage_notes { ShortageNotes }
 import ./unsaved
+import ./verdict { Summary }
 
 view ProgramScreen(exam_id: Text, student_id: Text) at "/programs/{exam_id}/{student_id}" in Shell {
   live saved = await Server.programs.one(ProgramId { exam_id, student_id })
@@ -31,6 +32,7 @@ view ProgramScreen(exam_id: Text, student_id: Text) at "/programs/{exam_id}/{stu
       if @program.allowed.has(:withdraw) { <WithdrawButton program={@saved}/> }
     </div>
   </header>
+  <Summary program={@program} assessment={@assessment}/>
   <div class="workbench">
     <section class="stack">
       <h2>"Pieces, in playing order"</h2>
