@@ -41,3 +41,4 @@ Who may see and do what:
 - A length is typed as 4:30, 4'30" or just 4.
 - A piece is reviewed once its teacher has ticked it, locked it or said that it fits nothing. The student can still change its length or remove it, unless it's locked.
 - Even the teacher has to unlock a piece before removing it.
+- When a program's teacher changes, its ticks and locks stay, and the old teacher no longer sees it.

@@ -34,7 +34,7 @@ pub fn ProgramId.key(self) -> (Text, Text) { (@exam_id, @student_id) }
 pub type Part = student | teacher | chair
 
 // A program that the user may see.
-pub data Opened { id: ProgramId, exam: Exam, program: Program, part: Part }
+pub data Opened { id: ProgramId, exam: Exam, program: Program, part: Part, is_chair: Bool }
 
 pub fn may_start_programs(user: User) -> Bool { not roles.can_teach(user.role) }
 
@@ -69,7 +69,8 @@ fn find_program(db: State, user: User, id: ProgramId) -> Opened? {
   stored = try db.programs.get(id.key())
   if stored.owner != id.student_id { panic("a program belongs to its student") }
   (found, part) = try read(user, stored)
-  Opened { id, exam: try db.exams.get(id.exam_id), program: found, part }
+  its_exam = try db.exams.get(id.exam_id)
+  Opened { id, exam: its_exam, program: found, part, is_chair: roles.is_chair(user.role) }
 }
 
 // Every program that the user may see.
@@ -81,29 +82,28 @@ pub fn programs(db: State, user: User) -> List<Opened> {
       + db.programs.all_with_key(it => it.teacher, user.id).keys()
   }
 
-  keys.filter_map(((exam_id, student_id)) => find_program(db, user, ProgramId {
-    exam_id,
-    student_id,
-  }))
+  keys.filter_map(key => find_program(db, user, ProgramId { exam_id: key.0, student_id: key.1 }))
 }
 
 // To arrange is to add, edit, move or remove pieces, and to review is to tick and lock them.
-pub type Action = arrange | review | withdraw
+pub type Action = arrange | review | withdraw | change_teacher
 
 // Returns why someone may not do this to a program, or none if they may. The first row that
 // matches wins.
-table part_refusal(part: Part, action: Action) -> Str? {
-  :student or :teacher | :arrange  => none
-  _                    | :arrange  => "Only its student and its teacher can change a program."
-  :teacher             | :review   => none
-  _                    | :review   => "Only the student's teacher can tick or lock a piece."
-  :student             | :withdraw => none
-  _                    | :withdraw => "Only its student can withdraw a program."
+table part_refusal(action: Action, part: Part, is_chair: Bool) -> Str? {
+  :arrange        | :student or :teacher | _    => none
+  :arrange        | _                    | _    => "Only its student and its teacher can change a program."
+  :review         | :teacher             | _    => none
+  :review         | _                    | _    => "Only the student's teacher can tick or lock a piece."
+  :withdraw       | :student             | _    => none
+  :withdraw       | _                    | _    => "Only its student can withdraw a program."
+  :change_teacher | :teacher or :chair   | true => none
+  :change_teacher | _                    | _    => "Only the chair can change a program's teacher."
 }
 
 // The page is sent these answers too, so it offers only what the server would allow.
 pub fn Opened.refusal(self, action: Action) -> Str? {
-  if part_refusal(@part, action) is some(reason) { return reason }
+  if part_refusal(action, @part, @is_chair) is some(reason) { return reason }
   if action is :withdraw and @program.pieces.any(piece => piece.standing is :locked) {
     return "Your teacher has locked a piece in this program, so it can't be withdrawn."
   }

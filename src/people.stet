@@ -77,6 +77,9 @@ export mutation withdraw(staff: Staff, edit db: State, edit tx: Tx, id: Text) {
 export mutation set_role(staff: Staff, edit _db: State, edit tx: Tx, id: Text, role: Role) {
   roles.check_is_chair(staff.role)
   members.set_role(edit tx, id, role.rank(), members.as_staff(staff), database)
+
+  // Otherwise a former teacher could repeat an old call, and get its saved reply.
+  tx.withhold_stored_responses(id)
 }
 
 // For someone who has left. They're signed out and can't sign in, and their rows stay.

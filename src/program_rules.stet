@@ -49,3 +49,8 @@ fn differs_only_in_length(a: Piece, b: Piece) -> Bool {
     and a.details.composer == b.details.composer
     and a.details.title == b.details.title
 }
+
+pub fn ProgramChange.only_chair_changes_teacher(self) -> Bool {
+  (some(was), some(now)) = (@before, @after) else return true
+  was.teacher_id == now.teacher_id or roles.is_chair(@role)
+}

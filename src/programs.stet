@@ -1,4 +1,5 @@
-// A student's program for one exam: starting it, reading it and withdrawing it.
+// A student's program for one exam: starting it, reading it, changing its teacher and withdrawing
+// it.
 import calls { Seen }
 import server/backend { Tx, User }
 import server/private_rows { Private }
@@ -24,7 +25,7 @@ pub data Program {
 }
 
 fn shown(db: State, opened: Opened) -> Program {
-  Opened { id, exam, program, part } = opened
+  Opened { id, exam, program, part, .. } = opened
   Program {
     id,
     student: account.name_of(db, id.student_id),
@@ -69,6 +70,21 @@ export mutation start(
 
   save(edit db, id, state.Program { teacher_id })
   id
+}
+
+export mutation change_teacher(
+  user: User,
+  edit db: State,
+  edit tx: Tx,
+  id: ProgramId,
+  seen_teacher_id: Seen<Text>,
+  teacher_id: Text,
+) {
+  var program = access.program_to(db, user, id, :change_teacher).program
+  seen_teacher_id.check_unchanged(program.teacher_id)
+  teachers.check_may_teach(tx, teacher_id, id.student_id)
+  program.teacher_id = teacher_id
+  save(edit db, id, program)
 }
 
 export mutation withdraw(user: User, edit db: State, seen: Seen<Program>) {

@@ -4,6 +4,7 @@ import server/http
 import ./account
 import ./account_mail
 import ./exams
+import ./overview
 import ./people
 import ./pieces
 import ./programs
@@ -24,6 +25,7 @@ pub fn config() -> http.Config {
 pub fn add(edit router: backend.Router) {
   account.add_routes(edit router)
   exams.add_routes(edit router)
+  overview.add_routes(edit router)
   people.add_routes(edit router)
   pieces.add_routes(edit router)
   programs.add_routes(edit router)

@@ -95,6 +95,10 @@ pub State is saved_state.Stored {
     reviews_hold = all_program_changes(before, after, tx, it => it.only_teacher_reviews())
     kept_reviews = tx.keeps_rule("only its teacher says what a piece qualifies for", reviews_hold)
     proved require kept_reviews
+
+    by_chair = all_program_changes(before, after, tx, it => it.only_chair_changes_teacher())
+    kept_by_chair = tx.keeps_rule("only the chair changes a program's teacher", by_chair)
+    proved require kept_by_chair
   }
 
   // These are true of all the rows, and a release tests them on the rows that it starts with.

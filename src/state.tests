@@ -103,3 +103,10 @@ test "only its teacher says what a piece qualifies for" {
   expect broken_by("ann", :student, it => { it.pieces[1].details.composer = "Other" }) == rule
   expect broken_by("ann", :student, it => it.pieces.push(Piece { ..it.pieces[1], id: 9 })) == rule
 }
+
+test "only the chair changes a program's teacher" {
+  expect broken_by("chair", :chair, it => { it.teacher_id = "tom" }) is none
+  (user_id, role) = each(("ann", Role.student), ("tess", Role.teacher), ("tom", Role.teacher))
+  expect broken_by(user_id, role, it => { it.teacher_id = "tom" })
+    == "only the chair changes a program's teacher"
+}

@@ -5,12 +5,15 @@ import icons { Icon }
 import router
 import widgets/dialog
 import ../../src/exams { Exam }
+import ../../src/overview
 import ./exam_parts { ExamFacts, ExamFields }
 import ./layout { Shell }
+import ./program_table { ProgramTable }
 import ./requirement_list { EditableRequirements, RequirementList }
 
 view ExamScreen(id: Text) at "/exams/{id}" in Shell {
   live page = await Server.exams.one(id)
+  live rows = await Server.overview.list(id)
   live exam = @page.exam
 
   <title>{@exam.details.title}</title>
@@ -35,6 +38,12 @@ view ExamScreen(id: Text) at "/exams/{id}" in Shell {
       <RequirementList exam={@exam}/>
     }
   </section>
+  if not @rows.is_empty() {
+    <section class="stack">
+      <h2>"Programs"</h2>
+      <ProgramTable rows={@rows} shows_exam={false} shows_teacher={@page.may_change}/>
+    </section>
+  }
 }
 
 view ChairButtons(exam: Exam) {

@@ -13,15 +13,25 @@ pub view MatchingChart(assessment: Assessment, pieces: [Piece]) {
   live links = links_between(assessment.matches, @piece_rows)
 
   <div class="chart">
-    <svg viewBox="0 0 100 {@piece_rows.size * row_height}" preserveAspectRatio="none" aria-hidden="true">
+    <svg
+      viewBox="0 0 100 {@piece_rows.size * row_height}"
+      preserveAspectRatio="none"
+      aria-hidden="true"
+    >
       for link in @links key (link.from, link.to) {
-        <path d={curve(link)} class.counted={link.from == link.to} class.competing={link.is_competing}/>
+        <path
+          d={curve(link)}
+          class.counted={link.from == link.to}
+          class.competing={link.is_competing}
+        />
       }
     </svg>
     <ul aria-label="What satisfies each requirement">
       for found in assessment.matches key found.requirement.id { <MatchRow found={found}/> }
       for piece in @extras {
-        <li class="extra"><span class="chart-requirement">"Extra"</span><PieceBox piece={piece}/></li>
+        <li class="extra">
+          <span class="chart-requirement">"Extra"</span><PieceBox piece={piece}/>
+        </li>
       }
     </ul>
   </div>

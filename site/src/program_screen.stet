@@ -9,6 +9,7 @@ import ./layout { Shell }
 import ./matching_chart { MatchingChart }
 import ./piece_list { PieceList }
 import ./shortage_notes { ShortageNotes }
+import ./teacher_field { TeacherField }
 import ./unsaved
 import ./verdict { Summary }
 
@@ -29,6 +30,7 @@ view ProgramScreen(exam_id: Text, student_id: Text) at "/programs/{exam_id}/{stu
       <ExamFacts details={@details} teacher={@program.teacher.name}/>
     </hgroup>
     <div class="row">
+      if @program.allowed.has(:change_teacher) { <ChangeTeacherButton program={@saved}/> }
       if @program.allowed.has(:withdraw) { <WithdrawButton program={@saved}/> }
     </div>
   </header>
@@ -67,4 +69,31 @@ view WithdrawButton(program: Program) {
   }
 
   <button class="ghost" on.click={await withdraw()}>"Withdraw"</button>
+}
+
+view ChangeTeacherButton(program: Program) {
+  live decision = calls.deciding_on(program.teacher.id)
+  var is_choosing = false
+
+  <button class="ghost" on.click={@is_choosing = true}>"Change teacher"</button>
+  if @is_choosing {
+    <dialog.Dialog aria-label="Choose another teacher" on.close={@is_choosing = false}>
+      <h2>"Choose another teacher"</h2>
+      <form
+        on.submit={
+          await Server.programs.change_teacher(program.id, @decision.seen, form)
+          @is_choosing = false
+        }
+      >
+        <p class="muted">
+          "They take over from {program.teacher.name}, whose ticks and locks stay."
+        </p>
+        <TeacherField/>
+        <footer>
+          <button type="button" on.click={@is_choosing = false}>"Cancel"</button>
+          <button class="primary">"Save"</button>
+        </footer>
+      </form>
+    </dialog.Dialog>
+  }
 }

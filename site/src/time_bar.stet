@@ -12,7 +12,11 @@ pub view TimeBar(program: Program, assessment: Assessment) {
   live allowed_from = (@exam.min_minutes else 0) * 60
   live allowed_to = if @exam.max_minutes is some(most) { most * 60 } else { @scale }
 
-  <div class="time-bar" role="img" aria-label="{clock(assessment.seconds)}. Allowed: {@exam.time_limits() else "any time"}.">
+  <div
+    class="time-bar"
+    role="img"
+    aria-label="{clock(assessment.seconds)}. Allowed: {@exam.time_limits() else "any time"}."
+  >
     if not @limits.is_empty() {
       <div
         class="allowed"
@@ -29,9 +33,13 @@ pub view TimeBar(program: Program, assessment: Assessment) {
       ></div>
     }
     for i, minutes in @limits key i {
-      <span class="limit" class.last={i == 1} style.left="{percent(minutes * 60, @scale)}%">"{minutes}′"</span>
+      <span class="limit" class.last={i == 1} style.left="{percent(minutes * 60, @scale)}%">
+        "{minutes}′"
+      </span>
     }
   </div>
 }
 
-fn percent(seconds: Int, scale: Int) -> F64 { (F64(seconds) * 10_000.0 / F64(scale)).round() / 100.0 }
+fn percent(seconds: Int, scale: Int) -> F64 {
+  (F64(seconds) * 10_000.0 / F64(scale)).round() / 100.0
+}

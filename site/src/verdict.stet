@@ -5,7 +5,11 @@ import ../../src/programs { Program }
 import ./time_bar { TimeBar }
 
 pub view VerdictBadge(verdict: Verdict) {
-  <span class="badge verdict" class.success={verdict is :ready} class.warning={verdict is not :ready}>
+  <span
+    class="badge verdict"
+    class.success={verdict is :ready}
+    class.warning={verdict is not :ready}
+  >
     {verdict.label}
   </span>
 }
@@ -42,13 +46,14 @@ pub view Summary(program: Program, assessment: Assessment) {
 }
 
 table timing_note(timing: Timing) -> Text? {
-  :fits => none
+  :fits           => none
   :under(seconds) => "{clock(seconds)} too short"
-  :over(seconds) => "{clock(seconds)} too long"
+  :over(seconds)  => "{clock(seconds)} too long"
 }
 
 view WhatCouldGo(program: Program) {
-  live spare = spare_pieces(program.exam.requirements, program.pieces).filter(it => it.standing is not :locked)
+  live spare =
+    spare_pieces(program.exam.requirements, program.pieces).filter(it => it.standing is not :locked)
 
   <p class="muted could-go">
     if @spare.is_empty() {

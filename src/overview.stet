@@ -1,0 +1,48 @@
+// How every program stands that a teacher or the chair looks after.
+import fields
+import server/backend { User }
+import ../share/assessment { assess, Verdict }
+import ./access
+import ./access { Opened, ProgramId }
+import ./account
+import ./state { State }
+
+pub data Row {
+  id: ProgramId,
+  student: Text,
+  exam: Text,
+  teacher_id: Text,
+  teacher: Text,
+  verdict: Verdict,
+  met: Int,
+  required: Int,
+  seconds: Int,
+  to_review: Int,  // How many pieces are waiting for the teacher.
+}
+
+pub Row is fields.Fields
+
+// With no `exam_id`, this lists the programs for every exam.
+export query list(user: User, db: State, exam_id: Text?) -> List<Row> {
+  others = access.programs(db, user).filter(opened => opened.part is not :student)
+  others
+    .filter(opened => exam_id is none or exam_id == opened.id.exam_id)
+    .map(opened => row_for(db, opened))
+}
+
+fn row_for(db: State, opened: Opened) -> Row {
+  Opened { id, exam, program, .. } = opened
+  found = assess(exam.details, exam.requirements, program.pieces)
+  Row {
+    id,
+    student: account.name_of(db, id.student_id),
+    exam: exam.details.title,
+    teacher_id: program.teacher_id,
+    teacher: account.name_of(db, program.teacher_id),
+    verdict: found.verdict(),
+    met: found.met_count(),
+    required: exam.requirements.size,
+    seconds: found.seconds,
+    to_review: program.pieces.count(piece => piece.standing is :proposed),
+  }
+}

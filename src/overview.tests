@@ -1,0 +1,88 @@
+import calls { Seen }
+import test_tabs { BrowserTab, css }
+import server/scenarios
+import ./account { joined }
+import ./main { play }
+import ./people { invited }
+import ./pieces { adagio, etude, studio_with_pieces }
+import ./requirements { piano_exam, slow, study }
+import ./reviews { tick }
+import ./programs
+
+fn table_rows(tab: BrowserTab, width: Size) -> List<Text> {
+  tab.texts(css("tbody :is(th, td)")).chunks(width).map(row => row.join(" | "))
+}
+
+test "a teacher's table has their own students, and the chair's has everyone"
+    with scenarios, test_tabs {
+  play(() => {
+    made = studio_with_pieces()
+    tick(made, etude, [study, slow])
+    tick(made, adagio, [slow])
+    (tom, tom_id) = invited("tom", :teacher)
+    expect tom.open_tab("/").has_text(css(".empty"), "No student has chosen you")
+    _ = joined("bo").send(Server.programs.start(piano_exam(made.chair), tom_id))
+
+    tab = made.tess.open_tab("/")
+    expect table_rows(tab, 6) == ["ann | Piano | Falls short | 2 of 3 | 15:15 | 1 piece"]
+    expect tab.is_visible("0 of 1 ready for the jury")
+    tab.click("ann")
+    expect tab.is_visible("Lock Chopin, Étude")
+
+    chair_tab = made.chair.open_tab("/")
+    expect table_rows(chair_tab, 7) == [
+      "ann | Piano | tess | Falls short | 2 of 3 | 15:15 | 1 piece",
+      "bo | Piano | tom | Falls short | 0 of 3 | 0:00 | None",
+    ]
+    chair_tab.visit("/exams/{made.id.exam_id}")
+    expect table_rows(chair_tab, 6) == ["ann | tess | Falls short | 2 of 3 | 15:15 | 1 piece"]
+    expect made.ann.send(Server.overview.list(none)).is_empty()
+  })
+}
+
+test "the chair replaces a teacher who has left, and the ticks stay" with scenarios, test_tabs {
+  play(() => {
+    made = studio_with_pieces()
+    tick(made, etude, [study])
+    (tom, _) = invited("tom", :teacher)
+    made.chair.send(Server.people.set_disabled(made.tess_id, true))
+    tab = made.chair.open_tab("/")
+    expect tab.is_visible("No longer teaching")
+    tab.click("ann")
+    expect not tab.is_visible("Add piece") and not tab.is_visible("Lock Chopin, Étude")
+    tab.click("Change teacher")
+    tab.type("Teacher", "tom")
+    tab.click("Save")
+    expect tab.is_visible("Taught by tom")
+    expect made.open(tom).is_checked("Study for Chopin, Étude")
+  })
+}
+
+test "only the chair changes a teacher, and the old one then sees nothing" with scenarios {
+  play(() => {
+    made = studio_with_pieces()
+    (_, tom_id) = invited("tom", :teacher)
+    changing = Server.programs.change_teacher(made.id, Seen.of(made.tess_id), tom_id)
+    for person in [made.ann, made.tess] {
+      expect person.send(changing) fails e
+        and e.message == "Only the chair can change a program's teacher."
+    }
+
+    made.chair.send(changing)
+    expect made.chair.send(changing) fails e and e.message.contains("changed since you saw it")
+    expect made.tess.send(Server.programs.one(made.id)) fails e and e.kind is :not_found
+    expect made.tess.send(Server.overview.list(none)).is_empty()
+  })
+}
+
+test "a student who is made a teacher can't review their own program" with scenarios {
+  play(() => {
+    made = studio_with_pieces()
+    ann_id = made.id.student_id
+    made.chair.send(Server.people.set_role(ann_id, each(:teacher, :chair)))
+    expect made.chair.send(
+      Server.programs.change_teacher(made.id, Seen.of(made.tess_id), ann_id)
+    ) fails e and e.message == "Nobody can be their own teacher."
+    expect not made.program().allowed.has(:review)
+  })
+}
