@@ -42,3 +42,4 @@ Who may see and do what:
 - A piece is reviewed once its teacher has ticked it, locked it or said that it fits nothing. The student can still change its length or remove it, unless it's locked.
 - Even the teacher has to unlock a piece before removing it.
 - When a program's teacher changes, its ticks and locks stay, and the old teacher no longer sees it.
+- An exam's day closes nothing. The chair closes an exam, which also fixes its details and requirements, and can reopen it. Its programs then leave the teachers' first screen, and are listed on the exam's own.

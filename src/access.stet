@@ -19,9 +19,17 @@ pub fn exam(db: State, id: Str) -> Exam {
   db.exams.get(id) else fail calls.not_found("That exam has been deleted.")
 }
 
+const closed = "The chair has closed this exam, so nothing in it can change."
+
+pub fn open_exam(db: State, id: Str) -> Exam {
+  found = exam(db, id)
+  if found.is_closed { fail calls.forbidden(closed) }
+  found
+}
+
 pub fn exam_to_change(db: State, user: User, id: Str) -> Exam {
   check_sets_exams(user)
-  exam(db, id)
+  open_exam(db, id)
 }
 
 // ## Programs
@@ -104,6 +112,7 @@ table part_refusal(action: Action, part: Part, is_chair: Bool) -> Str? {
 // The page is sent these answers too, so it offers only what the server would allow.
 pub fn Opened.refusal(self, action: Action) -> Str? {
   if part_refusal(action, @part, @is_chair) is some(reason) { return reason }
+  if @exam.is_closed { return closed }
   if action is :withdraw and @program.pieces.any(piece => piece.standing is :locked) {
     return "Your teacher has locked a piece in this program, so it can't be withdrawn."
   }

@@ -62,7 +62,8 @@ fn set_up_users(name: Str) -> Customer {
     staff: [copy chair, copy teacher],  // They may see every user's data.
     staff_only: [
       "/_calls/people/*", "/_calls/exams/create", "/_calls/exams/update", "/_calls/exams/delete",
-      "/_calls/requirements/*", "/_calls/reviews/*", "/_calls/programs/change_teacher",
+      "/_calls/exams/set_closed", "/_calls/requirements/*", "/_calls/reviews/*",
+      "/_calls/programs/change_teacher",
     ],
     refused: [(signed_out, "/_calls/account/me"), (teacher, only_for_chairs)],
     leavers: [(leaver, chair.new_call(Server.people.set_disabled(leaver_id, true)))],

@@ -5,28 +5,35 @@ import ../share/syllabus { ExamDetails, Requirement }
 import ./access
 import ./state { State }
 
-pub data Exam { key id: Text, details: ExamDetails, requirements: List<Requirement> }
+pub data Exam {
+  key id: Text,
+  details: ExamDetails,
+  requirements: List<Requirement>,
+  is_closed: Bool,
+}
 
 pub data ExamList { exams: List<Exam>, may_create: Bool }
 
 pub fn shown(id: Str, saved: state.Exam) -> Exam {
-  Exam { id, details: saved.details, requirements: saved.requirements }
+  Exam { id, details: saved.details, requirements: saved.requirements, is_closed: saved.is_closed }
 }
 
-// The soonest exam comes first, and those with no date come last.
+// Open exams come before closed ones. The soonest is first, and those with no date are last.
 pub fn by_date(db: State) -> List<Exam> {
   exams = db.exams.all().map(row => shown(row.key(), row.value()))
-  exams.sorted_by(exam => (exam.details.date is none, exam.details.date?.day_number() else 0))
+  exams.sorted_by(
+    exam => (exam.is_closed, exam.details.date is none, exam.details.date?.day_number() else 0)
+  )
 }
 
 export query list(user: User, db: State) -> ExamList {
   ExamList { exams: by_date(db), may_create: access.may_set_exams(user) }
 }
 
-pub data ExamPage { exam: Exam, may_change: Bool }
+pub data ExamPage { exam: Exam, is_chair: Bool }
 
 export query one(user: User, db: State, id: Text) -> ExamPage {
-  ExamPage { exam: shown(id, access.exam(db, id)), may_change: access.may_set_exams(user) }
+  ExamPage { exam: shown(id, access.exam(db, id)), is_chair: access.may_set_exams(user) }
 }
 
 export mutation create(user: User, edit db: State, edit tx: Tx, details: ExamDetails) -> Text {
@@ -46,6 +53,11 @@ export mutation update(
   exam.details = change.over(exam.details)
   db.exams.put(id, exam)
   exam.details
+}
+
+export mutation set_closed(user: User, edit db: State, id: Text, is_closed: Bool) {
+  access.check_sets_exams(user)
+  db.exams.put(id, state.Exam { ..access.exam(db, id), is_closed })
 }
 
 export mutation delete(user: User, edit db: State, seen: Seen<Exam>) {

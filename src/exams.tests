@@ -1,9 +1,14 @@
 import test_tabs { css }
 import time
 import server/scenarios { anonymous, becomes_true }
+import ../share/syllabus { Wording }
 import ./account { joined, signed_in }
 import ./main { play }
 import ./people { invited }
+import ./pieces { etude, refusal, refusals, studio_with_pieces }
+import ./programs
+import ./requirements { study }
+import ./reviews { set_lock, tick }
 
 test "only the chair creates an exam, and only members see it" with scenarios, test_tabs {
   play(() => {
@@ -80,5 +85,47 @@ test "a save from an old screen doesn't undo a newer one" with scenarios {
     }))) fails e and e.message.contains("changed")
 
     expect chair.send(Server.exams.one(id)).exam.details.title == "Harp"
+  })
+}
+
+test "nothing in a closed exam changes, whoever asks" with scenarios {
+  play(() => {
+    (made, bo) = (studio_with_pieces(), joined("bo"))
+    exam_id = made.id.exam_id
+    made.chair.send(Server.exams.set_closed(exam_id, true))
+    answers = refusals(made, made.ann) + refusals(made, made.tess) + [
+      refusal(() => tick(made, etude, [study])),
+      refusal(() => set_lock(made, etude, true)),
+      refusal(() => made.ann.send(Server.programs.withdraw(Seen.of(made.program())))),
+      refusal(() => { _ = bo.send(Server.programs.start(exam_id, made.tess_id)) }),
+      refusal(() => made.chair.send(Server.requirements.add(exam_id, Wording { name: "Fugue" }))),
+    ]
+    expect answers.all(it => it == "The chair has closed this exam, so nothing in it can change.")
+    expect bo.send(Server.programs.mine()).other_exams.is_empty()
+  })
+}
+
+test "closing an exam takes away the controls, and reopening brings them back"
+    with scenarios, test_tabs {
+  play(() => {
+    made = studio_with_pieces()
+    (tab, student_tab) = (made.chair.open_tab("/exams/{made.id.exam_id}"), made.open(made.ann))
+    tab.click("Close exam")
+    tab.click("Close it")
+    expect becomes_true(1s, () => student_tab.is_visible("Closed"))
+    expect not student_tab.is_visible("Add piece") and student_tab.count(css(".piece")) == 3
+    expect tab.is_visible("ann") and not made.tess.open_tab("/").is_visible("ann")
+    tab.click("Reopen exam")
+    expect becomes_true(1s, () => student_tab.is_visible("Add piece"))
+  })
+}
+
+test "an exam stays open after its day, until the chair closes it" with scenarios {
+  play(() => {
+    made = studio_with_pieces()
+    was = made.program().exam.details
+    past = ExamDetails { ..was, date: time.Date.parse("2020-01-01") }
+    _ = made.chair.send(Server.exams.update(made.id.exam_id, Edit.of(was, past)))
+    expect refusal(() => tick(made, etude, [study])) == "It was allowed."
   })
 }

@@ -22,12 +22,19 @@ pub data Row {
 
 pub Row is fields.Fields
 
-// With no `exam_id`, this lists the programs for every exam.
+// With no `exam_id`, this lists the programs for every exam that's still open.
 export query list(user: User, db: State, exam_id: Text?) -> List<Row> {
-  others = access.programs(db, user).filter(opened => opened.part is not :student)
-  others
-    .filter(opened => exam_id is none or exam_id == opened.id.exam_id)
-    .map(opened => row_for(db, opened))
+  listed = access.programs(db, user).filter(opened => {
+    is_wanted = if exam_id is some(id) {
+      opened.id.exam_id == id
+    } else {
+      not opened.exam.is_closed
+    }
+
+    is_wanted and opened.part is not :student
+  })
+
+  listed.map(opened => row_for(db, opened))
 }
 
 fn row_for(db: State, opened: Opened) -> Row {

@@ -47,7 +47,9 @@ pub data Mine { programs: List<Program>, other_exams: List<Exam> }
 export query mine(user: User, db: State) -> Mine {
   own = access.programs(db, user).filter(opened => opened.part is :student)
   other_exams = exams.by_date(db).filter(exam => {
-    access.may_start_programs(user) and not own.any(opened => opened.id.exam_id == exam.id)
+    access.may_start_programs(user)
+      and not exam.is_closed
+      and not own.any(opened => opened.id.exam_id == exam.id)
   })
 
   Mine { programs: own.map(opened => shown(db, opened)), other_exams }
@@ -61,7 +63,7 @@ export mutation start(
   teacher_id: Text,
 ) -> ProgramId {
   access.check_starts_programs(user)
-  _ = access.exam(db, exam_id)
+  _ = access.open_exam(db, exam_id)
   teachers.check_may_teach(tx, teacher_id, user.id)
   id = ProgramId { exam_id, student_id: user.id }
   if db.programs.has(id.key()) {

@@ -16,6 +16,7 @@ pub type UserName = Text
 pub data Exam {
   details: ExamDetails,
   requirements: List<Requirement> = [],
+  is_closed: Bool = false,
 
   // An id is never used again, so a tick for a removed requirement can't count for a new one.
   next_requirement_id: Int = 1,
@@ -67,7 +68,7 @@ pub State is saved_state.Stored {
   // This runs after every change, whichever mutation, job or sign-up made it. If a rule is broken,
   // nothing is saved. state.tests breaks each on purpose.
   fn rules(before: State, after: State, edit tx: saved_state.Tx) {
-    State { names, exams, programs: _ } = after
+    State { names, exams, programs } = after
 
     only_own_name = names.all_changes(before.names, (member_id, _, _) => member_id == tx.user_id)
     tx.guard_rule(
@@ -99,6 +100,13 @@ pub State is saved_state.Stored {
     by_chair = all_program_changes(before, after, tx, it => it.only_chair_changes_teacher())
     kept_by_chair = tx.keeps_rule("only the chair changes a program's teacher", by_chair)
     proved require kept_by_chair
+
+    only_open = programs.all_changes(
+      before.programs,
+      (key, _, _) => before.exams.get(key.0)?.is_closed != true,
+    )
+    kept_closed = tx.keeps_rule("a closed exam's programs stay as they are", only_open)
+    proved require kept_closed
   }
 
   // These are true of all the rows, and a release tests them on the rows that it starts with.

@@ -12,6 +12,8 @@ fn sample_state() -> State {
     Piece { ..piece(2), standing: :reviewed, ticks: [1] },
     piece(3),
   ]
+  sample.exams.insert("past", Exam { details: ExamDetails { title: "Past" }, is_closed: true })
+  sample.programs.insert(("past", "ann"), Private("ann", Program { teacher_id: "tess" }))
   sample.programs.insert(("piano", "ann"), Private("ann", Program { teacher_id: "tess", pieces }))
   sample
 }
@@ -109,4 +111,12 @@ test "only the chair changes a program's teacher" {
   (user_id, role) = each(("ann", Role.student), ("tess", Role.teacher), ("tom", Role.teacher))
   expect broken_by(user_id, role, it => { it.teacher_id = "tom" })
     == "only the chair changes a program's teacher"
+}
+
+test "a closed exam's programs stay as they are" {
+  rule = "a closed exam's programs stay as they are"
+  (student_id, program) = (each("ann", "bo"), Program { teacher_id: "tess", pieces: [piece(1)] })
+  row = Private(student_id, program)
+  expect broken_rule(student_id, :student, db => db.programs.put(("past", student_id), row)) == rule
+  expect broken_rule("ann", :student, db => db.programs.remove(("past", "ann"))) == rule
 }

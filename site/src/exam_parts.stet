@@ -3,19 +3,27 @@ import editing { Draft }
 import icons { Icon }
 import locale
 import ../../share/syllabus { ExamDetails, Requirement }
+import ../../src/exams { Exam }
 import ./layout { Field }
 
-pub view ExamFacts(details: ExamDetails, teacher: Text? = none) {
+pub view ExamFacts(exam: Exam, teacher: Text? = none) {
+  live details = exam.details
+
   <ul class="facts">
     <li>
       <Icon name={icons.calendar}/>
-      if details.date is some(date) { {locale.date(date, style: :long)} } else { "No date yet" }
+      if @details.date is some(date) { {locale.date(date, style: :long)} } else { "No date yet" }
     </li>
-    if details.time_limits() is some(limits) {
+    if @details.time_limits() is some(limits) {
       <li><Icon name={icons.timer}/>{limits}</li>
     }
+    if exam.is_closed { <li><Icon name={icons.archive}/>"Closed"</li> }
     if teacher is some(name) { <li><Icon name={icons.user_round}/>"Taught by {name}"</li> }
   </ul>
+}
+
+pub view ClosedNotice() {
+  <p class="alert">"The chair has closed this exam, so its requirements and programs are final."</p>
 }
 
 pub view RequirementNames(requirements: [Requirement]) {

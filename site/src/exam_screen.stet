@@ -6,7 +6,7 @@ import router
 import widgets/dialog
 import ../../src/exams { Exam }
 import ../../src/overview
-import ./exam_parts { ExamFacts, ExamFields }
+import ./exam_parts { ClosedNotice, ExamFacts, ExamFields }
 import ./layout { Shell }
 import ./program_table { ProgramTable }
 import ./requirement_list { EditableRequirements, RequirementList }
@@ -18,9 +18,10 @@ view ExamScreen(id: Text) at "/exams/{id}" in Shell {
 
   <title>{@exam.details.title}</title>
   <header>
-    <hgroup><h1>{@exam.details.title}</h1><ExamFacts details={@exam.details}/></hgroup>
-    if @page.may_change { <ChairButtons exam={@exam}/> }
+    <hgroup><h1>{@exam.details.title}</h1><ExamFacts exam={@exam}/></hgroup>
+    if @page.is_chair { <ChairButtons exam={@exam}/> }
   </header>
+  if @exam.is_closed { <ClosedNotice/> }
   if not @exam.details.instructions.is_blank() {
     <p class="instructions">{@exam.details.instructions}</p>
   }
@@ -32,7 +33,7 @@ view ExamScreen(id: Text) at "/exams/{id}" in Shell {
     if @exam.requirements.is_empty() {
       <p class="empty">"The chair hasn't listed any requirements yet."</p>
     }
-    if @page.may_change {
+    if @page.is_chair and not @exam.is_closed {
       <EditableRequirements exam={@exam}/>
     } else {
       <RequirementList exam={@exam}/>
@@ -41,7 +42,7 @@ view ExamScreen(id: Text) at "/exams/{id}" in Shell {
   if not @rows.is_empty() {
     <section class="stack">
       <h2>"Programs"</h2>
-      <ProgramTable rows={@rows} shows_exam={false} shows_teacher={@page.may_change}/>
+      <ProgramTable rows={@rows} shows_exam={false} shows_teacher={@page.is_chair}/>
     </section>
   }
 }
@@ -57,11 +58,28 @@ view ChairButtons(exam: Exam) {
     router.push("/exams")
   }
 
+  fn close() {
+    detail = "Nobody can start or change a program for it until you reopen it."
+    if await dialog.confirm("Close {exam.details.title}?", detail: detail, accept: "Close it") {
+      await Server.exams.set_closed(exam.id, true)
+    }
+  }
+
   <div class="row">
-    <button on.click={@is_editing = true}><Icon name={icons.pencil}/>"Edit exam"</button>
-    <button class="ghost icon" aria-label="Delete exam" on.click={await delete()}>
-      <Icon name={icons.trash_2}/>
-    </button>
+    if exam.is_closed {
+      <button on.click={await Server.exams.set_closed(exam.id, false)}>"Reopen exam"</button>
+    } else {
+      <button on.click={@is_editing = true}><Icon name={icons.pencil}/>"Edit exam"</button>
+      <button on.click={await close()}><Icon name={icons.archive}/>"Close exam"</button>
+      <button
+        class="ghost icon"
+        aria-label="Delete exam"
+        data-tip="Delete"
+        on.click={await delete()}
+      >
+        <Icon name={icons.trash_2}/>
+      </button>
+    }
   </div>
   if @is_editing { <ExamEditor exam={exam} on.close={@is_editing = false}/> }
 }

@@ -31,7 +31,7 @@ view ExamsScreen() at "/exams" in Shell {
 view ExamCard(exam: Exam) {
   <li class="card exam-card">
     <h2><a class="card-link" href="/exams/{exam.id}">{exam.details.title}</a></h2>
-    <ExamFacts details={exam.details}/>
+    <ExamFacts exam={exam}/>
     <RequirementNames requirements={exam.requirements}/>
   </li>
 }

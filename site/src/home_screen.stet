@@ -39,7 +39,7 @@ view StaffHome(rows: List<Row>, is_chair: Bool) {
   } else if is_chair {
     <p class="empty">
       <span>
-        "There are no programs yet. "
+        "There are no programs for an open exam. "
         <a href="/exams">"Set an exam"</a>
         " and "
         <a href="/people">"invite its teachers"</a>
@@ -47,7 +47,7 @@ view StaffHome(rows: List<Row>, is_chair: Bool) {
       </span>
     </p>
   } else {
-    <p class="empty">"No student has chosen you as their teacher yet."</p>
+    <p class="empty">"No student has chosen you as their teacher for an open exam."</p>
   }
 }
 
@@ -82,7 +82,7 @@ view ProgramCard(program: Program) {
     <h2>
       <a class="card-link" href={addresses.program(program.id)}>{program.exam.details.title}</a>
     </h2>
-    <ExamFacts details={program.exam.details} teacher={program.teacher.name}/>
+    <ExamFacts exam={program.exam} teacher={program.teacher.name}/>
     <Pips assessment={@assessment}/>
     <p class="row">
       <span>
@@ -99,7 +99,7 @@ view ExamOffer(exam: Exam) {
 
   <li class="card exam-offer">
     <h3>{@title}</h3>
-    <ExamFacts details={exam.details}/>
+    <ExamFacts exam={exam}/>
     <RequirementNames requirements={exam.requirements}/>
     <button aria-label="Start a program for {@title}" on.click={@is_starting = true}>
       "Start"

@@ -4,7 +4,7 @@ import router
 import widgets/dialog
 import ../../share/assessment { assess }
 import ../../src/programs { Program, ProgramId }
-import ./exam_parts { ExamFacts }
+import ./exam_parts { ClosedNotice, ExamFacts }
 import ./layout { Shell }
 import ./matching_chart { MatchingChart }
 import ./piece_list { PieceList }
@@ -27,13 +27,14 @@ view ProgramScreen(exam_id: Text, student_id: Text) at "/programs/{exam_id}/{stu
       <h1>
         if @program.part is :student { "Your program" } else { {@program.student} }
       </h1>
-      <ExamFacts details={@details} teacher={@program.teacher.name}/>
+      <ExamFacts exam={@program.exam} teacher={@program.teacher.name}/>
     </hgroup>
     <div class="row">
       if @program.allowed.has(:change_teacher) { <ChangeTeacherButton program={@saved}/> }
       if @program.allowed.has(:withdraw) { <WithdrawButton program={@saved}/> }
     </div>
   </header>
+  if @program.exam.is_closed { <ClosedNotice/> }
   <Summary program={@program} assessment={@assessment}/>
   <div class="workbench">
     <section class="stack">
