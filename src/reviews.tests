@@ -284,3 +284,20 @@ test "a program that's too long says which pieces could go" with scenarios, test
     expect tab.is_visible("Every piece is needed or locked, so look for a shorter one to swap in.")
   })
 }
+
+test "the jury sheet has the playing order, and what each piece counts for"
+    with scenarios, test_tabs {
+  play(() => {
+    made = studio_with_pieces()
+    tick(made, etude, [study])
+    tick(made, fanfares, [study, modern])
+    made.ann.send(Server.pieces.move(made.id, fanfares, etude))
+    tab = made.open(made.chair)
+    tab.click("Jury sheet")
+    expect tab.texts(css(".sheet hgroup > *")) == ["Piano", "ann", "From the class of tess"]
+    expect tab.texts(css(".sheet li > *")).join(" | ")
+      == "Ligeti | Fanfares | 3:45 | Modern work | Chopin | Étude | 4:20 | Study | Mozart | Adagio | 7:10"
+    expect tab.texts(css(".sheet footer p"))
+      == ["Playing time 15:15", "2 of 3 requirements met", "Not met: Slow movement"]
+  })
+}

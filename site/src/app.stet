@@ -7,6 +7,7 @@ import ./account_screen
 import ./exam_screen
 import ./exams_screen
 import ./home_screen
+import ./jury_sheet
 import ./people_screen
 import ./program_screen
 import ./reset_screens

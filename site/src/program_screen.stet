@@ -1,9 +1,11 @@
 // One program, where its student and its teacher work.
 import calls
+import icons { Icon }
 import router
 import widgets/dialog
 import ../../share/assessment { assess }
 import ../../src/programs { Program, ProgramId }
+import ./addresses
 import ./exam_parts { ClosedNotice, ExamFacts }
 import ./layout { Shell }
 import ./matching_chart { MatchingChart }
@@ -32,6 +34,9 @@ view ProgramScreen(exam_id: Text, student_id: Text) at "/programs/{exam_id}/{stu
     <div class="row">
       if @program.allowed.has(:change_teacher) { <ChangeTeacherButton program={@saved}/> }
       if @program.allowed.has(:withdraw) { <WithdrawButton program={@saved}/> }
+      <a class="button" href={addresses.jury_sheet(@program.id)}>
+        <Icon name={icons.scroll_text}/>"Jury sheet"
+      </a>
     </div>
   </header>
   if @program.exam.is_closed { <ClosedNotice/> }

@@ -45,7 +45,7 @@ pub view Summary(program: Program, assessment: Assessment) {
   </div>
 }
 
-table timing_note(timing: Timing) -> Text? {
+pub table timing_note(timing: Timing) -> Text? {
   :fits           => none
   :under(seconds) => "{clock(seconds)} too short"
   :over(seconds)  => "{clock(seconds)} too long"
