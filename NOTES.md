@@ -14,6 +14,7 @@ Who may see and do what:
 | Sees a program | their own | their students' | all |
 | Starts or withdraws a program | their own | no | no |
 | Adds, edits, orders and removes pieces | their own, within the rules below | their students' | only as its teacher |
+| Writes remarks on a program | their own | their students' | only as its teacher |
 | Ticks and locks | no | their students' | only as its teacher |
 | Changes a program's teacher | no | no | yes |
 | Invites and disables people | no | students | anyone, and gives roles |
@@ -27,6 +28,7 @@ Who may see and do what:
 7. Only its student and its teacher change a program's pieces, and nobody is their own teacher.
 8. Only the chair changes an exam or its requirements.
 9. While an exam is closed, its programs stay as they are.
+10. Nobody writes a remark in someone else's name.
 
 ## Other rules that a user would notice
 - Anyone may join, and starts as a student.
@@ -43,3 +45,4 @@ Who may see and do what:
 - Even the teacher has to unlock a piece before removing it.
 - When a program's teacher changes, its ticks and locks stay, and the old teacher no longer sees it.
 - An exam's day closes nothing. The chair closes an exam, which also fixes its details and requirements, and can reopen it. Its programs then leave the teachers' first screen, and are listed on the exam's own.
+- A program has up to 200 remarks, which can't be edited. Whoever sees the program reads them.

@@ -90,3 +90,10 @@ label.tick:not(:has(:checked)) { border: 1px solid var(--border) }
 .pips > .met { border: 0; background: var(--success-mark) }
 .program-card .pips > span { height: .6rem }
 .program-card .row { justify-content: space-between; margin: 0 }
+
+/* Its remarks */
+.remarks { display: grid; gap: 1rem; margin: 0; padding: 0; list-style: none }
+.remarks:empty { display: none }
+.remarks li { display: grid; grid-template-columns: auto minmax(0, 1fr); gap: .75rem; margin: 0 }
+.remarks time { margin-inline-start: .5rem; font-size: .85rem }
+.remarks p { margin: 0; white-space: pre-line; overflow-wrap: anywhere }

@@ -94,19 +94,19 @@ pub fn programs(db: State, user: User) -> List<Opened> {
 }
 
 // To arrange is to add, edit, move or remove pieces, and to review is to tick and lock them.
-pub type Action = arrange | review | withdraw | change_teacher
+pub type Action = arrange | remark | review | withdraw | change_teacher
 
 // Returns why someone may not do this to a program, or none if they may. The first row that
 // matches wins.
 table part_refusal(action: Action, part: Part, is_chair: Bool) -> Str? {
-  :arrange        | :student or :teacher | _    => none
-  :arrange        | _                    | _    => "Only its student and its teacher can change a program."
-  :review         | :teacher             | _    => none
-  :review         | _                    | _    => "Only the student's teacher can tick or lock a piece."
-  :withdraw       | :student             | _    => none
-  :withdraw       | _                    | _    => "Only its student can withdraw a program."
-  :change_teacher | :teacher or :chair   | true => none
-  :change_teacher | _                    | _    => "Only the chair can change a program's teacher."
+  :arrange or :remark | :student or :teacher | _    => none
+  :arrange or :remark | _                    | _    => "Only its student and its teacher can change a program."
+  :review             | :teacher             | _    => none
+  :review             | _                    | _    => "Only the student's teacher can tick or lock a piece."
+  :withdraw           | :student             | _    => none
+  :withdraw           | _                    | _    => "Only its student can withdraw a program."
+  :change_teacher     | :teacher or :chair   | true => none
+  :change_teacher     | _                    | _    => "Only the chair can change a program's teacher."
 }
 
 // The page is sent these answers too, so it offers only what the server would allow.

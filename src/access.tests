@@ -22,6 +22,7 @@ test "each route keeps users apart" with scenarios {
     // Any student may take any exam. It's `student_id` that says whose a program is.
     :shared_input("/_calls/programs/*", "exam_id"),
     :shared_input("/_calls/pieces/*", "exam_id"),
+    :shared_input("/_calls/remarks/*", "exam_id"),
   ])
 }
 

@@ -54,3 +54,8 @@ pub fn ProgramChange.only_chair_changes_teacher(self) -> Bool {
   (some(was), some(now)) = (@before, @after) else return true
   was.teacher_id == now.teacher_id or roles.is_chair(@role)
 }
+
+pub fn ProgramChange.remarks_are_their_authors(self) -> Bool {
+  (earlier, current) = (@before?.remarks else [], @after?.remarks else [])
+  earlier == current or current.all(remark => remark.author_id == @user_id or earlier.has(remark))
+}

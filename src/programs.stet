@@ -14,12 +14,15 @@ import ./teachers { Teacher }
 
 pub type ProgramId = access.ProgramId
 
+pub data Remark { author: Text, text: Text, written: Moment }
+
 pub data Program {
   id: ProgramId,
   student: Text,
   teacher: Teacher,
   exam: Exam,
   pieces: List<Piece>,
+  remarks: List<Remark>,
   part: Part,
   allowed: List<Action>,
 }
@@ -32,6 +35,11 @@ fn shown(db: State, opened: Opened) -> Program {
     teacher: Teacher { id: program.teacher_id, name: account.name_of(db, program.teacher_id) },
     exam: exams.shown(id.exam_id, exam),
     pieces: program.pieces,
+    remarks: program.remarks.map(remark => Remark {
+      author: account.name_of(db, remark.author_id),
+      text: remark.text,
+      written: remark.written,
+    }),
     part,
     allowed: Action.all.filter(action => opened.refusal(action) is none),
   }

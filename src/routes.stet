@@ -8,6 +8,7 @@ import ./overview
 import ./people
 import ./pieces
 import ./programs
+import ./remarks
 import ./requirements
 import ./reset
 import ./reviews
@@ -29,6 +30,7 @@ pub fn add(edit router: backend.Router) {
   people.add_routes(edit router)
   pieces.add_routes(edit router)
   programs.add_routes(edit router)
+  remarks.add_routes(edit router)
   requirements.add_routes(edit router)
   reset.add_routes(edit router)
   reviews.add_routes(edit router)

@@ -22,10 +22,16 @@ pub data Exam {
   next_requirement_id: Int = 1,
 }
 
+pub type RemarkText = Text
+  where not it.is_blank() and it.char_count() <= 1_000, "Write a remark of up to 1,000 characters."
+
+pub data Remark { author_id: Text, text: RemarkText, written: Moment }
+
 pub data Program {
   teacher_id: Text,
   pieces: List<Piece> = [],  // In the order that they're played.
   next_piece_id: Int = 1,
+  remarks: List<Remark> = [],  // Oldest first.
 }
 
 pub data ProgramIndexes { student: store.Index<Text>, teacher: store.Index<Text> }
@@ -100,6 +106,10 @@ pub State is saved_state.Stored {
     by_chair = all_program_changes(before, after, tx, it => it.only_chair_changes_teacher())
     kept_by_chair = tx.keeps_rule("only the chair changes a program's teacher", by_chair)
     proved require kept_by_chair
+
+    are_signed = all_program_changes(before, after, tx, it => it.remarks_are_their_authors())
+    kept_remarks = tx.keeps_rule("nobody writes or edits a remark in another's name", are_signed)
+    proved require kept_remarks
 
     only_open = programs.all_changes(
       before.programs,

@@ -120,3 +120,10 @@ test "a closed exam's programs stay as they are" {
   expect broken_rule(student_id, :student, db => db.programs.put(("past", student_id), row)) == rule
   expect broken_rule("ann", :student, db => db.programs.remove(("past", "ann"))) == rule
 }
+
+test "nobody writes or edits a remark in another's name" {
+  remark = Remark { author_id: "tess", text: "Drop the Chopin.", written: Moment.epoch() }
+  expect broken_by("tess", :teacher, it => it.remarks.push(remark)) is none
+  expect broken_by("ann", :student, it => it.remarks.push(remark))
+    == "nobody writes or edits a remark in another's name"
+}

@@ -10,6 +10,7 @@ import ./exam_parts { ClosedNotice, ExamFacts }
 import ./layout { Shell }
 import ./matching_chart { MatchingChart }
 import ./piece_list { PieceList }
+import ./remark_list { RemarkList }
 import ./shortage_notes { ShortageNotes }
 import ./teacher_field { TeacherField }
 import ./unsaved
@@ -55,6 +56,10 @@ view ProgramScreen(exam_id: Text, student_id: Text) at "/programs/{exam_id}/{stu
         <MatchingChart assessment={@assessment} pieces={@program.pieces}/>
       }
     </section>
+    <section class="stack">
+      <h2>"Remarks"</h2>
+      <RemarkList program={@program}/>
+    </section>
   </div>
 }
 
@@ -62,7 +67,7 @@ view WithdrawButton(program: Program) {
   live decision = calls.deciding_on(program)
 
   fn withdraw() {
-    detail = "Its pieces and your teacher's ticks will be deleted."
+    detail = "Its pieces, ticks and remarks will be deleted."
     if await dialog.confirm(
       "Withdraw this program?",
       detail: detail,

@@ -1,0 +1,39 @@
+// The conversation under a program, where a student can ask about a lock or a tick.
+import avatar { Avatar }
+import widgets/relative_time { RelativeTime }
+import ../../src/programs { Program }
+import ../../src/remarks
+
+pub view RemarkList(program: Program) {
+  if program.remarks.is_empty() { <p class="muted">"Nobody has written anything yet."</p> }
+  <ul class="remarks">
+    for i, remark in program.remarks key i {
+      <li>
+        <Avatar name={remark.author}/>
+        <div>
+          <strong>{remark.author}</strong>
+          <RelativeTime class="muted" at={remark.written} is_past/>
+          <p>{remark.text}</p>
+        </div>
+      </li>
+    }
+  </ul>
+  if program.allowed.has(:remark) {
+    <form
+      class="new-remark"
+      on.submit={
+        await Server.remarks.add(program.id, form)
+        form.reset()
+      }
+    >
+      <div>
+        <label>
+          "Write to {if program.part is :student { program.teacher.name } else { program.student }}"
+          <textarea name="text" required></textarea>
+          <small>"The chair can read this too."</small>
+        </label>
+      </div>
+      <button>"Send"</button>
+    </form>
+  }
+}
