@@ -5,6 +5,7 @@ import server/scenarios {
 }
 import ./main { play }
 import ./people { invited }
+import ./teachers
 
 // `Server.FILE.NAME(…)` makes the call that the page would. A client's `send` sends it and returns
 // the result, or fails as it would on the page. `post_call` returns the whole reply.
@@ -78,5 +79,14 @@ test "nobody joins without the code that was mailed to their address" with scena
     refusal = if anyone_may_join { "That code is wrong" } else { "You need an invitation" }
     expect post_join("bo", code).contains(refusal)
     expect anonymous().send(Server.account.sign_in("bo@example.com", "a-password")) fails _
+  })
+}
+
+test "the first chair replaces their stand-in name" with scenarios, test_tabs {
+  play(() => {
+    tab = signed_in("chair").open_tab("/account")
+    tab.type("Your name, as the jury will see it", "Nadia Boulanger")
+    tab.click("Change name")
+    expect joined("ann").send(Server.teachers.list())[0].name == "Nadia Boulanger"
   })
 }

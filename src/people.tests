@@ -23,6 +23,7 @@ test "the chair invites a teacher, demotes them, and disables them" with scenari
   play(() => {
     (office, since) = (signed_in("chair").open_tab("/account"), checkpoint())
     office.click("People")
+    office.click("Invite someone")
     office.type("Their name", "ann")
     office.type("Their email", "ann@example.com")
     office.type("Their role", "teacher")
@@ -31,9 +32,11 @@ test "the chair invites a teacher, demotes them, and disables them" with scenari
 
     ann = signed_in("ann")
     expect ann.send(Server.people.list()).size == 2
-    office.click("Make ann@example.com student")
+    office.click("Change ann@example.com")
+    office.click("Make student")
     expect ann.send(Server.people.list()) fails e and e.kind is :forbidden
-    office.click("Disable ann@example.com")
+    office.click("Change ann@example.com")
+    office.click("Disable")
     expect ann.send(Server.people.list()) fails e and e.kind is :signed_out
   })
 }

@@ -1,4 +1,8 @@
-// The staff's list of accounts. For anyone else the query is refused, and they get the error page.
+// The list of accounts, for teachers and the chair. For a student the query is refused.
+import icons { Icon }
+import extra/data_table { actions_column, column, DataTable }
+import widgets/dialog
+import widgets/menus
 import ../../src/account
 import ../../src/people { Person }
 import ../../src/roles { Role }
@@ -8,70 +12,89 @@ view PeopleScreen() at "/people" in Shell {
   live everyone = await Server.people.list()
   live me = await Server.account.me()
   live is_chair = @me.role is :chair
+  live columns = [
+    column("name", "Name"),
+    column("email", "Email"),
+    column("role", "Role", filter: true),
+    actions_column("Actions"),
+  ]
+  live table = data_table.table(@everyone, person => person.id, @columns, default_sort: "name")
+  var is_inviting = false
 
   <title>"People"</title>
-  <h1>"People"</h1>
-  <ul class="list">
-    for person in @everyone { <PersonRow person={person} is_chair={@is_chair}/> }
-  </ul>
-  <h2>"Invite someone"</h2>
-  <form
-    class="card"
-    on.submit={
-      await Server.people.invite(form)
-      form.reset()
+  <header>
+    <hgroup><h1>"People"</h1><p>"Students, teachers and the chair of the jury."</p></hgroup>
+    <button class="primary" on.click={@is_inviting = true}>
+      <Icon name={icons.user_plus}/>"Invite someone"
+    </button>
+  </header>
+  <DataTable table={@table} label="People">
+    view cell(person, field) {
+      match field {
+        "name" => <PersonName person={person}/>
+        "actions" => if person.may_change { <PersonMenu person={person} is_chair={@is_chair}/> }
+        else => "{@table.cell_text(person, field)}"
+      }
     }
-  >
-    <Field label="Their name" name="name" required autocomplete="off"/>
-    <Field label="Their email" name="email" type="email" required autocomplete="off"/>
-    <label>
-      "Their role"
-      <select name="role">
-        for role in Role.all.filter(it => @is_chair or it is :student) key role {
-          <option value={role}>{role.name}</option>
-        }
-      </select>
-    </label>
-    if @is_chair {
-      <p class="muted">"A chair can demote or disable any other chair, including you."</p>
-    }
-    <button class="primary">"Invite"</button>
-  </form>
+  </DataTable>
+  if @is_inviting {
+    <InviteDialog is_chair={@is_chair} on.close={@is_inviting = false}/>
+  }
 }
 
-view PersonRow(person: Person, is_chair: Bool) {
-  <li tabindex="-1">
-    <div>
-      "{person.name} ({person.email})"
-      <small>
-        {person.role.name}
-        if person.is_invited { ", invited" }
-      </small>
-    </div>
-    if person.may_change {
-      for role in Role.all.filter(it => is_chair and it != person.role) key role {
-        <button
-          aria-label="Make {person.email} {role.name}"
-          on.click={await Server.people.set_role(person.id, role)}
-        >
-          "Make {role.name}"
-        </button>
-      }
-      verb = if person.is_disabled { "Enable" } else { "Disable" }
-      <button
-        aria-label="{verb} {person.email}"
-        on.click={await Server.people.set_disabled(person.id, not person.is_disabled)}
-      >
-        {verb}
-      </button>
-      if person.is_invited {
-        <button
-          aria-label="Delete {person.email}"
-          on.click={await Server.people.withdraw(person.id)}
-        >
-          "Delete"
-        </button>
-      }
+view PersonName(person: Person) {
+  {person.name}
+  if person.is_invited { " " <span class="badge">"Invited"</span> }
+  if person.is_disabled { " " <span class="badge danger">"Disabled"</span> }
+}
+
+view PersonMenu(person: Person, is_chair: Bool) {
+  <menus.Menu class="ghost icon" aria-label="Change {person.email}">
+    view label() { <Icon name={icons.ellipsis}/> }
+    for role in Role.all if is_chair and role != person.role key role {
+      <menus.MenuItem on.click={Server.people.set_role(person.id, role)}>
+        "Make {role.name}"
+      </menus.MenuItem>
     }
-  </li>
+    <menus.MenuItem on.click={Server.people.set_disabled(person.id, not person.is_disabled)}>
+      if person.is_disabled { "Enable" } else { "Disable" }
+    </menus.MenuItem>
+    if person.is_invited {
+      <menus.MenuItem on.click={Server.people.withdraw(person.id)}>
+        "Withdraw invitation"
+      </menus.MenuItem>
+    }
+  </menus.Menu>
+}
+
+view InviteDialog(is_chair: Bool, on.close) {
+  <dialog.Dialog aria-label="New invitation" on.close={on.close()}>
+    <h2>"New invitation"</h2>
+    <form
+      on.submit={
+        await Server.people.invite(form)
+        await on.close()
+      }
+    >
+      <Field label="Their name" name="name" required autocomplete="off"/>
+      <Field label="Their email" name="email" type="email" required autocomplete="off"/>
+      <label>
+        "Their role"
+        <select name="role">
+          for role in Role.all if is_chair or role is :student key role {
+            <option value={role}>{role.name}</option>
+          }
+        </select>
+      </label>
+      if is_chair {
+        <p class="muted">
+          "A chair sees every program, and can demote or disable any other chair, including you."
+        </p>
+      }
+      <footer>
+        <button type="button" on.click={on.close()}>"Cancel"</button>
+        <button class="primary">"Invite"</button>
+      </footer>
+    </form>
+  </dialog.Dialog>
 }
