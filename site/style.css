@@ -1,6 +1,6 @@
 @import "stet/look";
 
-/* The red of a concert hall's seats is too close to an error's, so this is the blue of an urtext edition. */
+/* This is the blue of an urtext edition's cover. It leaves green and amber free to say what's met. */
 @palette { color: #2f4b8f; gray: warm }
 
 :root {
@@ -11,11 +11,13 @@
 .brand, .wordmark { font-family: var(--font-heading) }
 .wordmark { display: flex; gap: .5rem; align-items: center; justify-content: center; font-size: 1.5rem }
 .wordmark svg { color: var(--primary-text) }
-.lobby { padding-top: 10vh }
+.lobby { max-width: 28rem; padding: 10vh 1rem 2rem; margin-inline: auto }
+.refusal { display: grid; gap: 1rem; justify-items: center; padding: 15vh 1rem; text-align: center }
+@media print { .shell > header { display: none } }
+.masthead { display: grid; gap: .5rem; max-width: 24rem; margin-inline: auto; text-align: center }
 .me { display: flex; gap: .5rem; align-items: center; color: inherit; text-decoration: none }
 
 /* Signing in */
-.sign-in { width: 100%; max-width: 24rem; margin-inline: auto }
 .signed-out { visibility: hidden }
 .sign-in-again { width: 26rem; border: 0; background: none; box-shadow: none }
 .sign-in-again[open] { display: grid; gap: 1rem }
@@ -24,9 +26,10 @@
 fieldset[name=code] { display: contents }
 
 /* Parts that several screens use */
+hgroup > .facts { margin-top: .4rem }
 .cards { display: grid; grid-template-columns: repeat(auto-fill, minmax(min(20rem, 100%), 1fr)); gap: 1rem; padding: 0; list-style: none }
 .cards > li { position: relative; display: flex; flex-direction: column; gap: .6rem; margin: 0; overflow-wrap: anywhere }
-.cards :is(h2, h3) { margin: 0; font-size: 1.25rem }
+.cards :is(h2, h3) { margin: 0; font-family: var(--font-heading); font-size: 1.25rem }
 .facts { display: flex; flex-wrap: wrap; gap: .25rem 1rem; margin: 0; padding: 0; list-style: none; color: var(--muted-foreground) }
 .facts li { display: flex; gap: .35rem; align-items: center; margin: 0 }
 .field-pair { display: grid; grid-template-columns: 1fr 1fr; gap: 1rem }
@@ -36,6 +39,7 @@ fieldset[name=code] { display: contents }
 .instructions { max-width: 44rem; white-space: pre-line; overflow-wrap: anywhere }
 .chips { display: flex; flex-wrap: wrap; gap: .35rem; margin: 0; padding: 0; list-style: none }
 .chips > li { margin: 0 }
+.add-form { max-width: none }
 .field-row { display: grid; gap: .75rem; align-items: start }
 @media (min-width: 44rem) { .field-row > button { margin-top: 1.6rem } }
 
@@ -49,15 +53,22 @@ fieldset[name=code] { display: contents }
 .exam-offer > button { align-self: start; margin-top: auto }
 .workbench { display: grid; gap: 2rem; align-items: start }
 .workbench > section { min-width: 0; margin: 0; padding: 0; border: 0 }
-@media (min-width: 64rem) { .workbench { grid-template-columns: minmax(0, 7fr) minmax(0, 5fr) } }
+@media (min-width: 64rem) {
+  .workbench { grid-template: auto 1fr / minmax(0, 6fr) minmax(0, 5fr) }
+
+  /* The teacher can watch the matching change while ticking a piece far down the list. */
+  .findings { position: sticky; top: 4.5rem; grid-area: 1 / 2 / span 2 }
+}
 
 /* Its pieces */
 .pieces { margin: 0; padding: 0; list-style: none }
-.piece { display: grid; flex: 1; grid-template-columns: minmax(0, 1fr) auto auto; gap: .5rem .75rem; align-items: center; min-width: 0; padding-block: .4rem }
+.pieces.fixed { display: grid; gap: .5rem }
+.pieces.fixed > li { margin: 0; padding: .4rem 1rem; border: 1px solid var(--border); border-radius: var(--radius); background: var(--card) }
+.piece { display: grid; flex: 1; grid-template-columns: minmax(0, 1fr) auto; gap: .5rem; align-items: start; min-width: 0; padding-block: .4rem }
 .piece-name { overflow-wrap: anywhere }
-.piece-name h3 { margin: 0; font-size: 1.1rem }
+.piece-name h3 { margin: 0; font-family: var(--font-heading); font-size: 1.2rem }
 .piece-name p { margin: 0 }
-.piece-buttons { display: flex; align-items: center; justify-content: end; min-width: 4.75rem }
+.piece-buttons { display: flex; align-items: center; justify-content: end }
 .piece-ticks, .piece-ticks > [role=group] { display: flex; flex-wrap: wrap; gap: .35rem; align-items: center }
 .piece-ticks { grid-column: 1 / -1; font-size: .85rem }
 .tick { display: inline-flex; gap: .35rem; align-items: center; margin: 0; padding: .15rem .6rem; border: 1px dashed var(--input); border-radius: 1rem; color: var(--muted-foreground); font-size: inherit; font-weight: 400 }

@@ -108,6 +108,18 @@ test "a student chooses an exam and a teacher, and later withdraws" with scenari
   })
 }
 
+test "an exam's screen leads a student to their program, or starts one" with scenarios, test_tabs {
+  play(() => {
+    made = studio()
+    address: Text = "/exams/{made.id.exam_id}"
+    expect joined("bo").open_tab(address).is_visible("Start a program for Piano")
+    expect not made.tess.open_tab(address).is_visible("Start a program for Piano")
+    tab = made.ann.open_tab(address)
+    tab.click("Your program")
+    expect tab.is_visible("Add piece")
+  })
+}
+
 test "another student who has the address is shown nothing" with scenarios, test_tabs {
   play(() => {
     tab = studio().open(joined("bo"))

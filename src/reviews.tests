@@ -180,9 +180,7 @@ test "a half-typed name is put back when the teacher ticks the piece" with scena
 
 // Returns the chart's rows, each as its requirement and then its piece.
 fn chart_rows(tab: BrowserTab) -> List<Text> {
-  tab.texts(css(".chart-requirement, .chart-piece > span, .missing"))
-    .chunks(2)
-    .map(row => row.join(": "))
+  tab.texts(css(".chart-requirement, .chart-piece > span")).chunks(2).map(row => row.join(": "))
 }
 
 test "two requirements compete for one piece, until another is ticked" with scenarios, test_tabs {

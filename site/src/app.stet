@@ -2,7 +2,7 @@
 // import that file here.
 import calls { CallError }
 import site
-import ./layout { Lobby }
+import ./layout { Layout, Lobby }
 import ./account_screen
 import ./exam_screen
 import ./exams_screen
@@ -13,17 +13,18 @@ import ./program_screen
 import ./reset_screens
 import ./sign_in { SignInForm }
 
-// The page's settings, which an ordinary app leaves as they are.
 const config = site.Config {}
 
 // This takes a screen's place if there's no such address, or if a query that the screen awaits is
 // refused.
-view ErrorPage(error: CallError) at else in Lobby {
+view ErrorPage(error: CallError) at else in Layout {
   // If a session has just ended, the layout is already offering a sign-in.
   if error.kind is :signed_out and not Server.session_ended {
-    <SignInForm/>
+    <Lobby><SignInForm/></Lobby>
   } else {
-    <h1>{error.message}</h1>
-    <a href="/">"Go to the first screen"</a>
+    <div class="refusal">
+      <h1>{error.message}</h1>
+      <a href="/">"Go to the first screen"</a>
+    </div>
   }
 }

@@ -6,20 +6,29 @@ import router
 import widgets/dialog
 import ../../src/exams { Exam }
 import ../../src/overview
+import ../../src/programs
+import ./addresses
 import ./exam_parts { ClosedNotice, ExamFacts, ExamFields }
 import ./layout { Shell }
 import ./program_table { ProgramTable }
 import ./requirement_list { EditableRequirements, RequirementList }
+import ./start_program { StartButton }
 
 view ExamScreen(id: Text) at "/exams/{id}" in Shell {
   live page = await Server.exams.one(id)
   live rows = await Server.overview.list(id)
+  live mine = await Server.programs.mine()
   live exam = @page.exam
 
   <title>{@exam.details.title}</title>
   <header>
     <hgroup><h1>{@exam.details.title}</h1><ExamFacts exam={@exam}/></hgroup>
     if @page.is_chair { <ChairButtons exam={@exam}/> }
+    if @mine.programs.first_where(it => it.id.exam_id == id) is some(program) {
+      <a class="button primary" href={addresses.program(program.id)}>"Your program"</a>
+    } else if @mine.other_exams.any(it => it.id == id) {
+      <StartButton exam={@exam}/>
+    }
   </header>
   if @exam.is_closed { <ClosedNotice/> }
   if not @exam.details.instructions.is_blank() {

@@ -1,7 +1,5 @@
 // The first screen. A student has their own programs here, and the exams that they could start one
 // for. A teacher has their students' programs, and the chair has everyone's.
-import router
-import widgets/dialog
 import ../../share/assessment { assess }
 import ../../share/playing_time { clock }
 import ../../src/account
@@ -12,7 +10,7 @@ import ./addresses
 import ./exam_parts { ExamFacts, RequirementNames }
 import ./layout { Shell }
 import ./program_table { ProgramTable }
-import ./teacher_field { TeacherField }
+import ./start_program { StartButton }
 import ./verdict { Pips, VerdictBadge }
 
 view HomeScreen() at "/" in Shell {
@@ -67,7 +65,7 @@ view StudentHome(mine: Mine) {
   </ul>
   if not mine.other_exams.is_empty() {
     <section class="stack">
-      <h2>"Start a program"</h2>
+      <h2>"Open exams"</h2>
       <ul class="cards">
         for exam in mine.other_exams { <ExamOffer exam={exam}/> }
       </ul>
@@ -94,39 +92,10 @@ view ProgramCard(program: Program) {
 }
 
 view ExamOffer(exam: Exam) {
-  live title = exam.details.title
-  var is_starting = false
-
   <li class="card exam-offer">
-    <h3>{@title}</h3>
+    <h3>{exam.details.title}</h3>
     <ExamFacts exam={exam}/>
     <RequirementNames requirements={exam.requirements}/>
-    <button aria-label="Start a program for {@title}" on.click={@is_starting = true}>
-      "Start"
-    </button>
-    if @is_starting {
-      <StartDialog exam={exam} on.close={@is_starting = false}/>
-    }
+    <StartButton exam={exam}/>
   </li>
-}
-
-view StartDialog(exam: Exam, on.close) {
-  <dialog.Dialog aria-label="Who is your teacher?" on.close={on.close()}>
-    <h2>"Who is your teacher?"</h2>
-    <form
-      on.submit={
-        id = await Server.programs.start(exam.id, form)
-        router.push(addresses.program(id))
-      }
-    >
-      <p class="muted">
-        "They'll tick what each of your pieces could count for. Only you, your teacher and the chair will see your program."
-      </p>
-      <TeacherField/>
-      <footer>
-        <button type="button" on.click={on.close()}>"Cancel"</button>
-        <button class="primary">"Start my program"</button>
-      </footer>
-    </form>
-  </dialog.Dialog>
 }

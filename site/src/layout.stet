@@ -11,7 +11,7 @@ import ./sign_in { SignInAgain }
 const app_name = "Every Piece Counts Once"
 
 // Goes around every screen.
-view Layout(children: view()) {
+pub view Layout(children: view()) {
   <title>{app_name}</title>
   if Server.session_ended { <SignInAgain/> }
 
@@ -22,10 +22,15 @@ view Layout(children: view()) {
   if Server.session_ended { <title>"Sign in again"</title> }
 }
 
-// Goes around the screens that a visitor can see.
-pub view Lobby(children: view()) in Layout {
+// Goes around the forms that a visitor can see.
+pub view Lobby(children: view()) {
   <main class="flow narrow lobby">
-    <p class="wordmark"><Icon name={icons.music}/>{app_name}</p>
+    <div class="masthead">
+      <p class="wordmark"><Icon name={icons.music}/>{app_name}</p>
+      <p class="muted">
+        "Build an exam program with your teacher, and see how it meets the jury's requirements."
+      </p>
+    </div>
     children()
   </main>
 }

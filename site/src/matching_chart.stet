@@ -35,11 +35,13 @@ pub view MatchingChart(assessment: Assessment, pieces: [Piece]) {
       }
     </ul>
   </div>
-  <p class="legend">
-    <span class="counted">"Counts for it"</span>
-    <span>"Also ticked"</span>
-    if not assessment.shortages.is_empty() { <span class="competing">"Competing"</span> }
-  </p>
+  if not @links.is_empty() {
+    <p class="legend">
+      <span class="counted">"Counts for it"</span>
+      <span>"Also ticked"</span>
+      if @links.any(link => link.is_competing) { <span class="competing">"Competing"</span> }
+    </p>
+  }
 }
 
 view MatchRow(found: Match) {
@@ -53,7 +55,13 @@ view MatchRow(found: Match) {
     if found.piece is some(piece) {
       <PieceBox piece={piece}/>
     } else {
-      <span class="chart-piece missing">"Needs a piece"</span>
+      <span
+        class="chart-piece missing"
+        data-tip={if not @wording.guidance.is_blank() { @wording.guidance }}
+      >
+        <span>"Needs a piece"</span>
+        <small>{@wording.guidance}</small>
+      </span>
     }
   </li>
 }

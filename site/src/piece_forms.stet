@@ -8,7 +8,7 @@ import ./layout { Field }
 
 pub view NewPieceForm(id: ProgramId) {
   <form
-    class="card new-piece"
+    class="card add-form"
     aria-label="Add a piece"
     on.submit={
       await Server.pieces.add(id, form)

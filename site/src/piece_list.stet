@@ -13,8 +13,7 @@ import ./review_controls { LockButton, TickBoxes }
 pub view PieceList(program: Program, assessment: Assessment) {
   if program.pieces.is_empty() {
     <p class="empty">"There are no pieces in this program yet."</p>
-  }
-  if program.allowed.has(:arrange) {
+  } else if program.allowed.has(:arrange) {
     <Sortable
       class="pieces"
       items={program.pieces}
@@ -28,7 +27,6 @@ pub view PieceList(program: Program, assessment: Assessment) {
         <PieceRow program={program} assessment={assessment} piece={piece}/>
       }
     </Sortable>
-    <NewPieceForm id={program.id}/>
   } else {
     <ul class="pieces fixed" aria-label="Pieces">
       for piece in program.pieces {
@@ -36,6 +34,7 @@ pub view PieceList(program: Program, assessment: Assessment) {
       }
     </ul>
   }
+  if program.allowed.has(:arrange) { <NewPieceForm id={program.id}/> }
 }
 
 view PieceRow(program: Program, assessment: Assessment, piece: Piece) {
@@ -44,16 +43,17 @@ view PieceRow(program: Program, assessment: Assessment, piece: Piece) {
   <div class="piece">
     <div class="piece-name">
       <h3>{piece.details.title}</h3>
-      <p class="muted">{piece.details.composer}</p>
+      <p class="muted">
+        "{piece.details.composer} · " <span class="piece-length">"{piece.details.length}"</span>
+      </p>
     </div>
-    <span class="piece-length number">"{piece.details.length}"</span>
     <div class="piece-buttons">
+      if program.allowed.has(:arrange) { <ArrangeButtons program={program} piece={piece}/> }
       if program.allowed.has(:review) {
         <LockButton id={program.id} piece={piece}/>
       } else if piece.standing is :locked {
         <span class="badge primary"><Icon name={icons.lock}/>"Locked"</span>
       }
-      if program.allowed.has(:arrange) { <ArrangeButtons program={program} piece={piece}/> }
     </div>
     <div class="piece-ticks">
       if program.allowed.has(:review) {

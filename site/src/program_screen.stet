@@ -47,7 +47,7 @@ view ProgramScreen(exam_id: Text, student_id: Text) at "/programs/{exam_id}/{stu
       <h2>"Pieces, in playing order"</h2>
       <PieceList program={@program} assessment={@assessment}/>
     </section>
-    <section class="stack">
+    <section class="stack findings">
       <h2>"The jury's requirements"</h2>
       if @assessment.matches.is_empty() {
         <p class="empty">"The chair hasn't listed any requirements yet."</p>

@@ -20,7 +20,7 @@ pub view RemarkList(program: Program) {
   </ul>
   if program.allowed.has(:remark) {
     <form
-      class="new-remark"
+      class="add-form"
       on.submit={
         await Server.remarks.add(program.id, form)
         form.reset()

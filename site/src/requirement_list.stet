@@ -86,7 +86,7 @@ view RequirementRow(exam_id: Text, requirement: Requirement) {
 
 view NewRequirementForm(exam_id: Text) {
   <form
-    class="card"
+    class="card add-form"
     aria-label="Add a requirement"
     on.submit={
       await Server.requirements.add(exam_id, form)

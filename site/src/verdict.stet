@@ -59,7 +59,8 @@ view WhatCouldGo(program: Program) {
     if @spare.is_empty() {
       "Every piece is needed or locked, so look for a shorter one to swap in."
     } else {
-      "No requirement is lost by cutting one of: "
+      "No requirement is lost by cutting "
+      if @spare.size > 1 { "one of: " }
       {@spare.map(piece => "{piece.details.title} ({piece.details.length})").join("; ")}
     }
   </p>
