@@ -32,11 +32,58 @@ pub data Assessment {
   timing: Timing,
 }
 
+// `chosen` has a different piece of the program for each requirement, and that piece is ticked for
+// it.
+pub spec fn meets_all(requirements: [Requirement], pieces: [Piece], chosen: [Piece]) -> Bool {
+  chosen.size == requirements.size
+    and every r in 0..chosen.size {
+      pieces.has(chosen[r]) and chosen[r].ticks.has(requirements[r].id)
+    }
+    and every a in 0..chosen.size {
+      every b in 0..chosen.size { a == b or chosen[a].id != chosen[b].id }
+    }
+}
+
 pub fn assess(exam: ExamDetails, requirements: [Requirement], pieces: [Piece]) -> Assessment {
-  best = matching.best(options_for(requirements, pieces))
+  claim result.matches.size == requirements.size
+  claim every r in 0..requirements.size { result.matches[r].requirement == requirements[r] }
+
+  // A requirement is only satisfied by one of the program's pieces that's ticked for it.
+  claim every found in result.matches {
+    if found.piece is some(piece) { pieces.has(piece) and piece.ticks.has(found.requirement.id) }
+  }
+
+  // No piece counts twice.
+  claim every a, first in result.matches {
+    every b, second in result.matches {
+      a == b or first.piece is none or first.piece?.id != second.piece?.id
+    }
+  }
+
+  // If there's any way to meet every requirement, they're all met.
+  claim every chosen: List<Piece> {
+    if meets_all(requirements, pieces, chosen) {
+      every found in result.matches { found.piece is not none }
+    }
+  }
+
+  claim result.seconds == pieces.sum(piece => Int(piece.details.length.seconds))
+
+  options = options_for(requirements, pieces)
+  best = matching.best(options)
+  prove every chosen: List<Piece> {
+    if meets_all(requirements, pieces, chosen) { matching.is_complete(best.pieces) }
+  } by {
+    spec ids = chosen.map(piece => some(piece.id))
+    prove matching.is_arrangement(options, ids) and matching.is_complete(ids)
+  }
+
+  // The ticks are tested again so that the claims needn't assume that ids are unique.
   matches = List.filled_by(requirements.size, r => Match {
     requirement: requirements[r],
-    piece: pieces.first_where(piece => piece.id == best.pieces[r]),
+    piece: pieces.first_where(
+      piece => piece.id == best.pieces[r] and piece.ticks.has(requirements[r].id)
+    ),
     is_competing: best.is_competing[r],
   })
 
@@ -52,6 +99,19 @@ pub fn assess(exam: ExamDetails, requirements: [Requirement], pieces: [Piece]) -
 
 // The ids are sorted so that changing the playing order doesn't change what each piece counts for.
 fn options_for(requirements: [Requirement], pieces: [Piece]) -> List<List<Int>> {
+  claim result.size == requirements.size
+  claim every r in 0..requirements.size {
+    every piece in pieces {
+      if piece.ticks.has(requirements[r].id) { result[r].has(piece.id) }
+    }
+  }
+
+  claim every r in 0..requirements.size {
+    every id in result[r] {
+      any piece in pieces { piece.id == id and piece.ticks.has(requirements[r].id) }
+    }
+  }
+
   requirements.map(requirement => {
     pieces.filter(piece => piece.ticks.has(requirement.id)).map(piece => piece.id).sorted()
   })
@@ -89,6 +149,11 @@ pub fn Assessment.counted_as(self, piece_id: Int) -> Requirement? {
 }
 
 pub fn Assessment.verdict(self) -> Verdict {
+  claim (result is :ready)
+    == (@matches.size > 0
+      and @timing is :fits
+      and every found in @matches { found.piece is not none })
+
   if @matches.is_empty() { return :no_requirements }
   if @met_count() < @matches.size { return :falls_short }
   match @timing {

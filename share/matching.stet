@@ -146,9 +146,9 @@ fn find_piece(
       }
     }
 
+    // allow(deep-input): Each call asks another requirement, and an exam has few of them.
     is_free = match pieces.find(some(piece)) {
       some(holder) =>
-        // allow(deep-input): Each call asks another requirement, and an exam has few of them.
         not is_asked[holder] and find_piece(options, holder, edit pieces, edit is_asked)
       none => true
     }
