@@ -85,3 +85,14 @@ test "the playing order doesn't change what a piece counts for" (drawn: FewRequi
   backward = assess(any_time, requirements_for(options), pieces_for(options).reversed())
   expect backward.matches == assessed(options).matches
 }
+
+test "the largest program is matched, even if each requirement displaces all the earlier ones" {
+  requirements = List.filled_by(24, id => Requirement { id, wording: Wording { name: "Any" } })
+  details = PieceDetails { composer: "Satie", title: "Any", length: Length { seconds: 36_000 } }
+  ticks = List.filled_by(24, id => id)
+  pieces = List.filled_by(40, id => Piece { id, details, standing: :reviewed, ticks })
+  found = assess(any_time, requirements, pieces)
+  expect found.met_count() == 24 and found.seconds == 1_440_000
+  expect spare_pieces(requirements, pieces).size == 40
+  expect assess(any_time, requirements, pieces[..23]).shortages.map(it => it.missing_count()) == [1]
+}

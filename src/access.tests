@@ -1,12 +1,13 @@
+import calls { Edit }
 import server/access_test { Customer }
-import server/scenarios { anonymous }
+import server/scenarios { TestClient, anonymous }
 import server/two_worlds
 import ./account { joined, signed_in }
 import ./main { play }
 import ./people { invited }
 import ./requirements { piano_exam }
-import ./pieces { details_of }
-import ./programs
+import ./pieces { details_of, studio_with_pieces }
+import ./programs { studio }
 
 // This fails if a user can see or change what's another's, or use what's only for staff. It finds
 // each export by itself, and what's meant to be shared is listed here.
@@ -38,7 +39,47 @@ test "only staff can tell what a member's email address is" with scenarios {
       () => chair.post_call(Server.people.invite("Ann", "ann@example.com", :student)),
       () => chair.post_call(Server.people.invite("Ann", "amy@example.com", :student)),
     )
+    for outsider in [bo, anonymous()] {
+      try_edit(outsider, ProgramId { exam_id: "none", student_id: "none" })
+    }
   })
+}
+
+test "no other student or teacher can tell whether a student has a program" with scenarios {
+  set_time_limit(5m)
+  two_worlds.run(play, worlds => {
+    (made, bo, (tom, _)) = (studio_with_pieces(), joined("bo"), invited("tom", :teacher))
+    exam_id = piano_exam(made.chair)
+    _ = bo.send(Server.programs.start(exam_id, made.tess_id))
+    _ = worlds.secretly(
+      owner: made.ann,
+      outsiders: [bo, tom, anonymous()],
+      () => made.ann.post_call(Server.programs.start(exam_id, made.tess_id)),
+    )
+    for outsider in [bo, tom, anonymous()] { try_edit(outsider, ProgramId { ..made.id, exam_id }) }
+  })
+}
+
+test "no other student or teacher can tell what's in a program" with scenarios {
+  set_time_limit(5m)
+  two_worlds.run(play, worlds => {
+    (made, bo, (tom, _)) = (studio(), joined("bo"), invited("tom", :teacher))
+    _ = bo.send(Server.programs.start(made.id.exam_id, made.tess_id))
+    _ = worlds.secretly_either(
+      owner: made.ann,
+      outsiders: [bo, tom, anonymous()],
+      () => made.ann.post_call(Server.pieces.add(made.id, guess)),
+      () => made.ann.post_call(Server.pieces.add(made.id, details_of("Liszt", "Mazeppa", "7"))),
+    )
+    for outsider in [bo, tom, anonymous()] { try_edit(outsider, made.id) }
+  })
+}
+
+const guess = details_of("Chopin", "Étude", "4:20")
+
+// An edit is compared with what's saved, so its refusal could confirm a guess.
+fn try_edit(outsider: TestClient, id: ProgramId) {
+  _ = outsider.post_call(Server.pieces.update(id, 1, Edit.of(guess, guess)))
 }
 
 // List what a lower role may use after `except`, so that a route that's added later is refused too.
@@ -58,6 +99,7 @@ fn set_up_users(name: Str) -> Customer {
     (invited("teacher-{name}", :teacher), invited("left-{name}", :teacher))
   id = user.send(Server.programs.start(piano_exam(chair), leaver_id))
   user.send(Server.pieces.add(id, details_of("Chopin", "Étude for {name}", "4:20")))
+  expect leaver.send(Server.programs.one(id)).part is :teacher
   Customer {
     people: [user],
     staff: [copy chair, copy teacher],  // They may see every user's data.

@@ -1,5 +1,6 @@
+import tasks
 import test_tabs { BrowserTab, css }
-import server/scenarios { becomes_true, wait }
+import server/scenarios { becomes_true, power_loss, start, wait }
 import ./account { joined }
 import ./main { play }
 import ./people { invited }
@@ -104,6 +105,54 @@ test "a tick doesn't land on a piece that was renamed since the teacher saw it" 
     expect retitle(made, etude, "Nocturne", "4:20") == "It was allowed."
     expect refusal(() => made.tess.send(ticking)).contains("changed since you saw it")
     expect piece_in(made, etude).ticks.is_empty()
+  })
+}
+
+test "a lock and a removal at the same moment can't both succeed" with scenarios {
+  play(() => simulate(only: [], () => {
+    made = studio_with_pieces()
+    (piece, seen_piece) = (piece_in(made, etude), seen(made, etude))
+    answers = tasks.all(
+      () => refusal(() => made.tess.send(Server.reviews.set_locked(made.id, seen_piece, true))),
+      () => refusal(() => made.ann.send(Server.pieces.remove(made.id, Seen.of(piece)))),
+    )
+    if titles_in(made).has("Étude") {
+      expect answers == ("It was allowed.", locked)
+    } else {
+      expect answers == ("That piece has been removed from the program.", "It was allowed.")
+    }
+  }))
+}
+
+test "ticks and new pieces that arrive together are all kept, through a power loss" with scenarios {
+  play(() => {
+    made = studio_with_pieces()
+    piece = seen(made, etude)
+    answers = tasks.map_index(6, i => refusal(() => {
+      if i < 3 {
+        made.tess.send(Server.reviews.set_tick(made.id, piece, i + 1, true))
+      } else {
+        made.ann.send(Server.pieces.add(made.id, details_of("Satie", "Gnossienne {i}", "3")))
+      }
+    }))
+
+    expect answers.all(it => it == "It was allowed.")
+    power_loss()
+    start([])
+    expect piece_in(made, etude).ticks.sorted() == [study, slow, modern]
+    expect made.program().pieces.map(it => it.id).sorted() == [1, 2, 3, 4, 5, 6]
+  })
+}
+
+test "a tick for a removed requirement doesn't count for one that's added later"
+    with scenarios, test_tabs {
+  play(() => {
+    made = studio_with_pieces()
+    tick(made, fanfares, [modern])
+    last = made.program().exam.requirements[2]
+    made.chair.send(Server.requirements.remove(made.id.exam_id, Seen.of(last)))
+    made.chair.send(Server.requirements.add(made.id.exam_id, last.wording))
+    expect made.open(made.ann).is_visible("0 of 3")
   })
 }
 
