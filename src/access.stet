@@ -81,15 +81,17 @@ fn find_program(db: State, user: User, id: ProgramId) -> Opened? {
   Opened { id, exam: its_exam, program: found, part, is_chair: roles.is_chair(user.role) }
 }
 
-// Every program that the user may see.
-pub fn programs(db: State, user: User) -> List<Opened> {
-  keys = if roles.is_chair(user.role) {
-    db.programs.all().keys()
-  } else {
-    db.programs.all_with_key(it => it.student, user.id).keys()
-      + db.programs.all_with_key(it => it.teacher, user.id).keys()
-  }
+pub fn own_programs(db: State, user: User) -> List<Opened> {
+  find_programs(db, user, db.programs.all_with_key(it => it.student, user.id).keys())
+}
 
+// A teacher's students' programs, or everyone's for the chair.
+pub fn supervised_programs(db: State, user: User) -> List<Opened> {
+  if roles.is_chair(user.role) { return find_programs(db, user, db.programs.all().keys()) }
+  find_programs(db, user, db.programs.all_with_key(it => it.teacher, user.id).keys())
+}
+
+fn find_programs(db: State, user: User, keys: [(Text, Text)]) -> List<Opened> {
   keys.filter_map(key => find_program(db, user, ProgramId { exam_id: key.0, student_id: key.1 }))
 }
 

@@ -24,14 +24,8 @@ pub Row is fields.Fields
 
 // With no `exam_id`, this lists the programs for every exam that's still open.
 export query list(user: User, db: State, exam_id: Text?) -> List<Row> {
-  listed = access.programs(db, user).filter(opened => {
-    is_wanted = if exam_id is some(id) {
-      opened.id.exam_id == id
-    } else {
-      not opened.exam.is_closed
-    }
-
-    is_wanted and opened.part is not :student
+  listed = access.supervised_programs(db, user).filter(opened => {
+    if exam_id is some(id) { opened.id.exam_id == id } else { not opened.exam.is_closed }
   })
 
   listed.map(opened => row_for(db, opened))

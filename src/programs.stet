@@ -53,7 +53,7 @@ export query one(user: User, db: State, id: ProgramId) -> Program {
 pub data Mine { programs: List<Program>, other_exams: List<Exam> }
 
 export query mine(user: User, db: State) -> Mine {
-  own = access.programs(db, user).filter(opened => opened.part is :student)
+  own = access.own_programs(db, user)
   other_exams = exams.by_date(db).filter(exam => {
     access.may_start_programs(user)
       and not exam.is_closed

@@ -2,6 +2,7 @@ import test_tabs { BrowserTab, css }
 import server/scenarios { TestClient, anonymous }
 import ./account { joined, signed_in }
 import ./main { play }
+import ./overview
 import ./people { invited }
 import ./requirements { piano_exam }
 
@@ -47,6 +48,7 @@ test "a teacher who is made a student no longer sees the program" with scenarios
     Studio { chair, tess, tess_id, id, .. } = studio()
     chair.send(Server.people.set_role(tess_id, :student))
     expect tess.send(Server.programs.one(id)) fails e and e.message == hidden
+    expect tess.send(Server.overview.list(none)).is_empty()
   })
 }
 

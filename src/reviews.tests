@@ -213,6 +213,21 @@ test "a tick shows at once, and goes back if the piece has been renamed" with sc
   })
 }
 
+test "a teacher's own ticks and locks don't stop their next press" with scenarios, test_tabs {
+  play(() => {
+    made = studio_with_pieces()
+    tab = made.open(made.tess)
+    for control in ["Study for", "Modern work for", "Study for", "Lock", "Lock"] {
+      tab.click("{control} Chopin, Étude")
+    }
+
+    expect piece_in(made, etude).ticks == [modern]
+    tab.click("Remove Chopin, Étude")
+    tab.click("Remove")
+    expect titles_in(made) == ["Adagio", "Fanfares"]
+  })
+}
+
 test "a half-typed name is put back when the teacher ticks the piece" with scenarios, test_tabs {
   play(() => {
     made = studio_with_pieces()
