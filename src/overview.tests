@@ -4,8 +4,8 @@ import server/scenarios
 import ./account { joined }
 import ./main { play }
 import ./people { invited }
-import ./pieces { adagio, etude, studio_with_pieces }
-import ./requirements { piano_exam, slow, study }
+import ./pieces { adagio, etude, fanfares, studio_with_pieces }
+import ./requirements { modern, piano_exam, slow, study }
 import ./reviews { tick }
 import ./programs
 
@@ -37,6 +37,11 @@ test "a teacher's table has their own students, and the chair's has everyone"
     chair_tab.visit("/exams/{made.id.exam_id}")
     expect table_rows(chair_tab, 6) == ["ann | tess | Falls short | 2 of 3 | 15:15 | 1 piece"]
     expect made.ann.send(Server.overview.list(none)).is_empty()
+
+    tick(made, fanfares, [modern])
+    chair_tab.visit("/")
+    expect chair_tab.is_visible("1 of 2 ready for the jury")
+    expect table_rows(chair_tab, 7)[0] == "ann | Piano | tess | Ready | 3 of 3 | 15:15 | None"
   })
 }
 

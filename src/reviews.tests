@@ -93,6 +93,9 @@ test "a student can retime a ticked piece, but can't turn it into other music" w
     tick(made, etude, [study])
     expect retitle(made, etude, "Nocturne", "4:20")
       .starts_with("Your teacher has reviewed this piece")
+    change = calls.Edit.of(piece_in(made, etude).details, details_of("Liszt", "Étude", "4:20"))
+    expect made.ann.send(Server.pieces.update(made.id, etude, change)) fails e
+      and e.kind is :forbidden
     expect retitle(made, etude, "Étude", "4:50") == "It was allowed."
     expect piece_in(made, etude).ticks == [study]
   })
@@ -199,13 +202,16 @@ test "a removal is refused if the piece is locked while it's on its way" with sc
   })
 }
 
-test "a tick shows at once, and goes back if the piece has been renamed" with scenarios, test_tabs {
+test "changes show at once, and a tick goes back if its piece was renamed"
+    with scenarios, test_tabs {
   play(() => {
     made = studio_with_pieces()
     tab = made.open(made.tess)
     tab.set_network(:late_request(5s))
     tab.click("Study for Chopin, Étude")
     expect tab.texts(css(".tick.counted")) == ["Study"]
+    tab.click("Lock Mozart, Adagio")
+    expect tab.attribute("Lock Mozart, Adagio", "aria-pressed") == "true"
     expect retitle(made, etude, "Nocturne", "4:20") == "It was allowed."
     wait(15s)
     expect not tab.is_checked("Study for Chopin, Nocturne")
@@ -222,7 +228,9 @@ test "a teacher's own ticks and locks don't stop their next press" with scenario
     }
 
     expect piece_in(made, etude).ticks == [modern]
+    tab.click("Modern work for Ligeti, Fanfares")
     tab.click("Remove Chopin, Étude")
+    expect tab.is_visible("The other pieces meet just as many requirements without it.")
     tab.click("Remove")
     expect titles_in(made) == ["Adagio", "Fanfares"]
   })
