@@ -1,0 +1,81 @@
+#!/usr/bin/env python3
+"""Saves the largest program through the built server, kills that, and reads the program back."""
+import json
+import os
+import re
+import subprocess
+import time
+import urllib.request
+import uuid
+from contextlib import contextmanager
+from pathlib import Path
+
+URL = os.environ["URL"]
+LOG = Path("server.log")
+PASSWORD = "a long enough password"
+SETTINGS = {"ADMIN_EMAIL": "chair@example.com", "ADMIN_PASSWORD": PASSWORD, "SMTP": "log"}
+REQUIREMENTS, PIECES, REMARKS = 24, 40, 200
+
+
+def wait_for_log(pattern):
+    for _ in range(600):
+        if found := re.search(pattern, LOG.read_text(), re.MULTILINE):
+            return found
+        time.sleep(0.1)
+    raise TimeoutError(LOG.read_text())
+
+
+@contextmanager
+def running_server():
+    with LOG.open("w") as log:
+        server = subprocess.Popen(os.environ["PROGRAM"], env=os.environ | SETTINGS, stdout=log, stderr=log)
+    try:
+        wait_for_log("^ready")
+        yield
+    finally:
+        server.kill()
+        server.wait()
+
+
+def new_client():
+    opener = urllib.request.build_opener(urllib.request.HTTPCookieProcessor())
+
+    def call(export, **arguments):
+        headers = {"content-type": "application/json", "origin": URL, "idempotency-key": str(uuid.uuid4())}
+        request = urllib.request.Request(f"{URL}/_calls/{export}", json.dumps(arguments).encode(), headers)
+        return json.loads(opener.open(request).read() or "null")
+
+    return call
+
+
+def longest(number, size):
+    return str(number).ljust(size, "𝄞")
+
+
+chair, student = new_client(), new_client()
+with running_server():
+    chair("account/sign_in", email="chair@example.com", password=PASSWORD)
+    ann = {"name": "Ann", "email": "ann@example.com", "password": PASSWORD}
+    student("account/join", **ann)
+    student("account/join", **ann, code=wait_for_log(r"mail: +(\w+-\w+-\w+)$")[1])
+
+    exam_id = chair("exams/create", details={"title": "Piano", "instructions": ""})
+    for number in range(REQUIREMENTS):
+        wording = {"name": longest(number, 60), "guidance": longest(number, 300)}
+        chair("requirements/add", exam_id=exam_id, wording=wording)
+
+    program = student("programs/start", exam_id=exam_id, teacher_id=student("teachers/list")[0]["id"])
+    for piece_id in range(1, PIECES + 1):
+        details = {"composer": longest(piece_id, 80), "title": longest(piece_id, 160), "length": "600:00"}
+        student("pieces/add", id=program, details=details)
+        seen = {"id": piece_id, "details": details}
+        for requirement_id in range(1, REQUIREMENTS + 1):
+            chair("reviews/set_tick", id=program, seen=seen, requirement_id=requirement_id, is_ticked=True)
+
+    for number in range(REMARKS):
+        student("remarks/add", id=program, text=longest(number, 1000))
+
+with running_server():
+    [row] = chair("overview/list")
+    assert (row["verdict"], row["met"], row["seconds"]) == ("ready", REQUIREMENTS, PIECES * 36_000), row
+    assert len(student("programs/one", id=program)["remarks"]) == REMARKS
