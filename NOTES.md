@@ -3,6 +3,7 @@
 ## Open questions
 - **May a student tick an unlocked piece?** The brief says that the teacher ticks, and also that students can't change what a locked piece qualifies for. We took the stricter reading: students never tick.
 - **Who gives a student their teacher?** The brief doesn't say. The student chooses when they start a program, and after that only the chair can change it.
+- **Can the same music be entered under two titles?** The app refuses an exact repeat, but only the teacher can tell that two titles are one piece. Nothing counts until they tick it.
 - **Does playing time decide whether a program is complete?** The brief only asks for a total. The chair may set a shortest and a longest time, and a program outside them isn't called ready. Time never affects the matching, and every piece adds to the total, whether it counts for a requirement or not.
 
 ## Rules that must always hold
@@ -31,7 +32,7 @@ Who may see and do what:
 10. Nobody writes a remark in someone else's name.
 
 ## Other rules that a user would notice
-- Anyone may join, and starts as a student.
+- Anyone may join, and starts as a student. Teachers and the chair see everyone's name and email address. A student sees only the teachers' names.
 - A student has at most one program for each exam.
 - Each requirement takes one piece. For two studies, the chair lists two requirements.
 - An exam has up to 24 requirements, and no two with the same name.
@@ -46,3 +47,4 @@ Who may see and do what:
 - When a program's teacher changes, its ticks and locks stay, and the old teacher no longer sees it.
 - An exam's day closes nothing. The chair closes an exam, which also fixes its details and requirements, and can reopen it. Its programs then leave the teachers' first screen, and are listed on the exam's own.
 - A program has up to 200 remarks, which can't be edited. Whoever sees the program reads them.
+- When several matchings are equally good, the app picks one, and changing the playing order doesn't change which. A lock keeps a piece in the program, but doesn't make it count ahead of another.
