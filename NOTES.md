@@ -2,7 +2,7 @@
 
 ## Open questions
 - **May a student tick an unlocked piece?** The brief says that the teacher ticks, and also that students can't change what a locked piece qualifies for. We took the stricter reading: students never tick.
-- **Who gives a student their teacher?** The brief doesn't say. The student chooses when they start a program, and after that only the chair can change it.
+- **Who gives a student their teacher?** The brief doesn't say. The student chooses when they start a program, and after that only the chair can change it. A student who chose wrongly can also withdraw and start again, while no piece is locked.
 - **Can the same music be entered under two titles?** The app refuses an exact repeat, but only the teacher can tell that two titles are one piece. Nothing counts until they tick it.
 - **Does playing time decide whether a program is complete?** The brief only asks for a total. The chair may set a shortest and a longest time, and a program outside them isn't called ready. Time never affects the matching, and every piece adds to the total, whether it counts for a requirement or not.
 

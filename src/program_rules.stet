@@ -1,5 +1,5 @@
-// How a saved program may change. `State.rules` tests each of these after every change. They share
-// no code with access.stet, so that a mistake there is caught here.
+// How a saved program may change. `State.rules` tests each of these after every change. They don't
+// call access.stet, so that a mistake there is caught here.
 import ../share/repertoire { Piece }
 import ./roles
 import ./state { Program }

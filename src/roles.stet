@@ -16,9 +16,22 @@ pub fn with_rank(rank: Int) -> Role {
 }
 
 // The chair may have students too.
-pub fn can_teach(rank: Int) -> Bool { rank >= Role.teacher.rank() }
+pub fn can_teach(rank: Int) -> Bool {
+  // The rules and the code both call this, so only this claim would notice a mistake in it.
+  claim every role: Role {
+    if rank == role.rank() { result == (role is not :student) }
+  }
 
-pub fn is_chair(rank: Int) -> Bool { rank >= Role.chair.rank() }
+  rank >= Role.teacher.rank()
+}
+
+pub fn is_chair(rank: Int) -> Bool {
+  claim every role: Role {
+    if rank == role.rank() { result == (role is :chair) }
+  }
+
+  rank >= Role.chair.rank()
+}
 
 pub fn check_is_chair(rank: Int) {
   if not is_chair(rank) {

@@ -162,6 +162,9 @@ fn all_program_changes(
 }
 
 fn opened(row: Private<Program>?) -> Program? {
+  // If this hid a row, the rules would have nothing to refuse.
+  claim (result is none) == (row is none)
+
   stored = try row
   stored.read(private_rows.read_as(stored.owner))
 }
