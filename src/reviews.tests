@@ -1,5 +1,5 @@
 import tasks
-import test_tabs { BrowserTab, css }
+import test_tabs { css }
 import server/scenarios { becomes_true, power_loss, start, wait }
 import ./account { joined }
 import ./main { play }
@@ -79,7 +79,7 @@ test "a student can only move a locked piece, until it's unlocked" with scenario
 }
 
 // Has Ann edit a piece, and returns how that's refused.
-fn retitle(made: Studio, piece_id: Int, title: Str, time: Str) -> Text {
+pub fn retitle(made: Studio, piece_id: Int, title: Str, time: Str) -> Text {
   was = piece_in(made, piece_id).details
   change = calls.Edit.of(was, details_of(was.composer, title, time))
   refusal(() => {
@@ -245,129 +245,5 @@ test "a half-typed name is put back when the teacher ticks the piece" with scena
     tick(made, etude, [study])
     expect becomes_true(2s, () => tab.is_disabled(title))
     expect tab.value(title) == "Étude"
-  })
-}
-
-// ## What the ticks add up to
-
-// Returns the chart's rows, each as its requirement and then its piece.
-fn chart_rows(tab: BrowserTab) -> List<Text> {
-  tab.texts(css(".chart-requirement, .chart-piece > span")).chunks(2).map(row => row.join(": "))
-}
-
-test "two requirements compete for one piece, until another is ticked" with scenarios, test_tabs {
-  play(() => {
-    made = studio_with_pieces()
-    tick(made, fanfares, [study, modern])
-    tab = made.open(made.tess)
-    expect tab.texts(css(".shortage :is(h3, li, p)")) == [
-      "Study and Modern work are competing for 1 piece",
-      "Ligeti, Fanfares",
-      "A piece counts only once. One more, for either requirement, settles it.",
-      "No piece is ticked for Slow movement",
-    ]
-    expect chart_rows(tab) == [
-      "Study: Fanfares",
-      "Slow movement: Needs a piece",
-      "Modern work: Needs a piece",
-      "Extra: Étude",
-      "Extra: Adagio",
-    ]
-
-    // Both lines end at Fanfares, in the top row. The one from Modern work is dashed.
-    expect tab.count(css(".chart path[class]")) == 2
-    expect tab.attribute(css("path.competing.counted"), "d") == "M0 5 C50 5 50 5 100 5"
-    expect tab.attribute(css("path.competing:not(.counted)"), "d") == "M0 25 C50 25 50 5 100 5"
-
-    tab.click("Study for Chopin, Étude")
-    tab.click("Slow movement for Mozart, Adagio")
-    expect chart_rows(tab) == ["Study: Étude", "Slow movement: Adagio", "Modern work: Fanfares"]
-    expect tab.count(css(".shortage, .competing")) == 0 and tab.count(css("path.counted")) == 3
-  })
-}
-
-test "a shortage says how many more pieces it needs" with scenarios, test_tabs {
-  play(() => {
-    made = studio_with_pieces()
-    tab = made.open(made.tess)
-    expect tab.texts(css(".shortage h3"))
-      == ["No piece is ticked for Study, Slow movement or Modern work"]
-    for name in ["Study", "Slow movement", "Modern work"] {
-      tab.click("{name} for Ligeti, Fanfares")
-    }
-
-    expect tab.texts(css(".shortage p"))
-      == ["A piece counts only once, so these 3 requirements need 2 more among them."]
-
-    tab.click("Study for Chopin, Étude")
-    expect tab.texts(css(".shortage h3"))
-      == ["Slow movement and Modern work are competing for 1 piece"]
-    tab.click("Slow movement for Chopin, Étude")
-    expect tab.texts(css(".shortage :is(h3, li, p)")) == [
-      "Study, Slow movement and Modern work are competing for 2 pieces",
-      "Chopin, Étude",
-      "Ligeti, Fanfares",
-      "A piece counts only once. One more, for any of these 3 requirements, settles it.",
-    ]
-  })
-}
-
-test "the summary follows the ticks and the playing time" with scenarios, test_tabs {
-  play(() => {
-    made = studio_with_pieces()
-    tick(made, etude, [study])
-    tick(made, adagio, [slow])
-    tab = made.open(made.ann)
-    expect tab.texts(css(".figure")) == ["2 of 3 requirements met Falls short", "15:15 of music"]
-    expect tab.count(css(".pips .met")) == 2 and tab.count(css(".segment.extra")) == 1
-
-    // The bar is 25 minutes long. The Étude's 4:20 is 17.33% of that, and 15 to 20 are allowed.
-    expect tab.attribute(css(".allowed"), "style") == "left: 60%; width: 20%;"
-    expect tab.attribute(css(".allowed + .segment"), "style") == "width: 17.33%;"
-
-    tick(made, fanfares, [modern])
-    wait(1s)
-    expect tab.texts(css(".figure")) == ["3 of 3 requirements met Ready", "15:15 of music"]
-    _ = retitle(made, etude, "Étude", "4:00")
-    wait(1s)
-    expect tab.texts(css(".figure"))
-      == ["3 of 3 requirements met Too short", "14:55 of music, 0:05 too short"]
-    tab.click("Programs")
-    expect tab.texts(css(".program-card .row > *")) == ["3 of 3 met, in 14:55", "Too short"]
-  })
-}
-
-test "a program that's too long says which pieces could go" with scenarios, test_tabs {
-  play(() => {
-    made = studio_with_pieces()
-    made.ann.send(Server.pieces.add(made.id, details_of("Liszt", "Mazeppa", "7:30")))
-    for (piece_id, fits) in [(etude, study), (adagio, slow), (fanfares, modern), (4, study)] {
-      tick(made, piece_id, [fits])
-    }
-
-    tab = made.open(made.tess)
-    expect tab.texts(css(".figure"))
-      == ["3 of 3 requirements met Too long", "22:45 of music, 2:45 too long"]
-    expect tab.is_visible("No requirement is lost by cutting one of: Étude (4:20); Mazeppa (7:30)")
-    tab.click("Lock Chopin, Étude")
-    tab.click("Lock Liszt, Mazeppa")
-    expect tab.is_visible("Every piece is needed or locked, so look for a shorter one to swap in.")
-  })
-}
-
-test "the jury sheet has the playing order, and what each piece counts for"
-    with scenarios, test_tabs {
-  play(() => {
-    made = studio_with_pieces()
-    tick(made, etude, [study])
-    tick(made, fanfares, [study, modern])
-    made.ann.send(Server.pieces.move(made.id, fanfares, etude))
-    tab = made.open(made.chair)
-    tab.click("Jury sheet")
-    expect tab.texts(css(".sheet hgroup > *")) == ["Piano", "ann", "From the class of tess"]
-    expect tab.texts(css(".sheet li > *")).join(" | ")
-      == "Ligeti | Fanfares | 3:45 | Modern work | Chopin | Étude | 4:20 | Study | Mozart | Adagio | 7:10"
-    expect tab.texts(css(".sheet footer p"))
-      == ["Playing time 15:15", "2 of 3 requirements met", "Not met: Slow movement"]
   })
 }
