@@ -44,6 +44,17 @@ pub spec fn meets_all(requirements: [Requirement], pieces: [Piece], chosen: [Pie
     }
 }
 
+// A program fits if it's within both limits, or exactly at one. If not, it's told how far it is
+// from the limit that it breaks.
+pub spec fn is_timing_of(exam: ExamDetails, seconds: Int, found: Timing) -> Bool {
+  match found {
+    :under(gap) => gap > 0 and exam.min_minutes is some(least) and seconds + gap == 60 * least
+    :over(gap) => gap > 0 and exam.max_minutes is some(most) and seconds - gap == 60 * most
+    :fits => 60 * (exam.min_minutes else 0) <= seconds
+      and if exam.max_minutes is some(most) { seconds <= 60 * most }
+  }
+}
+
 pub fn assess(exam: ExamDetails, requirements: [Requirement], pieces: [Piece]) -> Assessment {
   claim result.matches.size == requirements.size
   claim every r in 0..requirements.size { result.matches[r].requirement == requirements[r] }
@@ -68,6 +79,7 @@ pub fn assess(exam: ExamDetails, requirements: [Requirement], pieces: [Piece]) -
   }
 
   claim result.seconds == pieces.sum(piece => Int(piece.details.length.seconds))
+  claim is_timing_of(exam, result.seconds, result.timing)
 
   options = options_for(requirements, pieces)
   best = matching.best(options)
@@ -154,12 +166,39 @@ pub fn Assessment.verdict(self) -> Verdict {
       and @timing is :fits
       and every found in @matches { found.piece is not none })
 
+  // An unmet requirement comes before the time.
+  claim (result is :falls_short) == any found in @matches { found.piece is none }
+  claim (result is :no_requirements) == @matches.is_empty()
+  claim if result is :too_short { @timing is :under(_) }
+  claim if result is :too_long { @timing is :over(_) }
+
   if @matches.is_empty() { return :no_requirements }
   if @met_count() < @matches.size { return :falls_short }
   match @timing {
     :under(_) => :too_short
     :over(_) => :too_long
     :fits => :ready
+  }
+}
+
+// A program is called ready just if the exam has requirements, its pieces can meet them all, and it
+// lasts as long as the jury allows.
+pub proof fn ready_just_if_acceptable(
+  exam: ExamDetails,
+  requirements: [Requirement],
+  pieces: [Piece],
+) {
+  spec seconds = pieces.sum(piece => Int(piece.details.length.seconds))
+  claim if assess(exam, requirements, pieces) returns found {
+    (found.verdict() is :ready)
+      == (requirements.size > 0
+        and is_timing_of(exam, seconds, :fits)
+        and any chosen: List<Piece> { meets_all(requirements, pieces, chosen) })
+  }
+
+  prove if assess(exam, requirements, pieces) returns found and found.verdict() is :ready {
+    pieces.size > 0
+      and meets_all(requirements, pieces, found.matches.map(it => it.piece else pieces[0]))
   }
 }
 
