@@ -44,6 +44,19 @@ pub spec fn meets_all(requirements: [Requirement], pieces: [Piece], chosen: [Pie
     }
 }
 
+// The same, but `chosen` may leave some requirements without a piece.
+pub spec fn meets_some(requirements: [Requirement], pieces: [Piece], chosen: [Piece?]) -> Bool {
+  chosen.size == requirements.size
+    and every r in 0..chosen.size {
+      if chosen[r] is some(piece) { pieces.has(piece) and piece.ticks.has(requirements[r].id) }
+    }
+    and every a in 0..chosen.size {
+      every b in 0..chosen.size {
+        a == b or chosen[a] is none or chosen[a]?.id != chosen[b]?.id
+      }
+    }
+}
+
 // A program fits if it's within both limits, or exactly at one. If not, it's told how far it is
 // from the limit that it breaks.
 pub spec fn is_timing_of(exam: ExamDetails, seconds: Int, found: Timing) -> Bool {
@@ -78,6 +91,13 @@ pub fn assess(exam: ExamDetails, requirements: [Requirement], pieces: [Piece]) -
     }
   }
 
+  // If not, as many are met as by any other way of using the pieces.
+  claim every chosen: List<Piece?> {
+    if meets_some(requirements, pieces, chosen) {
+      chosen.count(piece => piece is not none) <= result.met_count()
+    }
+  }
+
   claim result.seconds == pieces.sum(piece => Int(piece.details.length.seconds))
   claim is_timing_of(exam, result.seconds, result.timing)
 
@@ -98,6 +118,15 @@ pub fn assess(exam: ExamDetails, requirements: [Requirement], pieces: [Piece]) -
     ),
     is_competing: best.is_competing[r],
   })
+
+  prove matches.map(it => it.piece?.id) == best.pieces
+  prove every chosen: List<Piece?> {
+    if meets_some(requirements, pieces, chosen) {
+      chosen.count(piece => piece is not none) <= matching.count_met(best.pieces)
+    }
+  } by {
+    prove matching.is_arrangement(options, chosen.map(piece => piece?.id))
+  }
 
   competing = matches.filter(it => it.is_competing).map(it => copy it.requirement)
   seconds = pieces.sum(piece => Int(piece.details.length.seconds))
@@ -154,9 +183,20 @@ fn timing(exam: ExamDetails, seconds: Int) -> Timing {
   :fits
 }
 
-pub fn Assessment.met_count(self) -> Int { @matches.count(it => it.piece is not none) }
+pub fn Assessment.met_count(self) -> Int {
+  claim result == @matches.size - @matches.count(it => it.piece is none)
+
+  @matches.count(it => it.piece is not none)
+}
 
 pub fn Assessment.counted_as(self, piece_id: Int) -> Requirement? {
+  claim (result is none) == every found in @matches { found.piece?.id != piece_id }
+  claim if result is some(requirement) {
+    any found in @matches {
+      found.requirement == requirement and found.piece?.id == piece_id
+    }
+  }
+
   @matches.first_where(it => it.piece?.id == piece_id)?.requirement
 }
 
