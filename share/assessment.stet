@@ -1,8 +1,10 @@
 // How a program measures up to its exam. Nothing here is saved. The server works it out for lists,
 // and the page for the program that's open, so that a tick shows its effect at once.
-import graph
+part proofs/assessment
+
 import ./matching
 import ./repertoire { Piece }
+import ./rivalries
 import ./syllabus { ExamDetails, Requirement }
 
 // A requirement, and the piece that satisfies it.
@@ -57,6 +59,33 @@ pub spec fn meets_some(requirements: [Requirement], pieces: [Piece], chosen: [Pi
     }
 }
 
+pub spec fn are_separate(a: Shortage, b: Shortage) -> Bool {
+  every named in a.requirements { not b.requirements.has(named) }
+    and every piece in a.pieces { not b.pieces.has(piece) }
+}
+
+// The shortages are real and separate, and each lacks one piece for each of its requirements that's
+// unmet. They name just the requirements that the chart marks as competing.
+pub spec fn explain(
+  shortages: [Shortage],
+  matches: [Match],
+  requirements: [Requirement],
+  pieces: [Piece],
+) -> Bool {
+  every shortage in shortages { is_real(shortage, requirements, pieces) }
+    and every shortage in shortages {
+      shortage.requirements.size - shortage.pieces.size
+        == matches.count(it => it.piece is none and shortage.requirements.has(it.requirement))
+    }
+    and every i in 0..shortages.size {
+      every j in 0..i { are_separate(shortages[i], shortages[j]) }
+    }
+    and every found in matches {
+      found.is_competing
+        == any shortage in shortages { shortage.requirements.has(found.requirement) }
+    }
+}
+
 // A program fits if it's within both limits, or exactly at one. If not, it's told how far it is
 // from the limit that it breaks.
 pub spec fn is_timing_of(exam: ExamDetails, seconds: Int, found: Timing) -> Bool {
@@ -66,6 +95,24 @@ pub spec fn is_timing_of(exam: ExamDetails, seconds: Int, found: Timing) -> Bool
     :fits => 60 * (exam.min_minutes else 0) <= seconds
       and if exam.max_minutes is some(most) { seconds <= 60 * most }
   }
+}
+
+// This is true of every saved exam and program.
+pub spec fn have_distinct_ids(requirements: [Requirement], pieces: [Piece]) -> Bool {
+  requirements.all_distinct(it => it.id) and pieces.all_distinct(it => it.id)
+}
+
+// It names different requirements of the exam, and just the pieces that are ticked for any of them.
+// Those are fewer.
+pub spec fn is_real(shortage: Shortage, requirements: [Requirement], pieces: [Piece]) -> Bool {
+  shortage.requirements.all_distinct(it => it.id)
+    and every named in shortage.requirements { requirements.has(named) }
+    and shortage.pieces.all_distinct(it => it.id)
+    and every piece in shortage.pieces { pieces.has(piece) }
+    and every piece in pieces {
+      shortage.pieces.has(piece) == any named in shortage.requirements { piece.ticks.has(named.id) }
+    }
+    and shortage.pieces.size < shortage.requirements.size
 }
 
 pub fn assess(exam: ExamDetails, requirements: [Requirement], pieces: [Piece]) -> Assessment {
@@ -98,6 +145,13 @@ pub fn assess(exam: ExamDetails, requirements: [Requirement], pieces: [Piece]) -
     }
   }
 
+  // Every unmet requirement competes, and those that are shown as competing really have too few
+  // pieces among them.
+  claim every found in result.matches { found.piece is not none or found.is_competing }
+  claim if have_distinct_ids(requirements, pieces) {
+    explain(result.shortages, result.matches, requirements, pieces)
+  }
+
   claim result.seconds == pieces.sum(piece => Int(piece.details.length.seconds))
   claim is_timing_of(exam, result.seconds, result.timing)
 
@@ -128,14 +182,16 @@ pub fn assess(exam: ExamDetails, requirements: [Requirement], pieces: [Piece]) -
     prove matching.is_arrangement(options, chosen.map(piece => piece?.id))
   }
 
-  competing = matches.filter(it => it.is_competing).map(it => copy it.requirement)
-  seconds = pieces.sum(piece => Int(piece.details.length.seconds))
-  Assessment {
-    matches,
-    shortages: shortages(competing, pieces),
-    seconds,
-    timing: timing(exam, seconds),
+  groups = rivalries.of(options, best)
+  shortages = groups.map(group => shortage_of(requirements, pieces, group))
+  prove if have_distinct_ids(requirements, pieces) {
+    explain(shortages, matches, requirements, pieces)
+  } by {
+    rivalries_explain(requirements, pieces, options, best, matches, groups, shortages)
   }
+
+  seconds = pieces.sum(piece => Int(piece.details.length.seconds))
+  Assessment { matches, shortages, seconds, timing: timing(exam, seconds) }
 }
 
 // The ids are sorted so that changing the playing order doesn't change what each piece counts for.
@@ -158,20 +214,13 @@ fn options_for(requirements: [Requirement], pieces: [Piece]) -> List<List<Int>> 
   })
 }
 
-// Splits the competing requirements into groups that have no piece in common, since each of those
-// is a separate problem.
-fn shortages(competing: [Requirement], pieces: [Piece]) -> List<Shortage> {
-  rivalries = graph.Graph.of(competing, (edges, requirement) => {
-    for at, other in competing {
-      if pieces.any(it => it.ticks.has(requirement.id) and it.ticks.has(other.id)) { edges.add(at) }
-    }
-  })
+fn shortage_of(requirements: [Requirement], pieces: [Piece], group: [Int]) -> Shortage {
+  require every r in group { 0 <= r < requirements.size }
+  claim names(result, requirements, pieces, group)
 
-  rivalries.connected_components().to_lists().map(positions => {
-    rivals = positions.sorted().map(at => copy competing[at])
-    wanted = pieces.filter(piece => rivals.any(rival => piece.ticks.has(rival.id)))
-    Shortage { requirements: rivals, pieces: wanted }
-  })
+  rivals = group.map(r => copy requirements[r])
+  wanted = pieces.filter(piece => rivals.any(rival => piece.ticks.has(rival.id)))
+  Shortage { requirements: rivals, pieces: wanted }
 }
 
 fn timing(exam: ExamDetails, seconds: Int) -> Timing {

@@ -42,6 +42,38 @@ pub spec fn is_blocked(
   }
 }
 
+// Requirement `holder` has a piece that requirement `r` could use.
+pub spec fn is_waiting_for(options: [List<Int>], pieces: [Int?], r: Int, holder: Int) -> Bool {
+  require 0 <= r < options.size, 0 <= holder < pieces.size
+
+  pieces[holder] is some(piece) and options[r].has(piece)
+}
+
+// If a requirement is in the group, so is each that it's waiting for. Only those in `among` count.
+pub spec fn is_closed(options: [List<Int>], pieces: [Int?], among: [Bool], group: [Bool]) -> Bool {
+  options.size == pieces.size == among.size == group.size and every r in 0..options.size {
+    every holder in 0..options.size {
+      if group[r] and among[r] and among[holder] and is_waiting_for(options, pieces, r, holder) {
+        group[holder]
+      }
+    }
+  }
+}
+
+// Each competing requirement is unmet, or an unmet one is waiting for it, directly or through
+// others. So any closed group that has the unmet ones has them all.
+pub spec fn has_no_bystander(options: [List<Int>], pieces: [Int?], is_competing: [Bool]) -> Bool {
+  every group: List<Bool> {
+    if is_closed(options, pieces, is_competing, group) and every r in 0..options.size {
+      if is_competing[r] and pieces[r] is none { group[r] }
+    } {
+      every r in 0..options.size {
+        if is_competing[r] { group[r] }
+      }
+    }
+  }
+}
+
 pub fn best(options: [List<Int>]) -> Matching {
   claim is_arrangement(options, result.pieces)
   claim result.is_competing.size == options.size
@@ -50,6 +82,7 @@ pub fn best(options: [List<Int>]) -> Matching {
     if result.is_competing[r] { is_blocked(options, result.pieces, result.is_competing, r) }
   }
 
+  claim has_no_bystander(options, result.pieces, result.is_competing)
   claim every other: List<Int?> {
     if is_arrangement(options, other) { count_met(other) <= count_met(result.pieces) }
   }
@@ -70,6 +103,8 @@ pub fn best(options: [List<Int>]) -> Matching {
     invariant every r in 0..options.size {
       if is_competing[r] { is_blocked(options, pieces, is_competing, r) }
     }
+
+    invariant has_no_bystander(options, pieces, is_competing)
 
     // Requirements that couldn't make room once never can, so they aren't asked again.
     var is_asked = copy is_competing
@@ -126,6 +161,13 @@ fn find_piece(
     }
   }
 
+  // It only asks those that it's waiting for, directly or through others.
+  claim every group: List<Bool> {
+    if not result and is_closed(options, pieces, is_asked, group) and group[requirement] {
+      every r in 0..options.size { not is_asked[r] or (old is_asked)[r] or group[r] }
+    }
+  }
+
   is_asked[requirement] = true
   for at, piece in options[requirement] {
     invariant pieces == old pieces and is_asked.size == options.size and is_asked[requirement]
@@ -143,6 +185,12 @@ fn find_piece(
     invariant every i in 0..at {
       any holder in 0..pieces.size {
         is_asked[holder] and pieces[holder] == some(options[requirement][i])
+      }
+    }
+
+    invariant every group: List<Bool> {
+      if is_closed(options, pieces, is_asked, group) and group[requirement] {
+        every r in 0..options.size { not is_asked[r] or (old is_asked)[r] or group[r] }
       }
     }
 
