@@ -97,6 +97,16 @@ pub spec fn is_timing_of(exam: ExamDetails, seconds: Int, found: Timing) -> Bool
   }
 }
 
+// There's a way to meet this many requirements, and leave out the one at position r.
+pub spec fn can_go_without(requirements: [Requirement], pieces: [Piece], r: Int, met: Int) -> Bool {
+  any chosen: List<Piece?> {
+    meets_some(requirements, pieces, chosen)
+      and 0 <= r < chosen.size
+      and chosen[r] is none
+      and chosen.count(piece => piece is not none) == met
+  }
+}
+
 // This is true of every saved exam and program.
 pub spec fn have_distinct_ids(requirements: [Requirement], pieces: [Piece]) -> Bool {
   requirements.all_distinct(it => it.id) and pieces.all_distinct(it => it.id)
@@ -152,6 +162,11 @@ pub fn assess(exam: ExamDetails, requirements: [Requirement], pieces: [Piece]) -
     explain(result.shortages, result.matches, requirements, pieces)
   }
 
+  // A requirement only competes if it could be the one that goes without.
+  claim every r, found in result.matches {
+    if found.is_competing { can_go_without(requirements, pieces, r, result.met_count()) }
+  }
+
   claim result.seconds == pieces.sum(piece => Int(piece.details.length.seconds))
   claim is_timing_of(exam, result.seconds, result.timing)
 
@@ -182,6 +197,15 @@ pub fn assess(exam: ExamDetails, requirements: [Requirement], pieces: [Piece]) -
     prove matching.is_arrangement(options, chosen.map(piece => piece?.id))
   }
 
+  prove matches.count(it => it.piece is not none) == matching.count_met(best.pieces)
+  prove every r in 0..matches.size {
+    if best.is_competing[r] {
+      can_go_without(requirements, pieces, r, matching.count_met(best.pieces))
+    }
+  } by {
+    left_out_goes_without(requirements, pieces, options, best.pieces, r)
+  }
+
   groups = rivalries.of(options, best)
   shortages = groups.map(group => shortage_of(requirements, pieces, group))
   prove if have_distinct_ids(requirements, pieces) {
@@ -196,18 +220,7 @@ pub fn assess(exam: ExamDetails, requirements: [Requirement], pieces: [Piece]) -
 
 // The ids are sorted so that changing the playing order doesn't change what each piece counts for.
 fn options_for(requirements: [Requirement], pieces: [Piece]) -> List<List<Int>> {
-  claim result.size == requirements.size
-  claim every r in 0..requirements.size {
-    every piece in pieces {
-      if piece.ticks.has(requirements[r].id) { result[r].has(piece.id) }
-    }
-  }
-
-  claim every r in 0..requirements.size {
-    every id in result[r] {
-      any piece in pieces { piece.id == id and piece.ticks.has(requirements[r].id) }
-    }
-  }
+  claim are_options(requirements, pieces, result)
 
   requirements.map(requirement => {
     pieces.filter(piece => piece.ticks.has(requirement.id)).map(piece => piece.id).sorted()
@@ -224,6 +237,8 @@ fn shortage_of(requirements: [Requirement], pieces: [Piece], group: [Int]) -> Sh
 }
 
 fn timing(exam: ExamDetails, seconds: Int) -> Timing {
+  claim if seconds >= 0 { is_timing_of(exam, seconds, result) }
+
   if exam.min_minutes is some(least) and seconds < least * 60 {
     return :under(least * 60 - seconds)
   }
@@ -288,6 +303,30 @@ pub proof fn ready_just_if_acceptable(
   prove if assess(exam, requirements, pieces) returns found and found.verdict() is :ready {
     pieces.size > 0
       and meets_all(requirements, pieces, found.matches.map(it => it.piece else pieces[0]))
+  }
+}
+
+// As the page promises, one more piece for any competing requirement meets one more.
+pub proof fn one_more_piece_helps(
+  exam: ExamDetails,
+  requirements: [Requirement],
+  pieces: [Piece],
+  more: [Piece],
+  extra: Piece,
+  r: Int,
+) {
+  require more == pieces + [extra], every piece in pieces { piece.id != extra.id }
+  require 0 <= r < requirements.size, extra.ticks.has(requirements[r].id)
+
+  claim if assess(exam, requirements, pieces) returns before
+      and assess(exam, requirements, more) returns after {
+    if before.matches[r].is_competing { after.met_count() > before.met_count() }
+  }
+
+  prove every chosen: List<Piece?> {
+    if meets_some(requirements, pieces, chosen) and chosen[r] is none {
+      meets_some(requirements, more, chosen.with_item_at(r, some(extra)))
+    }
   }
 }
 

@@ -74,6 +74,18 @@ pub spec fn has_no_bystander(options: [List<Int>], pieces: [Int?], is_competing:
   }
 }
 
+// Another arrangement meets just as many requirements, and leaves this one out.
+pub spec fn can_be_left_out(options: [List<Int>], pieces: [Int?], r: Int) -> Bool {
+  any other: List<Int?> { leaves_out(options, pieces, other, r) }
+}
+
+pub spec fn leaves_out(options: [List<Int>], pieces: [Int?], other: [Int?], r: Int) -> Bool {
+  is_arrangement(options, other)
+    and 0 <= r < other.size
+    and other[r] is none
+    and count_met(other) == count_met(pieces)
+}
+
 pub fn best(options: [List<Int>]) -> Matching {
   claim is_arrangement(options, result.pieces)
   claim result.is_competing.size == options.size
@@ -83,6 +95,10 @@ pub fn best(options: [List<Int>]) -> Matching {
   }
 
   claim has_no_bystander(options, result.pieces, result.is_competing)
+  claim every r in 0..options.size {
+    if result.is_competing[r] { can_be_left_out(options, result.pieces, r) }
+  }
+
   claim every other: List<Int?> {
     if is_arrangement(options, other) { count_met(other) <= count_met(result.pieces) }
   }
@@ -117,6 +133,7 @@ pub fn best(options: [List<Int>]) -> Matching {
     cannot_be_beaten(options, pieces, is_competing, other)
   }
 
+  proof competing_can_be_left_out(options, pieces, is_competing)
   Matching { pieces, is_competing }
 }
 

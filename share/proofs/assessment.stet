@@ -157,3 +157,61 @@ proof fn same_size<T: Exact>(a: [T], b: [T]) {
   pigeonhole(a, x => x, b)
   pigeonhole(b, x => x, a)
 }
+
+// `options` lists just the pieces that are ticked for each requirement.
+spec fn are_options(requirements: [Requirement], pieces: [Piece], options: [List<Int>]) -> Bool {
+  options.size == requirements.size
+    and every r in 0..requirements.size {
+      every piece in pieces {
+        if piece.ticks.has(requirements[r].id) { options[r].has(piece.id) }
+      }
+    }
+    and every r in 0..requirements.size {
+      every id in options[r] {
+        any piece in pieces { piece.id == id and piece.ticks.has(requirements[r].id) }
+      }
+    }
+}
+
+// The pieces that an arrangement of ids stands for.
+spec fn chosen_by(requirements: [Requirement], pieces: [Piece], ids: [Int?]) -> List<Piece?> {
+  require ids.size == requirements.size
+
+  range_list(0, ids.size).map(
+    r => pieces.first_where(piece => piece.id == ids[r] and piece.ticks.has(requirements[r].id))
+  )
+}
+
+proof fn arrangement_is_choice(
+  requirements: [Requirement],
+  pieces: [Piece],
+  options: [List<Int>],
+  ids: [Int?],
+) {
+  require are_options(requirements, pieces, options), matching.is_arrangement(options, ids)
+
+  spec chosen = chosen_by(requirements, pieces, ids)
+  claim meets_some(requirements, pieces, chosen)
+  claim chosen.map(piece => piece?.id) == ids
+  claim chosen.count(piece => piece is not none) == matching.count_met(ids)
+}
+
+proof fn left_out_goes_without(
+  requirements: [Requirement],
+  pieces: [Piece],
+  options: [List<Int>],
+  ids: [Int?],
+  r: Int,
+) {
+  require are_options(requirements, pieces, options), matching.can_be_left_out(options, ids, r)
+
+  claim can_go_without(requirements, pieces, r, matching.count_met(ids))
+
+  prove every other: List<Int?> {
+    if matching.leaves_out(options, ids, other, r) {
+      can_go_without(requirements, pieces, r, matching.count_met(ids))
+    }
+  } by {
+    arrangement_is_choice(requirements, pieces, options, other)
+  }
+}

@@ -47,3 +47,103 @@ spec fn met_positions(pieces: [Int?], size: Int) -> [Int] {
   earlier = met_positions(pieces, size - 1)
   if pieces[size - 1] is none { earlier } else { earlier + [size - 1] }
 }
+
+// ## Why any competing requirement could be the one that goes without
+
+proof fn competing_can_be_left_out(options: [List<Int>], pieces: [Int?], is_competing: [Bool]) {
+  require is_arrangement(options, pieces), is_competing.size == options.size
+  require has_no_bystander(options, pieces, is_competing)
+
+  claim every r in 0..options.size {
+    if is_competing[r] { can_be_left_out(options, pieces, r) }
+  }
+
+  unmet = pieces.map(piece => piece is none)
+  prove every r in 0..options.size {
+    if unmet[r] { can_yield(options, pieces, unmet, r) }
+  } by {
+    prove yields(options, pieces, unmet, pieces, r)
+  }
+
+  grow(options, pieces, is_competing, unmet)
+}
+
+// `other` leaves this requirement out, and only moves pieces within the group.
+spec fn yields(options: [List<Int>], pieces: [Int?], group: [Bool], other: [Int?], r: Int) -> Bool {
+  leaves_out(options, pieces, other, r)
+    and group.size == pieces.size == other.size
+    and every at in 0..pieces.size { group[at] or other[at] == pieces[at] }
+}
+
+spec fn can_yield(options: [List<Int>], pieces: [Int?], group: [Bool], r: Int) -> Bool {
+  any other: List<Int?> { yields(options, pieces, group, other, r) }
+}
+
+// Adds each requirement that the group is waiting for, until it's closed.
+proof fn grow(options: [List<Int>], pieces: [Int?], is_competing: [Bool], group: [Bool]) {
+  require is_arrangement(options, pieces), is_competing.size == options.size == group.size
+  require has_no_bystander(options, pieces, is_competing)
+  require every r in 0..options.size { group[r] or pieces[r] is not none }
+  require every r in 0..options.size {
+    if group[r] { can_yield(options, pieces, group, r) }
+  }
+
+  decreases group.count(is_in => not is_in)
+
+  claim every r in 0..options.size {
+    if is_competing[r] { can_be_left_out(options, pieces, r) }
+  }
+
+  prove every waiting in 0..options.size {
+    every holder in 0..options.size {
+      if group[waiting] and not group[holder] and is_waiting_for(options, pieces, waiting, holder) {
+        every r in 0..options.size {
+          if is_competing[r] { can_be_left_out(options, pieces, r) }
+        }
+      }
+    }
+  } by {
+    holder_can_yield(options, pieces, group, waiting, holder)
+    grow(options, pieces, is_competing, group.with_item_at(holder, true))
+  }
+
+  prove if is_closed(options, pieces, is_competing, group) {
+    every r in 0..options.size {
+      if is_competing[r] { group[r] }
+    }
+  }
+}
+
+// With the waiting requirement left out, the holder can hand it its piece.
+proof fn holder_can_yield(
+  options: [List<Int>],
+  pieces: [Int?],
+  group: [Bool],
+  waiting: Int,
+  holder: Int,
+) {
+  require is_arrangement(options, pieces), group.size == options.size
+  require 0 <= waiting < options.size, 0 <= holder < options.size
+  require group[waiting], not group[holder], is_waiting_for(options, pieces, waiting, holder)
+  require every r in 0..options.size {
+    if group[r] { can_yield(options, pieces, group, r) }
+  }
+
+  spec grown = group.with_item_at(holder, true)
+  claim every r in 0..options.size {
+    if grown[r] { can_yield(options, pieces, grown, r) }
+  }
+
+  prove every other: List<Int?> {
+    if yields(options, pieces, group, other, waiting) { can_yield(options, pieces, grown, holder) }
+  } by {
+    spec handed = other.with_item_at(holder, none).with_item_at(waiting, pieces[holder])
+    prove yields(options, pieces, grown, handed, holder)
+  }
+
+  prove every r in 0..options.size {
+    every other: List<Int?> {
+      if yields(options, pieces, group, other, r) { yields(options, pieces, grown, other, r) }
+    }
+  }
+}
