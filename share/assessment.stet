@@ -149,11 +149,7 @@ pub fn assess(exam: ExamDetails, requirements: [Requirement], pieces: [Piece]) -
   }
 
   // If not, as many are met as by any other way of using the pieces.
-  claim every chosen: List<Piece?> {
-    if meets_some(requirements, pieces, chosen) {
-      chosen.count(piece => piece is not none) <= result.met_count()
-    }
-  }
+  claim is_most_met(requirements, pieces, result.met_count())
 
   // Every unmet requirement competes, and those that are shown as competing really have too few
   // pieces among them.
@@ -189,14 +185,7 @@ pub fn assess(exam: ExamDetails, requirements: [Requirement], pieces: [Piece]) -
   })
 
   prove matches.map(it => it.piece?.id) == best.pieces
-  prove every chosen: List<Piece?> {
-    if meets_some(requirements, pieces, chosen) {
-      chosen.count(piece => piece is not none) <= matching.count_met(best.pieces)
-    }
-  } by {
-    prove matching.is_arrangement(options, chosen.map(piece => piece?.id))
-  }
-
+  proof best_is_most_met(requirements, pieces, options, best.pieces)
   prove matches.count(it => it.piece is not none) == matching.count_met(best.pieces)
   prove every r in 0..matches.size {
     if best.is_competing[r] {
@@ -330,8 +319,30 @@ pub proof fn one_more_piece_helps(
   }
 }
 
+// Some way of using the pieces meets this many requirements, and none meets more.
+pub spec fn is_most_met(requirements: [Requirement], pieces: [Piece], met: Int) -> Bool {
+  any chosen: List<Piece?> {
+    meets_some(requirements, pieces, chosen) and chosen.count(piece => piece is not none) == met
+  }
+    and every chosen: List<Piece?> {
+      if meets_some(requirements, pieces, chosen) {
+        chosen.count(piece => piece is not none) <= met
+      }
+    }
+}
+
 // The pieces of which any one could go, and as many requirements still be met.
 pub fn spare_pieces(requirements: [Requirement], pieces: [Piece]) -> List<Piece> {
+  claim every piece in result { pieces.has(piece) }
+  claim every met: Int {
+    if is_most_met(requirements, pieces, met) {
+      every piece in pieces {
+        result.has(piece)
+          == is_most_met(requirements, pieces.filter(other => other.id != piece.id), met)
+      }
+    }
+  }
+
   met = most_met(requirements, pieces)
   pieces.filter(
     piece => most_met(requirements, pieces.filter(other => other.id != piece.id)) == met
@@ -339,5 +350,10 @@ pub fn spare_pieces(requirements: [Requirement], pieces: [Piece]) -> List<Piece>
 }
 
 fn most_met(requirements: [Requirement], pieces: [Piece]) -> Int {
-  matching.best(options_for(requirements, pieces)).met_count()
+  claim is_most_met(requirements, pieces, result)
+
+  options = options_for(requirements, pieces)
+  best = matching.best(options)
+  proof best_is_most_met(requirements, pieces, options, best.pieces)
+  best.met_count()
 }

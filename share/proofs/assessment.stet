@@ -215,3 +215,28 @@ proof fn left_out_goes_without(
     arrangement_is_choice(requirements, pieces, options, other)
   }
 }
+
+proof fn best_is_most_met(
+  requirements: [Requirement],
+  pieces: [Piece],
+  options: [List<Int>],
+  ids: [Int?],
+) {
+  require are_options(requirements, pieces, options), matching.is_arrangement(options, ids)
+  require every other: List<Int?> {
+    if matching.is_arrangement(options, other) {
+      matching.count_met(other) <= matching.count_met(ids)
+    }
+  }
+
+  claim is_most_met(requirements, pieces, matching.count_met(ids))
+
+  arrangement_is_choice(requirements, pieces, options, ids)
+  prove every chosen: List<Piece?> {
+    if meets_some(requirements, pieces, chosen) {
+      chosen.count(piece => piece is not none) <= matching.count_met(ids)
+    }
+  } by {
+    prove matching.is_arrangement(options, chosen.map(piece => piece?.id))
+  }
+}
