@@ -14,7 +14,11 @@ pub data Match { requirement: Requirement, piece: Piece?, is_competing: Bool }
 // a new piece for any one of the requirements would meet one more.
 pub data Shortage { requirements: List<Requirement>, pieces: List<Piece> }
 
-pub fn Shortage.missing_count(self) -> Int { @requirements.size - @pieces.size }
+pub fn Shortage.missing_count(self) -> Int {
+  claim @pieces.size + result == @requirements.size
+
+  @requirements.size - @pieces.size
+}
 
 // How many seconds a program is outside the jury's limits.
 pub type Timing = fits | under(Int) | over(Int)

@@ -1,7 +1,8 @@
+import random
 import ./matching { as_options, FewRequirements, most_met_by_trial }
 import ./playing_time { Length }
-import ./repertoire { PieceDetails }
-import ./syllabus { Wording }
+import ./repertoire { max_pieces, PieceDetails }
+import ./syllabus { max_requirements, Wording }
 
 const any_time = ExamDetails { title: "Piano" }
 
@@ -95,4 +96,61 @@ test "the largest program is matched, even if each requirement displaces all the
   expect found.met_count() == 24 and found.seconds == 1_440_000
   expect spare_pieces(requirements, pieces).size == 40
   expect assess(any_time, requirements, pieces[..23]).shortages.map(it => it.missing_count()) == [1]
+}
+
+// ## Larger programs
+
+// Draws up to the most requirements and pieces that are allowed, with their ids in no order. Ticks
+// are sparse, which gives long chains and several shortages. Some are for removed requirements.
+fn drawn_program(seed: u32) -> (List<Requirement>, List<Piece>) {
+  var rng = random.new(seed)
+  ids = List.filled_by(max_requirements + 2, at => 10 + at)
+  requirements = rng.sample(ids, rng.between(7, max_requirements).to_size_clamped())
+    .map(id => Requirement { id, wording: Wording { name: "Any" } })
+  details = PieceDetails { composer: "Satie", title: "Any", length: Length { seconds: 300 } }
+  var pieces = List.filled_by(rng.between(1, max_pieces), id => Piece { id, details })
+  for id in ids {
+    for _ in 0..rng.between(1, 2) { pieces[rng.below(pieces.size)].set_tick(id, true) }
+  }
+
+  rng.shuffle(edit pieces)
+  (requirements, pieces)
+}
+
+// Returns those that share a piece with `first`, directly or through others, in the chair's order.
+fn rivals_of(first: Requirement, competing: [Requirement], pieces: [Piece]) -> List<Requirement> {
+  var rivals: List<Requirement> = [first]
+  loop {
+    wanted = pieces.filter(piece => rivals.any(it => piece.ticks.has(it.id)))
+    more = competing.filter(it => it == first or wanted.any(piece => piece.ticks.has(it.id)))
+    if more == rivals { return rivals }
+    rivals = more
+  }
+}
+
+test "shortages can't be split further, and follow the chair's order" (seed: u32) {
+  (requirements, pieces) = drawn_program(seed)
+  found = assess(any_time, requirements, pieces)
+  competing = found.matches.filter(it => it.is_competing).map(it => copy it.requirement)
+  var expected = List<Shortage>()
+  for first in competing {
+    rivals = rivals_of(first, competing, pieces)
+    wanted = pieces.filter(piece => rivals.any(it => piece.ticks.has(it.id)))
+    if rivals[0] == first {
+      expected.push(Shortage { requirements: rivals, pieces: wanted })
+    }
+  }
+
+  expect found.shortages == expected
+  expect found.shortages.sum(it => it.missing_count()) == requirements.size - found.met_count()
+}
+
+test "neither the playing order nor a lock changes what a piece counts for" (seed: u32) {
+  (requirements, pieces) = drawn_program(seed)
+  var rng = random.stream(seed, 1), changed = copy pieces
+  rng.shuffle(edit changed)
+  for edit piece in changed { piece.set_locked(rng.chance(0.5)) }
+
+  expect assess(any_time, requirements, changed).matches.map(it => it.piece?.id)
+    == assess(any_time, requirements, pieces).matches.map(it => it.piece?.id)
 }
