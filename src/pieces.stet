@@ -44,8 +44,17 @@ export mutation update(
 
 export mutation move(user: User, edit db: State, id: ProgramId, piece_id: Int, before: Int?) {
   var program = access.program_to(db, user, id, :arrange).program
-  ordering.move(edit program.pieces, piece_id, before, piece => piece.id)
+  move_piece(edit program, piece_id, before)
   programs.save(edit db, id, program)
+}
+
+fn move_piece(edit program: Program, piece_id: Int, before: Int?) {
+  claim identical(program, Program { ..old program, pieces: program.pieces })
+  claim every piece in program.pieces { (old program.pieces).has(piece) }
+  claim every piece in old program.pieces { program.pieces.has(piece) }
+  claim if (old program).ids().are_sound() { program.ids().are_sound() }
+
+  ordering.move(edit program.pieces, piece_id, before, piece => piece.id)
 }
 
 export mutation remove(user: User, edit db: State, id: ProgramId, seen: Seen<Piece>) {

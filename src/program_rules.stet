@@ -29,6 +29,11 @@ pub fn ProgramChange.only_student_or_teacher_arranges(self) -> Bool {
   @old_pieces() == @new_pieces() or @user_id == @student_id or @is_by_teacher()
 }
 
+pub fn ProgramChange.piece_ids_are_not_reused(self) -> Bool {
+  (some(was), some(now)) = (@before, @after) else return true
+  was.ids().are_not_reused_by(now.ids())
+}
+
 pub fn ProgramChange.locked_pieces_stay(self) -> Bool {
   @is_by_teacher()
     or @old_pieces().all(piece => piece.standing is not :locked or @new_pieces().has(piece))

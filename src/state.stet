@@ -6,6 +6,7 @@ import server/saved_state
 import server/store
 import ../share/repertoire { Piece }
 import ../share/syllabus { ExamDetails, Requirement }
+import ./ids { Ids }
 import ./program_rules { ProgramChange }
 import ./roles
 import ./roles { Role }
@@ -22,6 +23,10 @@ pub data Exam {
   next_requirement_id: Int = 1,
 }
 
+pub fn Exam.ids(self) -> Ids {
+  Ids { used: @requirements.map(it => it.id), next: @next_requirement_id }
+}
+
 pub type RemarkText = Text
   where not it.is_blank() and it.char_count() <= 1_000, "Write a remark of up to 1,000 characters."
 
@@ -33,6 +38,8 @@ pub data Program {
   next_piece_id: Int = 1,
   remarks: List<Remark> = [],  // Oldest first.
 }
+
+pub fn Program.ids(self) -> Ids { Ids { used: @pieces.map(it => it.id), next: @next_piece_id } }
 
 pub data ProgramIndexes { student: store.Index<Text>, teacher: store.Index<Text> }
 
@@ -85,6 +92,16 @@ pub State is saved_state.Stored {
     only_chair = exams.all_changes(before.exams, (_, _, _) => roles.is_chair(tx.role))
     kept_exams = tx.keeps_rule("only the chair changes an exam", only_chair)
     proved require kept_exams
+
+    fresh_requirement_ids = exams.all_changes(before.exams, (_, was, now) => {
+      (some(old_exam), some(exam)) = (was, now) else return true
+      old_exam.ids().are_not_reused_by(exam.ids())
+    })
+
+    fresh_piece_ids = all_program_changes(before, after, tx, it => it.piece_ids_are_not_reused())
+    kept_fresh =
+      tx.keeps_rule("an id is never used again", fresh_requirement_ids and fresh_piece_ids)
+    proved require kept_fresh
 
     by_student = all_program_changes(before, after, tx, it => it.only_student_starts_or_withdraws())
     kept_by_student = tx.keeps_rule("only its student starts or withdraws a program", by_student)
@@ -140,6 +157,22 @@ pub State is saved_state.Stored {
 
     kept_exams = checks.keeps_rule("a program's exam exists", has_exam and none_left)
     proved require kept_exams
+
+    // A proof starts from any rows at all, so these pass a row that was already wrong. There's no
+    // such row, since a start tests each as if it were new.
+    requirements_differ = exams.all_changes(before.exams, (_, was, exam) => {
+      exam?.ids().are_sound() != false or was?.ids().are_sound() == false
+    })
+
+    pieces_differ = programs.all_changes(before.programs, (_, was, stored) => {
+      opened(stored)?.ids().are_sound() != false or opened(was)?.ids().are_sound() == false
+    })
+
+    kept_ids = checks.keeps_rule(
+      "each piece and requirement has an id of its own",
+      requirements_differ and pieces_differ,
+    )
+    proved require kept_ids
   }
 }
 

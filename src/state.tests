@@ -1,12 +1,24 @@
 // These tests break each rule in `State.rules` on purpose. The mutations never do, so nothing else
 // would notice if a rule were weakened or removed.
+import ../share/syllabus { Wording }
 import ./pieces { details_of }
 
+// Its third requirement has been removed.
+const piano = Exam {
+  details: ExamDetails { title: "Piano" },
+  requirements: [requirement(1), requirement(2)],
+  next_requirement_id: 4,
+}
+
+fn requirement(id: Int) -> Requirement {
+  Requirement { id, wording: Wording { name: "Kind {id}" } }
+}
+
 // Ann has a program for the piano exam, and Tess is her teacher. Its first piece is locked, its
-// second is ticked, and its third is neither.
+// second is ticked, and its third is neither. A fourth has been removed.
 fn sample_state() -> State {
   var sample = State {}
-  sample.exams.insert("piano", Exam { details: ExamDetails { title: "Piano" } })
+  sample.exams.insert("piano", piano)
   pieces: List<Piece> = [
     Piece { ..piece(1), standing: :locked, ticks: [1] },
     Piece { ..piece(2), standing: :reviewed, ticks: [1] },
@@ -14,7 +26,12 @@ fn sample_state() -> State {
   ]
   sample.exams.insert("past", Exam { details: ExamDetails { title: "Past" }, is_closed: true })
   sample.programs.insert(("past", "ann"), Private("ann", Program { teacher_id: "tess" }))
-  sample.programs.insert(("piano", "ann"), Private("ann", Program { teacher_id: "tess", pieces }))
+  sample.programs.insert(("piano", "ann"), Private("ann", Program {
+    teacher_id: "tess",
+    pieces,
+    next_piece_id: 5,
+  }))
+
   sample
 }
 
@@ -35,7 +52,7 @@ test "only staff can set someone else's name" {
 }
 
 test "only the chair changes an exam" {
-  (id, exam) = (each("piano", "new"), Exam { details: ExamDetails { title: "Harp" } })
+  (id, exam) = (each("piano", "new"), Exam { ..piano, details: ExamDetails { title: "Harp" } })
   expect broken_rule("chair", :chair, db => db.exams.put(id, exam)) is none
   expect broken_rule("tess", each(:student, :teacher), db => db.exams.put(id, exam))
     == "only the chair changes an exam"
@@ -71,12 +88,45 @@ fn piece(id: Int) -> Piece {
   Piece { id, details: details_of("Satie", "Gnossienne {id}", "3") }
 }
 
+fn add(edit program: Program, take added: Piece) {
+  program.pieces.push(added)
+  program.next_piece_id = max(program.next_piece_id, added.id + 1)
+}
+
+// Returns the rule that the chair would break by making this edit to an exam.
+fn broken_in_exam(id: Str, make_edit: fn(edit Exam)) -> Text? {
+  broken_rule("chair", :chair, db => { _ = db.exams.update(id, exam => make_edit(edit exam)) })
+}
+
+test "each piece and requirement has an id of its own" {
+  rule = "each piece and requirement has an id of its own"
+  expect broken_by("tess", :teacher, it => add(edit it, piece(5))) is none
+  expect broken_by("tess", :teacher, it => add(edit it, Piece { ..piece(9), id: 3 })) == rule
+  expect broken_by("tess", :teacher, it => it.pieces.push(piece(5))) == rule
+  expect broken_in_exam("piano", it => it.requirements.push(requirement(each(2, 4)))) == rule
+
+  bos = Private("bo", Program { teacher_id: "tess", pieces: [piece(1)] })
+  expect broken_rule("bo", :student, db => db.programs.put(("piano", "bo"), bos)) == rule
+}
+
+test "an id is never used again" {
+  rule = "an id is never used again"
+  expect broken_by("tess", :teacher, it => add(edit it, piece(4))) == rule
+  expect broken_by("tess", :teacher, it => { it.next_piece_id = 4 }) == rule
+  expect broken_in_exam("piano", it => it.requirements.push(requirement(3))) == rule
+  expect broken_in_exam("piano", it => { it.next_requirement_id = 3 }) == rule
+  expect broken_in_exam("piano", it => {
+    it.requirements = [requirement(4), requirement(1)]
+    it.next_requirement_id = 5
+  }) is none
+}
+
 test "only its student or its teacher changes a program's pieces" {
-  expect broken_by("ann", :student, it => it.pieces.push(piece(9))) is none
-  expect broken_by("tess", :teacher, it => it.pieces.push(piece(9))) is none
+  expect broken_by("ann", :student, it => add(edit it, piece(9))) is none
+  expect broken_by("tess", :teacher, it => add(edit it, piece(9))) is none
   (user_id, role) =
     each(("bo", Role.student), ("tom", Role.teacher), ("chair", Role.chair), ("tess", Role.student))
-  expect broken_by(user_id, role, it => it.pieces.push(piece(9)))
+  expect broken_by(user_id, role, it => add(edit it, piece(9)))
     == "only its student or its teacher changes a program's pieces"
 }
 
@@ -103,7 +153,7 @@ test "only its teacher says what a piece qualifies for" {
   expect broken_by("ann", :student, it => { it.pieces[1].standing = :locked }) == rule
   expect broken_by("ann", :student, it => { it.pieces[1].details.title = "Other" }) == rule
   expect broken_by("ann", :student, it => { it.pieces[1].details.composer = "Other" }) == rule
-  expect broken_by("ann", :student, it => it.pieces.push(Piece { ..it.pieces[1], id: 9 })) == rule
+  expect broken_by("ann", :student, it => add(edit it, Piece { ..it.pieces[1], id: 9 })) == rule
 }
 
 test "only the chair changes a program's teacher" {
