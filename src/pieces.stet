@@ -38,6 +38,10 @@ export mutation update(
   opened.check_may(if is_renamed { :rename } else { :retime }, piece)
   check_is_listed_once(program, piece_id, details)
   program.pieces[at].details = details
+  prove every other in program.pieces {
+    other == program.pieces[at] or opened.program.pieces.has(other)
+  }
+
   programs.save(edit db, id, program)
   details
 }

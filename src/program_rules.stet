@@ -1,6 +1,7 @@
 // How a saved program may change. `State.rules` tests each of these after every change. They don't
 // call access.stet, so that a mistake there is caught here.
 import ../share/repertoire { Piece }
+import ../share/syllabus { Requirement }
 import ./roles
 import ./state { Program }
 
@@ -9,6 +10,7 @@ pub data ProgramChange {
   user_id: Text,
   role: Int,
   student_id: Text,
+  requirements: List<Requirement>,  // Its exam's.
   before: Program?,
   after: Program?,
 }
@@ -39,20 +41,30 @@ pub fn ProgramChange.locked_pieces_stay(self) -> Bool {
     or @old_pieces().all(piece => piece.standing is not :locked or @new_pieces().has(piece))
 }
 
-// After anyone else's change, each piece is unreviewed, or has just the review that it had before.
+// After anyone else's change, each piece has just the review that it had before, or is new and has
+// none.
 pub fn ProgramChange.only_teacher_reviews(self) -> Bool {
   @is_by_teacher() or @new_pieces().all(piece => {
-    piece.standing is :proposed
-      or @old_pieces().any(earlier => differs_only_in_length(earlier, piece))
+    @old_pieces().any(earlier => has_same_review(earlier, piece))
+      or (piece.standing is :proposed and piece.id >= (@before?.next_piece_id else piece.id))
   })
 }
 
-fn differs_only_in_length(a: Piece, b: Piece) -> Bool {
+// A review is of one piece of music, so only an unreviewed piece can take another name.
+fn has_same_review(a: Piece, b: Piece) -> Bool {
+  is_same_music = a.details.composer == b.details.composer and a.details.title == b.details.title
   a.id == b.id
     and a.standing == b.standing
     and a.ticks == b.ticks
-    and a.details.composer == b.details.composer
-    and a.details.title == b.details.title
+    and (is_same_music or a.standing is :proposed)
+}
+
+// Otherwise a tick could be waiting for a requirement that the chair adds later.
+pub fn ProgramChange.ticks_are_for_requirements(self) -> Bool {
+  @new_pieces().all(piece => piece.ticks.all(tick => {
+    @requirements.any(it => it.id == tick)
+      or @old_pieces().any(it => it.id == piece.id and it.ticks.has(tick))
+  }))
 }
 
 pub fn ProgramChange.only_chair_changes_teacher(self) -> Bool {

@@ -120,6 +120,10 @@ pub State is saved_state.Stored {
     kept_reviews = tx.keeps_rule("only its teacher says what a piece qualifies for", reviews_hold)
     proved require kept_reviews
 
+    ticks_fit = all_program_changes(before, after, tx, it => it.ticks_are_for_requirements())
+    kept_ticks = tx.keeps_rule("a new tick is for one of the exam's requirements", ticks_fit)
+    proved require kept_ticks
+
     by_chair = all_program_changes(before, after, tx, it => it.only_chair_changes_teacher())
     kept_by_chair = tx.keeps_rule("only the chair changes a program's teacher", by_chair)
     proved require kept_by_chair
@@ -188,6 +192,7 @@ fn all_program_changes(
       user_id: tx.user_id,
       role: tx.role,
       student_id: key.1,
+      requirements: after.exams.get(key.0)?.requirements else [],
       before: opened(old_row),
       after: opened(new_row),
     })

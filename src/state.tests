@@ -21,7 +21,7 @@ fn sample_state() -> State {
   sample.exams.insert("piano", piano)
   pieces: List<Piece> = [
     Piece { ..piece(1), standing: :locked, ticks: [1] },
-    Piece { ..piece(2), standing: :reviewed, ticks: [1] },
+    Piece { ..piece(2), standing: :reviewed, ticks: [1, 3] },
     piece(3),
   ]
   sample.exams.insert("past", Exam { details: ExamDetails { title: "Past" }, is_closed: true })
@@ -154,6 +154,18 @@ test "only its teacher says what a piece qualifies for" {
   expect broken_by("ann", :student, it => { it.pieces[1].details.title = "Other" }) == rule
   expect broken_by("ann", :student, it => { it.pieces[1].details.composer = "Other" }) == rule
   expect broken_by("ann", :student, it => add(edit it, Piece { ..it.pieces[1], id: 9 })) == rule
+}
+
+test "a student can't put a reviewed piece back to proposed, though they can remove it" {
+  expect broken_by("ann", :student, it => { it.pieces[1] = piece(2) })
+    == "only its teacher says what a piece qualifies for"
+  expect broken_by("tess", :teacher, it => { it.pieces[1] = piece(2) }) is none
+  expect broken_by("ann", :student, it => { _ = it.pieces.remove(1) }) is none
+}
+
+test "a new tick is for one of the exam's requirements" {
+  expect broken_by("tess", :teacher, it => it.pieces[each(0, 2)].set_tick(each(3, 4), true))
+    == "a new tick is for one of the exam's requirements"
 }
 
 test "only the chair changes a program's teacher" {
