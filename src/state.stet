@@ -138,6 +138,15 @@ pub State is saved_state.Stored {
     )
     kept_closed = tx.keeps_rule("a closed exam's programs stay as they are", only_open)
     proved require kept_closed
+
+    // Their verdicts depend on its requirements and time limits. Reopening takes a change of its
+    // own.
+    only_reopened = exams.all_changes(before.exams, (_, was, now) => {
+      was?.is_closed != true or (now is some(exam) and was == Exam { ..exam, is_closed: true })
+    })
+
+    kept_closed_exams = tx.keeps_rule("a closed exam can only be reopened", only_reopened)
+    proved require kept_closed_exams
   }
 
   // These are true of all the rows, and a release tests them on the rows that it starts with.

@@ -24,7 +24,7 @@ fn sample_state() -> State {
     Piece { ..piece(2), standing: :reviewed, ticks: [1, 3] },
     piece(3),
   ]
-  sample.exams.insert("past", Exam { details: ExamDetails { title: "Past" }, is_closed: true })
+  sample.exams.insert("past", Exam { ..piano, is_closed: true })
   sample.programs.insert(("past", "ann"), Private("ann", Program { teacher_id: "tess" }))
   sample.programs.insert(("piano", "ann"), Private("ann", Program {
     teacher_id: "tess",
@@ -181,6 +181,21 @@ test "a closed exam's programs stay as they are" {
   row = Private(student_id, program)
   expect broken_rule(student_id, :student, db => db.programs.put(("past", student_id), row)) == rule
   expect broken_rule("ann", :student, db => db.programs.remove(("past", "ann"))) == rule
+}
+
+test "a closed exam can only be reopened" {
+  rule = "a closed exam can only be reopened"
+  expect broken_in_exam("piano", it => { it.is_closed = true }) is none
+  expect broken_in_exam("past", it => { it.is_closed = false }) is none
+  expect broken_in_exam("past", it => it.requirements.clear()) == rule
+  expect broken_in_exam("past", it => it.requirements.reverse()) == rule
+  expect broken_in_exam("past", it => { it.requirements[0].wording.name = "Other" }) == rule
+  expect broken_in_exam("past", it => { it.details.min_minutes = 10 }) == rule
+  expect broken_in_exam("past", it => { it.details.max_minutes = 10 }) == rule
+  expect broken_rule("chair", :chair, db => db.exams.remove("past")) == rule
+
+  // It can't be reopened and edited at once.
+  expect broken_in_exam("past", it => { it = Exam { ..piano, requirements: [] } }) == rule
 }
 
 test "nobody writes or edits a remark in another's name" {
