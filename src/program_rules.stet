@@ -72,7 +72,15 @@ pub fn ProgramChange.only_chair_changes_teacher(self) -> Bool {
   was.teacher_id == now.teacher_id or roles.is_chair(@role)
 }
 
+// They only go when the whole program is withdrawn.
+pub fn ProgramChange.remarks_stay(self) -> Bool {
+  (some(was), some(now)) = (@before, @after) else return true
+  every at, remark in was.remarks { now.remarks.get(at) == remark }
+}
+
+// The remarks stay in their places, so those after them are new.
 pub fn ProgramChange.remarks_are_their_authors(self) -> Bool {
   (earlier, current) = (@before?.remarks else [], @after?.remarks else [])
-  earlier == current or current.all(remark => remark.author_id == @user_id or earlier.has(remark))
+  may_write = @user_id == @student_id or @is_by_teacher()
+  every at in earlier.size..current.size { may_write and current[at].author_id == @user_id }
 }

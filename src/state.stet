@@ -128,8 +128,13 @@ pub State is saved_state.Stored {
     kept_by_chair = tx.keeps_rule("only the chair changes a program's teacher", by_chair)
     proved require kept_by_chair
 
+    remarks_stay = all_program_changes(before, after, tx, it => it.remarks_stay())
+    kept_old_remarks = tx.keeps_rule("a remark is never edited or removed", remarks_stay)
+    proved require kept_old_remarks
+
     are_signed = all_program_changes(before, after, tx, it => it.remarks_are_their_authors())
-    kept_remarks = tx.keeps_rule("nobody writes or edits a remark in another's name", are_signed)
+    kept_remarks =
+      tx.keeps_rule("only its student and its teacher write remarks, as themselves", are_signed)
     proved require kept_remarks
 
     only_open = programs.all_changes(

@@ -26,12 +26,9 @@ fn sample_state() -> State {
   ]
   sample.exams.insert("past", Exam { ..piano, is_closed: true })
   sample.programs.insert(("past", "ann"), Private("ann", Program { teacher_id: "tess" }))
-  sample.programs.insert(("piano", "ann"), Private("ann", Program {
-    teacher_id: "tess",
-    pieces,
-    next_piece_id: 5,
-  }))
-
+  remarks: List<Remark> = [remark_by("tess"), remark_by("ann")]
+  program = Program { teacher_id: "tess", pieces, next_piece_id: 5, remarks }
+  sample.programs.insert(("piano", "ann"), Private("ann", program))
   sample
 }
 
@@ -198,9 +195,31 @@ test "a closed exam can only be reopened" {
   expect broken_in_exam("past", it => { it = Exam { ..piano, requirements: [] } }) == rule
 }
 
-test "nobody writes or edits a remark in another's name" {
-  remark = Remark { author_id: "tess", text: "Drop the Chopin.", written: Moment.epoch() }
-  expect broken_by("tess", :teacher, it => it.remarks.push(remark)) is none
-  expect broken_by("ann", :student, it => it.remarks.push(remark))
-    == "nobody writes or edits a remark in another's name"
+fn remark_by(author_id: Str) -> Remark {
+  Remark { author_id, text: "Drop the Chopin.", written: Moment.epoch() }
+}
+
+test "a remark is never edited or removed" {
+  rule = "a remark is never edited or removed"
+  (user_id, role) =
+    each(("ann", Role.student), ("tess", Role.teacher), ("bo", Role.student), ("chair", Role.chair))
+  expect broken_by(user_id, role, it => it.remarks.clear()) == rule
+  expect broken_by(user_id, role, it => { _ = it.remarks.remove(each(0, 1)) }) == rule
+  expect broken_by(user_id, role, it => it.remarks.reverse()) == rule
+  expect broken_by(user_id, role, it => { it.remarks[0].text = "Keep it." }) == rule
+  expect broken_by(user_id, role, it => { it.remarks[0].author_id = "ann" }) == rule
+}
+
+test "only its student and its teacher write remarks, as themselves" {
+  rule = "only its student and its teacher write remarks, as themselves"
+  expect broken_by("tess", :teacher, it => it.remarks.push(remark_by("tess"))) is none
+  expect broken_by("ann", :student, it => it.remarks.push(remark_by("ann"))) is none
+  expect broken_by("ann", :student, it => it.remarks.push(remark_by("tess"))) == rule
+
+  bos = Private("bo", Program { teacher_id: "tess", remarks: [remark_by("tess")] })
+  expect broken_rule("bo", :student, db => db.programs.put(("piano", "bo"), bos)) == rule
+
+  (user_id, role) =
+    each(("bo", Role.student), ("tom", Role.teacher), ("chair", Role.chair), ("tess", Role.student))
+  expect broken_by(user_id, role, it => it.remarks.push(remark_by(user_id))) == rule
 }
