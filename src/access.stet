@@ -50,6 +50,12 @@ pub fn check_starts_programs(user: User) {
   if not may_start_programs(user) { fail calls.forbidden("Only a student can start a program.") }
 }
 
+// The user is this program's teacher, or the chair.
+pub spec fn supervises(user: User, stored: Private<Program>) -> Bool {
+  teacher_id = stored.read(private_rows.read_as(stored.owner))?.teacher_id
+  user.role >= Role.chair.rank() or (user.role >= Role.teacher.rank() and teacher_id == user.id)
+}
+
 // Returns none if the user may not see this program.
 pub fn read(user: User, stored: Private<Program>) -> (Program, Part)? {
   // A student sees their own programs and no others, even if they used to teach.
@@ -82,17 +88,35 @@ fn find_program(db: State, user: User, id: ProgramId) -> Opened? {
 }
 
 pub fn own_programs(db: State, user: User) -> List<Opened> {
-  find_programs(db, user, db.programs.all_with_key(it => it.student, user.id).keys())
+  find_programs(db, user, own_keys(db, user))
+}
+
+pub fn own_keys(db: State, user: User) -> List<(Text, Text)> {
+  claim result.strictly_sorted((a, b) => a < b)
+  claim every key: (Text, Text) { result.has(key) == (db.programs.row(key)?.owner == user.id) }
+
+  db.programs.all_with_key(it => it.student, user.id).keys()
 }
 
 // A teacher's students' programs, or everyone's for the chair.
 pub fn supervised_programs(db: State, user: User) -> List<Opened> {
-  if roles.is_chair(user.role) { return find_programs(db, user, db.programs.all().keys()) }
-  find_programs(db, user, db.programs.all_with_key(it => it.teacher, user.id).keys())
+  find_programs(db, user, supervised_keys(db, user))
 }
 
-fn find_programs(db: State, user: User, keys: [(Text, Text)]) -> List<Opened> {
-  keys.filter_map(key => find_program(db, user, ProgramId { exam_id: key.0, student_id: key.1 }))
+pub fn supervised_keys(db: State, user: User) -> List<(Text, Text)> {
+  claim result.strictly_sorted((a, b) => a < b)
+  claim every key: (Text, Text) {
+    result.has(key) == (db.programs.row(key) is some(stored) and supervises(user, stored))
+  }
+
+  if not roles.can_teach(user.role) { return [] }
+  if roles.is_chair(user.role) { return db.programs.all().keys() }
+  db.programs.all_with_key(it => it.teacher, user.id).keys()
+}
+
+pub fn find_programs(db: State, user: User, keys: [(Text, Text)]) -> List<Opened> {
+  found = keys.map(key => find_program(db, user, ProgramId { exam_id: key.0, student_id: key.1 }))
+  found.filter_map(it => copy it)
 }
 
 // To arrange is to add, edit, move or remove pieces, and to review is to tick and lock them.
