@@ -3,16 +3,24 @@
 // the replies are the same, refusals included. Nothing calls this code.
 part proofs/privacy
 
-import server/backend { User }
+import calls { Edit, Seen }
+import server/backend { Now, Tx, User }
 import server/private_rows { Private }
+import ../share/repertoire { Piece, PieceDetails }
 import ./access
 import ./access { ProgramId }
 import ./account
 import ./exams
 import ./overview
+import ./pieces
 import ./programs
+import ./remarks
+import ./requirements
+import ./reviews
+import ./reviews { ReviewedPiece }
 import ./roles { Role }
-import ./state { Program, State }
+import ./state { Program, RemarkText, State }
+import ../share/syllabus
 
 // This doesn't call access.stet, or a mistake there would change the rule along with the code.
 spec fn may_see(user: User, db: State, key: (Text, Text)) -> Bool {
@@ -67,4 +75,131 @@ pub fn queries_tell_nothing(user: User, a: State, b: State, query: Query) -> Pro
     :mine => reads_alike(a, b, db => programs.mine(user, db))
     :overview(exam_id) => reads_alike(a, b, db => overview.list(user, db, exam_id))
   }
+}
+
+// ## Mutations
+// Each one about exams or programs has a case below, with its arguments. Add one for each new
+// mutation.
+
+// After a mutation that's saved, the two still look alike, so no later reply tells them apart
+// either.
+fn writes_alike<T, E>(
+  user: User,
+  edit a: State,
+  edit b: State,
+  mutation: fn(edit State) -> T fails E,
+) -> ProofOnly<Bool> {
+  first = outcome(() => mutation(edit a))
+  second = outcome(() => mutation(edit b))
+  proof_only(identical(first, second) and (first is :refused(_) or look_alike(user, a, b)))
+}
+
+pub type PieceMutation =
+  | add(PieceDetails)
+  | update(piece_id: Int, change: Edit<PieceDetails>)
+  | move(piece_id: Int, before: Int?)
+  | remove(Seen<Piece>)
+  | set_tick(seen: Seen<ReviewedPiece>, requirement_id: Int, is_ticked: Bool)
+  | set_locked(seen: Seen<ReviewedPiece>, is_locked: Bool)
+  | mark_reviewed(Seen<ReviewedPiece>)
+
+fn PieceMutation.send(self, user: User, edit db: State, id: ProgramId) -> PieceDetails? {
+  match self {
+    :add(details) => pieces.add(user, edit db, id, details)
+    :update(piece_id, change) => return pieces.update(user, edit db, id, piece_id, change)
+    :move(piece_id, before) => pieces.move(user, edit db, id, piece_id, before)
+    :remove(seen) => pieces.remove(user, edit db, id, seen)
+    :set_tick(seen, requirement_id, is_ticked) =>
+      reviews.set_tick(user, edit db, id, seen, requirement_id, is_ticked)
+    :set_locked(seen, is_locked) => reviews.set_locked(user, edit db, id, seen, is_locked)
+    :mark_reviewed(seen) => reviews.mark_reviewed(user, edit db, id, seen)
+  }
+
+  none
+}
+
+pub fn piece_mutations_tell_nothing(
+  user: User,
+  edit a: State,
+  edit b: State,
+  id: ProgramId,
+  mutation: PieceMutation,
+) -> ProofOnly<Bool> fails nothing {
+  proved require look_alike(user, a, b)
+  claim result
+
+  writes_alike(user, edit a, edit b, db => mutation.send(user, edit db, id))
+}
+
+pub type ProgramMutation =
+  | start(exam_id: Text, teacher_id: Text)
+  | change_teacher(id: ProgramId, seen: Seen<Text>, teacher_id: Text)
+  | withdraw(Seen<programs.Program>)
+  | remark(now: Now, id: ProgramId, text: RemarkText)
+
+fn ProgramMutation.send(self, user: User, edit db: State, edit tx: Tx) -> ProgramId? {
+  match self {
+    :start(exam_id, teacher_id) =>
+      return programs.start(user, edit db, edit tx, exam_id, teacher_id)
+    :change_teacher(id, seen, teacher_id) =>
+      programs.change_teacher(user, edit db, edit tx, id, seen, teacher_id)
+    :withdraw(seen) => programs.withdraw(user, edit db, seen)
+    :remark(now, id, text) => remarks.add(user, edit db, now, id, text)
+  }
+
+  none
+}
+
+pub fn program_mutations_tell_nothing(
+  user: User,
+  edit a: State,
+  edit b: State,
+  edit tx: Tx,
+  mutation: ProgramMutation,
+) -> ProofOnly<Bool> fails nothing {
+  proved require look_alike(user, a, b)
+  claim result
+
+  writes_alike(user, edit a, edit b, db => mutation.send(user, edit db, edit tx))
+}
+
+pub type ExamMutation =
+  | create(syllabus.ExamDetails)
+  | update(Edit<syllabus.ExamDetails>)
+  | set_closed(Bool)
+  | delete(Seen<exams.Exam>)
+  | add_requirement(syllabus.Wording)
+  | reword_requirement(id: Int, change: Edit<syllabus.Wording>)
+  | move_requirement(id: Int, before: Int?)
+  | remove_requirement(Seen<syllabus.Requirement>)
+
+fn ExamMutation.send(self, user: User, edit db: State, edit tx: Tx, exam_id: Text) {
+  // So there's only a refusal to compare.
+  claim if user.role < Role.chair.rank() { fails }
+
+  match self {
+    :create(details) => _ = exams.create(user, edit db, edit tx, details)
+    :update(change) => _ = exams.update(user, edit db, exam_id, change)
+    :set_closed(is_closed) => exams.set_closed(user, edit db, exam_id, is_closed)
+    :delete(seen) => exams.delete(user, edit db, seen)
+    :add_requirement(wording) => requirements.add(user, edit db, exam_id, wording)
+    :reword_requirement(id, change) => _ = requirements.reword(user, edit db, exam_id, id, change)
+    :move_requirement(id, before) => requirements.move(user, edit db, exam_id, id, before)
+    :remove_requirement(seen) => requirements.remove(user, edit db, exam_id, seen)
+  }
+}
+
+// The chair is left out, since they may see every program.
+pub fn exam_mutations_tell_nothing(
+  user: User,
+  edit a: State,
+  edit b: State,
+  edit tx: Tx,
+  exam_id: Text,
+  mutation: ExamMutation,
+) -> ProofOnly<Bool> fails nothing {
+  proved require look_alike(user, a, b) and user.role < Role.chair.rank()
+  claim result
+
+  writes_alike(user, edit a, edit b, db => mutation.send(user, edit db, edit tx, exam_id))
 }
