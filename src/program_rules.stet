@@ -1,5 +1,6 @@
 // How a saved program may change. `State.rules` tests each of these after every change. They don't
 // call access.stet, so that a mistake there is caught here.
+import unicode
 import ../share/repertoire { Piece }
 import ../share/syllabus { Requirement }
 import ./roles
@@ -24,6 +25,7 @@ fn ProgramChange.is_by_teacher(self) -> Bool {
 }
 
 pub fn ProgramChange.only_student_starts_or_withdraws(self) -> Bool {
+  if @before is none and roles.can_teach(@role) { return false }
   (@before is none) == (@after is none) or @user_id == @student_id
 }
 
@@ -34,6 +36,20 @@ pub fn ProgramChange.only_student_or_teacher_arranges(self) -> Bool {
 pub fn ProgramChange.piece_ids_are_not_reused(self) -> Bool {
   (some(was), some(now)) = (@before, @after) else return true
   was.ids().are_not_reused_by(now.ids())
+}
+
+// Only a new name is tested, which keeps this cheap for a tick or a move.
+pub fn ProgramChange.new_names_are_not_repeats(self) -> Bool {
+  (earlier, current) = (@old_pieces(), @new_pieces())
+  current.all(piece => {
+    earlier.any(it => it.id == piece.id and it.details == piece.details)
+      or current.all(other => other.id == piece.id or not are_named_alike(other, piece))
+  })
+}
+
+fn are_named_alike(a: Piece, b: Piece) -> Bool {
+  unicode.name_key(a.details.composer) == unicode.name_key(b.details.composer)
+    and unicode.name_key(a.details.title) == unicode.name_key(b.details.title)
 }
 
 pub fn ProgramChange.locked_pieces_stay(self) -> Bool {

@@ -124,6 +124,10 @@ pub State is saved_state.Stored {
     kept_ticks = tx.keeps_rule("a new tick is for one of the exam's requirements", ticks_fit)
     proved require kept_ticks
 
+    listed_once = all_program_changes(before, after, tx, it => it.new_names_are_not_repeats())
+    kept_once = tx.keeps_rule("a piece isn't listed twice", listed_once)
+    proved require kept_once
+
     by_chair = all_program_changes(before, after, tx, it => it.only_chair_changes_teacher())
     kept_by_chair = tx.keeps_rule("only the chair changes a program's teacher", by_chair)
     proved require kept_by_chair
@@ -164,6 +168,13 @@ pub State is saved_state.Stored {
 
     kept_owners = checks.keeps_rule("a program belongs to its student", has_owner)
     proved require kept_owners
+
+    has_other_teacher = programs.all_changes(before.programs, (key, was, stored) => {
+      opened(stored)?.teacher_id != key.1 or opened(was)?.teacher_id == key.1
+    })
+
+    kept_teachers = checks.keeps_rule("nobody is their own teacher", has_other_teacher)
+    proved require kept_teachers
 
     has_exam = programs.all_changes(before.programs, (key, old_row, stored) => {
       stored is none or old_row is not none or exams.has(key.0)

@@ -60,6 +60,8 @@ test "only its student starts or withdraws a program" {
   bos = Private("bo", Program { teacher_id: "tess" })
   expect broken_rule("bo", :student, db => db.programs.put(("piano", "bo"), bos)) is none
   expect broken_rule("tess", :teacher, db => db.programs.put(("piano", "bo"), bos)) == rule
+  expect broken_rule("bo", each(:teacher, :chair), db => db.programs.put(("piano", "bo"), bos))
+    == rule
   expect broken_rule("bo", :student, db => db.programs.remove(("piano", "ann"))) == rule
 }
 
@@ -170,6 +172,20 @@ test "only the chair changes a program's teacher" {
   (user_id, role) = each(("ann", Role.student), ("tess", Role.teacher), ("tom", Role.teacher))
   expect broken_by(user_id, role, it => { it.teacher_id = "tom" })
     == "only the chair changes a program's teacher"
+}
+
+test "nobody is their own teacher" {
+  rule = "nobody is their own teacher"
+  expect broken_by("chair", :chair, it => { it.teacher_id = "ann" }) == rule
+  bos = Private("bo", Program { teacher_id: "bo" })
+  expect broken_rule("bo", :student, db => db.programs.put(("piano", "bo"), bos)) == rule
+}
+
+test "a piece isn't listed twice" {
+  (rule, again) = ("a piece isn't listed twice", details_of("SATIE", "gnossienne 1", "9"))
+  expect broken_by("ann", :student, it => add(edit it, Piece { id: 5, details: again })) == rule
+  expect broken_by("tess", :teacher, it => { it.pieces[2].details = again }) == rule
+  expect broken_by("tess", :teacher, it => { it.pieces[0].details = again }) is none
 }
 
 test "a closed exam's programs stay as they are" {
