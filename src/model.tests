@@ -1,0 +1,205 @@
+// Plays generated steps on the server and on a plain model of NOTES.md. The saved rules would pass
+// a server that refused everything, or that saved something other than what was asked, and this
+// wouldn't.
+import calls { Edit, Seen }
+import server/scenarios { TestClient }
+import ../share/matching { most_met_by_trial }
+import ../share/repertoire { Piece, PieceDetails }
+import ./account { joined }
+import ./exams
+import ./main { play }
+import ./overview
+import ./people { invited }
+import ./pieces { details_of, refusal, studio_with_pieces }
+import ./programs { Studio }
+import ./remarks
+import ./reviews { ReviewedPiece }
+
+// Ann is the student, and Tess is her first teacher.
+type Person = ann | bo | tess | tom | chair
+
+// With so few, steps often name the same title, piece or requirement.
+type Few = Int where 1 <= it <= 3
+
+type PieceStep =
+  | rename(title: Few)
+  | retime(minutes: Few)
+  | move_last
+  | remove
+  | tick(requirement_id: Few)
+  | untick(requirement_id: Few)
+  | lock
+  | unlock
+  | review
+
+type Step =
+  | add(title: Few)
+  | change(which: Few, how: PieceStep)
+  | remark
+  | swap_teacher
+  | close_or_reopen
+
+type Steps = List<Step> where it.size <= 16
+
+data Model {
+  pieces: List<Piece>,
+  next_id: Int = 4,
+  teacher: Person = :tess,
+  is_closed: Bool = false,
+  remark_count: Int = 0,
+}
+
+fn gnossienne(title: Int) -> PieceDetails { details_of("Satie", "Gnossienne {title}", "3") }
+
+fn edited(details: PieceDetails, how: PieceStep) -> PieceDetails {
+  match how {
+    :rename(title) => PieceDetails { ..gnossienne(title), length: details.length }
+    :retime(minutes) => details_of(details.composer, details.title, "{minutes}")
+    else => details
+  }
+}
+
+fn Model.piece(self, which: Few) -> Piece { @pieces[which % @pieces.size] }
+
+fn Model.allows(self, person: Person, step: Step) -> Bool {
+  if step is :close_or_reopen { return person is :chair }
+  if @is_closed { return false }
+  (is_student, is_teacher) = (person is :ann, person == @teacher)
+  match step {
+    :close_or_reopen | :swap_teacher => person is :chair
+    :remark => is_student or is_teacher
+    :add(title) => (is_student or is_teacher)
+      and not @pieces.any(it => it.details.title == gnossienne(title).title)
+    :change(which, how) => {
+      piece = @piece(which)
+      title = edited(piece.details, how).title
+      is_locked = piece.standing is :locked
+      if @pieces.any(it => it.id != piece.id and it.details.title == title) { return false }
+      keeps_review = title == piece.details.title or piece.standing is :proposed
+      match how {
+        :rename(_) | :retime(_) => is_teacher or (is_student and not is_locked and keeps_review)
+        :move_last => is_student or is_teacher
+        :remove => (is_student or is_teacher) and not is_locked
+        :tick(_) | :untick(_) | :lock | :unlock | :review => is_teacher
+      }
+    }
+  }
+}
+
+fn Model.apply(edit self, step: Step) {
+  match step {
+    :add(title) => {
+      @pieces.push(Piece { id: @next_id, details: gnossienne(title) })
+      @next_id += 1
+    }
+    :change(which, how) => {
+      at = which % @pieces.size
+      piece = @pieces.remove(at)
+      if how is not :remove {
+        @pieces.insert(if how is :move_last { @pieces.size } else { at }, changed(piece, how))
+      }
+    }
+    :remark => @remark_count += 1
+    :swap_teacher => @teacher = if @teacher is :tess { :tom } else { :tess }
+    :close_or_reopen => @is_closed = not @is_closed
+  }
+}
+
+fn changed(piece: Piece, how: PieceStep) -> Piece {
+  reviewed = Piece {
+    ..piece,
+    standing: if piece.standing is :locked { :locked } else { :reviewed },
+  }
+
+  match how {
+    :tick(id) => if piece.ticks.has(id) {
+      reviewed
+    } else {
+      Piece { ..reviewed, ticks: piece.ticks + [Int(id)] }
+    }
+    :untick(id) => Piece { ..reviewed, ticks: piece.ticks.filter(it => it != id) }
+    :lock => Piece { ..piece, standing: :locked }
+    :unlock => Piece { ..piece, standing: :reviewed }
+    :review => reviewed
+    else => Piece { ..piece, details: edited(piece.details, how) }
+  }
+}
+
+fn send(client: TestClient, made: Studio, tom_id: Text, model: Model, step: Step) {
+  id = made.id
+  match step {
+    :add(title) => client.send(Server.pieces.add(id, gnossienne(title)))
+    :remark => client.send(Server.remarks.add(id, "Hello"))
+    :close_or_reopen => client.send(Server.exams.set_closed(id.exam_id, not model.is_closed))
+    :swap_teacher => {
+      (was, next) = if model.teacher is :tess {
+        (made.tess_id, tom_id)
+      } else {
+        (tom_id, made.tess_id)
+      }
+
+      client.send(Server.programs.change_teacher(id, Seen.of(was), next))
+    }
+    :change(which, how) => {
+      piece = model.piece(which)
+      seen = Seen.of(ReviewedPiece { id: piece.id, details: piece.details })
+      change = Edit.of(piece.details, edited(piece.details, how))
+      match how {
+        :rename(_) | :retime(_) => _ = client.send(Server.pieces.update(id, piece.id, change))
+        :move_last => client.send(Server.pieces.move(id, piece.id, none))
+        :remove => client.send(Server.pieces.remove(id, Seen.of(piece)))
+        :tick(it) | :untick(it) =>
+          client.send(Server.reviews.set_tick(id, seen, it, how is :tick(_)))
+        :lock | :unlock => client.send(Server.reviews.set_locked(id, seen, how is :lock))
+        :review => client.send(Server.reviews.mark_reviewed(id, seen))
+      }
+    }
+  }
+}
+
+// Each step is tried by everyone who should be refused, and then taken by someone who may.
+fn check_steps(steps: [Step], prefers_student: Bool) {
+  (made, bo, (tom, tom_id)) = (studio_with_pieces(), joined("bo"), invited("tom", :teacher))
+  clients = [copy made.ann, bo, copy made.tess, tom, copy made.chair]
+  var model = Model { pieces: made.program().pieces }
+  for step in steps {
+    if step is :change(_, _) and model.pieces.is_empty() { continue }
+    for person in Person.all.filter(it => not model.allows(it, step)) {
+      expect send(clients[Int(person)], made, tom_id, model, step) fails e
+        and e.kind is :forbidden | :not_found | :invalid
+    }
+
+    allowed = Person.all.filter(it => model.allows(it, step))
+    if (if prefers_student { allowed.first() } else { allowed.last() }) is some(person) {
+      send(clients[Int(person)], made, tom_id, model, step)
+      model.apply(step)
+    }
+
+    program = made.program()
+    expect program.pieces == model.pieces and program.remarks.size == model.remark_count
+    options = [1, 2, 3].map(id => model.pieces.filter(it => it.ticks.has(id)).map(it => it.id))
+    for person in Person.all {
+      rows = clients[Int(person)].send(Server.overview.list(made.id.exam_id))
+      expect rows.size == Int(person == model.teacher or person is :chair)
+      expect rows.all(row => row.met == most_met_by_trial(options))
+    }
+  }
+}
+
+test "the server agrees with a plain model" (steps: Steps, prefers_student: Bool) with scenarios {
+  set_time_limit(5m)
+  play(() => check_steps(steps, prefers_student))
+}
+
+test "each step on a piece agrees with the model, whatever its standing" with scenarios {
+  set_time_limit(5m)
+  first: PieceStep = each(:retime(1), :tick(1), :lock)
+  later: List<PieceStep> = [:rename(1), :retime(2), :tick(2), :untick(1), :review, :remove, :unlock]
+  is_closed = each(false, true)
+  var steps: List<Step> = [:change(1, first)]
+  if is_closed { steps.push(:close_or_reopen) }
+  steps += later.map(how => Step.change(1, how))
+    + [Step.change(1, :move_last), :add(1), :remark, :swap_teacher]
+  prefers_student = each(false, true)
+  play(() => check_steps(steps, prefers_student))
+}
