@@ -30,10 +30,21 @@ pub fn Piece.mark_reviewed(edit self) {
 }
 
 pub fn Piece.set_locked(edit self, is_locked: Bool) {
+  claim (@standing is :locked) == is_locked
+  claim identical(self, Piece { ..old self, standing: @standing })
+
   @standing = if is_locked { :locked } else { :reviewed }
 }
 
 pub fn Piece.set_tick(edit self, requirement_id: Int, is_ticked: Bool) {
+  // It changes that tick and no other, and leaves a lock in place.
+  claim every id: Int {
+    @ticks.has(id) == if id == requirement_id { is_ticked } else { (old @ticks).has(id) }
+  }
+
+  claim (@standing is :locked) == (old @standing is :locked)
+  claim @id == old @id and @details == old @details
+
   @mark_reviewed()
   if not is_ticked {
     @ticks.retain(id => id != requirement_id)

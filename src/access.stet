@@ -66,6 +66,9 @@ pub fn read(user: User, stored: Private<Program>) -> (Program, Part)? {
     stored.owner == user.id or found.teacher_id == user.id
   }
 
+  // Nobody is refused a program that they may see.
+  claim (result is not none) == (stored.owner == user.id or supervises(user, stored))
+
   program = try stored.read(private_rows.read_as(stored.owner))
   if stored.owner == user.id { return (program, :student) }
   if roles.can_teach(user.role) and program.teacher_id == user.id { return (program, :teacher) }
