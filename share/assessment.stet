@@ -38,6 +38,8 @@ pub data Assessment {
   timing: Timing,
 }
 
+// ## The terms that the claims use
+
 // `chosen` has a different piece of the program for each requirement, and that piece is ticked for
 // it.
 pub spec fn meets_all(requirements: [Requirement], pieces: [Piece], chosen: [Piece]) -> Bool {
@@ -61,6 +63,46 @@ pub spec fn meets_some(requirements: [Requirement], pieces: [Piece], chosen: [Pi
         a == b or chosen[a] is none or chosen[a]?.id != chosen[b]?.id
       }
     }
+}
+
+// Some way of using the pieces meets this many requirements, and none meets more.
+pub spec fn is_most_met(requirements: [Requirement], pieces: [Piece], met: Int) -> Bool {
+  any chosen: List<Piece?> {
+    meets_some(requirements, pieces, chosen) and chosen.count(piece => piece is not none) == met
+  }
+    and every chosen: List<Piece?> {
+      if meets_some(requirements, pieces, chosen) {
+        chosen.count(piece => piece is not none) <= met
+      }
+    }
+}
+
+// There's a way to meet this many requirements, and leave out the one at position r.
+pub spec fn can_go_without(requirements: [Requirement], pieces: [Piece], r: Int, met: Int) -> Bool {
+  any chosen: List<Piece?> {
+    meets_some(requirements, pieces, chosen)
+      and 0 <= r < chosen.size
+      and chosen[r] is none
+      and chosen.count(piece => piece is not none) == met
+  }
+}
+
+// `State.invariants` keeps this true of every saved exam and program.
+pub spec fn have_distinct_ids(requirements: [Requirement], pieces: [Piece]) -> Bool {
+  requirements.all_distinct(it => it.id) and pieces.all_distinct(it => it.id)
+}
+
+// A shortage names different requirements of the exam, and just the pieces that are ticked for any
+// of them. Those are fewer.
+pub spec fn is_real(shortage: Shortage, requirements: [Requirement], pieces: [Piece]) -> Bool {
+  shortage.requirements.all_distinct(it => it.id)
+    and every named in shortage.requirements { requirements.has(named) }
+    and shortage.pieces.all_distinct(it => it.id)
+    and every piece in shortage.pieces { pieces.has(piece) }
+    and every piece in pieces {
+      shortage.pieces.has(piece) == any named in shortage.requirements { piece.ticks.has(named.id) }
+    }
+    and shortage.pieces.size < shortage.requirements.size
 }
 
 pub spec fn are_separate(a: Shortage, b: Shortage) -> Bool {
@@ -101,33 +143,7 @@ pub spec fn is_timing_of(exam: ExamDetails, seconds: Int, found: Timing) -> Bool
   }
 }
 
-// There's a way to meet this many requirements, and leave out the one at position r.
-pub spec fn can_go_without(requirements: [Requirement], pieces: [Piece], r: Int, met: Int) -> Bool {
-  any chosen: List<Piece?> {
-    meets_some(requirements, pieces, chosen)
-      and 0 <= r < chosen.size
-      and chosen[r] is none
-      and chosen.count(piece => piece is not none) == met
-  }
-}
-
-// This is true of every saved exam and program.
-pub spec fn have_distinct_ids(requirements: [Requirement], pieces: [Piece]) -> Bool {
-  requirements.all_distinct(it => it.id) and pieces.all_distinct(it => it.id)
-}
-
-// It names different requirements of the exam, and just the pieces that are ticked for any of them.
-// Those are fewer.
-pub spec fn is_real(shortage: Shortage, requirements: [Requirement], pieces: [Piece]) -> Bool {
-  shortage.requirements.all_distinct(it => it.id)
-    and every named in shortage.requirements { requirements.has(named) }
-    and shortage.pieces.all_distinct(it => it.id)
-    and every piece in shortage.pieces { pieces.has(piece) }
-    and every piece in pieces {
-      shortage.pieces.has(piece) == any named in shortage.requirements { piece.ticks.has(named.id) }
-    }
-    and shortage.pieces.size < shortage.requirements.size
-}
+// ## Assessing
 
 pub fn assess(exam: ExamDetails, requirements: [Requirement], pieces: [Piece]) -> Assessment {
   claim result.matches.size == requirements.size
@@ -321,18 +337,6 @@ pub proof fn one_more_piece_helps(
       meets_some(requirements, more, chosen.with_item_at(r, some(extra)))
     }
   }
-}
-
-// Some way of using the pieces meets this many requirements, and none meets more.
-pub spec fn is_most_met(requirements: [Requirement], pieces: [Piece], met: Int) -> Bool {
-  any chosen: List<Piece?> {
-    meets_some(requirements, pieces, chosen) and chosen.count(piece => piece is not none) == met
-  }
-    and every chosen: List<Piece?> {
-      if meets_some(requirements, pieces, chosen) {
-        chosen.count(piece => piece is not none) <= met
-      }
-    }
 }
 
 // The pieces of which any one could go, and as many requirements still be met.

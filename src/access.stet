@@ -117,6 +117,7 @@ pub fn supervised_keys(db: State, user: User) -> List<(Text, Text)> {
   db.programs.all_with_key(it => it.teacher, user.id).keys()
 }
 
+// This takes two passes so that privacy.stet can compare its results in two states.
 pub fn find_programs(db: State, user: User, keys: [(Text, Text)]) -> List<Opened> {
   found = keys.map(key => find_program(db, user, ProgramId { exam_id: key.0, student_id: key.1 }))
   found.filter_map(it => copy it)
