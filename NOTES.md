@@ -28,8 +28,9 @@ Who may see and do what:
 6. A student never sees another student's program, and can't tell whether one exists.
 7. Only its student and its teacher change a program's pieces, and nobody is their own teacher.
 8. Only the chair changes an exam or its requirements.
-9. While an exam is closed, its programs stay as they are.
-10. Nobody writes a remark in someone else's name.
+9. While an exam is closed, its programs stay as they are, and so do its requirements and time limits.
+10. Only a program's student and its teacher write remarks on it, each in their own name. A remark is never edited, and only goes when its program is withdrawn.
+11. Each piece of a program and each requirement of an exam has an id of its own, which is never used again. A new tick is for a requirement that the exam has.
 
 ## Other rules that a user would notice
 - Anyone may join, and starts as a student. Teachers and the chair see everyone's name and email address. A student sees only the teachers' names.
@@ -38,13 +39,13 @@ Who may see and do what:
 - An exam has up to 24 requirements, and no two with the same name.
 - Rewording a requirement keeps its ticks. Removing it loses them, even if it's added again.
 - A student can only choose a teacher, or a chair, who has accepted their invitation and isn't disabled.
-- A teacher who is made a student no longer sees the programs that they taught.
+- A teacher who is made a student no longer sees the programs that they taught. A student who is made a teacher or a chair keeps their own programs, as their student, but can't start another.
 - An exam that has programs can't be deleted.
 - A program has up to 40 pieces. It can't list the same composer and title twice, ignoring case, since that piece could then count twice.
 - A length is typed as 4:30, 4'30" or just 4.
 - A piece is reviewed once its teacher has ticked it, locked it or said that it fits nothing. The student can still change its length or remove it, unless it's locked.
 - Even the teacher has to unlock a piece before removing it.
 - When a program's teacher changes, its ticks and locks stay, and the old teacher no longer sees it.
-- An exam's day closes nothing. The chair closes an exam, which also fixes its details and requirements, and can reopen it. Its programs then leave the teachers' first screen, and are listed on the exam's own.
-- A program has up to 200 remarks, which can't be edited. Whoever sees the program reads them.
+- An exam's day closes nothing. The chair closes an exam, which also fixes its details, and can reopen it. Its programs then leave the teachers' first screen, and are listed on the exam's own.
+- A program has up to 200 remarks. Whoever sees the program reads them.
 - When several matchings are equally good, the app picks one, and changing the playing order doesn't change which. A lock keeps a piece in the program, but doesn't make it count ahead of another.

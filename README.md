@@ -20,32 +20,54 @@ A chair can demote or disable any other chair.
     stet accept            # records the saved types, after they change
 
 ## What's proved
-For any pieces, ticks and requirements (share/assessment.stet and share/matching.stet):
+### What a program is told
+For any pieces, ticks and requirements (share/assessment.stet):
 - A piece counts for at most one requirement, and only for one that it's ticked for.
-- If there's any way to meet every requirement, they're all met. Otherwise the matcher meets as many as any arrangement could.
-- The playing time is the sum of every piece's length.
+- If there's any way to meet every requirement, they're all met. Otherwise the count of those met is the most that any arrangement could reach.
+- Each group of competing requirements is listed with just the pieces that are ticked for any of them, and those are too few: one short for each requirement in the group that's unmet. Every unmet requirement is in a group, and no requirement or piece is in two. This needs the ids to differ, which a saved rule below ensures.
+- A requirement only competes if one more piece for it would meet one more requirement.
+- A piece is named as one that could go just if as many requirements can be met without it.
+- The playing time is the sum of every piece's length. A program is too short or too long by just its distance from the limit, and may be exactly at one.
+- A program is "Ready" just if its exam has requirements, its pieces can meet them all, and its time is within the limits.
 
+These stop at the answers of `assess` and `spare_pieces`. That the page and the table of programs pass them the right program, and show what they return, is only tested.
+
+### What can be saved
 For every change that the server can make (src/state.stet and src/program_rules.stet):
 - Nobody but a program's teacher removes or changes a locked piece, even by withdrawing the program.
-- Nobody but its teacher can add a tick or a lock, or give a ticked piece another name and keep its ticks.
-- Only its student starts or withdraws a program, only they and its teacher change its pieces, and only a chair changes its teacher.
-- Only a chair changes an exam. A closed exam's programs don't change, and an exam that has programs isn't deleted.
-- Nobody writes a remark in another's name.
+- Nobody but its teacher ticks, unticks, locks or unlocks a piece, makes a reviewed piece unreviewed, or renames a reviewed piece. A student can still remove a piece that isn't locked, and its ticks go with it.
+- A new tick is for a requirement that the exam has.
+- No two pieces of a program share an id, nor do two requirements of an exam, and neither uses an id again. A program that's withdrawn and started again counts as a new one.
+- A piece can't be added or renamed so that its composer and title repeat another's.
+- Only a student starts a program, and only their own. Only they withdraw it, and only they and its teacher change its pieces.
+- Only a chair changes a program's teacher, and nobody is their own.
+- Only a chair changes an exam, and one that has programs isn't deleted. While it's closed, its programs, requirements, time limits and other details don't change.
+- Only a program's student and its teacher add remarks, each in their own name. No remark is edited or removed, unless the whole program is withdrawn.
 
-Queries can only look inside a saved program through one function, `access.read`. It's proved to give a student their own programs and no others, and a teacher none but their own and their students'.
+The server also checks each of these on every change. When a new release starts on older data, it checks that the ids differ, that nobody is their own teacher, and that each program has its exam and its student.
 
-The proofs take sign-in, the store and Stet's other libraries on trust.
+### What stays hidden
+- The replies to a student don't depend on other students' programs, or on whether there are any. A teacher's don't depend on programs that they don't teach. That includes refusals, counts and the order of lists, and still holds after the caller's own changes (src/privacy.stet).
+- Queries and mutations can only look inside a saved program through `access.read`. It opens one for its student, its teacher and a chair, and for nobody else.
+
+The first of those covers today's queries and mutations about exams, requirements, programs, pieces, reviews and remarks, and the overview. A new one isn't covered until it's listed in src/privacy.stet. It leaves out the routes for accounts, people and the list of teachers, how long a reply takes, and how live updates are delivered.
+
+All the proofs are about calls that return, so they don't rule out a panic. They take sign-in, the store and Stet's other libraries on trust.
+
+## What's checked as it runs
+- Only a teacher or a chair sets someone else's name. A change that breaks this isn't saved.
 
 ## What's only tested
-- Which requirements are shown as competing, how they're grouped, and which pieces could go. Those are compared with trying every arrangement, on generated programs.
-- That another student or teacher can't tell whether a program exists, or what's in it. Scenes are played with and without the secret, and the replies compared. Their timing isn't.
-- That what's allowed succeeds, that nobody is their own teacher, and that a piece isn't listed twice.
-- The time limits, reading a typed length, and all that the page shows.
+- That a group of competing requirements can't be split further, the order of the groups, and that the playing order and locks don't change the matching. Those are tried on generated programs, up to the largest.
+- That what's allowed succeeds, and saves what was asked for. Generated steps are compared with a plain model (src/model.tests).
+- That the routes which the proof leaves out don't give a program away either. Scenes are played with and without the secret, and every route's replies compared. Their timing isn't.
+- Who may invite and disable people, and give roles.
+- The limits on how many pieces, requirements and remarks there are, reading a typed length, and all that the page shows.
 - Screens that are out of date, people acting at once, lost replies and restarts.
 
 ## Finding your way
 - share/ has the matching and the types that both sides use. Start at assessment.stet.
-- src/ is the server. state.stet has the saved data, and access.stet says who may do what.
+- src/ is the server. state.stet has the saved data, and access.stet says who may do what. privacy.stet is only a proof.
 - site/ is the page, which starts in site/src/app.stet.
 
 The page uses Stet's look, sortable lists, data table, dialogs, menus, toasts, tooltips and icons. It leaves the combobox's MultiSelect, since a teacher needs to see a piece's unticked requirements beside the ticked ones, and a plain select is enough to choose a teacher. The matching and the time bar are drawn by hand, since there's no part for charts.
