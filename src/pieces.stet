@@ -7,6 +7,7 @@ import ../share/ordering
 import ../share/repertoire { max_pieces, Piece, PieceDetails }
 import ./access
 import ./access { ProgramId }
+import ./program_rules
 import ./programs
 import ./state { Program, State }
 
@@ -36,14 +37,24 @@ export mutation update(
   details = change.over(piece.details)
   is_renamed = details.composer != piece.details.composer or details.title != piece.details.title
   opened.check_may(if is_renamed { :rename } else { :retime }, piece)
-  check_is_listed_once(program, piece_id, details)
-  program.pieces[at].details = details
-  prove every other in program.pieces {
-    other == program.pieces[at] or opened.program.pieces.has(other)
-  }
-
+  set_details(edit program, at, details)
   programs.save(edit db, id, program)
   details
+}
+
+fn set_details(edit program: Program, at: Size, details: PieceDetails) {
+  require at < program.pieces.size
+  spec was = old program.pieces
+  claim identical(program, Program { ..old program, pieces: program.pieces })
+  claim if succeeds {
+    identical(program.pieces, was.with_item_at(at, Piece { ..was[at], details }))
+      and every piece in program.pieces { piece == program.pieces[at] or was.has(piece) }
+  }
+
+  claim if succeeds { program_rules.adds_no_repeat(was, program.pieces) }
+
+  check_is_listed_once(program, program.pieces[at].id, details)
+  program.pieces[at].details = details
 }
 
 export mutation move(user: User, edit db: State, id: ProgramId, piece_id: Int, before: Int?) {

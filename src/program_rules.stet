@@ -38,9 +38,12 @@ pub fn ProgramChange.piece_ids_are_not_reused(self) -> Bool {
   was.ids().are_not_reused_by(now.ids())
 }
 
-// Only a new name is tested, which keeps this cheap for a tick or a move.
 pub fn ProgramChange.new_names_are_not_repeats(self) -> Bool {
-  (earlier, current) = (@old_pieces(), @new_pieces())
+  adds_no_repeat(@old_pieces(), @new_pieces())
+}
+
+// Only a new or edited piece is tested, which keeps this cheap for a tick or a move.
+pub fn adds_no_repeat(earlier: [Piece], current: [Piece]) -> Bool {
   current.all(piece => {
     earlier.any(it => it.id == piece.id and it.details == piece.details)
       or current.all(other => other.id == piece.id or not are_named_alike(other, piece))
