@@ -26,7 +26,7 @@ For any pieces, ticks and requirements (share/assessment.stet):
 - If there's any way to meet every requirement, they're all met. Otherwise the count of those met is the most that any arrangement could reach.
 - Each group of competing requirements is listed with just the pieces that are ticked for any of them, and those are too few: one short for each requirement in the group that's unmet. Every unmet requirement is in a group, and no requirement or piece is in two. This needs the ids to differ, which a saved rule below ensures.
 - A requirement only competes if one more piece for it would meet one more requirement.
-- A piece is named as one that could go just if as many requirements can be met without it.
+- A piece is spare just if as many requirements can be met without it. The page suggests cutting the spare ones that aren't locked.
 - The playing time is the sum of every piece's length. A program is too short or too long by just its distance from the limit, and may be exactly at one.
 - A program is "Ready" just if its exam has requirements, its pieces can meet them all, and its time is within the limits.
 
