@@ -5,6 +5,10 @@ expect length(each("12", "12'", "12:00")).seconds == 720
 expect length("600:00").seconds == 36_000
 expect Length.read(each("", "0", "0:00", ":30", "4:3", "4:60", "4.5", "-4", "1:02:03")) is none
 expect Length.read(each("600:01", "9223372036854775807", "99999999999999999999")) is none
+
+// A double mark follows seconds, so none of these is a number of minutes.
+expect Length.read(each("45\"", "45”", "4\"30")) is none
+
 expect clock(0) == "0:00" and clock(3_725) == "62:05"
 
 test "a length reads back from how it's written" (any_length: Length) {
