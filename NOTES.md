@@ -42,7 +42,7 @@ Who may see and do what:
 - A teacher who is made a student no longer sees the programs that they taught. A student who is made a teacher or a chair keeps their own programs, as their student, but can't start another.
 - An exam that has programs can't be deleted.
 - A program has up to 40 pieces. It can't list the same composer and title twice, ignoring case, since that piece could then count twice.
-- A length is typed as 4:30, 4'30" or just 4.
+- A length is typed as 4:30, 4'30" or just 4. Seconds alone, as in 45", are refused, and are typed as 0:45.
 - A piece is reviewed once its teacher has ticked it, locked it or said that it fits nothing. The student can still change its length or remove it, unless it's locked.
 - Even the teacher has to unlock a piece before removing it.
 - When a program's teacher changes, its ticks and locks stay, and the old teacher no longer sees it.

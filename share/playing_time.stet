@@ -14,7 +14,7 @@ pub Length is FromText {
 
   // Takes 4:30, 4'30", or just 4 for whole minutes.
   fn read(text: Str) -> Length? {
-    plain = text.trim().replace("'", ":").replace("’", ":").replace("\"", "").replace("”", "")
+    plain = text.trim().replace("'", ":").replace("’", ":").replace("”", "\"")
     (minutes_text, seconds_text) = plain.cut(':')
     minutes = try minutes_text.parse_digits(10)
     seconds = try read_seconds(seconds_text else "")
@@ -23,11 +23,12 @@ pub Length is FromText {
   }
 }
 
-// Seconds take two digits, since 4:3 could mean 4:03 or 4:30.
+// Seconds take two digits, since 4:3 could mean 4:03 or 4:30. Their mark may follow.
 fn read_seconds(text: Str) -> Int? {
   if text.is_empty() { return 0 }
-  seconds = try text.parse_digits(10)
-  if text.size == 2 and seconds < 60 { Int(seconds) } else { none }
+  digits = text.strip_suffix("\"") else text
+  seconds = try digits.parse_digits(10)
+  if digits.size == 2 and seconds < 60 { Int(seconds) } else { none }
 }
 
 // An hour stays in minutes, as in 62:05, since that's how a jury gives its limits.
