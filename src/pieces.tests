@@ -94,6 +94,16 @@ test "a piece can't be listed twice, and a program has up to 40" with scenarios 
   })
 }
 
+test "a second space doesn't make another piece" with scenarios {
+  play(() => {
+    made = studio()
+    made.ann.send(Server.pieces.add(made.id, details_of("Chopin", "Étude No. 3", "4")))
+    again = details_of("Chopin", "Étude  No. 3", "4")
+    expect refusal(() => made.ann.send(Server.pieces.add(made.id, again)))
+      == "That piece is already in the program."
+  })
+}
+
 test "a piece is added once, even if it's sent again after the server is killed" with scenarios {
   play(() => {
     made = studio()
