@@ -1,8 +1,8 @@
 // How a saved program may change. `State.rules` tests each of these after every change. They don't
 // call access.stet, so that a mistake there is caught here.
-import unicode
 import ../share/repertoire { Piece }
 import ../share/syllabus { Requirement }
+import ./lookalikes
 import ./roles
 import ./state { Program }
 
@@ -51,8 +51,8 @@ pub fn adds_no_repeat(earlier: [Piece], current: [Piece]) -> Bool {
 }
 
 fn are_named_alike(a: Piece, b: Piece) -> Bool {
-  unicode.name_key(a.details.composer) == unicode.name_key(b.details.composer)
-    and unicode.name_key(a.details.title) == unicode.name_key(b.details.title)
+  lookalikes.key_of(a.details.composer) == lookalikes.key_of(b.details.composer)
+    and lookalikes.key_of(a.details.title) == lookalikes.key_of(b.details.title)
 }
 
 pub fn ProgramChange.locked_pieces_stay(self) -> Bool {

@@ -7,6 +7,7 @@ import server/store
 import ../share/repertoire { Piece }
 import ../share/syllabus { ExamDetails, Requirement }
 import ./ids { Ids }
+import ./lookalikes
 import ./program_rules { ProgramChange }
 import ./roles
 import ./roles { Role }
@@ -25,6 +26,16 @@ pub data Exam {
 
 pub fn Exam.ids(self) -> Ids {
   Ids { used: @requirements.map(it => it.id), next: @next_requirement_id }
+}
+
+// Only a new or reworded requirement is tested, so an exam from before this rule can be mended.
+pub fn adds_no_lookalike(earlier: [Requirement], current: [Requirement]) -> Bool {
+  current.all(
+    added => earlier.has(added) or current.all(other => {
+      other.id == added.id
+        or lookalikes.key_of(other.wording.name) != lookalikes.key_of(added.wording.name)
+    })
+  )
 }
 
 pub type RemarkText = Text
@@ -92,6 +103,13 @@ pub State is saved_state.Stored {
     only_chair = exams.all_changes(before.exams, (_, _, _) => roles.is_chair(tx.role))
     kept_exams = tx.keeps_rule("only the chair changes an exam", only_chair)
     proved require kept_exams
+
+    names_differ = exams.all_changes(before.exams, (_, was, now) => {
+      adds_no_lookalike(was?.requirements else [], now?.requirements else [])
+    })
+
+    kept_names = tx.keeps_rule("no two requirements of an exam look alike", names_differ)
+    proved require kept_names
 
     fresh_requirement_ids = exams.all_changes(before.exams, (_, was, now) => {
       (some(old_exam), some(exam)) = (was, now) else return true

@@ -182,10 +182,20 @@ test "nobody is their own teacher" {
 }
 
 test "a piece isn't listed twice" {
-  (rule, again) = ("a piece isn't listed twice", details_of("SATIE", "gnossienne 1", "9"))
+  (rule, again) = ("a piece isn't listed twice", details_of("SATIE", "gnossienne  1", "9"))
   expect broken_by("ann", :student, it => add(edit it, Piece { id: 5, details: again })) == rule
   expect broken_by("tess", :teacher, it => { it.pieces[2].details = again }) == rule
   expect broken_by("tess", :teacher, it => { it.pieces[0].details = again }) is none
+}
+
+test "no two requirements of an exam look alike" {
+  (rule, again) = ("no two requirements of an exam look alike", Wording { name: "KIND  1" })
+  expect broken_in_exam("piano", it => { it.requirements[0].wording = again }) is none
+  expect broken_in_exam("piano", it => { it.requirements[1].wording = again }) == rule
+  expect broken_in_exam("piano", it => {
+    it.requirements.push(Requirement { id: 4, wording: again })
+    it.next_requirement_id = 5
+  }) == rule
 }
 
 test "a closed exam's programs stay as they are" {
