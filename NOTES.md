@@ -3,7 +3,7 @@
 ## Open questions
 - **May a student tick an unlocked piece?** The brief says that the teacher ticks, and also that students can't change what a locked piece qualifies for. We took the stricter reading: students never tick.
 - **Who gives a student their teacher?** The brief doesn't say. The student chooses when they start a program, and after that only the chair can change it. A student who chose wrongly can also withdraw and start again, while no piece is locked.
-- **Can the same music be entered under two titles?** The app refuses an exact repeat, but only the teacher can tell that two titles are one piece. Nothing counts until they tick it.
+- **Can the same music be entered under two titles?** The app refuses a repeat, but only the teacher can tell that two titles are one piece, even if they differ by just an apostrophe's shape or a letter from another alphabet. Nothing counts until they tick it.
 - **Does playing time decide whether a program is complete?** The brief only asks for a total. The chair may set a shortest and a longest time, and a program outside them isn't called ready. Time never affects the matching, and every piece adds to the total, whether it counts for a requirement or not.
 
 ## Rules that must always hold
@@ -36,12 +36,12 @@ Who may see and do what:
 - Anyone may join, and starts as a student. Teachers and the chair see everyone's name and email address. A student sees only the teachers' names.
 - A student has at most one program for each exam.
 - Each requirement takes one piece. For two studies, the chair lists two requirements.
-- An exam has up to 24 requirements, and no two with the same name.
+- An exam has up to 24 requirements, and no two with the same name, compared as titles are below.
 - Rewording a requirement keeps its ticks. Removing it loses them, even if it's added again.
 - A student can only choose a teacher, or a chair, who has accepted their invitation and isn't disabled.
 - A teacher who is made a student no longer sees the programs that they taught. A student who is made a teacher or a chair keeps their own programs, as their student, but can't start another.
 - An exam that has programs can't be deleted.
-- A program has up to 40 pieces. It can't list the same composer and title twice, ignoring case, since that piece could then count twice.
+- A program has up to 40 pieces. It can't list the same composer and title twice, ignoring case, extra spaces and characters that don't show, since that piece could then count twice. If a program already has such a pair, neither's length can change until one is renamed or removed.
 - A length is typed as 4:30, 4'30" or just 4. Seconds alone, as in 45", are refused, and are typed as 0:45.
 - A piece is reviewed once its teacher has ticked it, locked it or said that it fits nothing. The student can still change its length or remove it, unless it's locked.
 - Even the teacher has to unlock a piece before removing it.

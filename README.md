@@ -38,7 +38,7 @@ For every change that the server can make (src/state.stet and src/program_rules.
 - Nobody but its teacher ticks, unticks, locks or unlocks a piece, makes a reviewed piece unreviewed, or renames a reviewed piece. A student can still remove a piece that isn't locked, and its ticks go with it.
 - A new tick is for a requirement that the exam has.
 - No two pieces of a program share an id, nor do two requirements of an exam, and neither uses an id again. A program that's withdrawn and started again counts as a new one.
-- A piece can't be added or renamed so that its composer and title repeat another's.
+- A piece can't be added or renamed so that its composer and title repeat another's, nor a requirement so that its name does. Which names count as the same (src/lookalikes.stet) is only tested.
 - Only a student starts a program, and only their own. Only they withdraw it, and only they and its teacher change its pieces.
 - Only a chair changes a program's teacher, and nobody is their own.
 - Only a chair changes an exam, and one that has programs isn't deleted. While it's closed, its programs, requirements, time limits and other details don't change.

@@ -1,12 +1,12 @@
 // Adding, editing, ordering and removing a program's pieces, which its student and its teacher both
 // do.
 import calls { Edit, Seen }
-import unicode
 import server/backend { User }
 import ../share/ordering
 import ../share/repertoire { max_pieces, Piece, PieceDetails }
 import ./access
 import ./access { ProgramId }
+import ./lookalikes
 import ./program_rules
 import ./programs
 import ./state { Program, State }
@@ -95,6 +95,6 @@ fn check_is_listed_once(program: Program, piece_id: Int, details: PieceDetails) 
 }
 
 fn looks_the_same(a: PieceDetails, b: PieceDetails) -> Bool {
-  unicode.name_key(a.composer) == unicode.name_key(b.composer)
-    and unicode.name_key(a.title) == unicode.name_key(b.title)
+  lookalikes.key_of(a.composer) == lookalikes.key_of(b.composer)
+    and lookalikes.key_of(a.title) == lookalikes.key_of(b.title)
 }

@@ -1,10 +1,10 @@
 // The chair's list of what a program must include.
 import calls { Edit, Seen }
-import unicode
 import server/backend { User }
 import ../share/ordering
 import ../share/syllabus { max_requirements, Requirement, Wording }
 import ./access
+import ./lookalikes
 import ./state { Exam, State }
 
 export mutation add(user: User, edit db: State, exam_id: Text, wording: Wording) {
@@ -56,9 +56,9 @@ pub fn position_of(exam: Exam, id: Int) -> Size {
 
 // A teacher ticks requirements by name, so no two may look alike.
 fn check_name_is_free(exam: Exam, id: Int, name: Str) {
-  key = unicode.name_key(name)
+  key = lookalikes.key_of(name)
   if exam.requirements.any(
-    other => other.id != id and unicode.name_key(other.wording.name) == key
+    other => other.id != id and lookalikes.key_of(other.wording.name) == key
   ) {
     fail calls.invalid(
       "Another requirement has that name. To ask for two of a kind, number them.",

@@ -56,6 +56,9 @@ test "two requirements can't have the same name" with scenarios, test_tabs {
     tab.type("New requirement", " study")
     tab.click("Add")
     expect tab.is_visible(refusal) and tab.count(css(".requirement-text")) == 3
+    tab.type("New requirement", "Slow  movement")
+    tab.click("Add")
+    expect tab.is_visible(refusal) and tab.count(css(".requirement-text")) == 3
   })
 }
 
