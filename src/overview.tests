@@ -2,12 +2,13 @@ import calls { Seen }
 import test_tabs { BrowserTab, css }
 import server/scenarios
 import ./account { joined }
-import ./main { play }
+import ./main { play, play_with_little_memory }
 import ./people { invited }
 import ./pieces { adagio, etude, fanfares, studio_with_pieces }
 import ./requirements { modern, piano_exam, slow, study }
 import ./reviews { tick }
-import ./programs
+import ./programs { Studio, studio }
+import ./remarks
 
 fn table_rows(tab: BrowserTab, width: Size) -> List<Text> {
   tab.texts(css("tbody :is(th, td)")).chunks(width).map(row => row.join(" | "))
@@ -89,5 +90,27 @@ test "a student who is made a teacher can't review their own program" with scena
       Server.programs.change_teacher(made.id, Seen.of(made.tess_id), ann_id)
     ) fails e and e.message == "Nobody can be their own teacher."
     expect not made.program().allowed.has(:review)
+  })
+}
+
+// ## With more in the programs than one request may hold
+
+const crowd = 16
+
+// Tess has a crowd of students besides Ann, and each has written 80 KB of remarks.
+fn crowded_studio() -> Studio {
+  made = studio()
+  for number in 0..crowd {
+    student = joined("student{number}")
+    id = student.send(Server.programs.start(made.id.exam_id, made.tess_id))
+    for _ in 0..20 { student.send(Server.remarks.add(id, "𝄞".repeat(1_000))) }
+  }
+
+  made
+}
+
+test "long remarks don't stop the chair from listing the programs" with scenarios {
+  play_with_little_memory(() => {
+    expect crowded_studio().chair.send(Server.overview.list(none)).size == crowd + 1
   })
 }
