@@ -9,6 +9,7 @@ import ./requirements { modern, piano_exam, slow, study }
 import ./reviews { tick }
 import ./programs { Studio, studio }
 import ./remarks
+import ./exams
 
 fn table_rows(tab: BrowserTab, width: Size) -> List<Text> {
   tab.texts(css("tbody :is(th, td)")).chunks(width).map(row => row.join(" | "))
@@ -112,5 +113,29 @@ fn crowded_studio() -> Studio {
 test "long remarks don't stop the chair from listing the programs" with scenarios {
   play_with_little_memory(() => {
     expect crowded_studio().chair.send(Server.overview.list(none)).size == crowd + 1
+  })
+}
+
+test "no screen needs room for every program at once, whoever opens it" with scenarios, test_tabs {
+  set_time_limit(2m)
+  play_with_little_memory(() => {
+    made = crowded_studio()
+    ProgramId { exam_id, student_id } = made.id
+    program: Text = "/programs/{exam_id}/{student_id}"
+    for is_closed in [false, true] {
+      made.chair.send(Server.exams.set_closed(exam_id, is_closed))
+      for person in [made.ann, made.tess, made.chair] {
+        for address in ["/", "/exams", "/exams/{exam_id}", "{program}", "{program}/sheet"] {
+          tab = person.open_tab(address)
+          expect tab.count(css(".refusal")) == 0 and tab.count(css("h1")) == 1
+          tab.close()
+        }
+      }
+
+      for staff in [made.tess, made.chair] {
+        expect staff.send(Server.overview.list(exam_id)).size == crowd + 1
+        expect staff.send(Server.overview.list(none)).size == if is_closed { 0 } else { crowd + 1 }
+      }
+    }
   })
 }
