@@ -36,6 +36,10 @@ pub fn exam_to_change(db: State, user: User, id: Str) -> Exam {
 
 pub data ProgramId { exam_id: Text, student_id: Text }
 
+pub fn ProgramId.of_key(key: (Text, Text)) -> ProgramId {
+  ProgramId { exam_id: key.0, student_id: key.1 }
+}
+
 pub fn ProgramId.key(self) -> (Text, Text) { (@exam_id, @student_id) }
 
 // What someone is to one program. A chair who teaches its student is its teacher.
@@ -82,7 +86,7 @@ pub fn program(db: State, user: User, id: ProgramId) -> Opened {
     else fail calls.not_found("There's no such program, or it isn't yours to see.")
 }
 
-fn find_program(db: State, user: User, id: ProgramId) -> Opened? {
+pub fn find_program(db: State, user: User, id: ProgramId) -> Opened? {
   stored = try db.programs.get(id.key())
   if stored.owner != id.student_id { panic("a program belongs to its student") }
   (found, part) = try read(user, stored)
@@ -90,8 +94,10 @@ fn find_program(db: State, user: User, id: ProgramId) -> Opened? {
   Opened { id, exam: its_exam, program: found, part, is_chair: roles.is_chair(user.role) }
 }
 
+// This takes two passes so that privacy.stet can compare its results in two states.
 pub fn own_programs(db: State, user: User) -> List<Opened> {
-  find_programs(db, user, own_keys(db, user))
+  found = own_keys(db, user).map(key => find_program(db, user, ProgramId.of_key(key)))
+  found.filter_map(it => copy it)
 }
 
 pub fn own_keys(db: State, user: User) -> List<(Text, Text)> {
@@ -101,11 +107,8 @@ pub fn own_keys(db: State, user: User) -> List<(Text, Text)> {
   db.programs.all_with_key(it => it.student, user.id).keys()
 }
 
-// A teacher's students' programs, or everyone's for the chair.
-pub fn supervised_programs(db: State, user: User) -> List<Opened> {
-  find_programs(db, user, supervised_keys(db, user))
-}
-
+// Those of a teacher's students' programs, or everyone's for the chair. Open them one at a time,
+// since together they can be more than a request may hold.
 pub fn supervised_keys(db: State, user: User) -> List<(Text, Text)> {
   claim result.strictly_sorted((a, b) => a < b)
   claim every key: (Text, Text) {
@@ -115,12 +118,6 @@ pub fn supervised_keys(db: State, user: User) -> List<(Text, Text)> {
   if not roles.can_teach(user.role) { return [] }
   if roles.is_chair(user.role) { return db.programs.all().keys() }
   db.programs.all_with_key(it => it.teacher, user.id).keys()
-}
-
-// This takes two passes so that privacy.stet can compare its results in two states.
-pub fn find_programs(db: State, user: User, keys: [(Text, Text)]) -> List<Opened> {
-  found = keys.map(key => find_program(db, user, ProgramId { exam_id: key.0, student_id: key.1 }))
-  found.filter_map(it => copy it)
 }
 
 // To arrange is to add, edit, move or remove pieces, and to review is to tick and lock them.

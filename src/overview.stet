@@ -24,11 +24,20 @@ pub Row is fields.Fields
 
 // With no `exam_id`, this lists the programs for every exam that's still open.
 export query list(user: User, db: State, exam_id: Text?) -> List<Row> {
-  listed = access.supervised_programs(db, user).filter(opened => {
-    if exam_id is some(id) { opened.id.exam_id == id } else { not opened.exam.is_closed }
-  })
+  // This takes two passes so that privacy.stet can compare its results in two states.
+  rows = access.supervised_keys(db, user).map(key => row_if_listed(db, user, key, exam_id))
+  rows.filter_map(it => copy it)
+}
 
-  listed.map(opened => row_for(db, opened))
+// Most programs are for past exams, and those aren't opened.
+fn row_if_listed(db: State, user: User, key: (Text, Text), exam_id: Text?) -> Row? {
+  is_listed = match exam_id {
+    some(id) => key.0 == id
+    none => db.exams.read(key.0, exam => exam.is_closed) == false
+  }
+
+  if not is_listed { return none }
+  row_for(db, try access.find_program(db, user, ProgramId.of_key(key)))
 }
 
 fn row_for(db: State, opened: Opened) -> Row {

@@ -65,8 +65,7 @@ pub fn queries_tell_nothing(user: User, a: State, b: State, query: Query) -> Pro
   proved require look_alike(user, a, b)
   claim result
 
-  proof own_programs_are_alike(user, a, b)
-  proof supervised_programs_are_alike(user, a, b)
+  proof keys_are_alike(user, a, b)
   match query {
     :me => reads_alike(a, b, db => account.me(user, db))
     :exam_list => reads_alike(a, b, db => exams.list(user, db))
