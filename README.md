@@ -61,7 +61,9 @@ All the proofs are about calls that return, so they don't rule out a panic. They
 - That a group of competing requirements can't be split further, the order of the groups, and that the playing order and locks don't change the matching. Those are tried on generated programs, up to the largest.
 - That what's allowed succeeds, and saves what was asked for. Generated steps are compared with a plain model (src/model.tests).
 - That the routes which the proof leaves out don't give a program away either. Scenes are played with and without the secret, and every route's replies compared. Their timing isn't.
-- Who may invite and disable people, and give roles.
+- That an open screen hears nothing of a program that's hidden from it, even one that it was showing.
+- That no screen needs memory for every student's program at once.
+- Who may invite and disable people, and give roles, and that the teacher who is chosen for a program is one who teaches.
 - The limits on how many pieces, requirements and remarks there are, reading a typed length, and all that the page shows.
 - Screens that are out of date, people acting at once, lost replies and restarts.
 

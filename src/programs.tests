@@ -5,6 +5,7 @@ import ./main { play }
 import ./overview
 import ./people { invited }
 import ./pieces { adagio, details_of, etude, fanfares, studio_with_pieces }
+import ./remarks
 import ./requirements { modern, piano_exam, slow, study }
 import ./reviews { retitle, tick }
 
@@ -128,6 +129,47 @@ test "another student who has the address is shown nothing" with scenarios, test
   play(() => {
     tab = studio().open(joined("bo"))
     expect tab.is_visible(hidden) and not tab.received_text().contains("tess")
+  })
+}
+
+test "a teacher's open screen is sent nothing more once they lose the program"
+    with scenarios, test_tabs {
+  play(() => {
+    (made, (_, tom_id)) = (studio(), invited("tom", :teacher))
+    tab = made.open(made.tess)
+    made.ann.send(Server.remarks.add(made.id, "Written before"))
+    wait(2s)
+    expect tab.received_text().contains("Written before")
+
+    made.chair.send(
+      each(
+        Server.people.set_role(made.tess_id, :student),
+        Server.people.set_disabled(made.tess_id, true),
+        Server.programs.change_teacher(made.id, Seen.of(made.tess_id), tom_id),
+      )
+    )
+    made.ann.send(Server.remarks.add(made.id, "Written after"))
+    wait(1m)
+    expect not tab.received_text().contains("Written after")
+  })
+}
+
+test "a student's open screen hears nothing when another's program changes"
+    with scenarios, test_tabs {
+  play(() => {
+    (made, bo) = (studio_with_pieces(), joined("bo"))
+    id = bo.send(Server.programs.start(made.id.exam_id, made.tess_id))
+    tab = bo.open_tab("/")
+    wait(2s)
+    heard = tab.received_text()
+    tick(made, etude, [study])
+    made.ann.send(Server.programs.withdraw(Seen.of(made.program())))
+    wait(2s)
+    expect tab.received_text() == heard
+
+    made.tess.send(Server.remarks.add(id, "For Bo"))
+    wait(2s)
+    expect tab.received_text().contains("For Bo")
   })
 }
 
