@@ -5,16 +5,14 @@ import ./account { joined }  // so that stet eval has it
 // Starts the server and runs a scene.
 pub fn play(scene: fn()) { play_on(main, scene) }
 
-// The same, but a request may hold 1 MB and not 256, so that a scene can reach the limit.
-pub fn play_with_little_memory(scene: fn()) { play_on(serve_with_little_memory, scene) }
-
-fn serve_with_little_memory() -> u8 {
+// A request may hold 1 MB here and not 256, so that a scene can reach the limit.
+pub fn serve_with_little_memory() -> u8 {
   serve(http.Config { ..routes.config(), memory: 1 << 20 }) catch _ { return 1 }
   0
 }
 
 // Put any settings that the server needs here, as in "LIMIT=5".
-fn play_on(program: concurrent fn() -> u8, scene: fn()) {
+pub fn play_on(program: concurrent fn() -> u8, scene: fn()) {
   settings: [Str] = [
     "ADMIN_EMAIL=chair@example.com",
     "ADMIN_PASSWORD=a-password",

@@ -2,7 +2,7 @@ import calls { Seen }
 import test_tabs { BrowserTab, css }
 import server/scenarios
 import ./account { joined }
-import ./main { play, play_with_little_memory }
+import ./main { play, play_on, serve_with_little_memory }
 import ./people { invited }
 import ./pieces { adagio, etude, fanfares, studio_with_pieces }
 import ./requirements { modern, piano_exam, slow, study }
@@ -111,14 +111,14 @@ fn crowded_studio() -> Studio {
 }
 
 test "long remarks don't stop the chair from listing the programs" with scenarios {
-  play_with_little_memory(() => {
+  play_on(serve_with_little_memory, () => {
     expect crowded_studio().chair.send(Server.overview.list(none)).size == crowd + 1
   })
 }
 
 test "no screen needs room for every program at once, whoever opens it" with scenarios, test_tabs {
   set_time_limit(2m)
-  play_with_little_memory(() => {
+  play_on(serve_with_little_memory, () => {
     made = crowded_studio()
     ProgramId { exam_id, student_id } = made.id
     program: Text = "/programs/{exam_id}/{student_id}"
