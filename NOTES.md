@@ -5,6 +5,11 @@
 - **Who gives a student their teacher?** The brief doesn't say. The student chooses when they start a program, and after that only the chair can change it. A student who chose wrongly can also withdraw and start again, while no piece is locked.
 - **Can the same music be entered under two titles?** The app refuses a repeat, but only the teacher can tell that two titles are one piece, even if they differ by just an apostrophe's shape or a letter from another alphabet. Nothing counts until they tick it.
 - **Does playing time decide whether a program is complete?** The brief only asks for a total. The chair may set a shortest and a longest time, and a program outside them isn't called ready. Time never affects the matching, and every piece adds to the total, whether it counts for a requirement or not.
+- **May people choose any name, at any time?** They may now, and a name is all that a program's screens show of them. So a student can take their teacher's name, and their remarks then read as the teacher's. They can also change the name on a closed exam's jury sheet. Otherwise only staff could set names, or each remark could say whether a student wrote it.
+- **May any teacher disable or enable any student?** They may now, even one whom they don't teach or whom the chair disabled. Otherwise that could be left to the chair.
+- **Should a chair's invitations end when they're disabled?** They stay good now, so a chair who had invited their own second address can come back as a chair. Whoever disables one should withdraw their invitations in People.
+- **Should a student be able to undo a review while nothing is locked?** They can now remove a ticked piece, change its length until the program is "Ready", or withdraw the program along with the teacher's remarks, and the teacher isn't asked to look again. Otherwise a new length could go back to the teacher, and a withdrawal could need their consent.
+- **Should one account's use be limited?** Anyone may join, and each save writes the whole program, which can be 1 MB. One account can keep the disk writing some 200 MB a second, though others' saves still go through. A chair can disable it, but can't remove its programs. Otherwise joining could need an invitation, or calls could be rationed.
 
 ## Rules that must always hold
 Who may see and do what:
@@ -29,8 +34,8 @@ Who may see and do what:
 7. Only its student and its teacher change a program's pieces, and nobody is their own teacher.
 8. Only the chair changes an exam or its requirements.
 9. While an exam is closed, its programs stay as they are, and so do its requirements and time limits.
-10. Only a program's student and its teacher write remarks on it, each in their own name. A remark is never edited, and only goes when its program is withdrawn.
-11. Each piece of a program and each requirement of an exam has an id of its own, which is never used again. A new tick is for a requirement that the exam has.
+10. Only a program's student and its teacher write remarks on it, each under their own account. A remark is never edited, and only goes when its program is withdrawn.
+11. Each piece of a program and each requirement of an exam has an id of its own, which is never used again there. A new tick is for a requirement that the exam has.
 
 ## Other rules that a user would notice
 - Anyone may join, and starts as a student. Teachers and the chair see everyone's name and email address. A student sees only the teachers' names.

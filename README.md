@@ -41,8 +41,8 @@ For every change that the server can make (src/state.stet and src/program_rules.
 - A piece can't be added or renamed so that its composer and title repeat another's, nor a requirement so that its name does. Which names count as the same (src/lookalikes.stet) is only tested.
 - Only a student starts a program, and only their own. Only they withdraw it, and only they and its teacher change its pieces.
 - Only a chair changes a program's teacher, and nobody is their own.
-- Only a chair changes an exam, and one that has programs isn't deleted. While it's closed, its programs, requirements, time limits and other details don't change.
-- Only a program's student and its teacher add remarks, each in their own name. No remark is edited or removed, unless the whole program is withdrawn.
+- Only a chair changes an exam, and one that has programs isn't deleted. While it's closed, its programs, requirements, time limits and other details don't change. People's names aren't part of those.
+- Only a program's student and its teacher add remarks, each under their own account. No remark is edited or removed, unless the whole program is withdrawn. The name that's shown is whatever that account is called now, and anyone can change theirs.
 
 The server also checks each of these on every change. When a new release starts on older data, it checks that the ids differ, that nobody is their own teacher, and that each program has its exam and its student.
 
