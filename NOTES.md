@@ -1,15 +1,10 @@
 # Notes
 
 ## Open questions
-- **May a student tick an unlocked piece?** The brief says that the teacher ticks, and also that students can't change what a locked piece qualifies for. We took the stricter reading: students never tick.
-- **Who gives a student their teacher?** The brief doesn't say. The student chooses when they start a program, and after that only the chair can change it. A student who chose wrongly can also withdraw and start again, while no piece is locked.
-- **Can the same music be entered under two titles?** The app refuses a repeat, but only the teacher can tell that two titles are one piece, even if they differ by just an apostrophe's shape or a letter from another alphabet. Nothing counts until they tick it.
-- **Does playing time decide whether a program is complete?** The brief only asks for a total. The chair may set a shortest and a longest time, and a program outside them isn't called ready. Time never affects the matching, and every piece adds to the total, whether it counts for a requirement or not.
 - **May people choose any name, at any time?** They may now, and a name is all that a program's screens show of them. So a student can take their teacher's name, and their remarks then read as the teacher's. They can also change the name on a closed exam's jury sheet. Otherwise only staff could set names, or each remark could say whether a student wrote it.
 - **May any teacher disable or enable any student?** They may now, even one whom they don't teach or whom the chair disabled. Otherwise that could be left to the chair.
 - **Should a chair's invitations end when they're disabled?** They stay good now, so a chair who had invited their own second address can come back as a chair. Whoever disables one should withdraw their invitations in People.
-- **Should a student be able to undo a review while nothing is locked?** They can now remove a ticked piece, change its length until the program is "Ready", or withdraw the program along with the teacher's remarks, and the teacher isn't asked to look again. Otherwise a new length could go back to the teacher, and a withdrawal could need their consent.
-- **Should one account's use be limited?** Anyone may join, and each save writes the whole program, which can be 1 MB. One account can keep the disk writing some 200 MB a second, though others' saves still go through. A chair can disable it, but can't remove its programs. Otherwise joining could need an invitation, or calls could be rationed.
+- **Should a student be able to retime a reviewed piece unseen?** They can now change its length until the program is "Ready", and the teacher isn't asked to look again.
 
 ## Rules that must always hold
 Who may see and do what:
@@ -29,13 +24,15 @@ Who may see and do what:
 2. If the pieces can meet every requirement, the app finds a way. If they can't, it meets as many as any arrangement could.
 3. When a program falls short, the requirements that are shown as competing really have too few pieces among them.
 4. A student can't remove or change a locked piece, not even by withdrawing the program. They can still move it in the order.
-5. Only a program's teacher ticks, unticks, locks or unlocks. A student can't rename a piece that the teacher has reviewed, since its ticks would then be for other music.
+5. Only a program's teacher ticks, unticks, locks or unlocks, so students never tick. A student can't rename a piece that the teacher has reviewed, since its ticks would then be for other music.
 6. A student never sees another student's program, and can't tell whether one exists.
 7. Only its student and its teacher change a program's pieces, and nobody is their own teacher.
 8. Only the chair changes an exam or its requirements.
 9. While an exam is closed, its programs stay as they are, and so do its requirements and time limits.
 10. Only a program's student and its teacher write remarks on it, each under their own account. A remark is never edited, and only goes when its program is withdrawn.
 11. Each piece of a program and each requirement of an exam has an id of its own, which is never used again there. A new tick is for a requirement that the exam has.
+12. A student chooses their teacher when they start a program, and only the chair changes that.
+13. Time limits bear on "Ready", and never on the matching. Every piece adds to the total, whether it counts for a requirement or not.
 
 ## Other rules that a user would notice
 - Anyone may join, and starts as a student. Teachers and the chair see everyone's name and email address. A student sees only the teachers' names.
@@ -47,8 +44,10 @@ Who may see and do what:
 - A teacher who is made a student no longer sees the programs that they taught. A student who is made a teacher or a chair keeps their own programs, as their student, but can't start another.
 - An exam that has programs can't be deleted.
 - A program has up to 40 pieces. It can't list the same composer and title twice, ignoring case, extra spaces and characters that don't show, since that piece could then count twice. If a program already has such a pair, neither's length can change until one is renamed or removed.
+- Only the teacher can tell that two titles are one piece, even if they differ by just an apostrophe's shape or a letter from another alphabet. Nothing counts until they tick it.
 - A length is typed as 4:30, 4'30" or just 4. Seconds alone, as in 45", are refused, and are typed as 0:45.
 - A piece is reviewed once its teacher has ticked it, locked it or said that it fits nothing. The student can still change its length or remove it, unless it's locked.
+- A student may remove an unlocked piece, and may withdraw a program, remarks and all, while nothing in it is locked. Locks are the teacher's way to prevent it.
 - Even the teacher has to unlock a piece before removing it.
 - When a program's teacher changes, its ticks and locks stay, and the old teacher no longer sees it.
 - An exam's day closes nothing. The chair closes an exam, which also fixes its details, and can reopen it. Its programs then leave the teachers' first screen, and are listed on the exam's own.

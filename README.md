@@ -11,9 +11,11 @@ The app matches pieces to requirements as they work, and draws the result. When 
 ## Starting it
     ADMIN_EMAIL=you@example.com ADMIN_PASSWORD='a long password' stet run --watch
 
-Open http://127.0.0.1:8081 and sign in as that chair. Correct your name under your account, set an exam, and invite teachers from People. Students create their own accounts, unless share/joining.stet says otherwise. Mail, with its codes and links, is printed in the terminal. It needs Node 22.15 or later. The server also starts with no settings, but then has no chair.
+Open http://127.0.0.1:8081 and sign in as that chair. Correct your name under your account, set an exam, and invite teachers from People. Students create their own accounts. Mail, with its codes and links, is printed in the terminal. It needs Node 22.15 or later. The server also starts with no settings, but then has no chair.
 
 A chair can demote or disable any other chair.
+
+No account's use is rationed, and anyone may join. Each save writes a whole program, which can be 1 MB, so one account can keep the disk busy until a chair disables it. To let people join by invitation only, set `anyone_may_join` to false in share/joining.stet, and build again. Teachers and chairs then invite the students from People, and the accounts that are already there stay.
 
     stet prove             # proves the claims
     stet test --scripts    # runs the tests, and those of the built server, which need Chromium and Python
