@@ -1,8 +1,11 @@
 import tasks
 import test_tabs { css }
 import server/scenarios { becomes_true, power_loss, start, wait }
-import ./account { joined }
+import ../share/syllabus { ExamDetails, Wording }
+import ./account { joined, signed_in }
+import ./exams
 import ./main { play }
+import ./overview
 import ./people { invited }
 import ./pieces {
   adagio, details_of, etude, fanfares, piece_in, refusal, refusals, studio_with_pieces, titles_in,
@@ -245,5 +248,50 @@ test "a half-typed name is put back when the teacher ticks the piece" with scena
     tick(made, etude, [study])
     expect becomes_true(2s, () => tab.is_disabled(title))
     expect tab.value(title) == "Étude"
+  })
+}
+
+// ## Lengths that wait for the teacher
+
+const mazeppa = 1
+
+// The exam asks for a study, and lasts 5 to 10 minutes. Ann's only piece is Mazeppa, at 12:00,
+// which Tess has ticked.
+pub fn studio_with_mazeppa() -> Studio {
+  (chair, (tess, tess_id), ann) = (signed_in("chair"), invited("tess", :teacher), joined("ann"))
+  exam_id =
+    chair.send(Server.exams.create(ExamDetails { title: "Piano", min_minutes: 5, max_minutes: 10 }))
+  chair.send(Server.requirements.add(exam_id, Wording { name: "Study" }))
+  id = ann.send(Server.programs.start(exam_id, tess_id))
+  ann.send(Server.pieces.add(id, details_of("Liszt", "Mazeppa", "12:00")))
+  made = Studio { chair, tess, tess_id, ann, id }
+  tick(made, mazeppa, [study])
+  made
+}
+
+// Returns the program's status, its playing time and how many pieces are to review, from its row in
+// the chair's table.
+fn standing_of(made: Studio) -> (Text, Int, Int) {
+  row = made.chair.send(Server.overview.list(made.id.exam_id))[0]
+  (Text(row.verdict.label), row.seconds, row.to_review)
+}
+
+test "a student can't make their program ready by retiming a ticked piece" with scenarios {
+  play(() => {
+    made = studio_with_mazeppa()
+    expect retitle(made, mazeppa, "Mazeppa", "9:00") == "It was allowed."
+    expect standing_of(made) == ("Awaiting review", 9 * 60, 1)
+  })
+}
+
+test "a student can't make their program ready by adding a piece" with scenarios {
+  play(() => {
+    made = studio_with_mazeppa()
+    was = piece_in(made, mazeppa).details
+    change = calls.Edit.of(was, details_of("Liszt", "Mazeppa", "4:00"))
+    _ = made.tess.send(Server.pieces.update(made.id, mazeppa, change))
+    expect standing_of(made) == ("Too short", 4 * 60, 0)
+    made.ann.send(Server.pieces.add(made.id, details_of("Chopin", "Waltz", "2:00")))
+    expect standing_of(made) == ("Awaiting review", 6 * 60, 1)
   })
 }
