@@ -294,8 +294,8 @@ pub fn Assessment.verdict(self) -> Verdict {
   }
 }
 
-// A program is called ready just if the exam has requirements, its pieces can meet them all, and it
-// lasts as long as the jury allows.
+// A program is called ready just if the exam has requirements, its pieces can meet them all, it
+// lasts as long as the jury allows, and the teacher has accepted each piece at its present length.
 pub proof fn ready_just_if_acceptable(
   exam: ExamDetails,
   requirements: [Requirement],
@@ -306,7 +306,8 @@ pub proof fn ready_just_if_acceptable(
     (found.verdict() is :ready)
       == (requirements.size > 0
         and is_timing_of(exam, seconds, :fits)
-        and any chosen: List<Piece> { meets_all(requirements, pieces, chosen) })
+        and any chosen: List<Piece> { meets_all(requirements, pieces, chosen) }
+        and every piece in pieces { piece.accepted_length() == piece.details.length })
   }
 
   prove if assess(exam, requirements, pieces) returns found and found.verdict() is :ready {

@@ -21,9 +21,18 @@ pub data Piece {
   details: PieceDetails,
   standing: Standing = :proposed,
   ticks: List<Int> = [],  // The ids of the requirements that it could satisfy.
-} where standing is not :proposed or ticks.is_empty()
+
+  // The length that the teacher last accepted, while the student's differs from it.
+  changed_from: Length? = none,
+} where (standing is not :proposed or ticks.is_empty())
+  and (changed_from is none or (standing is :reviewed and changed_from != details.length))
 
 pub fn Piece.name(self) -> Text { "{@details.composer}, {@details.title}" }
+
+// Reviewing a piece accepts the length that it has then, so this is none until it's reviewed.
+pub fn Piece.accepted_length(self) -> Length? {
+  if @standing is :proposed { none } else { @changed_from else @details.length }
+}
 
 pub fn Piece.mark_reviewed(edit self) {
   if @standing is :proposed { @standing = :reviewed }

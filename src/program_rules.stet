@@ -78,6 +78,16 @@ fn has_same_review(a: Piece, b: Piece) -> Bool {
     and (is_same_music or a.standing is :proposed)
 }
 
+// Anyone else can change a piece's length, but not which length counts as accepted.
+pub fn ProgramChange.only_teacher_accepts_lengths(self) -> Bool {
+  @is_by_teacher() or @new_pieces().all(piece => {
+    piece.accepted_length() is none
+      or @old_pieces().any(
+        earlier => earlier.id == piece.id and earlier.accepted_length() == piece.accepted_length()
+      )
+  })
+}
+
 // Otherwise a tick could be waiting for a requirement that the chair adds later.
 pub fn ProgramChange.ticks_are_for_requirements(self) -> Bool {
   @new_pieces().all(piece => piece.ticks.all(tick => {

@@ -138,6 +138,10 @@ pub State is saved_state.Stored {
     kept_reviews = tx.keeps_rule("only its teacher says what a piece qualifies for", reviews_hold)
     proved require kept_reviews
 
+    lengths_hold = all_program_changes(before, after, tx, it => it.only_teacher_accepts_lengths())
+    kept_lengths = tx.keeps_rule("only its teacher accepts a piece's length", lengths_hold)
+    proved require kept_lengths
+
     ticks_fit = all_program_changes(before, after, tx, it => it.ticks_are_for_requirements())
     kept_ticks = tx.keeps_rule("a new tick is for one of the exam's requirements", ticks_fit)
     proved require kept_ticks

@@ -1,5 +1,6 @@
 // These tests break each rule in `State.rules` on purpose. The mutations never do, so nothing else
 // would notice if a rule were weakened or removed.
+import ../share/playing_time { length }
 import ../share/syllabus { Wording }
 import ./pieces { details_of }
 
@@ -21,7 +22,7 @@ fn sample_state() -> State {
   sample.exams.insert("piano", piano)
   pieces: List<Piece> = [
     Piece { ..piece(1), standing: :locked, ticks: [1] },
-    Piece { ..piece(2), standing: :reviewed, ticks: [1, 3] },
+    ticked_piece(),
     piece(3),
   ]
   sample.exams.insert("past", Exam { ..piano, is_closed: true })
@@ -87,6 +88,8 @@ fn piece(id: Int) -> Piece {
   Piece { id, details: details_of("Satie", "Gnossienne {id}", "3") }
 }
 
+fn ticked_piece() -> Piece { Piece { ..piece(2), standing: :reviewed, ticks: [1, 3] } }
+
 fn add(edit program: Program, take added: Piece) {
   program.pieces.push(added)
   program.next_piece_id = max(program.next_piece_id, added.id + 1)
@@ -145,7 +148,7 @@ test "only its teacher removes or changes a locked piece" {
 test "only its teacher says what a piece qualifies for" {
   rule = "only its teacher says what a piece qualifies for"
   expect broken_by("tess", :teacher, it => it.pieces[2].set_tick(2, true)) is none
-  expect broken_by("ann", :student, it => { it.pieces[1].details.length.seconds = 1 }) is none
+  expect broken_by("ann", :student, it => { it.pieces[1] = shortened(it.pieces[1]) }) is none
   expect broken_by("ann", :student, it => { it.pieces[2].details.title = "Other" }) is none
   expect broken_by("ann", :student, it => it.pieces[each(1, 2)].set_tick(2, true)) == rule
   expect broken_by("ann", :student, it => it.pieces[1].set_tick(1, false)) == rule
@@ -153,6 +156,21 @@ test "only its teacher says what a piece qualifies for" {
   expect broken_by("ann", :student, it => { it.pieces[1].details.title = "Other" }) == rule
   expect broken_by("ann", :student, it => { it.pieces[1].details.composer = "Other" }) == rule
   expect broken_by("ann", :student, it => add(edit it, Piece { ..it.pieces[1], id: 9 })) == rule
+}
+
+// Returns a piece that was reviewed at 3:00, and now lasts a second.
+fn shortened(reviewed: Piece) -> Piece {
+  details = details_of(reviewed.details.composer, reviewed.details.title, "0:01")
+  Piece { ..reviewed, details, changed_from: length("3") }
+}
+
+test "only its teacher accepts a piece's length" {
+  rule = "only its teacher accepts a piece's length"
+  accepted = Piece { ..shortened(ticked_piece()), changed_from: none }
+  forged = Piece { ..accepted, changed_from: length("0:02") }
+  expect broken_by("tess", :teacher, it => { it.pieces[1] = accepted }) is none
+  expect broken_by("ann", :student, it => { it.pieces[2].details.length.seconds = 1 }) is none
+  expect broken_by("ann", :student, it => { it.pieces[1] = each(accepted, forged) }) == rule
 }
 
 test "a student can't put a reviewed piece back to proposed, though they can remove it" {
