@@ -4,7 +4,6 @@
 - **May people choose any name, at any time?** They may now, and a name is all that a program's screens show of them. So a student can take their teacher's name, and their remarks then read as the teacher's. They can also change the name on a closed exam's jury sheet. Otherwise only staff could set names, or each remark could say whether a student wrote it.
 - **May any teacher disable or enable any student?** They may now, even one whom they don't teach or whom the chair disabled. Otherwise that could be left to the chair.
 - **Should a chair's invitations end when they're disabled?** They stay good now, so a chair who had invited their own second address can come back as a chair. Whoever disables one should withdraw their invitations in People.
-- **Should a student be able to retime a reviewed piece unseen?** They can now change its length until the program is "Ready", and the teacher isn't asked to look again.
 
 ## Rules that must always hold
 Who may see and do what:
@@ -16,7 +15,7 @@ Who may see and do what:
 | Starts or withdraws a program | their own | no | no |
 | Adds, edits, orders and removes pieces | their own, within the rules below | their students' | only as its teacher |
 | Writes remarks on a program | their own | their students' | only as its teacher |
-| Ticks and locks | no | their students' | only as its teacher |
+| Ticks, locks and accepts lengths | no | their students' | only as its teacher |
 | Changes a program's teacher | no | no | yes |
 | Invites and disables people | no | students | anyone, and gives roles |
 
@@ -33,6 +32,7 @@ Who may see and do what:
 11. Each piece of a program and each requirement of an exam has an id of its own, which is never used again there. A new tick is for a requirement that the exam has.
 12. A student chooses their teacher when they start a program, and only the chair changes that.
 13. Time limits bear on "Ready", and never on the matching. Every piece adds to the total, whether it counts for a requirement or not.
+14. A program is never "Ready" with a piece or a length that no teacher of it has accepted.
 
 ## Other rules that a user would notice
 - Anyone may join, and starts as a student. Teachers and the chair see everyone's name and email address. A student sees only the teachers' names.
@@ -47,9 +47,12 @@ Who may see and do what:
 - Only the teacher can tell that two titles are one piece, even if they differ by just an apostrophe's shape or a letter from another alphabet. Nothing counts until they tick it.
 - A length is typed as 4:30, 4'30" or just 4. Seconds alone, as in 45", are refused, and are typed as 0:45.
 - A piece is reviewed once its teacher has ticked it, locked it or said that it fits nothing. The student can still change its length or remove it, unless it's locked.
+- Reviewing a piece accepts its length. If the student then changes that, the piece waits for the teacher: it shows the length that they last accepted, and counts under "To review". Its ticks still count, and the total uses the new length.
+- The wait ends when the teacher accepts the length that they saw, changes it or locks the piece, or when the student puts the accepted length back. Ticking or renaming doesn't end it.
+- A program that would be "Ready" reads "Awaiting review" while any piece is retimed or unreviewed, even one that the teacher added, and even in a closed exam.
 - A student may remove an unlocked piece, and may withdraw a program, remarks and all, while nothing in it is locked. Locks are the teacher's way to prevent it.
 - Even the teacher has to unlock a piece before removing it.
-- When a program's teacher changes, its ticks and locks stay, and the old teacher no longer sees it.
+- When a program's teacher changes, its ticks, locks and accepted lengths stay, and the old teacher no longer sees it.
 - An exam's day closes nothing. The chair closes an exam, which also fixes its details, and can reopen it. Its programs then leave the teachers' first screen, and are listed on the exam's own.
 - A program has up to 200 remarks. Whoever sees the program reads them.
 - When several matchings are equally good, the app picks one, and changing the playing order doesn't change which. A lock keeps a piece in the program, but doesn't make it count ahead of another.

@@ -4,7 +4,7 @@ A web app in which a conservatory student and their teacher put an exam program 
 
 - **The chair** of the jury sets exams, lists what each program must include, gives the playing time's limits, and closes an exam when its programs are final.
 - **A student** chooses an exam and a teacher, and adds and orders pieces.
-- **The teacher** ticks the requirements that each piece could satisfy, and locks any that must stay.
+- **The teacher** ticks the requirements that each piece could satisfy, accepts any length that the student changes, and locks the pieces that must stay.
 
 The app matches pieces to requirements as they work, and draws the result. When a program falls short, it names the requirements that are competing for too few pieces, and how many more they need. When it runs long, it names the pieces that could go. Each program also has remarks, and a sheet to print for the jury. NOTES.md has the rules.
 
@@ -30,7 +30,7 @@ For any pieces, ticks and requirements (share/assessment.stet):
 - A requirement only competes if one more piece for it would meet one more requirement.
 - A piece is spare just if as many requirements can be met without it. The page suggests cutting the spare ones that aren't locked.
 - The playing time is the sum of every piece's length. A program is too short or too long by just its distance from the limit, and may be exactly at one.
-- A program is "Ready" just if its exam has requirements, its pieces can meet them all, and its time is within the limits.
+- A program is "Ready" just if its exam has requirements, its pieces can meet them all, its time is within the limits, and every piece is reviewed and at its accepted length. If only the last fails, it's "Awaiting review". The pieces that fail it are the ones that are counted to review.
 
 These stop at the answers of `assess` and `spare_pieces`. That the page and the table of programs pass them the right program, and show what they return, is only tested.
 
@@ -38,6 +38,7 @@ These stop at the answers of `assess` and `spare_pieces`. That the page and the 
 For every change that the server can make (src/state.stet and src/program_rules.stet):
 - Nobody but a program's teacher removes or changes a locked piece, even by withdrawing the program.
 - Nobody but its teacher ticks, unticks, locks or unlocks a piece, makes a reviewed piece unreviewed, or renames a reviewed piece. A student can still remove a piece that isn't locked, and its ticks go with it.
+- Nobody but its teacher changes which length of a piece counts as accepted.
 - A new tick is for a requirement that the exam has.
 - No two pieces of a program share an id, nor do two requirements of an exam, and neither uses an id again. A program that's withdrawn and started again counts as a new one.
 - A piece can't be added or renamed so that its composer and title repeat another's, nor a requirement so that its name does. Which names count as the same (src/lookalikes.stet) is only tested.
@@ -62,6 +63,7 @@ All the proofs are about calls that return, so they don't rule out a panic. They
 ## What's only tested
 - That a group of competing requirements can't be split further, the order of the groups, and that the playing order and locks don't change the matching. Those are tried on generated programs, up to the largest.
 - That what's allowed succeeds, and saves what was asked for. Generated steps are compared with a plain model (src/model.tests).
+- That a teacher only accepts the length that they saw, and just which of their steps accept one.
 - That the routes which the proof leaves out don't give a program away either. Scenes are played with and without the secret, and every route's replies compared. Their timing isn't.
 - That an open screen hears nothing of a program that's hidden from it, even one that it was showing.
 - That no screen needs memory for every student's program at once.

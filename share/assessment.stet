@@ -28,6 +28,7 @@ pub table Verdict | label: Str {
   falls_short     | "Falls short"
   too_short       | "Too short"
   too_long        | "Too long"
+  awaiting_review | "Awaiting review"
   ready           | "Ready"
 }
 
@@ -36,6 +37,7 @@ pub data Assessment {
   shortages: List<Shortage>,
   seconds: Int,
   timing: Timing,
+  to_review: Int,  // How many pieces are waiting for the teacher.
 }
 
 // ## The terms that the claims use
@@ -185,6 +187,7 @@ pub fn assess(exam: ExamDetails, requirements: [Requirement], pieces: [Piece]) -
 
   claim result.seconds == pieces.sum(piece => Int(piece.details.length.seconds))
   claim is_timing_of(exam, result.seconds, result.timing)
+  claim result.to_review == pieces.count(piece => piece.accepted_length() != piece.details.length)
 
   options = options_for(requirements, pieces)
   best = matching.best(options)
@@ -224,7 +227,8 @@ pub fn assess(exam: ExamDetails, requirements: [Requirement], pieces: [Piece]) -
   }
 
   seconds = pieces.sum(piece => Int(piece.details.length.seconds))
-  Assessment { matches, shortages, seconds, timing: timing(exam, seconds) }
+  to_review = pieces.count(piece => piece.is_waiting())
+  Assessment { matches, shortages, seconds, timing: timing(exam, seconds), to_review }
 }
 
 // The ids are sorted so that changing the playing order doesn't change what each piece counts for.
@@ -274,10 +278,13 @@ pub fn Assessment.counted_as(self, piece_id: Int) -> Requirement? {
 }
 
 pub fn Assessment.verdict(self) -> Verdict {
-  claim (result is :ready)
+  claim (result is :ready | :awaiting_review)
     == (@matches.size > 0
       and @timing is :fits
       and every found in @matches { found.piece is not none })
+
+  claim if result is :ready { @to_review == 0 }
+  claim if result is :awaiting_review { @to_review != 0 }
 
   // An unmet requirement comes before the time.
   claim (result is :falls_short) == any found in @matches { found.piece is none }
@@ -290,7 +297,7 @@ pub fn Assessment.verdict(self) -> Verdict {
   match @timing {
     :under(_) => :too_short
     :over(_) => :too_long
-    :fits => :ready
+    :fits => if @to_review == 0 { :ready } else { :awaiting_review }
   }
 }
 

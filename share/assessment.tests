@@ -11,10 +11,11 @@ fn requirements_for(options: [List<Int>]) -> List<Requirement> {
   List.filled_by(options.size, r => Requirement { id: 10 + r, wording: Wording { name: "Any" } })
 }
 
-// Makes pieces 1 to 6, of five minutes each, ticked so that requirement r could use `options[r]`.
+// Makes reviewed pieces 1 to 6, of five minutes each, ticked so that requirement r could use
+// `options[r]`.
 fn pieces_for(options: [List<Int>]) -> List<Piece> {
   details = PieceDetails { composer: "Satie", title: "Any", length: Length { seconds: 300 } }
-  var pieces = List.filled_by(6, at => Piece { id: at + 1, details })
+  var pieces = List.filled_by(6, at => Piece { id: at + 1, details, standing: :reviewed })
   for r, ids in options {
     for id in ids { pieces[id - 1].set_tick(10 + r, true) }
   }
@@ -50,6 +51,20 @@ test "every piece adds to the time, and a program may be exactly at a limit" {
   expect assessed([[1]], exam: ExamDetails { ..any_time, min_minutes: 31 }).verdict() is :too_short
   expect assessed([[1]], exam: ExamDetails { ..any_time, max_minutes: 29 }).verdict() is :too_long
   expect assessed([]).verdict() is :no_requirements
+}
+
+test "a piece that waits stops a program from being ready, and changes no other verdict" {
+  var pieces = pieces_for([[1]])
+  pieces[5] = each(
+    Piece { ..pieces[5], standing: :proposed },
+    Piece { ..pieces[5], changed_from: Length { seconds: 301 } },
+  )
+  one = requirements_for([[1]])
+  expect assess(any_time, one, pieces).verdict() is :awaiting_review
+  expect assess(ExamDetails { ..any_time, min_minutes: 31 }, one, pieces).verdict() is :too_short
+  expect assess(ExamDetails { ..any_time, max_minutes: 29 }, one, pieces).verdict() is :too_long
+  expect assess(any_time, requirements_for([[1], []]), pieces).verdict() is :falls_short
+  expect assess(any_time, [], pieces).verdict() is :no_requirements
 }
 
 test "shortages account for all that's unmet, and name every piece" (drawn: FewRequirements) {

@@ -24,8 +24,9 @@ pub data Piece {
 
   // The length that the teacher last accepted, while the student's differs from it.
   changed_from: Length? = none,
-} where (standing is not :proposed or ticks.is_empty())
-  and (changed_from is none or (standing is :reviewed and changed_from != details.length))
+}
+  where (standing is not :proposed or ticks.is_empty())
+    and (changed_from is none or (standing is :reviewed and changed_from != details.length))
 
 pub fn Piece.name(self) -> Text { "{@details.composer}, {@details.title}" }
 
@@ -34,25 +35,55 @@ pub fn Piece.accepted_length(self) -> Length? {
   if @standing is :proposed { none } else { @changed_from else @details.length }
 }
 
+// It waits for its teacher if it has never been reviewed, or if the student has retimed it since.
+pub fn Piece.is_waiting(self) -> Bool {
+  claim result == (@accepted_length() != @details.length)
+
+  @standing is :proposed or @changed_from is not none
+}
+
+pub fn Piece.with_details(self, details: PieceDetails, is_teacher: Bool) -> Piece {
+  require is_teacher or @standing is not :locked
+  claim identical(result, Piece { ..self, details, changed_from: result.changed_from })
+
+  // A teacher accepts a length that they type, but not one that they leave as it is.
+  claim result.accepted_length()
+    == if is_teacher and details.length != @details.length and @standing is not :proposed {
+      details.length
+    } else {
+      @accepted_length()
+    }
+
+  is_accepted =
+    (is_teacher and details.length != @details.length) or @accepted_length() == details.length
+  Piece { ..self, details, changed_from: if is_accepted { none } else { @accepted_length() } }
+}
+
+pub fn Piece.accept_length(edit self) { @changed_from = none }
+
 pub fn Piece.mark_reviewed(edit self) {
+  claim @accepted_length() == ((old self).accepted_length() else @details.length)
+
   if @standing is :proposed { @standing = :reviewed }
 }
 
 pub fn Piece.set_locked(edit self, is_locked: Bool) {
   claim (@standing is :locked) == is_locked
-  claim identical(self, Piece { ..old self, standing: @standing })
+  claim @changed_from == if is_locked { none } else { old @changed_from }
+  claim identical(self, Piece { ..old self, standing: @standing, changed_from: @changed_from })
 
+  if is_locked { @accept_length() }
   @standing = if is_locked { :locked } else { :reviewed }
 }
 
 pub fn Piece.set_tick(edit self, requirement_id: Int, is_ticked: Bool) {
-  // It changes that tick and no other, and leaves a lock in place.
+  // It changes that tick and no other. A lock stays, and a changed length goes on waiting.
   claim every id: Int {
     @ticks.has(id) == if id == requirement_id { is_ticked } else { (old @ticks).has(id) }
   }
 
   claim (@standing is :locked) == (old @standing is :locked)
-  claim @id == old @id and @details == old @details
+  claim @id == old @id and @details == old @details and @changed_from == old @changed_from
 
   @mark_reviewed()
   if not is_ticked {

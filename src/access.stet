@@ -120,7 +120,8 @@ pub fn supervised_keys(db: State, user: User) -> List<(Text, Text)> {
   db.programs.all_with_key(it => it.teacher, user.id).keys()
 }
 
-// To arrange is to add, edit, move or remove pieces, and to review is to tick and lock them.
+// To arrange is to add, edit, move or remove pieces, and to review is to tick and lock them, and
+// accept their lengths.
 pub type Action = arrange | remark | review | withdraw | change_teacher
 
 // Returns why someone may not do this to a program, or none if they may. The first row that
@@ -129,7 +130,7 @@ table part_refusal(action: Action, part: Part, is_chair: Bool) -> Str? {
   :arrange or :remark | :student or :teacher | _    => none
   :arrange or :remark | _                    | _    => "Only its student and its teacher can change a program."
   :review             | :teacher             | _    => none
-  :review             | _                    | _    => "Only the student's teacher can tick or lock a piece."
+  :review             | _                    | _    => "Only the student's teacher can tick, lock or accept a piece."
   :withdraw           | :student             | _    => none
   :withdraw           | _                    | _    => "Only its student can withdraw a program."
   :change_teacher     | :teacher or :chair   | true => none

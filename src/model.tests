@@ -31,6 +31,7 @@ type PieceStep =
   | lock
   | unlock
   | review
+  | accept
 
 type Step =
   | add(title: Few)
@@ -80,13 +81,13 @@ fn Model.allows(self, person: Person, step: Step) -> Bool {
         :rename(_) | :retime(_) => is_teacher or (is_student and not is_locked and keeps_review)
         :move_last => is_student or is_teacher
         :remove => (is_student or is_teacher) and not is_locked
-        :tick(_) | :untick(_) | :lock | :unlock | :review => is_teacher
+        :tick(_) | :untick(_) | :lock | :unlock | :review | :accept => is_teacher
       }
     }
   }
 }
 
-fn Model.apply(edit self, step: Step) {
+fn Model.apply(edit self, person: Person, step: Step) {
   match step {
     :add(title) => {
       @pieces.push(Piece { id: @next_id, details: gnossienne(title) })
@@ -96,7 +97,10 @@ fn Model.apply(edit self, step: Step) {
       at = which % @pieces.size
       piece = @pieces.remove(at)
       if how is not :remove {
-        @pieces.insert(if how is :move_last { @pieces.size } else { at }, changed(piece, how))
+        @pieces.insert(
+          if how is :move_last { @pieces.size } else { at },
+          changed(piece, how, person is :ann),
+        )
       }
     }
     :remark => @remark_count += 1
@@ -105,7 +109,7 @@ fn Model.apply(edit self, step: Step) {
   }
 }
 
-fn changed(piece: Piece, how: PieceStep) -> Piece {
+fn changed(piece: Piece, how: PieceStep, is_student: Bool) -> Piece {
   reviewed = Piece {
     ..piece,
     standing: if piece.standing is :locked { :locked } else { :reviewed },
@@ -118,11 +122,22 @@ fn changed(piece: Piece, how: PieceStep) -> Piece {
       Piece { ..reviewed, ticks: piece.ticks + [Int(id)] }
     }
     :untick(id) => Piece { ..reviewed, ticks: piece.ticks.filter(it => it != id) }
-    :lock => Piece { ..piece, standing: :locked }
+    :lock => Piece { ..piece, standing: :locked, changed_from: none }
     :unlock => Piece { ..piece, standing: :reviewed }
     :review => reviewed
+    :accept => Piece { ..piece, changed_from: none }
+    :retime(_) => retimed(piece, edited(piece.details, how), is_student)
     else => Piece { ..piece, details: edited(piece.details, how) }
   }
+}
+
+fn retimed(piece: Piece, details: PieceDetails, is_student: Bool) -> Piece {
+  if details == piece.details { return piece }
+  if not is_student or piece.standing is :proposed or piece.changed_from == details.length {
+    return Piece { ..piece, details, changed_from: none }
+  }
+
+  Piece { ..piece, details, changed_from: piece.changed_from else piece.details.length }
 }
 
 fn send(client: TestClient, made: Studio, tom_id: Text, model: Model, step: Step) {
@@ -152,6 +167,7 @@ fn send(client: TestClient, made: Studio, tom_id: Text, model: Model, step: Step
           client.send(Server.reviews.set_tick(id, seen, it, how is :tick(_)))
         :lock | :unlock => client.send(Server.reviews.set_locked(id, seen, how is :lock))
         :review => client.send(Server.reviews.mark_reviewed(id, seen))
+        :accept => client.send(Server.reviews.accept_length(id, seen))
       }
     }
   }
@@ -172,16 +188,18 @@ fn check_steps(steps: [Step], prefers_student: Bool) {
     allowed = Person.all.filter(it => model.allows(it, step))
     if (if prefers_student { allowed.first() } else { allowed.last() }) is some(person) {
       send(clients[Int(person)], made, tom_id, model, step)
-      model.apply(step)
+      model.apply(person, step)
     }
 
     program = made.program()
     expect program.pieces == model.pieces and program.remarks.size == model.remark_count
     options = [1, 2, 3].map(id => model.pieces.filter(it => it.ticks.has(id)).map(it => it.id))
+    waiting = model.pieces.count(it => it.standing is :proposed or it.changed_from is not none)
     for person in Person.all {
       rows = clients[Int(person)].send(Server.overview.list(made.id.exam_id))
       expect rows.size == Int(person == model.teacher or person is :chair)
       expect rows.all(row => row.met == most_met_by_trial(options))
+      expect rows.all(row => row.to_review == waiting)
     }
   }
 }
@@ -194,7 +212,9 @@ test "the server agrees with a plain model" (steps: Steps, prefers_student: Bool
 test "each step on a piece agrees with the model, whatever its standing" with scenarios {
   set_time_limit(5m)
   first: PieceStep = each(:retime(1), :tick(1), :lock)
-  later: List<PieceStep> = [:rename(1), :retime(2), :tick(2), :untick(1), :review, :remove, :unlock]
+  later: List<PieceStep> = [
+    :rename(1), :retime(2), :tick(2), :untick(1), :review, :accept, :remove, :unlock,
+  ]
   is_closed = each(false, true)
   var steps: List<Step> = [:change(1, first)]
   if is_closed { steps.push(:close_or_reopen) }

@@ -53,6 +53,6 @@ fn row_for(db: State, opened: Opened) -> Row {
     met: found.met_count(),
     required: exam.requirements.size,
     seconds: found.seconds,
-    to_review: program.pieces.count(piece => piece.standing is :proposed),
+    to_review: found.to_review,
   }
 }

@@ -37,24 +37,24 @@ export mutation update(
   details = change.over(piece.details)
   is_renamed = details.composer != piece.details.composer or details.title != piece.details.title
   opened.check_may(if is_renamed { :rename } else { :retime }, piece)
-  set_details(edit program, at, details)
+  replace_piece(edit program, at, piece.with_details(details, opened.part is :teacher))
   programs.save(edit db, id, program)
   details
 }
 
-fn set_details(edit program: Program, at: Size, details: PieceDetails) {
-  require at < program.pieces.size
+fn replace_piece(edit program: Program, at: Size, edited: Piece) {
+  require at < program.pieces.size, edited.id == program.pieces[at].id
   spec was = old program.pieces
   claim identical(program, Program { ..old program, pieces: program.pieces })
   claim if succeeds {
-    identical(program.pieces, was.with_item_at(at, Piece { ..was[at], details }))
+    identical(program.pieces, was.with_item_at(at, edited))
       and every piece in program.pieces { piece == program.pieces[at] or was.has(piece) }
   }
 
   claim if succeeds { program_rules.adds_no_repeat(was, program.pieces) }
 
-  check_is_listed_once(program, program.pieces[at].id, details)
-  program.pieces[at].details = details
+  check_is_listed_once(program, edited.id, edited.details)
+  program.pieces[at] = edited
 }
 
 export mutation move(user: User, edit db: State, id: ProgramId, piece_id: Int, before: Int?) {

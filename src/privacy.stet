@@ -101,6 +101,7 @@ pub type PieceMutation =
   | set_tick(seen: Seen<ReviewedPiece>, requirement_id: Int, is_ticked: Bool)
   | set_locked(seen: Seen<ReviewedPiece>, is_locked: Bool)
   | mark_reviewed(Seen<ReviewedPiece>)
+  | accept_length(Seen<ReviewedPiece>)
 
 fn PieceMutation.send(self, user: User, edit db: State, id: ProgramId) -> PieceDetails? {
   match self {
@@ -112,6 +113,7 @@ fn PieceMutation.send(self, user: User, edit db: State, id: ProgramId) -> PieceD
       reviews.set_tick(user, edit db, id, seen, requirement_id, is_ticked)
     :set_locked(seen, is_locked) => reviews.set_locked(user, edit db, id, seen, is_locked)
     :mark_reviewed(seen) => reviews.mark_reviewed(user, edit db, id, seen)
+    :accept_length(seen) => reviews.accept_length(user, edit db, id, seen)
   }
 
   none

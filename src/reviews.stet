@@ -1,4 +1,5 @@
-// What only a program's teacher does: ticking what a piece could satisfy, and locking it.
+// What only a program's teacher does: ticking what a piece could satisfy, accepting its length, and
+// locking it.
 import calls { Seen }
 import server/backend { User }
 import ../share/repertoire { PieceDetails }
@@ -10,7 +11,7 @@ import ./requirements
 import ./state { Program, State }
 
 // A piece as the teacher saw it. Until it's reviewed, the student can turn it into other music, and
-// a tick mustn't land on that.
+// until it's locked they can retime it. The teacher's decision mustn't land on that.
 pub data ReviewedPiece { id: Int, details: PieceDetails }
 
 export mutation set_tick(
@@ -52,6 +53,19 @@ export mutation mark_reviewed(
   var program = access.program_to(db, user, id, :review).program
   at = position_if_unchanged(program, seen)
   program.pieces[at].mark_reviewed()
+  programs.save(edit db, id, program)
+}
+
+// For a reviewed piece that the student has retimed.
+export mutation accept_length(
+  user: User,
+  edit db: State,
+  id: ProgramId,
+  seen: Seen<ReviewedPiece>,
+) {
+  var program = access.program_to(db, user, id, :review).program
+  at = position_if_unchanged(program, seen)
+  program.pieces[at].accept_length()
   programs.save(edit db, id, program)
 }
 

@@ -1,6 +1,7 @@
 import tasks
 import test_tabs { css }
 import server/scenarios { becomes_true, power_loss, start, wait }
+import ../share/playing_time { length }
 import ../share/syllabus { ExamDetails, Wording }
 import ./account { joined, signed_in }
 import ./exams
@@ -54,6 +55,7 @@ test "nobody but its teacher ticks, locks or unlocks a piece" with scenarios {
           Server.reviews.set_tick(made.id, piece, slow, true),
           Server.reviews.set_locked(made.id, piece, piece_id == adagio),
           Server.reviews.mark_reviewed(made.id, piece),
+          Server.reviews.accept_length(made.id, piece),
         ] {
           expect person.send(call) fails e and e.kind is :forbidden | :not_found
         }
@@ -276,10 +278,126 @@ fn standing_of(made: Studio) -> (Text, Int, Int) {
   (Text(row.verdict.label), row.seconds, row.to_review)
 }
 
-test "a student can't make their program ready by retiming a ticked piece" with scenarios {
+fn retime(made: Studio, time: Str) {
+  expect retitle(made, mazeppa, "Mazeppa", time) == "It was allowed."
+}
+
+fn edit_as_teacher(made: Studio, title: Str, time: Str) {
+  change = calls.Edit.of(piece_in(made, mazeppa).details, details_of("Liszt", title, time))
+  _ = made.tess.send(Server.pieces.update(made.id, mazeppa, change))
+}
+
+test "a student can't make their program ready by retiming a ticked piece"
+    with scenarios, test_tabs {
   play(() => {
     made = studio_with_mazeppa()
-    expect retitle(made, mazeppa, "Mazeppa", "9:00") == "It was allowed."
+    retime(made, "9:00")
+    expect standing_of(made) == ("Awaiting review", 9 * 60, 1)
+    retime(made, "8:00")
+    expect standing_of(made) == ("Awaiting review", 8 * 60, 1)
+    expect retitle(made, mazeppa, "Eroica", "8:00").starts_with("Your teacher has reviewed")
+    for person in [made.ann, made.chair] {
+      tab = made.open(person)
+      expect tab.texts(css(".figure"))
+        == ["1 of 1 requirements met Awaiting review", "8:00 of music"]
+      expect tab.texts(css(".piece-ticks > *")) == ["Counts as Study", "Length changed from 12:00"]
+      expect person.send(Server.reviews.accept_length(made.id, seen(made, mazeppa))) fails e
+        and e.kind is :forbidden
+    }
+
+    tab = made.tess.open_tab("/")
+    expect tab.is_visible("0 of 1 ready for the jury")
+    expect tab.texts(css("tbody .badge")) == ["Awaiting review", "1 piece"]
+    tab.click("ann")
+    expect tab.is_visible("Length changed from 12:00")
+    tab.click("Accept the length of Liszt, Mazeppa")
+    expect tab.is_visible("Ready") and tab.count(css(".to-review")) == 0
+    expect standing_of(made) == ("Ready", 8 * 60, 0)
+  })
+}
+
+test "the teacher only accepts the length that they saw, and the student can put theirs back"
+    with scenarios {
+  play(() => {
+    made = studio_with_mazeppa()
+    retime(made, "9:00")
+    piece = seen(made, mazeppa)
+    retime(made, "8:00")
+    for call in [
+      Server.reviews.accept_length(made.id, piece),
+      Server.reviews.set_locked(made.id, piece, true),
+    ] {
+      expect refusal(() => made.tess.send(call)).contains("changed since you saw it")
+    }
+
+    expect standing_of(made) == ("Awaiting review", 8 * 60, 1)
+    retime(made, "12:00")
+    expect standing_of(made) == ("Too long", 12 * 60, 0)
+  })
+}
+
+test "a length that changes on the teacher's screen stops their next press"
+    with scenarios, test_tabs {
+  play(() => {
+    made = studio_with_mazeppa()
+    tab = made.open(made.tess)
+    for time in ["9:00", "8:00"] {
+      retime(made, time)
+      expect becomes_true(2s, () => tab.texts(css(".piece-length")) == [time])
+    }
+
+    tab.click("Accept the length of Liszt, Mazeppa")
+    expect standing_of(made) == ("Awaiting review", 8 * 60, 1)
+    tab.click("Accept the length of Liszt, Mazeppa")
+    expect standing_of(made) == ("Ready", 8 * 60, 0)
+  })
+}
+
+test "an acceptance and a new length at the same moment leave the piece waiting" with scenarios {
+  play(() => simulate(only: [], () => {
+    made = studio_with_mazeppa()
+    retime(made, "9:00")
+    piece = seen(made, mazeppa)
+    change = calls.Edit.of(piece.value.details, details_of("Liszt", "Mazeppa", "8:00"))
+    (answer, _) = tasks.all(
+      () => refusal(() => made.tess.send(Server.reviews.accept_length(made.id, piece))),
+      () => made.ann.send(Server.pieces.update(made.id, mazeppa, change)),
+    )
+    expect piece_in(made, mazeppa).changed_from
+      == length(if answer == "It was allowed." { "9:00" } else { "12:00" })
+    expect standing_of(made) == ("Awaiting review", 8 * 60, 1)
+  }))
+}
+
+test "a lock or the teacher's own length ends the wait, and nothing else that they do"
+    with scenarios {
+  play(() => {
+    made = studio_with_mazeppa()
+    retime(made, "9:00")
+    tick(made, mazeppa, [study])
+    set_lock(made, mazeppa, false)
+    made.tess.send(Server.reviews.mark_reviewed(made.id, seen(made, mazeppa)))
+    edit_as_teacher(made, "Eroica", "9:00")
+    expect standing_of(made) == ("Awaiting review", 9 * 60, 1)
+    if each(true, false) {
+      set_lock(made, mazeppa, true)
+    } else {
+      edit_as_teacher(made, "Eroica", "7:00")
+    }
+
+    expect standing_of(made).0 == "Ready"
+  })
+}
+
+test "a piece goes on waiting in a closed exam, and through a restart" with scenarios {
+  play(() => {
+    made = studio_with_mazeppa()
+    retime(made, "9:00")
+    made.chair.send(Server.exams.set_closed(made.id.exam_id, true))
+    expect refusal(() => made.tess.send(Server.reviews.accept_length(made.id, seen(made, mazeppa))))
+      == "The chair has closed this exam, so nothing in it can change."
+    power_loss()
+    start([])
     expect standing_of(made) == ("Awaiting review", 9 * 60, 1)
   })
 }
@@ -287,11 +405,11 @@ test "a student can't make their program ready by retiming a ticked piece" with 
 test "a student can't make their program ready by adding a piece" with scenarios {
   play(() => {
     made = studio_with_mazeppa()
-    was = piece_in(made, mazeppa).details
-    change = calls.Edit.of(was, details_of("Liszt", "Mazeppa", "4:00"))
-    _ = made.tess.send(Server.pieces.update(made.id, mazeppa, change))
+    edit_as_teacher(made, "Mazeppa", "4:00")
     expect standing_of(made) == ("Too short", 4 * 60, 0)
     made.ann.send(Server.pieces.add(made.id, details_of("Chopin", "Waltz", "2:00")))
     expect standing_of(made) == ("Awaiting review", 6 * 60, 1)
+    made.tess.send(Server.reviews.mark_reviewed(made.id, seen(made, 2)))
+    expect standing_of(made) == ("Ready", 6 * 60, 0)
   })
 }

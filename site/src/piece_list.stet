@@ -8,7 +8,7 @@ import ../../share/repertoire { Piece, PieceChange }
 import ../../src/pieces
 import ../../src/programs { Program }
 import ./piece_forms { NewPieceForm, PieceEditor }
-import ./review_controls { LockButton, TickBoxes }
+import ./review_controls { LengthChanged, LockButton, TickBoxes }
 
 pub view PieceList(program: Program, assessment: Assessment) {
   if program.pieces.is_empty() {
@@ -80,6 +80,9 @@ view Ticks(program: Program, piece: Piece, counted_id: Int?) {
       if is_counted { <Icon name={icons.check}/>"Counts as " } else { "Could be " }
       {requirement.wording.name}
     </span>
+  }
+  if piece.changed_from is some(accepted) {
+    <p class="to-review"><LengthChanged accepted={accepted}/></p>
   }
 }
 

@@ -1,6 +1,7 @@
 // The teacher's controls for one piece. Their changes show at once, through unsaved.stet.
 import calls
 import icons { Icon }
+import ../../share/playing_time { Length }
 import ../../share/repertoire { Piece }
 import ../../share/syllabus { Wording }
 import ../../src/programs { Program, ProgramId }
@@ -40,6 +41,23 @@ pub view TickBoxes(program: Program, piece: Piece, counted_id: Int?) {
       </button>
     </p>
   }
+  if piece.changed_from is some(accepted) {
+    <p class="to-review">
+      <LengthChanged accepted={accepted}/>
+      // If its label named the length, `decision` would take it for a new button after each change.
+      <button
+        class="link"
+        aria-label="Accept the length of {piece.name()}"
+        on.click={await Server.reviews.accept_length(program.id, @decision.seen)}
+      >
+        "Accept the length"
+      </button>
+    </p>
+  }
+}
+
+pub view LengthChanged(accepted: Length) {
+  <span class="status warning">"Length changed from {accepted}"</span>
 }
 
 pub view LockButton(id: ProgramId, piece: Piece) {
