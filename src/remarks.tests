@@ -1,8 +1,10 @@
+import calls { Seen }
 import test_tabs { css }
 import server/scenarios { becomes_true }
-import ./account { joined }
+import ./account { joined, rename_self }
 import ./main { play }
-import ./programs { studio }
+import ./people { invited }
+import ./programs { Studio, studio }
 
 test "a student and their teacher write to each other, and the chair only reads"
     with scenarios, test_tabs {
@@ -29,5 +31,26 @@ test "a program has up to 200 remarks" with scenarios {
     for _ in 0..200 { made.ann.send(Server.remarks.add(made.id, "Again")) }
     expect made.ann.send(Server.remarks.add(made.id, "Again")) fails e
       and e.message == "A program can have up to 200 remarks."
+  })
+}
+
+// Returns each remark's mark and then its text, as the chair sees them.
+fn marked_remarks(made: Studio) -> List<Text> {
+  made.open(made.chair).texts(css(".remarks :is(.badge, p)"))
+}
+
+test "a student who takes their teacher's name is still marked as the student"
+    with scenarios, test_tabs {
+  play(() => {
+    (made, (_, tom_id)) = (studio(), invited("tom", :teacher))
+    made.tess.send(Server.remarks.add(made.id, "Too long."))
+    rename_self(made.ann, "tess")
+    made.ann.send(Server.remarks.add(made.id, "Approved."))
+    expect marked_remarks(made) == ["Teacher", "Too long.", "Student", "Approved."]
+
+    made.chair.send(Server.programs.change_teacher(made.id, Seen.of(made.tess_id), tom_id))
+    made.chair.send(Server.people.set_role(made.tess_id, :student))
+    made.chair.send(Server.people.set_role(made.id.student_id, :teacher))
+    expect marked_remarks(made) == ["Teacher", "Too long.", "Student", "Approved."]
   })
 }
