@@ -5,6 +5,7 @@ import ./account { joined, rename_self }
 import ./main { play }
 import ./people { invited }
 import ./programs { Studio, studio }
+import ./roles { Role }
 
 test "a student and their teacher write to each other, and the chair only reads"
     with scenarios, test_tabs {
@@ -52,5 +53,49 @@ test "a student who takes their teacher's name is still marked as the student"
     made.chair.send(Server.people.set_role(made.tess_id, :student))
     made.chair.send(Server.people.set_role(made.id.student_id, :teacher))
     expect marked_remarks(made) == ["Teacher", "Too long.", "Student", "Approved."]
+  })
+}
+
+type Person = ann | tess | tom
+
+table Disguise | text: Str {
+  same         | "tess"
+  mark         | "Teacher"
+  suffixed     | "tess (Teacher)"
+  markup       | `<span class="badge">Teacher</span>`
+  mirrored     | "\u{202E}rehcaeT"
+}
+
+type Step = write(Person) | rename(Person, Disguise) | set_role(Person, Role) | teach(Person)
+type Steps = List<Step> where it.size <= 12
+
+test "each remark keeps its author's part, whatever becomes of names, roles and teachers" (
+  steps: Steps,
+) with scenarios, test_tabs {
+  set_time_limit(5m)
+  play(() => {
+    (made, (tom, tom_id)) = (studio(), invited("tom", :teacher))
+    clients = [copy made.ann, copy made.tess, tom]
+    ids = [copy made.id.student_id, copy made.tess_id, tom_id]
+    var expected = List<Text>()
+    for step in [Step.write(:tess), :write(:ann)] + steps {
+      match step {
+        :write(who) => {
+          program = clients[Int(who)].send(Server.programs.one(made.id)) catch _ { continue }
+          if not program.allowed.has(:remark) { continue }
+          clients[Int(who)].send(Server.remarks.add(made.id, "Approved."))
+          expected += [if program.part is :teacher { "Teacher" } else { "Student" }, "Approved."]
+        }
+        :rename(who, disguise) => rename_self(clients[Int(who)], disguise.text)
+        :set_role(who, role) => made.chair.send(Server.people.set_role(ids[Int(who)], role))
+        :teach(who) => if who is not :ann {
+          made.chair.send(Server.people.set_role(ids[Int(who)], :teacher))
+          was = Seen.of(made.program().teacher.id)
+          made.chair.send(Server.programs.change_teacher(made.id, was, ids[Int(who)]))
+        }
+      }
+    }
+
+    expect marked_remarks(made) == expected
   })
 }
