@@ -1,7 +1,7 @@
 # Notes
 
 ## Open questions
-- **May people choose any name, at any time?** They may now, and a name is all that a program's screens show of them. So a student can take their teacher's name, and their remarks then read as the teacher's. They can also change the name on a closed exam's jury sheet. Otherwise only staff could set names, or each remark could say whether a student wrote it.
+- **May people choose any name, at any time?** They may now, and a name is all that a program's screens show of them. So a student can change the name on a closed exam's jury sheet.
 - **May any teacher disable or enable any student?** They may now, even one whom they don't teach or whom the chair disabled. Otherwise that could be left to the chair.
 - **Should a chair's invitations end when they're disabled?** They stay good now, so a chair who had invited their own second address can come back as a chair. Whoever disables one should withdraw their invitations in People.
 
@@ -55,4 +55,5 @@ Who may see and do what:
 - When a program's teacher changes, its ticks, locks and accepted lengths stay, and the old teacher no longer sees it.
 - An exam's day closes nothing. The chair closes an exam, which also fixes its details, and can reopen it. Its programs then leave the teachers' first screen, and are listed on the exam's own.
 - A program has up to 200 remarks. Whoever sees the program reads them.
+- Each remark shows its author's current name, and is marked "Student" or "Teacher" by their part in that program when they wrote it. No name can imitate the mark.
 - When several matchings are equally good, the app picks one, and changing the playing order doesn't change which. A lock keeps a piece in the program, but doesn't make it count ahead of another.

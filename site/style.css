@@ -106,5 +106,8 @@ label.tick:not(:has(:checked)) { border: 1px solid var(--border) }
 .remarks { display: grid; gap: 1rem; margin: 0; padding: 0; list-style: none }
 .remarks:empty { display: none }
 .remarks li { display: grid; grid-template-columns: auto minmax(0, 1fr); gap: .75rem; margin: 0 }
-.remarks time { margin-inline-start: .5rem; font-size: .85rem }
+.byline { display: grid; grid-template-columns: auto minmax(0, auto) auto; gap: .5rem; align-items: baseline; justify-content: start }
+.byline strong { overflow-wrap: anywhere }
+.remarks :is(strong, p) { overflow: clip }  /* Stacked accents could otherwise be drawn over a mark. */
+.remarks time { font-size: .85rem }
 .remarks p { margin: 0; white-space: pre-line; overflow-wrap: anywhere }

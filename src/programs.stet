@@ -14,7 +14,9 @@ import ./teachers { Teacher }
 
 pub type ProgramId = access.ProgramId
 
-pub data Remark { author: Text, text: Text, written: Moment }
+// Only a program's student and its teacher write remarks, and its student never changes. So a remark
+// that isn't the student's is by whoever was its teacher then.
+pub data Remark { author: Text, is_by_student: Bool, text: Text, written: Moment }
 
 pub data Program {
   id: ProgramId,
@@ -37,6 +39,7 @@ fn shown(db: State, opened: Opened) -> Program {
     pieces: program.pieces,
     remarks: program.remarks.map(remark => Remark {
       author: account.name_of(db, remark.author_id),
+      is_by_student: remark.author_id == id.student_id,
       text: remark.text,
       written: remark.written,
     }),

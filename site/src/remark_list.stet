@@ -11,8 +11,14 @@ pub view RemarkList(program: Program) {
       <li>
         <Avatar name={remark.author}/>
         <div>
-          <strong>{remark.author}</strong>
-          <RelativeTime class="muted" at={remark.written} is_past/>
+          // People choose their own names, so the mark comes first, in a box that no name can reach.
+          <div class="byline">
+            <span class="badge" class.primary={not remark.is_by_student}>
+              if remark.is_by_student { "Student" } else { "Teacher" }
+            </span>
+            <strong>{remark.author}</strong>
+            <RelativeTime class="muted" at={remark.written} is_past/>
+          </div>
           <p>{remark.text}</p>
         </div>
       </li>
