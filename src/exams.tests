@@ -1,14 +1,14 @@
 import test_tabs { css }
 import time
-import server/scenarios { anonymous, becomes_true }
+import server/scenarios { anonymous, becomes_true, kill, start }
 import ../share/syllabus { Wording }
-import ./account { joined, signed_in }
+import ./account { joined, rename_self, signed_in }
 import ./main { play }
 import ./people { invited }
 import ./pieces { etude, refusal, refusals, studio_with_pieces }
-import ./programs
-import ./requirements { study }
-import ./reviews { set_lock, tick }
+import ./programs { ProgramId, Studio }
+import ./requirements { piano_exam, study }
+import ./reviews { set_lock, studio_with_mazeppa, tick }
 
 test "only the chair creates an exam, and only members see it" with scenarios, test_tabs {
   play(() => {
@@ -127,5 +127,35 @@ test "an exam stays open after its day, until the chair closes it" with scenario
     past = ExamDetails { ..was, date: time.Date.parse("2020-01-01") }
     _ = made.chair.send(Server.exams.update(made.id.exam_id, Edit.of(was, past)))
     expect refusal(() => tick(made, etude, [study])) == "It was allowed."
+  })
+}
+
+// ## The names in a closed exam
+
+// Checks the names on the jury sheet, on the program's screen and in the exam's table.
+fn check_names(made: Studio, id: ProgramId, student: Str, teacher: Str) {
+  tab = made.chair.open_tab("/programs/{id.exam_id}/{id.student_id}")
+  expect tab.texts(css("h1")) == [student] and tab.is_visible("Taught by {teacher}")
+  tab.click("Jury sheet")
+  expect tab.texts(css(".sheet hgroup > *")) == ["Piano", student, "From the class of {teacher}"]
+  tab.visit("/exams/{id.exam_id}")
+  expect tab.texts(css("tbody :is(th, td)"))[..2] == [student, teacher]
+  tab.close()
+}
+
+test "a closed exam keeps its names until it's reopened" with scenarios, test_tabs {
+  play(() => {
+    made = studio_with_mazeppa()
+    other = made.ann.send(Server.programs.start(piano_exam(made.chair), made.tess_id))
+    made.chair.send(Server.exams.set_closed(made.id.exam_id, true))
+    rename_self(made.ann, "Bo")
+    rename_self(made.tess, "Theresa")
+    check_names(made, made.id, "ann", "tess")
+    kill()
+    start([])
+    check_names(made, made.id, "ann", "tess")
+    check_names(made, other, "Bo", "Theresa")
+    made.chair.send(Server.exams.set_closed(made.id.exam_id, false))
+    check_names(made, made.id, "Bo", "Theresa")
   })
 }
