@@ -2,10 +2,11 @@ import test_tabs { css }
 import time
 import server/scenarios { anonymous, becomes_true, kill, start }
 import ../share/syllabus { Wording }
-import ./account { joined, rename_self, signed_in }
+import ./account { joined, rename_self, signed_in, UserName }
 import ./main { play }
 import ./people { invited }
 import ./pieces { etude, refusal, refusals, studio_with_pieces }
+import ./overview
 import ./programs { ProgramId, Studio }
 import ./requirements { piano_exam, study }
 import ./reviews { set_lock, studio_with_mazeppa, tick }
@@ -157,5 +158,47 @@ test "a closed exam keeps its names until it's reopened" with scenarios, test_ta
     check_names(made, other, "Bo", "Theresa")
     made.chair.send(Server.exams.set_closed(made.id.exam_id, false))
     check_names(made, made.id, "Bo", "Theresa")
+  })
+}
+
+type Step = rename_student | rename_teacher | set_closed(is_first: Bool, is_closed: Bool)
+type Steps = List<Step> where it.size <= 12
+
+test "each exam shows the names from when it closed, or else the current ones" (steps: Steps)
+    with scenarios {
+  set_time_limit(5m)
+  play(() => {
+    made = studio_with_mazeppa()
+    ids = [copy made.id, made.ann.send(Server.programs.start(piano_exam(made.chair), made.tess_id))]
+    var current: (Text, Text) = ("ann", "tess"), fixed: List<(Text, Text)?> = [none, none]
+
+    // Few drawn runs would close an exam again, after a rename.
+    closing = Step.set_closed(true, true)
+    again = [closing, :rename_student, closing, :set_closed(true, false), closing, :rename_student]
+    for number, step in steps + again {
+      name: UserName = "Name {number}"
+      match step {
+        :rename_student => {
+          rename_self(made.ann, name)
+          current.0 = name
+        }
+        :rename_teacher => {
+          rename_self(made.tess, name)
+          current.1 = name
+        }
+        :set_closed(is_first, is_closed) => {
+          at = Int(not is_first)
+          made.chair.send(Server.exams.set_closed(ids[at].exam_id, is_closed))
+          fixed[at] = if is_closed { fixed[at] else current } else { none }
+        }
+      }
+
+      for at, id in ids {
+        program = made.ann.send(Server.programs.one(id))
+        row = made.chair.send(Server.overview.list(id.exam_id))[0]
+        expect (program.student, program.teacher.name) == (fixed[at] else current)
+        expect (row.student, row.teacher) == (fixed[at] else current)
+      }
+    }
   })
 }

@@ -14,8 +14,8 @@ import ./teachers { Teacher }
 
 pub type ProgramId = access.ProgramId
 
-// Only a program's student and its teacher write remarks, and its student never changes. So a remark
-// that isn't the student's is by whoever was its teacher then.
+// Only a program's student and its teacher write remarks, and its student never changes. So a
+// remark that isn't the student's is by whoever was its teacher then.
 pub data Remark { author: Text, is_by_student: Bool, text: Text, written: Moment }
 
 pub data Program {

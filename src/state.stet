@@ -6,6 +6,7 @@ import server/saved_state
 import server/store
 import ../share/repertoire { Piece }
 import ../share/syllabus { ExamDetails, Requirement }
+import ./closing_names
 import ./ids { Ids }
 import ./lookalikes
 import ./program_rules { ProgramChange }
@@ -69,6 +70,9 @@ pub type State {
   // By exam and student. The student owns the row, and only `access.read` can look inside it.
   pub programs: store.Table<(Text, Text), Private<Program>, store.InMemory, ProgramIndexes> =
     store.Table(),
+
+  // By exam and user id. What someone was called when the exam closed, if that has changed since.
+  pub names_at_closing: store.Table<(Text, Text), UserName> = store.Table(),
 }
 
 pub State is store.Tables
@@ -92,7 +96,7 @@ pub State is saved_state.Stored {
   // This runs after every change, whichever mutation, job or sign-up made it. If a rule is broken,
   // nothing is saved. state.tests breaks each on purpose.
   fn rules(before: State, after: State, edit tx: saved_state.Tx) {
-    State { names, exams, programs } = after
+    State { names, exams, programs, names_at_closing: _ } = after
 
     only_own_name = names.all_changes(before.names, (member_id, _, _) => member_id == tx.user_id)
     tx.guard_rule(
@@ -178,6 +182,13 @@ pub State is saved_state.Stored {
 
     kept_closed_exams = tx.keeps_rule("a closed exam can only be reopened", only_reopened)
     proved require kept_closed_exams
+
+    names_stay = closing_names.stay(before, after)
+    kept_closed_names = tx.keeps_rule("a closed exam keeps its people's names", names_stay)
+    proved require kept_closed_names
+    if not tx.skips_proof {
+      proved require closing_names.all_stay(before, after)
+    }
   }
 
   // These are true of all the rows, and a release tests them on the rows that it starts with.

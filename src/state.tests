@@ -30,6 +30,10 @@ fn sample_state() -> State {
   remarks: List<Remark> = [remark_by("tess"), remark_by("ann")]
   program = Program { teacher_id: "tess", pieces, next_piece_id: 5, remarks }
   sample.programs.insert(("piano", "ann"), Private("ann", program))
+  sample.programs.insert(("past", "cy"), Private("cy", Program { teacher_id: "tom" }))
+  for id in ["cy", "tom", "di"] { sample.names.insert(id, "Now") }
+
+  sample.names_at_closing.insert(("past", "tom"), "Then")
   sample
 }
 
@@ -237,6 +241,26 @@ test "a closed exam can only be reopened" {
 
   // It can't be reopened and edited at once.
   expect broken_in_exam("past", it => { it = Exam { ..piano, requirements: [] } }) == rule
+}
+
+test "a closed exam keeps its people's names" {
+  rule = "a closed exam keeps its people's names"
+  expect broken_rule("chair", :chair, db => db.names.put(each("tom", "di"), "New")) is none
+  expect broken_rule("cy", :student, db => db.names.put("cy", "New")) == rule
+  expect broken_rule("chair", :chair, db => db.names.remove("cy")) == rule
+  expect broken_rule("cy", :student, db => {
+    db.names_at_closing.put(("past", "cy"), "Now")
+    db.names.put("cy", "New")
+  }) is none
+
+  expect broken_rule("cy", :student, db => db.names_at_closing.put(("past", "cy"), "New")) == rule
+  expect broken_rule("chair", :chair, db => db.names_at_closing.remove(("past", "tom"))) == rule
+
+  // A teacher's name is kept too.
+  expect broken_rule("tom", :teacher, db => {
+    db.names.put("tom", "New")
+    db.names_at_closing.remove(("past", "tom"))
+  }) == rule
 }
 
 fn remark_by(author_id: Str) -> Remark {

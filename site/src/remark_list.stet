@@ -11,7 +11,8 @@ pub view RemarkList(program: Program) {
       <li>
         <Avatar name={remark.author}/>
         <div>
-          // People choose their own names, so the mark comes first, in a box that no name can reach.
+          // People choose their own names, so the mark comes first, in a box that no name can
+          // reach.
           <div class="byline">
             <span class="badge" class.primary={not remark.is_by_student}>
               if remark.is_by_student { "Student" } else { "Teacher" }
