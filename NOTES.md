@@ -1,7 +1,6 @@
 # Notes
 
 ## Open questions
-- **May people choose any name, at any time?** They may now, and a name is all that a program's screens show of them. So a student can change the name on a closed exam's jury sheet.
 - **May any teacher disable or enable any student?** They may now, even one whom they don't teach or whom the chair disabled. Otherwise that could be left to the chair.
 - **Should a chair's invitations end when they're disabled?** They stay good now, so a chair who had invited their own second address can come back as a chair. Whoever disables one should withdraw their invitations in People.
 
@@ -27,7 +26,7 @@ Who may see and do what:
 6. A student never sees another student's program, and can't tell whether one exists.
 7. Only its student and its teacher change a program's pieces, and nobody is their own teacher.
 8. Only the chair changes an exam or its requirements.
-9. While an exam is closed, its programs stay as they are, and so do its requirements and time limits.
+9. While an exam is closed, its programs stay as they are, and so do its requirements and time limits. Nothing that anyone does changes its jury sheets until it's reopened.
 10. Only a program's student and its teacher write remarks on it, each under their own account. A remark is never edited, and only goes when its program is withdrawn.
 11. Each piece of a program and each requirement of an exam has an id of its own, which is never used again there. A new tick is for a requirement that the exam has.
 12. A student chooses their teacher when they start a program, and only the chair changes that.
@@ -54,6 +53,7 @@ Who may see and do what:
 - Even the teacher has to unlock a piece before removing it.
 - When a program's teacher changes, its ticks, locks and accepted lengths stay, and the old teacher no longer sees it.
 - An exam's day closes nothing. The chair closes an exam, which also fixes its details, and can reopen it. Its programs then leave the teachers' first screen, and are listed on the exam's own.
+- People may rename themselves at any time. While an exam is closed, its programs show their student's and teacher's names as they were at closing: on the jury sheet, on the program's screen and in the table. Reopening brings back the current names, and closing again fixes them anew.
 - A program has up to 200 remarks. Whoever sees the program reads them.
 - Each remark shows its author's current name, and is marked "Student" or "Teacher" by their part in that program when they wrote it. No name can imitate the mark.
 - When several matchings are equally good, the app picks one, and changing the playing order doesn't change which. A lock keeps a piece in the program, but doesn't make it count ahead of another.

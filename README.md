@@ -44,7 +44,7 @@ For every change that the server can make (src/state.stet and src/program_rules.
 - A piece can't be added or renamed so that its composer and title repeat another's, nor a requirement so that its name does. Which names count as the same (src/lookalikes.stet) is only tested.
 - Only a student starts a program, and only their own. Only they withdraw it, and only they and its teacher change its pieces.
 - Only a chair changes a program's teacher, and nobody is their own.
-- Only a chair changes an exam, and one that has programs isn't deleted. While it's closed, its programs, requirements, time limits and other details don't change. People's names aren't part of those.
+- Only a chair changes an exam, and one that has programs isn't deleted. While it's closed, its programs, requirements, time limits and other details don't change. Nor do the names that it has for each program's student and teacher, which are those that they had as it closed (src/closing_names.stet).
 - Only a program's student and its teacher add remarks, each under their own account. No remark is edited or removed, unless the whole program is withdrawn.
 
 The server also checks each of these on every change. When a new release starts on older data, it checks that the ids differ, that nobody is their own teacher, and that each program has its exam and its student.
@@ -65,6 +65,7 @@ All the proofs are about calls that return, so they don't rule out a panic. They
 - That what's allowed succeeds, and saves what was asked for. Generated steps are compared with a plain model (src/model.tests).
 - That a teacher only accepts the length that they saw, and just which of their steps accept one.
 - That each remark is marked "Student" or "Teacher" by its author's part when they wrote it, whatever later becomes of names, roles and teachers.
+- That a closed exam's sheets, screens and table show the names that it has kept, and that an open one's show the current names.
 - That the routes which the proof leaves out don't give a program away either. Scenes are played with and without the secret, and every route's replies compared. Their timing isn't.
 - That an open screen hears nothing of a program that's hidden from it, even one that it was showing.
 - That no screen needs memory for every student's program at once.

@@ -4,6 +4,7 @@ import calls
 import server/backend { User }
 import server/private_rows { Private }
 import ../share/repertoire { Piece, PieceChange }
+import ./closing_names
 import ./roles
 import ./roles { Role }
 import ./state { Exam, Program, State }
@@ -46,7 +47,17 @@ pub fn ProgramId.key(self) -> (Text, Text) { (@exam_id, @student_id) }
 pub type Part = student | teacher | chair
 
 // A program that the user may see.
-pub data Opened { id: ProgramId, exam: Exam, program: Program, part: Part, is_chair: Bool }
+pub data Opened {
+  id: ProgramId,
+  exam: Exam,
+  program: Program,
+  part: Part,
+  is_chair: Bool,
+
+  // Show these and not the accounts' names, which can change while the exam is closed.
+  student_name: Text,
+  teacher_name: Text,
+}
 
 pub fn may_start_programs(user: User) -> Bool { not roles.can_teach(user.role) }
 
@@ -91,7 +102,15 @@ pub fn find_program(db: State, user: User, id: ProgramId) -> Opened? {
   if stored.owner != id.student_id { panic("a program belongs to its student") }
   (found, part) = try read(user, stored)
   its_exam = try db.exams.get(id.exam_id)
-  Opened { id, exam: its_exam, program: found, part, is_chair: roles.is_chair(user.role) }
+  Opened {
+    id,
+    exam: its_exam,
+    student_name: closing_names.name_in(db, id.exam_id, id.student_id),
+    teacher_name: closing_names.name_in(db, id.exam_id, found.teacher_id),
+    program: found,
+    part,
+    is_chair: roles.is_chair(user.role),
+  }
 }
 
 // This takes two passes so that privacy.stet can compare its results in two states.

@@ -3,6 +3,7 @@ import calls { Edit }
 import server/backend { Password, Session, User }
 import ../share/joining { anyone_may_join }
 import ./account_mail
+import ./closing_names
 import ./roles
 import ./roles { Role }
 import ./state { database, State }
@@ -23,6 +24,7 @@ export query me(user: User, db: State) -> Me {
 
 export mutation rename(user: User, edit db: State, change: Edit<UserName>) -> UserName {
   name = change.over(own_name(db, user))
+  closing_names.keep(edit db, user.id)
   db.names.put(user.id, name)
   name
 }

@@ -30,6 +30,31 @@ fn programs_naming(db: State, user_id: Str) -> List<(Text, Text)> {
     + db.programs.all_with_key(it => it.teacher, user_id).keys()
 }
 
+// Call this before someone's name is changed or removed.
+pub fn keep(edit db: State, user_id: Str) {
+  name = db.names.get(user_id) else return
+  keys = programs_naming(db, user_id)
+  spec was = db
+  for done, key in keys {
+    invariant every i in 0..done {
+      if is_closed(db, keys[i].0) { db.names_at_closing.has((keys[i].0, user_id)) }
+    }
+
+    invariant every saved: (Text, Text) {
+      db.names_at_closing.row(saved) == was.names_at_closing.row(saved)
+        or (saved.1 == user_id
+          and was.names_at_closing.row(saved) is none
+          and db.names_at_closing.row(saved) == name)
+    }
+
+    if is_closed(db, key.0) and not db.names_at_closing.has((key.0, user_id)) {
+      db.names_at_closing.put((key.0, user_id), name)
+    }
+  }
+}
+
+// ## The rule
+
 // If a program's exam is closed after a change, even by that change, it shows the names that it
 // showed before. An account has a name from the moment that it's added.
 pub spec fn all_stay(before: State, after: State) -> Bool {

@@ -57,7 +57,12 @@ export mutation update(
 
 export mutation set_closed(user: User, edit db: State, id: Text, is_closed: Bool) {
   access.check_sets_exams(user)
-  db.exams.put(id, state.Exam { ..access.exam(db, id), is_closed })
+  exam = access.exam(db, id)
+
+  // Closing it twice mustn't bring in newer names.
+  if exam.is_closed == is_closed { return }
+  _ = db.names_at_closing.remove_range(:under(id))
+  db.exams.put(id, state.Exam { ..exam, is_closed })
 }
 
 export mutation delete(user: User, edit db: State, seen: Seen<Exam>) {

@@ -4,7 +4,6 @@ import server/backend { User }
 import ../share/assessment { assess, Verdict }
 import ./access
 import ./access { Opened, ProgramId }
-import ./account
 import ./state { State }
 
 pub data Row {
@@ -37,18 +36,18 @@ fn row_if_listed(db: State, user: User, key: (Text, Text), exam_id: Text?) -> Ro
   }
 
   if not is_listed { return none }
-  row_for(db, try access.find_program(db, user, ProgramId.of_key(key)))
+  row_for(try access.find_program(db, user, ProgramId.of_key(key)))
 }
 
-fn row_for(db: State, opened: Opened) -> Row {
+fn row_for(opened: Opened) -> Row {
   Opened { id, exam, program, .. } = opened
   found = assess(exam.details, exam.requirements, program.pieces)
   Row {
     id,
-    student: account.name_of(db, id.student_id),
+    student: opened.student_name,
     exam: exam.details.title,
     teacher_id: program.teacher_id,
-    teacher: account.name_of(db, program.teacher_id),
+    teacher: opened.teacher_name,
     verdict: found.verdict(),
     met: found.met_count(),
     required: exam.requirements.size,

@@ -11,6 +11,7 @@ import server/password_reset
 import ./account
 import ./account { UserName }
 import ./account_mail
+import ./closing_names
 import ./roles
 import ./roles { Role }
 import ./state { database, State }
@@ -67,6 +68,7 @@ Invitation is backend.Change {
     if @role is not :student { roles.check_is_chair(staff.role) }
     member = password_reset.invite(edit tx, @email, members.as_staff(staff), database)
     members.set_role(edit tx, member.id, @role.rank(), members.as_staff(staff), database)
+    closing_names.keep(edit db, member.id)
     db.names.put(member.id, @name)
   }
 }
@@ -74,6 +76,7 @@ Invitation is backend.Change {
 // Removes someone who hasn't accepted, which ends their link and frees their address.
 export mutation withdraw(staff: Staff, edit db: State, edit tx: Tx, id: Text) {
   members.withdraw_invitation(edit tx, id, members.as_staff(staff), database)
+  closing_names.keep(edit db, id)
   db.names.remove(id)
 }
 

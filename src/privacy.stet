@@ -34,9 +34,20 @@ spec fn may_see(user: User, db: State, key: (Text, Text)) -> Bool {
 spec fn look_alike(user: User, a: State, b: State) -> Bool {
   identical(a.names, b.names) and identical(a.exams, b.exams) and every key: (Text, Text) {
     if may_see(user, a, key) or may_see(user, b, key) {
-      identical(a.programs.row(key), b.programs.row(key))
+      identical(a.programs.row(key), b.programs.row(key)) and have_same_names(a, b, key)
     }
   }
+}
+
+// A name is only saved for a closed exam if it's on one of its programs. So those that are saved
+// for hidden programs may differ too.
+spec fn have_same_names(a: State, b: State, key: (Text, Text)) -> Bool {
+  stored = a.programs.row(key) else return true
+  program = stored.read(private_rows.read_as(stored.owner)) else return true
+  (student, teacher) = (key, (key.0, program.teacher_id))
+  a.exams.row(key.0)?.is_closed != true
+    or (identical(a.names_at_closing.row(student), b.names_at_closing.row(student))
+      and identical(a.names_at_closing.row(teacher), b.names_at_closing.row(teacher)))
 }
 
 type Outcome<T, E> = replied(T) | refused(E)
@@ -66,6 +77,7 @@ pub fn queries_tell_nothing(user: User, a: State, b: State, query: Query) -> Pro
   claim result
 
   proof keys_are_alike(user, a, b)
+  proof programs_open_alike(user, a, b)
   match query {
     :me => reads_alike(a, b, db => account.me(user, db))
     :exam_list => reads_alike(a, b, db => exams.list(user, db))

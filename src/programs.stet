@@ -33,8 +33,8 @@ fn shown(db: State, opened: Opened) -> Program {
   Opened { id, exam, program, part, .. } = opened
   Program {
     id,
-    student: account.name_of(db, id.student_id),
-    teacher: Teacher { id: program.teacher_id, name: account.name_of(db, program.teacher_id) },
+    student: opened.student_name,
+    teacher: Teacher { id: program.teacher_id, name: opened.teacher_name },
     exam: exams.shown(id.exam_id, exam),
     pieces: program.pieces,
     remarks: program.remarks.map(remark => Remark {

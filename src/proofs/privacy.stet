@@ -1,4 +1,4 @@
-// Why the indexes find the same programs in two states that look alike.
+// Why two states that look alike have the same programs to find and to open.
 part of privacy
 
 proof fn keys_are_alike(user: User, a: State, b: State) {
@@ -13,4 +13,15 @@ proof fn keys_are_alike(user: User, a: State, b: State) {
     access.supervised_keys(b, user),
     (x, y) => x < y,
   )
+}
+
+proof fn programs_open_alike(user: User, a: State, b: State) {
+  require look_alike(user, a, b)
+
+  claim every id: ProgramId {
+    if access.find_program(a, user, id) returns first
+        and access.find_program(b, user, id) returns second {
+      identical(first, second)
+    }
+  }
 }
