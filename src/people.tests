@@ -60,3 +60,42 @@ test "a chair can disable another, even the first, but not themselves" with scen
     expect ann.send(Server.people.set_disabled(ann_id, true)) fails e and e.kind is :forbidden
   })
 }
+
+// ## When a chair goes
+
+// Returns each invitation in People, as its name and its role.
+fn invitations(chair: TestClient) -> List<Text> {
+  waiting = chair.send(Server.people.list()).filter(it => it.is_invited)
+  waiting.map(it => "{it.name} {it.role.name}").sorted()
+}
+
+// Returns the code in the link that they're mailed.
+fn invite_by(staff: TestClient, name: Str, role: Role) -> Text {
+  since = checkpoint()
+  staff.send(Server.people.invite(name, "{name}@example.com", role))
+  mailed_code(name, since)
+}
+
+fn is_accepted(code: Str) -> Bool {
+  anonymous().send(Server.reset.set_password(code, "a-password")) catch _ { return false }
+  true
+}
+
+test "a chair who is disabled or demoted can't come back by an invitation" with scenarios {
+  play(() => {
+    (chair, (cy, cy_id)) = (signed_in("chair"), invited("cy", :chair))
+    codes = [
+      invite_by(cy, "di", :chair),
+      invite_by(cy, "ed", :student),
+      invite_by(cy, "flo", :student),
+    ]
+    cy.send(Server.people.set_role(id_of(cy, "ed"), :teacher))
+    chair.send(
+      each(Server.people.set_disabled(cy_id, true), Server.people.set_role(cy_id, :teacher))
+    )
+    expect invitations(chair) == ["flo student"]
+    expect codes.map(code => is_accepted(code)) == [false, false, true]
+    expect is_accepted(invite_by(chair, "di", :chair))
+      and is_accepted(invite_by(chair, "ed", :teacher))
+  })
+}
