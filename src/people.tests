@@ -14,7 +14,7 @@ pub fn invited(name: Str, role: Role = :student) -> (TestClient, Text) {
   (signed_in(name), id_of(chair, name))
 }
 
-fn id_of(staff: TestClient, name: Str) -> Text {
+pub fn id_of(staff: TestClient, name: Str) -> Text {
   everyone = staff.send(Server.people.list())
   copy (everyone.first_where(it => it.email == "{name}@example.com") else panic("not listed")).id
 }
@@ -70,13 +70,13 @@ fn invitations(chair: TestClient) -> List<Text> {
 }
 
 // Returns the code in the link that they're mailed.
-fn invite_by(staff: TestClient, name: Str, role: Role) -> Text {
+pub fn invite_by(staff: TestClient, name: Str, role: Role) -> Text {
   since = checkpoint()
   staff.send(Server.people.invite(name, "{name}@example.com", role))
   mailed_code(name, since)
 }
 
-fn is_accepted(code: Str) -> Bool {
+pub fn is_accepted(code: Str) -> Bool {
   anonymous().send(Server.reset.set_password(code, "a-password")) catch _ { return false }
   true
 }
