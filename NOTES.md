@@ -1,8 +1,8 @@
 # Notes
 
 ## Open questions
+- **Is someone who is only invited as a chair already one?** We took it that they aren't, since they can't have invited anyone. So disabling that invitation or lowering its role withdraws no other.
 - **May any teacher disable or enable any student?** They may now, even one whom they don't teach or whom the chair disabled. Otherwise that could be left to the chair.
-- **Should a chair's invitations end when they're disabled?** They stay good now, so a chair who had invited their own second address can come back as a chair. Whoever disables one should withdraw their invitations in People.
 
 ## Rules that must always hold
 Who may see and do what:
@@ -35,6 +35,7 @@ Who may see and do what:
 
 ## Other rules that a user would notice
 - Anyone may join, and starts as a student. Teachers and the chair see everyone's name and email address. A student sees only the teachers' names.
+- When a chair is disabled or loses that role, every unaccepted invitation whose role is then teacher or chair is withdrawn, whoever sent it, and its link stops working. People warns of this beforehand. Students' invitations stay.
 - A student has at most one program for each exam.
 - Each requirement takes one piece. For two studies, the chair lists two requirements.
 - An exam has up to 24 requirements, and no two with the same name, compared as titles are below.

@@ -13,7 +13,7 @@ The app matches pieces to requirements as they work, and draws the result. When 
 
 Open http://127.0.0.1:8081 and sign in as that chair. Correct your name under your account, set an exam, and invite teachers from People. Students create their own accounts. Mail, with its codes and links, is printed in the terminal. It needs Node 22.15 or later. The server also starts with no settings, but then has no chair.
 
-A chair can demote or disable any other chair.
+A chair can demote or disable any other chair. That withdraws every unaccepted invitation to be a teacher or a chair, whoever sent it. Accounts that were already accepted stay, and one of them could be the old chair's, so the remaining chair should look through People.
 
 No account's use is rationed, and anyone may join. Each save writes a whole program, which can be 1 MB, so one account can keep the disk busy until a chair disables it. To let people join by invitation only, set `anyone_may_join` to false in share/joining.stet, and build again. Teachers and chairs then invite the students from People, and the accounts that are already there stay.
 
@@ -69,6 +69,7 @@ All the proofs are about calls that return, so they don't rule out a panic. They
 - That the routes which the proof leaves out don't give a program away either. Scenes are played with and without the secret, and every route's replies compared. Their timing isn't.
 - That an open screen hears nothing of a program that's hidden from it, even one that it was showing.
 - That no screen needs memory for every student's program at once.
+- That the invitations to be a teacher or a chair go when a chair does, links and all. Generated changes to accounts are compared with a plain model (src/people_model.tests).
 - Who may invite and disable people, and give roles, and that the teacher who is chosen for a program is one who teaches.
 - The limits on how many pieces, requirements and remarks there are, reading a typed length, and all that the page shows.
 - Screens that are out of date, people acting at once, lost replies and restarts.

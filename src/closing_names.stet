@@ -40,16 +40,20 @@ pub fn keep(edit db: State, user_id: Str) {
       if is_closed(db, keys[i].0) { db.names_at_closing.has((keys[i].0, user_id)) }
     }
 
-    invariant every saved: (Text, Text) {
-      db.names_at_closing.row(saved) == was.names_at_closing.row(saved)
-        or (saved.1 == user_id
-          and was.names_at_closing.row(saved) is none
-          and db.names_at_closing.row(saved) == name)
-    }
+    invariant are_only_added(was, db)
 
     if is_closed(db, key.0) and not db.names_at_closing.has((key.0, user_id)) {
       db.names_at_closing.put((key.0, user_id), name)
     }
+  }
+}
+
+// Any name that has been saved since is the one that its account had before.
+pub spec fn are_only_added(before: State, after: State) -> Bool {
+  every key: (Text, Text) {
+    after.names_at_closing.row(key) == before.names_at_closing.row(key)
+      or (before.names_at_closing.row(key) is none
+        and after.names_at_closing.row(key) == before.names.row(key.1))
   }
 }
 

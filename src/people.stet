@@ -6,7 +6,7 @@
 // read what's private to them. People choose their own passwords, by a link that's mailed to them.
 import fields
 import server/backend { After, Staff, Tx }
-import server/members
+import server/members { Member }
 import server/password_reset
 import ./account
 import ./account { UserName }
@@ -80,9 +80,11 @@ export mutation withdraw(staff: Staff, edit db: State, edit tx: Tx, id: Text) {
   db.names.remove(id)
 }
 
-export mutation set_role(staff: Staff, edit _db: State, edit tx: Tx, id: Text, role: Role) {
+export mutation set_role(staff: Staff, edit db: State, edit tx: Tx, id: Text, role: Role) {
   roles.check_is_chair(staff.role)
+  was_chair = accepted_chair(tx, id) is not none
   members.set_role(edit tx, id, role.rank(), members.as_staff(staff), database)
+  if was_chair and role is not :chair { withdraw_staff_invitations(staff, edit db, edit tx) }
 
   // Otherwise a former teacher could repeat an old call, and get its saved reply.
   tx.withhold_stored_responses(id)
@@ -91,14 +93,37 @@ export mutation set_role(staff: Staff, edit _db: State, edit tx: Tx, id: Text, r
 // For someone who has left. They're signed out and can't sign in, and their rows stay.
 export mutation set_disabled(
   staff: Staff,
-  edit _db: State,
+  edit db: State,
   edit tx: Tx,
   id: Text,
   is_disabled: Bool,
 ) {
   if is_disabled {
+    was_active_chair = accepted_chair(tx, id)?.disabled == false
     members.disable(edit tx, id, members.as_staff(staff), database)
+    if was_active_chair { withdraw_staff_invitations(staff, edit db, edit tx) }
   } else {
     members.enable(edit tx, id, members.as_staff(staff), database)
+  }
+}
+
+// Someone who has only been invited as a chair can't have invited anyone.
+fn accepted_chair(tx: Tx, id: Str) -> Member? {
+  member = try tx.members.get(id)
+  if roles.is_chair(member.role) and not member.invited { member } else { none }
+}
+
+// A chair who is going may hold any of these addresses. It doesn't matter who sent the invitation,
+// since they could have raised its role afterwards.
+fn withdraw_staff_invitations(staff: Staff, edit db: State, edit tx: Tx) {
+  spec was = db
+  for member in tx.members.list().items.filter(it => it.invited and roles.can_teach(it.role)) {
+    invariant every id: Text {
+      db.names.row(id) is none or db.names.row(id) == was.names.row(id)
+    }
+
+    invariant closing_names.are_only_added(was, db) and closing_names.all_stay(was, db)
+
+    withdraw(staff, edit db, edit tx, member.id)
   }
 }

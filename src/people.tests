@@ -1,8 +1,10 @@
-import test_tabs { open_tab }
+import tasks
+import test_tabs { css, open_tab }
 import server/scenarios { TestClient, anonymous, checkpoint }
 import ./account { mailed_code, signed_in }
 import ./main { play }
 import ./people
+import ./pieces { refusal }
 import ./reset
 import ./roles { Role }
 
@@ -98,4 +100,34 @@ test "a chair who is disabled or demoted can't come back by an invitation" with 
     expect is_accepted(invite_by(chair, "di", :chair))
       and is_accepted(invite_by(chair, "ed", :teacher))
   })
+}
+
+test "People warns that invitations go with a chair, and can be told no" with scenarios, test_tabs {
+  play(() => {
+    (chair, (cy, _)) = (signed_in("chair"), invited("cy", :chair))
+    _ = invite_by(chair, "di", :teacher)
+    tab = chair.open_tab("/people")
+    (item, accept) = each(("Disable", "Disable them"), ("Make teacher", "Change their role"))
+    for answer in ["Cancel", accept] {
+      tab.click("Change cy@example.com")
+      tab.click(item)
+      expect tab.has_text(css("dialog"), "invitation to be a teacher or a chair will be withdrawn")
+      expect cy.send(Server.account.me()).role is :chair and invitations(chair) == ["di teacher"]
+      tab.click(answer)
+    }
+
+    expect invitations(chair).is_empty() and not tab.is_visible("di@example.com")
+  })
+}
+
+test "an invitation that's sent just as its chair is removed doesn't stand" with scenarios {
+  play(() => simulate(only: [], () => {
+    (chair, (cy, cy_id)) = (signed_in("chair"), invited("cy", :chair))
+    removal = each(Server.people.set_disabled(cy_id, true), Server.people.set_role(cy_id, :teacher))
+    _ = tasks.all(
+      () => refusal(() => cy.send(Server.people.invite("di", "di@example.com", :chair))),
+      () => chair.send(removal),
+    )
+    expect invitations(chair).is_empty()
+  }))
 }

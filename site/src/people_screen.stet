@@ -49,14 +49,31 @@ view PersonName(person: Person) {
 }
 
 view PersonMenu(person: Person, is_chair: Bool) {
+  // Taking a chair's powers away also ends other people's invitations, so that asks first.
+  fn may_remove(question: Str, accept: Str) -> Bool {
+    if person.role is not :chair or person.is_invited { return true }
+    detail = "Every unaccepted invitation to be a teacher or a chair will be withdrawn, whoever sent it. Accounts that were already accepted stay, so look through People afterwards."
+    await dialog.confirm(question, detail: detail, accept: accept, is_destructive: true)
+  }
+
+  fn set_role(role: Role) {
+    if await may_remove("Make {person.email} a {role.name}?", "Change their role") {
+      await Server.people.set_role(person.id, role)
+    }
+  }
+
+  fn set_disabled(is_disabled: Bool) {
+    if not is_disabled or await may_remove("Disable {person.email}?", "Disable them") {
+      await Server.people.set_disabled(person.id, is_disabled)
+    }
+  }
+
   <menus.Menu class="ghost icon" aria-label="Change {person.email}">
     view label() { <Icon name={icons.ellipsis}/> }
     for role in Role.all if is_chair and role != person.role key role {
-      <menus.MenuItem on.click={Server.people.set_role(person.id, role)}>
-        "Make {role.name}"
-      </menus.MenuItem>
+      <menus.MenuItem on.click={await set_role(role)}>"Make {role.name}"</menus.MenuItem>
     }
-    <menus.MenuItem on.click={Server.people.set_disabled(person.id, not person.is_disabled)}>
+    <menus.MenuItem on.click={await set_disabled(not person.is_disabled)}>
       if person.is_disabled { "Enable" } else { "Disable" }
     </menus.MenuItem>
     if person.is_invited {
