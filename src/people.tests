@@ -131,3 +131,31 @@ test "an invitation that's sent just as its chair is removed doesn't stand" with
     expect invitations(chair).is_empty()
   }))
 }
+
+// ## Disabling
+
+test "only a chair disables or enables a student" with scenarios {
+  play(() => {
+    (chair, (tess, _), (_, ann_id)) =
+      (signed_in("chair"), invited("tess", :teacher), invited("ann"))
+    expect tess.send(Server.people.set_disabled(ann_id, true)) fails e and e.kind is :forbidden
+    chair.send(Server.people.set_disabled(ann_id, true))
+    expect tess.send(Server.people.set_disabled(ann_id, false)) fails e and e.kind is :forbidden
+    expect anonymous().send(Server.account.sign_in("ann@example.com", "a-password")) fails e
+      and e.kind is :forbidden
+    chair.send(Server.people.set_disabled(ann_id, false))
+    expect signed_in("ann").send(Server.account.me()).name == "ann"
+    expect is_accepted(invite_by(tess, "bo", :student))
+  })
+}
+
+test "a teacher can't undo a disabled invitation by withdrawing it and inviting again"
+    with scenarios {
+  play(() => {
+    (chair, (tess, _)) = (signed_in("chair"), invited("tess", :teacher))
+    _ = invite_by(tess, "bo", :student)
+    chair.send(Server.people.set_disabled(id_of(chair, "bo"), true))
+    expect tess.send(Server.people.withdraw(id_of(tess, "bo"))) fails e and e.kind is :forbidden
+    expect tess.send(Server.people.invite("bo", "bo@example.com", :student)) fails _
+  })
+}
