@@ -87,7 +87,6 @@ const only_for_chairs = """
   /_calls/people/* /_calls/exams/* /_calls/requirements/*
   except /_calls/exams/list /_calls/exams/one
   /_calls/people/list /_calls/people/invite /_calls/people/withdraw
-  /_calls/people/set_disabled
   """
 
 // This is called for each of two users, on one server. If the test can't make an export work, it

@@ -10,6 +10,7 @@ import server/compression
 import server/config
 import server/earlier_pages
 import server/http
+import server/members
 import server/private_rows
 import server/saved_state
 import ./access
@@ -24,6 +25,10 @@ claim never uses private_rows.read_as except [
   state.State.rules,
   state.State.invariants,
 ]
+
+// Only a chair disables or enables an account, whatever route is added later.
+claim never uses members.disable except [people.set_disabled]
+claim never uses members.enable except [people.set_disabled]
 
 fn main() { serve(routes.config()) }
 

@@ -98,6 +98,10 @@ export mutation set_disabled(
   id: Text,
   is_disabled: Bool,
 ) {
+  claim if staff.role < Role.chair.rank() {
+    fails and members.disable never called and members.enable never called
+  }
+
   if is_disabled {
     was_active_chair = accepted_chair(tx, id)?.disabled == false
     members.disable(edit tx, id, members.as_staff(staff), database)

@@ -3,7 +3,7 @@
 import server/scenarios { TestClient }
 import ./account { signed_in }
 import ./main { play }
-import ./people { id_of, invite_by, is_accepted, Person }
+import ./people { id_of, invite_by, invited, is_accepted, Person }
 import ./roles { Role }
 
 type Guest = cy | di | ed
@@ -25,6 +25,16 @@ fn Model.allows(self, guest: Guest, action: Action) -> Bool {
     :withdraw => account.is_invited
     :set_role(_) | :disable | :enable => true
   }
+}
+
+// A teacher only invites students, and withdraws their invitations unless the chair has disabled
+// them.
+fn Model.allows_teacher(self, guest: Guest, action: Action) -> Bool {
+  account = @accounts.get(guest) else Account { role: :student }
+  @allows(guest, action)
+    and action is :invite(:student) | :withdraw
+    and account.role is :student
+    and not account.is_disabled
 }
 
 fn Model.apply(edit self, guest: Guest, action: Action) {
@@ -71,17 +81,25 @@ fn account_of(listed: Person) -> Account {
   Account { role: listed.role, is_invited: listed.is_invited, is_disabled: listed.is_disabled }
 }
 
+// Tess, a teacher, takes each step that she may. She tries the others, which the chair then takes.
 fn check_steps(steps: [(Guest, Action)]) {
-  chair = signed_in("chair")
+  (chair, (tess, _)) = (signed_in("chair"), invited("tess", :teacher))
   var model = Model {}, codes = Map<Guest, Text>()
   for (guest, action) in steps {
     is_allowed = model.allows(guest, action)
+    staff = if model.allows_teacher(guest, action) { tess } else { chair }
+    if action is not :accept
+        and model.accounts.has(guest)
+        and not model.allows_teacher(guest, action) {
+      expect send(tess, guest, action) fails _
+    }
+
     if action is :accept {
       if codes.get(guest) is some(code) { expect is_accepted(code) == is_allowed }
     } else if action is :invite(role) and is_allowed {
-      codes[guest] = invite_by(chair, guest.name, role)
+      codes[guest] = invite_by(staff, guest.name, role)
     } else if is_allowed {
-      send(chair, guest, action)
+      send(staff, guest, action)
     } else if model.accounts.has(guest) {
       expect send(chair, guest, action) fails _
     }
