@@ -2,7 +2,6 @@
 
 ## Open questions
 - **Is someone who is only invited as a chair already one?** We took it that they aren't, since they can't have invited anyone. So disabling that invitation or lowering its role withdraws no other.
-- **May any teacher disable or enable any student?** They may now, even one whom they don't teach or whom the chair disabled. Otherwise that could be left to the chair.
 
 ## Rules that must always hold
 Who may see and do what:
@@ -16,7 +15,8 @@ Who may see and do what:
 | Writes remarks on a program | their own | their students' | only as its teacher |
 | Ticks, locks and accepts lengths | no | their students' | only as its teacher |
 | Changes a program's teacher | no | no | yes |
-| Invites and disables people | no | students | anyone, and gives roles |
+| Invites people | no | students | anyone, and gives roles |
+| Disables and enables people | no | no | anyone else |
 
 1. One piece satisfies at most one requirement, and only one that it's ticked for.
 2. If the pieces can meet every requirement, the app finds a way. If they can't, it meets as many as any arrangement could.
@@ -32,9 +32,11 @@ Who may see and do what:
 12. A student chooses their teacher when they start a program, and only the chair changes that.
 13. Time limits bear on "Ready", and never on the matching. Every piece adds to the total, whether it counts for a requirement or not.
 14. A program is never "Ready" with a piece or a length that no teacher of it has accepted.
+15. Only a chair disables or enables an account.
 
 ## Other rules that a user would notice
 - Anyone may join, and starts as a student. Teachers and the chair see everyone's name and email address. A student sees only the teachers' names.
+- A teacher can withdraw a student's invitation, unless a chair has disabled it, since inviting them afresh would undo that.
 - When a chair is disabled or loses that role, every unaccepted invitation whose role is then teacher or chair is withdrawn, whoever sent it, and its link stops working. People warns of this beforehand. Students' invitations stay.
 - A student has at most one program for each exam.
 - Each requirement takes one piece. For two studies, the chair lists two requirements.

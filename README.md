@@ -49,6 +49,9 @@ For every change that the server can make (src/state.stet and src/program_rules.
 
 The server also checks each of these on every change. When a new release starts on older data, it checks that the ids differ, that nobody is their own teacher, and that each program has its exam and its student.
 
+### Who disables people
+- Only a chair disables or enables an account (src/main.stet and src/people.stet). That a teacher can't replace a disabled invitation with a new one is only tested.
+
 ### What stays hidden
 - The replies to a student don't depend on other students' programs, or on whether there are any. A teacher's don't depend on programs that they don't teach. That includes refusals, counts and the order of lists, and still holds after the caller's own changes (src/privacy.stet).
 - Queries and mutations can only look inside a saved program through `access.read`. It opens one for its student, its teacher and a chair, and for nobody else.
@@ -70,7 +73,7 @@ All the proofs are about calls that return, so they don't rule out a panic. They
 - That an open screen hears nothing of a program that's hidden from it, even one that it was showing.
 - That no screen needs memory for every student's program at once.
 - That the invitations to be a teacher or a chair go when a chair does, links and all. Generated changes to accounts are compared with a plain model (src/people_model.tests).
-- Who may invite and disable people, and give roles, and that the teacher who is chosen for a program is one who teaches.
+- Who may invite people and give roles, and that the teacher who is chosen for a program is one who teaches.
 - The limits on how many pieces, requirements and remarks there are, reading a typed length, and all that the page shows.
 - Screens that are out of date, people acting at once, lost replies and restarts.
 

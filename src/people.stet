@@ -1,6 +1,6 @@
-// What teachers and chairs do to other people's accounts. Each can change those of a lower rank,
-// and chairs can also demote or disable each other. Nobody can change their own, so a chair is
-// always left.
+// What teachers and chairs do to other people's accounts. A teacher invites students. Only a chair
+// gives roles and disables people, including other chairs. Nobody can change their own account, so
+// a chair is always left.
 //
 // Nothing here sets a password or an address, since whoever can do that can sign in as anyone, and
 // read what's private to them. People choose their own passwords, by a link that's mailed to them.
@@ -35,7 +35,8 @@ pub data Person {
   role: Role,
   is_invited: Bool,
   is_disabled: Bool,
-  may_change: Bool,
+  may_change: Bool,  // Their role, and whether they're disabled.
+  may_withdraw: Bool,
 }
 
 pub Person is fields.Fields
@@ -48,8 +49,9 @@ export query list(staff: Staff) -> List<Person> {
     role: roles.with_rank(member.role),
     is_invited: member.invited,
     is_disabled: member.disabled,
-    may_change: member.role < staff.role
-      or (member.role == staff.role and roles.is_chair(staff.role) and member.id != staff.id),
+    may_change: roles.is_chair(staff.role) and member.id != staff.id,
+    may_withdraw: member.invited
+      and (roles.is_chair(staff.role) or (member.role < staff.role and not member.disabled)),
   })
 }
 
@@ -75,6 +77,8 @@ Invitation is backend.Change {
 
 // Removes someone who hasn't accepted, which ends their link and frees their address.
 export mutation withdraw(staff: Staff, edit db: State, edit tx: Tx, id: Text) {
+  // Otherwise a teacher could enable them, by inviting them afresh.
+  if tx.members.get(id)?.disabled == true { roles.check_is_chair(staff.role) }
   members.withdraw_invitation(edit tx, id, members.as_staff(staff), database)
   closing_names.keep(edit db, id)
   db.names.remove(id)
@@ -102,6 +106,7 @@ export mutation set_disabled(
     fails and members.disable never called and members.enable never called
   }
 
+  roles.check_is_chair(staff.role)
   if is_disabled {
     was_active_chair = accepted_chair(tx, id)?.disabled == false
     members.disable(edit tx, id, members.as_staff(staff), database)

@@ -159,3 +159,22 @@ test "a teacher can't undo a disabled invitation by withdrawing it and inviting 
     expect tess.send(Server.people.invite("bo", "bo@example.com", :student)) fails _
   })
 }
+
+test "all that a teacher is offered is to withdraw a student's invitation"
+    with scenarios, test_tabs {
+  play(() => {
+    (chair, (tess, _), _) = (signed_in("chair"), invited("tess", :teacher), invited("ann"))
+    _ = (
+      invite_by(chair, "bo", :student),
+      invite_by(chair, "cy", :student),
+      invite_by(chair, "di", :teacher),
+    )
+    chair.send(Server.people.set_disabled(id_of(chair, "cy"), true))
+    tab = tess.open_tab("/people")
+    expect tab.count(css("tbody button[aria-label^=Change]")) == 1
+    tab.click("Change bo@example.com")
+    expect tab.texts(css("[role=menuitem]")) == ["Withdraw invitation"]
+    tab.click("Withdraw invitation")
+    expect invitations(chair) == ["cy student", "di teacher"]
+  })
+}

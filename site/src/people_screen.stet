@@ -32,7 +32,7 @@ view PeopleScreen() at "/people" in Shell {
     view cell(person, field) {
       match field {
         "name" => <PersonName person={person}/>
-        "actions" => if person.may_change { <PersonMenu person={person} is_chair={@is_chair}/> }
+        "actions" => if person.may_change or person.may_withdraw { <PersonMenu person={person}/> }
         else => "{@table.cell_text(person, field)}"
       }
     }
@@ -48,7 +48,7 @@ view PersonName(person: Person) {
   if person.is_disabled { " " <span class="badge danger">"Disabled"</span> }
 }
 
-view PersonMenu(person: Person, is_chair: Bool) {
+view PersonMenu(person: Person) {
   // Taking a chair's powers away also ends other people's invitations, so that asks first.
   fn may_remove(question: Str, accept: Str) -> Bool {
     if person.role is not :chair or person.is_invited { return true }
@@ -70,13 +70,15 @@ view PersonMenu(person: Person, is_chair: Bool) {
 
   <menus.Menu class="ghost icon" aria-label="Change {person.email}">
     view label() { <Icon name={icons.ellipsis}/> }
-    for role in Role.all if is_chair and role != person.role key role {
-      <menus.MenuItem on.click={await set_role(role)}>"Make {role.name}"</menus.MenuItem>
+    if person.may_change {
+      for role in Role.all if role != person.role key role {
+        <menus.MenuItem on.click={await set_role(role)}>"Make {role.name}"</menus.MenuItem>
+      }
+      <menus.MenuItem on.click={await set_disabled(not person.is_disabled)}>
+        if person.is_disabled { "Enable" } else { "Disable" }
+      </menus.MenuItem>
     }
-    <menus.MenuItem on.click={await set_disabled(not person.is_disabled)}>
-      if person.is_disabled { "Enable" } else { "Disable" }
-    </menus.MenuItem>
-    if person.is_invited {
+    if person.may_withdraw {
       <menus.MenuItem on.click={Server.people.withdraw(person.id)}>
         "Withdraw invitation"
       </menus.MenuItem>
