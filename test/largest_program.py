@@ -75,7 +75,16 @@ with running_server():
     for number in range(REMARKS):
         student("remarks/add", id=program, text=longest(number, 1000))
 
+    shorter = details | {"length": "599:00"}
+    student("pieces/update", id=program, piece_id=PIECES, change={"was": details, "now": shorter})
+    assert chair("overview/list")[0]["verdict"] == "awaiting_review"
+    chair("reviews/accept_length", id=program, seen={"id": PIECES, "details": shorter})
+
+    chair("exams/set_closed", id=exam_id, is_closed=True)
+    student("account/rename", change={"was": "Ann", "now": longest("Bo", 100)})
+
 with running_server():
-    [row] = chair("overview/list")
-    assert (row["verdict"], row["met"], row["seconds"]) == ("ready", REQUIREMENTS, PIECES * 36_000), row
+    [row] = chair("overview/list", exam_id=exam_id)
+    assert (row["verdict"], row["met"], row["seconds"]) == ("ready", REQUIREMENTS, PIECES * 36_000 - 60), row
+    assert row["student"] == "Ann", row
     assert len(student("programs/one", id=program)["remarks"]) == REMARKS
