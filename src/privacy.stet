@@ -42,12 +42,12 @@ spec fn look_alike(user: User, a: State, b: State) -> Bool {
 // A name is only saved for a closed exam if it's on one of its programs. So those that are saved
 // for hidden programs may differ too.
 spec fn have_same_names(a: State, b: State, key: (Text, Text)) -> Bool {
+  if a.exams.row(key.0)?.is_closed != true { return true }
   stored = a.programs.row(key) else return true
   program = stored.read(private_rows.read_as(stored.owner)) else return true
   (student, teacher) = (key, (key.0, program.teacher_id))
-  a.exams.row(key.0)?.is_closed != true
-    or (identical(a.names_at_closing.row(student), b.names_at_closing.row(student))
-      and identical(a.names_at_closing.row(teacher), b.names_at_closing.row(teacher)))
+  identical(a.names_at_closing.row(student), b.names_at_closing.row(student))
+    and identical(a.names_at_closing.row(teacher), b.names_at_closing.row(teacher))
 }
 
 type Outcome<T, E> = replied(T) | refused(E)
@@ -116,6 +116,11 @@ pub type PieceMutation =
   | accept_length(Seen<ReviewedPiece>)
 
 fn PieceMutation.send(self, user: User, edit db: State, id: ProgramId) -> PieceDetails? {
+  // It only touches one program, in an open exam, so no saved name comes into it.
+  claim identical(db, State { ..old db, programs: db.programs })
+  claim db.programs.differs_only_at(old db.programs, id.key())
+  claim if succeeds { db.exams.row(id.exam_id)?.is_closed == false }
+
   match self {
     :add(details) => pieces.add(user, edit db, id, details)
     :update(piece_id, change) => return pieces.update(user, edit db, id, piece_id, change)
@@ -141,6 +146,7 @@ pub fn piece_mutations_tell_nothing(
   proved require look_alike(user, a, b)
   claim result
 
+  proof programs_open_alike(user, a, b)
   writes_alike(user, edit a, edit b, db => mutation.send(user, edit db, id))
 }
 
