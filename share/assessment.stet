@@ -3,16 +3,20 @@
 part proofs/assessment
 
 import ./matching
-import ./repertoire { Piece }
+import ./repertoire { Piece, played, reserves }
 import ./rivalries
 import ./syllabus { ExamDetails, Requirement }
 
 // A requirement, and the piece that satisfies it.
 pub data Match { requirement: Requirement, piece: Piece?, is_competing: Bool }
 
-// Some requirements, and every piece that's ticked for any of them. There are too few of those, and
-// a new piece for any one of the requirements would meet one more.
-pub data Shortage { requirements: List<Requirement>, pieces: List<Piece> }
+// Some requirements, and every played piece that's ticked for any of them. There are too few of
+// those, and a new piece for any one of the requirements would meet one more.
+pub data Shortage {
+  requirements: List<Requirement>,
+  pieces: List<Piece>,
+  reserves: List<Piece>,  // Those that are ticked for any of them, in the order added.
+}
 
 pub fn Shortage.missing_count(self) -> Int {
   claim @pieces.size + result == @requirements.size
@@ -37,7 +41,8 @@ pub data Assessment {
   shortages: List<Shortage>,
   seconds: Int,
   timing: Timing,
-  to_review: Int,  // How many pieces are waiting for the teacher.
+  to_review: Int,  // How many pieces are waiting for the teacher, reserves included.
+  plays_waiting_piece: Bool,
 }
 
 // ## The terms that the claims use
@@ -107,6 +112,13 @@ pub spec fn is_real(shortage: Shortage, requirements: [Requirement], pieces: [Pi
     and shortage.pieces.size < shortage.requirements.size
 }
 
+pub spec fn names_its_reserves(shortage: Shortage, listed: [Piece]) -> Bool {
+  every piece in shortage.reserves { listed.has(piece) } and every piece in listed {
+    shortage.reserves.has(piece)
+      == (piece.is_reserve and any named in shortage.requirements { piece.ticks.has(named.id) })
+  }
+}
+
 pub spec fn are_separate(a: Shortage, b: Shortage) -> Bool {
   every named in a.requirements { not b.requirements.has(named) }
     and every piece in a.pieces { not b.pieces.has(piece) }
@@ -147,14 +159,22 @@ pub spec fn is_timing_of(exam: ExamDetails, seconds: Int, found: Timing) -> Bool
 
 // ## Assessing
 
-pub fn assess(exam: ExamDetails, requirements: [Requirement], pieces: [Piece]) -> Assessment {
+// `listed` is all of a program's pieces, reserves included.
+pub fn assess(exam: ExamDetails, requirements: [Requirement], listed: [Piece]) -> Assessment {
   claim result.matches.size == requirements.size
   claim every r in 0..requirements.size { result.matches[r].requirement == requirements[r] }
 
-  // A requirement is only satisfied by one of the program's pieces that's ticked for it.
+  // A requirement is only satisfied by one of the played pieces that's ticked for it.
   claim every found in result.matches {
-    if found.piece is some(piece) { pieces.has(piece) and piece.ticks.has(found.requirement.id) }
+    if found.piece is some(piece) {
+      played(listed).has(piece) and piece.ticks.has(found.requirement.id)
+    }
   }
+
+  // A reserve never counts, and adds nothing to the time.
+  claim every found in result.matches { found.piece?.is_reserve != true }
+  claim result.seconds
+    == listed.sum(piece => if piece.is_reserve { 0 } else { Int(piece.details.length.seconds) })
 
   // No piece counts twice.
   claim every a, first in result.matches {
@@ -165,30 +185,37 @@ pub fn assess(exam: ExamDetails, requirements: [Requirement], pieces: [Piece]) -
 
   // If there's any way to meet every requirement, they're all met.
   claim every chosen: List<Piece> {
-    if meets_all(requirements, pieces, chosen) {
+    if meets_all(requirements, played(listed), chosen) {
       every found in result.matches { found.piece is not none }
     }
   }
 
   // If not, as many are met as by any other way of using the pieces.
-  claim is_most_met(requirements, pieces, result.met_count())
+  claim is_most_met(requirements, played(listed), result.met_count())
 
   // Every unmet requirement competes, and those that are shown as competing really have too few
   // pieces among them.
   claim every found in result.matches { found.piece is not none or found.is_competing }
-  claim if have_distinct_ids(requirements, pieces) {
-    explain(result.shortages, result.matches, requirements, pieces)
+  claim if have_distinct_ids(requirements, played(listed)) {
+    explain(result.shortages, result.matches, requirements, played(listed))
   }
+
+  claim every shortage in result.shortages { names_its_reserves(shortage, listed) }
 
   // A requirement only competes if it could be the one that goes without.
   claim every r, found in result.matches {
-    if found.is_competing { can_go_without(requirements, pieces, r, result.met_count()) }
+    if found.is_competing {
+      can_go_without(requirements, played(listed), r, result.met_count())
+    }
   }
 
-  claim result.seconds == pieces.sum(piece => Int(piece.details.length.seconds))
+  claim result.seconds == played(listed).sum(piece => Int(piece.details.length.seconds))
   claim is_timing_of(exam, result.seconds, result.timing)
-  claim result.to_review == pieces.count(piece => piece.accepted_length() != piece.details.length)
+  claim result.to_review == listed.count(piece => piece.accepted_length() != piece.details.length)
+  claim result.plays_waiting_piece
+    == any piece in played(listed) { piece.accepted_length() != piece.details.length }
 
+  pieces = played(listed)
   options = options_for(requirements, pieces)
   best = matching.best(options)
   prove every chosen: List<Piece> {
@@ -219,7 +246,7 @@ pub fn assess(exam: ExamDetails, requirements: [Requirement], pieces: [Piece]) -
   }
 
   groups = rivalries.of(options, best)
-  shortages = groups.map(group => shortage_of(requirements, pieces, group))
+  shortages = groups.map(group => shortage_of(requirements, listed, group))
   prove if have_distinct_ids(requirements, pieces) {
     explain(shortages, matches, requirements, pieces)
   } by {
@@ -227,8 +254,14 @@ pub fn assess(exam: ExamDetails, requirements: [Requirement], pieces: [Piece]) -
   }
 
   seconds = pieces.sum(piece => Int(piece.details.length.seconds))
-  to_review = pieces.count(piece => piece.is_waiting())
-  Assessment { matches, shortages, seconds, timing: timing(exam, seconds), to_review }
+  Assessment {
+    matches,
+    shortages,
+    seconds,
+    timing: timing(exam, seconds),
+    to_review: listed.count(piece => piece.is_waiting()),
+    plays_waiting_piece: pieces.any(piece => piece.is_waiting()),
+  }
 }
 
 // The ids are sorted so that changing the playing order doesn't change what each piece counts for.
@@ -240,13 +273,13 @@ fn options_for(requirements: [Requirement], pieces: [Piece]) -> List<List<Int>> 
   })
 }
 
-fn shortage_of(requirements: [Requirement], pieces: [Piece], group: [Int]) -> Shortage {
+fn shortage_of(requirements: [Requirement], listed: [Piece], group: [Int]) -> Shortage {
   require every r in group { 0 <= r < requirements.size }
-  claim names(result, requirements, pieces, group)
+  claim names(result, requirements, played(listed), group) and names_its_reserves(result, listed)
 
   rivals = group.map(r => copy requirements[r])
-  wanted = pieces.filter(piece => rivals.any(rival => piece.ticks.has(rival.id)))
-  Shortage { requirements: rivals, pieces: wanted }
+  wanted = listed.filter(piece => rivals.any(rival => piece.ticks.has(rival.id)))
+  Shortage { requirements: rivals, pieces: played(wanted), reserves: reserves(wanted) }
 }
 
 fn timing(exam: ExamDetails, seconds: Int) -> Timing {
@@ -283,8 +316,8 @@ pub fn Assessment.verdict(self) -> Verdict {
       and @timing is :fits
       and every found in @matches { found.piece is not none })
 
-  claim if result is :ready { @to_review == 0 }
-  claim if result is :awaiting_review { @to_review != 0 }
+  claim if result is :ready { not @plays_waiting_piece }
+  claim if result is :awaiting_review { @plays_waiting_piece }
 
   // An unmet requirement comes before the time.
   claim (result is :falls_short) == any found in @matches { found.piece is none }
@@ -297,19 +330,20 @@ pub fn Assessment.verdict(self) -> Verdict {
   match @timing {
     :under(_) => :too_short
     :over(_) => :too_long
-    :fits => if @to_review == 0 { :ready } else { :awaiting_review }
+    :fits => if @plays_waiting_piece { :awaiting_review } else { :ready }
   }
 }
 
-// A program is called ready just if the exam has requirements, its pieces can meet them all, it
-// lasts as long as the jury allows, and the teacher has accepted each piece at its present length.
+// A program is called ready just if the exam has requirements, its played pieces can meet them all,
+// they last as long as the jury allows, and the teacher has accepted each at its present length.
 pub proof fn ready_just_if_acceptable(
   exam: ExamDetails,
   requirements: [Requirement],
-  pieces: [Piece],
+  listed: [Piece],
 ) {
+  spec pieces = played(listed)
   spec seconds = pieces.sum(piece => Int(piece.details.length.seconds))
-  claim if assess(exam, requirements, pieces) returns found {
+  claim if assess(exam, requirements, listed) returns found {
     (found.verdict() is :ready)
       == (requirements.size > 0
         and is_timing_of(exam, seconds, :fits)
@@ -317,13 +351,13 @@ pub proof fn ready_just_if_acceptable(
         and every piece in pieces { piece.accepted_length() == piece.details.length })
   }
 
-  prove if assess(exam, requirements, pieces) returns found and found.verdict() is :ready {
+  prove if assess(exam, requirements, listed) returns found and found.verdict() is :ready {
     pieces.size > 0
       and meets_all(requirements, pieces, found.matches.map(it => it.piece else pieces[0]))
   }
 }
 
-// As the page promises, one more piece for any competing requirement meets one more.
+// As the page promises, one more played piece for any competing requirement meets one more.
 pub proof fn one_more_piece_helps(
   exam: ExamDetails,
   requirements: [Requirement],
@@ -333,7 +367,7 @@ pub proof fn one_more_piece_helps(
   r: Int,
 ) {
   require more == pieces + [extra], every piece in pieces { piece.id != extra.id }
-  require 0 <= r < requirements.size, extra.ticks.has(requirements[r].id)
+  require 0 <= r < requirements.size, extra.ticks.has(requirements[r].id), not extra.is_reserve
 
   claim if assess(exam, requirements, pieces) returns before
       and assess(exam, requirements, more) returns after {
@@ -341,24 +375,25 @@ pub proof fn one_more_piece_helps(
   }
 
   prove every chosen: List<Piece?> {
-    if meets_some(requirements, pieces, chosen) and chosen[r] is none {
-      meets_some(requirements, more, chosen.with_item_at(r, some(extra)))
+    if meets_some(requirements, played(pieces), chosen) and chosen[r] is none {
+      meets_some(requirements, played(more), chosen.with_item_at(r, some(extra)))
     }
   }
 }
 
-// The pieces of which any one could go, and as many requirements still be met.
-pub fn spare_pieces(requirements: [Requirement], pieces: [Piece]) -> List<Piece> {
-  claim every piece in result { pieces.has(piece) }
+// The played pieces of which any one could go, and as many requirements still be met.
+pub fn spare_pieces(requirements: [Requirement], listed: [Piece]) -> List<Piece> {
+  claim every piece in result { played(listed).has(piece) }
   claim every met: Int {
-    if is_most_met(requirements, pieces, met) {
-      every piece in pieces {
+    if is_most_met(requirements, played(listed), met) {
+      every piece in played(listed) {
         result.has(piece)
-          == is_most_met(requirements, pieces.filter(other => other.id != piece.id), met)
+          == is_most_met(requirements, played(listed).filter(other => other.id != piece.id), met)
       }
     }
   }
 
+  pieces = played(listed)
   met = most_met(requirements, pieces)
   pieces.filter(
     piece => most_met(requirements, pieces.filter(other => other.id != piece.id)) == met

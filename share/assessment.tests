@@ -67,6 +67,25 @@ test "a piece that waits stops a program from being ready, and changes no other 
   expect assess(any_time, [], pieces).verdict() is :no_requirements
 }
 
+test "a reserve counts for nothing, and is named by the shortage that it could help" {
+  options: List<List<Int>> = [[1, 2], [1, 3, 4], [5], [6]]
+  var pieces = pieces_for(options).reversed()
+  for edit piece in pieces { piece.is_reserve = piece.id is 2..=5 }
+
+  found = assess(any_time, requirements_for(options), pieces)
+  expect found.met_count() == 2 and found.seconds == 600
+  expect found.shortages.map(ids_in) == [([10, 11], [1]), ([12], [])]
+  expect found.shortages.map(it => it.reserves.map(piece => piece.id)) == [[2, 3, 4], [5]]
+  expect spare_pieces(requirements_for(options), pieces).is_empty()
+}
+
+test "a waiting reserve is to review, and doesn't stop a program from being ready" {
+  var pieces = pieces_for([[1]])
+  pieces[5] = Piece { ..pieces[5], standing: :proposed, is_reserve: true }
+  found = assess(any_time, requirements_for([[1]]), pieces)
+  expect found.verdict() is :ready and found.to_review == 1
+}
+
 test "shortages account for all that's unmet, and name every piece" (drawn: FewRequirements) {
   options = as_options(drawn)
   found = assessed(options)
@@ -152,7 +171,7 @@ test "shortages can't be split further, and follow the chair's order" (seed: u32
     rivals = rivals_of(first, competing, pieces)
     wanted = pieces.filter(piece => rivals.any(it => piece.ticks.has(it.id)))
     if rivals[0] == first {
-      expected.push(Shortage { requirements: rivals, pieces: wanted })
+      expected.push(Shortage { requirements: rivals, pieces: wanted, reserves: [] })
     }
   }
 

@@ -24,9 +24,12 @@ pub data Piece {
 
   // The length that the teacher last accepted, while the student's differs from it.
   changed_from: Length? = none,
+
+  is_reserve: Bool = false,  // It's on the shortlist, but isn't played.
 }
   where (standing is not :proposed or ticks.is_empty())
     and (changed_from is none or (standing is :reviewed and changed_from != details.length))
+    and not (is_reserve and standing is :locked)
 
 pub fn Piece.name(self) -> Text { "{@details.composer}, {@details.title}" }
 
@@ -68,6 +71,7 @@ pub fn Piece.mark_reviewed(edit self) {
 }
 
 pub fn Piece.set_locked(edit self, is_locked: Bool) {
+  require not (is_locked and @is_reserve)
   claim (@standing is :locked) == is_locked
   claim @changed_from == if is_locked { none } else { old @changed_from }
   claim identical(self, Piece { ..old self, standing: @standing, changed_from: @changed_from })
@@ -91,6 +95,14 @@ pub fn Piece.set_tick(edit self, requirement_id: Int, is_ticked: Bool) {
   } else if not @ticks.has(requirement_id) {
     @ticks.push(requirement_id)
   }
+}
+
+// The pieces that the jury will hear, in playing order.
+pub fn played(listed: [Piece]) -> List<Piece> { listed.filter(piece => not piece.is_reserve) }
+
+// The others, in the order that they were added.
+pub fn reserves(listed: [Piece]) -> List<Piece> {
+  listed.filter(piece => piece.is_reserve).sorted_by(piece => piece.id)
 }
 
 // To rename a piece is to change its composer or its title.

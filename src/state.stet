@@ -46,7 +46,7 @@ pub data Remark { author_id: Text, text: RemarkText, written: Moment }
 
 pub data Program {
   teacher_id: Text,
-  pieces: List<Piece> = [],  // In the order that they're played.
+  pieces: List<Piece> = [],  // Played pieces in their order, with the reserves among them.
   next_piece_id: Int = 1,
   remarks: List<Remark> = [],  // Oldest first.
 }
