@@ -105,15 +105,56 @@ pub fn reserves(listed: [Piece]) -> List<Piece> {
   listed.filter(piece => piece.is_reserve).sorted_by(piece => piece.id)
 }
 
+// Pieces may have changed places, or gone in or out of reserve, but that's all. None is added or
+// deleted, and each keeps its ticks, its review and its accepted length.
+pub spec fn are_only_moved(before: [Piece], after: [Piece]) -> Bool {
+  after.size == before.size
+    and every piece in after {
+      any earlier in before { is_same_piece(earlier, piece) }
+    }
+    and every earlier in before {
+      any piece in after { is_same_piece(earlier, piece) }
+    }
+    and if before.all_distinct(it => it.id) { after.all_distinct(it => it.id) }
+}
+
+pub spec fn is_same_piece(a: Piece, b: Piece) -> Bool {
+  a.id == b.id
+    and a.details == b.details
+    and a.standing == b.standing
+    and a.ticks == b.ticks
+    and a.changed_from == b.changed_from
+}
+
+// Returns the piece's new position. One that's brought in is played last.
+pub fn set_reserve(edit listed: List<Piece>, at: Size, is_reserve: Bool) -> Size {
+  require at < listed.size, not (is_reserve and listed[at].standing is :locked)
+  claim are_only_moved(old listed, listed)
+  claim result < listed.size and listed[result] == Piece { ..(old listed)[at], is_reserve }
+
+  is_brought_in = listed[at].is_reserve and not is_reserve
+  listed[at].is_reserve = is_reserve
+  if not is_brought_in { return at }
+  piece = listed.remove(at)
+  listed.push(piece)
+  listed.size - 1
+}
+
+// Locking a reserve brings it in.
+pub fn set_locked(edit listed: List<Piece>, at: Size, is_locked: Bool) {
+  place = if is_locked { set_reserve(edit listed, at, false) } else { at }
+  listed[place].set_locked(is_locked)
+}
+
 // To rename a piece is to change its composer or its title.
-pub type PieceChange = retime | rename | remove
+pub type PieceChange = retime | rename | remove | put_in_reserve
 
 // Returns why a piece's standing rules out this change, or none if it doesn't. The server goes by
 // this, and so do the page's buttons. The first row that matches wins.
 pub table Standing.refusal(self, change: PieceChange, is_teacher: Bool) -> Str? {
-  :locked   | :remove | true  => "Unlock this piece first."
-  _         | _       | true  => none
-  :locked   | _       | false => "Your teacher has locked this piece, so it has to stay as it is."
-  :reviewed | :rename | false => "Your teacher has reviewed this piece, so only they can rename it. To play something else, add that as a new piece."
-  _         | _       | false => none
+  :locked   | :remove or :put_in_reserve | true  => "Unlock this piece first."
+  _         | _                          | true  => none
+  :locked   | _                          | false => "Your teacher has locked this piece, so it has to stay as it is."
+  :reviewed | :rename                    | false => "Your teacher has reviewed this piece, so only they can rename it. To play something else, add that as a new piece."
+  _         | _                          | false => none
 }

@@ -139,8 +139,8 @@ pub fn supervised_keys(db: State, user: User) -> List<(Text, Text)> {
   db.programs.all_with_key(it => it.teacher, user.id).keys()
 }
 
-// To arrange is to add, edit, move or remove pieces, and to review is to tick and lock them, and
-// accept their lengths.
+// To arrange is to add, edit, move or remove pieces, reserves included, and to review is to tick
+// and lock them, and accept their lengths.
 pub type Action = arrange | remark | review | withdraw | change_teacher
 
 // Returns why someone may not do this to a program, or none if they may. The first row that

@@ -77,9 +77,10 @@ test "no other student or teacher can tell what's in a program" with scenarios {
 
 const guess = details_of("Chopin", "Étude", "4:20")
 
-// An edit is compared with what's saved, so its refusal could confirm a guess.
+// An edit is compared with what's saved, so its refusal could confirm a guess, as a move's could.
 fn try_edit(outsider: TestClient, id: ProgramId) {
   _ = outsider.post_call(Server.pieces.update(id, 1, Edit.of(guess, guess)))
+  _ = outsider.post_call(Server.pieces.set_reserve(id, 1, true))
 }
 
 // List what a lower role may use after `except`, so that a route that's added later is refused too.

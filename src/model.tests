@@ -25,6 +25,8 @@ type PieceStep =
   | rename(title: Few)
   | retime(minutes: Few)
   | move_last
+  | put_in_reserve
+  | bring_in
   | remove
   | tick(requirement_id: Few)
   | untick(requirement_id: Few)
@@ -34,7 +36,7 @@ type PieceStep =
   | accept
 
 type Step =
-  | add(title: Few)
+  | add(title: Few, is_reserve: Bool)
   | change(which: Few, how: PieceStep)
   | remark
   | swap_teacher
@@ -69,7 +71,7 @@ fn Model.allows(self, person: Person, step: Step) -> Bool {
   match step {
     :close_or_reopen | :swap_teacher => person is :chair
     :remark => is_student or is_teacher
-    :add(title) => (is_student or is_teacher)
+    :add(title, _) => (is_student or is_teacher)
       and not @pieces.any(it => it.details.title == gnossienne(title).title)
     :change(which, how) => {
       piece = @piece(which)
@@ -79,8 +81,8 @@ fn Model.allows(self, person: Person, step: Step) -> Bool {
       keeps_review = title == piece.details.title or piece.standing is :proposed
       match how {
         :rename(_) | :retime(_) => is_teacher or (is_student and not is_locked and keeps_review)
-        :move_last => is_student or is_teacher
-        :remove => (is_student or is_teacher) and not is_locked
+        :move_last | :bring_in => is_student or is_teacher
+        :remove | :put_in_reserve => (is_student or is_teacher) and not is_locked
         :tick(_) | :untick(_) | :lock | :unlock | :review | :accept => is_teacher
       }
     }
@@ -89,16 +91,17 @@ fn Model.allows(self, person: Person, step: Step) -> Bool {
 
 fn Model.apply(edit self, person: Person, step: Step) {
   match step {
-    :add(title) => {
-      @pieces.push(Piece { id: @next_id, details: gnossienne(title) })
+    :add(title, is_reserve) => {
+      @pieces.push(Piece { id: @next_id, details: gnossienne(title), is_reserve })
       @next_id += 1
     }
     :change(which, how) => {
       at = which % @pieces.size
       piece = @pieces.remove(at)
+      goes_last = how is :move_last or (piece.is_reserve and how is :bring_in | :lock)
       if how is not :remove {
         @pieces.insert(
-          if how is :move_last { @pieces.size } else { at },
+          if goes_last { @pieces.size } else { at },
           changed(piece, how, person is :ann),
         )
       }
@@ -122,7 +125,9 @@ fn changed(piece: Piece, how: PieceStep, is_student: Bool) -> Piece {
       Piece { ..reviewed, ticks: piece.ticks + [Int(id)] }
     }
     :untick(id) => Piece { ..reviewed, ticks: piece.ticks.filter(it => it != id) }
-    :lock => Piece { ..piece, standing: :locked, changed_from: none }
+    :lock => Piece { ..piece, standing: :locked, changed_from: none, is_reserve: false }
+    :put_in_reserve => Piece { ..piece, is_reserve: true }
+    :bring_in => Piece { ..piece, is_reserve: false }
     :unlock => Piece { ..piece, standing: :reviewed }
     :review => reviewed
     :accept => Piece { ..piece, changed_from: none }
@@ -143,7 +148,7 @@ fn retimed(piece: Piece, details: PieceDetails, is_student: Bool) -> Piece {
 fn send(client: TestClient, made: Studio, tom_id: Text, model: Model, step: Step) {
   id = made.id
   match step {
-    :add(title) => client.send(Server.pieces.add(id, gnossienne(title)))
+    :add(title, is_reserve) => client.send(Server.pieces.add(id, gnossienne(title), is_reserve))
     :remark => client.send(Server.remarks.add(id, "Hello"))
     :close_or_reopen => client.send(Server.exams.set_closed(id.exam_id, not model.is_closed))
     :swap_teacher => {
@@ -162,6 +167,8 @@ fn send(client: TestClient, made: Studio, tom_id: Text, model: Model, step: Step
       match how {
         :rename(_) | :retime(_) => _ = client.send(Server.pieces.update(id, piece.id, change))
         :move_last => client.send(Server.pieces.move(id, piece.id, none))
+        :put_in_reserve | :bring_in =>
+          client.send(Server.pieces.set_reserve(id, piece.id, how is :put_in_reserve))
         :remove => client.send(Server.pieces.remove(id, Seen.of(piece)))
         :tick(it) | :untick(it) =>
           client.send(Server.reviews.set_tick(id, seen, it, how is :tick(_)))
@@ -193,12 +200,14 @@ fn check_steps(steps: [Step], prefers_student: Bool) {
 
     program = made.program()
     expect program.pieces == model.pieces and program.remarks.size == model.remark_count
-    options = [1, 2, 3].map(id => model.pieces.filter(it => it.ticks.has(id)).map(it => it.id))
+    playing = model.pieces.filter(it => not it.is_reserve)
+    options = [1, 2, 3].map(id => playing.filter(it => it.ticks.has(id)).map(it => it.id))
     waiting = model.pieces.count(it => it.standing is :proposed or it.changed_from is not none)
     for person in Person.all {
       rows = clients[Int(person)].send(Server.overview.list(made.id.exam_id))
       expect rows.size == Int(person == model.teacher or person is :chair)
       expect rows.all(row => row.met == most_met_by_trial(options))
+      expect rows.all(row => row.seconds == playing.sum(it => Int(it.details.length.seconds)))
       expect rows.all(row => row.to_review == waiting)
     }
   }
@@ -211,7 +220,7 @@ test "the server agrees with a plain model" (steps: Steps, prefers_student: Bool
 
 test "each step on a piece agrees with the model, whatever its standing" with scenarios {
   set_time_limit(5m)
-  first: PieceStep = each(:retime(1), :tick(1), :lock)
+  first: PieceStep = each(:retime(1), :tick(1), :lock, :put_in_reserve)
   later: List<PieceStep> = [
     :rename(1), :retime(2), :tick(2), :untick(1), :review, :accept, :remove, :unlock,
   ]
@@ -219,7 +228,27 @@ test "each step on a piece agrees with the model, whatever its standing" with sc
   var steps: List<Step> = [:change(1, first)]
   if is_closed { steps.push(:close_or_reopen) }
   steps += later.map(how => Step.change(1, how))
-    + [Step.change(1, :move_last), :add(1), :remark, :swap_teacher]
+    + [Step.change(1, :move_last), :add(1, false), :remark, :swap_teacher]
+  prefers_student = each(false, true)
+  play(() => check_steps(steps, prefers_student))
+}
+
+test "moves in and out of reserve agree with the model" with scenarios {
+  set_time_limit(5m)
+  way_in: PieceStep = each(:bring_in, :lock)
+  steps: List<Step> = [
+    :add(1, true),
+    :change(1, :tick(1)),
+    :change(1, :retime(2)),
+    :change(1, :bring_in),
+    :change(1, :put_in_reserve),
+    :change(1, :unlock),
+    :change(1, way_in),
+    :change(3, :put_in_reserve),
+    :close_or_reopen,
+    :change(2, :bring_in),
+    :change(1, :put_in_reserve),
+  ]
   prefers_student = each(false, true)
   play(() => check_steps(steps, prefers_student))
 }

@@ -1,5 +1,5 @@
-// Adding, editing, ordering and removing a program's pieces, which its student and its teacher both
-// do.
+// Adding, editing, ordering and removing a program's pieces, and moving them in and out of reserve,
+// which its student and its teacher both do.
 import calls { Edit, Seen }
 import server/backend { User }
 import ../share/ordering
@@ -11,14 +11,20 @@ import ./program_rules
 import ./programs
 import ./state { Program, State }
 
-export mutation add(user: User, edit db: State, id: ProgramId, details: PieceDetails) {
+export mutation add(
+  user: User,
+  edit db: State,
+  id: ProgramId,
+  details: PieceDetails,
+  is_reserve: Bool = false,
+) {
   var program = access.program_to(db, user, id, :arrange).program
   if program.pieces.size >= max_pieces {
     fail calls.invalid("A program can have up to {max_pieces} pieces.")
   }
 
   check_is_listed_once(program, program.next_piece_id, details)
-  program.pieces.push(Piece { id: program.next_piece_id, details })
+  program.pieces.push(Piece { id: program.next_piece_id, details, is_reserve })
   program.next_piece_id += 1
   programs.save(edit db, id, program)
 }
@@ -70,6 +76,21 @@ fn move_piece(edit program: Program, piece_id: Int, before: Int?) {
   claim if (old program).ids().are_sound() { program.ids().are_sound() }
 
   ordering.move(edit program.pieces, piece_id, before, piece => piece.id)
+}
+
+export mutation set_reserve(
+  user: User,
+  edit db: State,
+  id: ProgramId,
+  piece_id: Int,
+  is_reserve: Bool,
+) {
+  opened = access.program_to(db, user, id, :arrange)
+  var program = opened.program
+  at = position_of(program, piece_id)
+  if is_reserve { opened.check_may(:put_in_reserve, program.pieces[at]) }
+  _ = repertoire.set_reserve(edit program.pieces, at, is_reserve)
+  programs.save(edit db, id, program)
 }
 
 export mutation remove(user: User, edit db: State, id: ProgramId, seen: Seen<Piece>) {

@@ -85,12 +85,18 @@ test "a piece can't be listed twice, and a program has up to 40" with scenarios 
     expect made.ann.send(Server.pieces.update(made.id, adagio, change)) fails e
       and e.kind is :invalid
 
+    // Reserves share both rules.
+    is_reserve = each(false, true)
     for number in 4..=40 {
-      made.ann.send(Server.pieces.add(made.id, details_of("Satie", "{number}", "1")))
+      adding = Server.pieces.add(made.id, details_of("Satie", "{number}", "1"), is_reserve)
+      made.ann.send(adding)
+      if number == 4 {
+        expect refusal(() => made.ann.send(adding)) == "That piece is already in the program."
+      }
     }
 
-    expect refusal(() => made.ann.send(Server.pieces.add(made.id, details_of("Satie", "41", "1"))))
-      == "A program can have up to 40 pieces."
+    last = Server.pieces.add(made.id, details_of("Satie", "41", "1"), each(false, true))
+    expect refusal(() => made.ann.send(last)) == "A program can have up to 40 pieces."
   })
 }
 

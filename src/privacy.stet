@@ -106,9 +106,10 @@ fn writes_alike<T, E>(
 }
 
 pub type PieceMutation =
-  | add(PieceDetails)
+  | add(details: PieceDetails, is_reserve: Bool)
   | update(piece_id: Int, change: Edit<PieceDetails>)
   | move(piece_id: Int, before: Int?)
+  | set_reserve(piece_id: Int, is_reserve: Bool)
   | remove(Seen<Piece>)
   | set_tick(seen: Seen<ReviewedPiece>, requirement_id: Int, is_ticked: Bool)
   | set_locked(seen: Seen<ReviewedPiece>, is_locked: Bool)
@@ -122,9 +123,11 @@ fn PieceMutation.send(self, user: User, edit db: State, id: ProgramId) -> PieceD
   claim if succeeds { db.exams.row(id.exam_id)?.is_closed == false }
 
   match self {
-    :add(details) => pieces.add(user, edit db, id, details)
+    :add(details, is_reserve) => pieces.add(user, edit db, id, details, is_reserve)
     :update(piece_id, change) => return pieces.update(user, edit db, id, piece_id, change)
     :move(piece_id, before) => pieces.move(user, edit db, id, piece_id, before)
+    :set_reserve(piece_id, is_reserve) =>
+      pieces.set_reserve(user, edit db, id, piece_id, is_reserve)
     :remove(seen) => pieces.remove(user, edit db, id, seen)
     :set_tick(seen, requirement_id, is_ticked) =>
       reviews.set_tick(user, edit db, id, seen, requirement_id, is_ticked)

@@ -39,7 +39,7 @@ export mutation set_locked(
 ) {
   var program = access.program_to(db, user, id, :review).program
   at = position_if_unchanged(program, seen)
-  program.pieces[at].set_locked(is_locked)
+  repertoire.set_locked(edit program.pieces, at, is_locked)
   programs.save(edit db, id, program)
 }
 

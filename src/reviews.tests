@@ -132,6 +132,23 @@ test "a lock and a removal at the same moment can't both succeed" with scenarios
   }))
 }
 
+test "a lock and a move to reserve at the same moment leave the piece played" with scenarios {
+  play(() => simulate(only: [], () => {
+    made = studio_with_pieces()
+    piece = seen(made, etude)
+    (_, answer) = tasks.all(
+      () => made.tess.send(Server.reviews.set_locked(made.id, piece, true)),
+      () => refusal(() => made.ann.send(Server.pieces.set_reserve(made.id, etude, true))),
+    )
+    expect piece_in(made, etude).standing is :locked and not piece_in(made, etude).is_reserve
+    if answer == locked {
+      expect titles_in(made) == ["Étude", "Adagio", "Fanfares"]
+    } else {
+      expect answer == "It was allowed." and titles_in(made) == ["Adagio", "Fanfares", "Étude"]
+    }
+  }))
+}
+
 test "ticks and new pieces that arrive together are all kept, through a power loss" with scenarios {
   play(() => {
     made = studio_with_pieces()

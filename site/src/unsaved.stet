@@ -1,5 +1,6 @@
 // Drops, ticks and locks show before the server has answered. If it refuses one, that goes back.
 import ../../share/ordering
+import ../../share/repertoire
 import ../../src/pieces
 import ../../src/programs { Program }
 import ../../src/reviews
@@ -18,8 +19,8 @@ pub helper with_changes(saved: Program) {
     }
 
     for call in Server.reviews.set_locked.pending.filter(it => it.args.id == saved.id) {
-      if edit shown.first_where(it => it.id == call.args.seen.value.id) is some(piece) {
-        piece.set_locked(call.args.is_locked)
+      if shown.find_where(it => it.id == call.args.seen.value.id) is some(at) {
+        repertoire.set_locked(edit shown, at, call.args.is_locked)
       }
     }
 
