@@ -79,7 +79,9 @@ label.tick:not(:has(:checked)) { border: 1px solid var(--border) }
 .to-review { display: flex; flex-basis: 100%; gap: .75rem; align-items: center; margin: 0 }
 .to-review button { font-size: inherit }
 .lock[aria-pressed=true] { background: var(--primary); color: var(--primary-foreground) }
-@media (min-width: 44rem) { .piece-fields { grid-template-columns: 2fr 3fr 5rem auto } }
+@media (min-width: 44rem) { .piece-fields { grid-template-columns: 2fr 3fr 5rem } }
+.reserves { margin-top: 1rem }
+.reserves .pieces.fixed > li { border-style: dashed; background: none }
 
 /* Why it falls short */
 .shortage { display: grid; grid-template-columns: auto minmax(0, 1fr); gap: .35rem .6rem; padding: .85rem 1rem; border-radius: var(--radius); background: var(--warning-soft); overflow-wrap: anywhere }

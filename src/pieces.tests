@@ -1,4 +1,4 @@
-import test_tabs { css }
+import test_tabs { BrowserTab, css }
 import server/scenarios { TestClient, kill, start, wait }
 import ../share/playing_time { length }
 import ../share/repertoire { Composer, PieceTitle }
@@ -6,6 +6,8 @@ import ./account { joined }
 import ./main { play }
 import ./people { invited }
 import ./programs { Studio, studio }
+import ./requirements { modern, slow, study }
+import ./reviews { retitle, seen, set_lock, tick }
 
 pub fn details_of(composer: Composer, title: PieceTitle, time: Str) -> PieceDetails {
   PieceDetails { composer, title, length: length(time) }
@@ -173,5 +175,151 @@ test "a piece whose reply is lost is added once" with scenarios, test_tabs {
     tab.click("Add piece")
     wait(20s)
     expect tab.texts(css(".piece h3")) == ["Fugue"] and tab.count(css(".field-error")) == 0
+  })
+}
+
+// ## Reserves
+
+// The ids of the pieces that `studio_with_shortlist` has.
+pub const chopin = 1
+pub const beethoven = 2
+pub const messiaen = 3
+pub const ligeti = 4
+pub const bach = 6
+
+// Ann plays the first three, which meet every requirement and last 24:00. Tess has reviewed all
+// six.
+pub fn studio_with_shortlist() -> Studio {
+  made = studio()
+  add_reviewed(made, details_of("Chopin", "Étude", "4:00"), [study, slow], is_reserve: false)
+  add_reviewed(made, details_of("Beethoven", "Adagio", "6:00"), [slow], is_reserve: false)
+  add_reviewed(made, details_of("Messiaen", "Regard", "14:00"), [modern], is_reserve: false)
+  add_reviewed(made, details_of("Ligeti", "Fanfares", "3:30"), [study, modern])
+  add_reviewed(made, details_of("Schumann", "Träumerei", "2:30"), [slow])
+  add_reviewed(made, details_of("Bach", "Toccata", "7:00"), [])
+  made
+}
+
+pub fn add_reviewed(made: Studio, details: PieceDetails, ticks: [Int], is_reserve: Bool = true) {
+  made.ann.send(Server.pieces.add(made.id, details, is_reserve))
+  added = made.program().pieces.last() else panic("it was just added")
+  made.tess.send(Server.reviews.mark_reviewed(made.id, seen(made, added.id)))
+  tick(made, added.id, ticks)
+}
+
+// Returns the titles in the played list, and those in the list of reserves.
+pub fn lists_in(tab: BrowserTab) -> (List<Text>, List<Text>) {
+  (tab.texts(css("section > :not(.reserves) .piece h3")), tab.texts(css(".reserves .piece h3")))
+}
+
+test "a reserve keeps its ticks, and counts for nothing until it's brought in"
+    with scenarios, test_tabs {
+  play(() => {
+    made = studio_with_shortlist()
+    tab = made.open(made.ann)
+    expect tab.texts(css(".figure"))
+      == ["3 of 3 requirements met Too long", "24:00 of music, 4:00 too long"]
+    expect tab.is_visible("Every piece is needed or locked, so look for a shorter one to swap in.")
+    tab.click("Put Messiaen, Regard in reserve")
+    expect tab.texts(css(".figure"))
+      == ["2 of 3 requirements met Falls short", "10:00 of music, 5:00 too short"]
+    expect tab.texts(css(".shortage :is(h3, li, p)")) == [
+      "No played piece is ticked for Modern work",
+      "Ticked, but in reserve:",
+      "Messiaen, Regard",
+      "Ligeti, Fanfares",
+    ]
+    expect tab.count(css(".segment")) == 2
+      and tab.texts(css(".chart-piece > span")) == ["Étude", "Adagio", "Needs a piece"]
+
+    tab.click("Bring in Ligeti, Fanfares")
+    expect tab.texts(css(".figure"))
+      == ["3 of 3 requirements met Too short", "13:30 of music, 1:30 too short"]
+    expect lists_in(tab) == (["Étude", "Adagio", "Fanfares"], ["Regard", "Träumerei", "Toccata"])
+    tab.click("Jury sheet")
+    expect tab.texts(css(".sheet li strong")) == ["Chopin", "Beethoven", "Ligeti"]
+
+    kill()
+    start([])
+    expect piece_in(made, messiaen).ticks == [modern] and piece_in(made, messiaen).is_reserve
+    again = Server.pieces.add(made.id, details_of("Messiaen", "Regard", "14:00"))
+    expect refusal(() => made.ann.send(again)) == "That piece is already in the program."
+  })
+}
+
+test "reserves stay in the order added, and one that's brought in is played last"
+    with scenarios, test_tabs {
+  play(() => {
+    made = studio_with_shortlist()
+    tab = made.open(made.ann)
+    for (field, text) in [("Composer", "Grieg"), ("Title", "Notturno"), ("Length", "3")] {
+      tab.type(field, text)
+    }
+
+    tab.click("Add as a reserve")
+    tab.click("Put Chopin, Étude in reserve")
+    tab.click("Bring in Chopin, Étude")
+    expect lists_in(tab).0 == ["Adagio", "Regard", "Étude"]
+    tab.click("Remove Bach, Toccata")
+    expect tab.is_visible("It's in reserve, so just as many requirements will be met.")
+    tab.click("Remove")
+    for name in ["Chopin, Étude", "Messiaen, Regard", "Beethoven, Adagio"] {
+      tab.click("Put {name} in reserve")
+    }
+
+    expect tab.is_visible("Every piece is in reserve.")
+    all: List<Text> = ["Étude", "Adagio", "Regard", "Fanfares", "Träumerei", "Notturno"]
+    chair_tab = made.open(made.chair)
+    expect lists_in(tab) == ([], all) and lists_in(chair_tab) == ([], all)
+    expect chair_tab.count(css(".piece button")) == 0
+  })
+}
+
+test "competing requirements name the reserves that are ticked for any of them"
+    with scenarios, test_tabs {
+  play(() => {
+    made = studio_with_shortlist()
+    made.ann.send(Server.pieces.set_reserve(made.id, beethoven, true))
+    expect made.open(made.ann).texts(css(".shortage :is(h3, li)")) == [
+      "Study and Slow movement are competing for 1 piece",
+      "Chopin, Étude",
+      "Beethoven, Adagio",
+      "Ligeti, Fanfares",
+      "Schumann, Träumerei",
+    ]
+  })
+}
+
+test "a locked piece can't be put in reserve, and locking a reserve brings it in at once"
+    with scenarios, test_tabs {
+  play(() => {
+    made = studio_with_shortlist()
+    set_lock(made, messiaen, true)
+    putting = Server.pieces.set_reserve(made.id, messiaen, true)
+    expect refusal(() => made.tess.send(putting)) == "Unlock this piece first."
+    expect refusal(() => made.ann.send(putting)).starts_with("Your teacher has locked this piece")
+    tab = made.open(made.tess)
+    expect not tab.is_visible("Put Messiaen, Regard in reserve")
+    tab.set_network(:late_request(5s))
+    tab.click("Lock Bach, Toccata")
+    for delay in [0s, 15s] {
+      wait(delay)
+      expect lists_in(tab) == (["Étude", "Adagio", "Regard", "Toccata"], ["Fanfares", "Träumerei"])
+      expect tab.is_visible("31:00")
+    }
+  })
+}
+
+test "a reserve goes back if its lock is refused, and the teacher is told"
+    with scenarios, test_tabs {
+  play(() => {
+    made = studio_with_shortlist()
+    tab = made.open(made.tess)
+    tab.set_network(:late_request(5s))
+    tab.click("Lock Bach, Toccata")
+    expect retitle(made, bach, "Toccata", "8:00") == "It was allowed."
+    wait(15s)
+    expect lists_in(tab).1 == ["Fanfares", "Träumerei", "Toccata"]
+    expect tab.has_text(css("body"), "changed since")
   })
 }

@@ -3,7 +3,7 @@ import icons { Icon }
 import locale
 import ../../share/assessment { assess, Assessment }
 import ../../share/playing_time { clock }
-import ../../share/repertoire { Piece }
+import ../../share/repertoire { Piece, played }
 import ../../src/programs { ProgramId }
 import ./addresses
 import ./layout { Shell }
@@ -34,7 +34,7 @@ view JurySheet(
       <p>"From the class of {@program.teacher.name}"</p>
     </hgroup>
     <ol>
-      for piece in @program.pieces { <Entry piece={piece} assessment={@assessment}/> }
+      for piece in played(@program.pieces) { <Entry piece={piece} assessment={@assessment}/> }
     </ol>
     <Totals assessment={@assessment}/>
   </article>

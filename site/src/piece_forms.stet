@@ -20,7 +20,10 @@ pub view NewPieceForm(id: ProgramId) {
       <Field id="new-composer" label="Composer" name="composer" required/>
       <Field label="Title" name="title" required autocomplete="off"/>
       <Field label="Length" name="length" placeholder="4:30" required autocomplete="off"/>
-      <button class="primary">"Add piece"</button>
+    </div>
+    <div class="row">
+      <button class="primary" name="is_reserve" value="false">"Add piece"</button>
+      <button name="is_reserve" value="true">"Add as a reserve"</button>
     </div>
   </form>
 }

@@ -1,22 +1,26 @@
-// A program's pieces, in playing order.
+// A program's pieces in playing order, and its reserves.
 import calls
 import icons { Icon }
 import extra/sortable { Sortable }
 import widgets/dialog
 import ../../share/assessment { spare_pieces, Assessment }
-import ../../share/repertoire { Piece, PieceChange }
+import ../../share/repertoire { Piece, PieceChange, played, reserves }
 import ../../src/pieces
-import ../../src/programs { Program }
+import ../../src/programs { Program, ProgramId }
 import ./piece_forms { NewPieceForm, PieceEditor }
 import ./review_controls { LengthChanged, LockButton, TickBoxes }
 
 pub view PieceList(program: Program, assessment: Assessment) {
+  live playing = played(program.pieces)
+
   if program.pieces.is_empty() {
     <p class="empty">"There are no pieces in this program yet."</p>
+  } else if @playing.is_empty() {
+    <p class="empty">"Every piece is in reserve."</p>
   } else if program.allowed.has(:arrange) {
     <Sortable
       class="pieces"
-      items={program.pieces}
+      items={@playing}
       id={piece => piece.id}
       name={piece => piece.name()}
       label="Pieces"
@@ -28,13 +32,29 @@ pub view PieceList(program: Program, assessment: Assessment) {
       }
     </Sortable>
   } else {
-    <ul class="pieces fixed" aria-label="Pieces">
-      for piece in program.pieces {
-        <li><PieceRow program={program} assessment={assessment} piece={piece}/></li>
-      }
-    </ul>
+    <FixedList label="Pieces" program={program} assessment={assessment} listed={@playing}/>
   }
   if program.allowed.has(:arrange) { <NewPieceForm id={program.id}/> }
+}
+
+pub view ReserveList(program: Program, assessment: Assessment) {
+  live listed = reserves(program.pieces)
+
+  if not @listed.is_empty() {
+    <div class="stack reserves">
+      <h2>"Reserves"</h2>
+      <p class="muted">"These keep their ticks, but aren't played and count for nothing."</p>
+      <FixedList label="Reserves" program={program} assessment={assessment} listed={@listed}/>
+    </div>
+  }
+}
+
+view FixedList(label: Str, program: Program, assessment: Assessment, listed: [Piece]) {
+  <ul class="pieces fixed" aria-label={label}>
+    for piece in listed {
+      <li><PieceRow program={program} assessment={assessment} piece={piece}/></li>
+    }
+  </ul>
 }
 
 view PieceRow(program: Program, assessment: Assessment, piece: Piece) {
@@ -98,6 +118,9 @@ view ArrangeButtons(program: Program, piece: Piece) {
     }
   }
 
+  if refusal(program, piece, :put_in_reserve) is none {
+    <ReserveButton id={program.id} piece={piece}/>
+  }
   if refusal(program, piece, :retime) is none {
     <button
       class="ghost icon"
@@ -128,12 +151,29 @@ view ArrangeButtons(program: Program, piece: Piece) {
   }
 }
 
+view ReserveButton(id: ProgramId, piece: Piece) {
+  <button
+    class="ghost icon"
+    aria-label={
+      if piece.is_reserve { "Bring in {piece.name()}" } else { "Put {piece.name()} in reserve" }
+    }
+    data-tip={if piece.is_reserve { "Bring in, to be played last" } else { "Put in reserve" }}
+    on.click={await Server.pieces.set_reserve(id, piece.id, not piece.is_reserve)}
+  >
+    <Icon
+      name={if piece.is_reserve { icons.arrow_up_from_line } else { icons.arrow_down_to_line }}
+    />
+  </button>
+}
+
 fn refusal(program: Program, piece: Piece, change: PieceChange) -> Text? {
   piece.standing.refusal(change, program.part is :teacher)
 }
 
 fn cost_of_removing(program: Program, piece: Piece) -> Str {
-  if spare_pieces(program.exam.requirements, program.pieces).has(piece) {
+  if piece.is_reserve {
+    "It's in reserve, so just as many requirements will be met."
+  } else if spare_pieces(program.exam.requirements, program.pieces).has(piece) {
     "The other pieces meet just as many requirements without it."
   } else {
     "Without it, one fewer requirement will be met."

@@ -4,12 +4,13 @@ import icons { Icon }
 import router
 import widgets/dialog
 import ../../share/assessment { assess }
+import ../../share/repertoire { played }
 import ../../src/programs { Program, ProgramId }
 import ./addresses
 import ./exam_parts { ClosedNotice, ExamFacts }
 import ./layout { Shell }
 import ./matching_chart { MatchingChart }
-import ./piece_list { PieceList }
+import ./piece_list { PieceList, ReserveList }
 import ./remark_list { RemarkList }
 import ./shortage_notes { ShortageNotes }
 import ./teacher_field { TeacherField }
@@ -46,6 +47,7 @@ view ProgramScreen(exam_id: Text, student_id: Text) at "/programs/{exam_id}/{stu
     <section class="stack">
       <h2>"Pieces, in playing order"</h2>
       <PieceList program={@program} assessment={@assessment}/>
+      <ReserveList program={@program} assessment={@assessment}/>
     </section>
     <section class="stack findings">
       <h2>"The jury's requirements"</h2>
@@ -53,7 +55,7 @@ view ProgramScreen(exam_id: Text, student_id: Text) at "/programs/{exam_id}/{stu
         <p class="empty">"The chair hasn't listed any requirements yet."</p>
       } else {
         <ShortageNotes shortages={@assessment.shortages}/>
-        <MatchingChart assessment={@assessment} pieces={@program.pieces}/>
+        <MatchingChart assessment={@assessment} pieces={played(@program.pieces)}/>
       }
     </section>
     <section class="stack">

@@ -4,10 +4,14 @@ import ../../share/assessment { Shortage }
 
 pub view ShortageNotes(shortages: [Shortage]) {
   // A requirement that has no piece at all competes with nothing, so those share one note.
-  live unticked = shortages.filter(it => it.pieces.is_empty()).flat_map(requirement_names)
+  live unticked = shortages.filter(has_no_ticks).flat_map(requirement_names)
 
-  for shortage in shortages if not shortage.pieces.is_empty() key shortage.requirements[0].id {
-    <Competition shortage={shortage}/>
+  for shortage in shortages if not has_no_ticks(shortage) key shortage.requirements[0].id {
+    if shortage.pieces.is_empty() {
+      <OnlyReserves shortage={shortage}/>
+    } else {
+      <Competition shortage={shortage}/>
+    }
   }
   if not @unticked.is_empty() {
     <div class="shortage unticked">
@@ -27,7 +31,29 @@ view Competition(shortage: Shortage) {
       for piece in shortage.pieces { <li>{piece.name()}</li> }
     </ul>
     <p>{remedy(shortage)}</p>
+    <Reserves shortage={shortage}/>
   </div>
+}
+
+view OnlyReserves(shortage: Shortage) {
+  <div class="shortage unticked">
+    <Icon name={icons.circle_dashed}/>
+    <h3>"No played piece is ticked for {listed(requirement_names(shortage), "or")}"</h3>
+    <Reserves shortage={shortage}/>
+  </div>
+}
+
+view Reserves(shortage: Shortage) {
+  if not shortage.reserves.is_empty() {
+    <p>"Ticked, but in reserve:"</p>
+    <ul>
+      for piece in shortage.reserves { <li>{piece.name()}</li> }
+    </ul>
+  }
+}
+
+fn has_no_ticks(shortage: Shortage) -> Bool {
+  shortage.pieces.is_empty() and shortage.reserves.is_empty()
 }
 
 fn requirement_names(shortage: Shortage) -> List<Text> {

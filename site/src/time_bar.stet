@@ -1,6 +1,7 @@
-// The pieces laid end to end, against the playing time that the jury allows.
+// The played pieces laid end to end, against the playing time that the jury allows.
 import ../../share/assessment { Assessment }
 import ../../share/playing_time { clock }
+import ../../share/repertoire { played }
 import ../../src/programs { Program }
 
 pub view TimeBar(program: Program, assessment: Assessment) {
@@ -24,7 +25,7 @@ pub view TimeBar(program: Program, assessment: Assessment) {
         style.width="{percent(@allowed_to - @allowed_from, @scale)}%"
       ></div>
     }
-    for piece in program.pieces {
+    for piece in played(program.pieces) {
       <div
         class="segment"
         class.extra={assessment.counted_as(piece.id) is none}
