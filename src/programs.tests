@@ -291,7 +291,7 @@ test "the jury sheet has the playing order, and what each piece counts for"
     tab.click("Jury sheet")
     expect tab.texts(css(".sheet hgroup > *")) == ["Piano", "ann", "From the class of tess"]
     expect tab.texts(css(".sheet li > *")).join(" | ")
-      == "Ligeti | Fanfares | 3:45 | Modern work | Chopin | Étude | 4:20 | Study | Mozart | Adagio | 7:10"
+      == "Ligeti | Fanfares | 3:45 | Modern work | Chopin | Étude | 4:20 | Study | Mozart | Adagio | 7:10 | Awaiting review"
     expect tab.texts(css(".sheet footer p"))
       == ["Playing time 15:15", "2 of 3 requirements met", "Not met: Slow movement"]
   })

@@ -430,3 +430,20 @@ test "a student can't make their program ready by adding a piece" with scenarios
     expect standing_of(made) == ("Ready", 6 * 60, 0)
   })
 }
+
+test "the jury sheet marks each piece that waits, until it's accepted" with scenarios, test_tabs {
+  play(() => {
+    made = studio_with_mazeppa()
+    retime(made, "9:00")
+    made.ann.send(Server.pieces.add(made.id, details_of("Chopin", "Waltz", "2:00")))
+    made.ann.send(Server.pieces.add(made.id, details_of("Grieg", "Notturno", "3:00"), true))
+    tab = made.open(made.chair)
+    tab.click("Jury sheet")
+    expect tab.texts(css(".sheet li > *")).join(" | ")
+      == "Liszt | Mazeppa | 9:00 | Study | Awaiting review | Chopin | Waltz | 2:00 | Awaiting review"
+    made.tess.send(Server.reviews.accept_length(made.id, seen(made, mazeppa)))
+    wait(2s)
+    expect tab.texts(css(".sheet li > *")).join(" | ")
+      == "Liszt | Mazeppa | 9:00 | Study | Chopin | Waltz | 2:00 | Awaiting review"
+  })
+}

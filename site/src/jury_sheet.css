@@ -7,6 +7,7 @@ p { margin: 0 }
 ol { margin-block: 2rem; padding: 1rem 0; border-block: 3px double var(--input); list-style: none }
 li { display: grid; grid-template-columns: 28% minmax(0, 1fr) auto; gap: .1rem 1rem; margin: 0; padding-block: .7rem; break-inside: avoid }
 li small { grid-column: 2; color: var(--muted-foreground); font-family: var(--font-sans); font-size: .7rem; letter-spacing: .08em; text-transform: uppercase }
+li .awaiting { justify-self: start; padding-inline: .4em; border: 1px solid; color: var(--warning); font-weight: 600 }
 
 @media print {
   .sheet-buttons { display: none }

@@ -48,6 +48,7 @@ view Entry(piece: Piece, assessment: Assessment) {
     if assessment.counted_as(piece.id) is some(requirement) {
       <small>{requirement.wording.name}</small>
     }
+    if piece.is_waiting() { <small class="awaiting">"Awaiting review"</small> }
   </li>
 }
 
