@@ -221,8 +221,9 @@ test "a shortage says how many more pieces it needs" with scenarios, test_tabs {
       tab.click("{name} for Ligeti, Fanfares")
     }
 
-    expect tab.texts(css(".shortage p"))
-      == ["A piece counts only once, so these 3 requirements need 2 more among them."]
+    expect tab.texts(css(".shortage p")) == [
+      "A piece counts only once, so these 3 requirements need 2 more. The first new piece may be for any of them, and the group may then change.",
+    ]
 
     tab.click("Study for Chopin, Étude")
     expect tab.texts(css(".shortage h3"))

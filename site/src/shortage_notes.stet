@@ -65,7 +65,7 @@ fn remedy(shortage: Shortage) -> Text {
   match shortage.missing_count() {
     1 if count == 2 => "A piece counts only once. One more, for either requirement, settles it."
     1 => "A piece counts only once. One more, for any of these {count} requirements, settles it."
-    else => "A piece counts only once, so these {count} requirements need {shortage.missing_count()} more among them."
+    else => "A piece counts only once, so these {count} requirements need {shortage.missing_count()} more. The first new piece may be for any of them, and the group may then change."
   }
 }
 
