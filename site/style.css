@@ -49,6 +49,7 @@ hgroup > .facts { margin-top: .4rem }
 @media (min-width: 44rem) { .requirement-fields { grid-template-columns: 1fr 2fr auto } }
 
 /* A program */
+.program-heading, .write-to { min-width: 0; overflow-wrap: anywhere }
 .eyebrow { font-weight: 500; text-decoration: none }
 .exam-offer > button { align-self: start; margin-top: auto }
 .workbench { display: grid; gap: 2rem; align-items: start }

@@ -26,7 +26,7 @@ view ProgramScreen(exam_id: Text, student_id: Text) at "/programs/{exam_id}/{stu
 
   <title>"{@program.student}: {@details.title}"</title>
   <header>
-    <hgroup>
+    <hgroup class="program-heading">
       <a class="eyebrow" href="/exams/{exam_id}">{@details.title}</a>
       <h1>
         if @program.part is :student { "Your program" } else { {@program.student} }

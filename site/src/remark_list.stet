@@ -34,7 +34,7 @@ pub view RemarkList(program: Program) {
       }
     >
       <div>
-        <label>
+        <label class="write-to">
           "Write to {if program.part is :student { program.teacher.name } else { program.student }}"
           <textarea name="text" required></textarea>
           <small>"The chair can read this too."</small>
