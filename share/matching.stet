@@ -228,3 +228,50 @@ fn find_piece(
 }
 
 pub fn Matching.met_count(self) -> Int { @pieces.count(piece => piece is not none) }
+
+// ## Leaving pieces out
+
+// An arrangement that meets every requirement, with the options that it was made from.
+pub type Complete { pub readonly options: List<List<Int>>, pub readonly pieces: List<Int?> }
+  claim is_arrangement(@options, @pieces) and is_complete(@pieces)
+
+pub spec fn has_no_complete(options: [List<Int>]) -> Bool {
+  every pieces: List<Int?> {
+    not (is_arrangement(options, pieces) and is_complete(pieces))
+  }
+}
+
+pub fn Complete.of(take options: List<List<Int>>) -> Complete? {
+  claim if result is some(found) { found.options == options } else { has_no_complete(options) }
+
+  pieces = best(options).pieces
+  if pieces.has(none) { none } else { Complete { options, pieces } }
+}
+
+// `fewer` has the same options, but for this piece.
+pub spec fn lacks_only(options: [List<Int>], piece: Int, fewer: [List<Int>]) -> Bool {
+  fewer.size == options.size and every r in 0..options.size {
+    every id: Int { fewer[r].has(id) == (options[r].has(id) and id != piece) }
+  }
+}
+
+// Returns none if the piece can't be spared. Only the requirement that had it looks for another,
+// which is far quicker than matching afresh.
+pub fn Complete.without(self, piece: Int) -> Complete? {
+  claim if result is some(found) { lacks_only(@options, piece, found.options) }
+  claim if result is none {
+    every other: List<Int?> {
+      if is_arrangement(@options, other) and is_complete(other) { other.has(some(piece)) }
+    }
+  }
+
+  options = @options.map(ids => ids.filter(id => id != piece))
+  var pieces = copy @pieces
+  if pieces.find(some(piece)) is some(holder) {
+    pieces[holder] = none
+    var is_asked = List.filled(options.size, false)
+    if not find_piece(options, holder, edit pieces, edit is_asked) { return none }
+  }
+
+  Complete { options, pieces }
+}

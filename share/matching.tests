@@ -44,3 +44,13 @@ test "a requirement competes just if a best arrangement can leave it out" (drawn
     expect is_competing == (most_met_by_trial(others) == most_met_by_trial(options))
   }
 }
+
+test "a piece can be left out just if the others meet every requirement" (drawn: FewRequirements) {
+  options = as_options(drawn)
+  var found = Complete.of(options)
+  for last in 0..=5 {
+    if last > 0 { found = found?.without(last) }
+    taken = List.filled_by(last, at => at + 1)
+    expect (found is not none) == (most_met_by_trial(options, taken: taken) == options.size)
+  }
+}
