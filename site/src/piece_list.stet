@@ -161,7 +161,7 @@ view ReserveButton(id: ProgramId, piece: Piece) {
     on.click={await Server.pieces.set_reserve(id, piece.id, not piece.is_reserve)}
   >
     <Icon
-      name={if piece.is_reserve { icons.arrow_up_from_line } else { icons.arrow_down_to_line }}
+      name={if piece.is_reserve { icons.list_plus } else { icons.list_minus }}
     />
   </button>
 }
