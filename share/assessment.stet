@@ -265,7 +265,7 @@ pub fn assess(exam: ExamDetails, requirements: [Requirement], listed: [Piece]) -
 }
 
 // The ids are sorted so that changing the playing order doesn't change what each piece counts for.
-fn options_for(requirements: [Requirement], pieces: [Piece]) -> List<List<Int>> {
+pub fn options_for(requirements: [Requirement], pieces: [Piece]) -> List<List<Int>> {
   claim are_options(requirements, pieces, result)
 
   requirements.map(requirement => {
@@ -282,7 +282,7 @@ fn shortage_of(requirements: [Requirement], listed: [Piece], group: [Int]) -> Sh
   Shortage { requirements: rivals, pieces: played(wanted), reserves: reserves(wanted) }
 }
 
-fn timing(exam: ExamDetails, seconds: Int) -> Timing {
+pub fn timing(exam: ExamDetails, seconds: Int) -> Timing {
   claim if seconds >= 0 { is_timing_of(exam, seconds, result) }
 
   if exam.min_minutes is some(least) and seconds < least * 60 {
