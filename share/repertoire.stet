@@ -140,6 +140,18 @@ pub fn set_reserve(edit listed: List<Piece>, at: Size, is_reserve: Bool) -> Size
   listed.size - 1
 }
 
+// Puts the pieces that have these ids in reserve, and plays all the others. Those that were already
+// played keep their order, and newcomers follow in the order that they were added.
+pub fn with_reserves(listed: [Piece], ids: [Int]) -> List<Piece> {
+  require every piece in listed { piece.standing is not :locked or not ids.has(piece.id) }
+  claim are_only_moved(listed, result)
+  claim every piece in result { piece.is_reserve == ids.has(piece.id) }
+
+  listed
+    .sorted_by(it => if it.is_reserve and not ids.has(it.id) { (true, it.id) } else { (false, 0) })
+    .map(piece => Piece { ..piece, is_reserve: ids.has(piece.id) })
+}
+
 // Locking a reserve brings it in.
 pub fn set_locked(edit listed: List<Piece>, at: Size, is_locked: Bool) {
   place = if is_locked { set_reserve(edit listed, at, false) } else { at }
