@@ -258,7 +258,7 @@ pub fn assess(exam: ExamDetails, requirements: [Requirement], listed: [Piece]) -
     matches,
     shortages,
     seconds,
-    timing: timing(exam, seconds),
+    timing: timing_for(exam, seconds),
     to_review: listed.count(piece => piece.is_waiting()),
     plays_waiting_piece: pieces.any(piece => piece.is_waiting()),
   }
@@ -282,7 +282,7 @@ fn shortage_of(requirements: [Requirement], listed: [Piece], group: [Int]) -> Sh
   Shortage { requirements: rivals, pieces: played(wanted), reserves: reserves(wanted) }
 }
 
-pub fn timing(exam: ExamDetails, seconds: Int) -> Timing {
+pub fn timing_for(exam: ExamDetails, seconds: Int) -> Timing {
   claim if seconds >= 0 { is_timing_of(exam, seconds, result) }
 
   if exam.min_minutes is some(least) and seconds < least * 60 {

@@ -47,7 +47,7 @@ test "every piece adds to the time, and a program may be exactly at a limit" {
   expect assessed([[1]]).seconds == 1_800
   exactly = ExamDetails { ..any_time, min_minutes: 30, max_minutes: 30 }
   expect assessed([[1]], exam: exactly).verdict() is :ready
-  expect timing(exactly, 1_799) == :under(1) and timing(exactly, 1_801) == :over(1)
+  expect timing_for(exactly, 1_799) == :under(1) and timing_for(exactly, 1_801) == :over(1)
   expect assessed([[1]], exam: ExamDetails { ..any_time, min_minutes: 31 }).verdict() is :too_short
   expect assessed([[1]], exam: ExamDetails { ..any_time, max_minutes: 29 }).verdict() is :too_long
   expect assessed([]).verdict() is :no_requirements

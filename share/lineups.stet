@@ -1,6 +1,6 @@
 // Searches a program's shortlist for the best set of pieces to play. A set goes by the ids of the
 // pieces that it leaves out, which are called `out`.
-import ./assessment { meets_all, options_for, timing }
+import ./assessment { meets_all, options_for, timing_for }
 import ./matching { Complete }
 import ./repertoire { Piece }
 import ./syllabus { ExamDetails, Requirement }
@@ -114,7 +114,7 @@ fn measured(exam: ExamDetails, listed: [Piece], out: [Int]) -> Lineup {
   claim result.out == out and is_measured(exam, listed, result)
 
   seconds = listed.sum(it => if out.has(it.id) { 0 } else { Int(it.details.length.seconds) })
-  gap = match timing(exam, seconds) {
+  gap = match timing_for(exam, seconds) {
     :fits => 0
     :under(distance) | :over(distance) => distance
   }

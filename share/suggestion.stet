@@ -1,5 +1,5 @@
 // The answer to "Suggest a program". Nothing here is saved.
-import ./assessment { assess, Assessment, Shortage, Timing }
+import ./assessment { assess, Assessment, Shortage, Timing, timing_for }
 import ./lineups
 import ./repertoire { Piece, played, reserves, with_reserves }
 import ./syllabus { ExamDetails, Requirement }
@@ -34,7 +34,7 @@ pub fn suggest(exam: ExamDetails, requirements: [Requirement], listed: [Piece]) 
   }
 
   if best.gap > 0 {
-    return :nearest(best.seconds, assessment.timing(exam, best.seconds))
+    return :nearest(best.seconds, timing_for(exam, best.seconds))
   }
 
   pieces = with_reserves(listed, best.out)

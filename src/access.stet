@@ -140,26 +140,30 @@ pub fn supervised_keys(db: State, user: User) -> List<(Text, Text)> {
 }
 
 // To arrange is to add, edit, move or remove pieces, reserves included, and to review is to tick
-// and lock them, and accept their lengths.
-pub type Action = arrange | remark | review | withdraw | change_teacher
+// and lock them, and accept their lengths. To suggest is to ask for a suggestion or to use it.
+pub type Action = arrange | suggest | remark | review | withdraw | change_teacher
 
 // Returns why someone may not do this to a program, or none if they may. The first row that
 // matches wins.
 table part_refusal(action: Action, part: Part, is_chair: Bool) -> Str? {
-  :arrange or :remark | :student or :teacher | _    => none
-  :arrange or :remark | _                    | _    => "Only its student and its teacher can change a program."
-  :review             | :teacher             | _    => none
-  :review             | _                    | _    => "Only the student's teacher can tick, lock or accept a piece."
-  :withdraw           | :student             | _    => none
-  :withdraw           | _                    | _    => "Only its student can withdraw a program."
-  :change_teacher     | :teacher or :chair   | true => none
-  :change_teacher     | _                    | _    => "Only the chair can change a program's teacher."
+  :arrange or :suggest or :remark | :student or :teacher | _    => none
+  :arrange or :suggest or :remark | _                    | _    => "Only its student and its teacher can change a program."
+  :review                         | :teacher             | _    => none
+  :review                         | _                    | _    => "Only the student's teacher can tick, lock or accept a piece."
+  :withdraw                       | :student             | _    => none
+  :withdraw                       | _                    | _    => "Only its student can withdraw a program."
+  :change_teacher                 | :teacher or :chair   | true => none
+  :change_teacher                 | _                    | _    => "Only the chair can change a program's teacher."
 }
 
 // The page is sent these answers too, so it offers only what the server would allow.
 pub fn Opened.refusal(self, action: Action) -> Str? {
   if part_refusal(action, @part, @is_chair) is some(reason) { return reason }
   if @exam.is_closed { return closed }
+  if action is :suggest and @exam.requirements.is_empty() {
+    return "The chair hasn't listed any requirements yet."
+  }
+
   if action is :withdraw and @program.pieces.any(piece => piece.standing is :locked) {
     return "Your teacher has locked a piece in this program, so it can't be withdrawn."
   }

@@ -1,4 +1,4 @@
-import calls { Edit }
+import calls { Edit, Seen }
 import server/access_test { Customer }
 import server/scenarios { TestClient, anonymous }
 import server/two_worlds
@@ -8,6 +8,8 @@ import ./people { invited }
 import ./requirements { piano_exam }
 import ./pieces { details_of, studio_with_pieces }
 import ./programs { studio }
+import ./reviews { ReviewedPiece }
+import ./suggestions
 
 // This fails if a user can see or change what's another's, or use what's only for staff. It finds
 // each export by itself, and what's meant to be shared is listed here.
@@ -24,6 +26,7 @@ test "each route keeps users apart" with scenarios {
     :shared_input("/_calls/programs/*", "exam_id"),
     :shared_input("/_calls/pieces/*", "exam_id"),
     :shared_input("/_calls/remarks/*", "exam_id"),
+    :shared_input("/_calls/suggestions/*", "exam_id"),
   ])
 }
 
@@ -100,6 +103,7 @@ fn set_up_users(name: Str) -> Customer {
   id = user.send(Server.programs.start(piano_exam(chair), leaver_id))
   user.send(Server.pieces.add(id, details_of("Chopin", "Étude for {name}", "4:20")))
   expect leaver.send(Server.programs.one(id)).part is :teacher
+  use_a_suggestion(user, leaver, id)
   Customer {
     people: [user],
     staff: [copy chair, copy teacher],  // They may see every user's data.
@@ -111,4 +115,17 @@ fn set_up_users(name: Str) -> Customer {
     refused: [(signed_out, "/_calls/account/me"), (teacher, only_for_chairs)],
     leavers: [(leaver, chair.new_call(Server.people.set_disabled(leaver_id, true)))],
   }
+}
+
+// There's only a suggestion to use once the teacher has ticked a piece for each requirement.
+fn use_a_suggestion(student: TestClient, teacher: TestClient, id: ProgramId) {
+  for number in 1..=3 {
+    details = details_of("Satie", "Gnossienne {number}", "6")
+    student.send(Server.pieces.add(id, details, true))
+    seen = Seen.of(ReviewedPiece { id: number + 1, details })
+    teacher.send(Server.reviews.set_tick(id, seen, number, true))
+  }
+
+  basis = student.send(Server.suggestions.ask(id)).basis
+  student.send(Server.suggestions.use(id, Seen.of(basis)))
 }

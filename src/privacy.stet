@@ -20,6 +20,7 @@ import ./reviews
 import ./reviews { ReviewedPiece }
 import ./roles { Role }
 import ./state { Program, RemarkText, State }
+import ./suggestions
 import ../share/syllabus
 
 // This doesn't call access.stet, or a mistake there would change the rule along with the code.
@@ -68,6 +69,7 @@ pub type Query =
   | exam_list
   | exam(id: Text)
   | program(id: ProgramId)
+  | suggestion(id: ProgramId)
   | mine
   | overview(exam_id: Text?)
 
@@ -83,6 +85,7 @@ pub fn queries_tell_nothing(user: User, a: State, b: State, query: Query) -> Pro
     :exam_list => reads_alike(a, b, db => exams.list(user, db))
     :exam(id) => reads_alike(a, b, db => exams.one(user, db, id))
     :program(id) => reads_alike(a, b, db => programs.one(user, db, id))
+    :suggestion(id) => reads_alike(a, b, db => suggestions.ask(user, db, id))
     :mine => reads_alike(a, b, db => programs.mine(user, db))
     :overview(exam_id) => reads_alike(a, b, db => overview.list(user, db, exam_id))
   }
@@ -115,6 +118,7 @@ pub type PieceMutation =
   | set_locked(seen: Seen<ReviewedPiece>, is_locked: Bool)
   | mark_reviewed(Seen<ReviewedPiece>)
   | accept_length(Seen<ReviewedPiece>)
+  | use_suggestion(Seen<suggestions.Basis>)
 
 fn PieceMutation.send(self, user: User, edit db: State, id: ProgramId) -> PieceDetails? {
   // It only touches one program, in an open exam, so no saved name comes into it.
@@ -134,6 +138,7 @@ fn PieceMutation.send(self, user: User, edit db: State, id: ProgramId) -> PieceD
     :set_locked(seen, is_locked) => reviews.set_locked(user, edit db, id, seen, is_locked)
     :mark_reviewed(seen) => reviews.mark_reviewed(user, edit db, id, seen)
     :accept_length(seen) => reviews.accept_length(user, edit db, id, seen)
+    :use_suggestion(seen) => suggestions.use(user, edit db, id, seen)
   }
 
   none

@@ -13,6 +13,7 @@ import ./requirements
 import ./reset
 import ./reviews
 import ./state { database }
+import ./suggestions
 import ./teachers
 
 // To keep one user from filling the server, add `calls_per_tenant` (`stet doc OVERLOAD`).
@@ -34,6 +35,7 @@ pub fn add(edit router: backend.Router) {
   requirements.add_routes(edit router)
   reset.add_routes(edit router)
   reviews.add_routes(edit router)
+  suggestions.add_routes(edit router)
   teachers.add_routes(edit router)
   backend.add_sign_out(edit router, database)
   router.background(() => account_mail.send_codes(database))

@@ -159,7 +159,11 @@ proof fn same_size<T: Exact>(a: [T], b: [T]) {
 }
 
 // `options` lists just the pieces that are ticked for each requirement.
-pub spec fn are_options(requirements: [Requirement], pieces: [Piece], options: [List<Int>]) -> Bool {
+pub spec fn are_options(
+  requirements: [Requirement],
+  pieces: [Piece],
+  options: [List<Int>],
+) -> Bool {
   options.size == requirements.size
     and every r in 0..requirements.size {
       every piece in pieces {

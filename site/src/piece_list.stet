@@ -160,9 +160,7 @@ view ReserveButton(id: ProgramId, piece: Piece) {
     data-tip={if piece.is_reserve { "Bring in, to be played last" } else { "Put in reserve" }}
     on.click={await Server.pieces.set_reserve(id, piece.id, not piece.is_reserve)}
   >
-    <Icon
-      name={if piece.is_reserve { icons.list_plus } else { icons.list_minus }}
-    />
+    <Icon name={if piece.is_reserve { icons.list_plus } else { icons.list_minus }}/>
   </button>
 }
 
