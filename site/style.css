@@ -91,6 +91,13 @@ label.tick:not(:has(:checked)) { border: 1px solid var(--border) }
 .shortage h3 { font-family: var(--font-sans); font-size: 1rem }
 .shortage ul { padding-inline-start: 1.1rem; font-family: var(--font-heading); font-style: italic }
 
+/* A suggestion */
+.suggestion { overflow-wrap: anywhere }
+.suggestion dl { display: grid; grid-template-columns: repeat(auto-fit, minmax(10rem, 1fr)); gap: .75rem; margin: 0 }
+.suggestion dt { color: var(--muted-foreground); font-size: .85rem }
+.suggestion dd { margin: 0 }
+.suggestion .number { flex: none }
+
 /* How it stands */
 .summary { display: grid; gap: 1rem 2.5rem }
 .summary > div { display: grid; gap: .75rem; align-content: start; min-width: 0; margin: 0 }

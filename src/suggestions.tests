@@ -1,6 +1,7 @@
 import calls { Edit }
 import tasks
-import server/scenarios { TestClient, power_loss, start }
+import test_tabs { BrowserTab, css }
+import server/scenarios { TestClient, power_loss, start, wait }
 import ../share/repertoire { played }
 import ../share/syllabus { ExamDetails, Wording }
 import ./account { joined }
@@ -9,7 +10,8 @@ import ./main { play }
 import ./overview
 import ./people { invited }
 import ./pieces {
-  bach, beethoven, chopin, details_of, ligeti, messiaen, piece_in, refusal, studio_with_shortlist,
+  add_reviewed, lists_in, bach, beethoven, chopin, details_of, ligeti, messiaen, piece_in, refusal,
+  studio_with_shortlist,
 }
 import ./programs { Studio }
 import ./remarks
@@ -151,5 +153,118 @@ test "there's nothing to suggest for an exam with no requirements" with scenario
 
     none_yet = "The chair hasn't listed any requirements yet."
     expect shortlist_refusals(made, made.ann, basis) == [none_yet, none_yet, "It was allowed."]
+  })
+}
+
+// ## Through the page
+
+// Asks for a suggestion, and returns all that it says. The dialog stays open.
+fn suggested(tab: BrowserTab) -> List<Text> {
+  if tab.is_visible("Close") { tab.click("Close") }
+  tab.click("Suggest a program")
+  tab.texts(css(".suggestion :is(h2, h3, p, dt, dd, li > div > *, .number, .shortage li)"))
+}
+
+const usual: List<Text> = [
+  "A program that would be ready",
+  "Comes in", "Ligeti, Fanfares", "Schumann, Träumerei",
+  "Goes into reserve", "Messiaen, Regard",
+  "Chopin, Étude", "Counts as Study", "4:00",
+  "Beethoven, Adagio", "Counts as Slow movement", "6:00",
+  "Ligeti, Fanfares", "Counts as Modern work", "3:30",
+  "Schumann, Träumerei", "Counts for nothing", "2:30",
+  "16:00 of music",
+]
+
+const ready: List<Text> = ["This program is already ready", "Nothing has to move."]
+
+test "a student reads a suggestion and uses it" with scenarios, test_tabs {
+  play(() => {
+    made = studio_with_shortlist()
+    expect not made.open(made.chair).is_visible("Suggest a program")
+    tab = made.open(made.ann)
+    expect suggested(tab) == usual
+    tab.click("Use this program")
+    expect lists_in(tab) == (["Étude", "Adagio", "Fanfares", "Träumerei"], ["Regard", "Toccata"])
+    expect tab.texts(css(".figure")) == ["3 of 3 requirements met Ready", "16:00 of music"]
+    expect suggested(tab) == ready and not tab.is_visible("Use this program")
+  })
+}
+
+test "a suggestion that's still on the screen is refused after a lock" with scenarios, test_tabs {
+  play(() => {
+    made = studio_with_shortlist()
+    tab = made.open(made.ann)
+    expect suggested(tab) == usual
+    set_lock(made, messiaen, true)
+    wait(2s)
+    for _ in 0..2 {
+      tab.click("Use this program")
+      expect tab.has_text(css(".suggestion"), stale)
+      expect composers_played(made) == "Chopin Beethoven Messiaen"
+    }
+
+    expect suggested(tab)[7..] == [
+      "Messiaen, Regard", "Counts as Modern work", "14:00",
+      "Ligeti, Fanfares", "Counts as Study", "3:30",
+      "Schumann, Träumerei", "Counts as Slow movement", "2:30",
+      "20:00 of music",
+    ]
+    set_lock(made, beethoven, true)
+    expect suggested(tab)[1].ends_with("The nearest total is 23:30, 3:30 too long.")
+    expect not tab.is_visible("Use this program")
+  })
+}
+
+test "a waiting piece is left out until it's accepted" with scenarios, test_tabs {
+  play(() => {
+    made = studio_with_shortlist()
+    expect retitle(made, messiaen, "Regard", "9:00") == "It was allowed."
+    tab = made.open(made.ann)
+    expect tab.texts(css(".figure"))
+      == ["3 of 3 requirements met Awaiting review", "19:00 of music"]
+    expect suggested(tab) == usual + ["1 waiting piece was left out."]
+    made.tess.send(Server.reviews.accept_length(made.id, seen(made, messiaen)))
+    expect suggested(tab) == ready
+  })
+}
+
+test "with no set to suggest, it shows which requirements lack pieces" with scenarios, test_tabs {
+  play(() => {
+    made = studio_with_shortlist()
+    made.ann.send(Server.pieces.remove(made.id, Seen.of(piece_in(made, messiaen))))
+    expect retitle(made, ligeti, "Fanfares", "3:00") == "It was allowed."
+    tab = made.open(made.tess)
+    expect suggested(tab) == [
+      "No set of these pieces would be ready",
+      "The pieces that aren't waiting can't meet every requirement, even with the reserves.",
+      "No accepted piece is ticked for Modern work",
+      "Ticked, but waiting for the teacher:",
+      "Ligeti, Fanfares",
+      "1 waiting piece was left out.",
+    ]
+    made.tess.send(Server.reviews.accept_length(made.id, seen(made, ligeti)))
+    shown = suggested(tab)
+    expect shown[1..5] == ["Comes in", "Ligeti, Fanfares", "Schumann, Träumerei", "Chopin, Étude"]
+    expect shown.last() == "15:30 of music"
+  })
+}
+
+test "with over 16 pieces to choose from, it asks for fewer" with scenarios, test_tabs {
+  play(() => {
+    made = studio_with_shortlist()
+    for number in 1..=10 {
+      add_reviewed(made, details_of("Satie", "{number}", "30"), [])
+    }
+
+    tab = made.open(made.ann)
+    expect suggested(tab) == usual
+    add_reviewed(made, details_of("Satie", "11", "30"), [])
+    expect suggested(tab) == [
+      "There are too many pieces to choose from",
+      "17 pieces are neither locked nor waiting, and a suggestion can choose from up to 16. Have some locked, or remove some.",
+    ]
+    set_lock(made, chopin, true)
+    expect suggested(tab) == usual
   })
 }

@@ -13,6 +13,7 @@ import ./matching_chart { MatchingChart }
 import ./piece_list { PieceList, ReserveList }
 import ./remark_list { RemarkList }
 import ./shortage_notes { ShortageNotes }
+import ./suggestion_dialog { SuggestButton }
 import ./teacher_field { TeacherField }
 import ./unsaved
 import ./verdict { Summary }
@@ -36,6 +37,7 @@ view ProgramScreen(exam_id: Text, student_id: Text) at "/programs/{exam_id}/{stu
     <div class="row">
       if @program.allowed.has(:change_teacher) { <ChangeTeacherButton program={@saved}/> }
       if @program.allowed.has(:withdraw) { <WithdrawButton program={@saved}/> }
+      if @program.allowed.has(:suggest) { <SuggestButton id={@program.id}/> }
       <a class="button" href={addresses.jury_sheet(@program.id)}>
         <Icon name={icons.scroll_text}/>"Jury sheet"
       </a>

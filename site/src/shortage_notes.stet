@@ -2,15 +2,21 @@
 import icons { Icon }
 import ../../share/assessment { Shortage }
 
-pub view ShortageNotes(shortages: [Shortage]) {
+// Which pieces fell short, and what to call the others that are ticked.
+pub table Among | others: Str {
+  played   | "Ticked, but in reserve:"
+  accepted | "Ticked, but waiting for the teacher:"
+}
+
+pub view ShortageNotes(shortages: [Shortage], among: Among = :played) {
   // A requirement that has no piece at all competes with nothing, so those share one note.
   live unticked = shortages.filter(has_no_ticks).flat_map(requirement_names)
 
   for shortage in shortages if not has_no_ticks(shortage) key shortage.requirements[0].id {
     if shortage.pieces.is_empty() {
-      <OnlyReserves shortage={shortage}/>
+      <OnlyReserves shortage={shortage} among={among}/>
     } else {
-      <Competition shortage={shortage}/>
+      <Competition shortage={shortage} among={among}/>
     }
   }
   if not @unticked.is_empty() {
@@ -21,7 +27,7 @@ pub view ShortageNotes(shortages: [Shortage]) {
   }
 }
 
-view Competition(shortage: Shortage) {
+view Competition(shortage: Shortage, among: Among) {
   live names = listed(requirement_names(shortage), "and")
 
   <div class="shortage competition">
@@ -31,21 +37,21 @@ view Competition(shortage: Shortage) {
       for piece in shortage.pieces { <li>{piece.name()}</li> }
     </ul>
     <p>{remedy(shortage)}</p>
-    <Reserves shortage={shortage}/>
+    <Reserves shortage={shortage} among={among}/>
   </div>
 }
 
-view OnlyReserves(shortage: Shortage) {
+view OnlyReserves(shortage: Shortage, among: Among) {
   <div class="shortage unticked">
     <Icon name={icons.circle_dashed}/>
-    <h3>"No played piece is ticked for {listed(requirement_names(shortage), "or")}"</h3>
-    <Reserves shortage={shortage}/>
+    <h3>"No {among.name} piece is ticked for {listed(requirement_names(shortage), "or")}"</h3>
+    <Reserves shortage={shortage} among={among}/>
   </div>
 }
 
-view Reserves(shortage: Shortage) {
+view Reserves(shortage: Shortage, among: Among) {
   if not shortage.reserves.is_empty() {
-    <p>"Ticked, but in reserve:"</p>
+    <p>{among.others}</p>
     <ul>
       for piece in shortage.reserves { <li>{piece.name()}</li> }
     </ul>
