@@ -4,8 +4,8 @@ import ../../share/assessment { Shortage }
 
 // Which pieces fell short, and what to call the others that are ticked.
 pub table Among | others: Str {
-  played   | "Ticked, but in reserve:"
-  accepted | "Ticked, but waiting for the teacher:"
+  played        | "Ticked, but in reserve:"
+  accepted      | "Ticked, but waiting for the teacher:"
 }
 
 pub view ShortageNotes(shortages: [Shortage], among: Among = :played) {

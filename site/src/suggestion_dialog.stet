@@ -26,6 +26,7 @@ view SuggestionDialog(id: ProgramId, answer: Answer, on.close) {
     <h2>{heading(answer.suggestion)}</h2>
     <form
       on.submit={
+        // allow(unchecked-edit): No refresh changes an answer, so this basis is the one that was read.
         await Server.suggestions.use(id, Seen.of(answer.basis))
         await on.close()
       }
