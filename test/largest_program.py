@@ -1,5 +1,6 @@
 #!/usr/bin/env python3
-"""Saves the largest program through the built server, kills that, and reads the program back."""
+"""Saves the largest program through the built server, times a suggestion for it, kills the server,
+and reads the program back."""
 import json
 import os
 import re
@@ -14,7 +15,7 @@ URL = os.environ["URL"]
 LOG = Path("server.log")
 PASSWORD = "a long enough password"
 SETTINGS = {"ADMIN_EMAIL": "chair@example.com", "ADMIN_PASSWORD": PASSWORD, "SMTP": "log"}
-REQUIREMENTS, PIECES, REMARKS = 24, 40, 200
+REQUIREMENTS, PIECES, REMARKS, OPTIONAL = 24, 40, 200, 16
 
 
 def wait_for_log(pattern):
@@ -52,6 +53,15 @@ def longest(number, size):
     return str(number).ljust(size, "𝄞")
 
 
+@contextmanager
+def within_two_seconds(what):
+    start = time.monotonic()
+    yield
+    seconds = time.monotonic() - start
+    print(f"{what} took {seconds:.2f} s")
+    assert seconds < 2, what
+
+
 chair, student = new_client(), new_client()
 with running_server():
     chair("account/sign_in", email="chair@example.com", password=PASSWORD)
@@ -71,6 +81,8 @@ with running_server():
         seen = {"id": piece_id, "details": details}
         for requirement_id in range(1, REQUIREMENTS + 1):
             chair("reviews/set_tick", id=program, seen=seen, requirement_id=requirement_id, is_ticked=True)
+        if OPTIONAL < piece_id < PIECES:
+            chair("reviews/set_locked", id=program, seen=seen, is_locked=True)
 
     for number in range(REMARKS):
         student("remarks/add", id=program, text=longest(number, 1000))
@@ -78,6 +90,15 @@ with running_server():
     shorter = details | {"length": "599:00"}
     student("pieces/update", id=program, piece_id=PIECES, change={"was": details, "now": shorter})
     assert chair("overview/list")[0]["verdict"] == "awaiting_review"
+
+    # All but one of the 65,536 sets meet the requirements, so the search can skip none of them.
+    with within_two_seconds("asking for a suggestion"):
+        answer = student("suggestions/ask", id=program)
+    with within_two_seconds("using it"):
+        student("suggestions/use", id=program, seen=answer["basis"])
+    [row] = chair("overview/list")
+    assert (row["verdict"], row["seconds"], row["to_review"]) == ("ready", (PIECES - 1) * 36_000, 1), row
+    student("pieces/set_reserve", id=program, piece_id=PIECES, is_reserve=False)
     chair("reviews/accept_length", id=program, seen={"id": PIECES, "details": shorter})
 
     chair("exams/set_closed", id=exam_id, is_closed=True)
