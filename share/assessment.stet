@@ -275,11 +275,19 @@ pub fn options_for(requirements: [Requirement], pieces: [Piece]) -> List<List<In
 
 fn shortage_of(requirements: [Requirement], listed: [Piece], group: [Int]) -> Shortage {
   require every r in group { 0 <= r < requirements.size }
-  claim names(result, requirements, played(listed), group) and names_its_reserves(result, listed)
+  claim names(result, requirements, played(listed), group)
+  claim names_its_reserves(result, listed)
 
   rivals = group.map(r => copy requirements[r])
-  wanted = listed.filter(piece => rivals.any(rival => piece.ticks.has(rival.id)))
-  Shortage { requirements: rivals, pieces: played(wanted), reserves: reserves(wanted) }
+  Shortage {
+    pieces: ticked_for(rivals, played(listed)),
+    reserves: ticked_for(rivals, reserves(listed)),
+    requirements: rivals,
+  }
+}
+
+fn ticked_for(rivals: [Requirement], pieces: [Piece]) -> List<Piece> {
+  pieces.filter(piece => rivals.any(rival => piece.ticks.has(rival.id)))
 }
 
 pub fn timing_for(exam: ExamDetails, seconds: Int) -> Timing {

@@ -1,5 +1,7 @@
 // Searches a program's shortlist for the best set of pieces to play. A set goes by the ids of the
 // pieces that it leaves out, which are called `out`.
+part proofs/lineups
+
 import ./assessment { meets_all, options_for, timing_for }
 import ./matching { Complete }
 import ./repertoire { Piece }
@@ -60,6 +62,17 @@ pub spec fn is_as_good(exam: ExamDetails, listed: [Piece], a: [Int], b: [Int]) -
   }
 }
 
+pub spec fn is_best(
+  exam: ExamDetails,
+  requirements: [Requirement],
+  listed: [Piece],
+  out: [Int],
+) -> Bool {
+  is_lineup(requirements, listed, out) and every other: List<Int> {
+    if is_lineup(requirements, listed, other) { is_as_good(exam, listed, out, other) }
+  }
+}
+
 pub spec fn is_measured(exam: ExamDetails, listed: [Piece], lineup: Lineup) -> Bool {
   lineup.seconds == seconds_of(listed, lineup.out)
     and lineup.gap == gap_of(exam, lineup.seconds)
@@ -75,21 +88,27 @@ pub fn is_optional(piece: Piece) -> Bool {
 
 // Returns none if the pieces that aren't waiting can't meet the requirements.
 pub fn best(exam: ExamDetails, requirements: [Requirement], listed: [Piece]) -> Lineup? {
-  spec ids_differ = listed.all_distinct(piece => piece.id)
-  claim if ids_differ and result is some(found) {
-    is_lineup(requirements, listed, found.out) and is_measured(exam, listed, found)
+  proved require listed.all_distinct(piece => piece.id)
+  claim if result is some(found) {
+    is_best(exam, requirements, listed, found.out) and is_measured(exam, listed, found)
   }
 
-  claim every other: List<Int> {
-    if ids_differ and is_lineup(requirements, listed, other) {
-      result is some(found) and is_as_good(exam, listed, found.out, other)
-    }
+  claim if result is none {
+    every other: List<Int> { not is_lineup(requirements, listed, other) }
   }
 
   waiting = listed.filter(piece => piece.is_waiting()).map(piece => piece.id)
   accepted = listed.filter(piece => not piece.is_waiting())
   undecided = listed.filter(is_optional).map(piece => piece.id).sorted()
-  best_from(exam, listed, undecided, waiting, try Complete.of(options_for(requirements, accepted)))
+  options = options_for(requirements, accepted)
+  prove every set: List<Int> {
+    is_lineup(requirements, listed, set)
+      == (agrees(listed, undecided, waiting, set) and can_do_without(options, set))
+  } by {
+    lineups_are_the_branch(requirements, listed, accepted, undecided, waiting, options, set)
+  }
+
+  best_from(exam, listed, undecided, waiting, try Complete.of(options))
 }
 
 // Tries each undecided piece both in and out. `met` shows that the requirements can be met with all
@@ -101,7 +120,13 @@ fn best_from(
   out: [Int],
   met: Complete,
 ) -> Lineup {
+  proved require is_branch(listed, undecided, out, met.options)
+  decreases undecided.size
+  claim is_best_of_branch(exam, listed, undecided, out, met.options, result)
+
   id = undecided.first() else return measured(exam, listed, out)
+
+  // allow(deep-input): Each call decides another piece, and a program has few of them.
   with_it = best_from(exam, listed, undecided[1..], out, met)
   still_met = met.without(id) else return with_it
   without_it = best_from(exam, listed, undecided[1..], out + [id], still_met)

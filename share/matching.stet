@@ -270,7 +270,15 @@ pub fn Complete.without(self, piece: Int) -> Complete? {
   if pieces.find(some(piece)) is some(holder) {
     pieces[holder] = none
     var is_asked = List.filled(options.size, false)
-    if not find_piece(options, holder, edit pieces, edit is_asked) { return none }
+    if not find_piece(options, holder, edit pieces, edit is_asked) {
+      prove every other: List<Int?> {
+        if is_arrangement(@options, other) and is_complete(other) { other.has(some(piece)) }
+      } by {
+        if not other.has(some(piece)) { cannot_be_beaten(options, pieces, is_asked, other) }
+      }
+
+      return none
+    }
   }
 
   Complete { options, pieces }

@@ -62,7 +62,11 @@ pub fn Piece.with_details(self, details: PieceDetails, is_teacher: Bool) -> Piec
   Piece { ..self, details, changed_from: if is_accepted { none } else { @accepted_length() } }
 }
 
-pub fn Piece.accept_length(edit self) { @changed_from = none }
+pub fn Piece.accept_length(edit self) {
+  claim identical(self, Piece { ..old self, changed_from: none })
+
+  @changed_from = none
+}
 
 pub fn Piece.mark_reviewed(edit self) {
   claim @accepted_length() == ((old self).accepted_length() else @details.length)
@@ -70,13 +74,23 @@ pub fn Piece.mark_reviewed(edit self) {
   if @standing is :proposed { @standing = :reviewed }
 }
 
+// Locking a reserve brings it in.
 pub fn Piece.set_locked(edit self, is_locked: Bool) {
-  require not (is_locked and @is_reserve)
   claim (@standing is :locked) == is_locked
   claim @changed_from == if is_locked { none } else { old @changed_from }
-  claim identical(self, Piece { ..old self, standing: @standing, changed_from: @changed_from })
+  claim @is_reserve == (old @is_reserve and not is_locked)
+  claim identical(self, Piece {
+    ..old self,
+    standing: @standing,
+    changed_from: @changed_from,
+    is_reserve: @is_reserve,
+  })
 
-  if is_locked { @accept_length() }
+  if is_locked {
+    @accept_length()
+    @is_reserve = false
+  }
+
   @standing = if is_locked { :locked } else { :reviewed }
 }
 
@@ -98,16 +112,25 @@ pub fn Piece.set_tick(edit self, requirement_id: Int, is_ticked: Bool) {
 }
 
 // The pieces that the jury will hear, in playing order.
-pub fn played(listed: [Piece]) -> List<Piece> { listed.filter(piece => not piece.is_reserve) }
+pub fn played(listed: [Piece]) -> List<Piece> {
+  claim every piece in result { listed.has(piece) }
+  claim every piece in listed { result.has(piece) != piece.is_reserve }
+
+  listed.filter(piece => not piece.is_reserve)
+}
 
 // The others, in the order that they were added.
 pub fn reserves(listed: [Piece]) -> List<Piece> {
+  claim every piece in result { listed.has(piece) }
+  claim every piece in listed { result.has(piece) == piece.is_reserve }
+
   listed.filter(piece => piece.is_reserve).sorted_by(piece => piece.id)
 }
 
 // Pieces may have changed places, or gone in or out of reserve, but that's all. None is added or
 // deleted, and each keeps its ticks, its review and its accepted length.
 pub spec fn are_only_moved(before: [Piece], after: [Piece]) -> Bool {
+  opaque
   after.size == before.size
     and every piece in after {
       any earlier in before { is_same_piece(earlier, piece) }
@@ -122,22 +145,29 @@ pub spec fn is_same_piece(a: Piece, b: Piece) -> Bool {
   a.id == b.id
     and a.details == b.details
     and a.standing == b.standing
-    and a.ticks == b.ticks
+    and identical(a.ticks, b.ticks)
     and a.changed_from == b.changed_from
 }
 
-// Returns the piece's new position. One that's brought in is played last.
-pub fn set_reserve(edit listed: List<Piece>, at: Size, is_reserve: Bool) -> Size {
-  require at < listed.size, not (is_reserve and listed[at].standing is :locked)
-  claim are_only_moved(old listed, listed)
-  claim result < listed.size and listed[result] == Piece { ..(old listed)[at], is_reserve }
+// Replaces the piece at this position. If that brings in a reserve, it's played last.
+pub fn put(edit listed: List<Piece>, at: Size, take changed: Piece) {
+  require at < listed.size
+  claim is_reordering(listed, (old listed).with_item_at(at, old changed))
 
-  is_brought_in = listed[at].is_reserve and not is_reserve
-  listed[at].is_reserve = is_reserve
-  if not is_brought_in { return at }
-  piece = listed.remove(at)
-  listed.push(piece)
-  listed.size - 1
+  end = if listed[at].is_reserve and not changed.is_reserve { listed.size } else { at + 1 }
+  listed[at] = changed
+  spec start = listed
+  for next in at + 1..end {
+    invariant is_permutation(listed, start) and listed.size == start.size
+
+    listed.swap(next - 1, next)
+  }
+}
+
+// This keeps the details of a permutation out of the callers' proofs.
+pub spec fn is_reordering(a: [Piece], b: [Piece]) -> Bool {
+  opaque
+  is_permutation(a, b)
 }
 
 // Puts the pieces that have these ids in reserve, and plays all the others. Those that were already
@@ -146,16 +176,12 @@ pub fn with_reserves(listed: [Piece], ids: [Int]) -> List<Piece> {
   require every piece in listed { piece.standing is not :locked or not ids.has(piece.id) }
   claim are_only_moved(listed, result)
   claim every piece in result { piece.is_reserve == ids.has(piece.id) }
+  claim played(result).sum(it => Int(it.details.length.seconds))
+    == listed.sum(it => if ids.has(it.id) { 0 } else { Int(it.details.length.seconds) })
 
   listed
     .sorted_by(it => if it.is_reserve and not ids.has(it.id) { (true, it.id) } else { (false, 0) })
     .map(piece => Piece { ..piece, is_reserve: ids.has(piece.id) })
-}
-
-// Locking a reserve brings it in.
-pub fn set_locked(edit listed: List<Piece>, at: Size, is_locked: Bool) {
-  place = if is_locked { set_reserve(edit listed, at, false) } else { at }
-  listed[place].set_locked(is_locked)
 }
 
 // To rename a piece is to change its composer or its title.

@@ -2,9 +2,14 @@
 // names its requirement by id, and the matching tells pieces apart by theirs.
 pub data Ids { used: List<Int>, next: Int }
 
+spec fn Ids.are_distinct_and_below_next(self) -> Bool {
+  opaque
+  @used.all_distinct(id => id) and every id in @used { id < @next }
+}
+
 // They all differ, and so will the next.
 pub fn Ids.are_sound(self) -> Bool {
-  claim result == (@used.all_distinct(id => id) and every id in @used { id < @next })
+  claim result == @are_distinct_and_below_next()
 
   every i, id in @used { id < @next and not @used[..i].has(id) }
 }

@@ -58,6 +58,7 @@ fn replace_piece(edit program: Program, at: Size, edited: Piece) {
   }
 
   claim if succeeds { program_rules.adds_no_repeat(was, program.pieces) }
+  claim program.ids() == (old program).ids()
 
   check_is_listed_once(program, edited.id, edited.details)
   program.pieces[at] = edited
@@ -71,9 +72,9 @@ export mutation move(user: User, edit db: State, id: ProgramId, piece_id: Int, b
 
 fn move_piece(edit program: Program, piece_id: Int, before: Int?) {
   claim identical(program, Program { ..old program, pieces: program.pieces })
+  claim keeps_ids(old program, program) and keeps_pieces(old program.pieces, program.pieces)
   claim every piece in program.pieces { (old program.pieces).has(piece) }
   claim every piece in old program.pieces { program.pieces.has(piece) }
-  claim if (old program).ids().are_sound() { program.ids().are_sound() }
 
   ordering.move(edit program.pieces, piece_id, before, piece => piece.id)
 }
@@ -89,8 +90,32 @@ export mutation set_reserve(
   var program = opened.program
   at = position_of(program, piece_id)
   if is_reserve { opened.check_may(:put_in_reserve, program.pieces[at]) }
-  _ = repertoire.set_reserve(edit program.pieces, at, is_reserve)
+  put_piece(edit program, at, Piece { ..program.pieces[at], is_reserve })
   programs.save(edit db, id, program)
+}
+
+// The claims are for `State.rules`, whose proofs are quicker if they needn't follow the move.
+pub fn put_piece(edit program: Program, at: Size, changed: Piece) {
+  require at < program.pieces.size, changed.id == program.pieces[at].id
+  spec was = old program.pieces
+  claim identical(program, Program { ..old program, pieces: program.pieces })
+  claim keeps_ids(old program, program)
+  claim keeps_pieces(was.with_item_at(at, changed), program.pieces)
+
+  repertoire.put(edit program.pieces, at, changed)
+}
+
+// These two are what `State.rules` needs to know of a change that only moves pieces.
+pub spec fn keeps_ids(was: Program, now: Program) -> Bool {
+  opaque
+  was.ids().are_not_reused_by(now.ids()) and if was.ids().are_sound() { now.ids().are_sound() }
+}
+
+pub spec fn keeps_pieces(was: [Piece], now: [Piece]) -> Bool {
+  opaque
+  every piece in was { piece.standing is not :locked or now.has(piece) } and every piece in now {
+    any earlier in was { repertoire.is_same_piece(earlier, piece) }
+  }
 }
 
 export mutation remove(user: User, edit db: State, id: ProgramId, seen: Seen<Piece>) {

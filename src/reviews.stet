@@ -26,8 +26,14 @@ export mutation set_tick(
   _ = requirements.position_of(opened.exam, requirement_id)
   var program = opened.program
   at = position_if_unchanged(program, seen)
-  program.pieces[at].set_tick(requirement_id, is_ticked)
+  tick_piece(edit program, at, requirement_id, is_ticked)
   programs.save(edit db, id, program)
+}
+
+fn tick_piece(edit program: Program, at: Size, requirement_id: Int, is_ticked: Bool) {
+  claim identical(program.ids(), (old program).ids())
+
+  program.pieces[at].set_tick(requirement_id, is_ticked)
 }
 
 export mutation set_locked(
@@ -39,7 +45,9 @@ export mutation set_locked(
 ) {
   var program = access.program_to(db, user, id, :review).program
   at = position_if_unchanged(program, seen)
-  repertoire.set_locked(edit program.pieces, at, is_locked)
+  var piece = copy program.pieces[at]
+  piece.set_locked(is_locked)
+  pieces.put_piece(edit program, at, piece)
   programs.save(edit db, id, program)
 }
 

@@ -178,7 +178,7 @@ pub spec fn are_options(
 }
 
 // The pieces that an arrangement of ids stands for.
-spec fn chosen_by(requirements: [Requirement], pieces: [Piece], ids: [Int?]) -> List<Piece?> {
+pub spec fn chosen_by(requirements: [Requirement], pieces: [Piece], ids: [Int?]) -> List<Piece?> {
   require ids.size == requirements.size
 
   range_list(0, ids.size).map(
@@ -186,7 +186,7 @@ spec fn chosen_by(requirements: [Requirement], pieces: [Piece], ids: [Int?]) -> 
   )
 }
 
-proof fn arrangement_is_choice(
+pub proof fn arrangement_is_choice(
   requirements: [Requirement],
   pieces: [Piece],
   options: [List<Int>],

@@ -20,7 +20,9 @@ pub helper with_changes(saved: Program) {
 
     for call in Server.reviews.set_locked.pending.filter(it => it.args.id == saved.id) {
       if shown.find_where(it => it.id == call.args.seen.value.id) is some(at) {
-        repertoire.set_locked(edit shown, at, call.args.is_locked)
+        var piece = shown[at]
+        piece.set_locked(call.args.is_locked)
+        repertoire.put(edit shown, at, piece)
       }
     }
 
