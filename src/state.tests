@@ -132,8 +132,10 @@ test "only its student or its teacher changes a program's pieces" {
   expect broken_by("tess", :teacher, it => add(edit it, piece(9))) is none
   (user_id, role) =
     each(("bo", Role.student), ("tom", Role.teacher), ("chair", Role.chair), ("tess", Role.student))
-  expect broken_by(user_id, role, it => add(edit it, piece(9)))
-    == "only its student or its teacher changes a program's pieces"
+  rule = "only its student or its teacher changes a program's pieces"
+  expect broken_by(user_id, role, it => add(edit it, piece(9))) == rule
+  expect broken_by(user_id, role, it => { it.pieces[1].is_reserve = true }) == rule
+  expect broken_by("ann", :student, it => { it.pieces[1].is_reserve = true }) is none
 }
 
 test "only its teacher removes or changes a locked piece" {
