@@ -3,10 +3,12 @@
 A web app in which a conservatory student and their teacher put an exam program together.
 
 - **The chair** of the jury sets exams, lists what each program must include, gives the playing time's limits, and closes an exam when its programs are final.
-- **A student** chooses an exam and a teacher, and adds and orders pieces.
+- **A student** chooses an exam and a teacher, adds and orders pieces, and keeps others in reserve.
 - **The teacher** ticks the requirements that each piece could satisfy, accepts any length that the student changes, and locks the pieces that must stay.
 
 The app matches pieces to requirements as they work, and draws the result. When a program falls short, it names the requirements that are competing for too few pieces, and how many more they need. When it runs long, it names the pieces that could go. Each program also has remarks, and a sheet to print for the jury. NOTES.md has the rules.
+
+**"Suggest a program"** chooses a set that would be "Ready" from the played pieces and the reserves, with as few moves as it can, or says why there's none. It chooses from up to 16 pieces that are neither locked nor waiting for the teacher, besides any others, and answers within two seconds. With more, it asks for some to be locked or removed.
 
 ## Starting it
     ADMIN_EMAIL=you@example.com ADMIN_PASSWORD='a long password' stet run --watch
@@ -15,7 +17,7 @@ Open http://127.0.0.1:8081 and sign in as that chair. Correct your name under yo
 
 A chair can demote or disable any other chair. That withdraws every unaccepted invitation to be a teacher or a chair, whoever sent it. Accounts that were already accepted stay, and one of them could be the old chair's, so the remaining chair should look through People.
 
-No account's use is rationed, and anyone may join. Each save writes a whole program, which can be 1 MB, so one account can keep the disk busy until a chair disables it. To let people join by invitation only, set `anyone_may_join` to false in share/joining.stet, and build again. Teachers and chairs then invite the students from People, and the accounts that are already there stay.
+No account's use is rationed, and anyone may join. Each save writes a whole program, which can be 1 MB, and the hardest suggestion takes about a third of a second to work out or to use. So one account can keep the server busy until a chair disables it. To let people join by invitation only, set `anyone_may_join` to false in share/joining.stet, and build again. Teachers and chairs then invite the students from People, and the accounts that are already there stay.
 
     stet prove             # proves the claims
     stet test --scripts    # runs the tests, and those of the built server, which need Chromium and Python
@@ -24,15 +26,25 @@ No account's use is rationed, and anyone may join. Each save writes a whole prog
 ## What's proved
 ### What a program is told
 For any pieces, ticks and requirements (share/assessment.stet):
-- A piece counts for at most one requirement, and only for one that it's ticked for.
-- If there's any way to meet every requirement, they're all met. Otherwise the count of those met is the most that any arrangement could reach.
-- Each group of competing requirements is listed with just the pieces that are ticked for any of them, and those are too few: one short for each requirement in the group that's unmet. Every unmet requirement is in a group, and no requirement or piece is in two. This needs the ids to differ, which a saved rule below ensures.
-- A requirement only competes if one more piece for it would meet one more requirement.
-- A piece is spare just if as many requirements can be met without it. The page suggests cutting the spare ones that aren't locked.
-- The playing time is the sum of every piece's length. A program is too short or too long by just its distance from the limit, and may be exactly at one.
-- A program is "Ready" just if its exam has requirements, its pieces can meet them all, its time is within the limits, and every piece is reviewed and at its accepted length. If only the last fails, it's "Awaiting review". The pieces that fail it are the ones that are counted to review.
+- A piece counts for at most one requirement, and only for one that it's ticked for. A reserve never counts.
+- If the played pieces have any way to meet every requirement, they're all met. Otherwise the count of those met is the most that any arrangement could reach.
+- Each group of competing requirements is listed with just the played pieces that are ticked for any of them, and those are too few: one short for each requirement in the group that's unmet. Every unmet requirement is in a group, and no requirement or piece is in two. This needs the ids to differ, which a saved rule below ensures. It also names just the reserves that are ticked for any of them.
+- A requirement only competes if one more played piece for it would meet one more requirement.
+- A played piece is spare just if as many requirements can be met without it. The page suggests cutting the spare ones that aren't locked.
+- The playing time is the sum of the played pieces' lengths. A program is too short or too long by just its distance from the limit, and may be exactly at one.
+- A program is "Ready" just if its exam has requirements, its played pieces can meet them all, its time is within the limits, and every played piece is reviewed and at its accepted length. If only the last fails, it's "Awaiting review". The pieces that are counted to review are those that fail it, and any such reserves.
 
 These stop at the answers of `assess` and `spare_pieces`. That the page and the table of programs pass them the right program, and show what they return, is only tested.
+
+### What's suggested
+For any program whose exam has requirements (share/suggestion.stet and share/lineups.stet):
+- A suggested program is "Ready". It has the same pieces, each with its ticks, lock, review and accepted length.
+- If some set has every locked piece and no waiting one, meets every requirement and is within the time limits, then one is suggested, unless the program is already "Ready" or is over the limit of 16.
+- No such set has fewer moves. Of those with as few, none is shorter, and a tie goes to the earliest added piece that the other lacks.
+- If all the sets that meet the requirements fail on time, the total that's given is one of theirs, and is the nearest to the limits, or the shorter of two that are as near. Its distance is exact.
+- It says "already ready" just if the program is. It only asks for fewer pieces if there are more than 16 to choose from, and only says that the requirements can't be met if they can't.
+
+These stop at the answer of `suggest`. That "Use this program" saves that answer is only tested.
 
 ### What can be saved
 For every change that the server can make (src/state.stet and src/program_rules.stet):
@@ -56,16 +68,20 @@ The server also checks each of these on every change. When a new release starts 
 - The replies to a student don't depend on other students' programs, or on whether there are any. A teacher's don't depend on programs that they don't teach. That includes refusals, counts and the order of lists, and still holds after the caller's own changes (src/privacy.stet).
 - Queries and mutations can only look inside a saved program through `access.read`. It opens one for its student, its teacher and a chair, and for nobody else.
 
-The first of those covers today's queries and mutations about exams, requirements, programs, pieces, reviews and remarks, and the overview. A new one isn't covered until it's listed in src/privacy.stet. It leaves out the routes for accounts, people and the list of teachers, how long a reply takes, and how live updates are delivered.
+The first of those covers today's queries and mutations about exams, requirements, programs, pieces, reserves, suggestions, reviews and remarks, and the overview. A new one isn't covered until it's listed in src/privacy.stet. It leaves out the routes for accounts, people and the list of teachers, how long a reply takes, and how live updates are delivered.
 
 All the proofs are about calls that return, so they don't rule out a panic. They take sign-in, the store and Stet's other libraries on trust.
 
 ## What's checked as it runs
+- A locked piece is always played. That's part of a piece's type (share/repertoire.stet), so no other kind can be built, saved or read.
 - Only a teacher or a chair sets someone else's name. A change that breaks this isn't saved.
 
 ## What's only tested
 - That a group of competing requirements can't be split further, the order of the groups, and that the playing order and locks don't change the matching. Those are tried on generated programs, up to the largest.
 - That what's allowed succeeds, and saves what was asked for. Generated steps are compared with a plain model (src/model.tests).
+- That no reserve is on the jury sheet, that each waiting piece is marked there, and the order of the reserves and of the pieces that are brought in.
+- A suggestion's lists of what comes in and goes out, which requirements it shows as competing, and its count of waiting pieces. The first two are compared with trying every set, on generated shortlists.
+- That a suggestion is refused once what it was made from has changed, and that the hardest takes under two seconds (test/largest_program.py).
 - That a teacher only accepts the length that they saw, and just which of their steps accept one.
 - That each remark is marked "Student" or "Teacher" by its author's part when they wrote it, whatever later becomes of names, roles and teachers.
 - That a closed exam's sheets, screens and table show the names that it has kept, and that an open one's show the current names.
@@ -78,7 +94,7 @@ All the proofs are about calls that return, so they don't rule out a panic. They
 - Screens that are out of date, people acting at once, lost replies and restarts.
 
 ## Finding your way
-- share/ has the matching and the types that both sides use. Start at assessment.stet.
+- share/ has the matching, the search for a suggestion and the types that both sides use. Start at assessment.stet.
 - src/ is the server. state.stet has the saved data, and access.stet says who may do what. privacy.stet is only a proof.
 - site/ is the page, which starts in site/src/app.stet.
 
