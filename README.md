@@ -17,7 +17,7 @@ Open http://127.0.0.1:8081 and sign in as that chair. Correct your name under yo
 
 A chair can demote or disable any other chair. That withdraws every unaccepted invitation to be a teacher or a chair, whoever sent it. Accounts that were already accepted stay, and one of them could be the old chair's, so the remaining chair should look through People.
 
-No account's use is rationed, and anyone may join. Each save writes a whole program, which can be 1 MB, and the hardest suggestion takes about a third of a second to work out or to use. So one account can keep the server busy until a chair disables it. To let people join by invitation only, set `anyone_may_join` to false in share/joining.stet, and build again. Teachers and chairs then invite the students from People, and the accounts that are already there stay.
+No account's use is rationed, and anyone may join. Each save writes a whole program, which can be 1 MB, and a suggestion for the largest takes about a third of a second to work out or to use. So one account can keep the server busy until a chair disables it. To let people join by invitation only, set `anyone_may_join` to false in share/joining.stet, and build again. Teachers and chairs then invite the students from People, and the accounts that are already there stay.
 
     stet prove             # proves the claims
     stet test --scripts    # runs the tests, and those of the built server, which need Chromium and Python
@@ -81,7 +81,7 @@ All the proofs are about calls that return, so they don't rule out a panic. They
 - That what's allowed succeeds, and saves what was asked for. Generated steps are compared with a plain model (src/model.tests).
 - That no reserve is on the jury sheet, that each waiting piece is marked there, and the order of the reserves and of the pieces that are brought in.
 - A suggestion's lists of what comes in and goes out, which requirements it shows as competing, and its count of waiting pieces. The first two are compared with trying every set, on generated shortlists.
-- That a suggestion is refused once what it was made from has changed, and that the hardest takes under two seconds (test/largest_program.py).
+- That a suggestion is refused once what it was made from has changed, and that one for the largest program takes under two seconds (test/largest_program.py).
 - That a teacher only accepts the length that they saw, and just which of their steps accept one.
 - That each remark is marked "Student" or "Teacher" by its author's part when they wrote it, whatever later becomes of names, roles and teachers.
 - That a closed exam's sheets, screens and table show the names that it has kept, and that an open one's show the current names.

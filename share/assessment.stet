@@ -246,7 +246,8 @@ pub fn assess(exam: ExamDetails, requirements: [Requirement], listed: [Piece]) -
   }
 
   groups = rivalries.of(options, best)
-  shortages = groups.map(group => shortage_of(requirements, listed, group))
+  unplayed = reserves(listed)
+  shortages = groups.map(group => shortage_of(requirements, pieces, unplayed, group))
   prove if have_distinct_ids(requirements, pieces) {
     explain(shortages, matches, requirements, pieces)
   } by {
@@ -273,15 +274,20 @@ pub fn options_for(requirements: [Requirement], pieces: [Piece]) -> List<List<In
   })
 }
 
-fn shortage_of(requirements: [Requirement], listed: [Piece], group: [Int]) -> Shortage {
+fn shortage_of(
+  requirements: [Requirement],
+  pieces: [Piece],
+  unplayed: [Piece],
+  group: [Int],
+) -> Shortage {
   require every r in group { 0 <= r < requirements.size }
-  claim names(result, requirements, played(listed), group)
-  claim names_its_reserves(result, listed)
+  claim names(result, requirements, pieces, group)
+  claim if every piece in unplayed { piece.is_reserve } { names_its_reserves(result, unplayed) }
 
   rivals = group.map(r => copy requirements[r])
   Shortage {
-    pieces: ticked_for(rivals, played(listed)),
-    reserves: ticked_for(rivals, reserves(listed)),
+    pieces: ticked_for(rivals, pieces),
+    reserves: ticked_for(rivals, unplayed),
     requirements: rivals,
   }
 }
