@@ -1,8 +1,8 @@
 # Notes
 
 ## Open questions
-- **With more than 16 pieces to choose from, which answer comes first?** We took it that a program which is already "Ready" is still told so, and that any other is asked to lock or remove some, even if its pieces couldn't meet the requirements anyway.
-- **Does a new playing order make a suggestion stale?** We took it that it doesn't, since no piece has changed and the suggestion would be the same. The pieces that stay keep the new order.
+- **What if going by a mark would meet fewer requirements?** In the ticket's example, Chopin as the Slow movement leaves only Ligeti for both Study and Modern work, unless Messiaen is brought in. The ticket says to go by the marks, and rule 2 says to meet as many as possible. We kept rule 2. The mark is saved and shown, with a note that it isn't followed, and is followed as soon as that costs nothing.
+- **If two marks can each be followed, but not both, which gives way?** We took it that the one for the later requirement in the chair's order does, even if it's the newer, or if dropping the earlier one would let several others be followed.
 
 ## Rules that must always hold
 Who may see and do what:
@@ -15,7 +15,7 @@ Who may see and do what:
 | Adds, edits, orders and removes pieces | their own, within the rules below | their students' | only as its teacher |
 | Moves pieces in and out of reserve, and asks for and uses a suggestion | their own | their students' | only as its teacher |
 | Writes remarks on a program | their own | their students' | only as its teacher |
-| Ticks, locks and accepts lengths | no | their students' | only as its teacher |
+| Ticks, marks, locks and accepts lengths | no | their students' | only as its teacher |
 | Changes a program's teacher | no | no | yes |
 | Invites people | no | students | anyone, and gives roles |
 | Disables and enables people | no | no | anyone else |
@@ -38,6 +38,8 @@ Who may see and do what:
 16. A locked piece is always played.
 17. A reserve never satisfies a requirement, adds to the playing time or appears on the jury sheet.
 18. A suggestion that's used leaves the program "Ready". With up to 16 pieces that are neither locked nor waiting, one is found whenever one exists.
+19. Only a program's teacher marks a piece as "Meant for" a requirement, or clears the mark of a piece that stays.
+20. A piece is only ever marked for a requirement that it's ticked for. A piece has one mark at most, and so does a requirement.
 
 ## Other rules that a user would notice
 - Anyone may join, and starts as a student. Teachers and the chair see everyone's name and email address. A student sees only the teachers' names.
@@ -47,7 +49,7 @@ Who may see and do what:
 - A student has at most one program for each exam.
 - Each requirement takes one piece. For two studies, the chair lists two requirements.
 - An exam has up to 24 requirements, and no two with the same name, compared as titles are below.
-- Rewording a requirement keeps its ticks. Removing it loses them, even if it's added again.
+- Rewording a requirement keeps its ticks and marks. Removing it loses them, even if it's added again.
 - A student can only choose a teacher, or a chair, who has accepted their invitation and isn't disabled.
 - A teacher who is made a student no longer sees the programs that they taught. A student who is made a teacher or a chair keeps their own programs, as their student, but can't start another.
 - An exam that has programs can't be deleted.
@@ -60,17 +62,22 @@ Who may see and do what:
 - A program that would be "Ready" reads "Awaiting review" while any played piece is retimed or unreviewed, even one that the teacher added, and even in a closed exam. The jury sheet marks each such piece "Awaiting review". A waiting reserve only counts under "To review".
 - A student may remove an unlocked piece, and may withdraw a program, remarks and all, while nothing in it is locked. Locks are the teacher's way to prevent it.
 - Even the teacher has to unlock a piece before removing it or putting it in reserve.
-- When a program's teacher changes, its ticks, locks and accepted lengths stay, and the old teacher no longer sees it.
+- When a program's teacher changes, its ticks, marks, locks and accepted lengths stay, and the old teacher no longer sees it.
 - An exam's day closes nothing. The chair closes an exam, which also fixes its details, and can reopen it. Its programs then leave the teachers' first screen, and are listed on the exam's own.
 - People may rename themselves at any time. While an exam is closed, its programs show their student's and teacher's names as they were at closing: on the jury sheet, on the program's screen and in the table. Reopening brings back the current names, and closing again fixes them anew.
 - A program has up to 200 remarks. Whoever sees the program reads them.
 - Each remark shows its author's current name, and is marked "Student" or "Teacher" by their part in that program when they wrote it. No name can imitate the mark.
-- When several matchings are equally good, the app picks one, and changing the playing order doesn't change which. A lock keeps a piece in the program, but doesn't make it count ahead of another.
-- A piece is added as played or as a reserve, and keeps its ticks, review and accepted length when it's moved either way. One that's brought in is played last. Locking a reserve brings it in, and unlocking leaves it played.
+- A played piece counts for the requirement that it's marked for, even while it waits for the teacher, and the other pieces are arranged around it. The marks are taken in the chair's order, and one is only passed over if following it too would meet fewer requirements.
+- A new mark replaces any earlier one of that piece or for that requirement, even a reserve's. Marking changes no tick, lock or accepted length, and doesn't bring in a reserve. Whoever sees the program sees its marks in the lists of pieces.
+- A mark goes with its tick, its piece or its requirement, and ticking again doesn't bring it back. It doesn't stop the student from removing the piece or putting it in reserve.
+- Marks change neither the verdict, nor which requirements compete, nor which pieces are suggested. They can change which of the competing requirements is the unmet one.
+- When several matchings are equally good by the marks, the app picks one, and changing the playing order doesn't change which. A lock keeps a piece in the program, but doesn't make it count ahead of another.
+- A piece is added as played or as a reserve, and keeps its ticks, mark, review and accepted length when it's moved either way. One that's brought in is played last. Locking a reserve brings it in, and unlocking leaves it played.
 - Reserves are listed apart, in the order that the pieces were first added, and are edited, ticked and removed like any other piece.
 - Each group of competing requirements names the reserves that are ticked for any of them, waiting or not. If it lacks several pieces, it says that the first may be for any of its requirements, and that the group may then change.
 - A suggestion can be asked for while the exam is open and has requirements, and asking changes nothing. It has every locked piece and no waiting one, meets every requirement and is within the time limits, which may take a piece that counts for nothing.
 - Of those sets, it's the one with the fewest pieces moved in or out, then the shorter total, then the earliest added piece that the other lacks. A program that's already "Ready" is just told so.
+- With more than 16 pieces to choose from, a program that's already "Ready" is still told so. Any other is asked to lock or remove some, even if its pieces couldn't meet the requirements anyway.
 - If there's no such set, the answer shows which requirements compete for the pieces that aren't waiting. If none do, it gives the total nearest the limits, the shorter on a tie, of the sets that fail only on time. Every answer says how many waiting pieces it left out, if any.
 - Using a suggestion makes all its moves at once, and deletes nothing. Pieces that stay keep their order, and newcomers follow in the order added.
-- A suggestion is refused if any piece, tick, lock, requirement or time limit differs from when it was made. That includes which pieces are in reserve, and the requirements' order. Remarks and the exam's other details don't matter, nor does a change that has been undone.
+- A suggestion is refused if any piece, tick, mark, lock, requirement or time limit differs from when it was made. That includes which pieces are in reserve, and the requirements' order. The playing order, remarks and the exam's other details don't matter, nor does a change that has been undone.
