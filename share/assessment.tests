@@ -188,3 +188,20 @@ test "neither the playing order nor a lock changes what a piece counts for" (see
   expect assess(any_time, requirements, changed).matches.map(it => it.piece?.id)
     == assess(any_time, requirements, pieces).matches.map(it => it.piece?.id)
 }
+
+fn counted(seed: u32) -> Text {
+  (requirements, pieces) = drawn_program(seed)
+  assess(any_time, requirements, pieces).matches
+    .map(it => if it.piece is some(piece) { "{piece.id}" } else { "-" })
+    .join(" ")
+}
+
+// A closed exam's sheets are worked out afresh each time, so a new way to pick among equally good
+// matchings would change them. These answers were recorded before there were marks.
+test "a program without marks is matched as it always was" {
+  expect counted(0) == "9 20 18 6 10 0 5 - 14 4 21 15 8 7 - 12 -"
+  expect counted(1) == "17 10 18 9 8 4 11 - - 7 0 12 - - - - - - -"
+  expect counted(2) == "19 16 6 10 2 0 1 3"
+  expect counted(3) == "0 8 14 6 21 9 7 13 15 11 24 - - 18 10 1 20 - -"
+  expect assessed([[1, 2, 3], [1, 2, 3], [1, 2, 3, 4]]).matches.map(it => it.piece?.id) == [3, 2, 1]
+}
