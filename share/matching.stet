@@ -87,6 +87,17 @@ pub spec fn leaves_out(options: [List<Int>], pieces: [Int?], other: [Int?], r: I
 }
 
 pub fn best(options: [List<Int>]) -> Matching {
+  best_from(options, List<Int?>.filled(options.size, none))
+}
+
+// Adds to an arrangement until it meets as many requirements as any can.
+pub fn best_from(options: [List<Int>], start: [Int?]) -> Matching {
+  proved require is_arrangement(options, start)
+
+  // No requirement that was met goes without, and nothing moves unless that meets more.
+  claim every r in 0..options.size { start[r] is none or result.pieces[r] is not none }
+  claim result.pieces == start or count_met(result.pieces) > count_met(start)
+
   claim is_arrangement(options, result.pieces)
   claim result.is_competing.size == options.size
   claim every r in 0..options.size { result.pieces[r] is not none or result.is_competing[r] }
@@ -110,17 +121,21 @@ pub fn best(options: [List<Int>]) -> Matching {
   claim terminates
   claim never panics except ["deep recursion"]  // It goes no deeper than there are requirements.
 
-  var pieces = List<Int?>.filled(options.size, none)
+  var pieces: List<Int?> = start
   var is_competing = List.filled(options.size, false)
   for requirement in 0..options.size {
     invariant is_arrangement(options, pieces) and is_competing.size == options.size
     invariant every r in 0..requirement { pieces[r] is not none or is_competing[r] }
-    invariant every r in requirement..options.size { pieces[r] is none and not is_competing[r] }
+    invariant every r in requirement..options.size { pieces[r] is not none or not is_competing[r] }
+    invariant every r in 0..options.size { start[r] is none or pieces[r] is not none }
+    invariant pieces == start or count_met(pieces) > count_met(start)
     invariant every r in 0..options.size {
       if is_competing[r] { is_blocked(options, pieces, is_competing, r) }
     }
 
     invariant has_no_bystander(options, pieces, is_competing)
+
+    if pieces[requirement] is not none { continue }
 
     // Requirements that couldn't make room once never can, so they aren't asked again.
     var is_asked = copy is_competing

@@ -29,6 +29,12 @@ test "one piece doesn't satisfy two requirements" {
     == Matching { pieces: [7, none, 8], is_competing: [true, true, false] }
 }
 
+test "an arrangement is only disturbed to meet more" {
+  expect best_from([[1], [1, 2], [2]], [none, 1, 2])
+    == Matching { pieces: [none, 1, 2], is_competing: [true, true, true] }
+  expect best_from([[1], [1, 2], [3, 4]], [none, 1, 4]).pieces == [1, 2, 4]
+}
+
 expect best([]) == Matching { pieces: [], is_competing: [] }
 expect best([[]]) == Matching { pieces: [none], is_competing: [true] }
 
