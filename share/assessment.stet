@@ -2,6 +2,7 @@
 // and the page for the program that's open, so that a tick shows its effect at once.
 part proofs/assessment
 
+import ./marking
 import ./matching
 import ./repertoire { Piece, played, reserves }
 import ./rivalries
@@ -217,7 +218,7 @@ pub fn assess(exam: ExamDetails, requirements: [Requirement], listed: [Piece]) -
 
   pieces = played(listed)
   options = options_for(requirements, pieces)
-  best = matching.best(options)
+  best = matching.best_from(options, marking.arrange(options, marks_for(requirements, pieces)))
   prove every chosen: List<Piece> {
     if meets_all(requirements, pieces, chosen) { matching.is_complete(best.pieces) }
   } by {
@@ -272,6 +273,10 @@ pub fn options_for(requirements: [Requirement], pieces: [Piece]) -> List<List<In
   requirements.map(requirement => {
     pieces.filter(piece => piece.ticks.has(requirement.id)).map(piece => piece.id).sorted()
   })
+}
+
+fn marks_for(requirements: [Requirement], pieces: [Piece]) -> List<Int?> {
+  requirements.map(requirement => pieces.first_where(it => it.meant_for == requirement.id)?.id)
 }
 
 fn shortage_of(

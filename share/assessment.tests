@@ -86,6 +86,16 @@ test "a waiting reserve is to review, and doesn't stop a program from being read
   expect found.verdict() is :ready and found.to_review == 1
 }
 
+test "a marked piece counts as marked, unless it's in reserve or its requirement has gone" {
+  options: List<List<Int>> = [[1, 2], [3, 4], [2]]
+  var pieces = pieces_for(options)
+  (pieces[1].meant_for, pieces[3].meant_for) = (12, 11)
+  two = requirements_for(options[..2])
+  expect assess(any_time, two, pieces).matches.map(it => it.piece?.id) == [1, 4]
+  pieces[3].is_reserve = true
+  expect assess(any_time, two, pieces).matches.map(it => it.piece?.id) == [1, 3]
+}
+
 test "shortages account for all that's unmet, and name every piece" (drawn: FewRequirements) {
   options = as_options(drawn)
   found = assessed(options)
@@ -179,8 +189,28 @@ test "shortages can't be split further, and follow the chair's order" (seed: u32
   expect found.shortages.sum(it => it.missing_count()) == requirements.size - found.met_count()
 }
 
-test "neither the playing order nor a lock changes what a piece counts for" (seed: u32) {
+// Marks about half of the pieces, each for a requirement of its own.
+pub fn with_marks(unmarked: [Piece], seed: u32) -> List<Piece> {
+  var rng = random.stream(seed, 2), pieces: List<Piece> = unmarked
+  for at, piece in unmarked {
+    mark = piece.ticks.get(rng.below(2))
+    if not pieces.any(it => it.meant_for == mark) { pieces[at].meant_for = mark }
+  }
+
+  pieces
+}
+
+test "marks change neither how many requirements are met, nor which compete" (seed: u32) {
   (requirements, pieces) = drawn_program(seed)
+  plain = assess(any_time, requirements, pieces)
+  marked = assess(any_time, requirements, with_marks(pieces, seed))
+  expect marked.met_count() == plain.met_count() and marked.verdict() == plain.verdict()
+  expect marked.shortages.map(ids_in) == plain.shortages.map(ids_in)
+}
+
+test "neither the playing order nor a lock changes what a piece counts for" (seed: u32) {
+  (requirements, unmarked) = drawn_program(seed)
+  pieces = if each(false, true) { with_marks(unmarked, seed) } else { unmarked }
   var rng = random.stream(seed, 1), changed = copy pieces
   rng.shuffle(edit changed)
   for edit piece in changed { piece.set_locked(rng.chance(0.5)) }

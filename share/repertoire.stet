@@ -26,10 +26,14 @@ pub data Piece {
   changed_from: Length? = none,
 
   is_reserve: Bool = false,  // It's on the shortlist, but isn't played.
+
+  // The teacher's mark, as a requirement's id. Like a tick, it means nothing once that's removed.
+  meant_for: Int? = none,
 }
   where (standing is not :proposed or ticks.is_empty())
     and (changed_from is none or (standing is :reviewed and changed_from != details.length))
     and not (is_reserve and standing is :locked)
+    and (meant_for is none or ticks.any(tick => tick == meant_for))
 
 pub fn Piece.name(self) -> Text { "{@details.composer}, {@details.title}" }
 
@@ -103,8 +107,13 @@ pub fn Piece.set_tick(edit self, requirement_id: Int, is_ticked: Bool) {
   claim (@standing is :locked) == (old @standing is :locked)
   claim @id == old @id and @details == old @details and @changed_from == old @changed_from
 
+  // A mark goes with its tick.
+  claim @meant_for
+    == if not is_ticked and old @meant_for == requirement_id { none } else { old @meant_for }
+
   @mark_reviewed()
   if not is_ticked {
+    if @meant_for == requirement_id { @meant_for = none }
     @ticks.retain(id => id != requirement_id)
   } else if not @ticks.has(requirement_id) {
     @ticks.push(requirement_id)
@@ -128,7 +137,7 @@ pub fn reserves(listed: [Piece]) -> List<Piece> {
 }
 
 // Pieces may have changed places, or gone in or out of reserve, but that's all. None is added or
-// deleted, and each keeps its ticks, its review and its accepted length.
+// deleted, and each keeps its ticks, its mark, its review and its accepted length.
 pub spec fn are_only_moved(before: [Piece], after: [Piece]) -> Bool {
   opaque
   after.size == before.size
@@ -146,6 +155,7 @@ pub spec fn is_same_piece(a: Piece, b: Piece) -> Bool {
     and a.details == b.details
     and a.standing == b.standing
     and identical(a.ticks, b.ticks)
+    and a.meant_for == b.meant_for
     and a.changed_from == b.changed_from
 }
 

@@ -1,3 +1,4 @@
+import ./assessment { with_marks }
 import ./lineups { best_by_trial, drawn_shortlist, Shortlist }
 import ./playing_time { clock, Length, length }
 import ./repertoire { PieceDetails }
@@ -106,4 +107,14 @@ test "each answer agrees with trying every set" (seed: u32) {
     expect proposal.going_out.map(it => it.id) == was_played.filter(id => not best.ids.has(id))
     expect suggest(exam, requirements, proposal.pieces) is :already_ready
   }
+}
+
+test "marks don't change which pieces are suggested" (seed: u32) {
+  Shortlist { exam, requirements, listed } = drawn_shortlist(seed)
+  expect order_suggested(suggest(exam, requirements, with_marks(listed, seed)))
+    == order_suggested(suggest(exam, requirements, listed))
+}
+
+fn order_suggested(answered: Suggestion) -> List<Int>? {
+  if answered is :found(proposal) { played(proposal.pieces).map(it => it.id) } else { none }
 }
