@@ -120,6 +120,24 @@ pub fn Piece.set_tick(edit self, requirement_id: Int, is_ticked: Bool) {
   }
 }
 
+// Gives the piece at this position a new mark, or none. Any other piece that had that mark loses it.
+pub fn with_mark(listed: [Piece], at: Size, mark: Int?) -> List<Piece> {
+  require at < listed.size, if mark is some(id) { listed[at].ticks.has(id) }
+  claim result.size == listed.size and result[at].meant_for == mark
+  claim every i, piece in listed {
+    i == at or result[i].meant_for == if piece.meant_for == mark { none } else { piece.meant_for }
+  }
+
+  // No tick, lock or accepted length changes, and nothing moves.
+  claim every i, piece in listed {
+    identical(result[i], Piece { ..piece, meant_for: result[i].meant_for })
+  }
+
+  var pieces = listed.map(it => if it.meant_for == mark { Piece { ..it, meant_for: none } } else { it })
+  pieces[at].meant_for = mark
+  pieces
+}
+
 // The pieces that the jury will hear, in playing order.
 pub fn played(listed: [Piece]) -> List<Piece> {
   claim every piece in result { listed.has(piece) }

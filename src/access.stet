@@ -139,8 +139,8 @@ pub fn supervised_keys(db: State, user: User) -> List<(Text, Text)> {
   db.programs.all_with_key(it => it.teacher, user.id).keys()
 }
 
-// To arrange is to add, edit, move or remove pieces, reserves included, and to review is to tick
-// and lock them, and accept their lengths. To suggest is to ask for a suggestion or to use it.
+// To arrange is to add, edit, move or remove pieces, reserves included, and to review is to tick,
+// mark and lock them, and accept their lengths. To suggest is to ask for a suggestion or to use it.
 pub type Action = arrange | suggest | remark | review | withdraw | change_teacher
 
 // Returns why someone may not do this to a program, or none if they may. The first row that
@@ -149,7 +149,7 @@ table part_refusal(action: Action, part: Part, is_chair: Bool) -> Str? {
   :arrange or :suggest or :remark | :student or :teacher | _    => none
   :arrange or :suggest or :remark | _                    | _    => "Only its student and its teacher can change a program."
   :review                         | :teacher             | _    => none
-  :review                         | _                    | _    => "Only the student's teacher can tick, lock or accept a piece."
+  :review                         | _                    | _    => "Only the student's teacher can tick, mark, lock or accept a piece."
   :withdraw                       | :student             | _    => none
   :withdraw                       | _                    | _    => "Only its student can withdraw a program."
   :change_teacher                 | :teacher or :chair   | true => none

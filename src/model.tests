@@ -30,6 +30,8 @@ type PieceStep =
   | remove
   | tick(requirement_id: Few)
   | untick(requirement_id: Few)
+  | mark(requirement_id: Few)
+  | clear_mark
   | lock
   | unlock
   | review
@@ -83,7 +85,8 @@ fn Model.allows(self, person: Person, step: Step) -> Bool {
         :rename(_) | :retime(_) => is_teacher or (is_student and not is_locked and keeps_review)
         :move_last | :bring_in => is_student or is_teacher
         :remove | :put_in_reserve => (is_student or is_teacher) and not is_locked
-        :tick(_) | :untick(_) | :lock | :unlock | :review | :accept => is_teacher
+        :tick(_) | :untick(_) | :clear_mark | :lock | :unlock | :review | :accept => is_teacher
+        :mark(id) => is_teacher and piece.ticks.has(id)
       }
     }
   }
@@ -98,6 +101,10 @@ fn Model.apply(edit self, person: Person, step: Step) {
     :change(which, how) => {
       at = which % @pieces.size
       piece = @pieces.remove(at)
+      for edit other in @pieces {
+        if how is :mark(id) and other.meant_for == Int(id) { other.meant_for = none }
+      }
+
       goes_last = how is :move_last or (piece.is_reserve and how is :bring_in | :lock)
       if how is not :remove {
         @pieces.insert(
@@ -124,7 +131,13 @@ fn changed(piece: Piece, how: PieceStep, is_student: Bool) -> Piece {
     } else {
       Piece { ..reviewed, ticks: piece.ticks + [Int(id)] }
     }
-    :untick(id) => Piece { ..reviewed, ticks: piece.ticks.filter(it => it != id) }
+    :untick(id) => Piece {
+      ..reviewed,
+      ticks: piece.ticks.filter(it => it != id),
+      meant_for: if piece.meant_for == Int(id) { none } else { piece.meant_for },
+    }
+    :mark(id) => Piece { ..piece, meant_for: Int(id) }
+    :clear_mark => Piece { ..piece, meant_for: none }
     :lock => Piece { ..piece, standing: :locked, changed_from: none, is_reserve: false }
     :put_in_reserve => Piece { ..piece, is_reserve: true }
     :bring_in => Piece { ..piece, is_reserve: false }
@@ -172,6 +185,8 @@ fn send(client: TestClient, made: Studio, tom_id: Text, model: Model, step: Step
         :remove => client.send(Server.pieces.remove(id, Seen.of(piece)))
         :tick(it) | :untick(it) =>
           client.send(Server.reviews.set_tick(id, seen, it, how is :tick(_)))
+        :mark(it) => client.send(Server.reviews.set_mark(id, seen, Int(it)))
+        :clear_mark => client.send(Server.reviews.set_mark(id, seen, none))
         :lock | :unlock => client.send(Server.reviews.set_locked(id, seen, how is :lock))
         :review => client.send(Server.reviews.mark_reviewed(id, seen))
         :accept => client.send(Server.reviews.accept_length(id, seen))
@@ -251,4 +266,32 @@ test "moves in and out of reserve agree with the model" with scenarios {
   ]
   prefers_student = each(false, true)
   play(() => check_steps(steps, prefers_student))
+}
+
+test "marks agree with the model, whatever becomes of their pieces" with scenarios {
+  set_time_limit(5m)
+  meanwhile: Step = each(
+    :change(1, :retime(2)),
+    :change(1, :rename(1)),
+    :change(1, :lock),
+    :change(1, :put_in_reserve),
+    :change(1, :untick(1)),
+    :change(1, :untick(2)),
+    :change(1, :remove),
+    :swap_teacher,
+    :close_or_reopen,
+  )
+  steps: List<Step> = [
+    :change(1, :tick(1)),
+    :change(1, :tick(2)),
+    :change(3, :tick(1)),
+    :change(1, :mark(2)),
+    meanwhile,
+    :change(2, :clear_mark),
+    :change(1, :mark(1)),
+    :change(3, :mark(1)),
+    :change(3, :mark(2)),
+    :change(3, :clear_mark),
+  ]
+  play(() => check_steps(steps, true))
 }

@@ -115,6 +115,7 @@ pub type PieceMutation =
   | set_reserve(piece_id: Int, is_reserve: Bool)
   | remove(Seen<Piece>)
   | set_tick(seen: Seen<ReviewedPiece>, requirement_id: Int, is_ticked: Bool)
+  | set_mark(seen: Seen<ReviewedPiece>, requirement_id: Int?)
   | set_locked(seen: Seen<ReviewedPiece>, is_locked: Bool)
   | mark_reviewed(Seen<ReviewedPiece>)
   | accept_length(Seen<ReviewedPiece>)
@@ -135,6 +136,7 @@ fn PieceMutation.send(self, user: User, edit db: State, id: ProgramId) -> PieceD
     :remove(seen) => pieces.remove(user, edit db, id, seen)
     :set_tick(seen, requirement_id, is_ticked) =>
       reviews.set_tick(user, edit db, id, seen, requirement_id, is_ticked)
+    :set_mark(seen, requirement_id) => reviews.set_mark(user, edit db, id, seen, requirement_id)
     :set_locked(seen, is_locked) => reviews.set_locked(user, edit db, id, seen, is_locked)
     :mark_reviewed(seen) => reviews.mark_reviewed(user, edit db, id, seen)
     :accept_length(seen) => reviews.accept_length(user, edit db, id, seen)

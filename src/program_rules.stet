@@ -60,8 +60,8 @@ pub fn ProgramChange.locked_pieces_stay(self) -> Bool {
     or @old_pieces().all(piece => piece.standing is not :locked or @new_pieces().has(piece))
 }
 
-// After anyone else's change, each piece has just the review that it had before, or is new and has
-// none.
+// After anyone else's change, each piece has just the review and the mark that it had before, or is
+// new and has neither.
 pub fn ProgramChange.only_teacher_reviews(self) -> Bool {
   @is_by_teacher() or @new_pieces().all(piece => {
     @old_pieces().any(earlier => has_same_review(earlier, piece))
@@ -75,6 +75,7 @@ fn has_same_review(a: Piece, b: Piece) -> Bool {
   a.id == b.id
     and a.standing == b.standing
     and a.ticks == b.ticks
+    and a.meant_for == b.meant_for
     and (is_same_music or a.standing is :proposed)
 }
 
@@ -85,6 +86,14 @@ pub fn ProgramChange.only_teacher_accepts_lengths(self) -> Bool {
       or @old_pieces().any(
         earlier => earlier.id == piece.id and earlier.accepted_length() == piece.accepted_length()
       )
+  })
+}
+
+pub fn ProgramChange.new_marks_are_not_shared(self) -> Bool {
+  @new_pieces().all(piece => {
+    piece.meant_for is none
+      or @old_pieces().any(it => it.id == piece.id and it.meant_for == piece.meant_for)
+      or @new_pieces().all(other => other.id == piece.id or other.meant_for != piece.meant_for)
   })
 }
 

@@ -1,8 +1,8 @@
-// What only a program's teacher does: ticking what a piece could satisfy, accepting its length, and
-// locking it.
+// What only a program's teacher does: ticking what a piece could satisfy, marking what it's meant
+// for, accepting its length, and locking it.
 import calls { Seen }
 import server/backend { User }
-import ../share/repertoire { PieceDetails }
+import ../share/repertoire { PieceDetails, with_mark }
 import ./access
 import ./access { ProgramId }
 import ./pieces
@@ -34,6 +34,28 @@ fn tick_piece(edit program: Program, at: Size, requirement_id: Int, is_ticked: B
   claim identical(program.ids(), (old program).ids())
 
   program.pieces[at].set_tick(requirement_id, is_ticked)
+}
+
+// With no `requirement_id`, this clears the piece's mark.
+export mutation set_mark(
+  user: User,
+  edit db: State,
+  id: ProgramId,
+  seen: Seen<ReviewedPiece>,
+  requirement_id: Int?,
+) {
+  opened = access.program_to(db, user, id, :review)
+  var program = opened.program
+  at = position_if_unchanged(program, seen)
+  if requirement_id is some(wanted) {
+    _ = requirements.position_of(opened.exam, wanted)
+    if not program.pieces[at].ticks.has(wanted) {
+      fail calls.invalid("A piece can only be meant for a requirement that it's ticked for.")
+    }
+  }
+
+  program.pieces = with_mark(program.pieces, at, requirement_id)
+  programs.save(edit db, id, program)
 }
 
 export mutation set_locked(

@@ -150,6 +150,10 @@ pub State is saved_state.Stored {
     kept_ticks = tx.keeps_rule("a new tick is for one of the exam's requirements", ticks_fit)
     proved require kept_ticks
 
+    marked_once = all_program_changes(before, after, tx, it => it.new_marks_are_not_shared())
+    kept_marks = tx.keeps_rule("a requirement has one mark at most", marked_once)
+    proved require kept_marks
+
     listed_once = all_program_changes(before, after, tx, it => it.new_names_are_not_repeats())
     kept_once = tx.keeps_rule("a piece isn't listed twice", listed_once)
     proved require kept_once

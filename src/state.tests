@@ -16,7 +16,7 @@ fn requirement(id: Int) -> Requirement {
 }
 
 // Ann has a program for the piano exam, and Tess is her teacher. Its first piece is locked, its
-// second is ticked, and its third is neither. A fourth has been removed.
+// second is ticked and marked, and its third is neither. A fourth has been removed.
 fn sample_state() -> State {
   var sample = State {}
   sample.exams.insert("piano", piano)
@@ -92,7 +92,9 @@ fn piece(id: Int) -> Piece {
   Piece { id, details: details_of("Satie", "Gnossienne {id}", "3") }
 }
 
-fn ticked_piece() -> Piece { Piece { ..piece(2), standing: :reviewed, ticks: [1, 3] } }
+fn ticked_piece() -> Piece {
+  Piece { ..piece(2), standing: :reviewed, ticks: [1, 3], meant_for: 1 }
+}
 
 fn add(edit program: Program, take added: Piece) {
   program.pieces.push(added)
@@ -162,6 +164,24 @@ test "only its teacher says what a piece qualifies for" {
   expect broken_by("ann", :student, it => { it.pieces[1].details.title = "Other" }) == rule
   expect broken_by("ann", :student, it => { it.pieces[1].details.composer = "Other" }) == rule
   expect broken_by("ann", :student, it => add(edit it, Piece { ..it.pieces[1], id: 9 })) == rule
+}
+
+test "only its teacher marks a piece, or clears the mark of one that stays" {
+  mark: Int? = each(some(3), none)
+  expect broken_by("tess", :teacher, it => { it.pieces[1].meant_for = mark }) is none
+  expect broken_by("ann", :student, it => { it.pieces[1].meant_for = mark })
+    == "only its teacher says what a piece qualifies for"
+  expect broken_by("chair", :chair, it => { it.pieces[1].meant_for = mark })
+    == "only its student or its teacher changes a program's pieces"
+}
+
+test "a requirement has one mark at most" {
+  expect broken_by("tess", :teacher, it => { it.pieces[0].meant_for = 1 })
+    == "a requirement has one mark at most"
+  expect broken_by("tess", :teacher, it => {
+    it.pieces[0].meant_for = 1
+    it.pieces[1].meant_for = none
+  }) is none
 }
 
 // Returns a piece that was reviewed at 3:00, and now lasts a second.
