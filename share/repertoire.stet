@@ -120,7 +120,8 @@ pub fn Piece.set_tick(edit self, requirement_id: Int, is_ticked: Bool) {
   }
 }
 
-// Gives the piece at this position a new mark, or none. Any other piece that had that mark loses it.
+// Gives the piece at this position a new mark, or none. Any other piece that had that mark loses
+// it.
 pub fn with_mark(listed: [Piece], at: Size, mark: Int?) -> List<Piece> {
   require at < listed.size, if mark is some(id) { listed[at].ticks.has(id) }
   claim result.size == listed.size and result[at].meant_for == mark
@@ -133,7 +134,8 @@ pub fn with_mark(listed: [Piece], at: Size, mark: Int?) -> List<Piece> {
     identical(result[i], Piece { ..piece, meant_for: result[i].meant_for })
   }
 
-  var pieces = listed.map(it => if it.meant_for == mark { Piece { ..it, meant_for: none } } else { it })
+  var pieces =
+    listed.map(it => if it.meant_for == mark { Piece { ..it, meant_for: none } } else { it })
   pieces[at].meant_for = mark
   pieces
 }

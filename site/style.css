@@ -77,6 +77,9 @@ label.tick { cursor: pointer }
 label.tick:not(:has(:checked)) { border: 1px solid var(--border) }
 .tick:has(:checked) { color: var(--foreground) }
 .tick.counted { border: 1px solid var(--success-mark); background: var(--success-soft); color: var(--success); font-weight: 500 }
+.piece-mark { display: flex; flex-wrap: wrap; grid-column: 1 / -1; gap: .25rem .75rem; align-items: center; font-size: .85rem }
+.meant-for { display: inline-flex; gap: .35rem; align-items: center; color: var(--primary-text); font-weight: 500 }
+.piece-mark :is(button, [role=option], span) { height: auto; text-align: start; white-space: normal; overflow-wrap: anywhere }
 .to-review { display: flex; flex-basis: 100%; gap: .75rem; align-items: center; margin: 0 }
 .to-review button { font-size: inherit }
 .lock[aria-pressed=true] { background: var(--primary); color: var(--primary-foreground) }

@@ -8,6 +8,7 @@ import ../../share/repertoire { Piece, PieceChange, played, reserves }
 import ../../src/pieces
 import ../../src/programs { Program, ProgramId }
 import ./piece_forms { NewPieceForm, PieceEditor }
+import ./piece_mark { PieceMark }
 import ./review_controls { LengthChanged, LockButton, TickBoxes }
 
 pub view PieceList(program: Program, assessment: Assessment) {
@@ -82,6 +83,7 @@ view PieceRow(program: Program, assessment: Assessment, piece: Piece) {
         <Ticks program={program} piece={piece} counted_id={@counted_as?.id}/>
       }
     </div>
+    <PieceMark program={program} piece={piece} counted_id={@counted_as?.id}/>
   </div>
 }
 

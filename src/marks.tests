@@ -1,0 +1,289 @@
+// What a piece is "Meant for", from the teacher's menu to the jury sheet.
+import calls { Seen }
+import tasks
+import test_tabs { BrowserTab, css }
+import server/scenarios { TestClient, kill, start, wait }
+import ./account { joined }
+import ./exams
+import ./main { play }
+import ./people { invited }
+import ./pieces { add_reviewed, details_of, piece_in, refusal }
+import ./programs { Studio, studio }
+import ./requirements { modern, slow, study }
+import ./reviews { retitle, seen, tick }
+
+const chopin = 1
+const beethoven = 2
+const ligeti = 3
+const schumann = 4
+const messiaen = 5
+
+// Ann's program is ready at 16:00, with Messiaen in reserve and no marks.
+fn ready_studio() -> Studio {
+  made = studio()
+  add_reviewed(made, details_of("Chopin", "Étude", "4:00"), [study, slow], is_reserve: false)
+  add_reviewed(made, details_of("Beethoven", "Adagio", "6:00"), [slow], is_reserve: false)
+  add_reviewed(made, details_of("Ligeti", "Fanfares", "3:30"), [study, modern], is_reserve: false)
+  add_reviewed(made, details_of("Schumann", "Träumerei", "2:30"), [slow], is_reserve: false)
+  add_reviewed(made, details_of("Messiaen", "Regard", "4:00"), [modern])
+  made
+}
+
+fn mark(made: Studio, piece_id: Int, requirement_id: Int?) {
+  made.tess.send(Server.reviews.set_mark(made.id, seen(made, piece_id), requirement_id))
+}
+
+fn set_reserve(made: Studio, piece_id: Int, is_reserve: Bool) {
+  made.ann.send(Server.pieces.set_reserve(made.id, piece_id, is_reserve))
+}
+
+fn choose(tab: BrowserTab, piece_name: Str, option: Str) {
+  tab.click("What {piece_name} is meant for")
+  tab.click(css("[role=option]", text: option))
+}
+
+// The title of each piece that shows a mark, and then what it shows.
+fn marks_in(tab: BrowserTab) -> List<Text> {
+  wait(1s)
+  tab.texts(css(".piece:has(.meant-for) h3, .meant-for, .piece-mark .warning"))
+}
+
+// What the chart has for Study, Slow movement and Modern work.
+fn chart_in(tab: BrowserTab) -> List<Text> {
+  wait(1s)
+  tab.texts(css(".chart li:not(.extra) .chart-piece > span"))
+}
+
+fn sheet_of(made: Studio) -> List<Text> {
+  tab = made.chair.open_tab("/programs/{made.id.exam_id}/{made.id.student_id}/sheet")
+  tab.texts(css(".sheet :is(li strong, li small, .warning)"))
+}
+
+const unmarked_chart: List<Text> = ["Étude", "Adagio", "Fanfares"]
+const schumann_is_slow: List<Text> = ["Träumerei", "Meant for Slow movement"]
+
+const sheet_with_schumann: List<Text> = [
+  "Chopin", "Study", "Beethoven", "Ligeti", "Modern work", "Schumann", "Slow movement",
+]
+
+test "a marked piece counts as marked in the list, the chart and the sheet"
+    with scenarios, test_tabs {
+  play(() => {
+    made = ready_studio()
+    (tab, anns) = (made.open(made.tess), made.open(made.ann))
+    expect chart_in(anns) == unmarked_chart and marks_in(anns).is_empty()
+    choose(tab, "Schumann, Träumerei", "Meant for Slow movement")
+    for screen in [tab, copy anns, made.open(made.chair)] {
+      expect marks_in(screen) == schumann_is_slow
+      expect chart_in(screen) == ["Étude", "Träumerei", "Fanfares"]
+      expect screen.texts(css(".figure")) == ["3 of 3 requirements met Ready", "16:00 of music"]
+    }
+
+    expect anns.texts(css(".tick")) == [
+      "Counts as Study", "Could be Slow movement",
+      "Could be Slow movement",
+      "Could be Study", "Counts as Modern work",
+      "Counts as Slow movement",
+      "Could be Modern work",
+    ]
+    expect sheet_of(made) == sheet_with_schumann
+
+    made.ann.send(Server.pieces.move(made.id, schumann, chopin))
+    kill()
+    start([])
+    anns.reload()
+    expect marks_in(anns) == schumann_is_slow
+    expect chart_in(anns) == ["Étude", "Träumerei", "Fanfares"]
+    expect anns.texts(css(".figure")) == ["3 of 3 requirements met Ready", "16:00 of music"]
+    expect sheet_of(made)
+      == ["Schumann", "Slow movement", "Chopin", "Study", "Beethoven", "Ligeti", "Modern work"]
+  })
+}
+
+test "a new mark replaces the requirement's last, and can be cleared" with scenarios, test_tabs {
+  play(() => {
+    made = ready_studio()
+    (tab, before) = (made.open(made.tess), made.program())
+    choose(tab, "Schumann, Träumerei", "Meant for Slow movement")
+    choose(tab, "Beethoven, Adagio", "Meant for Slow movement")
+    expect marks_in(tab) == ["Adagio", "Meant for Slow movement"]
+    expect chart_in(tab) == unmarked_chart
+    choose(tab, "Schumann, Träumerei", "Meant for Slow movement")
+    choose(tab, "Schumann, Träumerei", "No mark")
+    expect marks_in(tab).is_empty() and chart_in(tab) == unmarked_chart
+    expect made.program() == before
+  })
+}
+
+test "the other pieces are arranged around a mark, and a piece has just one"
+    with scenarios, test_tabs {
+  play(() => {
+    made = ready_studio()
+    set_reserve(made, messiaen, false)
+    tab = made.open(made.tess)
+    choose(tab, "Chopin, Étude", "Meant for Slow movement")
+    expect chart_in(tab) == ["Fanfares", "Étude", "Regard"]
+    expect tab.texts(css(".figure")) == ["3 of 3 requirements met Ready", "20:00 of music"]
+    choose(tab, "Chopin, Étude", "Meant for Study")
+    expect marks_in(tab) == ["Étude", "Meant for Study"] and chart_in(tab)[0] == "Étude"
+  })
+}
+
+test "a mark waits while following it would cost a requirement" with scenarios, test_tabs {
+  play(() => {
+    made = ready_studio()
+    mark(made, chopin, slow)
+    tab = made.open(if each(true, false) { made.ann } else { made.tess })
+    passed_over: List<Text> = [
+      "Étude",
+      "Meant for Slow movement",
+      "Not followed, since fewer requirements would be met",
+    ]
+    expect marks_in(tab) == passed_over and chart_in(tab) == unmarked_chart
+    expect tab.texts(css(".figure")) == ["3 of 3 requirements met Ready", "16:00 of music"]
+    set_reserve(made, messiaen, false)
+    expect marks_in(tab) == passed_over[..2] and chart_in(tab) == ["Fanfares", "Étude", "Regard"]
+    set_reserve(made, messiaen, true)
+    expect marks_in(tab) == passed_over and chart_in(tab) == unmarked_chart
+  })
+}
+
+test "marks say which requirement goes without, and all still compete" with scenarios, test_tabs {
+  play(() => {
+    made = ready_studio()
+    set_reserve(made, beethoven, true)
+    set_reserve(made, schumann, true)
+    tab = made.open(made.ann)
+    expect tab.is_visible("2 of 3")
+    mark(made, chopin, slow)
+    mark(made, ligeti, modern)
+    expect chart_in(tab) == ["Needs a piece", "Étude", "Fanfares"] and tab.is_visible("2 of 3")
+    expect tab.texts(css(".shortage h3"))
+      == ["Study, Slow movement and Modern work are competing for 2 pieces"]
+    expect tab.count(css(".chart li.competing")) == 3
+    expect sheet_of(made) == ["Chopin", "Slow movement", "Ligeti", "Modern work", "Not met: Study"]
+  })
+}
+
+const unticked = "A piece can only be meant for a requirement that it's ticked for."
+
+test "a mark needs a tick, and goes with its tick or its requirement" with scenarios, test_tabs {
+  play(() => {
+    made = ready_studio()
+    expect refusal(() => mark(made, beethoven, study)) == unticked
+    (tab, anns) = (made.open(made.tess), made.open(made.ann))
+    tab.click("What Beethoven, Adagio is meant for")
+    expect tab.texts(css("[role=option]")) == ["Meant for Slow movement", "No mark"]
+    tab.press("escape")
+
+    choose(tab, "Schumann, Träumerei", "Meant for Slow movement")
+    for _ in 0..2 { tab.click("Slow movement for Schumann, Träumerei") }
+
+    expect marks_in(tab).is_empty() and chart_in(tab) == unmarked_chart
+    expect piece_in(made, schumann).ticks == [slow]
+
+    choose(tab, "Schumann, Träumerei", "Meant for Slow movement")
+    removed = made.program().exam.requirements[1]
+    made.chair.send(Server.requirements.remove(made.id.exam_id, Seen.of(removed)))
+    expect marks_in(tab).is_empty() and marks_in(anns).is_empty() and anns.is_visible("2 of 2")
+    expect refusal(() => mark(made, beethoven, slow)) == "The chair has removed that requirement."
+
+    made.chair.send(Server.requirements.add(made.id.exam_id, removed.wording))
+    tick(made, schumann, [4])
+    expect marks_in(anns).is_empty()
+  })
+}
+
+test "a reserve keeps its mark, and a suggestion goes by it" with scenarios, test_tabs {
+  play(() => {
+    made = ready_studio()
+    mark(made, schumann, slow)
+    tab = made.open(made.ann)
+    tab.click("Put Schumann, Träumerei in reserve")
+    expect marks_in(tab) == schumann_is_slow and chart_in(tab) == unmarked_chart
+    expect tab.is_visible("13:30")
+    tab.click("Suggest a program")
+    expect tab.texts(css(".suggestion :is(dd, li small, .figure)")) == [
+      "Schumann, Träumerei",
+      "Counts as Study",
+      "Counts for nothing",
+      "Counts as Modern work",
+      "Counts as Slow movement",
+      "16:00 of music",
+    ]
+    if each(false, true) {
+      tab.click("Use this program")
+      expect marks_in(tab) == schumann_is_slow and sheet_of(made) == sheet_with_schumann
+    } else {
+      mark(made, schumann, none)
+      tab.click("Use this program")
+      expect tab.has_text(css(".suggestion"), "has changed since this was suggested")
+      expect piece_in(made, schumann).is_reserve
+    }
+  })
+}
+
+test "marking a retimed piece doesn't accept its length" with scenarios, test_tabs {
+  play(() => {
+    made = ready_studio()
+    expect retitle(made, schumann, "Träumerei", "3:00") == "It was allowed."
+    tab = made.open(made.tess)
+    choose(tab, "Schumann, Träumerei", "Meant for Slow movement")
+    expect chart_in(tab) == ["Étude", "Träumerei", "Fanfares"]
+    expect tab.texts(css(".figure"))
+      == ["3 of 3 requirements met Awaiting review", "16:30 of music"]
+    tab.click("Accept the length of Schumann, Träumerei")
+    expect tab.texts(css(".figure")) == ["3 of 3 requirements met Ready", "16:30 of music"]
+  })
+}
+
+// Returns how making a mark and clearing one are each refused.
+fn mark_refusals(made: Studio, person: TestClient) -> List<Text> {
+  [
+    refusal(() => person.send(Server.reviews.set_mark(made.id, seen(made, beethoven), slow))),
+    refusal(() => person.send(Server.reviews.set_mark(made.id, seen(made, schumann), none))),
+  ]
+}
+
+test "only its teacher marks a piece, and only in an open exam" with scenarios, test_tabs {
+  play(() => {
+    made = ready_studio()
+    mark(made, schumann, slow)
+    before = made.program().pieces
+    for person in [made.ann, made.chair] {
+      expect mark_refusals(made, person)
+        .all(it => it == "Only the student's teacher can tick, mark, lock or accept a piece.")
+      expect made.open(person).count(css(".piece-mark button")) == 0
+    }
+
+    for outsider in [joined("bo"), invited("tom", :teacher).0] {
+      expect mark_refusals(made, outsider)
+        .all(it => it == "There's no such program, or it isn't yours to see.")
+    }
+
+    made.chair.send(Server.exams.set_closed(made.id.exam_id, true))
+    expect mark_refusals(made, made.tess)
+      .all(it => it == "The chair has closed this exam, so nothing in it can change.")
+    tab = made.open(made.tess)
+    expect marks_in(tab) == schumann_is_slow and tab.count(css(".piece-mark button")) == 0
+    expect made.program().pieces == before and sheet_of(made) == sheet_with_schumann
+  })
+}
+
+test "two marks and an untick at the same moment leave one ticked mark at most" with scenarios {
+  play(() => simulate(only: [], () => {
+    made = ready_studio()
+    (adagio, dream) = (seen(made, beethoven), seen(made, schumann))
+    (_, answer, _) = tasks.all(
+      () => made.tess.send(Server.reviews.set_mark(made.id, adagio, slow)),
+      () => refusal(() => made.tess.send(Server.reviews.set_mark(made.id, dream, slow))),
+      () => made.tess.send(Server.reviews.set_tick(made.id, dream, slow, false)),
+    )
+    marked = made.program().pieces.filter(it => it.meant_for is not none).map(it => it.id)
+    if answer == unticked {
+      expect marked == [beethoven]
+    } else {
+      expect answer == "It was allowed." and (marked == [beethoven] or marked.is_empty())
+    }
+  }))
+}
