@@ -81,6 +81,8 @@ with running_server():
         seen = {"id": piece_id, "details": details}
         for requirement_id in range(1, REQUIREMENTS + 1):
             chair("reviews/set_tick", id=program, seen=seen, requirement_id=requirement_id, is_ticked=True)
+        # The last 24 marks replace the earlier ones.
+        chair("reviews/set_mark", id=program, seen=seen, requirement_id=piece_id % REQUIREMENTS + 1)
         if OPTIONAL < piece_id < PIECES:
             chair("reviews/set_locked", id=program, seen=seen, is_locked=True)
 
@@ -108,4 +110,7 @@ with running_server():
     [row] = chair("overview/list", exam_id=exam_id)
     assert (row["verdict"], row["met"], row["seconds"]) == ("ready", REQUIREMENTS, PIECES * 36_000 - 60), row
     assert row["student"] == "Ann", row
-    assert len(student("programs/one", id=program)["remarks"]) == REMARKS
+    saved = student("programs/one", id=program)
+    assert len(saved["remarks"]) == REMARKS
+    marked = sorted(piece["id"] for piece in saved["pieces"] if piece.get("meant_for"))
+    assert marked == list(range(PIECES - REQUIREMENTS + 1, PIECES + 1)), marked
