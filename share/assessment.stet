@@ -100,6 +100,39 @@ pub spec fn have_distinct_ids(requirements: [Requirement], pieces: [Piece]) -> B
   requirements.all_distinct(it => it.id) and pieces.all_distinct(it => it.id)
 }
 
+// No two pieces share an id or a mark. `State.rules` keeps this true of every saved program.
+pub spec fn have_distinct_marks(pieces: [Piece]) -> Bool {
+  pieces.all_distinct(it => it.id) and every a in pieces {
+    every b in pieces {
+      a.id == b.id or a.meant_for is none or a.meant_for != b.meant_for
+    }
+  }
+}
+
+// `chosen` follows the mark for requirement r, and each earlier one that `matches` follows.
+pub spec fn also_follows_mark(matches: [Match], chosen: [Piece?], r: Int) -> Bool {
+  0 <= r < matches.size == chosen.size
+    and chosen[r]?.meant_for == matches[r].requirement.id
+    and every earlier in 0..r {
+      if matches[earlier].piece?.meant_for == matches[earlier].requirement.id {
+        chosen[earlier] == matches[earlier].piece
+      }
+    }
+}
+
+// A piece counts as it's marked, unless every way to follow that mark too meets fewer requirements.
+pub spec fn goes_by_marks(matches: [Match], requirements: [Requirement], pieces: [Piece]) -> Bool {
+  opaque
+  every r in 0..matches.size {
+    every chosen: List<Piece?> {
+      if meets_some(requirements, pieces, chosen) and also_follows_mark(matches, chosen, r) {
+        matches[r].piece == chosen[r]
+          or chosen.count(piece => piece is not none) < matches.count(it => it.piece is not none)
+      }
+    }
+  }
+}
+
 // A shortage names different requirements of the exam, and just the pieces that are ticked for any
 // of them. Those are fewer.
 pub spec fn is_real(shortage: Shortage, requirements: [Requirement], pieces: [Piece]) -> Bool {
@@ -194,6 +227,10 @@ pub fn assess(exam: ExamDetails, requirements: [Requirement], listed: [Piece]) -
   // If not, as many are met as by any other way of using the pieces.
   claim is_most_met(requirements, played(listed), result.met_count())
 
+  claim if have_distinct_marks(played(listed)) {
+    goes_by_marks(result.matches, requirements, played(listed))
+  }
+
   // Every unmet requirement competes, and those that are shown as competing really have too few
   // pieces among them.
   claim every found in result.matches { found.piece is not none or found.is_competing }
@@ -218,7 +255,8 @@ pub fn assess(exam: ExamDetails, requirements: [Requirement], listed: [Piece]) -
 
   pieces = played(listed)
   options = options_for(requirements, pieces)
-  best = matching.best_from(options, marking.arrange(options, marks_for(requirements, pieces)))
+  marks = marks_for(requirements, pieces)
+  best = matching.best_from(options, marking.arrange(options, marks))
   prove every chosen: List<Piece> {
     if meets_all(requirements, pieces, chosen) { matching.is_complete(best.pieces) }
   } by {
@@ -244,6 +282,10 @@ pub fn assess(exam: ExamDetails, requirements: [Requirement], listed: [Piece]) -
     }
   } by {
     left_out_goes_without(requirements, pieces, options, best.pieces, r)
+  }
+
+  prove if have_distinct_marks(pieces) { goes_by_marks(matches, requirements, pieces) } by {
+    followed_marks_count(requirements, pieces, options, marks, best.pieces, matches)
   }
 
   groups = rivalries.of(options, best)
@@ -276,6 +318,8 @@ pub fn options_for(requirements: [Requirement], pieces: [Piece]) -> List<List<In
 }
 
 fn marks_for(requirements: [Requirement], pieces: [Piece]) -> List<Int?> {
+  claim are_marks(requirements, pieces, result)
+
   requirements.map(requirement => pieces.first_where(it => it.meant_for == requirement.id)?.id)
 }
 

@@ -16,6 +16,16 @@ pub spec fn also_follows(marks: [Int?], pieces: [Int?], other: [Int?], r: Int) -
     }
 }
 
+pub spec fn follows_what_it_can(options: [List<Int>], marks: [Int?], pieces: [Int?]) -> Bool {
+  every r in 0..marks.size {
+    every other: List<Int?> {
+      if is_arrangement(options, other) and also_follows(marks, pieces, other, r) {
+        pieces[r] == marks[r] or count_met(other) < count_met(pieces)
+      }
+    }
+  }
+}
+
 pub fn arrange(options: [List<Int>], marks: [Int?]) -> List<Int?> {
   proved require marks.size == options.size
   proved require every r, mark in marks {
@@ -29,13 +39,7 @@ pub fn arrange(options: [List<Int>], marks: [Int?]) -> List<Int?> {
   }
 
   // One is only passed over if it would.
-  claim every r in 0..marks.size {
-    every other: List<Int?> {
-      if is_arrangement(options, other) and also_follows(marks, result, other, r) {
-        result[r] == marks[r] or count_met(other) < count_met(result)
-      }
-    }
-  }
+  claim follows_what_it_can(options, marks, result)
 
   claim if every mark in marks { mark is none } { result == matching.best(options).pieces }
 
@@ -43,6 +47,22 @@ pub fn arrange(options: [List<Int>], marks: [Int?]) -> List<Int?> {
   var followed = List<Int?>.filled(marks.size, none)
   most = pieces.count(piece => piece is not none)
   for r, mark in marks {
+    invariant is_arrangement(options, pieces) and count_met(pieces) == most
+    invariant followed.size == marks.size
+    invariant every at, kept in followed {
+      kept is none or (at < r and kept == marks[at] and kept == pieces[at])
+    }
+
+    invariant every at in 0..r {
+      every other: List<Int?> {
+        if is_arrangement(options, other) and also_follows(marks, followed, other, at) {
+          followed[at] == marks[at] or count_met(other) < most
+        }
+      }
+    }
+
+    invariant if every it in marks { it is none } { pieces == matching.best(options).pieces }
+
     if mark is none or followed.has(mark) { continue }
     var wanted = copy followed
     wanted[r] = mark
@@ -60,6 +80,12 @@ pub fn arrange(options: [List<Int>], marks: [Int?]) -> List<Int?> {
 // start with what they have in `pieces`, so that a mark disturbs no more than it has to.
 fn arranged_around(options: [List<Int>], wanted: [Int?], pieces: [Int?]) -> List<Int?> {
   proved require is_arrangement(options, wanted) and is_arrangement(options, pieces)
+  claim is_arrangement(options, result) and gives_all(wanted, result)
+  claim every other: List<Int?> {
+    if is_arrangement(options, other) and gives_all(wanted, other) {
+      count_met(other) <= count_met(result)
+    }
+  }
 
   narrowed = List.filled_by(options.size, r => only_if_wanted(options[r], wanted[r]))
   start = List.filled_by(options.size, r => {
@@ -67,6 +93,10 @@ fn arranged_around(options: [List<Int>], wanted: [Int?], pieces: [Int?]) -> List
   })
 
   matching.best_from(narrowed, start).pieces
+}
+
+spec fn gives_all(wanted: [Int?], pieces: [Int?]) -> Bool {
+  wanted.size == pieces.size and every r, piece in wanted { piece is none or pieces[r] == piece }
 }
 
 fn only_if_wanted(ids: [Int], wanted: Int?) -> List<Int> {

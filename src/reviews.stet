@@ -95,8 +95,14 @@ export mutation accept_length(
 ) {
   var program = access.program_to(db, user, id, :review).program
   at = position_if_unchanged(program, seen)
-  program.pieces[at].accept_length()
+  accept_piece(edit program, at)
   programs.save(edit db, id, program)
+}
+
+fn accept_piece(edit program: Program, at: Size) {
+  claim identical(program.ids(), (old program).ids())
+
+  program.pieces[at].accept_length()
 }
 
 fn position_if_unchanged(program: Program, seen: Seen<ReviewedPiece>) -> Size {

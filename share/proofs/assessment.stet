@@ -244,3 +244,49 @@ proof fn best_is_most_met(
     prove matching.is_arrangement(options, chosen.map(piece => piece?.id))
   }
 }
+
+// `marks` has a piece that's marked for each requirement, if there's one.
+spec fn are_marks(requirements: [Requirement], pieces: [Piece], marks: [Int?]) -> Bool {
+  marks.size == requirements.size and every r, mark in marks {
+    if mark is some(id) {
+      any piece in pieces { piece.id == id and piece.meant_for == requirements[r].id }
+    } else {
+      every piece in pieces { piece.meant_for != requirements[r].id }
+    }
+  }
+}
+
+// Carries what's known of marked ids over to marked pieces.
+proof fn followed_marks_count(
+  requirements: [Requirement],
+  pieces: [Piece],
+  options: [List<Int>],
+  marks: [Int?],
+  ids: [Int?],
+  matches: [Match],
+) {
+  require have_distinct_marks(pieces), are_sound(matches, requirements, pieces)
+  require are_options(requirements, pieces, options), are_marks(requirements, pieces, marks)
+  require matches.map(it => it.piece?.id) == ids, marking.follows_what_it_can(options, marks, ids)
+
+  claim goes_by_marks(matches, requirements, pieces)
+
+  prove every r in 0..marks.size {
+    every piece in pieces {
+      (piece.meant_for == requirements[r].id) == (marks[r] == piece.id)
+    }
+  }
+
+  prove every r in 0..matches.size {
+    every chosen: List<Piece?> {
+      if meets_some(requirements, pieces, chosen) and also_follows_mark(matches, chosen, r) {
+        matches[r].piece == chosen[r]
+          or chosen.count(piece => piece is not none) < matches.count(it => it.piece is not none)
+      }
+    }
+  } by {
+    spec other = chosen.map(piece => piece?.id)
+    prove matching.is_arrangement(options, other)
+    prove marking.also_follows(marks, ids, other, r)
+  }
+}
