@@ -114,11 +114,6 @@ pub type PieceMutation =
   | move(piece_id: Int, before: Int?)
   | set_reserve(piece_id: Int, is_reserve: Bool)
   | remove(Seen<Piece>)
-  | set_tick(seen: Seen<ReviewedPiece>, requirement_id: Int, is_ticked: Bool)
-  | set_mark(seen: Seen<ReviewedPiece>, requirement_id: Int?)
-  | set_locked(seen: Seen<ReviewedPiece>, is_locked: Bool)
-  | mark_reviewed(Seen<ReviewedPiece>)
-  | accept_length(Seen<ReviewedPiece>)
   | use_suggestion(Seen<suggestions.Basis>)
 
 fn PieceMutation.send(self, user: User, edit db: State, id: ProgramId) -> PieceDetails? {
@@ -134,12 +129,6 @@ fn PieceMutation.send(self, user: User, edit db: State, id: ProgramId) -> PieceD
     :set_reserve(piece_id, is_reserve) =>
       pieces.set_reserve(user, edit db, id, piece_id, is_reserve)
     :remove(seen) => pieces.remove(user, edit db, id, seen)
-    :set_tick(seen, requirement_id, is_ticked) =>
-      reviews.set_tick(user, edit db, id, seen, requirement_id, is_ticked)
-    :set_mark(seen, requirement_id) => reviews.set_mark(user, edit db, id, seen, requirement_id)
-    :set_locked(seen, is_locked) => reviews.set_locked(user, edit db, id, seen, is_locked)
-    :mark_reviewed(seen) => reviews.mark_reviewed(user, edit db, id, seen)
-    :accept_length(seen) => reviews.accept_length(user, edit db, id, seen)
     :use_suggestion(seen) => suggestions.use(user, edit db, id, seen)
   }
 
@@ -152,6 +141,43 @@ pub fn piece_mutations_tell_nothing(
   edit b: State,
   id: ProgramId,
   mutation: PieceMutation,
+) -> ProofOnly<Bool> fails nothing {
+  proved require look_alike(user, a, b)
+  claim result
+
+  proof programs_open_alike(user, a, b)
+  writes_alike(user, edit a, edit b, db => mutation.send(user, edit db, id))
+}
+
+pub type ReviewMutation =
+  | set_tick(seen: Seen<ReviewedPiece>, requirement_id: Int, is_ticked: Bool)
+  | set_mark(seen: Seen<ReviewedPiece>, requirement_id: Int?)
+  | set_locked(seen: Seen<ReviewedPiece>, is_locked: Bool)
+  | mark_reviewed(Seen<ReviewedPiece>)
+  | accept_length(Seen<ReviewedPiece>)
+
+fn ReviewMutation.send(self, user: User, edit db: State, id: ProgramId) {
+  // As above, no saved name comes into it.
+  claim identical(db, State { ..old db, programs: db.programs })
+  claim db.programs.differs_only_at(old db.programs, id.key())
+  claim if succeeds { db.exams.row(id.exam_id)?.is_closed == false }
+
+  match self {
+    :set_tick(seen, requirement_id, is_ticked) =>
+      reviews.set_tick(user, edit db, id, seen, requirement_id, is_ticked)
+    :set_mark(seen, requirement_id) => reviews.set_mark(user, edit db, id, seen, requirement_id)
+    :set_locked(seen, is_locked) => reviews.set_locked(user, edit db, id, seen, is_locked)
+    :mark_reviewed(seen) => reviews.mark_reviewed(user, edit db, id, seen)
+    :accept_length(seen) => reviews.accept_length(user, edit db, id, seen)
+  }
+}
+
+pub fn review_mutations_tell_nothing(
+  user: User,
+  edit a: State,
+  edit b: State,
+  id: ProgramId,
+  mutation: ReviewMutation,
 ) -> ProofOnly<Bool> fails nothing {
   proved require look_alike(user, a, b)
   claim result
