@@ -4,9 +4,9 @@ A web app in which a conservatory student and their teacher put an exam program 
 
 - **The chair** of the jury sets exams, lists what each program must include, gives the playing time's limits, and closes an exam when its programs are final.
 - **A student** chooses an exam and a teacher, adds and orders pieces, and keeps others in reserve.
-- **The teacher** ticks the requirements that each piece could satisfy, accepts any length that the student changes, and locks the pieces that must stay.
+- **The teacher** ticks the requirements that each piece could satisfy, may mark it as "Meant for" one of them, accepts any length that the student changes, and locks the pieces that must stay.
 
-The app matches pieces to requirements as they work, and draws the result. When a program falls short, it names the requirements that are competing for too few pieces, and how many more they need. When it runs long, it names the pieces that could go. Each program also has remarks, and a sheet to print for the jury. NOTES.md has the rules.
+The app matches pieces to requirements as they work, and draws the result. It goes by the teacher's marks, unless one would cost a requirement, and then says so beside that mark. When a program falls short, it names the requirements that are competing for too few pieces, and how many more they need. When it runs long, it names the pieces that could go. Each program also has remarks, and a sheet to print for the jury. NOTES.md has the rules.
 
 **"Suggest a program"** chooses a set that would be "Ready" from the played pieces and the reserves, with as few moves as it can, or says why there's none. It chooses from up to 16 pieces that are neither locked nor waiting for the teacher, besides any others, and answers within two seconds. With more, it asks for some to be locked or removed.
 
@@ -25,9 +25,10 @@ No account's use is rationed, and anyone may join. Each save writes a whole prog
 
 ## What's proved
 ### What a program is told
-For any pieces, ticks and requirements (share/assessment.stet):
+For any pieces, ticks, marks and requirements (share/assessment.stet):
 - A piece counts for at most one requirement, and only for one that it's ticked for. A reserve never counts.
 - If the played pieces have any way to meet every requirement, they're all met. Otherwise the count of those met is the most that any arrangement could reach.
+- A played piece counts for the requirement that it's marked for, unless fewer requirements would be met by every way of following that mark along with those followed for earlier requirements. So if all the marks can be followed at no cost, they are. This needs the ids to differ and each requirement to have one mark at most, which saved rules below ensure.
 - Each group of competing requirements is listed with just the played pieces that are ticked for any of them, and those are too few: one short for each requirement in the group that's unmet. Every unmet requirement is in a group, and no requirement or piece is in two. This needs the ids to differ, which a saved rule below ensures. It also names just the reserves that are ticked for any of them.
 - A requirement only competes if one more played piece for it would meet one more requirement.
 - A played piece is spare just if as many requirements can be met without it. The page suggests cutting the spare ones that aren't locked.
@@ -38,7 +39,7 @@ These stop at the answers of `assess` and `spare_pieces`. That the page and the 
 
 ### What's suggested
 For any program whose exam has requirements (share/suggestion.stet and share/lineups.stet):
-- A suggested program is "Ready". It has the same pieces, each with its ticks, lock, review and accepted length.
+- A suggested program is "Ready". It has the same pieces, each with its ticks, mark, lock, review and accepted length.
 - If some set has every locked piece and no waiting one, meets every requirement and is within the time limits, then one is suggested, unless the program is already "Ready" or is over the limit of 16.
 - No such set has fewer moves. Of those with as few, none is shorter, and a tie goes to the earliest added piece that the other lacks.
 - If all the sets that meet the requirements fail on time, the total that's given is one of theirs, and is the nearest to the limits, or the shorter of two that are as near. Its distance is exact.
@@ -49,7 +50,8 @@ These stop at the answer of `suggest`. That "Use this program" saves that answer
 ### What can be saved
 For every change that the server can make (src/state.stet and src/program_rules.stet):
 - Nobody but a program's teacher removes or changes a locked piece, even by withdrawing the program.
-- Nobody but its teacher ticks, unticks, locks or unlocks a piece, makes a reviewed piece unreviewed, or renames a reviewed piece. A student can still remove a piece that isn't locked, and its ticks go with it.
+- Nobody but its teacher ticks, unticks, locks or unlocks a piece, makes a reviewed piece unreviewed, or renames a reviewed piece. A student can still remove a piece that isn't locked, and its ticks and mark go with it.
+- Nobody but its teacher marks a piece, or clears the mark of one that stays. No change gives a requirement a second mark.
 - Nobody but its teacher changes which length of a piece counts as accepted.
 - A new tick is for a requirement that the exam has.
 - No two pieces of a program share an id, nor do two requirements of an exam, and neither uses an id again. A program that's withdrawn and started again counts as a new one.
@@ -68,17 +70,20 @@ The server also checks each of these on every change. When a new release starts 
 - The replies to a student don't depend on other students' programs, or on whether there are any. A teacher's don't depend on programs that they don't teach. That includes refusals, counts and the order of lists, and still holds after the caller's own changes (src/privacy.stet).
 - Queries and mutations can only look inside a saved program through `access.read`. It opens one for its student, its teacher and a chair, and for nobody else.
 
-The first of those covers today's queries and mutations about exams, requirements, programs, pieces, reserves, suggestions, reviews and remarks, and the overview. A new one isn't covered until it's listed in src/privacy.stet. It leaves out the routes for accounts, people and the list of teachers, how long a reply takes, and how live updates are delivered.
+The first of those covers today's queries and mutations about exams, requirements, programs, pieces, reserves, suggestions, reviews, marks and remarks, and the overview. A new one isn't covered until it's listed in src/privacy.stet. It leaves out the routes for accounts, people and the list of teachers, how long a reply takes, and how live updates are delivered.
 
 All the proofs are about calls that return, so they don't rule out a panic. They take sign-in, the store and Stet's other libraries on trust.
 
 ## What's checked as it runs
 - A locked piece is always played. That's part of a piece's type (share/repertoire.stet), so no other kind can be built, saved or read.
+- A piece has one mark at most, and only for a requirement that it's ticked for. That's part of its type too.
 - Only a teacher or a chair sets someone else's name. A change that breaks this isn't saved.
 
 ## What's only tested
 - That a group of competing requirements can't be split further, the order of the groups, and that the playing order and locks don't change the matching. Those are tried on generated programs, up to the largest.
 - That what's allowed succeeds, and saves what was asked for. Generated steps are compared with a plain model (src/model.tests).
+- That a program without marks is matched as it was before there were any, and that marks change neither which requirements compete nor which pieces are suggested.
+- That marking replaces the earlier marks and changes nothing else, and that a mark isn't shown once its requirement is removed (src/marks.tests).
 - That no reserve is on the jury sheet, that each waiting piece is marked there, and the order of the reserves and of the pieces that are brought in.
 - A suggestion's lists of what comes in and goes out, which requirements it shows as competing, and its count of waiting pieces. The first two are compared with trying every set, on generated shortlists.
 - That a suggestion is refused once what it was made from has changed, and that one for the largest program takes under two seconds (test/largest_program.py).
@@ -94,7 +99,7 @@ All the proofs are about calls that return, so they don't rule out a panic. They
 - Screens that are out of date, people acting at once, lost replies and restarts.
 
 ## Finding your way
-- share/ has the matching, the search for a suggestion and the types that both sides use. Start at assessment.stet.
+- share/ has the matching, how it goes by the marks, the search for a suggestion and the types that both sides use. Start at assessment.stet.
 - src/ is the server. state.stet has the saved data, and access.stet says who may do what. privacy.stet is only a proof.
 - site/ is the page, which starts in site/src/app.stet.
 
