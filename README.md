@@ -24,41 +24,49 @@ No account's use is rationed, and anyone may join. Each save writes a whole prog
     stet accept            # records the saved types, after they change
 
 ## What's proved
+A piece is *played* if it isn't in reserve. It's *waiting* if the teacher hasn't reviewed it, or hasn't accepted its present length.
+
+The proofs are about the answers that are worked out and the changes that are saved. What the page shows is only tested, and so is who gets which role. The proofs don't rule out a panic, and they take sign-in, the store and Stet's other libraries on trust.
+
 ### What a program is told
-For any pieces, ticks, marks and requirements (share/assessment.stet):
+For any program that can be saved (share/assessment.stet):
 - A piece counts for at most one requirement, and only for one that it's ticked for. A reserve never counts.
 - If the played pieces have any way to meet every requirement, they're all met. Otherwise the count of those met is the most that any arrangement could reach.
-- A played piece counts for the requirement that it's marked for, unless fewer requirements would be met by every way of following that mark along with those followed for earlier requirements. So if all the marks can be followed at no cost, they are. This needs the ids to differ and each requirement to have one mark at most, which saved rules below ensure.
-- Each group of competing requirements is listed with just the played pieces that are ticked for any of them, and those are too few: one short for each requirement in the group that's unmet. Every unmet requirement is in a group, and no requirement or piece is in two. This needs the ids to differ, which a saved rule below ensures. It also names just the reserves that are ticked for any of them.
+- If all the played pieces' marks can be followed without meeting fewer requirements, they are. If not, they're taken in the chair's order of requirements. A mark is only passed over if following it, as well as those already followed, would meet fewer.
+- Each group of competing requirements really has too few pieces: it's one short for each of its requirements that's unmet. It lists exactly the pieces that are ticked for any of them, with the reserves apart.
+- Every unmet requirement is in a group, and no requirement or played piece is in two.
 - A requirement only competes if one more played piece for it would meet one more requirement.
-- A played piece is spare just if as many requirements can be met without it. The page suggests cutting the spare ones that aren't locked.
-- The playing time is the sum of the played pieces' lengths. A program is too short or too long by just its distance from the limit, and may be exactly at one.
-- A program is "Ready" just if its exam has requirements, its played pieces can meet them all, its time is within the limits, and every played piece is reviewed and at its accepted length. If only the last fails, it's "Awaiting review". The pieces that are counted to review are those that fail it, and any such reserves.
+- A played piece is *spare* exactly when as many requirements can be met without it. That takes no account of its mark, or of the shortest time allowed. The page suggests cutting the spare ones that aren't locked.
+- The playing time is the sum of the played pieces' lengths. A program may be exactly at a limit. If it's outside one, the amount by which it's too short or too long is exact.
+- A program is "Ready" exactly when its exam has requirements, its played pieces can meet them all, its time is within the limits, and no played piece is waiting. If only the last fails, it's "Awaiting review". A mark that's passed over doesn't stop it from being "Ready".
+- "To review" counts the waiting pieces, reserves included.
 
-These stop at the answers of `assess` and `spare_pieces`. That the page and the table of programs pass them the right program, and show what they return, is only tested.
+These are claims about `assess` and `spare_pieces`. That the page and the table of programs pass them the right program is only tested.
 
 ### What's suggested
-For any program whose exam has requirements (share/suggestion.stet and share/lineups.stet):
-- A suggested program is "Ready". It has the same pieces, each with its ticks, mark, lock, review and accepted length.
-- If some set has every locked piece and no waiting one, meets every requirement and is within the time limits, then one is suggested, unless the program is already "Ready" or is over the limit of 16.
-- No such set has fewer moves. Of those with as few, none is shorter, and a tie goes to the earliest added piece that the other lacks.
-- If all the sets that meet the requirements fail on time, the total that's given is one of theirs, and is the nearest to the limits, or the shorter of two that are as near. Its distance is exact.
-- It says "already ready" just if the program is. It only asks for fewer pieces if there are more than 16 to choose from, and only says that the requirements can't be met if they can't.
+For any program whose exam has requirements (share/suggestion.stet and share/lineups.stet). A *set* here is a choice of its pieces that has every locked one and no waiting one.
+- A suggested program is "Ready". It only moves pieces, and each keeps its ticks, mark, lock, review and accepted length.
+- If some set meets every requirement and is within the time limits, then one is suggested, unless the program is already "Ready" or has more than 16 pieces to choose from.
+- No other such set moves fewer pieces in or out of reserve. Of those that move as few, none is shorter, and a tie goes to the set with the earliest added piece that the other lacks.
+- If the sets that meet the requirements are all outside the time limits, the total that it gives is the nearest of theirs, or the shorter of two that are as near. The amount by which that's too short or too long is exact.
+- It says "already ready" exactly when the program is. It only asks for fewer pieces if there are more than 16 to choose from.
+- It only says that the requirements can't be met if no set meets them. They might still be met once the teacher accepts a waiting piece.
 
-These stop at the answer of `suggest`. That "Use this program" saves that answer is only tested.
+These are claims about `suggest`. That "Use this program" saves its answer is only tested.
 
 ### What can be saved
 For every change that the server can make (src/state.stet and src/program_rules.stet):
-- Nobody but a program's teacher removes or changes a locked piece, even by withdrawing the program.
+- Nobody but a program's teacher removes or changes a locked piece, even by withdrawing the program. A student can still move it in the order. By changing the other pieces, they can also change which of its ticked requirements it counts for, even if it's marked.
 - Nobody but its teacher ticks, unticks, locks or unlocks a piece, makes a reviewed piece unreviewed, or renames a reviewed piece. A student can still remove a piece that isn't locked, and its ticks and mark go with it.
 - Nobody but its teacher marks a piece, or clears the mark of one that stays. No change gives a requirement a second mark.
 - Nobody but its teacher changes which length of a piece counts as accepted.
 - A new tick is for a requirement that the exam has.
 - No two pieces of a program share an id, nor do two requirements of an exam, and neither uses an id again. A program that's withdrawn and started again counts as a new one.
-- A piece can't be added or renamed so that its composer and title repeat another's, nor a requirement so that its name does. Which names count as the same (src/lookalikes.stet) is only tested.
+- A piece can't be added or renamed so that its composer and title repeat another's, nor a requirement so that its name does. Which names count as the same (src/lookalikes.stet) is only tested, and some that look the same get through (REVIEWS.md).
 - Only a student starts a program, and only their own. Only they withdraw it, and only they and its teacher change its pieces.
 - Only a chair changes a program's teacher, and nobody is their own.
-- Only a chair changes an exam, and one that has programs isn't deleted. While it's closed, its programs, requirements, time limits and other details don't change. Nor do the names that it has for each program's student and teacher, which are those that they had as it closed (src/closing_names.stet).
+- Only a chair changes an exam, and one that has programs isn't deleted.
+- While an exam is closed, its programs, requirements, time limits and other details don't change. It keeps the names that each program's student and teacher had when it closed (src/closing_names.stet).
 - Only a program's student and its teacher add remarks, each under their own account. No remark is edited or removed, unless the whole program is withdrawn.
 
 The server also checks each of these on every change. When a new release starts on older data, it checks that the ids differ, that nobody is their own teacher, and that each program has its exam and its student.
@@ -67,12 +75,10 @@ The server also checks each of these on every change. When a new release starts 
 - Only a chair disables or enables an account (src/main.stet and src/people.stet). That a teacher can't replace a disabled invitation with a new one is only tested.
 
 ### What stays hidden
-- The replies to a student don't depend on other students' programs, or on whether there are any. A teacher's don't depend on programs that they don't teach. That includes refusals, counts and the order of lists, and still holds after the caller's own changes (src/privacy.stet).
-- Queries and mutations can only look inside a saved program through `access.read`. It opens one for its student, its teacher and a chair, and for nobody else.
+- The replies to a student don't depend on other students' programs, or on whether there are any. A teacher's don't depend on other people's programs that they don't teach. That includes refusals, counts and the order of lists, and still holds after the caller's own changes (src/privacy.stet).
+- Queries and mutations can only open a saved program through `access.read`. It opens one for its student, its teacher and a chair, and for nobody else.
 
-The first of those covers today's queries and mutations about exams, requirements, programs, pieces, reserves, suggestions, reviews, marks and remarks, and the overview. A new one isn't covered until it's listed in src/privacy.stet. It leaves out the routes for accounts, people and the list of teachers, how long a reply takes, and how live updates are delivered.
-
-All the proofs are about calls that return, so they don't rule out a panic. They take sign-in, the store and Stet's other libraries on trust.
+The first of those covers today's queries and mutations about exams and programs, and the table of programs. It leaves out those for accounts, people and the list of teachers, how long a reply takes, and how live updates are delivered. A new query or mutation isn't covered until it's listed in src/privacy.stet. Until then it could give away that a program exists, and who its student and its teacher are, since finding those out doesn't open it.
 
 ## What's checked as it runs
 - A locked piece is always played. That's part of a piece's type (share/repertoire.stet), so no other kind can be built, saved or read.
