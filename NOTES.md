@@ -1,8 +1,7 @@
 # Notes
 
 ## Open questions
-- **What if going by a mark would meet fewer requirements?** In the ticket's example, Chopin as the Slow movement leaves only Ligeti for both Study and Modern work, unless Messiaen is brought in. The ticket says to go by the marks, and rule 2 says to meet as many as possible. We kept rule 2. The mark is saved and shown, with a note that it isn't followed, and is followed as soon as that costs nothing.
-- **If two marks can each be followed, but not both, which gives way?** We took it that the one for the later requirement in the chair's order does, even if it's the newer, or if dropping the earlier one would let several others be followed.
+None.
 
 ## Rules that must always hold
 Who may see and do what:
@@ -67,7 +66,7 @@ Who may see and do what:
 - People may rename themselves at any time. While an exam is closed, its programs show their student's and teacher's names as they were at closing: on the jury sheet, on the program's screen and in the table. Reopening brings back the current names, and closing again fixes them anew.
 - A program has up to 200 remarks. Whoever sees the program reads them.
 - Each remark shows its author's current name, and is marked "Student" or "Teacher" by their part in that program when they wrote it. No name can imitate the mark.
-- A played piece counts for the requirement that it's marked for, even while it waits for the teacher, and the other pieces are arranged around it. The marks are taken in the chair's order, and one is only passed over if following it too would meet fewer requirements.
+- A played piece counts for the requirement that it's marked for, even while it waits for the teacher, and the other pieces are arranged around it. The marks are taken in the chair's order, and one is only passed over if following it too would meet fewer requirements. So of two that clash, the later requirement's gives way, even if it's the newer. A mark that's passed over is still shown, with a note, and is followed as soon as that costs nothing.
 - A new mark replaces any earlier one of that piece or for that requirement, even a reserve's. Marking changes no tick, lock or accepted length, and doesn't bring in a reserve. Whoever sees the program sees its marks in the lists of pieces.
 - A mark goes with its tick, its piece or its requirement, and ticking again doesn't bring it back. It doesn't stop the student from removing the piece or putting it in reserve.
 - Marks change neither the verdict, nor which requirements compete, nor which pieces are suggested. They can change which of the competing requirements is the unmet one.
