@@ -12,14 +12,14 @@ import ./programs { Studio, studio }
 import ./requirements { modern, slow, study }
 import ./reviews { retitle, seen, tick }
 
-const chopin = 1
-const beethoven = 2
-const ligeti = 3
-const schumann = 4
-const messiaen = 5
+pub const chopin = 1
+pub const beethoven = 2
+pub const ligeti = 3
+pub const schumann = 4
+pub const messiaen = 5
 
 // Ann's program is ready at 16:00, with Messiaen in reserve and no marks.
-fn ready_studio() -> Studio {
+pub fn ready_studio() -> Studio {
   made = studio()
   add_reviewed(made, details_of("Chopin", "Étude", "4:00"), [study, slow], is_reserve: false)
   add_reviewed(made, details_of("Beethoven", "Adagio", "6:00"), [slow], is_reserve: false)
