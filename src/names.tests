@@ -1,10 +1,19 @@
 // No name, however it's written, may disturb what's round it on the page.
-import test_tabs { BrowserTab, css }
-import server/scenarios
+import test_tabs { BrowserTab, css, role }
+import time
+import server/scenarios { TestClient, becomes_true }
 import ../share/direction { outside_isolates }
+import ../share/syllabus { ExamDetails, Wording }
+import ./account { joined, rename_self, signed_in }
+import ./exams
 import ./main { play }
 import ./marks { ready_studio }
-import ./pieces { details_of }
+import ./people { invited }
+import ./pieces { add_reviewed, details_of }
+import ./programs { Studio }
+import ./remarks
+import ./requirements
+import ./reviews { seen }
 
 // What the matches show, apart from any names that are isolated.
 fn beside_names(tab: BrowserTab, selector: Str) -> List<Text> {
@@ -33,4 +42,127 @@ test "a length stays after a composer whose name is in Hebrew" with scenarios, t
     expect tab.bounding_boxes(css(".piece-length"))[4].x
       > tab.bounding_boxes(css(".piece-name p"))[4].x + 20.0
   })
+}
+
+test "a form's note of someone else's edit has nothing after the name, on its line"
+    with scenarios, test_tabs {
+  play(() => {
+    ann = joined("ann")
+    tab = ann.open_tab("/account")
+    tab.type("Your name, as the jury will see it", "Anna")
+    rename_self(ann, "Ann \u{202e}")
+    tab.click("Change name")
+    note = css(".field-error > :first-child")
+    expect tab.texts(note)[0].ends_with("Ann \u{202e}")
+    line = tab.bounding_box(note)
+    expect tab.bounding_box("Keep mine").y >= line.y + line.height
+  })
+}
+
+// ## Every screen
+
+// Makes a name from a word that tells it from the others, and the most characters that it may have.
+type Naming = fn(Str, Int) -> Text
+
+// The program is too long, two of its requirements compete, and there's a suggestion to use.
+fn studio_named(name: Naming) -> Studio {
+  (chair, (tess, tess_id), ann) = (signed_in("chair"), invited("tess", :teacher), joined("ann"))
+  for (person, word) in [(chair, "Chair"), (tess, "Tess"), (ann, "Ann")] {
+    rename_self(person, name(word, 100))
+  }
+
+  chair.send(Server.people.invite(name("Bo", 100), "bo@example.com", :student))
+  exam_ids = ["Piano", "Harp"].map(word => {
+    (title, date) = (name(word, 100), time.Date.parse("2027-06-01"))
+    id = chair.send(Server.exams.create(ExamDetails { title, date, max_minutes: 20 }))
+    for kind in ["Study", "Slow", "Modern"] {
+      wording = Wording { name: name(kind, 60), guidance: "Ask first" }
+      chair.send(Server.requirements.add(id, wording))
+    }
+
+    id
+  })
+
+  id = ann.send(Server.programs.start(exam_ids[0], tess_id))
+  made = Studio { chair, tess, tess_id, ann, id }
+  piece_ticks: List<List<Int>> = [[1, 2], [2], [3], []]
+  for at, ticks in piece_ticks {
+    details = details_of(name("By{at}", 80), name("Op{at}", 160), if at == 3 { "30" } else { "6" })
+    add_reviewed(made, details, ticks, is_reserve: at is 1 | 2)
+  }
+
+  made.tess.send(Server.reviews.set_mark(id, seen(made, 1), 1))
+  made.tess.send(Server.remarks.add(id, "Hello"))
+  made
+}
+
+// Presses each control in turn, and checks the page with what that opens.
+fn check_opened(tab: BrowserTab, controls: [Text], check: fn(BrowserTab)) {
+  for control in controls {
+    tab.click(control)
+    check(tab)
+    tab.press("escape")
+  }
+}
+
+fn in_first_row(selector: Str) -> Text {
+  css("section > :not(.reserves) li:first-child {selector}")
+}
+
+// Checks each screen, question, menu and tip that has a name in it.
+fn tour(made: Studio, open: fn(TestClient) -> BrowserTab, check: fn(BrowserTab)) {
+  exam: Text = "/exams/{made.id.exam_id}"
+  program: Text = "/programs/{made.id.exam_id}/{made.id.student_id}"
+  (ann, tess, chair) = (open(made.ann), open(made.tess), open(made.chair))
+  for tab in [ann, tess, chair] {
+    for address in ["/", "/exams", exam, "{program}/sheet", program] {
+      tab.visit(address)
+      check(tab)
+    }
+  }
+
+  for tipped in [
+    ".allowed + .segment",
+    ".chart li:first-child .chart-requirement",
+    ".extra .chart-piece",
+  ] {
+    ann.hover(css(tipped))
+    expect becomes_true(2s, () => ann.is_visible(role(:tooltip)))
+    check(ann)
+  }
+
+  check_opened(ann, ["Suggest a program", in_first_row("[data-tip=Remove]")], check)
+  check_opened(tess, [in_first_row(".piece-mark > button")], check)
+  check_opened(chair, ["Change teacher"], check)
+  chair.visit(exam)
+  check_opened(chair, ["Close exam", "Delete exam", in_first_row("[aria-label^=Remove]")], check)
+
+  made.chair.send(Server.requirements.add(made.id.exam_id, Wording { name: "Fugue" }))
+  made.chair.send(Server.people.set_disabled(made.tess_id, true))
+  for address in ["/people", "/"] {
+    chair.visit(address)
+    check(chair)
+  }
+}
+
+// Each of these is laid out apart from its neighbors, so a name can be alone in one as it is.
+const boxes = "h1, h2, h3, td, li.badge, label.tick, .eyebrow, .me > span, .sheet li > *, .requirement-text > *, .chart-requirement > span, .chart-piece > *, .byline > *"
+
+fn is_one_name(text: Str) -> Bool { text.ends_with("א") and not text.has(' ') }
+
+fn count_not_isolated(text: Str) -> Int { outside_isolates(text).split_text("א").list().size - 1 }
+
+test "on every screen, a name is isolated from any text beside it" with scenarios, test_tabs {
+  set_time_limit(2m)
+  play(
+    () => tour(
+      studio_named((word, _) => "{word}א"),
+      person => person.open_tab("/"),
+      tab => {
+        expect count_not_isolated(tab.texts(css("body"))[0])
+          == tab.texts(css(boxes)).count(is_one_name)
+        expect count_not_isolated(tab.title()) == Int(is_one_name(tab.title()))
+      },
+    )
+  )
 }
