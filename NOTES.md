@@ -39,6 +39,7 @@ Who may see and do what:
 18. A suggestion that's used leaves the program "Ready". With up to 16 pieces that are neither locked nor waiting, one is found whenever one exists.
 19. Only a program's teacher marks a piece as "Meant for" a requirement, or clears the mark of a piece that stays.
 20. A piece is only ever marked for a requirement that it's ticked for. A piece has one mark at most, and so does a requirement.
+21. No name of a composer, piece, requirement, exam or person changes how the text round it reads. So a length always reads as the one that's saved.
 
 ## Other rules that a user would notice
 - Anyone may join, and starts as a student. Teachers and the chair see everyone's name and email address. A student sees only the teachers' names.

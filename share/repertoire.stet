@@ -1,5 +1,6 @@
 // The pieces of a program. Whoever may see a program is sent its pieces whole, so don't put
 // anything here that its student shouldn't read.
+import ./direction { isolated }
 import ./playing_time { Length }
 
 // This is several times the longest recital. It bounds the work of matching.
@@ -35,7 +36,8 @@ pub data Piece {
     and not (is_reserve and standing is :locked)
     and (meant_for is none or ticks.any(tick => tick == meant_for))
 
-pub fn Piece.name(self) -> Text { "{@details.composer}, {@details.title}" }
+// This is for showing, and can go in a line with any other text.
+pub fn Piece.name(self) -> Text { "{isolated(@details.composer)}, {isolated(@details.title)}" }
 
 // Reviewing a piece accepts the length that it has then, so this is none until it's reviewed.
 pub fn Piece.accepted_length(self) -> Length? {

@@ -43,6 +43,9 @@ hgroup > .facts { margin-top: .4rem }
 .field-row { display: grid; gap: .75rem; align-items: start }
 @media (min-width: 44rem) { .field-row > button { margin-top: 1.6rem } }
 
+/* Stet's note of someone else's edit can't isolate the name that it quotes. So catalogs/en.json puts the name last, and it ends a line. */
+.field-error:has(> button) > :first-child { display: block }
+
 /* An exam's requirements */
 .requirement-row { display: flex; flex: 1; gap: .25rem; align-items: center; min-width: 0 }
 .requirement-text { display: grid; flex: 1; overflow-wrap: anywhere }

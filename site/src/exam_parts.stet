@@ -2,6 +2,7 @@
 import editing { Draft }
 import icons { Icon }
 import locale
+import ../../share/direction { isolated }
 import ../../share/syllabus { ExamDetails, Requirement }
 import ../../src/exams { Exam }
 import ./layout { Field }
@@ -18,7 +19,9 @@ pub view ExamFacts(exam: Exam, teacher: Text? = none) {
       <li><Icon name={icons.timer}/>{limits}</li>
     }
     if exam.is_closed { <li><Icon name={icons.archive}/>"Closed"</li> }
-    if teacher is some(name) { <li><Icon name={icons.user_round}/>"Taught by {name}"</li> }
+    if teacher is some(name) {
+      <li><Icon name={icons.user_round}/>"Taught by {isolated(name)}"</li>
+    }
   </ul>
 }
 

@@ -4,6 +4,7 @@ import editing { Draft }
 import icons { Icon }
 import router
 import widgets/dialog
+import ../../share/direction { isolated }
 import ../../src/exams { Exam }
 import ../../src/overview
 import ../../src/programs
@@ -61,15 +62,16 @@ view ChairButtons(exam: Exam) {
   var is_editing = false
 
   fn delete() {
-    question: Text = "Delete {exam.details.title}?"
+    question: Text = "Delete {isolated(exam.details.title)}?"
     if not await dialog.confirm(question, accept: "Delete", is_destructive: true) { return }
     await Server.exams.delete(@decision.seen)
     router.push("/exams")
   }
 
   fn close() {
+    question: Text = "Close {isolated(exam.details.title)}?"
     detail = "Nobody can start or change a program for it until you reopen it."
-    if await dialog.confirm("Close {exam.details.title}?", detail: detail, accept: "Close it") {
+    if await dialog.confirm(question, detail: detail, accept: "Close it") {
       await Server.exams.set_closed(exam.id, true)
     }
   }

@@ -2,6 +2,7 @@
 import icons { Icon }
 import locale
 import ../../share/assessment { assess, Assessment }
+import ../../share/direction { isolated }
 import ../../share/playing_time { clock }
 import ../../share/repertoire { Piece, played }
 import ../../src/programs { ProgramId }
@@ -17,7 +18,7 @@ view JurySheet(
   live details = @program.exam.details
   live assessment = assess(@details, @program.exam.requirements, @program.pieces)
 
-  <title>"{@program.student}: jury sheet"</title>
+  <title>"{isolated(@program.student)}: jury sheet"</title>
   <div class="row sheet-buttons">
     <a href={addresses.program(@program.id)}>"Back to the program"</a>
     <button class="primary end" on.click={Window.print()}>
@@ -27,11 +28,11 @@ view JurySheet(
   <article class="sheet">
     <hgroup>
       <p>
-        {@details.title}
+        {isolated(@details.title)}
         if @details.date is some(date) { " · {locale.date(date, style: :long)}" }
       </p>
       <h1>{@program.student}</h1>
-      <p>"From the class of {@program.teacher.name}"</p>
+      <p>"From the class of {isolated(@program.teacher.name)}"</p>
     </hgroup>
     <ol>
       for piece in played(@program.pieces) { <Entry piece={piece} assessment={@assessment}/> }
@@ -53,8 +54,9 @@ view Entry(piece: Piece, assessment: Assessment) {
 }
 
 view Totals(assessment: Assessment) {
-  live unmet =
-    assessment.matches.filter(it => it.piece is none).map(it => Text(it.requirement.wording.name))
+  live unmet = assessment.matches
+    .filter(it => it.piece is none)
+    .map(it => isolated(it.requirement.wording.name))
 
   <footer>
     <p>

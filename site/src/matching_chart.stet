@@ -2,6 +2,7 @@
 // dashed lines, so a shortage shows as several lines that meet at one piece.
 import icons { Icon }
 import ../../share/assessment { Assessment, Match }
+import ../../share/direction { isolated }
 import ../../share/repertoire { Piece }
 
 // A line from the requirement in one row to the piece in another, or in the same.
@@ -48,7 +49,7 @@ view MatchRow(found: Match) {
   live wording = found.requirement.wording
 
   <li class.competing={found.is_competing}>
-    <span class="chart-requirement" data-tip="{@wording.name}. {@wording.guidance}">
+    <span class="chart-requirement" data-tip="{isolated(@wording.name)}. {@wording.guidance}">
       <Icon name={if found.piece is none { icons.circle_dashed } else { icons.circle_check }}/>
       <span>{@wording.name}</span>
     </span>

@@ -3,6 +3,7 @@ import icons { Icon }
 import extra/data_table { actions_column, column, DataTable }
 import widgets/dialog
 import widgets/menus
+import ../../share/direction { isolated }
 import ../../src/account
 import ../../src/people { Person }
 import ../../src/roles { Role }
@@ -43,7 +44,7 @@ view PeopleScreen() at "/people" in Shell {
 }
 
 view PersonName(person: Person) {
-  {person.name}
+  {isolated(person.name)}
   if person.is_invited { " " <span class="badge">"Invited"</span> }
   if person.is_disabled { " " <span class="badge danger">"Disabled"</span> }
 }

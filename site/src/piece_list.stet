@@ -4,6 +4,7 @@ import icons { Icon }
 import extra/sortable { Sortable }
 import widgets/dialog
 import ../../share/assessment { spare_pieces, Assessment }
+import ../../share/direction { isolated }
 import ../../share/repertoire { Piece, PieceChange, played, reserves }
 import ../../src/pieces
 import ../../src/programs { Program, ProgramId }
@@ -65,7 +66,8 @@ view PieceRow(program: Program, assessment: Assessment, piece: Piece) {
     <div class="piece-name">
       <h3>{piece.details.title}</h3>
       <p class="muted">
-        "{piece.details.composer} · " <span class="piece-length">"{piece.details.length}"</span>
+        "{isolated(piece.details.composer)} · "
+        <span class="piece-length">"{piece.details.length}"</span>
       </p>
     </div>
     <div class="piece-buttons">
@@ -100,7 +102,7 @@ view Ticks(program: Program, piece: Piece, counted_id: Int?) {
     is_counted = requirement.id == counted_id
     <span class="tick" class.counted={is_counted}>
       if is_counted { <Icon name={icons.check}/>"Counts as " } else { "Could be " }
-      {requirement.wording.name}
+      {isolated(requirement.wording.name)}
     </span>
   }
   if piece.changed_from is some(accepted) {

@@ -2,6 +2,7 @@
 import calls
 import icons { Icon }
 import widgets/menus
+import ../../share/direction { isolated }
 import ../../share/repertoire { Piece }
 import ../../share/syllabus { Requirement }
 import ../../src/programs { Program, ProgramId }
@@ -37,7 +38,7 @@ view MarkMenu(id: ProgramId, piece: Piece, ticked: [Requirement], marked: Requir
         selected={requirement.id == marked?.id}
         on.click={await Server.reviews.set_mark(id, @decision.seen, requirement.id)}
       >
-        "Meant for {requirement.wording.name}"
+        "Meant for {isolated(requirement.wording.name)}"
       </menus.Option>
     }
     <menus.Option
@@ -51,7 +52,9 @@ view MarkMenu(id: ProgramId, piece: Piece, ticked: [Requirement], marked: Requir
 
 view MarkLabel(marked: Requirement?) {
   if marked is some(requirement) {
-    <span class="meant-for"><Icon name={icons.target}/>"Meant for {requirement.wording.name}"</span>
+    <span class="meant-for">
+      <Icon name={icons.target}/>"Meant for {isolated(requirement.wording.name)}"
+    </span>
   } else {
     <span class="muted">"Meant for…"</span>
   }

@@ -4,6 +4,7 @@ import icons { Icon }
 import router
 import widgets/dialog
 import ../../share/assessment { assess }
+import ../../share/direction { isolated }
 import ../../share/repertoire { played }
 import ../../src/programs { Program, ProgramId }
 import ./addresses
@@ -25,7 +26,7 @@ view ProgramScreen(exam_id: Text, student_id: Text) at "/programs/{exam_id}/{stu
   live details = @program.exam.details
   live assessment = assess(@details, @program.exam.requirements, @program.pieces)
 
-  <title>"{@program.student}: {@details.title}"</title>
+  <title>"{isolated(@program.student)}: {isolated(@details.title)}"</title>
   <header>
     <hgroup class="program-heading">
       <a class="eyebrow" href="/exams/{exam_id}">{@details.title}</a>
@@ -101,7 +102,7 @@ view ChangeTeacherButton(program: Program) {
         }
       >
         <p class="muted">
-          "They take over from {program.teacher.name}, whose ticks and locks stay."
+          "They take over from {isolated(program.teacher.name)}, whose ticks and locks stay."
         </p>
         <TeacherField/>
         <footer>

@@ -1,6 +1,7 @@
 // The programs that a teacher or the chair looks after, to sort, search and filter.
 import extra/data_table { column, DataTable, FilterOption }
 import ../../share/assessment { Verdict }
+import ../../share/direction { isolated }
 import ../../share/playing_time { clock }
 import ../../src/overview { Row }
 import ../../src/teachers
@@ -31,7 +32,7 @@ pub view ProgramTable(rows: List<Row>, shows_exam: Bool, shows_teacher: Bool) {
       match field {
         "student" => <a class="row-link" href={addresses.program(row.id)}>{row.student}</a>
         "teacher" => {
-          {row.teacher}
+          {isolated(row.teacher)}
           if @teachers is some(teaching) and not teaching.any(it => it.id == row.teacher_id) {
             " " <span class="badge danger">"No longer teaching"</span>
           }

@@ -1,10 +1,13 @@
 // The conversation under a program, where a student can ask about a lock or a tick.
 import avatar { Avatar }
 import widgets/relative_time { RelativeTime }
+import ../../share/direction { isolated }
 import ../../src/programs { Program }
 import ../../src/remarks
 
 pub view RemarkList(program: Program) {
+  live addressee = if program.part is :student { program.teacher.name } else { program.student }
+
   if program.remarks.is_empty() { <p class="muted">"Nobody has written anything yet."</p> }
   <ul class="remarks">
     for i, remark in program.remarks key i {
@@ -35,7 +38,7 @@ pub view RemarkList(program: Program) {
     >
       <div>
         <label class="write-to">
-          "Write to {if program.part is :student { program.teacher.name } else { program.student }}"
+          "Write to {isolated(@addressee)}"
           <textarea name="text" required></textarea>
           <small>"The chair can read this too."</small>
         </label>

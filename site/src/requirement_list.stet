@@ -4,6 +4,7 @@ import editing { Draft }
 import icons { Icon }
 import extra/sortable { Sortable }
 import widgets/dialog
+import ../../share/direction { isolated }
 import ../../share/ordering
 import ../../share/syllabus { Requirement, Wording }
 import ../../src/exams { Exam }
@@ -54,7 +55,7 @@ pub view EditableRequirements(exam: Exam) {
 }
 
 view RequirementRow(exam_id: Text, requirement: Requirement) {
-  live name = requirement.wording.name
+  live name = isolated(requirement.wording.name)
   live decision = calls.deciding_on(requirement)
   var is_editing = false
 

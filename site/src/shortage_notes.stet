@@ -1,6 +1,7 @@
 // Says why a program falls short, and what would help.
 import icons { Icon }
 import ../../share/assessment { Shortage }
+import ../../share/direction { isolated }
 
 // Which pieces fell short, and what to call the others that are ticked.
 pub table Among | others: Str {
@@ -63,7 +64,7 @@ fn has_no_ticks(shortage: Shortage) -> Bool {
 }
 
 fn requirement_names(shortage: Shortage) -> List<Text> {
-  shortage.requirements.map(requirement => Text(requirement.wording.name))
+  shortage.requirements.map(requirement => isolated(requirement.wording.name))
 }
 
 fn remedy(shortage: Shortage) -> Text {

@@ -2,6 +2,7 @@
 import calls { Seen }
 import icons { Icon }
 import widgets/dialog
+import ../../share/direction { isolated }
 import ../../share/playing_time { clock }
 import ../../share/repertoire { Piece, played }
 import ../../share/suggestion { max_optional, Proposal, Suggestion }
@@ -83,7 +84,7 @@ view ProposalDetails(proposal: Proposal) {
           <span>{piece.name()}</span>
           <small>
             if proposal.assessment.counted_as(piece.id) is some(requirement) {
-              "Counts as {requirement.wording.name}"
+              "Counts as {isolated(requirement.wording.name)}"
             } else {
               "Counts for nothing"
             }

@@ -1,5 +1,6 @@
 // How a program stands, at a glance.
 import ../../share/assessment { spare_pieces, Assessment, Timing, Verdict }
+import ../../share/direction { isolated }
 import ../../share/playing_time { clock }
 import ../../src/programs { Program }
 import ./time_bar { TimeBar }
@@ -61,7 +62,7 @@ view WhatCouldGo(program: Program) {
     } else {
       "No requirement is lost by cutting "
       if @spare.size > 1 { "one of: " }
-      {@spare.map(piece => "{piece.details.title} ({piece.details.length})").join("; ")}
+      {@spare.map(piece => "{isolated(piece.details.title)} ({piece.details.length})").join("; ")}
     }
   </p>
 }
