@@ -1,3 +1,13 @@
+import calls { Edit }
+import server/scenarios
+import ../share/repertoire { Composer, PieceTitle }
+import ../share/syllabus { RequirementName, Wording }
+import ./main { play }
+import ./marks { beethoven, ready_studio }
+import ./pieces { details_of, refusal }
+import ./programs { Studio }
+import ./requirements { study }
+
 table Word | plain: Str | otherwise: Str {
   etude    | "Étude"    | "E\u{301}TUDE"
   english  | "Etude"    | "e\u{ad}tude"
@@ -26,3 +36,60 @@ test "names that read differently have different keys" (a: List<Word>, b: List<W
 }
 
 expect key_of("Op. 1 1") != key_of("Op. 11") and key_of("Étude") != key_of("Etude")
+
+// ## Through the server
+
+const repeated = "That piece is already in the program."
+const afresh = "That has a hidden character that changes its direction. Please type it afresh."
+
+fn try_adding(made: Studio, composer: Composer, title: PieceTitle) -> Text {
+  refusal(() => made.ann.send(Server.pieces.add(made.id, details_of(composer, title, "10:40"))))
+}
+
+fn try_requiring(made: Studio, name: RequirementName) -> Text {
+  refusal(() => made.chair.send(Server.requirements.add(made.id.exam_id, Wording { name })))
+}
+
+test "a blank character doesn't make another piece or requirement" with scenarios {
+  play(() => {
+    made = ready_studio()
+    before = made.program()
+    for blank in ["\u{fffc}", "\u{2800}", "\u{fff9}"] {
+      expect try_adding(made, "Chopin", "Étude{blank}") == repeated
+      expect try_adding(made, "Chopin{blank}", "Étude") == repeated
+    }
+
+    expect try_requiring(made, "Study\u{2800}").starts_with("Another requirement has that name.")
+    expect try_requiring(made, "Slow\u{2800}movement").starts_with("Another requirement has")
+    expect made.program() == before
+  })
+}
+
+test "a new or changed name that has a direction override is refused" with scenarios {
+  play(() => {
+    made = ready_studio()
+    before = made.program()
+    expect try_adding(made, "Liszt · \u{202e}", "Sonata") == afresh
+    expect try_adding(made, "Chopin", "\u{202e}edutÉ") == afresh
+    expect try_requiring(made, "Fu\u{202d}gue") == afresh
+    renaming = Edit.of(before.pieces[1].details, details_of("Chopin", "\u{202e}edutÉ", "6:00"))
+    expect made.tess.send(Server.pieces.update(made.id, beethoven, renaming)) fails e
+      and e.message == afresh
+    rewording = Edit.of(Wording { name: "Study" }, Wording { name: "\u{202e}ydutS" })
+    expect made.chair.send(Server.requirements.reword(made.id.exam_id, study, rewording)) fails e
+      and e.message == afresh
+    expect made.program() == before
+  })
+}
+
+test "Hebrew, Arabic and Persian names are saved as they're typed" with scenarios {
+  play(() => {
+    made = ready_studio()
+    name: RequirementName = each("סונטינה\u{200f}", "سماعي ٣", "پیش\u{200c}درآمد")
+    expect try_adding(made, "בן־חיים", name) == "It was allowed."
+    expect try_requiring(made, name) == "It was allowed."
+    program = made.program()
+    expect program.pieces[5].details == details_of("בן־חיים", name, "10:40")
+    expect program.exam.requirements[3].wording.name == name
+  })
+}
