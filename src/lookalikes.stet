@@ -11,3 +11,7 @@ pub fn key_of(name: Str) -> Text {
 
   unicode.name_key(unicode.words(visible).join(" "))
 }
+
+// An override draws letters in another order than they're stored in, so no key can tell what such a
+// name looks like.
+pub fn has_override(name: Str) -> Bool { name.contains("\u{202d}") or name.contains("\u{202e}") }

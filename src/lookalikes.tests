@@ -14,6 +14,8 @@ table Word | plain: Str | otherwise: Str {
   number   | "No."      | "no.\u{200b}"
   one      | "1"        | "\u{200e}1"
   eleven   | "11"       | "1\u{2060}1"
+  opus     | "Op."      | "O\u{fff9}p\u{fffa}.\u{fffb}"
+  twelve   | "12"       | "\u{fffc}1\u{fffc}2"
 }
 
 table Gap   | spaces: Str {
@@ -22,6 +24,8 @@ table Gap   | spaces: Str {
   no_break  | "\u{a0}"
   tab       | "\t"
   with_mark | " \u{200b} "
+  braille   | "\u{2800}"
+  mixed     | "\u{2800}\u{fffc} "
 }
 
 fn plainly(words: [Word]) -> Text { words.map(word => word.plain).join(" ") }
@@ -36,6 +40,7 @@ test "names that read differently have different keys" (a: List<Word>, b: List<W
 }
 
 expect key_of("Op. 1 1") != key_of("Op. 11") and key_of("Étude") != key_of("Etude")
+expect key_of("1\u{2801}") != key_of("1") and key_of("1\u{fffd}") != key_of("1")
 
 // ## Through the server
 

@@ -1,6 +1,6 @@
 // How a saved program may change. `State.rules` tests each of these after every change. They don't
 // call access.stet, so that a mistake there is caught here.
-import ../share/repertoire { Piece }
+import ../share/repertoire { Piece, PieceDetails }
 import ../share/syllabus { Requirement }
 import ./lookalikes
 import ./roles
@@ -53,6 +53,17 @@ pub fn adds_no_repeat(earlier: [Piece], current: [Piece]) -> Bool {
 fn are_named_alike(a: Piece, b: Piece) -> Bool {
   lookalikes.key_of(a.details.composer) == lookalikes.key_of(b.details.composer)
     and lookalikes.key_of(a.details.title) == lookalikes.key_of(b.details.title)
+}
+
+// A composer or a title from before this rule may stay as it is.
+pub fn ProgramChange.new_names_have_no_override(self) -> Bool {
+  @new_pieces().all(piece => {
+    PieceDetails { composer, title, .. } = piece.details
+    (not lookalikes.has_override(composer)
+      or @old_pieces().any(it => it.id == piece.id and it.details.composer == composer))
+      and (not lookalikes.has_override(title)
+        or @old_pieces().any(it => it.id == piece.id and it.details.title == title))
+  })
 }
 
 pub fn ProgramChange.locked_pieces_stay(self) -> Bool {

@@ -39,6 +39,14 @@ pub fn adds_no_lookalike(earlier: [Requirement], current: [Requirement]) -> Bool
   )
 }
 
+// A name from before this rule may stay as it is.
+fn adds_no_override(earlier: [Requirement], current: [Requirement]) -> Bool {
+  current.all(added => {
+    not lookalikes.has_override(added.wording.name)
+      or earlier.any(it => it.id == added.id and it.wording.name == added.wording.name)
+  })
+}
+
 pub type RemarkText = Text
   where not it.is_blank() and it.char_count() <= 1_000, "Write a remark of up to 1,000 characters."
 
@@ -157,6 +165,15 @@ pub State is saved_state.Stored {
     listed_once = all_program_changes(before, after, tx, it => it.new_names_are_not_repeats())
     kept_once = tx.keeps_rule("a piece isn't listed twice", listed_once)
     proved require kept_once
+
+    plain_requirements = exams.all_changes(before.exams, (_, was, now) => {
+      adds_no_override(was?.requirements else [], now?.requirements else [])
+    })
+
+    plain_pieces = all_program_changes(before, after, tx, it => it.new_names_have_no_override())
+    kept_plain =
+      tx.keeps_rule("no new name has a direction override", plain_requirements and plain_pieces)
+    proved require kept_plain
 
     by_chair = all_program_changes(before, after, tx, it => it.only_chair_changes_teacher())
     kept_by_chair = tx.keeps_rule("only the chair changes a program's teacher", by_chair)

@@ -242,6 +242,15 @@ test "no two requirements of an exam look alike" {
   }) == rule
 }
 
+test "no new name has a direction override" {
+  (rule, name) = ("no new name has a direction override", each("A\u{202d}", "\u{202e}A"))
+  expect broken_by("tess", :teacher, it => { it.pieces[2].details.composer = name }) == rule
+  expect broken_by("tess", :teacher, it => { it.pieces[2].details.title = name }) == rule
+  added = Piece { id: 5, details: details_of("Satie", name, "3") }
+  expect broken_by("ann", :student, it => add(edit it, added)) == rule
+  expect broken_in_exam("piano", it => { it.requirements[0].wording.name = name }) == rule
+}
+
 test "a closed exam's programs stay as they are" {
   rule = "a closed exam's programs stay as they are"
   (student_id, program) = (each("ann", "bo"), Program { teacher_id: "tess", pieces: [piece(1)] })
