@@ -54,6 +54,8 @@ Who may see and do what:
 - A teacher who is made a student no longer sees the programs that they taught. A student who is made a teacher or a chair keeps their own programs, as their student, but can't start another.
 - An exam that has programs can't be deleted.
 - A program has up to 40 pieces, reserves included. It can't list the same composer and title twice, ignoring case, extra spaces and characters that don't show, since that piece could then count twice. If a program already has such a pair, neither's length can change until one is renamed or removed.
+- In that comparison U+2800 is a space, and U+FFF9 to U+FFFC are nothing.
+- A new or changed composer, title or requirement's name is refused if it has a direction override (U+202D or U+202E), with a message to type it afresh. One that's already saved stays, and doesn't stop a change to anything else, such as its piece's length. Exams' titles and people's names may have one.
 - Only the teacher can tell that two titles are one piece, even if they differ by just an apostrophe's shape or a letter from another alphabet. Nothing counts until they tick it.
 - A length is typed as 4:30, 4'30" or just 4. Seconds alone, as in 45", are refused, and are typed as 0:45.
 - A piece is reviewed once its teacher has ticked it, locked it or said that it fits nothing. The student can still change its length or remove it, unless it's locked.

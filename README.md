@@ -10,6 +10,8 @@ The app matches pieces to requirements as they work, and draws the result. It go
 
 **"Suggest a program"** chooses a set that would be "Ready" from the played pieces and the reserves, with as few moves as it can, or says why there's none. It chooses from up to 16 pieces that are neither locked nor waiting for the teacher, besides any others, and answers within two seconds. With more, it asks for some to be locked or removed.
 
+**A repeated piece or requirement** is refused, but no rule can catch all that looks alike. Names are compared ignoring case, how an accent was typed, extra spaces and the characters that Unicode calls ignorable. U+2800 counts as a space, and U+FFF9 to U+FFFC as nothing. A new or changed one can't have a direction override (U+202D or U+202E). Anything else gets through, such as a letter from another alphabet, another shape of apostrophe, or words that other direction controls put in a different order. Repeats that were saved earlier stay, and count as they did. So a teacher still has to look before ticking.
+
 ## Starting it
     ADMIN_EMAIL=you@example.com ADMIN_PASSWORD='a long password' stet run --watch
 
@@ -62,7 +64,8 @@ For every change that the server can make (src/state.stet and src/program_rules.
 - Nobody but its teacher changes which length of a piece counts as accepted.
 - A new tick is for a requirement that the exam has.
 - No two pieces of a program share an id, nor do two requirements of an exam, and neither uses an id again. A program that's withdrawn and started again counts as a new one.
-- A piece can't be added or renamed so that its composer and title repeat another's, nor a requirement so that its name does. Which names count as the same (src/lookalikes.stet) is only tested, and some that look the same get through (REVIEWS.md).
+- A piece can't be added or renamed so that its composer and title repeat another's, nor a requirement so that its name does. Which names count as the same (src/lookalikes.stet) is only tested.
+- No new or changed composer, title or requirement's name has a direction override. Which characters count as one is only tested.
 - Only a student starts a program, and only their own. Only they withdraw it, and only they and its teacher change its pieces.
 - Only a chair changes a program's teacher, and nobody is their own.
 - Only a chair changes an exam, and one that has programs isn't deleted.

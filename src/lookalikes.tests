@@ -1,4 +1,5 @@
 import calls { Edit }
+import test_tabs { css }
 import server/scenarios
 import ../share/repertoire { Composer, PieceTitle }
 import ../share/syllabus { RequirementName, Wording }
@@ -96,5 +97,22 @@ test "Hebrew, Arabic and Persian names are saved as they're typed" with scenario
     program = made.program()
     expect program.pieces[5].details == details_of("בן־חיים", name, "10:40")
     expect program.exam.requirements[3].wording.name == name
+  })
+}
+
+test "the form says which field to type afresh" with scenarios, test_tabs {
+  play(() => {
+    made = ready_studio()
+    tab = made.open(made.tess)
+    for (field, text) in [("Composer", "Liszt · \u{202e}"), ("Title", "Sonata"), ("Length", "10")] {
+      tab.type(field, text)
+    }
+
+    tab.click("Add piece")
+    expect tab.texts(css("div:has(> label > #new-composer) > .field-error")) == [afresh]
+    tab.click("Edit Beethoven, Adagio")
+    tab.type(css("dialog form > div:nth-of-type(2) input"), "\u{202e}edutÉ")
+    tab.click("Save")
+    expect tab.texts(css("dialog form > div:nth-of-type(2) .field-error")) == [afresh]
   })
 }

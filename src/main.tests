@@ -12,7 +12,7 @@ pub fn serve_with_little_memory() -> u8 {
 }
 
 // Put any settings that the server needs here, as in "LIMIT=5".
-pub fn play_on(program: concurrent fn() -> u8, scene: fn()) {
+pub fn play_on(program: concurrent fn() -> u8, files: [(Str, [u8])] = [], scene: fn()) {
   settings: [Str] = [
     "ADMIN_EMAIL=chair@example.com",
     "ADMIN_PASSWORD=a-password",
@@ -21,5 +21,5 @@ pub fn play_on(program: concurrent fn() -> u8, scene: fn()) {
     "SITE_URL=https://app.example",
   ]
 
-  scenarios.run(program, settings: settings, scene)
+  scenarios.run(program, settings: settings, files: files, scene)
 }

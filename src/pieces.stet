@@ -23,6 +23,7 @@ export mutation add(
     fail calls.invalid("A program can have up to {max_pieces} pieces.")
   }
 
+  check_no_new_override(details, none)
   check_is_listed_once(program, program.next_piece_id, details)
   program.pieces.push(Piece { id: program.next_piece_id, details, is_reserve })
   program.next_piece_id += 1
@@ -43,6 +44,7 @@ export mutation update(
   details = change.over(piece.details)
   is_renamed = details.composer != piece.details.composer or details.title != piece.details.title
   opened.check_may(if is_renamed { :rename } else { :retime }, piece)
+  check_no_new_override(details, piece.details)
   replace_piece(edit program, at, piece.with_details(details, opened.part is :teacher))
   programs.save(edit db, id, program)
   details
@@ -131,6 +133,11 @@ export mutation remove(user: User, edit db: State, id: ProgramId, seen: Seen<Pie
 pub fn position_of(program: Program, piece_id: Int) -> Size {
   program.pieces.find_where(piece => piece.id == piece_id)
     else fail calls.invalid("That piece has been removed from the program.")
+}
+
+fn check_no_new_override(details: PieceDetails, saved: PieceDetails?) {
+  lookalikes.check_no_new_override(details.composer, "composer", saved?.composer)
+  lookalikes.check_no_new_override(details.title, "title", saved?.title)
 }
 
 // A piece that was listed twice could count twice.

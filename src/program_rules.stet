@@ -60,7 +60,7 @@ pub fn ProgramChange.new_names_have_no_override(self) -> Bool {
   @new_pieces().all(piece => {
     PieceDetails { composer, title, .. } = piece.details
     (not lookalikes.has_override(composer)
-      or @old_pieces().any(it => it.id == piece.id and it.details.composer == composer))
+        or @old_pieces().any(it => it.id == piece.id and it.details.composer == composer))
       and (not lookalikes.has_override(title)
         or @old_pieces().any(it => it.id == piece.id and it.details.title == title))
   })

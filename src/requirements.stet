@@ -13,6 +13,7 @@ export mutation add(user: User, edit db: State, exam_id: Text, wording: Wording)
     fail calls.invalid("An exam can have up to {max_requirements} requirements.")
   }
 
+  lookalikes.check_no_new_override(wording.name, "name")
   check_name_is_free(exam, exam.next_requirement_id, wording.name)
   exam.requirements.push(Requirement { id: exam.next_requirement_id, wording })
   exam.next_requirement_id += 1
@@ -29,6 +30,7 @@ export mutation reword(
   var exam = access.exam_to_change(db, user, exam_id)
   at = position_of(exam, id)
   wording = change.over(exam.requirements[at].wording)
+  lookalikes.check_no_new_override(wording.name, "name", exam.requirements[at].wording.name)
   check_name_is_free(exam, id, wording.name)
   exam.requirements[at].wording = wording
   db.exams.put(exam_id, exam)

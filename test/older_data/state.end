@@ -1,0 +1,2 @@
+
+3546503392 27240 47 2 4982
