@@ -24,6 +24,10 @@ pub fn tick(made: Studio, piece_id: Int, requirement_ids: [Int]) {
   }
 }
 
+pub fn untick(made: Studio, piece_id: Int, requirement_id: Int) {
+  made.tess.send(Server.reviews.set_tick(made.id, seen(made, piece_id), requirement_id, false))
+}
+
 pub fn set_lock(made: Studio, piece_id: Int, is_locked: Bool) {
   made.tess.send(Server.reviews.set_locked(made.id, seen(made, piece_id), is_locked))
 }
