@@ -1,7 +1,7 @@
 # Notes
 
 ## Open questions
-None.
+- **Should a change to the piece itself stop its removal?** Any such change used to. The ticket says that one which leaves the question true doesn't, so we took it that a new tick, mark or length no longer does. A new name still does, since the question names the piece.
 
 ## Rules that must always hold
 Who may see and do what:
@@ -63,6 +63,7 @@ Who may see and do what:
 - The wait ends when the teacher accepts the length that they saw, changes it or locks the piece, or when the student puts the accepted length back. Ticking or renaming doesn't end it.
 - A program that would be "Ready" reads "Awaiting review" while any played piece is retimed or unreviewed, even one that the teacher added, and even in a closed exam. The jury sheet marks each such piece "Awaiting review". A waiting reserve only counts under "To review".
 - A student may remove an unlocked piece, and may withdraw a program, remarks and all, while nothing in it is locked. Locks are the teacher's way to prevent it.
+- The question before removing a piece says whether a requirement would be lost. If the page gets a change that alters the answer, it's asked afresh. Confirming then removes the piece, unless it has been renamed or locked, or has a change that the page hasn't had yet. The question goes if the piece is moved in or out of reserve.
 - Even the teacher has to unlock a piece before removing it or putting it in reserve.
 - When a program's teacher changes, its ticks, marks, locks and accepted lengths stay, and the old teacher no longer sees it.
 - An exam's day closes nothing. The chair closes an exam, which also fixes its details, and can reopen it. Its programs then leave the teachers' first screen, and are listed on the exam's own.

@@ -150,3 +150,19 @@ test "a piece that's renamed meanwhile isn't removed" with scenarios, test_tabs 
     expect titles_in(made).has("Arabeske") and tab.has_text(css("#notices"), "changed since")
   })
 }
+
+test "the question goes, and says why, if its piece is moved into reserve"
+    with scenarios, test_tabs {
+  play(() => {
+    made = ready_studio()
+    tab = asked_to_remove(made, "Schumann, Träumerei")
+    dropped = "This page changed before you could answer “Remove Schumann, Träumerei?”"
+    tab.click("Cancel")
+    tab.click("Remove Schumann, Träumerei")
+    expect not tab.has_text(css("body"), dropped)
+    made.tess.send(Server.pieces.set_reserve(made.id, schumann, true))
+    wait(2s)
+    expect tab.is_visible(dropped) and not tab.is_visible("Cancel")
+    expect titles_in(made).has("Träumerei")
+  })
+}

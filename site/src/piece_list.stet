@@ -1,8 +1,9 @@
 // A program's pieces in playing order, and its reserves.
-import calls
+import calls { Seen }
 import icons { Icon }
 import extra/sortable { Sortable }
 import widgets/dialog
+import widgets/toasts
 import ../../share/assessment { spare_pieces, Assessment }
 import ../../share/direction { isolated }
 import ../../share/repertoire { Piece, PieceChange, played, reserves }
@@ -111,15 +112,19 @@ view Ticks(program: Program, piece: Piece, counted_id: Int?) {
 }
 
 view ArrangeButtons(program: Program, piece: Piece) {
-  live decision = calls.deciding_on(piece)
   var is_editing = false
+  var asked_about: Text? = none  // The piece's name when Remove was pressed.
 
-  fn remove() {
-    question: Text = "Remove {piece.name()}?"
-    detail = cost_of_removing(program, piece)
-    if await dialog.confirm(question, detail: detail, accept: "Remove", is_destructive: true) {
-      await Server.pieces.remove(program.id, @decision.seen)
+  fn remove(is_confirmed: Bool) {
+    is_renamed = @asked_about != piece.name()
+    @asked_about = none
+    if not is_confirmed { return }
+    if is_renamed {
+      fail calls.invalid("That piece's name has changed since you were asked.")
     }
+
+    // allow(unchecked-edit): The question follows the piece, and no other change should stop this.
+    await Server.pieces.remove(program.id, Seen.of(piece))
   }
 
   if refusal(program, piece, :put_in_reserve) is none {
@@ -140,10 +145,17 @@ view ArrangeButtons(program: Program, piece: Piece) {
       class="ghost icon"
       aria-label="Remove {piece.name()}"
       data-tip="Remove"
-      on.click={await remove()}
+      on.click={@asked_about = piece.name()}
     >
       <Icon name={icons.trash_2}/>
     </button>
+  }
+  if @asked_about is some(name) {
+    <RemovalQuestion
+      name={name}
+      cost={cost_of_removing(program, piece)}
+      on.answer={await remove(value)}
+    />
   }
   if @is_editing {
     <PieceEditor
@@ -152,6 +164,29 @@ view ArrangeButtons(program: Program, piece: Piece) {
       rename_refusal={refusal(program, piece, :rename)}
       on.close={@is_editing = false}
     />
+  }
+}
+
+// It's asked afresh whenever the cost changes, so the answer is always to a sentence that's true.
+view RemovalQuestion(name: Text, cost: Text, on.answer: Bool) {
+  var is_answered = false
+
+  task ask {
+    restart on cost
+
+    is_confirmed =
+      await dialog.confirm("Remove {name}?", detail: cost, accept: "Remove", is_destructive: true)
+    @is_answered = true
+    await on.answer(is_confirmed)
+  }
+
+  // The question goes with the piece's row, as when someone else moves it into reserve.
+  task explain_if_dropped {
+    on_exit(() => if not @is_answered {
+      _ = toasts.show("This page changed before you could answer “Remove {name}?”")
+    })
+
+    await until @is_answered
   }
 }
 
