@@ -1,5 +1,5 @@
 // No name, however it's written, may disturb what's round it on the page.
-import test_tabs { BrowserTab, css, role }
+import test_tabs { BoundingBox, BrowserTab, css, role }
 import time
 import server/scenarios { TestClient, becomes_true }
 import ../share/direction { outside_isolates }
@@ -12,7 +12,7 @@ import ./people { invited }
 import ./pieces { add_reviewed, details_of }
 import ./programs { Studio }
 import ./remarks
-import ./requirements
+import ./requirements { piano_exam }
 import ./reviews { seen }
 
 test "a length stays after a composer whose name is in Hebrew" with scenarios, test_tabs {
@@ -38,6 +38,62 @@ test "a form's note of someone else's edit has nothing after the name, on its li
     expect tab.texts(note)[0].ends_with("Ann \u{202e}")
     line = tab.bounding_box(note)
     expect tab.bounding_box("Keep mine").y >= line.y + line.height
+  })
+}
+
+// ## Long names
+
+const widths: List<Int> = [390, 900, 1280]
+
+fn is_inside(inner: BoundingBox, outer: BoundingBox) -> Bool {
+  inner.x >= outer.x
+    and inner.x + inner.width <= outer.x + outer.width
+    and inner.y >= outer.y
+    and inner.y + inner.height <= outer.y + outer.height
+}
+
+test "a long requirement is whole, and inside its exam's card" with scenarios, test_tabs {
+  set_time_limit(2m)
+  play(() => {
+    chair = signed_in("chair")
+    id = piano_exam(chair)
+    names: List<Text> = [
+      "A complete sonata by Haydn, Mozart, Beethoven or Schubert",
+      "Prelude and fugue from the Well-Tempered Clavier, book II",
+      "W".repeat(60),
+    ]
+    for name in names { chair.send(Server.requirements.add(id, Wording { name })) }
+
+    tab = joined("bo").open_tab("/")
+    for address in ["/", "/exams"] {
+      tab.visit(address)
+      for width in widths {
+        tab.resize(width, 800)
+        card = tab.bounding_box(css(".card"))
+        expect tab.bounding_boxes(css(".chips li")).all(chip => is_inside(chip, card))
+        expect tab.texts(css(".chips li"))[3..] == names
+        expect not tab.overflows_horizontally(css("html, .chips li"))
+      }
+    }
+  })
+}
+
+test "a long name leaves the top bar as it should be" with scenarios, test_tabs {
+  set_time_limit(2m)
+  play(() => {
+    (maria, chair) = (joined("maria"), signed_in("chair"))
+    rename_self(maria, "Maria de los Ángeles Fernández de Córdoba y Álvarez de Toledo-Wittelsbach")
+    rename_self(chair, "W".repeat(100))
+    for person in [maria, chair] {
+      tab = person.open_tab("/")
+      for width in widths {
+        tab.resize(width, 800)
+        window = BoundingBox { x: 0.0, y: 0.0, width: F64(width), height: 800.0 }
+        expect is_inside(tab.bounding_box("Sign out"), window)
+        expect is_inside(tab.bounding_box(css(".brand")), tab.bounding_box(css(".shell > header")))
+        expect not tab.overflows_horizontally(css("html, .brand"))
+      }
+    }
   })
 }
 
