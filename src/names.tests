@@ -148,11 +148,12 @@ fn in_first_row(selector: Str) -> Text {
 }
 
 // Checks each screen, question, menu and tip that has a name in it.
-fn tour(made: Studio, open: fn(TestClient) -> BrowserTab, check: fn(BrowserTab)) {
+fn tour(made: Studio, width: Int, check: fn(BrowserTab)) {
   exam: Text = "/exams/{made.id.exam_id}"
   program: Text = "/programs/{made.id.exam_id}/{made.id.student_id}"
-  (ann, tess, chair) = (open(made.ann), open(made.tess), open(made.chair))
+  (ann, tess, chair) = (made.open(made.ann), made.open(made.tess), made.open(made.chair))
   for tab in [ann, tess, chair] {
+    tab.resize(width, 800)
     for address in ["/", "/exams", exam, "{program}/sheet", program] {
       tab.visit(address)
       check(tab)
@@ -192,15 +193,19 @@ fn count_not_isolated(text: Str) -> Int { outside_isolates(text).split_text("א"
 
 test "on every screen, a name is isolated from any text beside it" with scenarios, test_tabs {
   set_time_limit(2m)
-  play(
-    () => tour(
-      studio_named((word, _) => "{word}א"),
-      person => person.open_tab("/"),
-      tab => {
-        expect count_not_isolated(tab.texts(css("body"))[0])
-          == tab.texts(css(boxes)).count(is_one_name)
-        expect count_not_isolated(tab.title()) == Int(is_one_name(tab.title()))
-      },
-    )
-  )
+  play(() => tour(studio_named((word, _) => "{word}א"), 1280, tab => {
+    expect count_not_isolated(tab.texts(css("body"))[0]) == tab.texts(css(boxes)).count(is_one_name)
+    expect count_not_isolated(tab.title()) == Int(is_one_name(tab.title()))
+  }))
+}
+
+// None of these may hold anything that's wider than itself.
+const frames = "html, .shell > header, .card, .sheet, .piece, .shortage, .requirement-text, .badge, dialog, [role=listbox], [role=tooltip]"
+
+test "on every screen, the longest names stay in their places" with scenarios, test_tabs {
+  set_time_limit(5m)
+  width = each(widths)
+  play(() => tour(studio_named((word, most) => word.pad_end(most, fill: 'W')), width, tab => {
+    expect not tab.overflows_horizontally(css(frames))
+  }))
 }
