@@ -68,6 +68,7 @@ Who may see and do what:
 - When a program's teacher changes, its ticks, marks, locks and accepted lengths stay, and the old teacher no longer sees it.
 - An exam's day closes nothing. The chair closes an exam, which also fixes its details, and can reopen it. Its programs then leave the teachers' first screen, and are listed on the exam's own.
 - People may rename themselves at any time. While an exam is closed, its programs show their student's and teacher's names as they were at closing: on the jury sheet, on the program's screen and in the table. Reopening brings back the current names, and closing again fixes them anew.
+- A long name wraps, and never makes the page scroll sideways. It's shortened in the top bar and in the chart, and a table that has one scrolls inside its own frame.
 - A program has up to 200 remarks. Whoever sees the program reads them.
 - Each remark shows its author's current name, and is marked "Student" or "Teacher" by their part in that program when they wrote it. No name can imitate the mark.
 - A played piece counts for the requirement that it's marked for, even while it waits for the teacher, and the other pieces are arranged around it. The marks are taken in the chair's order, and one is only passed over if following it too would meet fewer requirements. So of two that clash, the later requirement's gives way, even if it's the newer. A mark that's passed over is still shown, with a note, and is followed as soon as that costs nothing.

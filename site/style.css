@@ -17,6 +17,13 @@
 .masthead { display: grid; gap: .5rem; max-width: 24rem; margin-inline: auto; text-align: center }
 .me { display: flex; gap: .5rem; align-items: center; color: inherit; text-decoration: none }
 
+/* Where the top bar shows the person's name, only that gives way. */
+@media (min-width: 48rem) {
+  .shell > header > .row, .me { flex-wrap: nowrap; min-width: 0 }
+  .shell > header > :not(.row), .shell > header button, .me > :not(.wide-only) { flex-shrink: 0 }
+  .me > .wide-only { overflow: hidden; text-overflow: ellipsis; white-space: nowrap }
+}
+
 /* Signing in */
 .signed-out { visibility: hidden }
 .sign-in-again { width: 26rem; border: 0; background: none; box-shadow: none }
@@ -26,6 +33,7 @@
 fieldset[name=code] { display: contents }
 
 /* Parts that several screens use */
+hgroup, dialog, .tick, [role=tooltip] { min-width: 0; overflow-wrap: anywhere }
 hgroup > .facts { margin-top: .4rem }
 .cards { display: grid; grid-template-columns: repeat(auto-fill, minmax(min(20rem, 100%), 1fr)); gap: 1rem; padding: 0; list-style: none }
 .cards > li { position: relative; display: flex; flex-direction: column; gap: .6rem; margin: 0; overflow-wrap: anywhere }
@@ -38,7 +46,7 @@ hgroup > .facts { margin-top: .4rem }
 .card:has(.card-link:hover) { border-color: var(--ring) }
 .instructions { max-width: 44rem; white-space: pre-line; overflow-wrap: anywhere }
 .chips { display: flex; flex-wrap: wrap; gap: .35rem; margin: 0; padding: 0; list-style: none }
-.chips > li { margin: 0 }
+.chips > li { max-width: 100%; margin: 0; white-space: normal }
 .add-form { max-width: none }
 .field-row { display: grid; gap: .75rem; align-items: start }
 @media (min-width: 44rem) { .field-row > button { margin-top: 1.6rem } }
@@ -52,7 +60,7 @@ hgroup > .facts { margin-top: .4rem }
 @media (min-width: 44rem) { .requirement-fields { grid-template-columns: 1fr 2fr auto } }
 
 /* A program */
-.program-heading, .write-to { min-width: 0; overflow-wrap: anywhere }
+.write-to { min-width: 0; overflow-wrap: anywhere }
 .eyebrow { font-weight: 500; text-decoration: none }
 .exam-offer > button { align-self: start; margin-top: auto }
 .workbench { display: grid; gap: 2rem; align-items: start }
@@ -98,7 +106,6 @@ label.tick:not(:has(:checked)) { border: 1px solid var(--border) }
 .shortage ul { padding-inline-start: 1.1rem; font-family: var(--font-heading); font-style: italic }
 
 /* A suggestion */
-.suggestion { overflow-wrap: anywhere }
 .suggestion dl { display: grid; grid-template-columns: repeat(auto-fit, minmax(10rem, 1fr)); gap: .75rem; margin: 0 }
 .suggestion dt { color: var(--muted-foreground); font-size: .85rem }
 .suggestion dd { margin: 0 }

@@ -10,7 +10,7 @@ li { display: grid; grid-template-columns: var(--left) minmax(0, 1fr); column-ga
 .chart-requirement, .chart-piece { min-width: 0; padding-inline: .6rem; border: 1px solid var(--border); border-radius: var(--radius); background: var(--card); font-size: .875rem; line-height: 1.25 }
 .chart-requirement { display: flex; gap: .4rem; align-items: center; font-weight: 500 }
 .chart-requirement :global(svg) { flex: none; color: var(--success) }
-.chart-requirement > span { display: -webkit-box; overflow: hidden; -webkit-box-orient: vertical; -webkit-line-clamp: 2 }
+.chart-requirement > span { display: -webkit-box; overflow: hidden; overflow-wrap: anywhere; -webkit-box-orient: vertical; -webkit-line-clamp: 2 }
 .chart-piece { display: grid; align-content: center }
 .chart-piece > * { overflow: hidden; text-overflow: ellipsis; white-space: nowrap }
 .chart-piece small { color: var(--muted-foreground) }

@@ -28,7 +28,7 @@ view ProgramScreen(exam_id: Text, student_id: Text) at "/programs/{exam_id}/{stu
 
   <title>"{isolated(@program.student)}: {isolated(@details.title)}"</title>
   <header>
-    <hgroup class="program-heading">
+    <hgroup>
       <a class="eyebrow" href="/exams/{exam_id}">{@details.title}</a>
       <h1>
         if @program.part is :student { "Your program" } else { {@program.student} }
