@@ -29,11 +29,11 @@ pub fn ready_studio() -> Studio {
   made
 }
 
-fn mark(made: Studio, piece_id: Int, requirement_id: Int?) {
+pub fn mark(made: Studio, piece_id: Int, requirement_id: Int?) {
   made.tess.send(Server.reviews.set_mark(made.id, seen(made, piece_id), requirement_id))
 }
 
-fn set_reserve(made: Studio, piece_id: Int, is_reserve: Bool) {
+pub fn set_reserve(made: Studio, piece_id: Int, is_reserve: Bool) {
   made.ann.send(Server.pieces.set_reserve(made.id, piece_id, is_reserve))
 }
 

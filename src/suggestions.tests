@@ -7,6 +7,7 @@ import ../share/syllabus { ExamDetails, Wording }
 import ./account { joined }
 import ./exams
 import ./main { play }
+import ./marks
 import ./overview
 import ./people { invited }
 import ./pieces {
@@ -16,7 +17,7 @@ import ./pieces {
 import ./programs { Studio }
 import ./remarks
 import ./requirements { study }
-import ./reviews { retitle, seen, set_lock, tick }
+import ./reviews { retitle, seen, set_lock, tick, untick }
 
 fn composers_played(made: Studio) -> Text {
   played(made.program().pieces).map(piece => Text(piece.details.composer)).join(" ")
@@ -91,6 +92,34 @@ test "a remark, the exam's title and the playing order don't stop a suggestion" 
     made.ann.send(Server.suggestions.use(made.id, basis))
     expect composers_played(made) == "Beethoven Chopin Ligeti Schumann"
     expect made.program().remarks.size == 1
+  })
+}
+
+test "a tick that's taken off and put back doesn't stop a suggestion" with scenarios, test_tabs {
+  play(() => {
+    made = marks.ready_studio()
+    marks.set_reserve(made, marks.schumann, true)
+    tab = made.open(made.ann)
+    tab.click("Suggest a program")
+    untick(made, marks.chopin, study)
+    tick(made, marks.chopin, [study])
+    wait(2s)
+    tab.click("Use this program")
+    expect composers_played(made) == "Chopin Beethoven Ligeti Schumann"
+    expect tab.texts(css(".figure")) == ["3 of 3 requirements met Ready", "16:00 of music"]
+  })
+}
+
+test "a tick that stays off stops a suggestion, as does a mark that went with one" with scenarios {
+  play(() => {
+    (made, was_marked) = (marks.ready_studio(), each(false, true))
+    marks.set_reserve(made, marks.schumann, true)
+    if was_marked { marks.mark(made, marks.chopin, study) }
+    basis = asked(made)
+    untick(made, marks.chopin, study)
+    if was_marked { tick(made, marks.chopin, [study]) }
+    before = made.program()
+    expect try_using(made, made.ann, basis) == stale and made.program() == before
   })
 }
 
