@@ -10,8 +10,8 @@ import ./marks { beethoven, chopin, ready_studio, schumann }
 import ./pieces { details_of, piece_in, titles_in }
 import ./programs { Studio }
 import ./remarks
-import ./requirements { slow }
-import ./reviews { retitle, seen, untick }
+import ./requirements { slow, study }
+import ./reviews { retitle, seen, tick, untick }
 
 const costs_nothing = "The other pieces meet just as many requirements without it."
 const costs_one = "Without it, one fewer requirement will be met."
@@ -53,6 +53,17 @@ test "a change that leaves the question true doesn't stop the removal" with scen
     tab.click("Remove")
     expect tab.texts(css(".figure"))
       == ["3 of 3 requirements met Too short", "13:30 of music, 1:30 too short"]
+  })
+}
+
+test "nor does a change that's made and undone while the removal is on its way" with scenarios {
+  play(() => {
+    made = ready_studio()
+    piece = piece_in(made, chopin)
+    untick(made, chopin, study)
+    expect made.ann.send(Server.pieces.remove(made.id, Seen.of(piece))) fails _
+    tick(made, chopin, [study])
+    made.ann.send(Server.pieces.remove(made.id, Seen.of(piece)))
   })
 }
 

@@ -185,6 +185,85 @@ test "there's nothing to suggest for an exam with no requirements" with scenario
   })
 }
 
+// ## Changes that may have been undone
+
+type PieceId = Int where 1 <= it <= 5
+type RequirementId = Int where 1 <= it <= 3
+
+// Taking one of these twice often leaves things as they were.
+type Switch =
+  | tick(PieceId, RequirementId)
+  | mark(PieceId, RequirementId)
+  | lock(PieceId)
+  | reserve(PieceId)
+  | passing_requirement(PieceId, is_marked: Bool)  // It's added, ticked for the piece and removed.
+
+type Switches = List<Switch> where it.size <= 4
+
+fn flip(made: Studio, switch: Switch) {
+  match switch {
+    :tick(id, wanted) => if piece_in(made, id).ticks.has(wanted) {
+      untick(made, id, wanted)
+    } else {
+      tick(made, id, [wanted])
+    }
+    :mark(id, wanted) => if piece_in(made, id).ticks.has(wanted) {
+      marks.mark(
+        made,
+        id,
+        if piece_in(made, id).meant_for == Int(wanted) { none } else { Int(wanted) },
+      )
+    }
+    :lock(id) => set_lock(made, id, piece_in(made, id).standing is not :locked)
+    :reserve(id) => if piece_in(made, id).standing is not :locked {
+      marks.set_reserve(made, id, not piece_in(made, id).is_reserve)
+    }
+    :passing_requirement(id, is_marked) => {
+      made.chair.send(Server.requirements.add(made.id.exam_id, Wording { name: "Fugue" }))
+      fugue = made.program().exam.requirements[3]
+      tick(made, id, [fugue.id])
+      if is_marked { marks.mark(made, id, fugue.id) }
+      made.chair.send(Server.requirements.remove(made.id.exam_id, Seen.of(fugue)))
+    }
+  }
+}
+
+// All that a switch can change, as someone would see it on the page.
+fn as_seen(made: Studio) -> List<Text> {
+  made.program().pieces.sorted_by(it => it.id).map(piece => {
+    boxes = [1, 2, 3].map(id => "{piece.ticks.has(id)}/{piece.meant_for == id}")
+    "{piece.standing.name} {piece.is_reserve} {boxes.join(" ")}"
+  })
+}
+
+test "a suggestion is refused as changed exactly when something differs" (
+  earlier: Switches,
+  repeated: Switches,
+  last: Switch?,
+) with scenarios {
+  set_time_limit(2m)
+  play(() => {
+    made = marks.ready_studio()
+    for switch in earlier + [Switch.reserve(marks.schumann)] { flip(made, switch) }
+
+    (basis, before) = (asked(made), as_seen(made))
+    for switch in repeated + repeated { flip(made, switch) }
+
+    if last is some(switch) { flip(made, switch) }
+    differs = as_seen(made) != before
+    expect (try_using(made, made.ann, basis) == stale) == differs
+  })
+}
+
+test "a requirement that has come and gone doesn't stop a suggestion" with scenarios {
+  play(() => {
+    made = studio_with_shortlist()
+    basis = asked(made)
+    flip(made, :passing_requirement(chopin, each(false, true)))
+    expect try_using(made, made.ann, basis) == "It was allowed."
+  })
+}
+
 // ## Through the page
 
 // Asks for a suggestion, and returns all that it says. The dialog stays open.
