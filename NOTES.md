@@ -40,6 +40,7 @@ Who may see and do what:
 19. Only a program's teacher marks a piece as "Meant for" a requirement, or clears the mark of a piece that stays.
 20. A piece is only ever marked for a requirement that it's ticked for. A piece has one mark at most, and so does a requirement.
 21. No name of a composer, piece, requirement, exam or person changes how the text round it reads. So a length always reads as the one that's saved.
+22. A suggestion is refused as changed only if something that it was made from differs.
 
 ## Other rules that a user would notice
 - Anyone may join, and starts as a student. Teachers and the chair see everyone's name and email address. A student sees only the teachers' names.
@@ -84,4 +85,4 @@ Who may see and do what:
 - With more than 16 pieces to choose from, a program that's already "Ready" is still told so. Any other is asked to lock or remove some, even if its pieces couldn't meet the requirements anyway.
 - If there's no such set, the answer shows which requirements compete for the pieces that aren't waiting. If none do, it gives the total nearest the limits, the shorter on a tie, of the sets that fail only on time. Every answer says how many waiting pieces it left out, if any.
 - Using a suggestion makes all its moves at once, and deletes nothing. Pieces that stay keep their order, and newcomers follow in the order added.
-- A suggestion is refused if any piece, tick, mark, lock, requirement or time limit differs from when it was made. That includes which pieces are in reserve, and the requirements' order. The playing order, remarks and the exam's other details don't matter, nor does a change that has been undone.
+- A suggestion is refused if any piece, tick, mark, lock, requirement or time limit differs from when it was made. That includes which pieces are in reserve, and the requirements' order. The playing order, remarks and the exam's other details don't matter, nor does a change that has been undone. So a tick may be taken off and put back, unless a mark went with it, and a requirement may be added, ticked and removed.

@@ -2,6 +2,7 @@
 // anything here that its student shouldn't read.
 import ./direction { isolated }
 import ./playing_time { Length }
+import ./syllabus { Requirement }
 
 // This is several times the longest recital. It bounds the work of matching.
 pub const max_pieces = 40
@@ -119,6 +120,36 @@ pub fn Piece.set_tick(edit self, requirement_id: Int, is_ticked: Bool) {
     @ticks.retain(id => id != requirement_id)
   } else if not @ticks.has(requirement_id) {
     @ticks.push(requirement_id)
+  }
+}
+
+// Use this to tell whether a piece has changed. What's saved also has the order that the ticks were
+// made in, and any tick or mark for a requirement that has been removed, and nobody sees those.
+pub fn Piece.comparable(self, requirements: [Requirement]) -> Piece {
+  ticks = requirements.map(it => it.id).filter(id => @ticks.has(id))
+  Piece {
+    ..self,
+    ticks,
+    meant_for: if ticks.any(id => id == @meant_for) { @meant_for } else { none },
+  }
+}
+
+// Two pieces compare as the same exactly when they differ in nothing that can be seen.
+pub proof fn only_what_shows_is_compared(a: Piece, b: Piece, requirements: [Requirement]) {
+  spec have_same_boxes = every it in requirements {
+    a.ticks.has(it.id) == b.ticks.has(it.id) and (a.meant_for == it.id) == (b.meant_for == it.id)
+  }
+
+  claim (a.comparable(requirements) == b.comparable(requirements))
+    == (have_same_boxes
+      and a.id == b.id
+      and a.details == b.details
+      and a.standing == b.standing
+      and a.changed_from == b.changed_from
+      and a.is_reserve == b.is_reserve)
+
+  if have_same_boxes {
+    filter_same(requirements.map(it => it.id), id => a.ticks.has(id), id => b.ticks.has(id))
   }
 }
 

@@ -23,7 +23,9 @@ fn basis_of(opened: Opened) -> Basis {
     min_minutes: opened.exam.details.min_minutes,
     max_minutes: opened.exam.details.max_minutes,
     requirements: opened.exam.requirements,
-    pieces: opened.program.pieces.sorted_by(piece => piece.id),
+    pieces: opened.program.pieces
+      .sorted_by(piece => piece.id)
+      .map(piece => piece.comparable(opened.exam.requirements)),
   }
 }
 
