@@ -56,6 +56,8 @@ For any program whose exam has requirements (share/suggestion.stet and share/lin
 
 These are claims about `suggest`. That "Use this program" saves its answer is only tested.
 
+A piece compares as unchanged exactly when its composer, title, length, review, lock and accepted length are the same, it's still played or still in reserve, and it has the same ticks and mark for the exam's present requirements (share/repertoire.stet). That using a suggestion and removing a piece go by that comparison is only tested.
+
 ### What can be saved
 For every change that the server can make (src/state.stet and src/program_rules.stet):
 - Nobody but a program's teacher removes or changes a locked piece, even by withdrawing the program. A student can still move it in the order. By changing the other pieces, they can also change which of its ticked requirements it counts for, even if it's marked.
@@ -95,8 +97,12 @@ The first of those covers today's queries and mutations about exams and programs
 - That marking replaces the earlier marks and changes nothing else, and that a mark isn't shown once its requirement is removed (src/marks.tests).
 - That no reserve is on the jury sheet, that each waiting piece is marked there, and the order of the reserves and of the pieces that are brought in.
 - A suggestion's lists of what comes in and goes out, which requirements it shows as competing, and its count of waiting pieces. The first two are compared with trying every set, on generated shortlists.
-- That a suggestion is refused once what it was made from has changed, and that one for the largest program takes under two seconds (test/largest_program.py).
+- That a suggestion is refused just when what it was made from differs, and that one for the largest program takes under two seconds (test/largest_program.py).
 - That a teacher only accepts the length that they saw, and just which of their steps accept one.
+- That no name reorders the text round it. Generated names are checked against Unicode's rules for isolates (share/direction.tests), and the screens are toured with Hebrew ones (src/names.tests).
+- That the longest names stay in their places, in windows 390, 900 and 1,280 pixels wide.
+- That the question before removing a piece is true after each change that the page gets (src/removing.tests). A change to the other pieces that hasn't reached the page doesn't stop the removal.
+- That names which were saved before they'd have been refused still open, and count as they did (src/older_data.tests).
 - That each remark is marked "Student" or "Teacher" by its author's part when they wrote it, whatever later becomes of names, roles and teachers.
 - That a closed exam's sheets, screens and table show the names that it has kept, and that an open one's show the current names.
 - That the routes which the proof leaves out don't give a program away either. Scenes are played with and without the secret, and every route's replies compared. Their timing isn't.
@@ -110,7 +116,7 @@ The first of those covers today's queries and mutations about exams and programs
 ## Finding your way
 - share/ has the matching, how it goes by the marks, the search for a suggestion and the types that both sides use. Start at assessment.stet.
 - src/ is the server. state.stet has the saved data, and access.stet says who may do what. privacy.stet is only a proof.
-- site/ is the page, which starts in site/src/app.stet.
+- site/ is the page, which starts in site/src/app.stet. site/catalogs/en.json rewords one of Stet's messages, so that no text follows the name in it.
 
 The page uses Stet's look, sortable lists, data table, dialogs, menus, toasts, tooltips and icons. It leaves the combobox's MultiSelect, since a teacher needs to see a piece's unticked requirements beside the ticked ones, and a plain select is enough to choose a teacher. The matching and the time bar are drawn by hand, since there's no part for charts.
 
