@@ -61,6 +61,7 @@ fn replace_piece(edit program: Program, at: Size, edited: Piece) {
 
   claim if succeeds { program_rules.adds_no_repeat(was, program.pieces) }
   claim program.ids() == (old program).ids()
+  claim if (old program).ids().are_sound() { program.ids().are_sound() }
 
   check_is_listed_once(program, edited.id, edited.details)
   program.pieces[at] = edited
@@ -127,8 +128,15 @@ export mutation remove(user: User, edit db: State, id: ProgramId, seen: Seen<Pie
   opened.check_may(:remove, program.pieces[at])
   as_seen = Seen.of(seen.value.comparable(opened.exam.requirements))
   as_seen.check_unchanged(program.pieces[at].comparable(opened.exam.requirements))
-  _ = program.pieces.remove(at)
+  remove_piece(edit program, at)
   programs.save(edit db, id, program)
+}
+
+fn remove_piece(edit program: Program, at: Size) {
+  require at < program.pieces.size
+  claim keeps_ids(old program, program)
+
+  _ = program.pieces.remove(at)
 }
 
 pub fn position_of(program: Program, piece_id: Int) -> Size {

@@ -67,10 +67,16 @@ export mutation set_locked(
 ) {
   var program = access.program_to(db, user, id, :review).program
   at = position_if_unchanged(program, seen)
+  lock_piece(edit program, at, is_locked)
+  programs.save(edit db, id, program)
+}
+
+fn lock_piece(edit program: Program, at: Size, is_locked: Bool) {
+  claim if (old program).ids().are_sound() { program.ids().are_sound() }
+
   var piece = copy program.pieces[at]
   piece.set_locked(is_locked)
   pieces.put_piece(edit program, at, piece)
-  programs.save(edit db, id, program)
 }
 
 // For a piece that fits no requirement, such as an encore.
