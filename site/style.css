@@ -80,6 +80,7 @@ hgroup > .facts { margin-top: .4rem }
 .piece-name { overflow-wrap: anywhere }
 .piece-name h3 { margin: 0; font-family: var(--font-heading); font-size: 1.2rem }
 .piece-name p { margin: 0 }
+.piece-name > *, .could-go { overflow: clip; overflow-clip-margin: .15em }  /* Stacked accents could otherwise be drawn over a piece's length. */
 .piece-buttons { display: flex; align-items: center; justify-content: end }
 .piece-ticks, .piece-ticks > [role=group] { display: flex; flex-wrap: wrap; gap: .35rem; align-items: center }
 .piece-ticks { grid-column: 1 / -1; font-size: .85rem }
