@@ -153,7 +153,7 @@ fn tour(made: Studio, width: Int, check: fn(BrowserTab)) {
   program: Text = "/programs/{made.id.exam_id}/{made.id.student_id}"
   (ann, tess, chair) = (made.open(made.ann), made.open(made.tess), made.open(made.chair))
   for tab in [ann, tess, chair] {
-    tab.resize(width, 4000)  // Scrolling would close a tip.
+    tab.resize(width, 8000)  // The whole page has to fit, since scrolling would close a tip.
     for address in ["/", "/exams", exam, "{program}/sheet", program] {
       tab.visit(address)
       check(tab)
