@@ -5,11 +5,12 @@ import server/two_worlds
 import ./account { joined, signed_in }
 import ./main { play }
 import ./people { invited }
-import ./requirements { piano_exam }
-import ./pieces { details_of, studio_with_pieces }
-import ./programs { studio }
+import ./pieces
+import ./programs
 import ./reviews { ReviewedPiece }
 import ./suggestions
+import ./testing/samples { empty_studio, piano_exam, studio_with_pieces }
+import ./testing/studio { details_of }
 
 // This fails if a user can see or change what's another's, or use what's only for staff. It finds
 // each export by itself, and what's meant to be shared is listed here.
@@ -66,7 +67,7 @@ test "no other student or teacher can tell whether a student has a program" with
 test "no other student or teacher can tell what's in a program" with scenarios {
   set_time_limit(5m)
   two_worlds.run(play, worlds => {
-    (made, bo, (tom, _)) = (studio(), joined("bo"), invited("tom", :teacher))
+    (made, bo, (tom, _)) = (empty_studio(), joined("bo"), invited("tom", :teacher))
     _ = bo.send(Server.programs.start(made.id.exam_id, made.tess_id))
     _ = worlds.secretly_either(
       owner: made.ann,

@@ -5,11 +5,12 @@ import ../share/syllabus { Wording }
 import ./account { joined, rename_self, signed_in, UserName }
 import ./main { play }
 import ./people { invited }
-import ./pieces { etude, refusal, refusals, studio_with_pieces }
 import ./overview
-import ./programs { ProgramId, Studio }
-import ./requirements { piano_exam, study }
-import ./reviews { set_lock, studio_with_mazeppa, tick }
+import ./programs { ProgramId }
+import ./requirements
+import ./testing/refusals { refusal, refusals }
+import ./testing/samples { etude, piano_exam, studio_with_mazeppa, studio_with_pieces, study }
+import ./testing/studio { Studio, set_lock, tick }
 
 test "only the chair creates an exam, and only members see it" with scenarios, test_tabs {
   play(() => {

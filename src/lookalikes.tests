@@ -5,9 +5,11 @@ import ../share/repertoire { Composer, PieceTitle }
 import ../share/syllabus { RequirementName, Wording }
 import ./main { play }
 import ./marks { beethoven, ready_studio }
-import ./pieces { details_of, refusal }
-import ./programs { Studio }
-import ./requirements { study }
+import ./pieces
+import ./requirements
+import ./testing/refusals { refusal }
+import ./testing/samples { study }
+import ./testing/studio { Studio, details_of }
 
 table Word | plain: Str | otherwise: Str {
   etude    | "Étude"    | "E\u{301}TUDE"

@@ -7,10 +7,14 @@ import ./account { joined }
 import ./exams
 import ./main { play }
 import ./people { invited }
-import ./pieces { add_reviewed, details_of, piece_in, refusal }
-import ./programs { Studio, studio }
-import ./requirements { modern, slow, study }
-import ./reviews { retitle, seen, tick }
+import ./pieces
+import ./requirements
+import ./reviews
+import ./testing/refusals { refusal }
+import ./testing/samples { empty_studio, modern, slow, study }
+import ./testing/studio {
+  Studio, add_reviewed, details_of, mark, piece_in, retitle, seen, set_reserve, tick,
+}
 
 pub const chopin = 1
 pub const beethoven = 2
@@ -20,21 +24,13 @@ pub const messiaen = 5
 
 // Ann's program is ready at 16:00, with Messiaen in reserve and no marks.
 pub fn ready_studio() -> Studio {
-  made = studio()
+  made = empty_studio()
   add_reviewed(made, details_of("Chopin", "Étude", "4:00"), [study, slow], is_reserve: false)
   add_reviewed(made, details_of("Beethoven", "Adagio", "6:00"), [slow], is_reserve: false)
   add_reviewed(made, details_of("Ligeti", "Fanfares", "3:30"), [study, modern], is_reserve: false)
   add_reviewed(made, details_of("Schumann", "Träumerei", "2:30"), [slow], is_reserve: false)
   add_reviewed(made, details_of("Messiaen", "Regard", "4:00"), [modern])
   made
-}
-
-pub fn mark(made: Studio, piece_id: Int, requirement_id: Int?) {
-  made.tess.send(Server.reviews.set_mark(made.id, seen(made, piece_id), requirement_id))
-}
-
-pub fn set_reserve(made: Studio, piece_id: Int, is_reserve: Bool) {
-  made.ann.send(Server.pieces.set_reserve(made.id, piece_id, is_reserve))
 }
 
 fn choose(tab: BrowserTab, piece_name: Str, option: Str) {
@@ -273,11 +269,11 @@ test "only its teacher marks a piece, and only in an open exam" with scenarios, 
 test "two marks and an untick at the same moment leave one ticked mark at most" with scenarios {
   play(() => simulate(only: [], () => {
     made = ready_studio()
-    (adagio, dream) = (seen(made, beethoven), seen(made, schumann))
+    (first, second) = (seen(made, beethoven), seen(made, schumann))
     (_, answer, _) = tasks.all(
-      () => made.tess.send(Server.reviews.set_mark(made.id, adagio, slow)),
-      () => refusal(() => made.tess.send(Server.reviews.set_mark(made.id, dream, slow))),
-      () => made.tess.send(Server.reviews.set_tick(made.id, dream, slow, false)),
+      () => made.tess.send(Server.reviews.set_mark(made.id, first, slow)),
+      () => refusal(() => made.tess.send(Server.reviews.set_mark(made.id, second, slow))),
+      () => made.tess.send(Server.reviews.set_tick(made.id, second, slow, false)),
     )
     marked = made.program().pieces.filter(it => it.meant_for is not none).map(it => it.id)
     if answer == unticked {

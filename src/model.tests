@@ -10,10 +10,12 @@ import ./exams
 import ./main { play }
 import ./overview
 import ./people { invited }
-import ./pieces { details_of, refusal, studio_with_pieces }
-import ./programs { Studio }
+import ./pieces
+import ./programs
 import ./remarks
 import ./reviews { ReviewedPiece }
+import ./testing/samples { studio_with_pieces }
+import ./testing/studio { Studio, details_of }
 
 // Ann is the student, and Tess is her first teacher.
 type Person = ann | bo | tess | tom | chair

@@ -1,19 +1,18 @@
 // No name, however it's written, may disturb what's round it on the page.
 import test_tabs { BoundingBox, BrowserTab, css, role }
 import time
-import server/scenarios { TestClient, becomes_true }
+import server/scenarios { becomes_true }
 import ../share/direction { outside_isolates }
 import ../share/syllabus { ExamDetails, Wording }
 import ./account { joined, rename_self, signed_in }
-import ./exams
 import ./main { play }
 import ./marks { ready_studio }
-import ./people { invited }
-import ./pieces { add_reviewed, details_of }
-import ./programs { Studio }
+import ./people
+import ./pieces
 import ./remarks
-import ./requirements { piano_exam }
-import ./reviews { seen }
+import ./requirements
+import ./testing/samples { piano_exam }
+import ./testing/studio { Studio, add_reviewed, details_of, mark, new_exam, studio_for }
 
 test "a length stays after a composer whose name is in Hebrew" with scenarios, test_tabs {
   play(() => {
@@ -104,33 +103,25 @@ type Naming = fn(Str, Int) -> Text
 
 // The program is too long, two of its requirements compete, and there's a suggestion to use.
 fn studio_named(name: Naming) -> Studio {
-  (chair, (tess, tess_id), ann) = (signed_in("chair"), invited("tess", :teacher), joined("ann"))
-  for (person, word) in [(chair, "Chair"), (tess, "Tess"), (ann, "Ann")] {
+  date = time.Date.parse("2027-06-01")
+  piano = ExamDetails { title: name("Piano", 100), date, max_minutes: 20 }
+  required =
+    ["Study", "Slow", "Modern"].map(kind => Wording { name: name(kind, 60), guidance: "Ask first" })
+  made = studio_for(piano, required)
+  _ = new_exam(made.chair, ExamDetails { ..piano, title: name("Harp", 100) }, required)
+  for (person, word) in [(made.chair, "Chair"), (made.tess, "Tess"), (made.ann, "Ann")] {
     rename_self(person, name(word, 100))
   }
 
-  chair.send(Server.people.invite(name("Bo", 100), "bo@example.com", :student))
-  exam_ids = ["Piano", "Harp"].map(word => {
-    (title, date) = (name(word, 100), time.Date.parse("2027-06-01"))
-    id = chair.send(Server.exams.create(ExamDetails { title, date, max_minutes: 20 }))
-    for kind in ["Study", "Slow", "Modern"] {
-      wording = Wording { name: name(kind, 60), guidance: "Ask first" }
-      chair.send(Server.requirements.add(id, wording))
-    }
-
-    id
-  })
-
-  id = ann.send(Server.programs.start(exam_ids[0], tess_id))
-  made = Studio { chair, tess, tess_id, ann, id }
+  made.chair.send(Server.people.invite(name("Bo", 100), "bo@example.com", :student))
   piece_ticks: List<List<Int>> = [[1, 2], [2], [3], []]
   for at, ticks in piece_ticks {
     details = details_of(name("By{at}", 80), name("Op{at}", 160), if at == 3 { "30" } else { "6" })
     add_reviewed(made, details, ticks, is_reserve: at is 1 | 2)
   }
 
-  made.tess.send(Server.reviews.set_mark(id, seen(made, 1), 1))
-  made.tess.send(Server.remarks.add(id, "Hello"))
+  mark(made, 1, 1)
+  made.tess.send(Server.remarks.add(made.id, "Hello"))
   made
 }
 

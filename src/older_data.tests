@@ -6,18 +6,19 @@
 //   Études is ticked for each.
 // Its accounts were made up for these tests.
 import calls { Edit, Seen }
-import test_tabs { BrowserTab, css }
+import test_tabs { css }
 import server/scenarios { TestClient, anonymous, checkpoint }
 import ../share/direction { outside_isolates }
 import ../share/syllabus { Wording }
 import ./account { mailed_code, signed_in }
 import ./main { play_on }
-import ./pieces { details_of, piece_in, refusal, titles_in }
-import ./programs { Studio }
+import ./pieces
+import ./programs
 import ./requirements
 import ./reset
-import ./reviews { retitle }
 import ./overview
+import ./testing/samples { study }
+import ./testing/studio { Studio, details_of, piece_in, retitle, titles_in }
 
 const header: [u8] = embed "../test/older_data/state.0"
 const log: [u8] = embed "../test/older_data/state.1"
@@ -61,7 +62,7 @@ test "a piece whose name has an override is ticked, moved, retimed and removed l
   play_older("Piano", made => {
     piece = piece_in(made, each(6, 7))
     made.open(made.tess).click("Study for {piece.name()}")
-    expect piece_in(made, piece.id).ticks == [requirements.study]
+    expect piece_in(made, piece.id).ticks == [study]
     made.ann.send(Server.pieces.move(made.id, piece.id, 1))
     expect retitle(made, piece.id, piece.details.title, "2") == "It was allowed."
     expect made.program().pieces[0].details

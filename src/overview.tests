@@ -4,12 +4,13 @@ import server/scenarios
 import ./account { joined }
 import ./main { play, play_on, serve_with_little_memory }
 import ./people { invited }
-import ./pieces { adagio, etude, fanfares, studio_with_pieces }
-import ./requirements { modern, piano_exam, slow, study }
-import ./reviews { tick }
-import ./programs { Studio, studio }
+import ./programs
 import ./remarks
 import ./exams
+import ./testing/samples {
+  adagio, empty_studio, etude, fanfares, modern, piano_exam, slow, studio_with_pieces, study,
+}
+import ./testing/studio { Studio, tick }
 
 fn table_rows(tab: BrowserTab, width: Size) -> List<Text> {
   tab.texts(css("tbody :is(th, td)")).chunks(width).map(row => row.join(" | "))
@@ -100,7 +101,7 @@ const crowd = 16
 
 // Tess has a crowd of students besides Ann, and each has written 80 KB of remarks.
 fn crowded_studio() -> Studio {
-  made = studio()
+  made = empty_studio()
   for number in 0..crowd {
     student = joined("student{number}")
     id = student.send(Server.programs.start(made.id.exam_id, made.tess_id))

@@ -1,12 +1,12 @@
 import tasks
-import test_tabs { css, open_tab }
+import test_tabs { css }
 import server/scenarios { TestClient, anonymous, checkpoint }
 import ./account { mailed_code, signed_in }
 import ./main { play }
 import ./people
-import ./pieces { refusal }
 import ./reset
 import ./roles { Role }
+import ./testing/refusals { refusal }
 
 // Returns someone whom the chair has invited, and their account's id.
 pub fn invited(name: Str, role: Role = :student) -> (TestClient, Text) {

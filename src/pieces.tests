@@ -1,38 +1,14 @@
-import test_tabs { BrowserTab, css }
-import server/scenarios { TestClient, kill, start, wait }
-import ../share/playing_time { length }
-import ../share/repertoire { Composer, PieceTitle }
+import test_tabs { css }
+import server/scenarios { kill, start, wait }
 import ./account { joined }
 import ./main { play }
 import ./people { invited }
-import ./programs { Studio, studio }
-import ./requirements { modern, slow, study }
-import ./reviews { retitle, seen, set_lock, tick }
-
-pub fn details_of(composer: Composer, title: PieceTitle, time: Str) -> PieceDetails {
-  PieceDetails { composer, title, length: length(time) }
+import ./testing/refusals { refusal, refusals }
+import ./testing/samples {
+  adagio, empty_studio, etude, fanfares, modern, slow, studio_with_pieces, study,
 }
-
-// The ids of the pieces that `studio_with_pieces` has.
-pub const etude = 1
-pub const adagio = 2
-pub const fanfares = 3
-
-// Ann's program has three pieces, which last 15:15 in all.
-pub fn studio_with_pieces() -> Studio {
-  made = studio()
-  made.ann.send(Server.pieces.add(made.id, details_of("Chopin", "Étude", "4:20")))
-  made.ann.send(Server.pieces.add(made.id, details_of("Mozart", "Adagio", "7:10")))
-  made.ann.send(Server.pieces.add(made.id, details_of("Ligeti", "Fanfares", "3:45")))
-  made
-}
-
-pub fn piece_in(made: Studio, piece_id: Int) -> Piece {
-  made.program().pieces.first_where(piece => piece.id == piece_id) else panic("it isn't there")
-}
-
-pub fn titles_in(made: Studio) -> List<Text> {
-  made.program().pieces.map(piece => Text(piece.details.title))
+import ./testing/studio {
+  Studio, add_reviewed, details_of, lists_in, piece_in, retitle, set_lock, titles_in,
 }
 
 test "a student and their teacher both add, edit, move and remove pieces" with scenarios {
@@ -46,24 +22,6 @@ test "a student and their teacher both add, edit, move and remove pieces" with s
     person.send(Server.pieces.remove(made.id, Seen.of(piece_in(made, fanfares))))
     expect titles_in(made) == ["Andante", "Fugue", "Étude"]
   })
-}
-
-// Returns how each way of changing a program's pieces is refused.
-pub fn refusals(made: Studio, person: TestClient) -> List<Text> {
-  (piece, other) = (piece_in(made, etude), details_of("Bach", "Fugue", "3"))
-  [
-    refusal(() => person.send(Server.pieces.add(made.id, other))),
-    refusal(() => {
-      _ = person.send(Server.pieces.update(made.id, etude, Edit.of(piece.details, other)))
-    }),
-    refusal(() => person.send(Server.pieces.move(made.id, etude, none))),
-    refusal(() => person.send(Server.pieces.remove(made.id, Seen.of(piece)))),
-  ]
-}
-
-pub fn refusal(call: fn() fails calls.CallError) -> Text {
-  call() catch error { return error.message }
-  "It was allowed."
 }
 
 test "nobody else changes the pieces, not even the chair" with scenarios {
@@ -104,7 +62,7 @@ test "a piece can't be listed twice, and a program has up to 40" with scenarios 
 
 test "a second space doesn't make another piece" with scenarios {
   play(() => {
-    made = studio()
+    made = empty_studio()
     made.ann.send(Server.pieces.add(made.id, details_of("Chopin", "Étude No. 3", "4")))
     again = details_of("Chopin", "Étude  No. 3", "4")
     expect refusal(() => made.ann.send(Server.pieces.add(made.id, again)))
@@ -114,7 +72,7 @@ test "a second space doesn't make another piece" with scenarios {
 
 test "a piece is added once, even if it's sent again after the server is killed" with scenarios {
   play(() => {
-    made = studio()
+    made = empty_studio()
     same_call = made.ann.with_header("idempotency-key", "k1")
     adding = Server.pieces.add(made.id, details_of("Bach", "Fugue", "3"))
     same_call.send(adding)
@@ -165,7 +123,7 @@ test "a moved piece stays put while it's saved, and the teacher then sees it the
 
 test "a piece whose reply is lost is added once" with scenarios, test_tabs {
   play(() => {
-    made = studio()
+    made = empty_studio()
     tab = made.open(made.ann)
     for (field, text) in [("Composer", "Bach"), ("Title", "Fugue"), ("Length", "3")] {
       tab.type(field, text)
@@ -190,7 +148,7 @@ pub const bach = 6
 // Ann plays the first three, which meet every requirement and last 24:00. Tess has reviewed all
 // six.
 pub fn studio_with_shortlist() -> Studio {
-  made = studio()
+  made = empty_studio()
   add_reviewed(made, details_of("Chopin", "Étude", "4:00"), [study, slow], is_reserve: false)
   add_reviewed(made, details_of("Beethoven", "Adagio", "6:00"), [slow], is_reserve: false)
   add_reviewed(made, details_of("Messiaen", "Regard", "14:00"), [modern], is_reserve: false)
@@ -198,18 +156,6 @@ pub fn studio_with_shortlist() -> Studio {
   add_reviewed(made, details_of("Schumann", "Träumerei", "2:30"), [slow])
   add_reviewed(made, details_of("Bach", "Toccata", "7:00"), [])
   made
-}
-
-pub fn add_reviewed(made: Studio, details: PieceDetails, ticks: [Int], is_reserve: Bool = true) {
-  made.ann.send(Server.pieces.add(made.id, details, is_reserve))
-  added = made.program().pieces.last() else panic("it was just added")
-  made.tess.send(Server.reviews.mark_reviewed(made.id, seen(made, added.id)))
-  tick(made, added.id, ticks)
-}
-
-// Returns the titles in the played list, and those in the list of reserves.
-pub fn lists_in(tab: BrowserTab) -> (List<Text>, List<Text>) {
-  (tab.texts(css("section > :not(.reserves) .piece h3")), tab.texts(css(".reserves .piece h3")))
 }
 
 test "a reserve keeps its ticks, and counts for nothing until it's brought in"

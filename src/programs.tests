@@ -1,40 +1,21 @@
 import test_tabs { BrowserTab, css }
-import server/scenarios { TestClient, anonymous, wait }
-import ./account { joined, signed_in }
+import server/scenarios { anonymous, wait }
+import ./account { joined }
 import ./main { play }
 import ./overview
 import ./people { invited }
-import ./pieces { adagio, details_of, etude, fanfares, studio_with_pieces }
+import ./pieces
 import ./remarks
-import ./requirements { modern, piano_exam, slow, study }
-import ./reviews { retitle, tick }
-
-// Ann has an empty program for `piano_exam`, and Tess is her teacher.
-pub data Studio {
-  chair: TestClient,
-  tess: TestClient,
-  tess_id: Text,
-  ann: TestClient,
-  id: ProgramId,
+import ./testing/samples {
+  adagio, empty_studio, etude, fanfares, modern, slow, studio_with_pieces, study,
 }
-
-pub fn studio() -> Studio {
-  (chair, (tess, tess_id), ann) = (signed_in("chair"), invited("tess", :teacher), joined("ann"))
-  id = ann.send(Server.programs.start(piano_exam(chair), tess_id))
-  Studio { chair, tess, tess_id, ann, id }
-}
-
-pub fn Studio.program(self) -> Program { @ann.send(Server.programs.one(@id)) }
-
-pub fn Studio.open(self, person: TestClient) -> BrowserTab {
-  person.open_tab("/programs/{@id.exam_id}/{@id.student_id}")
-}
+import ./testing/studio { Studio, details_of, retitle, tick }
 
 const hidden = "There's no such program, or it isn't yours to see."
 
 test "a program is seen by its student, its teacher and the chair, and nobody else" with scenarios {
   play(() => {
-    Studio { chair, tess, ann, id, .. } = studio()
+    Studio { chair, tess, ann, id, .. } = empty_studio()
     reading = Server.programs.one(id)
     expect [ann, tess, chair].map(it => it.send(reading).part) == [:student, :teacher, :chair]
     for outsider in [joined("bo"), invited("tom", :teacher).0] {
@@ -48,7 +29,7 @@ test "a program is seen by its student, its teacher and the chair, and nobody el
 
 test "a teacher who is made a student no longer sees the program" with scenarios {
   play(() => {
-    Studio { chair, tess, tess_id, id, .. } = studio()
+    Studio { chair, tess, tess_id, id, .. } = empty_studio()
     chair.send(Server.people.set_role(tess_id, :student))
     expect tess.send(Server.programs.one(id)) fails e and e.message == hidden
     expect tess.send(Server.overview.list(none)).is_empty()
@@ -57,7 +38,7 @@ test "a teacher who is made a student no longer sees the program" with scenarios
 
 test "a student starts one program for an exam, with someone who teaches" with scenarios {
   play(() => {
-    Studio { chair, tess, tess_id, ann, id } = studio()
+    Studio { chair, tess, tess_id, ann, id } = empty_studio()
     expect ann.send(Server.programs.start(id.exam_id, tess_id)) fails e
       and e.message == "You already have a program for this exam."
     expect tess.send(Server.programs.start(id.exam_id, tess_id)) fails e and e.kind is :forbidden
@@ -76,7 +57,7 @@ test "a student starts one program for an exam, with someone who teaches" with s
 
 test "only its student withdraws a program, and until then its exam stays" with scenarios {
   play(() => {
-    Studio { chair, tess, ann, id, .. } = studio()
+    Studio { chair, tess, ann, id, .. } = empty_studio()
     seen = ann.send(Server.programs.one(id))
     for other in [tess, copy chair] {
       expect other.send(Server.programs.withdraw(Seen.of(seen))) fails e and e.kind is :forbidden
@@ -95,7 +76,7 @@ test "a student chooses an exam and a teacher, and later withdraws" with scenari
   play(() => {
     tab = joined("bo").open_tab("/")
     expect tab.has_text(css(".empty"), "There's no exam to prepare for yet.")
-    _ = studio()
+    _ = empty_studio()
     tab.reload()
     expect tab.texts(css(".exam-offer .badge")) == ["Study", "Slow movement", "Modern work"]
     tab.click("Start a program for Piano")
@@ -115,7 +96,7 @@ test "a student chooses an exam and a teacher, and later withdraws" with scenari
 
 test "an exam's screen leads a student to their program, or starts one" with scenarios, test_tabs {
   play(() => {
-    made = studio()
+    made = empty_studio()
     address: Text = "/exams/{made.id.exam_id}"
     expect joined("bo").open_tab(address).is_visible("Start a program for Piano")
     expect not made.tess.open_tab(address).is_visible("Start a program for Piano")
@@ -127,7 +108,7 @@ test "an exam's screen leads a student to their program, or starts one" with sce
 
 test "another student who has the address is shown nothing" with scenarios, test_tabs {
   play(() => {
-    tab = studio().open(joined("bo"))
+    tab = empty_studio().open(joined("bo"))
     expect tab.is_visible(hidden) and not tab.received_text().contains("tess")
   })
 }
@@ -135,7 +116,7 @@ test "another student who has the address is shown nothing" with scenarios, test
 test "a teacher's open screen is sent nothing more once they lose the program"
     with scenarios, test_tabs {
   play(() => {
-    (made, (_, tom_id)) = (studio(), invited("tom", :teacher))
+    (made, (_, tom_id)) = (empty_studio(), invited("tom", :teacher))
     tab = made.open(made.tess)
     made.ann.send(Server.remarks.add(made.id, "Written before"))
     wait(2s)

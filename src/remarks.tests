@@ -4,13 +4,15 @@ import server/scenarios { becomes_true }
 import ./account { joined, rename_self }
 import ./main { play }
 import ./people { invited }
-import ./programs { Studio, studio }
+import ./programs
 import ./roles { Role }
+import ./testing/samples { empty_studio }
+import ./testing/studio { Studio }
 
 test "a student and their teacher write to each other, and the chair only reads"
     with scenarios, test_tabs {
   play(() => {
-    made = studio()
+    made = empty_studio()
     (tab, teacher_tab) = (made.open(made.ann), made.open(made.tess))
     tab.type(css("textarea"), "May I drop the Chopin?")
     tab.click("Send")
@@ -28,7 +30,7 @@ test "a student and their teacher write to each other, and the chair only reads"
 
 test "a program has up to 200 remarks" with scenarios {
   play(() => {
-    made = studio()
+    made = empty_studio()
     for _ in 0..200 { made.ann.send(Server.remarks.add(made.id, "Again")) }
     expect made.ann.send(Server.remarks.add(made.id, "Again")) fails e
       and e.message == "A program can have up to 200 remarks."
@@ -43,7 +45,7 @@ fn marked_remarks(made: Studio) -> List<Text> {
 test "a student who takes their teacher's name is still marked as the student"
     with scenarios, test_tabs {
   play(() => {
-    (made, (_, tom_id)) = (studio(), invited("tom", :teacher))
+    (made, (_, tom_id)) = (empty_studio(), invited("tom", :teacher))
     made.tess.send(Server.remarks.add(made.id, "Too long."))
     rename_self(made.ann, "tess")
     made.ann.send(Server.remarks.add(made.id, "Approved."))
@@ -74,7 +76,7 @@ test "each remark keeps its author's part, whatever becomes of names, roles and 
 ) with scenarios, test_tabs {
   set_time_limit(5m)
   play(() => {
-    (made, (tom, tom_id)) = (studio(), invited("tom", :teacher))
+    (made, (tom, tom_id)) = (empty_studio(), invited("tom", :teacher))
     clients = [copy made.ann, copy made.tess, tom]
     ids = [copy made.id.student_id, copy made.tess_id, tom_id]
     var expected = List<Text>()

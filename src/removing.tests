@@ -7,11 +7,12 @@ import ../share/repertoire { played }
 import ../share/syllabus { Wording }
 import ./main { play }
 import ./marks { beethoven, chopin, ready_studio, schumann }
-import ./pieces { details_of, piece_in, titles_in }
-import ./programs { Studio }
+import ./pieces
 import ./remarks
-import ./requirements { slow, study }
-import ./reviews { retitle, seen, tick, untick }
+import ./requirements
+import ./reviews
+import ./testing/samples { slow, study }
+import ./testing/studio { Studio, details_of, piece_in, retitle, seen, tick, titles_in, untick }
 
 const costs_nothing = "The other pieces meet just as many requirements without it."
 const costs_one = "Without it, one fewer requirement will be met."

@@ -1,24 +1,9 @@
 import test_tabs { css }
-import server/scenarios { TestClient }
-import ../share/syllabus { ExamDetails, RequirementName }
+import server/scenarios
+import ../share/syllabus
 import ./account { joined, signed_in }
 import ./main { play }
-import ./exams
-
-// The ids of the requirements that `piano_exam` has.
-pub const study = 1
-pub const slow = 2
-pub const modern = 3
-
-// Returns the id of a new exam that asks for three pieces, which last 15 to 20 minutes in all.
-pub fn piano_exam(chair: TestClient) -> Text {
-  details = ExamDetails { title: "Piano", min_minutes: 15, max_minutes: 20 }
-  id = chair.send(Server.exams.create(details))
-  names: List<RequirementName> = ["Study", "Slow movement", "Modern work"]
-  for name in names { chair.send(Server.requirements.add(id, Wording { name })) }
-
-  id
-}
+import ./testing/samples { piano_exam }
 
 test "the chair adds, rewords, moves and removes requirements, and a student reads them"
     with scenarios, test_tabs {

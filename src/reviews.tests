@@ -2,35 +2,19 @@ import tasks
 import test_tabs { css }
 import server/scenarios { becomes_true, power_loss, start, wait }
 import ../share/playing_time { length }
-import ../share/syllabus { ExamDetails, Wording }
-import ./account { joined, signed_in }
+import ./account { joined }
 import ./exams
 import ./main { play }
 import ./overview
 import ./people { invited }
-import ./pieces {
-  adagio, details_of, etude, fanfares, piece_in, refusal, refusals, studio_with_pieces, titles_in,
+import ./pieces
+import ./programs
+import ./requirements
+import ./testing/refusals { refusal, refusals }
+import ./testing/samples {
+  adagio, etude, fanfares, mazeppa, modern, slow, studio_with_mazeppa, studio_with_pieces, study,
 }
-import ./programs { Studio }
-import ./requirements { modern, slow, study }
-
-pub fn seen(made: Studio, piece_id: Int) -> Seen<ReviewedPiece> {
-  Seen.of(ReviewedPiece { id: piece_id, details: piece_in(made, piece_id).details })
-}
-
-pub fn tick(made: Studio, piece_id: Int, requirement_ids: [Int]) {
-  for requirement_id in requirement_ids {
-    made.tess.send(Server.reviews.set_tick(made.id, seen(made, piece_id), requirement_id, true))
-  }
-}
-
-pub fn untick(made: Studio, piece_id: Int, requirement_id: Int) {
-  made.tess.send(Server.reviews.set_tick(made.id, seen(made, piece_id), requirement_id, false))
-}
-
-pub fn set_lock(made: Studio, piece_id: Int, is_locked: Bool) {
-  made.tess.send(Server.reviews.set_locked(made.id, seen(made, piece_id), is_locked))
-}
+import ./testing/studio { Studio, details_of, piece_in, retitle, seen, set_lock, tick, titles_in }
 
 const locked = "Your teacher has locked this piece, so it has to stay as it is."
 
@@ -84,15 +68,6 @@ test "a student can only move a locked piece, until it's unlocked" with scenario
     set_lock(made, etude, false)
     made.ann.send(Server.pieces.remove(made.id, Seen.of(piece_in(made, etude))))
     expect titles_in(made) == ["Adagio", "Fanfares", "Fugue"]
-  })
-}
-
-// Has Ann edit a piece, and returns how that's refused.
-pub fn retitle(made: Studio, piece_id: Int, title: Str, time: Str) -> Text {
-  was = piece_in(made, piece_id).details
-  change = calls.Edit.of(was, details_of(was.composer, title, time))
-  refusal(() => {
-    _ = made.ann.send(Server.pieces.update(made.id, piece_id, change))
   })
 }
 
@@ -275,22 +250,6 @@ test "a half-typed name is put back when the teacher ticks the piece" with scena
 }
 
 // ## Lengths that wait for the teacher
-
-const mazeppa = 1
-
-// The exam asks for a study, and lasts 5 to 10 minutes. Ann's only piece is Mazeppa, at 12:00,
-// which Tess has ticked.
-pub fn studio_with_mazeppa() -> Studio {
-  (chair, (tess, tess_id), ann) = (signed_in("chair"), invited("tess", :teacher), joined("ann"))
-  exam_id =
-    chair.send(Server.exams.create(ExamDetails { title: "Piano", min_minutes: 5, max_minutes: 10 }))
-  chair.send(Server.requirements.add(exam_id, Wording { name: "Study" }))
-  id = ann.send(Server.programs.start(exam_id, tess_id))
-  ann.send(Server.pieces.add(id, details_of("Liszt", "Mazeppa", "12:00")))
-  made = Studio { chair, tess, tess_id, ann, id }
-  tick(made, mazeppa, [study])
-  made
-}
 
 // Returns the program's status, its playing time and how many pieces are to review, from its row in
 // the chair's table.

@@ -2,7 +2,7 @@
 // would notice if a rule were weakened or removed.
 import ../share/playing_time { length }
 import ../share/syllabus { Wording }
-import ./pieces { details_of }
+import ./testing/studio { details_of }
 
 // Its third requirement has been removed.
 const piano = Exam {

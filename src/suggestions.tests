@@ -10,14 +10,17 @@ import ./main { play }
 import ./marks
 import ./overview
 import ./people { invited }
-import ./pieces {
-  add_reviewed, lists_in, bach, beethoven, chopin, details_of, ligeti, messiaen, piece_in, refusal,
-  studio_with_shortlist,
-}
-import ./programs { Studio }
+import ./pieces { bach, beethoven, chopin, ligeti, messiaen, studio_with_shortlist }
+import ./programs
 import ./remarks
-import ./requirements { study }
-import ./reviews { retitle, seen, set_lock, tick, untick }
+import ./requirements
+import ./reviews
+import ./testing/refusals { refusal }
+import ./testing/samples { study }
+import ./testing/studio {
+  Studio, add_reviewed, details_of, lists_in, mark, piece_in, retitle, seen, set_lock, set_reserve,
+  tick, untick,
+}
 
 fn composers_played(made: Studio) -> Text {
   played(made.program().pieces).map(piece => Text(piece.details.composer)).join(" ")
@@ -98,7 +101,7 @@ test "a remark, the exam's title and the playing order don't stop a suggestion" 
 test "a tick that's taken off and put back doesn't stop a suggestion" with scenarios, test_tabs {
   play(() => {
     made = marks.ready_studio()
-    marks.set_reserve(made, marks.schumann, true)
+    set_reserve(made, marks.schumann, true)
     tab = made.open(made.ann)
     tab.click("Suggest a program")
     untick(made, marks.chopin, study)
@@ -113,8 +116,8 @@ test "a tick that's taken off and put back doesn't stop a suggestion" with scena
 test "a tick that stays off stops a suggestion, as does a mark that went with one" with scenarios {
   play(() => {
     (made, was_marked) = (marks.ready_studio(), each(false, true))
-    marks.set_reserve(made, marks.schumann, true)
-    if was_marked { marks.mark(made, marks.chopin, study) }
+    set_reserve(made, marks.schumann, true)
+    if was_marked { mark(made, marks.chopin, study) }
     basis = asked(made)
     untick(made, marks.chopin, study)
     if was_marked { tick(made, marks.chopin, [study]) }
@@ -208,21 +211,17 @@ fn flip(made: Studio, switch: Switch) {
       tick(made, id, [wanted])
     }
     :mark(id, wanted) => if piece_in(made, id).ticks.has(wanted) {
-      marks.mark(
-        made,
-        id,
-        if piece_in(made, id).meant_for == Int(wanted) { none } else { Int(wanted) },
-      )
+      mark(made, id, if piece_in(made, id).meant_for == Int(wanted) { none } else { Int(wanted) })
     }
     :lock(id) => set_lock(made, id, piece_in(made, id).standing is not :locked)
     :reserve(id) => if piece_in(made, id).standing is not :locked {
-      marks.set_reserve(made, id, not piece_in(made, id).is_reserve)
+      set_reserve(made, id, not piece_in(made, id).is_reserve)
     }
     :passing_requirement(id, is_marked) => {
       made.chair.send(Server.requirements.add(made.id.exam_id, Wording { name: "Fugue" }))
       fugue = made.program().exam.requirements[3]
       tick(made, id, [fugue.id])
-      if is_marked { marks.mark(made, id, fugue.id) }
+      if is_marked { mark(made, id, fugue.id) }
       made.chair.send(Server.requirements.remove(made.id.exam_id, Seen.of(fugue)))
     }
   }
