@@ -4,11 +4,10 @@ import server/scenarios
 import ../share/repertoire { Composer, PieceTitle }
 import ../share/syllabus { RequirementName, Wording }
 import ./main { play }
-import ./marks { beethoven, ready_studio }
 import ./pieces
 import ./requirements
 import ./testing/refusals { refusal }
-import ./testing/samples { study }
+import ./testing/samples { adagio, ready_studio, study }
 import ./testing/studio { Studio, details_of }
 
 table Word | plain: Str | otherwise: Str {
@@ -81,7 +80,7 @@ test "a new or changed name that has a direction override is refused" with scena
     expect try_adding(made, "Chopin", "\u{202e}edutÉ") == afresh
     expect try_requiring(made, "Fu\u{202d}gue") == afresh
     renaming = Edit.of(before.pieces[1].details, details_of("Chopin", "\u{202e}edutÉ", "6:00"))
-    expect made.tess.send(Server.pieces.update(made.id, beethoven, renaming)) fails e
+    expect made.tess.send(Server.pieces.update(made.id, adagio, renaming)) fails e
       and e.message == afresh
     rewording = Edit.of(Wording { name: "Study" }, Wording { name: "\u{202e}ydutS" })
     expect made.chair.send(Server.requirements.reword(made.id.exam_id, study, rewording)) fails e

@@ -11,27 +11,10 @@ import ./pieces
 import ./requirements
 import ./reviews
 import ./testing/refusals { refusal }
-import ./testing/samples { empty_studio, modern, slow, study }
-import ./testing/studio {
-  Studio, add_reviewed, details_of, mark, piece_in, retitle, seen, set_reserve, tick,
+import ./testing/samples {
+  adagio, etude, fanfares, modern, ready_studio, regard, slow, study, traumerei,
 }
-
-pub const chopin = 1
-pub const beethoven = 2
-pub const ligeti = 3
-pub const schumann = 4
-pub const messiaen = 5
-
-// Ann's program is ready at 16:00, with Messiaen in reserve and no marks.
-pub fn ready_studio() -> Studio {
-  made = empty_studio()
-  add_reviewed(made, details_of("Chopin", "Étude", "4:00"), [study, slow], is_reserve: false)
-  add_reviewed(made, details_of("Beethoven", "Adagio", "6:00"), [slow], is_reserve: false)
-  add_reviewed(made, details_of("Ligeti", "Fanfares", "3:30"), [study, modern], is_reserve: false)
-  add_reviewed(made, details_of("Schumann", "Träumerei", "2:30"), [slow], is_reserve: false)
-  add_reviewed(made, details_of("Messiaen", "Regard", "4:00"), [modern])
-  made
-}
+import ./testing/studio { Studio, mark, piece_in, retitle, seen, set_reserve, tick }
 
 fn choose(tab: BrowserTab, piece_name: Str, option: Str) {
   tab.click("What {piece_name} is meant for")
@@ -56,9 +39,9 @@ fn sheet_of(made: Studio) -> List<Text> {
 }
 
 const unmarked_chart: List<Text> = ["Étude", "Adagio", "Fanfares"]
-const schumann_is_slow: List<Text> = ["Träumerei", "Meant for Slow movement"]
+const traumerei_is_slow: List<Text> = ["Träumerei", "Meant for Slow movement"]
 
-const sheet_with_schumann: List<Text> = [
+const sheet_with_traumerei: List<Text> = [
   "Chopin", "Study", "Beethoven", "Ligeti", "Modern work", "Schumann", "Slow movement",
 ]
 
@@ -70,7 +53,7 @@ test "a marked piece counts as marked in the list, the chart and the sheet"
     expect chart_in(anns) == unmarked_chart and marks_in(anns).is_empty()
     choose(tab, "Schumann, Träumerei", "Meant for Slow movement")
     for screen in [tab, copy anns, made.open(made.chair)] {
-      expect marks_in(screen) == schumann_is_slow
+      expect marks_in(screen) == traumerei_is_slow
       expect chart_in(screen) == ["Étude", "Träumerei", "Fanfares"]
       expect screen.texts(css(".figure")) == ["3 of 3 requirements met Ready", "16:00 of music"]
     }
@@ -82,13 +65,13 @@ test "a marked piece counts as marked in the list, the chart and the sheet"
       "Counts as Slow movement",
       "Could be Modern work",
     ]
-    expect sheet_of(made) == sheet_with_schumann
+    expect sheet_of(made) == sheet_with_traumerei
 
-    made.ann.send(Server.pieces.move(made.id, schumann, chopin))
+    made.ann.send(Server.pieces.move(made.id, traumerei, etude))
     kill()
     start([])
     anns.reload()
-    expect marks_in(anns) == schumann_is_slow
+    expect marks_in(anns) == traumerei_is_slow
     expect chart_in(anns) == ["Étude", "Träumerei", "Fanfares"]
     expect anns.texts(css(".figure")) == ["3 of 3 requirements met Ready", "16:00 of music"]
     expect sheet_of(made)
@@ -115,7 +98,7 @@ test "the other pieces are arranged around a mark, and a piece has just one"
     with scenarios, test_tabs {
   play(() => {
     made = ready_studio()
-    set_reserve(made, messiaen, false)
+    set_reserve(made, regard, false)
     tab = made.open(made.tess)
     choose(tab, "Chopin, Étude", "Meant for Slow movement")
     expect chart_in(tab) == ["Fanfares", "Étude", "Regard"]
@@ -128,7 +111,7 @@ test "the other pieces are arranged around a mark, and a piece has just one"
 test "a mark waits while following it would cost a requirement" with scenarios, test_tabs {
   play(() => {
     made = ready_studio()
-    mark(made, chopin, slow)
+    mark(made, etude, slow)
     tab = made.open(if each(true, false) { made.ann } else { made.tess })
     passed_over: List<Text> = [
       "Étude",
@@ -137,9 +120,9 @@ test "a mark waits while following it would cost a requirement" with scenarios, 
     ]
     expect marks_in(tab) == passed_over and chart_in(tab) == unmarked_chart
     expect tab.texts(css(".figure")) == ["3 of 3 requirements met Ready", "16:00 of music"]
-    set_reserve(made, messiaen, false)
+    set_reserve(made, regard, false)
     expect marks_in(tab) == passed_over[..2] and chart_in(tab) == ["Fanfares", "Étude", "Regard"]
-    set_reserve(made, messiaen, true)
+    set_reserve(made, regard, true)
     expect marks_in(tab) == passed_over and chart_in(tab) == unmarked_chart
   })
 }
@@ -147,12 +130,12 @@ test "a mark waits while following it would cost a requirement" with scenarios, 
 test "marks say which requirement goes without, and all still compete" with scenarios, test_tabs {
   play(() => {
     made = ready_studio()
-    set_reserve(made, beethoven, true)
-    set_reserve(made, schumann, true)
+    set_reserve(made, adagio, true)
+    set_reserve(made, traumerei, true)
     tab = made.open(made.ann)
     expect tab.is_visible("2 of 3")
-    mark(made, chopin, slow)
-    mark(made, ligeti, modern)
+    mark(made, etude, slow)
+    mark(made, fanfares, modern)
     expect chart_in(tab) == ["Needs a piece", "Étude", "Fanfares"] and tab.is_visible("2 of 3")
     expect tab.texts(css(".shortage h3"))
       == ["Study, Slow movement and Modern work are competing for 2 pieces"]
@@ -166,7 +149,7 @@ const unticked = "A piece can only be meant for a requirement that it's ticked f
 test "a mark needs a tick, and goes with its tick or its requirement" with scenarios, test_tabs {
   play(() => {
     made = ready_studio()
-    expect refusal(() => mark(made, beethoven, study)) == unticked
+    expect refusal(() => mark(made, adagio, study)) == unticked
     (tab, anns) = (made.open(made.tess), made.open(made.ann))
     tab.click("What Beethoven, Adagio is meant for")
     expect tab.texts(css("[role=option]")) == ["Meant for Slow movement", "No mark"]
@@ -176,16 +159,16 @@ test "a mark needs a tick, and goes with its tick or its requirement" with scena
     for _ in 0..2 { tab.click("Slow movement for Schumann, Träumerei") }
 
     expect marks_in(tab).is_empty() and chart_in(tab) == unmarked_chart
-    expect piece_in(made, schumann).ticks == [slow]
+    expect piece_in(made, traumerei).ticks == [slow]
 
     choose(tab, "Schumann, Träumerei", "Meant for Slow movement")
     removed = made.program().exam.requirements[1]
     made.chair.send(Server.requirements.remove(made.id.exam_id, Seen.of(removed)))
     expect marks_in(tab).is_empty() and marks_in(anns).is_empty() and anns.is_visible("2 of 2")
-    expect refusal(() => mark(made, beethoven, slow)) == "The chair has removed that requirement."
+    expect refusal(() => mark(made, adagio, slow)) == "The chair has removed that requirement."
 
     made.chair.send(Server.requirements.add(made.id.exam_id, removed.wording))
-    tick(made, schumann, [4])
+    tick(made, traumerei, [4])
     expect marks_in(anns).is_empty()
   })
 }
@@ -193,10 +176,10 @@ test "a mark needs a tick, and goes with its tick or its requirement" with scena
 test "a reserve keeps its mark, and a suggestion goes by it" with scenarios, test_tabs {
   play(() => {
     made = ready_studio()
-    mark(made, schumann, slow)
+    mark(made, traumerei, slow)
     tab = made.open(made.ann)
     tab.click("Put Schumann, Träumerei in reserve")
-    expect marks_in(tab) == schumann_is_slow and chart_in(tab) == unmarked_chart
+    expect marks_in(tab) == traumerei_is_slow and chart_in(tab) == unmarked_chart
     expect tab.is_visible("13:30")
     tab.click("Suggest a program")
     expect tab.texts(css(".suggestion :is(dd, li small, .figure)")) == [
@@ -209,12 +192,12 @@ test "a reserve keeps its mark, and a suggestion goes by it" with scenarios, tes
     ]
     if each(false, true) {
       tab.click("Use this program")
-      expect marks_in(tab) == schumann_is_slow and sheet_of(made) == sheet_with_schumann
+      expect marks_in(tab) == traumerei_is_slow and sheet_of(made) == sheet_with_traumerei
     } else {
-      mark(made, schumann, none)
+      mark(made, traumerei, none)
       tab.click("Use this program")
       expect tab.has_text(css(".suggestion"), "has changed since this was suggested")
-      expect piece_in(made, schumann).is_reserve
+      expect piece_in(made, traumerei).is_reserve
     }
   })
 }
@@ -222,7 +205,7 @@ test "a reserve keeps its mark, and a suggestion goes by it" with scenarios, tes
 test "marking a retimed piece doesn't accept its length" with scenarios, test_tabs {
   play(() => {
     made = ready_studio()
-    expect retitle(made, schumann, "Träumerei", "3:00") == "It was allowed."
+    expect retitle(made, traumerei, "Träumerei", "3:00") == "It was allowed."
     tab = made.open(made.tess)
     choose(tab, "Schumann, Träumerei", "Meant for Slow movement")
     expect chart_in(tab) == ["Étude", "Träumerei", "Fanfares"]
@@ -236,15 +219,15 @@ test "marking a retimed piece doesn't accept its length" with scenarios, test_ta
 // Returns how making a mark and clearing one are each refused.
 fn mark_refusals(made: Studio, person: TestClient) -> List<Text> {
   [
-    refusal(() => person.send(Server.reviews.set_mark(made.id, seen(made, beethoven), slow))),
-    refusal(() => person.send(Server.reviews.set_mark(made.id, seen(made, schumann), none))),
+    refusal(() => person.send(Server.reviews.set_mark(made.id, seen(made, adagio), slow))),
+    refusal(() => person.send(Server.reviews.set_mark(made.id, seen(made, traumerei), none))),
   ]
 }
 
 test "only its teacher marks a piece, and only in an open exam" with scenarios, test_tabs {
   play(() => {
     made = ready_studio()
-    mark(made, schumann, slow)
+    mark(made, traumerei, slow)
     before = made.program().pieces
     for person in [made.ann, made.chair] {
       expect mark_refusals(made, person)
@@ -261,15 +244,15 @@ test "only its teacher marks a piece, and only in an open exam" with scenarios, 
     expect mark_refusals(made, made.tess)
       .all(it => it == "The chair has closed this exam, so nothing in it can change.")
     tab = made.open(made.tess)
-    expect marks_in(tab) == schumann_is_slow and tab.count(css(".piece-mark button")) == 0
-    expect made.program().pieces == before and sheet_of(made) == sheet_with_schumann
+    expect marks_in(tab) == traumerei_is_slow and tab.count(css(".piece-mark button")) == 0
+    expect made.program().pieces == before and sheet_of(made) == sheet_with_traumerei
   })
 }
 
 test "two marks and an untick at the same moment leave one ticked mark at most" with scenarios {
   play(() => simulate(only: [], () => {
     made = ready_studio()
-    (first, second) = (seen(made, beethoven), seen(made, schumann))
+    (first, second) = (seen(made, adagio), seen(made, traumerei))
     (_, answer, _) = tasks.all(
       () => made.tess.send(Server.reviews.set_mark(made.id, first, slow)),
       () => refusal(() => made.tess.send(Server.reviews.set_mark(made.id, second, slow))),
@@ -277,9 +260,9 @@ test "two marks and an untick at the same moment leave one ticked mark at most" 
     )
     marked = made.program().pieces.filter(it => it.meant_for is not none).map(it => it.id)
     if answer == unticked {
-      expect marked == [beethoven]
+      expect marked == [adagio]
     } else {
-      expect answer == "It was allowed." and (marked == [beethoven] or marked.is_empty())
+      expect answer == "It was allowed." and (marked == [adagio] or marked.is_empty())
     }
   }))
 }

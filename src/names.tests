@@ -6,12 +6,11 @@ import ../share/direction { outside_isolates }
 import ../share/syllabus { ExamDetails, Wording }
 import ./account { joined, rename_self, signed_in }
 import ./main { play }
-import ./marks { ready_studio }
 import ./people
 import ./pieces
 import ./remarks
 import ./requirements
-import ./testing/samples { piano_exam }
+import ./testing/samples { piano_exam, ready_studio }
 import ./testing/studio { Studio, add_reviewed, details_of, mark, new_exam, studio_for }
 
 test "a length stays after a composer whose name is in Hebrew" with scenarios, test_tabs {

@@ -1,7 +1,7 @@
 // Opens data that was saved before overrides and blank characters were refused. test/older_data is
 // the store of a server built at 10faaf4, in which Ann has two programs that Tess teaches:
-// - Piano is `marks.ready_studio`, with two unreviewed pieces added. They're "Sonata" at 10:40 by
-//   "Liszt · " and U+202E, and Satie's "Air" and U+202E at 1:00.
+// - Piano is `samples.ready_studio`, with two unreviewed pieces added. They're "Sonata" at 10:40
+//   by "Liszt · " and U+202E, and Satie's "Air" and U+202E at 1:00.
 // - Harp requires "Study", "Study" and U+2800, and U+202E and "euguF". One of three look-alike
 //   Études is ticked for each.
 // Its accounts were made up for these tests.

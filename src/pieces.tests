@@ -5,11 +5,10 @@ import ./main { play }
 import ./people { invited }
 import ./testing/refusals { refusal, refusals }
 import ./testing/samples {
-  adagio, empty_studio, etude, fanfares, modern, slow, studio_with_pieces, study,
+  adagio, empty_studio, etude, fanfares, modern, regard, studio_with_pieces, studio_with_shortlist,
+  toccata,
 }
-import ./testing/studio {
-  Studio, add_reviewed, details_of, lists_in, piece_in, retitle, set_lock, titles_in,
-}
+import ./testing/studio { details_of, lists_in, piece_in, retitle, set_lock, titles_in }
 
 test "a student and their teacher both add, edit, move and remove pieces" with scenarios {
   play(() => {
@@ -138,26 +137,6 @@ test "a piece whose reply is lost is added once" with scenarios, test_tabs {
 
 // ## Reserves
 
-// The ids of the pieces that `studio_with_shortlist` has.
-pub const chopin = 1
-pub const beethoven = 2
-pub const messiaen = 3
-pub const ligeti = 4
-pub const bach = 6
-
-// Ann plays the first three, which meet every requirement and last 24:00. Tess has reviewed all
-// six.
-pub fn studio_with_shortlist() -> Studio {
-  made = empty_studio()
-  add_reviewed(made, details_of("Chopin", "Étude", "4:00"), [study, slow], is_reserve: false)
-  add_reviewed(made, details_of("Beethoven", "Adagio", "6:00"), [slow], is_reserve: false)
-  add_reviewed(made, details_of("Messiaen", "Regard", "14:00"), [modern], is_reserve: false)
-  add_reviewed(made, details_of("Ligeti", "Fanfares", "3:30"), [study, modern])
-  add_reviewed(made, details_of("Schumann", "Träumerei", "2:30"), [slow])
-  add_reviewed(made, details_of("Bach", "Toccata", "7:00"), [])
-  made
-}
-
 test "a reserve keeps its ticks, and counts for nothing until it's brought in"
     with scenarios, test_tabs {
   play(() => {
@@ -172,8 +151,8 @@ test "a reserve keeps its ticks, and counts for nothing until it's brought in"
     expect tab.texts(css(".shortage :is(h3, li, p)")) == [
       "No played piece is ticked for Modern work",
       "Ticked, but in reserve:",
-      "Messiaen, Regard",
       "Ligeti, Fanfares",
+      "Messiaen, Regard",
     ]
     expect tab.count(css(".segment")) == 2
       and tab.texts(css(".chart-piece > span")) == ["Étude", "Adagio", "Needs a piece"]
@@ -181,13 +160,13 @@ test "a reserve keeps its ticks, and counts for nothing until it's brought in"
     tab.click("Bring in Ligeti, Fanfares")
     expect tab.texts(css(".figure"))
       == ["3 of 3 requirements met Too short", "13:30 of music, 1:30 too short"]
-    expect lists_in(tab) == (["Étude", "Adagio", "Fanfares"], ["Regard", "Träumerei", "Toccata"])
+    expect lists_in(tab) == (["Étude", "Adagio", "Fanfares"], ["Träumerei", "Regard", "Toccata"])
     tab.click("Jury sheet")
     expect tab.texts(css(".sheet li strong")) == ["Chopin", "Beethoven", "Ligeti"]
 
     kill()
     start([])
-    expect piece_in(made, messiaen).ticks == [modern] and piece_in(made, messiaen).is_reserve
+    expect piece_in(made, regard).ticks == [modern] and piece_in(made, regard).is_reserve
     again = Server.pieces.add(made.id, details_of("Messiaen", "Regard", "14:00"))
     expect refusal(() => made.ann.send(again)) == "That piece is already in the program."
   })
@@ -214,7 +193,7 @@ test "reserves stay in the order added, and one that's brought in is played last
     }
 
     expect tab.is_visible("Every piece is in reserve.")
-    all: List<Text> = ["Étude", "Adagio", "Regard", "Fanfares", "Träumerei", "Notturno"]
+    all: List<Text> = ["Étude", "Adagio", "Fanfares", "Träumerei", "Regard", "Notturno"]
     chair_tab = made.open(made.chair)
     expect lists_in(tab) == ([], all) and lists_in(chair_tab) == ([], all)
     expect chair_tab.count(css(".piece button")) == 0
@@ -225,7 +204,7 @@ test "competing requirements name the reserves that are ticked for any of them"
     with scenarios, test_tabs {
   play(() => {
     made = studio_with_shortlist()
-    made.ann.send(Server.pieces.set_reserve(made.id, beethoven, true))
+    made.ann.send(Server.pieces.set_reserve(made.id, adagio, true))
     expect made.open(made.ann).texts(css(".shortage :is(h3, li)")) == [
       "Study and Slow movement are competing for 1 piece",
       "Chopin, Étude",
@@ -240,8 +219,8 @@ test "a locked piece can't be put in reserve, and locking a reserve brings it in
     with scenarios, test_tabs {
   play(() => {
     made = studio_with_shortlist()
-    set_lock(made, messiaen, true)
-    putting = Server.pieces.set_reserve(made.id, messiaen, true)
+    set_lock(made, regard, true)
+    putting = Server.pieces.set_reserve(made.id, regard, true)
     expect refusal(() => made.tess.send(putting)) == "Unlock this piece first."
     expect refusal(() => made.ann.send(putting)).starts_with("Your teacher has locked this piece")
     tab = made.open(made.tess)
@@ -263,7 +242,7 @@ test "a reserve goes back if its lock is refused, and the teacher is told"
     tab = made.open(made.tess)
     tab.set_network(:late_request(5s))
     tab.click("Lock Bach, Toccata")
-    expect retitle(made, bach, "Toccata", "8:00") == "It was allowed."
+    expect retitle(made, toccata, "Toccata", "8:00") == "It was allowed."
     wait(15s)
     expect lists_in(tab).1 == ["Fanfares", "Träumerei", "Toccata"]
     expect tab.has_text(css("body"), "changed since")

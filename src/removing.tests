@@ -6,12 +6,11 @@ import ../share/matching { most_met_by_trial }
 import ../share/repertoire { played }
 import ../share/syllabus { Wording }
 import ./main { play }
-import ./marks { beethoven, chopin, ready_studio, schumann }
 import ./pieces
 import ./remarks
 import ./requirements
 import ./reviews
-import ./testing/samples { slow, study }
+import ./testing/samples { adagio, etude, ready_studio, slow, study, traumerei }
 import ./testing/studio { Studio, details_of, piece_in, retitle, seen, tick, titles_in, untick }
 
 const costs_nothing = "The other pieces meet just as many requirements without it."
@@ -28,13 +27,13 @@ test "the question says so when a piece comes to be needed" with scenarios, test
     made = ready_studio()
     tab = asked_to_remove(made, "Schumann, Träumerei")
     expect tab.is_visible(costs_nothing)
-    for piece_id in [chopin, beethoven] { untick(made, piece_id, slow) }
+    for piece_id in [etude, adagio] { untick(made, piece_id, slow) }
 
     wait(2s)
     expect tab.is_visible(costs_one) and not tab.is_visible(costs_nothing)
     if each(true, false) {
       tab.click("Cancel")
-      expect piece_in(made, schumann).ticks == [slow] and tab.is_visible("3 of 3")
+      expect piece_in(made, traumerei).ticks == [slow] and tab.is_visible("3 of 3")
     } else {
       tab.click("Remove")
       expect not titles_in(made).has("Träumerei") and tab.is_visible("2 of 3")
@@ -48,7 +47,7 @@ test "a change that leaves the question true doesn't stop the removal" with scen
   play(() => {
     made = ready_studio()
     tab = asked_to_remove(made, "Schumann, Träumerei")
-    untick(made, chopin, slow)
+    untick(made, etude, slow)
     made.tess.send(Server.remarks.add(made.id, "Chopin isn't slow."))
     wait(2s)
     tab.click("Remove")
@@ -60,10 +59,10 @@ test "a change that leaves the question true doesn't stop the removal" with scen
 test "nor does a change that's made and undone while the removal is on its way" with scenarios {
   play(() => {
     made = ready_studio()
-    piece = piece_in(made, chopin)
-    untick(made, chopin, study)
+    piece = piece_in(made, etude)
+    untick(made, etude, study)
     expect made.ann.send(Server.pieces.remove(made.id, Seen.of(piece))) fails _
-    tick(made, chopin, [study])
+    tick(made, etude, [study])
     made.ann.send(Server.pieces.remove(made.id, Seen.of(piece)))
   })
 }
@@ -154,9 +153,9 @@ test "a piece that's renamed meanwhile isn't removed" with scenarios, test_tabs 
   play(() => {
     made = ready_studio()
     tab = asked_to_remove(made, "Schumann, Träumerei")
-    was = piece_in(made, schumann).details
+    was = piece_in(made, traumerei).details
     change = Edit.of(was, details_of("Schumann", "Arabeske", "2:30"))
-    _ = made.tess.send(Server.pieces.update(made.id, schumann, change))
+    _ = made.tess.send(Server.pieces.update(made.id, traumerei, change))
     wait(2s)
     tab.click("Remove")
     expect titles_in(made).has("Arabeske") and tab.has_text(css("#notices"), "changed since")
@@ -172,7 +171,7 @@ test "the question goes, and says why, if its piece is moved into reserve"
     tab.click("Cancel")
     tab.click("Remove Schumann, Träumerei")
     expect not tab.has_text(css("body"), dropped)
-    made.tess.send(Server.pieces.set_reserve(made.id, schumann, true))
+    made.tess.send(Server.pieces.set_reserve(made.id, traumerei, true))
     wait(2s)
     expect tab.is_visible(dropped) and not tab.is_visible("Cancel")
     expect titles_in(made).has("Träumerei")

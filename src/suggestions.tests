@@ -7,16 +7,17 @@ import ../share/syllabus { ExamDetails, Wording }
 import ./account { joined }
 import ./exams
 import ./main { play }
-import ./marks
 import ./overview
 import ./people { invited }
-import ./pieces { bach, beethoven, chopin, ligeti, messiaen, studio_with_shortlist }
+import ./pieces
 import ./programs
 import ./remarks
 import ./requirements
 import ./reviews
 import ./testing/refusals { refusal }
-import ./testing/samples { study }
+import ./testing/samples {
+  adagio, etude, fanfares, ready_studio, regard, studio_with_shortlist, study, toccata, traumerei,
+}
 import ./testing/studio {
   Studio, add_reviewed, details_of, lists_in, mark, piece_in, retitle, seen, set_lock, set_reserve,
   tick, untick,
@@ -52,7 +53,7 @@ test "asking changes nothing, and using a suggestion makes the program ready" wi
     start([])
     expect composers_played(made) == "Chopin Beethoven Ligeti Schumann"
     expect made.program().pieces.sorted_by(it => it.id)
-      == before.pieces.map(it => Piece { ..it, is_reserve: it.id == messiaen or it.id == bach })
+      == before.pieces.map(it => Piece { ..it, is_reserve: it.id == regard or it.id == toccata })
     expect person.send(Server.suggestions.ask(made.id)).suggestion is :already_ready
     expect try_using(made, person, asked(made)) == "There's no suggestion to use."
 
@@ -68,13 +69,13 @@ test "a suggestion is refused once a piece, tick, lock, requirement or limit has
     made = studio_with_shortlist()
     (basis, exam_id) = (asked(made), made.id.exam_id)
     match each(0..10) {
-      0 => set_lock(made, messiaen, true)
-      1 => set_lock(made, chopin, true)
-      2 => tick(made, bach, [study])
-      3 => _ = retitle(made, bach, "Toccata", "7:01")
+      0 => set_lock(made, regard, true)
+      1 => set_lock(made, etude, true)
+      2 => tick(made, toccata, [study])
+      3 => _ = retitle(made, toccata, "Toccata", "7:01")
       4 => made.ann.send(Server.pieces.add(made.id, details_of("Grieg", "Notturno", "3"), true))
-      5 => made.ann.send(Server.pieces.remove(made.id, Seen.of(piece_in(made, bach))))
-      6 => made.ann.send(Server.pieces.set_reserve(made.id, ligeti, false))
+      5 => made.ann.send(Server.pieces.remove(made.id, Seen.of(piece_in(made, toccata))))
+      6 => made.ann.send(Server.pieces.set_reserve(made.id, fanfares, false))
       7 => made.chair.send(Server.requirements.add(exam_id, Wording { name: "Fugue" }))
       8 => change_exam(made, it => { it.min_minutes = 14 })
       else => change_exam(made, it => { it.max_minutes = 21 })
@@ -91,7 +92,7 @@ test "a remark, the exam's title and the playing order don't stop a suggestion" 
     basis = asked(made)
     made.tess.send(Server.remarks.add(made.id, "Try it."))
     change_exam(made, it => { it.title = "Piano, final" })
-    made.tess.send(Server.pieces.move(made.id, beethoven, chopin))
+    made.tess.send(Server.pieces.move(made.id, adagio, etude))
     made.ann.send(Server.suggestions.use(made.id, basis))
     expect composers_played(made) == "Beethoven Chopin Ligeti Schumann"
     expect made.program().remarks.size == 1
@@ -100,12 +101,12 @@ test "a remark, the exam's title and the playing order don't stop a suggestion" 
 
 test "a tick that's taken off and put back doesn't stop a suggestion" with scenarios, test_tabs {
   play(() => {
-    made = marks.ready_studio()
-    set_reserve(made, marks.schumann, true)
+    made = ready_studio()
+    set_reserve(made, traumerei, true)
     tab = made.open(made.ann)
     tab.click("Suggest a program")
-    untick(made, marks.chopin, study)
-    tick(made, marks.chopin, [study])
+    untick(made, etude, study)
+    tick(made, etude, [study])
     wait(2s)
     tab.click("Use this program")
     expect composers_played(made) == "Chopin Beethoven Ligeti Schumann"
@@ -115,12 +116,12 @@ test "a tick that's taken off and put back doesn't stop a suggestion" with scena
 
 test "a tick that stays off stops a suggestion, as does a mark that went with one" with scenarios {
   play(() => {
-    (made, was_marked) = (marks.ready_studio(), each(false, true))
-    set_reserve(made, marks.schumann, true)
-    if was_marked { mark(made, marks.chopin, study) }
+    (made, was_marked) = (ready_studio(), each(false, true))
+    set_reserve(made, traumerei, true)
+    if was_marked { mark(made, etude, study) }
     basis = asked(made)
-    untick(made, marks.chopin, study)
-    if was_marked { tick(made, marks.chopin, [study]) }
+    untick(made, etude, study)
+    if was_marked { tick(made, etude, [study]) }
     before = made.program()
     expect try_using(made, made.ann, basis) == stale and made.program() == before
   })
@@ -129,7 +130,7 @@ test "a tick that stays off stops a suggestion, as does a mark that went with on
 test "a lock and a suggestion at the same moment leave the locked piece played" with scenarios {
   play(() => simulate(only: [], () => {
     made = studio_with_shortlist()
-    (basis, piece) = (asked(made), seen(made, messiaen))
+    (basis, piece) = (asked(made), seen(made, regard))
     (_, answer) = tasks.all(
       () => made.tess.send(Server.reviews.set_locked(made.id, piece, true)),
       () => try_using(made, made.ann, basis),
@@ -148,7 +149,7 @@ fn shortlist_refusals(made: Studio, person: TestClient, basis: Seen<Basis>) -> L
   [
     refusal(() => { _ = person.send(Server.suggestions.ask(made.id)) }),
     try_using(made, person, basis),
-    refusal(() => person.send(Server.pieces.set_reserve(made.id, ligeti, false))),
+    refusal(() => person.send(Server.pieces.set_reserve(made.id, fanfares, false))),
   ]
 }
 
@@ -242,8 +243,8 @@ test "a suggestion is refused as changed exactly when something differs" (
 ) with scenarios {
   set_time_limit(2m)
   play(() => {
-    made = marks.ready_studio()
-    for switch in earlier + [Switch.reserve(marks.schumann)] { flip(made, switch) }
+    made = ready_studio()
+    for switch in earlier + [Switch.reserve(traumerei)] { flip(made, switch) }
 
     (basis, before) = (asked(made), as_seen(made))
     for switch in repeated + repeated { flip(made, switch) }
@@ -258,7 +259,7 @@ test "a requirement that has come and gone doesn't stop a suggestion" with scena
   play(() => {
     made = studio_with_shortlist()
     basis = asked(made)
-    flip(made, :passing_requirement(chopin, each(false, true)))
+    flip(made, :passing_requirement(etude, each(false, true)))
     expect try_using(made, made.ann, basis) == "It was allowed."
   })
 }
@@ -303,7 +304,7 @@ test "a suggestion that's still on the screen is refused after a lock" with scen
     made = studio_with_shortlist()
     tab = made.open(made.ann)
     expect suggested(tab) == usual
-    set_lock(made, messiaen, true)
+    set_lock(made, regard, true)
     wait(2s)
     for _ in 0..2 {
       tab.click("Use this program")
@@ -317,7 +318,7 @@ test "a suggestion that's still on the screen is refused after a lock" with scen
       "Schumann, Träumerei", "Counts as Slow movement", "2:30",
       "20:00 of music",
     ]
-    set_lock(made, beethoven, true)
+    set_lock(made, adagio, true)
     expect suggested(tab)[1].ends_with("The nearest total is 23:30, 3:30 too long.")
     expect not tab.is_visible("Use this program")
   })
@@ -326,12 +327,12 @@ test "a suggestion that's still on the screen is refused after a lock" with scen
 test "a waiting piece is left out until it's accepted" with scenarios, test_tabs {
   play(() => {
     made = studio_with_shortlist()
-    expect retitle(made, messiaen, "Regard", "9:00") == "It was allowed."
+    expect retitle(made, regard, "Regard", "9:00") == "It was allowed."
     tab = made.open(made.ann)
     expect tab.texts(css(".figure"))
       == ["3 of 3 requirements met Awaiting review", "19:00 of music"]
     expect suggested(tab) == usual + ["1 waiting piece was left out."]
-    made.tess.send(Server.reviews.accept_length(made.id, seen(made, messiaen)))
+    made.tess.send(Server.reviews.accept_length(made.id, seen(made, regard)))
     expect suggested(tab) == ready
   })
 }
@@ -339,8 +340,8 @@ test "a waiting piece is left out until it's accepted" with scenarios, test_tabs
 test "with no set to suggest, it shows which requirements lack pieces" with scenarios, test_tabs {
   play(() => {
     made = studio_with_shortlist()
-    made.ann.send(Server.pieces.remove(made.id, Seen.of(piece_in(made, messiaen))))
-    expect retitle(made, ligeti, "Fanfares", "3:00") == "It was allowed."
+    made.ann.send(Server.pieces.remove(made.id, Seen.of(piece_in(made, regard))))
+    expect retitle(made, fanfares, "Fanfares", "3:00") == "It was allowed."
     tab = made.open(made.tess)
     expect suggested(tab) == [
       "No set of these pieces would be ready",
@@ -350,7 +351,7 @@ test "with no set to suggest, it shows which requirements lack pieces" with scen
       "Ligeti, Fanfares",
       "1 waiting piece was left out.",
     ]
-    made.tess.send(Server.reviews.accept_length(made.id, seen(made, ligeti)))
+    made.tess.send(Server.reviews.accept_length(made.id, seen(made, fanfares)))
     shown = suggested(tab)
     expect shown[1..5] == ["Comes in", "Ligeti, Fanfares", "Schumann, Träumerei", "Chopin, Étude"]
     expect shown.last() == "15:30 of music"
@@ -371,7 +372,7 @@ test "with over 16 pieces to choose from, it asks for fewer" with scenarios, tes
       "There are too many pieces to choose from",
       "17 pieces are neither locked nor waiting, and a suggestion can choose from up to 16. Have some locked, or remove some.",
     ]
-    set_lock(made, chopin, true)
+    set_lock(made, etude, true)
     expect suggested(tab) == usual
   })
 }

@@ -2,7 +2,7 @@
 import server/scenarios { TestClient }
 import ../../share/syllabus { ExamDetails, Wording }
 import ../pieces
-import ./studio { Studio, details_of, new_exam, studio_for, tick }
+import ./studio { Studio, add_reviewed, details_of, new_exam, studio_for, tick }
 
 const piano = ExamDetails { title: "Piano", min_minutes: 15, max_minutes: 20 }
 
@@ -23,17 +23,46 @@ pub fn piano_exam(chair: TestClient) -> Text { new_exam(chair, piano, piano_requ
 // Ann has an empty program for such an exam.
 pub fn empty_studio() -> Studio { studio_for(piano, piano_requirements) }
 
-// The ids of the pieces that `studio_with_pieces` has.
+// ## Programs for that exam
+
+// The pieces' ids, which are the same in each of these programs.
 pub const etude = 1
 pub const adagio = 2
 pub const fanfares = 3
+pub const traumerei = 4
+pub const regard = 5
+pub const toccata = 6
 
-// Ann's program has three pieces, which last 15:15 in all.
+// Ann's program has three unreviewed pieces, which last 15:15 in all.
 pub fn studio_with_pieces() -> Studio {
   made = empty_studio()
   made.ann.send(Server.pieces.add(made.id, details_of("Chopin", "Étude", "4:20")))
   made.ann.send(Server.pieces.add(made.id, details_of("Mozart", "Adagio", "7:10")))
   made.ann.send(Server.pieces.add(made.id, details_of("Ligeti", "Fanfares", "3:45")))
+  made
+}
+
+// Ann's program is ready at 16:00, with Regard in reserve and no marks.
+pub fn ready_studio() -> Studio {
+  made = empty_studio()
+  add_reviewed(made, details_of("Chopin", "Étude", "4:00"), [study, slow], is_reserve: false)
+  add_reviewed(made, details_of("Beethoven", "Adagio", "6:00"), [slow], is_reserve: false)
+  add_reviewed(made, details_of("Ligeti", "Fanfares", "3:30"), [study, modern], is_reserve: false)
+  add_reviewed(made, details_of("Schumann", "Träumerei", "2:30"), [slow], is_reserve: false)
+  add_reviewed(made, details_of("Messiaen", "Regard", "4:00"), [modern])
+  made
+}
+
+// Ann plays three pieces, which meet every requirement and last 24:00. The other three are in
+// reserve.
+pub fn studio_with_shortlist() -> Studio {
+  made = empty_studio()
+  add_reviewed(made, details_of("Chopin", "Étude", "4:00"), [study, slow], is_reserve: false)
+  add_reviewed(made, details_of("Beethoven", "Adagio", "6:00"), [slow], is_reserve: false)
+  add_reviewed(made, details_of("Ligeti", "Fanfares", "3:30"), [study, modern])
+  add_reviewed(made, details_of("Schumann", "Träumerei", "2:30"), [slow])
+  add_reviewed(made, details_of("Messiaen", "Regard", "14:00"), [modern], is_reserve: false)
+  add_reviewed(made, details_of("Bach", "Toccata", "7:00"), [])
   made
 }
 
