@@ -8,9 +8,9 @@ import ./people { invited }
 import ./overview
 import ./programs { ProgramId }
 import ./requirements
-import ./testing/refusals { refusal, refusals }
+import ./testing/refusals { allowed, exam_closed, refusal, refusals }
 import ./testing/samples { etude, piano_exam, studio_with_mazeppa, studio_with_pieces, study }
-import ./testing/studio { Studio, set_lock, tick }
+import ./testing/studio { Studio, exam_address, program_address, set_lock, tick }
 
 test "only the chair creates an exam, and only members see it" with scenarios, test_tabs {
   play(() => {
@@ -102,7 +102,7 @@ test "nothing in a closed exam changes, whoever asks" with scenarios {
       refusal(() => { _ = bo.send(Server.programs.start(exam_id, made.tess_id)) }),
       refusal(() => made.chair.send(Server.requirements.add(exam_id, Wording { name: "Fugue" }))),
     ]
-    expect answers.all(it => it == "The chair has closed this exam, so nothing in it can change.")
+    expect answers.all(it => it == exam_closed)
     expect bo.send(Server.programs.mine()).other_exams.is_empty()
   })
 }
@@ -111,7 +111,7 @@ test "closing an exam takes away the controls, and reopening brings them back"
     with scenarios, test_tabs {
   play(() => {
     made = studio_with_pieces()
-    (tab, student_tab) = (made.chair.open_tab("/exams/{made.id.exam_id}"), made.open(made.ann))
+    (tab, student_tab) = (made.chair.open_tab(exam_address(made.id)), made.open(made.ann))
     tab.click("Close exam")
     tab.click("Close it")
     expect becomes_true(1s, () => student_tab.is_visible("Closed"))
@@ -128,7 +128,7 @@ test "an exam stays open after its day, until the chair closes it" with scenario
     was = made.program().exam.details
     past = ExamDetails { ..was, date: time.Date.parse("2020-01-01") }
     _ = made.chair.send(Server.exams.update(made.id.exam_id, Edit.of(was, past)))
-    expect refusal(() => tick(made, etude, [study])) == "It was allowed."
+    expect refusal(() => tick(made, etude, [study])) == allowed
   })
 }
 
@@ -136,11 +136,11 @@ test "an exam stays open after its day, until the chair closes it" with scenario
 
 // Checks the names on the jury sheet, on the program's screen and in the exam's table.
 fn check_names(made: Studio, id: ProgramId, student: Str, teacher: Str) {
-  tab = made.chair.open_tab("/programs/{id.exam_id}/{id.student_id}")
+  tab = made.chair.open_tab(program_address(id))
   expect tab.texts(css("h1")) == [student] and tab.is_visible("Taught by {teacher}")
   tab.click("Jury sheet")
   expect tab.texts(css(".sheet hgroup > *")) == ["Piano", student, "From the class of {teacher}"]
-  tab.visit("/exams/{id.exam_id}")
+  tab.visit(exam_address(id))
   expect tab.texts(css("tbody :is(th, td)"))[..2] == [student, teacher]
   tab.close()
 }

@@ -6,7 +6,7 @@ import ../share/syllabus { RequirementName, Wording }
 import ./main { play }
 import ./pieces
 import ./requirements
-import ./testing/refusals { refusal }
+import ./testing/refusals { allowed, refusal, repeated_piece, repeated_requirement, type_afresh }
 import ./testing/samples { adagio, ready_studio, study }
 import ./testing/studio { Studio, details_of }
 
@@ -46,9 +46,6 @@ expect key_of("1\u{2801}") != key_of("1") and key_of("1\u{fffd}") != key_of("1")
 
 // ## Through the server
 
-const repeated = "That piece is already in the program."
-const afresh = "That has a hidden character that changes its direction. Please type it afresh."
-
 fn try_adding(made: Studio, composer: Composer, title: PieceTitle) -> Text {
   refusal(() => made.ann.send(Server.pieces.add(made.id, details_of(composer, title, "10:40"))))
 }
@@ -62,12 +59,12 @@ test "a blank character doesn't make another piece or requirement" with scenario
     made = ready_studio()
     before = made.program()
     for blank in ["\u{fffc}", "\u{2800}", "\u{fff9}"] {
-      expect try_adding(made, "Chopin", "Étude{blank}") == repeated
-      expect try_adding(made, "Chopin{blank}", "Étude") == repeated
+      expect try_adding(made, "Chopin", "Étude{blank}") == repeated_piece
+      expect try_adding(made, "Chopin{blank}", "Étude") == repeated_piece
     }
 
-    expect try_requiring(made, "Study\u{2800}").starts_with("Another requirement has that name.")
-    expect try_requiring(made, "Slow\u{2800}movement").starts_with("Another requirement has")
+    expect try_requiring(made, "Study\u{2800}") == repeated_requirement
+    expect try_requiring(made, "Slow\u{2800}movement") == repeated_requirement
     expect made.program() == before
   })
 }
@@ -76,15 +73,15 @@ test "a new or changed name that has a direction override is refused" with scena
   play(() => {
     made = ready_studio()
     before = made.program()
-    expect try_adding(made, "Liszt · \u{202e}", "Sonata") == afresh
-    expect try_adding(made, "Chopin", "\u{202e}edutÉ") == afresh
-    expect try_requiring(made, "Fu\u{202d}gue") == afresh
+    expect try_adding(made, "Liszt · \u{202e}", "Sonata") == type_afresh
+    expect try_adding(made, "Chopin", "\u{202e}edutÉ") == type_afresh
+    expect try_requiring(made, "Fu\u{202d}gue") == type_afresh
     renaming = Edit.of(before.pieces[1].details, details_of("Chopin", "\u{202e}edutÉ", "6:00"))
     expect made.tess.send(Server.pieces.update(made.id, adagio, renaming)) fails e
-      and e.message == afresh
+      and e.message == type_afresh
     rewording = Edit.of(Wording { name: "Study" }, Wording { name: "\u{202e}ydutS" })
     expect made.chair.send(Server.requirements.reword(made.id.exam_id, study, rewording)) fails e
-      and e.message == afresh
+      and e.message == type_afresh
     expect made.program() == before
   })
 }
@@ -93,8 +90,8 @@ test "Hebrew, Arabic and Persian names are saved as they're typed" with scenario
   play(() => {
     made = ready_studio()
     name: RequirementName = each("סונטינה\u{200f}", "سماعي ٣", "پیش\u{200c}درآمد")
-    expect try_adding(made, "בן־חיים", name) == "It was allowed."
-    expect try_requiring(made, name) == "It was allowed."
+    expect try_adding(made, "בן־חיים", name) == allowed
+    expect try_requiring(made, name) == allowed
     program = made.program()
     expect program.pieces[5].details == details_of("בן־חיים", name, "10:40")
     expect program.exam.requirements[3].wording.name == name
@@ -110,10 +107,10 @@ test "the form says which field to type afresh" with scenarios, test_tabs {
     }
 
     tab.click("Add piece")
-    expect tab.texts(css("div:has(> label > #new-composer) > .field-error")) == [afresh]
+    expect tab.texts(css("div:has(> label > #new-composer) > .field-error")) == [type_afresh]
     tab.click("Edit Beethoven, Adagio")
     tab.type(css("dialog form > div:nth-of-type(2) input"), "\u{202e}edutÉ")
     tab.click("Save")
-    expect tab.texts(css("dialog form > div:nth-of-type(2) .field-error")) == [afresh]
+    expect tab.texts(css("dialog form > div:nth-of-type(2) .field-error")) == [type_afresh]
   })
 }

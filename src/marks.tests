@@ -10,11 +10,13 @@ import ./people { invited }
 import ./pieces
 import ./requirements
 import ./reviews
-import ./testing/refusals { refusal }
+import ./testing/refusals {
+  allowed, exam_closed, no_such_program, only_teacher, refusal, requirement_removed,
+}
 import ./testing/samples {
   adagio, etude, fanfares, modern, ready_studio, regard, slow, study, traumerei,
 }
-import ./testing/studio { Studio, mark, piece_in, retitle, seen, set_reserve, tick }
+import ./testing/studio { Studio, mark, piece_in, retime, seen, set_reserve, sheet_address, tick }
 
 fn choose(tab: BrowserTab, piece_name: Str, option: Str) {
   tab.click("What {piece_name} is meant for")
@@ -34,7 +36,7 @@ fn chart_in(tab: BrowserTab) -> List<Text> {
 }
 
 fn sheet_of(made: Studio) -> List<Text> {
-  tab = made.chair.open_tab("/programs/{made.id.exam_id}/{made.id.student_id}/sheet")
+  tab = made.chair.open_tab(sheet_address(made.id))
   tab.texts(css(".sheet :is(li strong, li small, .warning)"))
 }
 
@@ -165,7 +167,7 @@ test "a mark needs a tick, and goes with its tick or its requirement" with scena
     removed = made.program().exam.requirements[1]
     made.chair.send(Server.requirements.remove(made.id.exam_id, Seen.of(removed)))
     expect marks_in(tab).is_empty() and marks_in(anns).is_empty() and anns.is_visible("2 of 2")
-    expect refusal(() => mark(made, adagio, slow)) == "The chair has removed that requirement."
+    expect refusal(() => mark(made, adagio, slow)) == requirement_removed
 
     made.chair.send(Server.requirements.add(made.id.exam_id, removed.wording))
     tick(made, traumerei, [4])
@@ -205,7 +207,7 @@ test "a reserve keeps its mark, and a suggestion goes by it" with scenarios, tes
 test "marking a retimed piece doesn't accept its length" with scenarios, test_tabs {
   play(() => {
     made = ready_studio()
-    expect retitle(made, traumerei, "Träumerei", "3:00") == "It was allowed."
+    retime(made, traumerei, "3:00")
     tab = made.open(made.tess)
     choose(tab, "Schumann, Träumerei", "Meant for Slow movement")
     expect chart_in(tab) == ["Étude", "Träumerei", "Fanfares"]
@@ -230,19 +232,16 @@ test "only its teacher marks a piece, and only in an open exam" with scenarios, 
     mark(made, traumerei, slow)
     before = made.program().pieces
     for person in [made.ann, made.chair] {
-      expect mark_refusals(made, person)
-        .all(it => it == "Only the student's teacher can tick, mark, lock or accept a piece.")
+      expect mark_refusals(made, person).all(it => it == only_teacher)
       expect made.open(person).count(css(".piece-mark button")) == 0
     }
 
     for outsider in [joined("bo"), invited("tom", :teacher).0] {
-      expect mark_refusals(made, outsider)
-        .all(it => it == "There's no such program, or it isn't yours to see.")
+      expect mark_refusals(made, outsider).all(it => it == no_such_program)
     }
 
     made.chair.send(Server.exams.set_closed(made.id.exam_id, true))
-    expect mark_refusals(made, made.tess)
-      .all(it => it == "The chair has closed this exam, so nothing in it can change.")
+    expect mark_refusals(made, made.tess).all(it => it == exam_closed)
     tab = made.open(made.tess)
     expect marks_in(tab) == traumerei_is_slow and tab.count(css(".piece-mark button")) == 0
     expect made.program().pieces == before and sheet_of(made) == sheet_with_traumerei
@@ -262,7 +261,7 @@ test "two marks and an untick at the same moment leave one ticked mark at most" 
     if answer == unticked {
       expect marked == [adagio]
     } else {
-      expect answer == "It was allowed." and (marked == [adagio] or marked.is_empty())
+      expect answer == allowed and (marked == [adagio] or marked.is_empty())
     }
   }))
 }

@@ -11,7 +11,10 @@ import ./pieces
 import ./remarks
 import ./requirements
 import ./testing/samples { piano_exam, ready_studio }
-import ./testing/studio { Studio, add_reviewed, details_of, mark, new_exam, studio_for }
+import ./testing/studio {
+  Studio, add_reviewed, details_of, exam_address, mark, new_exam, program_address, sheet_address,
+  studio_for,
+}
 
 test "a length stays after a composer whose name is in Hebrew" with scenarios, test_tabs {
   play(() => {
@@ -139,12 +142,11 @@ fn in_first_row(selector: Str) -> Text {
 
 // Checks each screen, question, menu and tip that has a name in it.
 fn tour(made: Studio, width: Int, check: fn(BrowserTab)) {
-  exam: Text = "/exams/{made.id.exam_id}"
-  program: Text = "/programs/{made.id.exam_id}/{made.id.student_id}"
+  exam = exam_address(made.id)
   (ann, tess, chair) = (made.open(made.ann), made.open(made.tess), made.open(made.chair))
   for tab in [ann, tess, chair] {
     tab.resize(width, 8000)  // The whole page has to fit, since scrolling would close a tip.
-    for address in ["/", "/exams", exam, "{program}/sheet", program] {
+    for address in ["/", "/exams", exam, sheet_address(made.id), program_address(made.id)] {
       tab.visit(address)
       check(tab)
     }

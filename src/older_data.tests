@@ -17,8 +17,9 @@ import ./programs
 import ./requirements
 import ./reset
 import ./overview
+import ./testing/refusals { refusal, type_afresh }
 import ./testing/samples { study }
-import ./testing/studio { Studio, details_of, piece_in, retitle, titles_in }
+import ./testing/studio { Studio, details_of, piece_in, retime, retitle, titles_in }
 
 const header: [u8] = embed "../test/older_data/state.0"
 const log: [u8] = embed "../test/older_data/state.1"
@@ -64,7 +65,7 @@ test "a piece whose name has an override is ticked, moved, retimed and removed l
     made.open(made.tess).click("Study for {piece.name()}")
     expect piece_in(made, piece.id).ticks == [study]
     made.ann.send(Server.pieces.move(made.id, piece.id, 1))
-    expect retitle(made, piece.id, piece.details.title, "2") == "It was allowed."
+    retime(made, piece.id, "2")
     expect made.program().pieces[0].details
       == details_of(piece.details.composer, piece.details.title, "2")
     tab = made.open(made.ann)
@@ -76,9 +77,9 @@ test "a piece whose name has an override is ticked, moved, retimed and removed l
 
 test "a saved override only stays in a name that isn't changed" with scenarios {
   play_older("Piano", made => {
-    expect retitle(made, 6, "Sonata in B minor", "10:40") == "It was allowed."
-    expect retitle(made, 7, "Airs\u{202e}", "1:00").ends_with("Please type it afresh.")
-    expect retitle(made, 7, "Air", "1:00") == "It was allowed."
+    retitle(made, 6, "Sonata in B minor")
+    expect refusal(() => retitle(made, 7, "Airs\u{202e}")) == type_afresh
+    retitle(made, 7, "Air")
   })
 }
 

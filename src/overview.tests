@@ -10,7 +10,7 @@ import ./exams
 import ./testing/samples {
   adagio, empty_studio, etude, fanfares, modern, piano_exam, slow, studio_with_pieces, study,
 }
-import ./testing/studio { Studio, tick }
+import ./testing/studio { Studio, exam_address, program_address, sheet_address, tick }
 
 fn table_rows(tab: BrowserTab, width: Size) -> List<Text> {
   tab.texts(css("tbody :is(th, td)")).chunks(width).map(row => row.join(" | "))
@@ -37,7 +37,7 @@ test "a teacher's table has their own students, and the chair's has everyone"
       "ann | Piano | tess | Falls short | 2 of 3 | 15:15 | 1 piece",
       "bo | Piano | tom | Falls short | 0 of 3 | 0:00 | None",
     ]
-    chair_tab.visit("/exams/{made.id.exam_id}")
+    chair_tab.visit(exam_address(made.id))
     expect table_rows(chair_tab, 6) == ["ann | tess | Falls short | 2 of 3 | 15:15 | 1 piece"]
     expect made.ann.send(Server.overview.list(none)).is_empty()
 
@@ -121,12 +121,11 @@ test "no screen needs room for every program at once, whoever opens it" with sce
   set_time_limit(2m)
   play_on(serve_with_little_memory, () => {
     made = crowded_studio()
-    ProgramId { exam_id, student_id } = made.id
-    program: Text = "/programs/{exam_id}/{student_id}"
+    (id, exam_id) = (made.id, made.id.exam_id)
     for is_closed in [false, true] {
       made.chair.send(Server.exams.set_closed(exam_id, is_closed))
       for person in [made.ann, made.tess, made.chair] {
-        for address in ["/", "/exams", "/exams/{exam_id}", "{program}", "{program}/sheet"] {
+        for address in ["/", "/exams", exam_address(id), program_address(id), sheet_address(id)] {
           tab = person.open_tab(address)
           expect tab.count(css(".refusal")) == 0 and tab.count(css("h1")) == 1
           tab.close()

@@ -3,12 +3,14 @@ import server/scenarios { kill, start, wait }
 import ./account { joined }
 import ./main { play }
 import ./people { invited }
-import ./testing/refusals { refusal, refusals }
+import ./testing/refusals {
+  locked, no_such_program, only_student_or_teacher, refusal, refusals, repeated_piece, unlock_first,
+}
 import ./testing/samples {
   adagio, empty_studio, etude, fanfares, modern, regard, studio_with_pieces, studio_with_shortlist,
   toccata,
 }
-import ./testing/studio { details_of, lists_in, piece_in, retitle, set_lock, titles_in }
+import ./testing/studio { details_of, lists_in, piece_in, retime, set_lock, set_reserve, titles_in }
 
 test "a student and their teacher both add, edit, move and remove pieces" with scenarios {
   play(() => {
@@ -26,10 +28,9 @@ test "a student and their teacher both add, edit, move and remove pieces" with s
 test "nobody else changes the pieces, not even the chair" with scenarios {
   play(() => {
     made = studio_with_pieces()
-    expect refusals(made, made.chair)
-      .all(it => it == "Only its student and its teacher can change a program.")
+    expect refusals(made, made.chair).all(it => it == only_student_or_teacher)
     for outsider in [joined("bo"), invited("tom", :teacher).0] {
-      expect refusals(made, outsider).all(it => it.starts_with("There's no such program"))
+      expect refusals(made, outsider).all(it => it == no_such_program)
     }
   })
 }
@@ -38,8 +39,7 @@ test "a piece can't be listed twice, and a program has up to 40" with scenarios 
   play(() => {
     made = studio_with_pieces()
     again = details_of(" chopin", "ÉTUDE", "2")
-    expect refusal(() => made.ann.send(Server.pieces.add(made.id, again)))
-      == "That piece is already in the program."
+    expect refusal(() => made.ann.send(Server.pieces.add(made.id, again))) == repeated_piece
     change = Edit.of(piece_in(made, adagio).details, again)
     expect made.ann.send(Server.pieces.update(made.id, adagio, change)) fails e
       and e.kind is :invalid
@@ -50,7 +50,7 @@ test "a piece can't be listed twice, and a program has up to 40" with scenarios 
       adding = Server.pieces.add(made.id, details_of("Satie", "{number}", "1"), is_reserve)
       made.ann.send(adding)
       if number == 4 {
-        expect refusal(() => made.ann.send(adding)) == "That piece is already in the program."
+        expect refusal(() => made.ann.send(adding)) == repeated_piece
       }
     }
 
@@ -64,8 +64,7 @@ test "a second space doesn't make another piece" with scenarios {
     made = empty_studio()
     made.ann.send(Server.pieces.add(made.id, details_of("Chopin", "Étude No. 3", "4")))
     again = details_of("Chopin", "Étude  No. 3", "4")
-    expect refusal(() => made.ann.send(Server.pieces.add(made.id, again)))
-      == "That piece is already in the program."
+    expect refusal(() => made.ann.send(Server.pieces.add(made.id, again))) == repeated_piece
   })
 }
 
@@ -168,7 +167,7 @@ test "a reserve keeps its ticks, and counts for nothing until it's brought in"
     start([])
     expect piece_in(made, regard).ticks == [modern] and piece_in(made, regard).is_reserve
     again = Server.pieces.add(made.id, details_of("Messiaen", "Regard", "14:00"))
-    expect refusal(() => made.ann.send(again)) == "That piece is already in the program."
+    expect refusal(() => made.ann.send(again)) == repeated_piece
   })
 }
 
@@ -204,7 +203,7 @@ test "competing requirements name the reserves that are ticked for any of them"
     with scenarios, test_tabs {
   play(() => {
     made = studio_with_shortlist()
-    made.ann.send(Server.pieces.set_reserve(made.id, adagio, true))
+    set_reserve(made, adagio, true)
     expect made.open(made.ann).texts(css(".shortage :is(h3, li)")) == [
       "Study and Slow movement are competing for 1 piece",
       "Chopin, Étude",
@@ -221,8 +220,8 @@ test "a locked piece can't be put in reserve, and locking a reserve brings it in
     made = studio_with_shortlist()
     set_lock(made, regard, true)
     putting = Server.pieces.set_reserve(made.id, regard, true)
-    expect refusal(() => made.tess.send(putting)) == "Unlock this piece first."
-    expect refusal(() => made.ann.send(putting)).starts_with("Your teacher has locked this piece")
+    expect refusal(() => made.tess.send(putting)) == unlock_first
+    expect refusal(() => made.ann.send(putting)) == locked
     tab = made.open(made.tess)
     expect not tab.is_visible("Put Messiaen, Regard in reserve")
     tab.set_network(:late_request(5s))
@@ -242,7 +241,7 @@ test "a reserve goes back if its lock is refused, and the teacher is told"
     tab = made.open(made.tess)
     tab.set_network(:late_request(5s))
     tab.click("Lock Bach, Toccata")
-    expect retitle(made, toccata, "Toccata", "8:00") == "It was allowed."
+    retime(made, toccata, "8:00")
     wait(15s)
     expect lists_in(tab).1 == ["Fanfares", "Träumerei", "Toccata"]
     expect tab.has_text(css("body"), "changed since")

@@ -6,12 +6,11 @@ import ./overview
 import ./people { invited }
 import ./pieces
 import ./remarks
+import ./testing/refusals { no_such_program }
 import ./testing/samples {
   adagio, empty_studio, etude, fanfares, modern, slow, studio_with_pieces, study,
 }
-import ./testing/studio { Studio, details_of, retitle, tick }
-
-const hidden = "There's no such program, or it isn't yours to see."
+import ./testing/studio { Studio, details_of, exam_address, retime, tick }
 
 test "a program is seen by its student, its teacher and the chair, and nobody else" with scenarios {
   play(() => {
@@ -19,7 +18,7 @@ test "a program is seen by its student, its teacher and the chair, and nobody el
     reading = Server.programs.one(id)
     expect [ann, tess, chair].map(it => it.send(reading).part) == [:student, :teacher, :chair]
     for outsider in [joined("bo"), invited("tom", :teacher).0] {
-      expect outsider.send(reading) fails e and e.message == hidden
+      expect outsider.send(reading) fails e and e.message == no_such_program
       expect outsider.send(Server.programs.mine()).programs.is_empty()
     }
 
@@ -31,7 +30,7 @@ test "a teacher who is made a student no longer sees the program" with scenarios
   play(() => {
     Studio { chair, tess, tess_id, id, .. } = empty_studio()
     chair.send(Server.people.set_role(tess_id, :student))
-    expect tess.send(Server.programs.one(id)) fails e and e.message == hidden
+    expect tess.send(Server.programs.one(id)) fails e and e.message == no_such_program
     expect tess.send(Server.overview.list(none)).is_empty()
   })
 }
@@ -97,7 +96,7 @@ test "a student chooses an exam and a teacher, and later withdraws" with scenari
 test "an exam's screen leads a student to their program, or starts one" with scenarios, test_tabs {
   play(() => {
     made = empty_studio()
-    address: Text = "/exams/{made.id.exam_id}"
+    address = exam_address(made.id)
     expect joined("bo").open_tab(address).is_visible("Start a program for Piano")
     expect not made.tess.open_tab(address).is_visible("Start a program for Piano")
     tab = made.ann.open_tab(address)
@@ -109,7 +108,7 @@ test "an exam's screen leads a student to their program, or starts one" with sce
 test "another student who has the address is shown nothing" with scenarios, test_tabs {
   play(() => {
     tab = empty_studio().open(joined("bo"))
-    expect tab.is_visible(hidden) and not tab.received_text().contains("tess")
+    expect tab.is_visible(no_such_program) and not tab.received_text().contains("tess")
   })
 }
 
@@ -235,7 +234,7 @@ test "the summary follows the ticks and the playing time" with scenarios, test_t
     tick(made, fanfares, [modern])
     wait(1s)
     expect tab.texts(css(".figure")) == ["3 of 3 requirements met Ready", "15:15 of music"]
-    _ = retitle(made, etude, "Étude", "4:00")
+    retime(made, etude, "4:00")
     wait(1s)
     expect tab.texts(css(".figure"))
       == ["3 of 3 requirements met Too short", "14:55 of music, 0:05 too short"]

@@ -11,7 +11,7 @@ import ./remarks
 import ./requirements
 import ./reviews
 import ./testing/samples { adagio, etude, ready_studio, slow, study, traumerei }
-import ./testing/studio { Studio, details_of, piece_in, retitle, seen, tick, titles_in, untick }
+import ./testing/studio { Studio, details_of, piece_in, retime, seen, tick, titles_in, untick }
 
 const costs_nothing = "The other pieces meet just as many requirements without it."
 const costs_one = "Without it, one fewer requirement will be met."
@@ -100,9 +100,8 @@ fn make(made: Studio, change: Meanwhile, asked_id: Int) {
       piece = program.pieces.first_where(it => it.id == piece_id and it.id != asked_id) else return
       made.tess.send(Server.pieces.remove(id, Seen.of(piece)))
     }
-    :retime(piece_id) => {
-      piece = program.pieces.first_where(it => it.id == piece_id) else return
-      expect retitle(made, piece_id, piece.details.title, "5") == "It was allowed."
+    :retime(piece_id) => if program.pieces.any(it => it.id == piece_id) {
+      retime(made, piece_id, "5")
     }
     :add_requirement => {
       wording = Wording { name: "After {listed[listed.size - 1].id}" }

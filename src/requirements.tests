@@ -3,6 +3,7 @@ import server/scenarios
 import ../share/syllabus
 import ./account { joined, signed_in }
 import ./main { play }
+import ./testing/refusals { repeated_requirement }
 import ./testing/samples { piano_exam }
 
 test "the chair adds, rewords, moves and removes requirements, and a student reads them"
@@ -32,18 +33,17 @@ test "two requirements can't have the same name" with scenarios, test_tabs {
   play(() => {
     chair = signed_in("chair")
     tab = chair.open_tab("/exams/{piano_exam(chair)}")
-    refusal = "Another requirement has that name. To ask for two of a kind, number them."
     tab.click("Reword Modern work")
     tab.type("Name", "STUDY")
     tab.click("Save")
-    expect tab.is_visible(refusal)
+    expect tab.is_visible(repeated_requirement)
     tab.click("Cancel")
     tab.type("New requirement", " study")
     tab.click("Add")
-    expect tab.is_visible(refusal) and tab.count(css(".requirement-text")) == 3
+    expect tab.is_visible(repeated_requirement) and tab.count(css(".requirement-text")) == 3
     tab.type("New requirement", "Slow  movement")
     tab.click("Add")
-    expect tab.is_visible(refusal) and tab.count(css(".requirement-text")) == 3
+    expect tab.is_visible(repeated_requirement) and tab.count(css(".requirement-text")) == 3
   })
 }
 

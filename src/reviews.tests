@@ -10,13 +10,15 @@ import ./people { invited }
 import ./pieces
 import ./programs
 import ./requirements
-import ./testing/refusals { refusal, refusals }
+import ./testing/refusals {
+  allowed, exam_closed, locked, refusal, refusals, requirement_removed, unlock_first,
+}
 import ./testing/samples {
   adagio, etude, fanfares, mazeppa, modern, slow, studio_with_mazeppa, studio_with_pieces, study,
 }
-import ./testing/studio { Studio, details_of, piece_in, retitle, seen, set_lock, tick, titles_in }
-
-const locked = "Your teacher has locked this piece, so it has to stay as it is."
+import ./testing/studio {
+  Studio, details_of, piece_in, retime, retitle, seen, set_lock, tick, titles_in,
+}
 
 test "the teacher ticks and unticks, and that leaves a lock in place" with scenarios {
   play(() => {
@@ -27,7 +29,7 @@ test "the teacher ticks and unticks, and that leaves a lock in place" with scena
     made.tess.send(Server.reviews.set_tick(made.id, seen(made, etude), study, false))
     made.tess.send(Server.reviews.mark_reviewed(made.id, seen(made, etude)))
     expect piece_in(made, etude).ticks == [modern] and piece_in(made, etude).standing is :locked
-    expect refusal(() => tick(made, etude, [99])) == "The chair has removed that requirement."
+    expect refusal(() => tick(made, etude, [99])) == requirement_removed
   })
 }
 
@@ -58,13 +60,13 @@ test "a student can only move a locked piece, until it's unlocked" with scenario
   play(() => {
     made = studio_with_pieces()
     set_lock(made, etude, true)
-    expect refusals(made, made.ann) == ["It was allowed.", locked, "It was allowed.", locked]
-    expect retitle(made, etude, "Étude", "9:00") == locked
+    expect refusals(made, made.ann) == [allowed, locked, allowed, locked]
+    expect refusal(() => retime(made, etude, "9:00")) == locked
     expect refusal(() => made.ann.send(Server.programs.withdraw(Seen.of(made.program()))))
       == "Your teacher has locked a piece in this program, so it can't be withdrawn."
 
     removing = Server.pieces.remove(made.id, Seen.of(piece_in(made, etude)))
-    expect refusal(() => made.tess.send(removing)) == "Unlock this piece first."
+    expect refusal(() => made.tess.send(removing)) == unlock_first
     set_lock(made, etude, false)
     made.ann.send(Server.pieces.remove(made.id, Seen.of(piece_in(made, etude))))
     expect titles_in(made) == ["Adagio", "Fanfares", "Fugue"]
@@ -75,12 +77,12 @@ test "a student can retime a ticked piece, but can't turn it into other music" w
   play(() => {
     made = studio_with_pieces()
     tick(made, etude, [study])
-    expect retitle(made, etude, "Nocturne", "4:20")
+    expect refusal(() => retitle(made, etude, "Nocturne"))
       .starts_with("Your teacher has reviewed this piece")
     change = calls.Edit.of(piece_in(made, etude).details, details_of("Liszt", "Étude", "4:20"))
     expect made.ann.send(Server.pieces.update(made.id, etude, change)) fails e
       and e.kind is :forbidden
-    expect retitle(made, etude, "Étude", "4:50") == "It was allowed."
+    retime(made, etude, "4:50")
     expect piece_in(made, etude).ticks == [study]
   })
 }
@@ -89,7 +91,7 @@ test "a tick doesn't land on a piece that was renamed since the teacher saw it" 
   play(() => {
     made = studio_with_pieces()
     ticking = Server.reviews.set_tick(made.id, seen(made, etude), study, true)
-    expect retitle(made, etude, "Nocturne", "4:20") == "It was allowed."
+    retitle(made, etude, "Nocturne")
     expect refusal(() => made.tess.send(ticking)).contains("changed since you saw it")
     expect piece_in(made, etude).ticks.is_empty()
   })
@@ -104,9 +106,9 @@ test "a lock and a removal at the same moment can't both succeed" with scenarios
       () => refusal(() => made.ann.send(Server.pieces.remove(made.id, Seen.of(piece)))),
     )
     if titles_in(made).has("Étude") {
-      expect answers == ("It was allowed.", locked)
+      expect answers == (allowed, locked)
     } else {
-      expect answers == ("That piece has been removed from the program.", "It was allowed.")
+      expect answers == ("That piece has been removed from the program.", allowed)
     }
   }))
 }
@@ -123,7 +125,7 @@ test "a lock and a move to reserve at the same moment leave the piece played" wi
     if answer == locked {
       expect titles_in(made) == ["Étude", "Adagio", "Fanfares"]
     } else {
-      expect answer == "It was allowed." and titles_in(made) == ["Adagio", "Fanfares", "Étude"]
+      expect answer == allowed and titles_in(made) == ["Adagio", "Fanfares", "Étude"]
     }
   }))
 }
@@ -140,7 +142,7 @@ test "ticks and new pieces that arrive together are all kept, through a power lo
       }
     }))
 
-    expect answers.all(it => it == "It was allowed.")
+    expect answers.all(it => it == allowed)
     power_loss()
     start([])
     expect piece_in(made, etude).ticks.sorted() == [study, slow, modern]
@@ -213,7 +215,7 @@ test "changes show at once, and a tick goes back if its piece was renamed"
     expect tab.texts(css(".tick.counted")) == ["Study"]
     tab.click("Lock Mozart, Adagio")
     expect tab.attribute("Lock Mozart, Adagio", "aria-pressed") == "true"
-    expect retitle(made, etude, "Nocturne", "4:20") == "It was allowed."
+    retitle(made, etude, "Nocturne")
     wait(15s)
     expect not tab.is_checked("Study for Chopin, Nocturne")
       and tab.has_text(css("body"), "changed since")
@@ -258,10 +260,6 @@ fn standing_of(made: Studio) -> (Text, Int, Int) {
   (Text(row.verdict.label), row.seconds, row.to_review)
 }
 
-fn retime(made: Studio, time: Str) {
-  expect retitle(made, mazeppa, "Mazeppa", time) == "It was allowed."
-}
-
 fn edit_as_teacher(made: Studio, title: Str, time: Str) {
   change = calls.Edit.of(piece_in(made, mazeppa).details, details_of("Liszt", title, time))
   _ = made.tess.send(Server.pieces.update(made.id, mazeppa, change))
@@ -271,11 +269,11 @@ test "a student can't make their program ready by retiming a ticked piece"
     with scenarios, test_tabs {
   play(() => {
     made = studio_with_mazeppa()
-    retime(made, "9:00")
+    retime(made, mazeppa, "9:00")
     expect standing_of(made) == ("Awaiting review", 9 * 60, 1)
-    retime(made, "8:00")
+    retime(made, mazeppa, "8:00")
     expect standing_of(made) == ("Awaiting review", 8 * 60, 1)
-    expect retitle(made, mazeppa, "Eroica", "8:00").starts_with("Your teacher has reviewed")
+    expect refusal(() => retitle(made, mazeppa, "Eroica")).starts_with("Your teacher has reviewed")
     for person in [made.ann, made.chair] {
       tab = made.open(person)
       expect tab.texts(css(".figure"))
@@ -300,9 +298,9 @@ test "the teacher only accepts the length that they saw, and the student can put
     with scenarios {
   play(() => {
     made = studio_with_mazeppa()
-    retime(made, "9:00")
+    retime(made, mazeppa, "9:00")
     piece = seen(made, mazeppa)
-    retime(made, "8:00")
+    retime(made, mazeppa, "8:00")
     for call in [
       Server.reviews.accept_length(made.id, piece),
       Server.reviews.set_locked(made.id, piece, true),
@@ -311,7 +309,7 @@ test "the teacher only accepts the length that they saw, and the student can put
     }
 
     expect standing_of(made) == ("Awaiting review", 8 * 60, 1)
-    retime(made, "12:00")
+    retime(made, mazeppa, "12:00")
     expect standing_of(made) == ("Too long", 12 * 60, 0)
   })
 }
@@ -322,7 +320,7 @@ test "a length that changes on the teacher's screen stops their next press"
     made = studio_with_mazeppa()
     tab = made.open(made.tess)
     for time in ["9:00", "8:00"] {
-      retime(made, time)
+      retime(made, mazeppa, time)
       expect becomes_true(2s, () => tab.texts(css(".piece-length")) == [time])
     }
 
@@ -336,7 +334,7 @@ test "a length that changes on the teacher's screen stops their next press"
 test "an acceptance and a new length at the same moment leave the piece waiting" with scenarios {
   play(() => simulate(only: [], () => {
     made = studio_with_mazeppa()
-    retime(made, "9:00")
+    retime(made, mazeppa, "9:00")
     piece = seen(made, mazeppa)
     change = calls.Edit.of(piece.value.details, details_of("Liszt", "Mazeppa", "8:00"))
     (answer, _) = tasks.all(
@@ -344,7 +342,7 @@ test "an acceptance and a new length at the same moment leave the piece waiting"
       () => made.ann.send(Server.pieces.update(made.id, mazeppa, change)),
     )
     expect piece_in(made, mazeppa).changed_from
-      == length(if answer == "It was allowed." { "9:00" } else { "12:00" })
+      == length(if answer == allowed { "9:00" } else { "12:00" })
     expect standing_of(made) == ("Awaiting review", 8 * 60, 1)
   }))
 }
@@ -353,7 +351,7 @@ test "a lock or the teacher's own length ends the wait, and nothing else that th
     with scenarios {
   play(() => {
     made = studio_with_mazeppa()
-    retime(made, "9:00")
+    retime(made, mazeppa, "9:00")
     tick(made, mazeppa, [study])
     set_lock(made, mazeppa, false)
     made.tess.send(Server.reviews.mark_reviewed(made.id, seen(made, mazeppa)))
@@ -372,10 +370,10 @@ test "a lock or the teacher's own length ends the wait, and nothing else that th
 test "a piece goes on waiting in a closed exam, and through a restart" with scenarios {
   play(() => {
     made = studio_with_mazeppa()
-    retime(made, "9:00")
+    retime(made, mazeppa, "9:00")
     made.chair.send(Server.exams.set_closed(made.id.exam_id, true))
     expect refusal(() => made.tess.send(Server.reviews.accept_length(made.id, seen(made, mazeppa))))
-      == "The chair has closed this exam, so nothing in it can change."
+      == exam_closed
     power_loss()
     start([])
     expect standing_of(made) == ("Awaiting review", 9 * 60, 1)
@@ -397,7 +395,7 @@ test "a student can't make their program ready by adding a piece" with scenarios
 test "the jury sheet marks each piece that waits, until it's accepted" with scenarios, test_tabs {
   play(() => {
     made = studio_with_mazeppa()
-    retime(made, "9:00")
+    retime(made, mazeppa, "9:00")
     made.ann.send(Server.pieces.add(made.id, details_of("Chopin", "Waltz", "2:00")))
     made.ann.send(Server.pieces.add(made.id, details_of("Grieg", "Notturno", "3:00"), true))
     tab = made.open(made.chair)

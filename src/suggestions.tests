@@ -14,12 +14,14 @@ import ./programs
 import ./remarks
 import ./requirements
 import ./reviews
-import ./testing/refusals { refusal }
+import ./testing/refusals {
+  allowed, exam_closed, no_such_program, only_student_or_teacher, refusal,
+}
 import ./testing/samples {
   adagio, etude, fanfares, ready_studio, regard, studio_with_shortlist, study, toccata, traumerei,
 }
 import ./testing/studio {
-  Studio, add_reviewed, details_of, lists_in, mark, piece_in, retitle, seen, set_lock, set_reserve,
+  Studio, add_reviewed, details_of, lists_in, mark, piece_in, retime, seen, set_lock, set_reserve,
   tick, untick,
 }
 
@@ -72,7 +74,7 @@ test "a suggestion is refused once a piece, tick, lock, requirement or limit has
       0 => set_lock(made, regard, true)
       1 => set_lock(made, etude, true)
       2 => tick(made, toccata, [study])
-      3 => _ = retitle(made, toccata, "Toccata", "7:01")
+      3 => retime(made, toccata, "7:01")
       4 => made.ann.send(Server.pieces.add(made.id, details_of("Grieg", "Notturno", "3"), true))
       5 => made.ann.send(Server.pieces.remove(made.id, Seen.of(piece_in(made, toccata))))
       6 => made.ann.send(Server.pieces.set_reserve(made.id, fanfares, false))
@@ -138,7 +140,7 @@ test "a lock and a suggestion at the same moment leave the locked piece played" 
     if answer == stale {
       expect composers_played(made) == "Chopin Beethoven Messiaen"
     } else {
-      expect answer == "It was allowed."
+      expect answer == allowed
         and composers_played(made) == "Chopin Beethoven Ligeti Schumann Messiaen"
     }
   }))
@@ -159,17 +161,14 @@ test "only its student and its teacher work on a shortlist, and only in an open 
     made = studio_with_shortlist()
     (basis, before) = (asked(made), made.program().pieces)
     expect made.chair.send(Server.programs.one(made.id)).pieces == before
-    expect shortlist_refusals(made, made.chair, basis)
-      .all(it => it == "Only its student and its teacher can change a program.")
+    expect shortlist_refusals(made, made.chair, basis).all(it => it == only_student_or_teacher)
     for outsider in [joined("bo"), invited("tom", :teacher).0] {
-      expect shortlist_refusals(made, outsider, basis)
-        .all(it => it == "There's no such program, or it isn't yours to see.")
+      expect shortlist_refusals(made, outsider, basis).all(it => it == no_such_program)
     }
 
     made.chair.send(Server.exams.set_closed(made.id.exam_id, true))
     for person in [made.ann, made.tess] {
-      expect shortlist_refusals(made, person, basis)
-        .all(it => it == "The chair has closed this exam, so nothing in it can change.")
+      expect shortlist_refusals(made, person, basis).all(it => it == exam_closed)
     }
 
     expect made.program().pieces == before
@@ -185,7 +184,7 @@ test "there's nothing to suggest for an exam with no requirements" with scenario
     }
 
     none_yet = "The chair hasn't listed any requirements yet."
-    expect shortlist_refusals(made, made.ann, basis) == [none_yet, none_yet, "It was allowed."]
+    expect shortlist_refusals(made, made.ann, basis) == [none_yet, none_yet, allowed]
   })
 }
 
@@ -260,7 +259,7 @@ test "a requirement that has come and gone doesn't stop a suggestion" with scena
     made = studio_with_shortlist()
     basis = asked(made)
     flip(made, :passing_requirement(etude, each(false, true)))
-    expect try_using(made, made.ann, basis) == "It was allowed."
+    expect try_using(made, made.ann, basis) == allowed
   })
 }
 
@@ -327,7 +326,7 @@ test "a suggestion that's still on the screen is refused after a lock" with scen
 test "a waiting piece is left out until it's accepted" with scenarios, test_tabs {
   play(() => {
     made = studio_with_shortlist()
-    expect retitle(made, regard, "Regard", "9:00") == "It was allowed."
+    retime(made, regard, "9:00")
     tab = made.open(made.ann)
     expect tab.texts(css(".figure"))
       == ["3 of 3 requirements met Awaiting review", "19:00 of music"]
@@ -341,7 +340,7 @@ test "with no set to suggest, it shows which requirements lack pieces" with scen
   play(() => {
     made = studio_with_shortlist()
     made.ann.send(Server.pieces.remove(made.id, Seen.of(piece_in(made, regard))))
-    expect retitle(made, fanfares, "Fanfares", "3:00") == "It was allowed."
+    retime(made, fanfares, "3:00")
     tab = made.open(made.tess)
     expect suggested(tab) == [
       "No set of these pieces would be ready",

@@ -1,6 +1,6 @@
 // The people in a scene, and the steps that they take. A step that's refused fails the test, unless
 // it's passed to `refusal`.
-import calls { Seen }
+import calls { Edit, Seen }
 import test_tabs { BrowserTab, css }
 import server/scenarios { TestClient }
 import ../../share/playing_time { length }
@@ -13,7 +13,6 @@ import ../pieces
 import ../programs { Program, ProgramId }
 import ../requirements
 import ../reviews { ReviewedPiece }
-import ./refusals { refusal }
 
 // Ann has a program, and Tess is her teacher. samples.tests has some that are ready to use.
 pub data Studio {
@@ -47,9 +46,13 @@ pub fn details_of(composer: Composer, title: PieceTitle, time: Str) -> PieceDeta
 
 pub fn Studio.program(self) -> Program { @ann.send(Server.programs.one(@id)) }
 
-pub fn Studio.open(self, person: TestClient) -> BrowserTab {
-  person.open_tab("/programs/{@id.exam_id}/{@id.student_id}")
-}
+pub fn exam_address(id: ProgramId) -> Text { "/exams/{id.exam_id}" }
+
+pub fn program_address(id: ProgramId) -> Text { "/programs/{id.exam_id}/{id.student_id}" }
+
+pub fn sheet_address(id: ProgramId) -> Text { "{program_address(id)}/sheet" }
+
+pub fn Studio.open(self, person: TestClient) -> BrowserTab { person.open_tab(program_address(@id)) }
 
 pub fn piece_in(made: Studio, piece_id: Int) -> Piece {
   made.program().pieces.first_where(piece => piece.id == piece_id) else panic("it isn't there")
@@ -78,13 +81,19 @@ pub fn add_reviewed(made: Studio, details: PieceDetails, ticks: [Int], is_reserv
   tick(made, added.id, ticks)
 }
 
-// Has Ann edit a piece, and returns how that's refused.
-pub fn retitle(made: Studio, piece_id: Int, title: Str, time: Str) -> Text {
+pub fn retime(made: Studio, piece_id: Int, time: Str) {
+  edit_piece(made, piece_id, details => { details.length = length(time) })
+}
+
+pub fn retitle(made: Studio, piece_id: Int, title: PieceTitle) {
+  edit_piece(made, piece_id, details => { details.title = title })
+}
+
+fn edit_piece(made: Studio, piece_id: Int, make_edit: fn(edit PieceDetails)) {
   was = piece_in(made, piece_id).details
-  change = calls.Edit.of(was, details_of(was.composer, title, time))
-  refusal(() => {
-    _ = made.ann.send(Server.pieces.update(made.id, piece_id, change))
-  })
+  var details = copy was
+  make_edit(edit details)
+  _ = made.ann.send(Server.pieces.update(made.id, piece_id, Edit.of(was, details)))
 }
 
 pub fn set_reserve(made: Studio, piece_id: Int, is_reserve: Bool) {
