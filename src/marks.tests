@@ -1,8 +1,9 @@
 // What a piece is "Meant for", from the teacher's menu to the jury sheet.
-import calls { Seen }
+import calls { Edit, Seen }
 import tasks
 import test_tabs { BrowserTab, css }
 import server/scenarios { TestClient, kill, start, wait }
+import ../share/syllabus { Wording }
 import ./account { joined }
 import ./exams
 import ./main { play }
@@ -29,7 +30,7 @@ fn marks_in(tab: BrowserTab) -> List<Text> {
   tab.texts(css(".piece:has(.meant-for) h3, .meant-for, .piece-mark .warning"))
 }
 
-// What the chart has for Study, Slow movement and Modern work.
+// What the chart has for each requirement, in the chair's order.
 fn chart_in(tab: BrowserTab) -> List<Text> {
   wait(1s)
   tab.texts(css(".chart li:not(.extra) .chart-piece > span"))
@@ -40,6 +41,7 @@ fn sheet_of(made: Studio) -> List<Text> {
   tab.texts(css(".sheet :is(li strong, li small, .warning)"))
 }
 
+const not_followed = "Not followed, since fewer requirements would be met"
 const unmarked_chart: List<Text> = ["Étude", "Adagio", "Fanfares"]
 const traumerei_is_slow: List<Text> = ["Träumerei", "Meant for Slow movement"]
 
@@ -115,11 +117,7 @@ test "a mark waits while following it would cost a requirement" with scenarios, 
     made = ready_studio()
     mark(made, etude, slow)
     tab = made.open(if each(true, false) { made.ann } else { made.tess })
-    passed_over: List<Text> = [
-      "Étude",
-      "Meant for Slow movement",
-      "Not followed, since fewer requirements would be met",
-    ]
+    passed_over: List<Text> = ["Étude", "Meant for Slow movement", not_followed]
     expect marks_in(tab) == passed_over and chart_in(tab) == unmarked_chart
     expect tab.texts(css(".figure")) == ["3 of 3 requirements met Ready", "16:00 of music"]
     set_reserve(made, regard, false)
@@ -172,6 +170,48 @@ test "a mark needs a tick, and goes with its tick or its requirement" with scena
     made.chair.send(Server.requirements.add(made.id.exam_id, removed.wording))
     tick(made, traumerei, [4])
     expect marks_in(anns).is_empty()
+  })
+}
+
+test "rewording a requirement keeps its ticks and its mark" with scenarios, test_tabs {
+  play(() => {
+    made = ready_studio()
+    mark(made, traumerei, slow)
+    change = Edit.of(Wording { name: "Slow movement" }, Wording { name: "Lyrical piece" })
+    _ = made.chair.send(Server.requirements.reword(made.id.exam_id, slow, change))
+    tab = made.open(made.ann)
+    expect marks_in(tab) == ["Träumerei", "Meant for Lyrical piece"]
+    expect tab.texts(css(".piece h3, .tick")) == [
+      "Étude", "Counts as Study", "Could be Lyrical piece",
+      "Adagio", "Could be Lyrical piece",
+      "Fanfares", "Could be Study", "Counts as Modern work",
+      "Träumerei", "Counts as Lyrical piece",
+      "Regard", "Could be Modern work",
+    ]
+    expect tab.texts(css(".figure")) == ["3 of 3 requirements met Ready", "16:00 of music"]
+  })
+}
+
+test "of two marks that clash, the chair's order says which is followed" with scenarios, test_tabs {
+  play(() => {
+    made = ready_studio()
+    set_reserve(made, regard, false)
+    tick(made, regard, [slow])
+    mark(made, fanfares, study)
+    mark(made, regard, slow)
+    tab = made.open(made.ann)
+    expect chart_in(tab) == ["Fanfares", "Adagio", "Regard"]
+    expect marks_in(tab)
+      == ["Fanfares", "Meant for Study", "Regard", "Meant for Slow movement", not_followed]
+    expect tab.texts(css(".figure")) == ["3 of 3 requirements met Ready", "20:00 of music"]
+
+    made.chair.send(Server.requirements.move(made.id.exam_id, slow, study))
+    expect chart_in(tab) == ["Regard", "Étude", "Fanfares"]
+    expect tab.texts(css(".chart li:not(.extra) .chart-requirement"))
+      == ["Slow movement", "Study", "Modern work"]
+    expect marks_in(tab)
+      == ["Fanfares", "Meant for Study", not_followed, "Regard", "Meant for Slow movement"]
+    expect tab.texts(css(".figure")) == ["3 of 3 requirements met Ready", "20:00 of music"]
   })
 }
 

@@ -17,7 +17,7 @@ import ./programs
 import ./requirements
 import ./reset
 import ./overview
-import ./testing/refusals { refusal, type_afresh }
+import ./testing/refusals { refusal, repeated_piece, type_afresh }
 import ./testing/samples { study }
 import ./testing/studio { Studio, details_of, piece_in, retime, retitle, titles_in }
 
@@ -96,5 +96,17 @@ test "names that look alike count for what they did, and can be mended" with sce
     renamed = Edit.of(wordings[1], Wording { name: "Second study" })
     _ = made.chair.send(Server.requirements.reword(made.id.exam_id, 2, renamed))
     made.ann.send(Server.pieces.remove(made.id, Seen.of(piece_in(made, 2))))
+  })
+}
+
+test "neither of a saved pair of repeats can be retimed, until one is removed" with scenarios {
+  play_older("Harp", made => {
+    for piece_id in [1, 2] {
+      expect refusal(() => retime(made, piece_id, "5:00")) == repeated_piece
+    }
+
+    made.ann.send(Server.pieces.remove(made.id, Seen.of(piece_in(made, 2))))
+    retime(made, 1, "5:00")
+    expect piece_in(made, 1).details == details_of("Chopin", "Étude", "5:00")
   })
 }

@@ -3,14 +3,19 @@ import test_tabs { BrowserTab, css }
 import server/scenarios
 import ./account { joined }
 import ./main { play, play_on, serve_with_little_memory }
-import ./people { invited }
+import ./people { id_of, invited }
+import ./reviews
 import ./programs
 import ./remarks
 import ./exams
+import ./testing/refusals { no_such_program, only_teacher, refusal }
 import ./testing/samples {
-  adagio, empty_studio, etude, fanfares, modern, piano_exam, slow, studio_with_pieces, study,
+  adagio, empty_studio, etude, fanfares, modern, piano_exam, ready_studio, regard, slow,
+  studio_with_pieces, study,
 }
-import ./testing/studio { Studio, exam_address, program_address, sheet_address, tick }
+import ./testing/studio {
+  Studio, exam_address, piece_in, program_address, seen, sheet_address, tick,
+}
 
 fn table_rows(tab: BrowserTab, width: Size) -> List<Text> {
   tab.texts(css("tbody :is(th, td)")).chunks(width).map(row => row.join(" | "))
@@ -80,6 +85,44 @@ test "only the chair changes a teacher, and the old one then sees nothing" with 
     expect made.chair.send(changing) fails e and e.message.contains("changed since you saw it")
     expect made.tess.send(Server.programs.one(made.id)) fails e and e.kind is :not_found
     expect made.tess.send(Server.overview.list(none)).is_empty()
+  })
+}
+
+test "a chair who takes a program over is its teacher, until they hand it back"
+    with scenarios, test_tabs {
+  play(() => {
+    made = ready_studio()
+    (chair, id, chair_id) = (made.chair, made.id, id_of(made.chair, "chair"))
+    chair.send(Server.programs.change_teacher(id, Seen.of(made.tess_id), chair_id))
+    chair.send(Server.reviews.set_locked(id, seen(made, regard), true))
+    chair.send(Server.remarks.add(id, "Keep the Messiaen."))
+    tab = made.open(made.ann)
+    expect tab.texts(css(".figure")) == ["3 of 3 requirements met Ready", "20:00 of music"]
+    expect made.open(made.tess).is_visible(no_such_program)
+
+    chair.send(Server.programs.change_teacher(id, Seen.of(chair_id), made.tess_id))
+    unlocking = Server.reviews.set_locked(id, seen(made, regard), false)
+    expect refusal(() => chair.send(unlocking)) == only_teacher
+    made.tess.send(unlocking)
+    expect piece_in(made, regard).standing is :reviewed
+    tab.reload()
+    expect tab.texts(css(".remarks :is(.badge, p)")) == ["Teacher", "Keep the Messiaen."]
+  })
+}
+
+test "a student who is made a teacher keeps their program, but can't start another"
+    with scenarios, test_tabs {
+  play(() => {
+    made = ready_studio()
+    made.chair.send(Server.people.set_role(made.id.student_id, :teacher))
+    tab = made.open(made.ann)
+    tab.click("Bring in Messiaen, Regard")
+    expect tab.texts(css(".figure")) == ["3 of 3 requirements met Ready", "20:00 of music"]
+    expect tab.count(css("input[type=checkbox]")) == 0
+    ticking = Server.reviews.set_tick(made.id, seen(made, regard), slow, true)
+    expect refusal(() => made.ann.send(ticking)) == only_teacher
+    expect made.ann.send(Server.programs.start(piano_exam(made.chair), made.tess_id)) fails e
+      and e.message == "Only a student can start a program."
   })
 }
 

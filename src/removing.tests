@@ -10,8 +10,11 @@ import ./pieces
 import ./remarks
 import ./requirements
 import ./reviews
+import ./testing/refusals { locked }
 import ./testing/samples { adagio, etude, ready_studio, slow, study, traumerei }
-import ./testing/studio { Studio, details_of, piece_in, retime, seen, tick, titles_in, untick }
+import ./testing/studio {
+  Studio, details_of, piece_in, retime, seen, set_lock, tick, titles_in, untick,
+}
 
 const costs_nothing = "The other pieces meet just as many requirements without it."
 const costs_one = "Without it, one fewer requirement will be met."
@@ -158,6 +161,18 @@ test "a piece that's renamed meanwhile isn't removed" with scenarios, test_tabs 
     wait(2s)
     tab.click("Remove")
     expect titles_in(made).has("Arabeske") and tab.has_text(css("#notices"), "changed since")
+  })
+}
+
+test "a piece that's locked meanwhile isn't removed" with scenarios, test_tabs {
+  play(() => {
+    made = ready_studio()
+    tab = asked_to_remove(made, "Schumann, Träumerei")
+    set_lock(made, traumerei, true)
+    wait(2s)
+    expect tab.has_text(css(".piece-buttons .badge"), "Locked")
+    tab.click("Remove")
+    expect titles_in(made).has("Träumerei") and tab.has_text(css("#notices"), locked)
   })
 }
 

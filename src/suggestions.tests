@@ -18,7 +18,8 @@ import ./testing/refusals {
   allowed, exam_closed, no_such_program, only_student_or_teacher, refusal,
 }
 import ./testing/samples {
-  adagio, etude, fanfares, ready_studio, regard, studio_with_shortlist, study, toccata, traumerei,
+  adagio, etude, fanfares, modern, ready_studio, regard, studio_with_shortlist, study, toccata,
+  traumerei,
 }
 import ./testing/studio {
   Studio, add_reviewed, details_of, lists_in, mark, piece_in, retime, seen, set_lock, set_reserve,
@@ -126,6 +127,25 @@ test "a tick that stays off stops a suggestion, as does a mark that went with on
     if was_marked { tick(made, etude, [study]) }
     before = made.program()
     expect try_using(made, made.ann, basis) == stale and made.program() == before
+  })
+}
+
+test "moving a requirement stops a suggestion, until it's moved back" with scenarios, test_tabs {
+  play(() => {
+    made = ready_studio()
+    set_reserve(made, traumerei, true)
+    tab = made.open(made.ann)
+    tab.click("Suggest a program")
+    made.chair.send(Server.requirements.move(made.id.exam_id, modern, study))
+    wait(2s)
+    tab.click("Use this program")
+    expect tab.has_text(css(".suggestion"), stale) and piece_in(made, traumerei).is_reserve
+
+    made.chair.send(Server.requirements.move(made.id.exam_id, modern, none))
+    wait(2s)
+    tab.click("Use this program")
+    expect composers_played(made) == "Chopin Beethoven Ligeti Schumann"
+    expect tab.texts(css(".figure")) == ["3 of 3 requirements met Ready", "16:00 of music"]
   })
 }
 
