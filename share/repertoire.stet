@@ -216,12 +216,16 @@ pub spec fn is_same_piece(a: Piece, b: Piece) -> Bool {
 pub fn put(edit listed: List<Piece>, at: Size, take changed: Piece) {
   require at < listed.size
   claim is_reordering(listed, (old listed).with_item_at(at, old changed))
+  claim if not (old listed)[at].is_reserve or (old changed).is_reserve {
+    identical(listed, (old listed).with_item_at(at, old changed))
+  }
 
   end = if listed[at].is_reserve and not changed.is_reserve { listed.size } else { at + 1 }
   listed[at] = changed
   spec start = listed
   for next in at + 1..end {
     invariant is_permutation(listed, start) and listed.size == start.size
+    invariant next > at + 1 or identical(listed, start)
 
     listed.swap(next - 1, next)
   }

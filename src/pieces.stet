@@ -2,12 +2,11 @@
 // which its student and its teacher both do.
 import calls { Edit, Seen }
 import server/backend { User }
-import ../share/ordering
 import ../share/repertoire { max_pieces, Piece, PieceDetails }
 import ./access
 import ./access { ProgramId }
 import ./lookalikes
-import ./program_rules
+import ./piece_changes
 import ./programs
 import ./state { Program, State }
 
@@ -25,8 +24,7 @@ export mutation add(
 
   check_no_new_override(details, none)
   check_is_listed_once(program, program.next_piece_id, details)
-  program.pieces.push(Piece { id: program.next_piece_id, details, is_reserve })
-  program.next_piece_id += 1
+  piece_changes.add(edit program, details, is_reserve)
   programs.save(edit db, id, program)
 }
 
@@ -45,41 +43,16 @@ export mutation update(
   is_renamed = details.composer != piece.details.composer or details.title != piece.details.title
   opened.check_may(if is_renamed { :rename } else { :retime }, piece)
   check_no_new_override(details, piece.details)
-  replace_piece(edit program, at, piece.with_details(details, opened.part is :teacher))
+  check_is_listed_once(program, piece_id, details)
+  piece_changes.put(edit program, at, piece.with_details(details, opened.part is :teacher))
   programs.save(edit db, id, program)
   details
 }
 
-fn replace_piece(edit program: Program, at: Size, edited: Piece) {
-  require at < program.pieces.size, edited.id == program.pieces[at].id
-  spec was = old program.pieces
-  claim identical(program, Program { ..old program, pieces: program.pieces })
-  claim if succeeds {
-    identical(program.pieces, was.with_item_at(at, edited))
-      and every piece in program.pieces { piece == program.pieces[at] or was.has(piece) }
-  }
-
-  claim if succeeds { program_rules.adds_no_repeat(was, program.pieces) }
-  claim program.ids() == (old program).ids()
-  claim if (old program).ids().are_sound() { program.ids().are_sound() }
-
-  check_is_listed_once(program, edited.id, edited.details)
-  program.pieces[at] = edited
-}
-
 export mutation move(user: User, edit db: State, id: ProgramId, piece_id: Int, before: Int?) {
   var program = access.program_to(db, user, id, :arrange).program
-  move_piece(edit program, piece_id, before)
+  piece_changes.move(edit program, piece_id, before)
   programs.save(edit db, id, program)
-}
-
-fn move_piece(edit program: Program, piece_id: Int, before: Int?) {
-  claim identical(program, Program { ..old program, pieces: program.pieces })
-  claim keeps_ids(old program, program) and keeps_pieces(old program.pieces, program.pieces)
-  claim every piece in program.pieces { (old program.pieces).has(piece) }
-  claim every piece in old program.pieces { program.pieces.has(piece) }
-
-  ordering.move(edit program.pieces, piece_id, before, piece => piece.id)
 }
 
 export mutation set_reserve(
@@ -93,32 +66,8 @@ export mutation set_reserve(
   var program = opened.program
   at = position_of(program, piece_id)
   if is_reserve { opened.check_may(:put_in_reserve, program.pieces[at]) }
-  put_piece(edit program, at, Piece { ..program.pieces[at], is_reserve })
+  piece_changes.put(edit program, at, Piece { ..program.pieces[at], is_reserve })
   programs.save(edit db, id, program)
-}
-
-// The claims are for `State.rules`, whose proofs are quicker if they needn't follow the move.
-pub fn put_piece(edit program: Program, at: Size, changed: Piece) {
-  require at < program.pieces.size, changed.id == program.pieces[at].id
-  spec was = old program.pieces
-  claim identical(program, Program { ..old program, pieces: program.pieces })
-  claim keeps_ids(old program, program)
-  claim keeps_pieces(was.with_item_at(at, changed), program.pieces)
-
-  repertoire.put(edit program.pieces, at, changed)
-}
-
-// These two are what `State.rules` needs to know of a change that only moves pieces.
-pub spec fn keeps_ids(was: Program, now: Program) -> Bool {
-  opaque
-  was.ids().are_not_reused_by(now.ids()) and if was.ids().are_sound() { now.ids().are_sound() }
-}
-
-pub spec fn keeps_pieces(was: [Piece], now: [Piece]) -> Bool {
-  opaque
-  every piece in was { piece.standing is not :locked or now.has(piece) } and every piece in now {
-    any earlier in was { repertoire.is_same_piece(earlier, piece) }
-  }
 }
 
 export mutation remove(user: User, edit db: State, id: ProgramId, seen: Seen<Piece>) {
@@ -128,15 +77,8 @@ export mutation remove(user: User, edit db: State, id: ProgramId, seen: Seen<Pie
   opened.check_may(:remove, program.pieces[at])
   as_seen = Seen.of(seen.value.comparable(opened.exam.requirements))
   as_seen.check_unchanged(program.pieces[at].comparable(opened.exam.requirements))
-  remove_piece(edit program, at)
+  piece_changes.remove(edit program, at)
   programs.save(edit db, id, program)
-}
-
-fn remove_piece(edit program: Program, at: Size) {
-  require at < program.pieces.size
-  claim keeps_ids(old program, program)
-
-  _ = program.pieces.remove(at)
 }
 
 pub fn position_of(program: Program, piece_id: Int) -> Size {

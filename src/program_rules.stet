@@ -43,7 +43,7 @@ pub fn ProgramChange.new_names_are_not_repeats(self) -> Bool {
 }
 
 // Only a new or edited piece is tested, which keeps this cheap for a tick or a move.
-pub fn adds_no_repeat(earlier: [Piece], current: [Piece]) -> Bool {
+fn adds_no_repeat(earlier: [Piece], current: [Piece]) -> Bool {
   current.all(piece => {
     earlier.any(it => it.id == piece.id and it.details == piece.details)
       or current.all(other => other.id == piece.id or not are_named_alike(other, piece))

@@ -2,9 +2,10 @@
 // for, accepting its length, and locking it.
 import calls { Seen }
 import server/backend { User }
-import ../share/repertoire { PieceDetails, with_mark }
+import ../share/repertoire { PieceDetails }
 import ./access
 import ./access { ProgramId }
+import ./piece_changes
 import ./pieces
 import ./programs
 import ./requirements
@@ -26,14 +27,10 @@ export mutation set_tick(
   _ = requirements.position_of(opened.exam, requirement_id)
   var program = opened.program
   at = position_if_unchanged(program, seen)
-  tick_piece(edit program, at, requirement_id, is_ticked)
+  var piece = copy program.pieces[at]
+  piece.set_tick(requirement_id, is_ticked)
+  piece_changes.put(edit program, at, piece)
   programs.save(edit db, id, program)
-}
-
-fn tick_piece(edit program: Program, at: Size, requirement_id: Int, is_ticked: Bool) {
-  claim identical(program.ids(), (old program).ids())
-
-  program.pieces[at].set_tick(requirement_id, is_ticked)
 }
 
 // With no `requirement_id`, this clears the piece's mark.
@@ -54,7 +51,7 @@ export mutation set_mark(
     }
   }
 
-  program.pieces = with_mark(program.pieces, at, requirement_id)
+  piece_changes.set_mark(edit program, at, requirement_id)
   programs.save(edit db, id, program)
 }
 
@@ -67,16 +64,10 @@ export mutation set_locked(
 ) {
   var program = access.program_to(db, user, id, :review).program
   at = position_if_unchanged(program, seen)
-  lock_piece(edit program, at, is_locked)
-  programs.save(edit db, id, program)
-}
-
-fn lock_piece(edit program: Program, at: Size, is_locked: Bool) {
-  claim if (old program).ids().are_sound() { program.ids().are_sound() }
-
   var piece = copy program.pieces[at]
   piece.set_locked(is_locked)
-  pieces.put_piece(edit program, at, piece)
+  piece_changes.put(edit program, at, piece)
+  programs.save(edit db, id, program)
 }
 
 // For a piece that fits no requirement, such as an encore.
@@ -88,7 +79,9 @@ export mutation mark_reviewed(
 ) {
   var program = access.program_to(db, user, id, :review).program
   at = position_if_unchanged(program, seen)
-  program.pieces[at].mark_reviewed()
+  var piece = copy program.pieces[at]
+  piece.mark_reviewed()
+  piece_changes.put(edit program, at, piece)
   programs.save(edit db, id, program)
 }
 
@@ -101,14 +94,10 @@ export mutation accept_length(
 ) {
   var program = access.program_to(db, user, id, :review).program
   at = position_if_unchanged(program, seen)
-  accept_piece(edit program, at)
+  var piece = copy program.pieces[at]
+  piece.accept_length()
+  piece_changes.put(edit program, at, piece)
   programs.save(edit db, id, program)
-}
-
-fn accept_piece(edit program: Program, at: Size) {
-  claim identical(program.ids(), (old program).ids())
-
-  program.pieces[at].accept_length()
 }
 
 fn position_if_unchanged(program: Program, seen: Seen<ReviewedPiece>) -> Size {

@@ -248,7 +248,7 @@ pub State is saved_state.Stored {
     })
 
     pieces_differ = programs.all_changes(before.programs, (_, was, stored) => {
-      opened(stored)?.ids().are_sound() != false or opened(was)?.ids().are_sound() == false
+      piece_ids_stay_sound(opened(was), opened(stored))
     })
 
     kept_ids = checks.keeps_rule(
@@ -257,6 +257,19 @@ pub State is saved_state.Stored {
     )
     proved require kept_ids
   }
+}
+
+// No piece's id is used again, and ids that all differed still do.
+pub spec fn keeps_ids(was: Program, now: Program) -> Bool {
+  opaque
+  was.ids().are_not_reused_by(now.ids()) and if was.ids().are_sound() { now.ids().are_sound() }
+}
+
+fn piece_ids_stay_sound(was: Program?, now: Program?) -> Bool {
+  // This lets a mutation's proof go by what piece_changes.stet claims, and not look at the ids.
+  claim if was is some(earlier) and now is some(later) and keeps_ids(earlier, later) { result }
+
+  now?.ids().are_sound() != false or was?.ids().are_sound() == false
 }
 
 // Tests each program that was added, edited or removed.

@@ -6,9 +6,9 @@ import ../share/suggestion { suggest, Suggestion }
 import ../share/syllabus { Minutes, Requirement }
 import ./access
 import ./access { Opened, ProgramId }
-import ./pieces
+import ./piece_changes
 import ./programs
-import ./state { Exam, Program, State }
+import ./state { State }
 
 // All that decides which set is suggested, and what its pieces count for.
 pub data Basis {
@@ -49,16 +49,6 @@ export mutation use(user: User, edit db: State, id: ProgramId, seen: Seen<Basis>
   opened = access.program_to(db, user, id, :suggest)
   seen.check_unchanged(basis_of(opened), message: stale)
   var program = opened.program
-  make_moves(edit program, opened.exam)
+  piece_changes.use_suggestion(edit program, opened.exam)
   programs.save(edit db, id, program)
-}
-
-fn make_moves(edit program: Program, exam: Exam) {
-  claim identical(program, Program { ..old program, pieces: program.pieces })
-  claim pieces.keeps_ids(old program, program)
-    and pieces.keeps_pieces(old program.pieces, program.pieces)
-
-  :found(proposal) = suggest(exam.details, exam.requirements, program.pieces)
-    else fail calls.invalid("There's no suggestion to use.")
-  program.pieces = proposal.pieces
 }
