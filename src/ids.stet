@@ -1,5 +1,5 @@
-// The ids of an exam's requirements, or of a program's pieces, for the rules in state.stet. A tick
-// names its requirement by id, and the matching tells pieces apart by theirs.
+// The ids of an exam's requirements, or of a program's pieces, for the saved rules. A tick names
+// its requirement by id, and the matching tells pieces apart by theirs.
 pub data Ids { used: List<Int>, next: Int }
 
 spec fn Ids.are_distinct_and_below_next(self) -> Bool {

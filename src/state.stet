@@ -7,9 +7,9 @@ import server/store
 import ../share/repertoire { Piece }
 import ../share/syllabus { ExamDetails, Requirement }
 import ./closing_names
+import ./exam_rules
 import ./ids { Ids }
-import ./lookalikes
-import ./program_rules { ProgramChange }
+import ./program_rules
 import ./roles
 import ./roles { Role }
 
@@ -27,24 +27,6 @@ pub data Exam {
 
 pub fn Exam.ids(self) -> Ids {
   Ids { used: @requirements.map(it => it.id), next: @next_requirement_id }
-}
-
-// Only a new or reworded requirement is tested, so an exam from before this rule can be mended.
-pub fn adds_no_lookalike(earlier: [Requirement], current: [Requirement]) -> Bool {
-  current.all(
-    added => earlier.has(added) or current.all(other => {
-      other.id == added.id
-        or lookalikes.key_of(other.wording.name) != lookalikes.key_of(added.wording.name)
-    })
-  )
-}
-
-// A name from before this rule may stay as it is.
-fn adds_no_override(earlier: [Requirement], current: [Requirement]) -> Bool {
-  current.all(added => {
-    not lookalikes.has_override(added.wording.name)
-      or earlier.any(it => it.id == added.id and it.wording.name == added.wording.name)
-  })
 }
 
 pub type RemarkText = Text
@@ -104,7 +86,7 @@ pub State is saved_state.Stored {
   // This runs after every change, whichever mutation, job or sign-up made it. If a rule is broken,
   // nothing is saved. state.tests breaks each on purpose.
   fn rules(before: State, after: State, edit tx: saved_state.Tx) {
-    State { names, exams, programs, names_at_closing: _ } = after
+    State { names, exams: _, programs: _, names_at_closing: _ } = after
 
     only_own_name = names.all_changes(before.names, (member_id, _, _) => member_id == tx.user_id)
     tx.guard_rule(
@@ -112,101 +94,12 @@ pub State is saved_state.Stored {
       only_own_name or roles.can_teach(tx.role),
     )
 
-    only_chair = exams.all_changes(before.exams, (_, _, _) => roles.is_chair(tx.role))
-    kept_exams = tx.keeps_rule("only the chair changes an exam", only_chair)
-    proved require kept_exams
-
-    names_differ = exams.all_changes(before.exams, (_, was, now) => {
-      adds_no_lookalike(was?.requirements else [], now?.requirements else [])
-    })
-
-    kept_names = tx.keeps_rule("no two requirements of an exam look alike", names_differ)
-    proved require kept_names
-
-    fresh_requirement_ids = exams.all_changes(before.exams, (_, was, now) => {
-      (some(old_exam), some(exam)) = (was, now) else return true
-      old_exam.ids().are_not_reused_by(exam.ids())
-    })
-
-    fresh_piece_ids = all_program_changes(before, after, tx, it => it.piece_ids_are_not_reused())
-    kept_fresh =
-      tx.keeps_rule("an id is never used again", fresh_requirement_ids and fresh_piece_ids)
-    proved require kept_fresh
-
-    by_student = all_program_changes(before, after, tx, it => it.only_student_starts_or_withdraws())
-    kept_by_student = tx.keeps_rule("only its student starts or withdraws a program", by_student)
-    proved require kept_by_student
-
-    by_either = all_program_changes(before, after, tx, it => it.only_student_or_teacher_arranges())
-    kept_by_either =
-      tx.keeps_rule("only its student or its teacher changes a program's pieces", by_either)
-    proved require kept_by_either
-
-    locks_hold = all_program_changes(before, after, tx, it => it.locked_pieces_stay())
-    kept_locks = tx.keeps_rule("only its teacher removes or changes a locked piece", locks_hold)
-    proved require kept_locks
-
-    reviews_hold = all_program_changes(before, after, tx, it => it.only_teacher_reviews())
-    kept_reviews = tx.keeps_rule("only its teacher says what a piece qualifies for", reviews_hold)
-    proved require kept_reviews
-
-    lengths_hold = all_program_changes(before, after, tx, it => it.only_teacher_accepts_lengths())
-    kept_lengths = tx.keeps_rule("only its teacher accepts a piece's length", lengths_hold)
-    proved require kept_lengths
-
-    ticks_fit = all_program_changes(before, after, tx, it => it.ticks_are_for_requirements())
-    kept_ticks = tx.keeps_rule("a new tick is for one of the exam's requirements", ticks_fit)
-    proved require kept_ticks
-
-    marked_once = all_program_changes(before, after, tx, it => it.new_marks_are_not_shared())
-    kept_marks = tx.keeps_rule("a requirement has one mark at most", marked_once)
-    proved require kept_marks
-
-    listed_once = all_program_changes(before, after, tx, it => it.new_names_are_not_repeats())
-    kept_once = tx.keeps_rule("a piece isn't listed twice", listed_once)
-    proved require kept_once
-
-    plain_requirements = exams.all_changes(before.exams, (_, was, now) => {
-      adds_no_override(was?.requirements else [], now?.requirements else [])
-    })
-
-    plain_pieces = all_program_changes(before, after, tx, it => it.new_names_have_no_override())
-    kept_plain =
-      tx.keeps_rule("no new name has a direction override", plain_requirements and plain_pieces)
-    proved require kept_plain
-
-    by_chair = all_program_changes(before, after, tx, it => it.only_chair_changes_teacher())
-    kept_by_chair = tx.keeps_rule("only the chair changes a program's teacher", by_chair)
-    proved require kept_by_chair
-
-    remarks_stay = all_program_changes(before, after, tx, it => it.remarks_stay())
-    kept_old_remarks = tx.keeps_rule("a remark is never edited or removed", remarks_stay)
-    proved require kept_old_remarks
-
-    are_signed = all_program_changes(before, after, tx, it => it.remarks_are_their_authors())
-    kept_remarks =
-      tx.keeps_rule("only its student and its teacher write remarks, as themselves", are_signed)
-    proved require kept_remarks
-
-    only_open = programs.all_changes(
-      before.programs,
-      (key, _, _) => before.exams.get(key.0)?.is_closed != true,
-    )
-    kept_closed = tx.keeps_rule("a closed exam's programs stay as they are", only_open)
-    proved require kept_closed
-
-    // Their verdicts depend on its requirements and time limits. Reopening takes a change of its
-    // own.
-    only_reopened = exams.all_changes(before.exams, (_, was, now) => {
-      was?.is_closed != true or (now is some(exam) and was == Exam { ..exam, is_closed: true })
-    })
-
-    kept_closed_exams = tx.keeps_rule("a closed exam can only be reopened", only_reopened)
-    proved require kept_closed_exams
+    exam_rules.enforce(before, after, edit tx)
+    program_rules.enforce(before, after, edit tx)
 
     names_stay = closing_names.stay(before, after)
-    kept_closed_names = tx.keeps_rule("a closed exam keeps its people's names", names_stay)
-    proved require kept_closed_names
+    kept = tx.keeps_rule("a closed exam keeps its people's names", names_stay)
+    proved require kept
     if not tx.skips_proof {
       proved require closing_names.all_stay(before, after)
     }
@@ -272,26 +165,8 @@ fn piece_ids_stay_sound(was: Program?, now: Program?) -> Bool {
   now?.ids().are_sound() != false or was?.ids().are_sound() == false
 }
 
-// Tests each program that was added, edited or removed.
-fn all_program_changes(
-  before: State,
-  after: State,
-  tx: saved_state.Tx,
-  is_allowed: fn(ProgramChange) -> Bool,
-) -> Bool {
-  after.programs.all_changes(before.programs, (key, old_row, new_row) => {
-    is_allowed(ProgramChange {
-      user_id: tx.user_id,
-      role: tx.role,
-      student_id: key.1,
-      requirements: after.exams.get(key.0)?.requirements else [],
-      before: opened(old_row),
-      after: opened(new_row),
-    })
-  })
-}
-
-fn opened(row: Private<Program>?) -> Program? {
+// This is only for the rules. A claim in main.stet stops any query or mutation from calling it.
+pub fn opened(row: Private<Program>?) -> Program? {
   // If this hid a row, the rules would have nothing to refuse.
   claim (result is none) == (row is none)
 
