@@ -205,10 +205,8 @@ pub fn assess(exam: ExamDetails, requirements: [Requirement], listed: [Piece]) -
     }
   }
 
-  // A reserve never counts, and adds nothing to the time.
+  // A reserve never counts.
   claim every found in result.matches { found.piece?.is_reserve != true }
-  claim result.seconds
-    == listed.sum(piece => if piece.is_reserve { 0 } else { Int(piece.details.length.seconds) })
 
   // No piece counts twice.
   claim every a, first in result.matches {
@@ -247,7 +245,12 @@ pub fn assess(exam: ExamDetails, requirements: [Requirement], listed: [Piece]) -
     }
   }
 
+  // The other proofs use the first form of the total. The second says that a reserve adds nothing
+  // without calling `played`, so a slip there can't change both the code and the claim.
   claim result.seconds == played(listed).sum(piece => Int(piece.details.length.seconds))
+  claim result.seconds
+    == listed.sum(piece => if piece.is_reserve { 0 } else { Int(piece.details.length.seconds) })
+
   claim is_timing_of(exam, result.seconds, result.timing)
   claim result.to_review == listed.count(piece => piece.accepted_length() != piece.details.length)
   claim result.plays_waiting_piece

@@ -6,8 +6,8 @@ part proofs/matching
 pub data Matching {
   pieces: List<Int?>,  // The arrangement.
 
-  // For each requirement, whether it's unmet, or holds a piece that an unmet one is waiting for,
-  // directly or through others. These are the ones that have too few pieces among them.
+  // For each requirement, whether it's unmet, or holds a piece that an unmet one wants, directly
+  // or through others. These are the ones that have too few pieces among them.
   is_competing: List<Bool>,
 }
 
@@ -43,24 +43,24 @@ pub spec fn is_blocked(
 }
 
 // Requirement `holder` has a piece that requirement `r` could use.
-pub spec fn is_waiting_for(options: [List<Int>], pieces: [Int?], r: Int, holder: Int) -> Bool {
+pub spec fn wants_piece_of(options: [List<Int>], pieces: [Int?], r: Int, holder: Int) -> Bool {
   require 0 <= r < options.size, 0 <= holder < pieces.size
 
   pieces[holder] is some(piece) and options[r].has(piece)
 }
 
-// If a requirement is in the group, so is each that it's waiting for. Only those in `among` count.
+// If a requirement is in the group, so is each whose piece it wants. Only those in `among` count.
 pub spec fn is_closed(options: [List<Int>], pieces: [Int?], among: [Bool], group: [Bool]) -> Bool {
   options.size == pieces.size == among.size == group.size and every r in 0..options.size {
     every holder in 0..options.size {
-      if group[r] and among[r] and among[holder] and is_waiting_for(options, pieces, r, holder) {
+      if group[r] and among[r] and among[holder] and wants_piece_of(options, pieces, r, holder) {
         group[holder]
       }
     }
   }
 }
 
-// Each competing requirement is unmet, or an unmet one is waiting for it, directly or through
+// Each competing requirement is unmet, or an unmet one wants its piece, directly or through
 // others. So any closed group that has the unmet ones has them all.
 pub spec fn has_no_bystander(options: [List<Int>], pieces: [Int?], is_competing: [Bool]) -> Bool {
   every group: List<Bool> {
@@ -193,7 +193,7 @@ fn find_piece(
     }
   }
 
-  // It only asks those that it's waiting for, directly or through others.
+  // It only asks those whose pieces it wants, directly or through others.
   claim every group: List<Bool> {
     if not result and is_closed(options, pieces, is_asked, group) and group[requirement] {
       every r in 0..options.size { not is_asked[r] or (old is_asked)[r] or group[r] }

@@ -75,7 +75,7 @@ pub fn Piece.accept_length(edit self) {
   @changed_from = none
 }
 
-pub fn Piece.mark_reviewed(edit self) {
+pub fn Piece.set_reviewed(edit self) {
   claim @accepted_length() == ((old self).accepted_length() else @details.length)
 
   if @standing is :proposed { @standing = :reviewed }
@@ -114,7 +114,7 @@ pub fn Piece.set_tick(edit self, requirement_id: Int, is_ticked: Bool) {
   claim @meant_for
     == if not is_ticked and old @meant_for == requirement_id { none } else { old @meant_for }
 
-  @mark_reviewed()
+  @set_reviewed()
   if not is_ticked {
     if @meant_for == requirement_id { @meant_for = none }
     @ticks.retain(id => id != requirement_id)
@@ -123,9 +123,9 @@ pub fn Piece.set_tick(edit self, requirement_id: Int, is_ticked: Bool) {
   }
 }
 
-// Use this to tell whether a piece has changed. What's saved also has the order that the ticks were
-// made in, and any tick or mark for a requirement that has been removed, and nobody sees those.
-pub fn Piece.comparable(self, requirements: [Requirement]) -> Piece {
+// Compare this to tell whether a piece has changed. What's saved also has the order that the ticks
+// were made in, and any tick or mark for a removed requirement, and nobody sees those.
+pub fn Piece.as_shown(self, requirements: [Requirement]) -> Piece {
   ticks = requirements.map(it => it.id).filter(id => @ticks.has(id))
   Piece {
     ..self,
@@ -140,7 +140,7 @@ pub proof fn only_what_shows_is_compared(a: Piece, b: Piece, requirements: [Requ
     a.ticks.has(it.id) == b.ticks.has(it.id) and (a.meant_for == it.id) == (b.meant_for == it.id)
   }
 
-  claim (a.comparable(requirements) == b.comparable(requirements))
+  claim (a.as_shown(requirements) == b.as_shown(requirements))
     == (have_same_boxes
       and a.id == b.id
       and a.details == b.details
@@ -195,15 +195,16 @@ pub spec fn are_only_moved(before: [Piece], after: [Piece]) -> Bool {
   opaque
   after.size == before.size
     and every piece in after {
-      any earlier in before { is_same_piece(earlier, piece) }
+      any earlier in before { is_same_but_for_reserve(earlier, piece) }
     }
     and every earlier in before {
-      any piece in after { is_same_piece(earlier, piece) }
+      any piece in after { is_same_but_for_reserve(earlier, piece) }
     }
     and if before.all_distinct(it => it.id) { after.all_distinct(it => it.id) }
 }
 
-pub spec fn is_same_piece(a: Piece, b: Piece) -> Bool {
+// Every saved field is the same, shown or not, except that one of them may be in reserve.
+pub spec fn is_same_but_for_reserve(a: Piece, b: Piece) -> Bool {
   a.id == b.id
     and a.details == b.details
     and a.standing == b.standing

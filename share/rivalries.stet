@@ -19,7 +19,7 @@ pub spec fn is_rivalry(options: [List<Int>], best: Matching, group: [Int]) -> Bo
     and any r in group { best.pieces[r] is none }
 }
 
-// What `matching.best` says of its result.
+// What `matching.best_from` claims of its result.
 pub spec fn is_settled(options: [List<Int>], best: Matching) -> Bool {
   matching.is_arrangement(options, best.pieces)
     and best.is_competing.size == options.size
@@ -50,12 +50,12 @@ pub fn of(options: [List<Int>], best: Matching) -> List<List<Int>> {
   }
 
   positions = List.filled_by(options.size, r => r)
-  waits_for = positions.map(r => positions.filter(holder => {
+  wants_from = positions.map(r => positions.filter(holder => {
     best.is_competing[r] and best.pieces[holder] is some(piece) and options[r].has(piece)
   }))
 
-  leaders = grouping.leaders(waits_for)
-  proof each_leads_a_rivalry(options, best, waits_for, leaders)
+  leaders = grouping.leaders(wants_from)
+  proof each_leads_a_rivalry(options, best, wants_from, leaders)
   firsts = positions.filter(r => best.is_competing[r] and leaders[r] == r)
   groups = firsts.map(first => grouping.members(leaders, first))
   prove every r in 0..options.size {

@@ -74,6 +74,6 @@ spec fn is_piece_change(was: Program, now: Program) -> Bool {
 spec fn keeps_pieces(was: [Piece], now: [Piece]) -> Bool {
   opaque
   every piece in was { piece.standing is not :locked or now.has(piece) } and every piece in now {
-    any earlier in was { repertoire.is_same_piece(earlier, piece) }
+    any earlier in was { repertoire.is_same_but_for_reserve(earlier, piece) }
   }
 }

@@ -75,8 +75,8 @@ export mutation remove(user: User, edit db: State, id: ProgramId, seen: Seen<Pie
   var program = opened.program
   at = position_of(program, seen.value.id)
   opened.check_may(:remove, program.pieces[at])
-  as_seen = Seen.of(seen.value.comparable(opened.exam.requirements))
-  as_seen.check_unchanged(program.pieces[at].comparable(opened.exam.requirements))
+  as_seen = Seen.of(seen.value.as_shown(opened.exam.requirements))
+  as_seen.check_unchanged(program.pieces[at].as_shown(opened.exam.requirements))
   piece_changes.remove(edit program, at)
   programs.save(edit db, id, program)
 }

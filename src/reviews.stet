@@ -70,7 +70,8 @@ export mutation set_locked(
   programs.save(edit db, id, program)
 }
 
-// For a piece that fits no requirement, such as an encore.
+// For a piece that fits no requirement, such as an encore. It has nothing to do with "Meant for",
+// and keeps its name because that's its route.
 export mutation mark_reviewed(
   user: User,
   edit db: State,
@@ -80,7 +81,7 @@ export mutation mark_reviewed(
   var program = access.program_to(db, user, id, :review).program
   at = position_if_unchanged(program, seen)
   var piece = copy program.pieces[at]
-  piece.mark_reviewed()
+  piece.set_reviewed()
   piece_changes.put(edit program, at, piece)
   programs.save(edit db, id, program)
 }

@@ -25,7 +25,7 @@ fn basis_of(opened: Opened) -> Basis {
     requirements: opened.exam.requirements,
     pieces: opened.program.pieces
       .sorted_by(piece => piece.id)
-      .map(piece => piece.comparable(opened.exam.requirements)),
+      .map(piece => piece.as_shown(opened.exam.requirements)),
   }
 }
 

@@ -79,7 +79,7 @@ spec fn can_yield(options: [List<Int>], pieces: [Int?], group: [Bool], r: Int) -
   any other: List<Int?> { yields(options, pieces, group, other, r) }
 }
 
-// Adds each requirement that the group is waiting for, until it's closed.
+// Adds each requirement whose piece the group wants, until it's closed.
 proof fn grow(options: [List<Int>], pieces: [Int?], is_competing: [Bool], group: [Bool]) {
   require is_arrangement(options, pieces), is_competing.size == options.size == group.size
   require has_no_bystander(options, pieces, is_competing)
@@ -94,16 +94,16 @@ proof fn grow(options: [List<Int>], pieces: [Int?], is_competing: [Bool], group:
     if is_competing[r] { can_be_left_out(options, pieces, r) }
   }
 
-  prove every waiting in 0..options.size {
+  prove every asker in 0..options.size {
     every holder in 0..options.size {
-      if group[waiting] and not group[holder] and is_waiting_for(options, pieces, waiting, holder) {
+      if group[asker] and not group[holder] and wants_piece_of(options, pieces, asker, holder) {
         every r in 0..options.size {
           if is_competing[r] { can_be_left_out(options, pieces, r) }
         }
       }
     }
   } by {
-    holder_can_yield(options, pieces, group, waiting, holder)
+    holder_can_yield(options, pieces, group, asker, holder)
     grow(options, pieces, is_competing, group.with_item_at(holder, true))
   }
 
@@ -114,17 +114,17 @@ proof fn grow(options: [List<Int>], pieces: [Int?], is_competing: [Bool], group:
   }
 }
 
-// With the waiting requirement left out, the holder can hand it its piece.
+// With the asker left out, the holder can hand it its piece.
 proof fn holder_can_yield(
   options: [List<Int>],
   pieces: [Int?],
   group: [Bool],
-  waiting: Int,
+  asker: Int,
   holder: Int,
 ) {
   require is_arrangement(options, pieces), group.size == options.size
-  require 0 <= waiting < options.size, 0 <= holder < options.size
-  require group[waiting], not group[holder], is_waiting_for(options, pieces, waiting, holder)
+  require 0 <= asker < options.size, 0 <= holder < options.size
+  require group[asker], not group[holder], wants_piece_of(options, pieces, asker, holder)
   require every r in 0..options.size {
     if group[r] { can_yield(options, pieces, group, r) }
   }
@@ -135,9 +135,9 @@ proof fn holder_can_yield(
   }
 
   prove every other: List<Int?> {
-    if yields(options, pieces, group, other, waiting) { can_yield(options, pieces, grown, holder) }
+    if yields(options, pieces, group, other, asker) { can_yield(options, pieces, grown, holder) }
   } by {
-    spec handed = other.with_item_at(holder, none).with_item_at(waiting, pieces[holder])
+    spec handed = other.with_item_at(holder, none).with_item_at(asker, pieces[holder])
     prove yields(options, pieces, grown, handed, holder)
   }
 

@@ -4,18 +4,18 @@ part of rivalries
 proof fn each_leads_a_rivalry(
   options: [List<Int>],
   best: Matching,
-  waits_for: [List<Int>],
+  wants_from: [List<Int>],
   leaders: [Int],
 ) {
-  require is_settled(options, best), waits_for.size == options.size
+  require is_settled(options, best), wants_from.size == options.size
   require every r in 0..options.size {
     every holder in 0..options.size {
-      waits_for[r].has(holder)
-        == (best.is_competing[r] and matching.is_waiting_for(options, best.pieces, r, holder))
+      wants_from[r].has(holder)
+        == (best.is_competing[r] and matching.wants_piece_of(options, best.pieces, r, holder))
     }
   }
 
-  require grouping.are_leaders(waits_for, leaders), grouping.keeps_together(waits_for, leaders)
+  require grouping.are_leaders(wants_from, leaders), grouping.keeps_together(wants_from, leaders)
 
   claim every r in 0..options.size { best.is_competing[leaders[r]] == best.is_competing[r] }
   claim every leader in 0..options.size {
@@ -29,7 +29,7 @@ proof fn each_leads_a_rivalry(
   }
 
   // No link leads from a competing requirement to one that isn't.
-  prove grouping.keeps_together(waits_for, best.is_competing.map(it => Int(it)))
+  prove grouping.keeps_together(wants_from, best.is_competing.map(it => Int(it)))
 
   // If a group had none that's unmet, the others would be closed without it.
   prove every leader in 0..options.size {

@@ -20,8 +20,9 @@ proof fn moved_is_ready(
       any heard: List<Piece> { assessment.meets_all(requirements, played(moved), heard) }
     }
   } by {
-    spec heard =
-      chosen.map(piece => moved.first_where(it => repertoire.is_same_piece(piece, it)) else piece)
+    spec heard = chosen.map(
+      piece => moved.first_where(it => repertoire.is_same_but_for_reserve(piece, it)) else piece
+    )
     prove assessment.meets_all(requirements, played(moved), heard)
   }
 
