@@ -2,6 +2,7 @@
 // and the page for the program that's open, so that a tick shows its effect at once.
 part proofs/assessment
 
+import json { Json }
 import ./marking
 import ./matching
 import ./repertoire { Piece, played, reserves }
@@ -16,8 +17,14 @@ pub data Match { requirement: Requirement, piece: Piece?, is_competing: Bool }
 pub data Shortage {
   requirements: List<Requirement>,
   pieces: List<Piece>,
-  reserves: List<Piece>,  // Those that are ticked for any of them, in the order added.
+
+  // Those that are ticked for any of them but couldn't count, in the order added. For `assess`
+  // they're the reserves, and for `suggest` the waiting pieces.
+  left_out: List<Piece>,
 }
+
+// Pages that are already open read it by this name.
+pub Shortage is Json { left_out as "reserves" }
 
 pub fn Shortage.missing_count(self) -> Int {
   claim @pieces.size + result == @requirements.size
@@ -146,9 +153,9 @@ pub spec fn is_real(shortage: Shortage, requirements: [Requirement], pieces: [Pi
     and shortage.pieces.size < shortage.requirements.size
 }
 
-pub spec fn names_its_reserves(shortage: Shortage, listed: [Piece]) -> Bool {
-  every piece in shortage.reserves { listed.has(piece) } and every piece in listed {
-    shortage.reserves.has(piece)
+pub spec fn leaves_out_its_reserves(shortage: Shortage, listed: [Piece]) -> Bool {
+  every piece in shortage.left_out { listed.has(piece) } and every piece in listed {
+    shortage.left_out.has(piece)
       == (piece.is_reserve and any named in shortage.requirements { piece.ticks.has(named.id) })
   }
 }
@@ -236,7 +243,7 @@ pub fn assess(exam: ExamDetails, requirements: [Requirement], listed: [Piece]) -
     explain(result.shortages, result.matches, requirements, played(listed))
   }
 
-  claim every shortage in result.shortages { names_its_reserves(shortage, listed) }
+  claim every shortage in result.shortages { leaves_out_its_reserves(shortage, listed) }
 
   // A requirement only competes if it could be the one that goes without.
   claim every r, found in result.matches {
@@ -334,12 +341,14 @@ fn shortage_of(
 ) -> Shortage {
   require every r in group { 0 <= r < requirements.size }
   claim names(result, requirements, pieces, group)
-  claim if every piece in unplayed { piece.is_reserve } { names_its_reserves(result, unplayed) }
+  claim if every piece in unplayed { piece.is_reserve } {
+    leaves_out_its_reserves(result, unplayed)
+  }
 
   rivals = group.map(r => copy requirements[r])
   Shortage {
     pieces: ticked_for(rivals, pieces),
-    reserves: ticked_for(rivals, unplayed),
+    left_out: ticked_for(rivals, unplayed),
     requirements: rivals,
   }
 }

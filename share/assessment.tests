@@ -75,7 +75,7 @@ test "a reserve counts for nothing, and is named by the shortage that it could h
   found = assess(any_time, requirements_for(options), pieces)
   expect found.met_count() == 2 and found.seconds == 600
   expect found.shortages.map(ids_in) == [([10, 11], [1]), ([12], [])]
-  expect found.shortages.map(it => it.reserves.map(piece => piece.id)) == [[2, 3, 4], [5]]
+  expect found.shortages.map(it => it.left_out.map(piece => piece.id)) == [[2, 3, 4], [5]]
   expect spare_pieces(requirements_for(options), pieces).is_empty()
 }
 
@@ -181,7 +181,7 @@ test "shortages can't be split further, and follow the chair's order" (seed: u32
     rivals = rivals_of(first, competing, pieces)
     wanted = pieces.filter(piece => rivals.any(it => piece.ticks.has(it.id)))
     if rivals[0] == first {
-      expected.push(Shortage { requirements: rivals, pieces: wanted, reserves: [] })
+      expected.push(Shortage { requirements: rivals, pieces: wanted, left_out: [] })
     }
   }
 

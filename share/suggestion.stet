@@ -21,7 +21,7 @@ pub type Suggestion =
   | already_ready
   | found(Proposal)
   | too_many(optional_count: Int)
-  | competing(List<Shortage>)  // Their reserves are the waiting pieces.
+  | competing(List<Shortage>)  // Among the pieces that aren't waiting, reserves included.
   | nearest(seconds: Int, timing: Timing)
 
 // ## The terms that the claims use
@@ -101,11 +101,8 @@ pub fn suggest(exam: ExamDetails, requirements: [Requirement], listed: [Piece]) 
   if assess(exam, requirements, listed).verdict() is :ready { return :already_ready }
   optional_count = listed.count(lineups.is_optional)
   if optional_count > max_optional { return :too_many(optional_count) }
-  best = lineups.best(exam, requirements, listed) else {
-    waiting = listed.filter(piece => piece.is_waiting()).map(piece => piece.id)
-    return :competing(assess(exam, requirements, with_reserves(listed, waiting)).shortages)
-  }
-
+  best = lineups.best(exam, requirements, listed)
+    else return :competing(shortages_without_waiting(exam, requirements, listed))
   if best.gap > 0 {
     return :nearest(best.seconds, timing_for(exam, best.seconds))
   }
@@ -117,6 +114,17 @@ pub fn suggest(exam: ExamDetails, requirements: [Requirement], listed: [Piece]) 
     coming_in: reserves(listed).filter(piece => not best.out.has(piece.id)),
     going_out: played(listed).filter(piece => best.out.has(piece.id)),
   })
+}
+
+// These are the shortages that the program would have if it played all but its waiting pieces. So
+// each leaves out waiting pieces, whether or not they're in reserve now.
+fn shortages_without_waiting(
+  exam: ExamDetails,
+  requirements: [Requirement],
+  listed: [Piece],
+) -> List<Shortage> {
+  waiting = listed.filter(piece => piece.is_waiting()).map(piece => piece.id)
+  assess(exam, requirements, with_reserves(listed, waiting)).shortages
 }
 
 // These stand apart from `suggest`, since the proofs of the saved rules would have to wade through

@@ -208,6 +208,16 @@ test "there's nothing to suggest for an exam with no requirements" with scenario
   })
 }
 
+test "a reply calls a shortage's left-out pieces its reserves, as open pages expect"
+    with scenarios {
+  play(() => {
+    made = ready_studio()
+    for piece_id in [fanfares, regard] { retime(made, piece_id, "3:00") }
+
+    expect made.ann.post_call(Server.suggestions.ask(made.id)).contains(`"reserves":[{"id":3,`)
+  })
+}
+
 // ## Changes that may have been undone
 
 type PieceId = Int where 1 <= it <= 5

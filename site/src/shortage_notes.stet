@@ -3,8 +3,8 @@ import icons { Icon }
 import ../../share/assessment { Shortage }
 import ../../share/direction { isolated }
 
-// Which pieces fell short, and what to call the others that are ticked.
-pub table Among | others: Str {
+// Which pieces fell short, and what to call those that are ticked but left out.
+pub table Among | left_out_label: Str {
   played        | "Ticked, but in reserve:"
   accepted      | "Ticked, but waiting for the teacher:"
 }
@@ -15,7 +15,7 @@ pub view ShortageNotes(shortages: [Shortage], among: Among = :played) {
 
   for shortage in shortages if not has_no_ticks(shortage) key shortage.requirements[0].id {
     if shortage.pieces.is_empty() {
-      <OnlyReserves shortage={shortage} among={among}/>
+      <AllLeftOut shortage={shortage} among={among}/>
     } else {
       <Competition shortage={shortage} among={among}/>
     }
@@ -38,29 +38,29 @@ view Competition(shortage: Shortage, among: Among) {
       for piece in shortage.pieces { <li>{piece.name()}</li> }
     </ul>
     <p>{remedy(shortage)}</p>
-    <Reserves shortage={shortage} among={among}/>
+    <LeftOutPieces shortage={shortage} among={among}/>
   </div>
 }
 
-view OnlyReserves(shortage: Shortage, among: Among) {
+view AllLeftOut(shortage: Shortage, among: Among) {
   <div class="shortage unticked">
     <Icon name={icons.circle_dashed}/>
     <h3>"No {among.name} piece is ticked for {listed(requirement_names(shortage), "or")}"</h3>
-    <Reserves shortage={shortage} among={among}/>
+    <LeftOutPieces shortage={shortage} among={among}/>
   </div>
 }
 
-view Reserves(shortage: Shortage, among: Among) {
-  if not shortage.reserves.is_empty() {
-    <p>{among.others}</p>
+view LeftOutPieces(shortage: Shortage, among: Among) {
+  if not shortage.left_out.is_empty() {
+    <p>{among.left_out_label}</p>
     <ul>
-      for piece in shortage.reserves { <li>{piece.name()}</li> }
+      for piece in shortage.left_out { <li>{piece.name()}</li> }
     </ul>
   }
 }
 
 fn has_no_ticks(shortage: Shortage) -> Bool {
-  shortage.pieces.is_empty() and shortage.reserves.is_empty()
+  shortage.pieces.is_empty() and shortage.left_out.is_empty()
 }
 
 fn requirement_names(shortage: Shortage) -> List<Text> {
