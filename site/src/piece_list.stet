@@ -1,16 +1,14 @@
 // A program's pieces in playing order, and its reserves.
-import calls { Seen }
 import icons { Icon }
 import extra/sortable { Sortable }
-import widgets/dialog
-import widgets/toasts
-import ../../share/assessment { spare_pieces, Assessment }
+import ../../share/assessment { Assessment }
 import ../../share/direction { isolated }
 import ../../share/repertoire { Piece, PieceChange, played, reserves }
 import ../../src/pieces
 import ../../src/programs { Program, ProgramId }
 import ./piece_forms { NewPieceForm, PieceEditor }
 import ./piece_mark { PieceMark }
+import ./piece_removal { PieceRemoval }
 import ./review_controls { LengthChanged, LockButton, TickBoxes }
 
 pub view PieceList(program: Program, assessment: Assessment) {
@@ -113,19 +111,6 @@ view Ticks(program: Program, piece: Piece, counted_id: Int?) {
 
 view ArrangeButtons(program: Program, piece: Piece) {
   var is_editing = false
-  var asked_about: Text? = none  // The piece's name when Remove was pressed.
-
-  fn remove(is_confirmed: Bool) {
-    is_renamed = @asked_about != piece.name()
-    @asked_about = none
-    if not is_confirmed { return }
-    if is_renamed {
-      fail calls.invalid("That piece's name has changed since you were asked.")
-    }
-
-    // allow(unchecked-edit): The question follows the piece, and no other change should stop this.
-    await Server.pieces.remove(program.id, Seen.of(piece))
-  }
 
   if refusal(program, piece, :put_in_reserve) is none {
     <ReserveButton id={program.id} piece={piece}/>
@@ -140,23 +125,7 @@ view ArrangeButtons(program: Program, piece: Piece) {
       <Icon name={icons.pencil}/>
     </button>
   }
-  if refusal(program, piece, :remove) is none {
-    <button
-      class="ghost icon"
-      aria-label="Remove {piece.name()}"
-      data-tip="Remove"
-      on.click={@asked_about = piece.name()}
-    >
-      <Icon name={icons.trash_2}/>
-    </button>
-  }
-  if @asked_about is some(name) {
-    <RemovalQuestion
-      name={name}
-      cost={cost_of_removing(program, piece)}
-      on.answer={await remove(value)}
-    />
-  }
+  <PieceRemoval program={program} piece={piece} may_remove={refusal(program, piece, :remove) is none}/>
   if @is_editing {
     <PieceEditor
       id={program.id}
@@ -164,29 +133,6 @@ view ArrangeButtons(program: Program, piece: Piece) {
       rename_refusal={refusal(program, piece, :rename)}
       on.close={@is_editing = false}
     />
-  }
-}
-
-// It's asked afresh whenever the cost changes, so the answer is always to a sentence that's true.
-view RemovalQuestion(name: Text, cost: Text, on.answer: Bool) {
-  var is_answered = false
-
-  task ask {
-    restart on cost
-
-    is_confirmed =
-      await dialog.confirm("Remove {name}?", detail: cost, accept: "Remove", is_destructive: true)
-    @is_answered = true
-    await on.answer(is_confirmed)
-  }
-
-  // The question goes with the piece's row, as when someone else moves it into reserve.
-  task explain_if_dropped {
-    on_exit(() => if not @is_answered {
-      _ = toasts.show("This page changed before you could answer “Remove {name}?”")
-    })
-
-    await until @is_answered
   }
 }
 
@@ -205,14 +151,4 @@ view ReserveButton(id: ProgramId, piece: Piece) {
 
 fn refusal(program: Program, piece: Piece, change: PieceChange) -> Text? {
   piece.standing.refusal(change, program.part is :teacher)
-}
-
-fn cost_of_removing(program: Program, piece: Piece) -> Str {
-  if piece.is_reserve {
-    "It's in reserve, so just as many requirements will be met."
-  } else if spare_pieces(program.exam.requirements, program.pieces).has(piece) {
-    "The other pieces meet just as many requirements without it."
-  } else {
-    "Without it, one fewer requirement will be met."
-  }
 }
