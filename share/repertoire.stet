@@ -123,10 +123,16 @@ pub fn Piece.set_tick(edit self, requirement_id: Int, is_ticked: Bool) {
   }
 }
 
+// The requirements that it's ticked for, in the chair's order. A tick for one that has been removed
+// is left out.
+pub fn Piece.ticked_among(self, requirements: [Requirement]) -> List<Requirement> {
+  requirements.filter(it => @ticks.has(it.id))
+}
+
 // Compare this to tell whether a piece has changed. What's saved also has the order that the ticks
 // were made in, and any tick or mark for a removed requirement, and nobody sees those.
 pub fn Piece.as_shown(self, requirements: [Requirement]) -> Piece {
-  ticks = requirements.map(it => it.id).filter(id => @ticks.has(id))
+  ticks = @ticked_among(requirements).map(it => it.id)
   Piece {
     ..self,
     ticks,
@@ -149,8 +155,16 @@ pub proof fn only_what_shows_is_compared(a: Piece, b: Piece, requirements: [Requ
       and a.is_reserve == b.is_reserve)
 
   if have_same_boxes {
-    filter_same(requirements.map(it => it.id), id => a.ticks.has(id), id => b.ticks.has(id))
+    filter_same(requirements, it => a.ticks.has(it.id), it => b.ticks.has(it.id))
   }
+}
+
+// A piece as the teacher saw it. Until it's reviewed, the student can turn it into other music, and
+// until it's locked they can retime it. The teacher's decision mustn't land on that.
+pub data ReviewedPiece { id: Int, details: PieceDetails }
+
+pub fn ReviewedPiece.of(piece: Piece) -> ReviewedPiece {
+  ReviewedPiece { id: piece.id, details: piece.details }
 }
 
 // Gives the piece at this position a new mark, or none. Any other piece that had that mark loses

@@ -2,12 +2,13 @@ import calls { Edit, Seen }
 import server/access_test { Customer }
 import server/scenarios { TestClient, anonymous }
 import server/two_worlds
+import ../share/repertoire { ReviewedPiece }
 import ./account { joined, signed_in }
 import ./main { play }
 import ./people { invited }
 import ./pieces
 import ./programs
-import ./reviews { ReviewedPiece }
+import ./reviews
 import ./suggestions
 import ./testing/samples { empty_studio, piano_exam, studio_with_pieces }
 import ./testing/studio { details_of }

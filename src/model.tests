@@ -4,7 +4,7 @@
 import calls { Edit, Seen }
 import server/scenarios { TestClient }
 import ../share/matching { most_met_by_trial }
-import ../share/repertoire { Piece, PieceDetails }
+import ../share/repertoire { Piece, PieceDetails, ReviewedPiece }
 import ./account { joined }
 import ./exams
 import ./main { play }
@@ -13,7 +13,7 @@ import ./people { invited }
 import ./pieces
 import ./programs
 import ./remarks
-import ./reviews { ReviewedPiece }
+import ./reviews
 import ./testing/samples { studio_with_pieces }
 import ./testing/studio { Studio, details_of }
 

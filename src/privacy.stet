@@ -6,7 +6,7 @@ part proofs/privacy
 import calls { Edit, Seen }
 import server/backend { Now, Tx, User }
 import server/private_rows { Private }
-import ../share/repertoire { Piece, PieceDetails }
+import ../share/repertoire { Piece, PieceDetails, ReviewedPiece }
 import ./access
 import ./access { ProgramId }
 import ./account
@@ -17,7 +17,6 @@ import ./programs
 import ./remarks
 import ./requirements
 import ./reviews
-import ./reviews { ReviewedPiece }
 import ./roles { Role }
 import ./state { Program, RemarkText, State }
 import ./suggestions

@@ -2,7 +2,7 @@
 // for, accepting its length, and locking it.
 import calls { Seen }
 import server/backend { User }
-import ../share/repertoire { PieceDetails }
+import ../share/repertoire { ReviewedPiece }
 import ./access
 import ./access { ProgramId }
 import ./piece_changes
@@ -10,10 +10,6 @@ import ./pieces
 import ./programs
 import ./requirements
 import ./state { Program, State }
-
-// A piece as the teacher saw it. Until it's reviewed, the student can turn it into other music, and
-// until it's locked they can retime it. The teacher's decision mustn't land on that.
-pub data ReviewedPiece { id: Int, details: PieceDetails }
 
 export mutation set_tick(
   user: User,
@@ -103,6 +99,6 @@ export mutation accept_length(
 
 fn position_if_unchanged(program: Program, seen: Seen<ReviewedPiece>) -> Size {
   at = pieces.position_of(program, seen.value.id)
-  seen.check_unchanged(ReviewedPiece { id: seen.value.id, details: program.pieces[at].details })
+  seen.check_unchanged(ReviewedPiece.of(program.pieces[at]))
   at
 }

@@ -90,7 +90,7 @@ view PieceRow(program: Program, assessment: Assessment, piece: Piece) {
 
 // What the teacher has ticked, for someone who can't change that.
 view Ticks(program: Program, piece: Piece, counted_id: Int?) {
-  live ticked = program.exam.requirements.filter(requirement => piece.ticks.has(requirement.id))
+  live ticked = piece.ticked_among(program.exam.requirements)
 
   if piece.standing is :proposed {
     <span class="status warning">"Waiting for the teacher's ticks"</span>
@@ -125,7 +125,11 @@ view ArrangeButtons(program: Program, piece: Piece) {
       <Icon name={icons.pencil}/>
     </button>
   }
-  <PieceRemoval program={program} piece={piece} may_remove={refusal(program, piece, :remove) is none}/>
+  <PieceRemoval
+    program={program}
+    piece={piece}
+    may_remove={refusal(program, piece, :remove) is none}
+  />
   if @is_editing {
     <PieceEditor
       id={program.id}

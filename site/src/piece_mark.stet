@@ -3,14 +3,14 @@ import calls
 import icons { Icon }
 import widgets/menus
 import ../../share/direction { isolated }
-import ../../share/repertoire { Piece }
+import ../../share/repertoire { Piece, ReviewedPiece }
 import ../../share/syllabus { Requirement }
 import ../../src/programs { Program, ProgramId }
-import ../../src/reviews { ReviewedPiece }
+import ../../src/reviews
 
 pub view PieceMark(program: Program, piece: Piece, counted_id: Int?) {
   // These leave out any requirement that the chair has removed.
-  live ticked = program.exam.requirements.filter(requirement => piece.ticks.has(requirement.id))
+  live ticked = piece.ticked_among(program.exam.requirements)
   live marked = @ticked.first_where(requirement => requirement.id == piece.meant_for)
   live may_mark = program.allowed.has(:review) and not @ticked.is_empty()
 
@@ -29,7 +29,7 @@ pub view PieceMark(program: Program, piece: Piece, counted_id: Int?) {
 }
 
 view MarkMenu(id: ProgramId, piece: Piece, ticked: [Requirement], marked: Requirement?) {
-  live decision = calls.deciding_on(ReviewedPiece { id: piece.id, details: piece.details })
+  live decision = calls.deciding_on(ReviewedPiece.of(piece))
 
   <menus.Select class="small" aria-label="What {piece.name()} is meant for">
     view label() { <MarkLabel marked={marked}/> }

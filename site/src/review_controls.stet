@@ -2,13 +2,13 @@
 import calls
 import icons { Icon }
 import ../../share/playing_time { Length }
-import ../../share/repertoire { Piece }
+import ../../share/repertoire { Piece, ReviewedPiece }
 import ../../share/syllabus { Wording }
 import ../../src/programs { Program, ProgramId }
-import ../../src/reviews { ReviewedPiece }
+import ../../src/reviews
 
 pub view TickBoxes(program: Program, piece: Piece, counted_id: Int?) {
-  live decision = calls.deciding_on(ReviewedPiece { id: piece.id, details: piece.details })
+  live decision = calls.deciding_on(ReviewedPiece.of(piece))
 
   <div role="group" aria-label="What {piece.name()} could satisfy">
     for requirement in program.exam.requirements {
@@ -61,7 +61,7 @@ pub view LengthChanged(accepted: Length) {
 }
 
 pub view LockButton(id: ProgramId, piece: Piece) {
-  live decision = calls.deciding_on(ReviewedPiece { id: piece.id, details: piece.details })
+  live decision = calls.deciding_on(ReviewedPiece.of(piece))
   live is_locked = piece.standing is :locked
 
   <button

@@ -4,7 +4,7 @@ import calls { Edit, Seen }
 import test_tabs { BrowserTab, css }
 import server/scenarios { TestClient }
 import ../../share/playing_time { length }
-import ../../share/repertoire { Composer, Piece, PieceDetails, PieceTitle }
+import ../../share/repertoire { Composer, Piece, PieceDetails, PieceTitle, ReviewedPiece }
 import ../../share/syllabus { ExamDetails, Wording }
 import ../account { joined, signed_in }
 import ../exams
@@ -12,7 +12,7 @@ import ../people { invited }
 import ../pieces
 import ../programs { Program, ProgramId }
 import ../requirements
-import ../reviews { ReviewedPiece }
+import ../reviews
 
 // Ann has a program, and Tess is her teacher. samples.tests has some that are ready to use.
 pub data Studio {
@@ -63,7 +63,7 @@ pub fn titles_in(made: Studio) -> List<Text> {
 }
 
 pub fn seen(made: Studio, piece_id: Int) -> Seen<ReviewedPiece> {
-  Seen.of(ReviewedPiece { id: piece_id, details: piece_in(made, piece_id).details })
+  Seen.of(ReviewedPiece.of(piece_in(made, piece_id)))
 }
 
 // Returns the titles in the played list, and those in the list of reserves.
