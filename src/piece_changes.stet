@@ -29,6 +29,7 @@ pub fn put(edit program: Program, at: Size, changed: Piece) {
   }
 
   repertoire.put(edit program.pieces, at, changed)
+  prove keeps_ids(old program, program)
 }
 
 // This can change two pieces, since another may lose the mark.
@@ -46,6 +47,7 @@ pub fn move(edit program: Program, piece_id: Int, before: Int?) {
   claim every piece in old program.pieces { program.pieces.has(piece) }
 
   ordering.move(edit program.pieces, piece_id, before, piece => piece.id)
+  prove keeps_ids(old program, program)
 }
 
 pub fn use_suggestion(edit program: Program, exam: Exam) {
