@@ -124,9 +124,23 @@ pub fn Piece.set_tick(edit self, requirement_id: Int, is_ticked: Bool) {
 }
 
 // The requirements that it's ticked for, in the chair's order. A tick for one that has been removed
-// is left out.
-pub fn Piece.ticked_among(self, requirements: [Requirement]) -> List<Requirement> {
-  requirements.filter(it => @ticks.has(it.id))
+// is left out. They're borrowed, since a suggestion asks this of every piece.
+pub fn Piece.ticked_among(self, requirements: [Requirement]) -> List<read Requirement> {
+  from requirements
+
+  claim @is_ticked_for_just(result.map(it => it.id), requirements)
+
+  var ticked = List<read Requirement>()
+  for requirement in requirements {
+    if @ticks.has(requirement.id) { ticked.push(requirement) }
+  }
+
+  ticked
+}
+
+spec fn Piece.is_ticked_for_just(self, ids: [Int], requirements: [Requirement]) -> Bool {
+  opaque
+  ids == requirements.map(it => it.id).filter(id => @ticks.has(id))
 }
 
 // Compare this to tell whether a piece has changed. What's saved also has the order that the ticks
@@ -155,7 +169,7 @@ pub proof fn only_what_shows_is_compared(a: Piece, b: Piece, requirements: [Requ
       and a.is_reserve == b.is_reserve)
 
   if have_same_boxes {
-    filter_same(requirements, it => a.ticks.has(it.id), it => b.ticks.has(it.id))
+    filter_same(requirements.map(it => it.id), id => a.ticks.has(id), id => b.ticks.has(id))
   }
 }
 

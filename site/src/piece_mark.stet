@@ -28,7 +28,7 @@ pub view PieceMark(program: Program, piece: Piece, counted_id: Int?) {
   }
 }
 
-view MarkMenu(id: ProgramId, piece: Piece, ticked: [Requirement], marked: Requirement?) {
+view MarkMenu(id: ProgramId, piece: Piece, ticked: [read Requirement], marked: Requirement?) {
   live decision = calls.deciding_on(ReviewedPiece.of(piece))
 
   <menus.Select class="small" aria-label="What {piece.name()} is meant for">
