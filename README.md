@@ -58,7 +58,7 @@ Ctrl-C stops the server. For real use, the chair should first replace the name "
 NOTES.md has the rules that must always hold, and the smaller ones that aren't given here.
 
 ## What's proved
-A proof covers every input, and a test covers only those that it tries. In short, it's proved that no piece counts twice, that every requirement is met whenever the played pieces allow it, that a student can't change a lock or a tick, and that the replies about exams and programs give no other student's program away. The lists below say exactly what that covers.
+A proof covers every input, and a test covers only those that it tries. In short, it's proved that no piece counts twice, that every requirement is met whenever the played pieces allow it, that a student can't tick a piece or remove a locked one, and that the replies about exams and programs give no other student's program away. The lists below say exactly what that covers.
 
 A piece is *played* if it isn't in reserve. It's *waiting* if the teacher hasn't reviewed it, or hasn't accepted its present length.
 
